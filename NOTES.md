@@ -1,0 +1,35 @@
+# Notes
+
+## Open questions
+- **Should empty desks be on offer?** The brief only has trades between people. Handing out an empty desk needs an order of priority, which it doesn't give. So only occupied desks can be ranked, and a manager gives out empty ones by hand.
+- **How much may the result give away?** The move list shows that each mover ranked their new desk, though not where, or what else they ranked. Everyone also sees how many people have entered, but not who. We take both to be within "rankings are visible only to their authors".
+- **May a manager reseat someone while ranking is open?** We allow it, since people join and leave. The promise of no worse desk is then about the desk that they have at closing.
+
+## Rules that always hold
+1. Everyone keeps their desk, or gets one that they ranked above it.
+2. Nobody but me can see or change my ranking: not a colleague, a manager or an admin, and not after closing either.
+3. No desk has two owners, and nobody has two desks.
+4. Following the move list in order never sends anyone to an occupied desk. It takes one spare desk, which is empty again after each loop.
+5. The trades are those of top trading cycles: everyone points at their favorite remaining desk, and those who form a loop swap.
+6. No ranking changes after the closing time, and a move list never changes once it's out.
+7. The desk that I ranked is the desk that I get: none is edited or removed during a reshuffle.
+
+## Who may do what
+| Who | May |
+|-|-|
+| A visitor | Join or sign in |
+| Someone who has joined, and has no desk | See their own account, and nothing of the office |
+| An employee with a desk | See the desks, who sits at them and the move lists. Rank desks. Tick off their own moves, and undo one until the next is made |
+| A facilities manager | All of that, though they need a desk to rank. List desks and seat people. Open, reschedule, close, cancel and wrap up a reshuffle. Tick off anyone's move. Invite and disable employees |
+| An admin | All of that, and give out roles |
+
+## Other rules
+- One reshuffle is under way at a time. It closes by itself at its closing time, or earlier if a manager says so, and can't be opened again.
+- A ranking lists only desks that its author would take over their own. Someone who ranks nothing hasn't entered, and keeps their desk.
+- If I'm reseated after I've ranked, my ranking is on hold until I confirm it for my new desk. If I don't, I stay put.
+- A ranked desk that's empty at closing is skipped.
+- The spare is an empty desk that the manager picks. Nobody can be seated there while ranking is open.
+- Moves are ticked off strictly in order, and each tick updates who sits where. Nothing else changes the seating until the reshuffle is wrapped up.
+- A manager can wrap up between loops, which calls off the loops that are left, but never in the middle of one.
+- Disabling someone frees their desk, unless the moves are under way. A manager then ticks off their moves, and frees the desk afterward.
+- No two desks have the same name, ignoring case.
