@@ -1,0 +1,17 @@
+@import "stet/look";
+
+/* The build works out the page's colors from this one. */
+@palette { color: #2f6b5a; gray: warm }
+
+:root { --radius: 0.625rem }
+
+.account { display: flex; align-items: center; gap: 0.5rem; color: inherit; text-decoration: none }
+.short-form { max-width: 28rem }
+
+.sign-in { width: 100%; max-width: 24rem; margin-inline: auto }
+.signed-out { visibility: hidden }
+.sign-in-again { width: 26rem; border: 0; background: none; box-shadow: none }
+.sign-in-again[open] { display: grid; gap: 1rem }
+.sign-in-again > .row { order: -1 }
+.sign-in-again::backdrop { background: var(--background) }
+fieldset[name=code] { display: contents }

@@ -1,0 +1,62 @@
+// What the server saves, and the rules that it follows. Rows are held in memory, and each change is
+// synced to a log on disk before the reply is sent.
+import unicode
+import server/members
+import server/saved_state
+import server/store
+import ../share/desk { Details }
+import ./roles { Role }
+
+// A form shows the message that follows each `where`.
+pub type UserName = Text
+  where not it.is_blank() and it.char_count() <= 100, "Enter a name of up to 100 characters."
+
+pub data Desk { details: Details }
+
+pub data DeskIndexes { name: store.Index<Text> }
+
+pub DeskIndexes is store.Indexes<Text, Desk> {
+  fn add_keys(edit self, _id: Text, row: Desk) {
+    @name.add_unique(unicode.name_key(row.details.name))
+  }
+}
+
+pub type State {
+  // By user id. Show these to others, and not email addresses.
+  pub names: store.Table<Text, UserName> = store.Table(),
+  pub desks: store.Table<Text, Desk, store.InMemory, DeskIndexes> = store.Table(),  // by id
+}
+
+pub State is store.Tables
+
+pub const database = saved_state.Database<State>.new()
+
+// Users sign in with an email address that they've shown is theirs. Their session is in a cookie.
+pub const store_options: saved_state.Options = saved_state.Options {
+  members: members.Options {
+    token_transport: :cookie,
+    names: :confirmed_emails,
+    // So that an admin who leaves can be removed by another.
+    top_role: Role.admin.rank(),
+  },
+}
+
+pub State is saved_state.Stored {
+  keeps_members = true
+  keeps_jobs = true
+  staff_role = Role.manager.rank()  // The lowest rank for an export that takes `Staff`.
+
+  // This runs after every change, whichever mutation, job or sign-up made it. If a rule is broken,
+  // nothing is saved. Each `proved require` has the prover show that no change breaks that rule.
+  fn rules(before: State, after: State, edit tx: saved_state.Tx) {
+    State { names, desks } = after
+    is_manager = tx.role >= Role.manager.rank()
+
+    only_own_name = names.all_changes(before.names, (member_id, _, _) => member_id == tx.user_id)
+    tx.guard_rule("only a manager can set someone else's name", only_own_name or is_manager)
+
+    same_desks = desks.all_changes(before.desks, (_, _, _) => false)
+    kept_desks = tx.keeps_rule("only a manager can change the desks", same_desks or is_manager)
+    proved require kept_desks
+  }
+}

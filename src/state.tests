@@ -1,0 +1,31 @@
+// These tests break each rule in `State.rules` on purpose. The mutations never do, so nothing else
+// would notice if a rule were weakened or removed.
+
+// Returns whether the rules let `user_id` make this edit. "fay" is the facilities manager.
+fn is_allowed(before: State, user_id: Str, make_edit: fn(edit State)) -> Bool {
+  role = if user_id == "fay" { Role.manager } else { Role.employee }
+  var after = copy before, tx = saved_state.fake_tx(user_id, Moment.epoch(), role.rank())
+  make_edit(edit after)
+  saved_state.run_rules(before, after, edit tx)
+  tx.broken_rule is none
+}
+
+fn desk_called(name: Str) -> Desk { Desk { details: Details { name, area: "East" } } }
+
+fn office() -> State {
+  var office = State {}
+  for id in ["a", "b", "c", "spare"] { office.desks.insert(id, desk_called(id)) }
+  office
+}
+
+test "only a manager can set someone else's name" {
+  expect is_allowed(office(), each("ann", "fay"), db => db.names.put("ann", "Ann"))
+  expect not is_allowed(office(), "bo", db => db.names.put("ann", "Ann"))
+}
+
+test "only a manager can change the desks" {
+  id = each("a", "new")
+  expect is_allowed(office(), "fay", db => db.desks.put(id, desk_called("Z9")))
+  expect not is_allowed(office(), "ann", db => db.desks.put(id, desk_called("Z9")))
+  expect not is_allowed(office(), "ann", db => db.desks.remove("spare"))
+}
