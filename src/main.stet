@@ -14,7 +14,7 @@ import server/saved_state
 import ./people
 import ./routes
 import ./state { database }
-import ./trading
+import ./moves
 
 fn main() {
   system.private_file_modes()  // so that this machine's other users can't read what it saves

@@ -1,0 +1,161 @@
+// Turns the loops of trades into a list of moves, which are made one at a time. Everyone in a loop
+// is waiting for someone else's desk, so one of them steps out to the spare desk first.
+import ./trading { Loop, Rankings, find_loops, has_no_repeats, left_before, next_in }
+
+// Who sits at each occupied desk.
+pub type Seats = Map<Text, Text>
+
+pub data Move { person: Text, from: Text, to: Text }
+
+pub fn plan(seats: Seats, rankings: Rankings, spare: Str) -> List<Move> {
+  proved require not seats.has(spare)
+  proved require every desk: Text { rankings.has(desk) == seats.has(desk) }
+  claim terminates
+  claim can_be_followed(seats, result)
+
+  // Everyone ends at their own desk, or at one that they ranked.
+  claim every own, person in seats {
+    any desk, _ in seats {
+      sitter(seats, result, desk) == person and (desk == own or rankings[own].has(desk))
+    }
+  }
+
+  // The spare ends empty, and so does any other desk that began so.
+  claim every desk: Text { seats.has(desk) or sitter(seats, result, desk) is none }
+
+  moves_for(find_loops(rankings), seats, spare)
+}
+
+// The order in which the loops formed, and the desk at which each was entered, would give away
+// choices that people didn't get. So this goes by the order of the desks instead.
+fn moves_for(loops: [Loop], seats: Seats, spare: Str) -> List<Move> {
+  proved require trading.are_apart(loops) and not seats.has(spare)
+  proved require every desk: Text { seats.has(desk) == left_before(loops, loops.size, desk) }
+  claim terminates
+  claim can_be_followed(seats, result)
+  claim every swap in loops { has_swapped(seats, result, swap) }
+  claim every desk: Text { seats.has(desk) or sitter(seats, result, desk) is none }
+
+  var moves = List<Move>(), done = Set<Text>()
+  for start, _ in seats {
+    invariant can_be_followed(seats, moves)
+    invariant every desk, _ in seats { _rest.has(desk) or done.has(desk) }
+    invariant every desk in done { seats.has(desk) }
+    invariant every desk: Text {
+      done.has(desk) or sitter(seats, moves, desk) == seats.get(desk)
+    }
+
+    invariant every swap in loops {
+      every i, own in swap {
+        done.has(own) == done.has(swap[0])
+          and (not done.has(own) or sitter(seats, moves, next_in(swap, i)) == seats.get(own))
+      }
+    }
+
+    if done.has(start) { continue }
+    swap = loops.first_where(it => it.has(start)) else never
+    if swap.size > 1 { add_loop_from(edit moves, swap, start, seats, spare) }
+    done.extend(swap)
+  }
+
+  moves
+}
+
+fn add_loop_from(edit moves: List<Move>, swap: Loop, start: Str, seats: Seats, spare: Str) {
+  proved require swap.has(start) and is_ready(seats, moves, swap, spare)
+  claim terminates
+  claim can_be_followed(seats, moves) and has_swapped(seats, moves, swap)
+  claim every desk: Text {
+    swap.has(desk) or sitter(seats, moves, desk) == sitter(seats, old moves, desk)
+  }
+
+  at = swap.find(start) else never
+  turned = swap[at..] + swap[..at]
+  prove every i in 0..swap.size {
+    j = if i < at { i + swap.size - at } else { i - at }
+    turned[j] == swap[i] and next_in(turned, j) == next_in(swap, i)
+  }
+
+  add_loop(edit moves, turned, seats, spare)
+}
+
+// This goes round the loop backward, since each person's new desk has to be left first.
+fn add_loop(edit moves: List<Move>, swap: Loop, seats: Seats, spare: Str) {
+  proved require is_ready(seats, moves, swap, spare)
+  claim terminates
+  claim can_be_followed(seats, moves) and has_swapped(seats, moves, swap)
+  claim every desk: Text {
+    swap.has(desk) or sitter(seats, moves, desk) == sitter(seats, old moves, desk)
+  }
+
+  first = seats[swap[0]]
+  add_move(edit moves, seats, Move { person: first, from: swap[0], to: spare })
+  var empty = copy swap[0]
+  for i in reverse 1..swap.size {
+    invariant can_be_followed(seats, moves) and sitter(seats, moves, spare) == first
+    invariant empty == next_in(swap, i - 1) and sitter(seats, moves, empty) is none
+    invariant every waiting in 1..i { sitter(seats, moves, swap[waiting]) == seats[swap[waiting]] }
+    invariant every moved in i..swap.size {
+      sitter(seats, moves, next_in(swap, moved)) == seats[swap[moved]]
+    }
+
+    invariant every desk: Text {
+      desk == spare
+        or swap.has(desk)
+        or sitter(seats, moves, desk) == sitter(seats, old moves, desk)
+    }
+
+    add_move(edit moves, seats, Move { person: seats[swap[i]], from: swap[i], to: empty })
+    empty = swap[i]
+  }
+
+  add_move(edit moves, seats, Move { person: first, from: spare, to: empty })
+}
+
+fn add_move(edit moves: List<Move>, seats: Seats, move: Move) {
+  proved require can_be_followed(seats, moves)
+  proved require sitter(seats, moves, move.from) == move.person
+    and sitter(seats, moves, move.to) is none
+  claim can_be_followed(seats, moves)
+  claim sitter(seats, moves, move.to) == move.person and sitter(seats, moves, move.from) is none
+  claim every desk: Text {
+    desk == move.from
+      or desk == move.to
+      or sitter(seats, moves, desk) == sitter(seats, old moves, desk)
+  }
+
+  moves.push(move)
+}
+
+// ## What the claims mean
+
+// Who sits at a desk once these moves have been made.
+spec fn sitter(seats: Seats, moves: [Move], desk: Str) -> Text? {
+  last = moves.last() else return seats.get(desk)
+  if desk == last.to { return last.person }
+  if desk == last.from { none } else { sitter(seats, moves[..moves.size - 1], desk) }
+}
+
+// Each move takes someone from the desk that they're at by then, to one that's empty by then.
+spec fn can_be_followed(seats: Seats, moves: [Move]) -> Bool {
+  last = moves.last() else return true
+  earlier = moves[..moves.size - 1]
+  can_be_followed(seats, earlier)
+    and sitter(seats, earlier, last.from) == last.person
+    and sitter(seats, earlier, last.to) is none
+}
+
+spec fn has_swapped(seats: Seats, moves: [Move], swap: Loop) -> Bool {
+  every i, own in swap { sitter(seats, moves, next_in(swap, i)) == seats.get(own) }
+}
+
+// The spare is empty, and nobody in this loop has moved yet.
+spec fn is_ready(seats: Seats, moves: [Move], swap: Loop, spare: Str) -> Bool {
+  swap.size > 1
+    and has_no_repeats(swap)
+    and can_be_followed(seats, moves)
+    and sitter(seats, moves, spare) is none
+    and every desk in swap {
+      seats.has(desk) and sitter(seats, moves, desk) == seats[desk]
+    }
+}
