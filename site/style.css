@@ -15,3 +15,28 @@
 .sign-in-again > .row { order: -1 }
 .sign-in-again::backdrop { background: var(--background) }
 fieldset[name=code] { display: contents }
+
+/* The floor, and a desk's tile */
+:root { --wood: light-dark(#f1e4cf, #3b3226); --wood-edge: light-dark(#dcc7a4, #574936); --ink-on-wood: light-dark(#4d3a1c, #f0e2c8) }
+.floor { display: grid; gap: 1.5rem; align-content: start; min-width: 0 }
+.floor-filters { display: flex; flex-wrap: wrap; align-items: center; gap: 0.375rem }
+.floor-filters input { flex: 0 1 15rem; width: auto; margin-inline-end: 0.375rem }
+.floor-filters button { border-radius: 2rem }
+.floor-filters [aria-pressed=true] { background: var(--primary); border-color: var(--primary); color: var(--primary-foreground) }
+.area h2 { margin: 0 0 0.625rem; font-size: 1rem }
+.area ul { display: grid; grid-template-columns: repeat(auto-fill, minmax(9.5rem, 1fr)); gap: 0.75rem; margin: 0; padding: 0; list-style: none }
+.area li { display: grid; margin: 0; min-width: 0 }
+.desk { position: relative; display: flex; flex-direction: column; align-items: stretch; justify-content: start; gap: 0; min-width: 0; height: auto; padding: 0; border: 1px solid var(--wood-edge); border-radius: var(--radius); background: var(--card); text-align: start; font-weight: normal; white-space: normal }
+button.desk:hover { border-color: var(--primary); box-shadow: 0 2px 8px rgb(0 0 0 / 0.1) }
+.desk-top { display: flex; flex-wrap: wrap; align-items: center; justify-content: space-between; gap: 0.125rem 0.5rem; padding: 0.5rem 0.625rem; border-radius: calc(var(--radius) - 1px) calc(var(--radius) - 1px) 0 0; background: var(--wood); color: var(--ink-on-wood) }
+.desk-name { font-weight: 700; overflow-wrap: anywhere }
+.desk-features, .desk-features span { display: flex; gap: 0.25rem }
+.desk-features svg { width: 0.9375rem; height: 0.9375rem }
+.desk-note { padding: 0 0.625rem 0.5rem; color: var(--muted-foreground); line-height: 1.3; overflow-wrap: anywhere }
+
+/* Forms */
+.desk-dialog { width: 32rem }
+.field-pair { display: grid; grid-template-columns: repeat(auto-fit, minmax(11rem, 1fr)); gap: 1rem }
+.feature-boxes { display: grid; grid-template-columns: repeat(auto-fit, minmax(11rem, 1fr)); gap: 0.5rem }
+.feature-boxes label { display: flex; align-items: center; gap: 0.5rem }
+footer .start { margin-inline-end: auto }

@@ -1,20 +1,23 @@
 // The office's desks, which a manager lists.
-import calls
+import calls { Edit, Seen }
 import unicode
 import extra/text_order
 import server/backend { Staff, Tx, User }
 import ../share/desk { AreaName, DeskName, Details, Feature }
+import ../share/desk_names
 import ./access
 import ./state { Desk, State }
 
 pub data ListedDesk { key id: Text, details: Details }
 
+fn listed(id: Str, row: Desk) -> ListedDesk { ListedDesk { id, details: row.details } }
+
 // Gives the desks by area and then by name, with A2 before A10.
 export query list(user: User, db: State) -> List<ListedDesk> {
   access.check_may_see_office(user)
-  var desks = db.desks.all().map(row => ListedDesk { id: row.key(), details: row.value().details })
-  text_order.sort_by(edit desks, listed => listed.details.name)
-  text_order.sort_by(edit desks, listed => listed.details.area)
+  var desks = db.desks.all().map(row => listed(row.key(), row.value()))
+  text_order.sort_by(edit desks, it => it.details.name)
+  text_order.sort_by(edit desks, it => it.details.area)
   desks
 }
 
@@ -23,15 +26,52 @@ export mutation add(
   _: Staff,
   edit db: State,
   edit tx: Tx,
-  names: List<DeskName>,
+  names: Text,
   area: AreaName,
   features: List<Feature>,
 ) {
-  for name in names {
-    if db.desks.find(it => it.name, unicode.name_key(name)) is not none {
-      fail calls.invalid("There's already a desk called {name}.", field: "names")
-    }
+  each_name = desk_names.read(names) catch e { fail calls.invalid(e.message, field: "names") }
+  for name in each_name {
+    id = tx.new_id()
+    check_name_is_free(db, id, name, field: "names")
+    db.desks.insert(id, Desk {
+      details: tidied(db, id, Details { name, area, features: copy features }),
+    })
+  }
+}
 
-    db.desks.insert(tx.new_id(), Desk { details: Details { name, area, features } })
+export mutation update(_: Staff, edit db: State, id: Text, change: Edit<Details>) -> Details {
+  details = tidied(db, id, change.over(saved(db, id).details))
+  check_name_is_free(db, id, details.name, field: "name")
+  db.desks.put(id, Desk { details })
+  details
+}
+
+export mutation remove(_: Staff, edit db: State, seen: Seen<ListedDesk>) {
+  id = seen.value.id
+  seen.check_unchanged(listed(id, saved(db, id)))
+  db.desks.remove(id)
+}
+
+pub fn saved(db: State, id: Str) -> Desk {
+  db.desks.get(id) else fail calls.not_found("That desk has been removed.")
+}
+
+fn check_name_is_free(db: State, id: Str, name: Str, field: Str = "") {
+  if db.desks.find(it => it.name, unicode.name_key(name)) is some((other_id, other))
+      and other_id != id {
+    fail calls.invalid("There's already a desk called {other.details.name}.", field: field)
+  }
+}
+
+// Takes the area's spelling from its other desks, so that "east " doesn't start a second East.
+fn tidied(db: State, id: Str, typed: Details) -> Details {
+  neighbors = db.desks.all_with_key(it => it.area, unicode.name_key(typed.area)).limit(2).to_list()
+  area = neighbors.first_where(row => row.0 != id)?.1.details.area else typed.area
+  Details {
+    name: DeskName.of(unicode.trim(typed.name)) else fail calls.invalid("Give the desk a name."),
+    area: AreaName.of(unicode.trim(area)) else fail calls.invalid("Name the area.", field: "area"),
+    features: Feature.all.filter(feature => typed.features.has(feature)),
+    note: typed.note,
   }
 }

@@ -13,11 +13,12 @@ pub type UserName = Text
 
 pub data Desk { details: Details }
 
-pub data DeskIndexes { name: store.Index<Text> }
+pub data DeskIndexes { name: store.Index<Text>, area: store.Index<Text> }
 
 pub DeskIndexes is store.Indexes<Text, Desk> {
   fn add_keys(edit self, _id: Text, row: Desk) {
     @name.add_unique(unicode.name_key(row.details.name))
+    @area.add(unicode.name_key(row.details.area))
   }
 }
 

@@ -1,20 +1,59 @@
-// Every desk in the office.
+// Every desk in the office. A manager adds desks here, and opens one to change it.
+import icons { Icon }
+import ../../src/account
 import ../../src/desks
+import ./desk_dialogs { AddDesksDialog, DeskDialog }
+import ./floor { DeskFace, Floor }
 import ./layout { Shell }
 
-view HomeScreen() at "/" in Shell { <a href="/office">"See the office"</a> }
+view HomeScreen() at "/" in Shell {
+  <a href="/office">"See the office"</a>
+}
 
 view OfficeScreen() at "/office" in Shell {
+  live me = await Server.account.me()
   live all_desks = await Server.desks.list()
+  live areas = Set.of(@all_desks.map(it => Text(it.details.area))).into_list()
+  var is_adding = false
+  var open_id: Text? = none
 
   <title>"Office"</title>
-  <h1>"Office"</h1>
-  for area, in_area in @all_desks.group_by(listed => copy listed.details.area) {
-    <div class="area">
-      <h2>{area}</h2>
-      <ul>
-        for listed in in_area { <li class="desk-name">{listed.details.name}</li> }
-      </ul>
-    </div>
+  <header>
+    <hgroup>
+      <h1>"Office"</h1>
+      <p>{@all_desks.size.with_noun("desk", "desks")}</p>
+    </hgroup>
+    if @me.is_manager {
+      <button class="primary" on.click={@is_adding = true}>
+        <Icon name={icons.plus}/>"Add desks"
+      </button>
+    }
+  </header>
+  if @all_desks.is_empty() {
+    <p class="empty">
+      "There are no desks yet. Add them an area at a time, with one extra to be the spare."
+    </p>
+  } else {
+    <Floor desks={@all_desks}>
+      view tile(listed) {
+        if @me.is_manager {
+          <button
+            class="desk plain"
+            aria-label="Manage {listed.details.name}"
+            on.click={@open_id = listed.id}
+          >
+            <DeskFace listed={listed}/>
+          </button>
+        } else {
+          <div class="desk"><DeskFace listed={listed}/></div>
+        }
+      }
+    </Floor>
+  }
+  if @is_adding {
+    <AddDesksDialog areas={@areas} on.close={@is_adding = false}/>
+  }
+  if @all_desks.first_where(it => it.id == @open_id) is some(listed) {
+    <DeskDialog key={listed.id} listed={listed} on.close={@open_id = none}/>
   }
 }

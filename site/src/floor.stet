@@ -1,0 +1,76 @@
+// The office's desks as tiles, area by area, with filters above them.
+import icons { Icon }
+import text_search
+import ../../share/desk { Feature }
+import ../../src/desks { ListedDesk }
+
+pub view Floor(desks: List<ListedDesk>, tile: view(ListedDesk)) {
+  var search = ""
+  var wanted = List<Feature>()
+  live shown = desks.filter(it => matches(it, @search, @wanted))
+
+  fn toggle(feature: Feature) {
+    if @wanted.has(feature) { @wanted.retain(it => it != feature) } else { @wanted.push(feature) }
+  }
+
+  <div class="floor">
+    <div class="floor-filters">
+      <input
+        type="search"
+        aria-label="Find a desk or a person"
+        placeholder="Find a desk or a person"
+        data-never-store=""
+        value={edit @search}
+      />
+      for feature in Feature.all
+          if @wanted.has(feature) or desks.any(it => it.details.features.has(feature)) {
+        <button class="small" aria-pressed={@wanted.has(feature)} on.click={toggle(feature)}>
+          <FeatureIcon feature={feature}/>
+          {feature.label}
+        </button>
+      }
+    </div>
+    if @shown.is_empty() { <p class="empty">"No desk matches all of that."</p> }
+    for area, in_area in @shown.group_by(it => copy it.details.area) {
+      <div class="area">
+        <h2>{area}</h2>
+        <ul>
+          for listed in in_area { <li>tile(listed)</li> }
+        </ul>
+      </div>
+    }
+  </div>
+}
+
+fn matches(listed: ListedDesk, search: Str, wanted: [Feature]) -> Bool {
+  details = listed.details
+  text: Text = "{details.name} {details.area} {details.note}"
+  wanted.all(feature => details.features.has(feature))
+    and search.split(' ').list().all(word => text_search.contains(text, word))
+}
+
+// What goes inside a tile, which has the class "desk".
+pub view DeskFace(listed: ListedDesk) {
+  <span class="desk-top">
+    <span class="desk-name">{listed.details.name}</span>
+    <span class="desk-features">
+      for feature in listed.details.features {
+        <span role="img" aria-label={feature.label} title={feature.label}>
+          <FeatureIcon feature={feature}/>
+        </span>
+      }
+    </span>
+  </span>
+  if not listed.details.note.is_blank() { <small class="desk-note">{listed.details.note}</small> }
+}
+
+pub view FeatureIcon(feature: Feature) {
+  match feature {
+    :window => <Icon name={icons.sun}/>
+    :standing => <Icon name={icons.arrow_up_down}/>
+    :quiet => <Icon name={icons.volume_off}/>
+    :two_monitors => <Icon name={icons.monitor}/>
+    :near_kitchen => <Icon name={icons.coffee}/>
+    :step_free => <Icon name={icons.accessibility}/>
+  }
+}
