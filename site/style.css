@@ -32,6 +32,11 @@ button.desk:hover { border-color: var(--primary); box-shadow: 0 2px 8px rgb(0 0 
 .desk-name { font-weight: 700; overflow-wrap: anywhere }
 .desk-features, .desk-features span { display: flex; gap: 0.25rem }
 .desk-features svg { width: 0.9375rem; height: 0.9375rem }
+.desk-owner { display: flex; align-items: center; gap: 0.5rem; padding: 0.5rem 0.625rem; font-size: 0.875rem; line-height: 1.2 }
+.desk-owner-name { min-width: 0; overflow-wrap: anywhere }
+.desk-owner .avatar, .empty-chair { flex: none; width: 1.75rem; height: 1.75rem }
+.empty-chair { border: 1.5px dashed var(--input); border-radius: 50% }
+.desk.mine { border-color: var(--foreground); box-shadow: 0 0 0 1px var(--foreground) }
 .desk-note { padding: 0 0.625rem 0.5rem; color: var(--muted-foreground); line-height: 1.3; overflow-wrap: anywhere }
 
 /* Forms */
@@ -40,3 +45,11 @@ button.desk:hover { border-color: var(--primary); box-shadow: 0 2px 8px rgb(0 0 
 .feature-boxes { display: grid; grid-template-columns: repeat(auto-fit, minmax(11rem, 1fr)); gap: 0.5rem }
 .feature-boxes label { display: flex; align-items: center; gap: 0.5rem }
 footer .start { margin-inline-end: auto }
+.seat-form { align-items: end; margin-block: 1rem; padding: 0.875rem; border-radius: var(--radius); background: var(--muted) }
+div.seat-form { align-items: center }
+.seat-form label { flex: 1 }
+
+/* A screen that has just one thing to say */
+.notice { display: grid; justify-items: center; gap: 0.75rem; max-width: 32rem; margin: 3rem auto 1rem; text-align: center }
+.notice > svg { width: 3rem; height: 3rem; color: var(--primary-text) }
+.notice p { color: var(--muted-foreground) }

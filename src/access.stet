@@ -3,12 +3,18 @@
 import calls
 import server/backend { User }
 import ./roles { Role }
+import ./state { State }
 
 pub fn is_manager(user: User) -> Bool { user.role >= Role.manager.rank() }
 pub fn is_admin(user: User) -> Bool { user.role >= Role.admin.rank() }
 
-pub fn check_may_see_office(user: User) {
-  if not is_manager(user) {
+// Anyone can join, so it's the desk from a manager that shows that someone works here.
+pub fn may_see_office(db: State, user: User) -> Bool {
+  is_manager(user) or db.desk_of(user.id) is not none
+}
+
+pub fn check_may_see_office(db: State, user: User) {
+  if not may_see_office(db, user) {
     fail calls.forbidden("Ask your facilities manager to give you a desk.")
   }
 }

@@ -10,12 +10,13 @@ pub type UserName = state.UserName
 
 pub fn name_of(db: State, user_id: Str) -> Text { db.names.get(user_id) else "" }
 
-pub data Me { id: Text, name: Text, is_manager: Bool, is_admin: Bool }
+pub data Me { id: Text, name: Text, may_see_office: Bool, is_manager: Bool, is_admin: Bool }
 
 export query me(user: User, db: State) -> Me {
   Me {
     id: user.id,
     name: name_of(db, user.id),
+    may_see_office: access.may_see_office(db, user),
     is_manager: access.is_manager(user),
     is_admin: access.is_admin(user),
   }

@@ -6,16 +6,24 @@ import server/backend { Staff, Tx, User }
 import ../share/desk { AreaName, DeskName, Details, Feature }
 import ../share/desk_names
 import ./access
+import ./account
 import ./state { Desk, State }
 
-pub data ListedDesk { key id: Text, details: Details }
+pub data Owner { id: Text, name: Text }
+pub data ListedDesk { key id: Text, details: Details, owner: Owner? }
 
-fn listed(id: Str, row: Desk) -> ListedDesk { ListedDesk { id, details: row.details } }
+pub fn owner_of(db: State, desk_id: Str) -> Owner? {
+  db.seats.get(desk_id).map(id => Owner { id, name: account.name_of(db, id) })
+}
+
+fn listed(db: State, id: Str, row: Desk) -> ListedDesk {
+  ListedDesk { id, details: row.details, owner: owner_of(db, id) }
+}
 
 // Gives the desks by area and then by name, with A2 before A10.
 export query list(user: User, db: State) -> List<ListedDesk> {
-  access.check_may_see_office(user)
-  var desks = db.desks.all().map(row => listed(row.key(), row.value()))
+  access.check_may_see_office(db, user)
+  var desks = db.desks.all().map(row => listed(db, row.key(), row.value()))
   text_order.sort_by(edit desks, it => it.details.name)
   text_order.sort_by(edit desks, it => it.details.area)
   desks
@@ -49,7 +57,8 @@ export mutation update(_: Staff, edit db: State, id: Text, change: Edit<Details>
 
 export mutation remove(_: Staff, edit db: State, seen: Seen<ListedDesk>) {
   id = seen.value.id
-  seen.check_unchanged(listed(id, saved(db, id)))
+  seen.check_unchanged(listed(db, id, saved(db, id)))
+  if db.seats.has(id) { fail calls.invalid("Free this desk before you remove it.") }
   db.desks.remove(id)
 }
 

@@ -22,13 +22,29 @@ pub DeskIndexes is store.Indexes<Text, Desk> {
   }
 }
 
+pub data SeatIndexes { owner: store.Index<Text> }
+
+pub SeatIndexes is store.Indexes<Text, Text> {
+  fn add_keys(edit self, _desk_id: Text, owner_id: Text) { @owner.add_unique(owner_id) }
+}
+
 pub type State {
   // By user id. Show these to others, and not email addresses.
   pub names: store.Table<Text, UserName> = store.Table(),
   pub desks: store.Table<Text, Desk, store.InMemory, DeskIndexes> = store.Table(),  // by id
+
+  // The id of each occupied desk's owner, by the desk's. So a desk has room for only one owner, and
+  // the index keeps anyone from having two desks.
+  pub seats: store.Table<Text, Text, store.InMemory, SeatIndexes> = store.Table(),
 }
 
 pub State is store.Tables
+
+pub fn State.desk_of(self, person_id: Str) -> Text? { @seats.find(it => it.owner, person_id)?.0 }
+
+pub fn State.desk_name(self, desk_id: Str) -> Text {
+  @desks.get(desk_id)?.details.name else "A removed desk"
+}
 
 pub const database = saved_state.Database<State>.new()
 
@@ -50,7 +66,7 @@ pub State is saved_state.Stored {
   // This runs after every change, whichever mutation, job or sign-up made it. If a rule is broken,
   // nothing is saved. Each `proved require` has the prover show that no change breaks that rule.
   fn rules(before: State, after: State, edit tx: saved_state.Tx) {
-    State { names, desks } = after
+    State { names, desks, seats } = after
     is_manager = tx.role >= Role.manager.rank()
 
     only_own_name = names.all_changes(before.names, (member_id, _, _) => member_id == tx.user_id)
@@ -59,5 +75,23 @@ pub State is saved_state.Stored {
     same_desks = desks.all_changes(before.desks, (_, _, _) => false)
     kept_desks = tx.keeps_rule("only a manager can change the desks", same_desks or is_manager)
     proved require kept_desks
+
+    same_seats = seats.all_changes(before.seats, (_, _, _) => false)
+    tx.guard_rule("only a manager can change who sits where", same_seats or is_manager)
+
+    only_empty_desks =
+      seats.all_changes(before.seats, (_, was, now) => was is none or now is none or was == now)
+    kept_owners = tx.keeps_rule("nobody is put at an occupied desk", only_empty_desks)
+    proved require kept_owners
+  }
+
+  // A release also tests these on all the rows that it starts with.
+  fn invariants(before: State, after: State, edit checks: saved_state.Checks) {
+    State { desks, seats, .. } = after
+    seats_have_desks = seats.all_changes(
+      before.seats,
+      (id, _, owner) => owner is none or desks.has(id),
+    ) and desks.all_changes(before.desks, (id, _, _) => desks.has(id) or not seats.has(id))
+    checks.guard_rule("nobody sits at a desk that isn't there", seats_have_desks)
   }
 }

@@ -15,6 +15,10 @@ fn desk_called(name: Str) -> Desk { Desk { details: Details { name, area: "East"
 fn office() -> State {
   var office = State {}
   for id in ["a", "b", "c", "spare"] { office.desks.insert(id, desk_called(id)) }
+  for desk, person in Map.of_pairs([("a", "ann"), ("b", "bo"), ("c", "cy")]) {
+    office.seats.put(desk, person)
+  }
+
   office
 }
 
@@ -28,4 +32,19 @@ test "only a manager can change the desks" {
   expect is_allowed(office(), "fay", db => db.desks.put(id, desk_called("Z9")))
   expect not is_allowed(office(), "ann", db => db.desks.put(id, desk_called("Z9")))
   expect not is_allowed(office(), "ann", db => db.desks.remove("spare"))
+}
+
+test "only a manager can change who sits where" {
+  expect is_allowed(office(), "fay", db => db.seats.put("spare", "di"))
+  expect not is_allowed(office(), "di", db => db.seats.put("spare", "di"))
+  expect not is_allowed(office(), "ann", db => db.seats.remove(each("a", "b")))
+}
+
+test "nobody is put at an occupied desk" {
+  expect not is_allowed(office(), "fay", db => db.seats.put("a", "di"))
+}
+
+test "nobody sits at a desk that isn't there" {
+  expect not is_allowed(office(), "fay", db => db.seats.put("nowhere", "di"))
+  expect not is_allowed(office(), "fay", db => db.desks.remove("a"))
 }

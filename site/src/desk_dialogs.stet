@@ -9,6 +9,7 @@ import ../../share/desk_names
 import ../../src/desks { ListedDesk }
 import ./floor { FeatureIcon }
 import ./layout { Field }
+import ./seat_form { SeatForm }
 
 pub view AddDesksDialog(areas: List<Text>, on.close) {
   var names = ""
@@ -16,6 +17,7 @@ pub view AddDesksDialog(areas: List<Text>, on.close) {
 
   <dialog.Dialog aria-label="Add desks" class="desk-dialog" on.close={on.close()}>
     <h2>"Add desks"</h2>
+    // allow(unchecked-edit): This only adds desks. The saved areas are just suggestions.
     <form
       on.submit={
         await Server.desks.add(form)
@@ -85,6 +87,7 @@ fn preview(typed: Str) -> Text {
 pub view DeskDialog(listed: ListedDesk, on.close) {
   <dialog.Dialog aria-label="Desk {listed.details.name}" class="desk-dialog" on.close={on.close()}>
     <h2>"Desk {listed.details.name}"</h2>
+    <SeatForm listed={listed} on.done={on.close()}/>
     <DetailsForm listed={listed} on.close={on.close()}/>
   </dialog.Dialog>
 }

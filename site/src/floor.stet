@@ -1,4 +1,5 @@
 // The office's desks as tiles, area by area, with filters above them.
+import avatar { Avatar }
 import icons { Icon }
 import text_search
 import ../../share/desk { Feature }
@@ -44,7 +45,7 @@ pub view Floor(desks: List<ListedDesk>, tile: view(ListedDesk)) {
 
 fn matches(listed: ListedDesk, search: Str, wanted: [Feature]) -> Bool {
   details = listed.details
-  text: Text = "{details.name} {details.area} {details.note}"
+  text: Text = "{details.name} {details.area} {details.note} {listed.owner?.name else ""}"
   wanted.all(feature => details.features.has(feature))
     and search.split(' ').list().all(word => text_search.contains(text, word))
 }
@@ -60,6 +61,14 @@ pub view DeskFace(listed: ListedDesk) {
         </span>
       }
     </span>
+  </span>
+  <span class="desk-owner" class.muted={listed.owner is none}>
+    if listed.owner is some(owner) {
+      <Avatar name={owner.name} aria-hidden="true"/>
+    } else {
+      <span class="empty-chair"></span>
+    }
+    <span class="desk-owner-name">{listed.owner?.name else "Empty"}</span>
   </span>
   if not listed.details.note.is_blank() { <small class="desk-note">{listed.details.note}</small> }
 }

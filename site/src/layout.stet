@@ -34,7 +34,9 @@ pub view Shell(children: view()) in Layout {
     <header>
       <a class="brand" href="/"><Icon name={icons.refresh_ccw}/>"Desk Reshuffle"</a>
       <nav>
-        <NavLink to="office"><Icon name={icons.layout_grid}/>"Office"</NavLink>
+        if @me.may_see_office {
+          <NavLink to="office"><Icon name={icons.layout_grid}/>"Office"</NavLink>
+        }
         if @me.is_manager {
           <NavLink to="people"><Icon name={icons.users}/>"People"</NavLink>
         }

@@ -6,14 +6,11 @@ import ./desk_dialogs { AddDesksDialog, DeskDialog }
 import ./floor { DeskFace, Floor }
 import ./layout { Shell }
 
-view HomeScreen() at "/" in Shell {
-  <a href="/office">"See the office"</a>
-}
-
 view OfficeScreen() at "/office" in Shell {
   live me = await Server.account.me()
   live all_desks = await Server.desks.list()
   live areas = Set.of(@all_desks.map(it => Text(it.details.area))).into_list()
+  live empty_count = @all_desks.count(it => it.owner is none)
   var is_adding = false
   var open_id: Text? = none
 
@@ -21,7 +18,7 @@ view OfficeScreen() at "/office" in Shell {
   <header>
     <hgroup>
       <h1>"Office"</h1>
-      <p>{@all_desks.size.with_noun("desk", "desks")}</p>
+      <p>"{@all_desks.size.with_noun("desk", "desks")}, {@empty_count} of them empty"</p>
     </hgroup>
     if @me.is_manager {
       <button class="primary" on.click={@is_adding = true}>
@@ -39,13 +36,16 @@ view OfficeScreen() at "/office" in Shell {
         if @me.is_manager {
           <button
             class="desk plain"
+            class.mine={listed.owner?.id == @me.id}
             aria-label="Manage {listed.details.name}"
             on.click={@open_id = listed.id}
           >
             <DeskFace listed={listed}/>
           </button>
         } else {
-          <div class="desk"><DeskFace listed={listed}/></div>
+          <div class="desk" class.mine={listed.owner?.id == @me.id}>
+            <DeskFace listed={listed}/>
+          </div>
         }
       }
     </Floor>

@@ -1,0 +1,47 @@
+// Who sits where, as a manager sets it.
+import calls { Seen }
+import server/backend { Staff, Tx }
+import ./account
+import ./desks { Owner }
+import ./state { State }
+
+// `from` is the desk that the manager saw this person at, in case their screen is out of date.
+export mutation seat(
+  _: Staff,
+  edit db: State,
+  edit tx: Tx,
+  desk_id: Text,
+  person_id: Text,
+  from: Text?,
+) {
+  member = tx.members.get(person_id) else fail calls.not_found("That person has been removed.")
+  name = account.name_of(db, person_id)
+  if member.disabled { fail calls.invalid("{name}'s account is disabled.") }
+  if db.desk_of(person_id) != from {
+    fail calls.invalid("Someone has just changed {name}'s desk.")
+  }
+
+  put(edit db, desk_id, person_id)
+}
+
+export mutation free(_: Staff, edit db: State, desk_id: Text, seen: Seen<Owner>) {
+  owner = desks.owner_of(db, desk_id) else return
+  seen.check_unchanged(owner, message: "{owner.name} sits there now.")
+  release(edit db, owner.id)
+}
+
+// Moves someone to an empty desk, and frees the one that they had.
+pub fn put(edit db: State, desk_id: Str, person_id: Str) {
+  name = desks.saved(db, desk_id).details.name
+  if db.seats.get(desk_id) is some(owner_id) {
+    if owner_id == person_id { return }
+    fail calls.invalid("{account.name_of(db, owner_id)} already sits at {name}.")
+  }
+
+  release(edit db, person_id)
+  db.seats.put(desk_id, person_id)
+}
+
+pub fn release(edit db: State, person_id: Str) {
+  if db.desk_of(person_id) is some(desk_id) { db.seats.remove(desk_id) }
+}
