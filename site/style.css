@@ -53,3 +53,7 @@ div.seat-form { align-items: center }
 .notice { display: grid; justify-items: center; gap: 0.75rem; max-width: 32rem; margin: 3rem auto 1rem; text-align: center }
 .notice > svg { width: 3rem; height: 3rem; color: var(--primary-text) }
 .notice p { color: var(--muted-foreground) }
+
+.person { display: flex; align-items: center; gap: 0.625rem }
+.person > div { display: grid; min-width: 0; line-height: 1.3 }
+.person strong { font-weight: 600 }

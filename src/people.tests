@@ -1,10 +1,11 @@
-import test_tabs { open_tab }
+import test_tabs { css }
 import server/scenarios { TestClient, anonymous, checkpoint }
-import ./account { mailed_code, signed_in }
+import ./account { joined, mailed_code, signed_in }
 import ./main { play }
 import ./people
 import ./reset
 import ./roles { Role }
+import ./seating { admin_with_desks, seating_chart }
 
 // Returns someone whom the admin has invited, and their account's id.
 pub fn invited(name: Str, role: Role = :employee) -> (TestClient, Text) {
@@ -22,19 +23,24 @@ fn id_of(staff: TestClient, name: Str) -> Text {
 test "an admin invites someone as a manager, demotes them, and disables them"
     with scenarios, test_tabs {
   play(() => {
-    (office, since) = (signed_in("admin").open_tab("/account"), checkpoint())
+    (office, since) = (signed_in("admin").open_tab("/"), checkpoint())
     office.click("People")
+    office.click("Invite someone")
     office.type("Their name", "ann")
     office.type("Their email", "ann@example.com")
     office.type("Their role", "manager")
     office.click("Invite")
+    office.click("Done")
     anonymous().send(Server.reset.set_password(mailed_code("ann", since), "a-password"))
 
     ann = signed_in("ann")
     expect ann.send(Server.people.list()).size == 2
-    office.click("Make ann@example.com employee")
+    office.click("Change ann@example.com")
+    office.click("Make employee")
     expect ann.send(Server.people.list()) fails e and e.kind is :forbidden
-    office.click("Disable ann@example.com")
+    office.click("Change ann@example.com")
+    office.click("Disable…")
+    office.click("Disable")
     expect ann.send(Server.people.list()) fails e and e.kind is :signed_out
   })
 }
@@ -56,5 +62,25 @@ test "an admin can disable another, even the first, but not themselves" with sce
     ann.send(Server.people.set_disabled(id_of(ann, "admin"), true))
     expect first.send(Server.people.list()) fails e and e.kind is :signed_out
     expect ann.send(Server.people.set_disabled(ann_id, true)) fails e and e.kind is :forbidden
+  })
+}
+
+test "someone is invited straight to a desk, which a withdrawal frees" with scenarios, test_tabs {
+  play(() => {
+    (admin, _) = (admin_with_desks("A1, A2"), joined("bo"))
+    tab = admin.open_tab("/people")
+    tab.click("Invite someone")
+    tab.type("Their name", "Cy")
+    tab.type("Their email", "cy@example.com")
+    tab.type("Their desk", "A2, East")
+    tab.click("Invite")
+    tab.click("Done")
+    expect tab.texts(css(".person strong")) == ["Admin", "bo", "Cy"]
+    expect tab.texts(css(".person-desk")) == ["", "A2"] and tab.count("Needs a desk") == 1
+    expect tab.is_visible("3 accounts, 1 waiting for a desk")
+
+    tab.click("Change cy@example.com")
+    tab.click("Withdraw the invitation")
+    expect seating_chart(admin) == ""
   })
 }
