@@ -15,6 +15,6 @@ pub fn may_see_office(db: State, user: User) -> Bool {
 
 pub fn check_may_see_office(db: State, user: User) {
   if not may_see_office(db, user) {
-    fail calls.forbidden("Ask your facilities manager to give you a desk.")
+    fail calls.forbidden("Ask your facilities manager to give you a desk.").with_code("needs_desk")
   }
 }

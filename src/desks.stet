@@ -49,6 +49,7 @@ export mutation add(
 }
 
 export mutation update(_: Staff, edit db: State, id: Text, change: Edit<Details>) -> Details {
+  check_is_editable(db)
   details = tidied(db, id, change.over(saved(db, id).details))
   check_name_is_free(db, id, details.name, field: "name")
   db.desks.put(id, Desk { details })
@@ -56,6 +57,7 @@ export mutation update(_: Staff, edit db: State, id: Text, change: Edit<Details>
 }
 
 export mutation remove(_: Staff, edit db: State, seen: Seen<ListedDesk>) {
+  check_is_editable(db)
   id = seen.value.id
   seen.check_unchanged(listed(db, id, saved(db, id)))
   if db.seats.has(id) { fail calls.invalid("Free this desk before you remove it.") }
@@ -64,6 +66,13 @@ export mutation remove(_: Staff, edit db: State, seen: Seen<ListedDesk>) {
 
 pub fn saved(db: State, id: Str) -> Desk {
   db.desks.get(id) else fail calls.not_found("That desk has been removed.")
+}
+
+// Otherwise someone could rank a window desk, and be given what has since become a basement one.
+fn check_is_editable(db: State) {
+  if db.under_way() is not none {
+    fail calls.invalid("Desks can't be edited or removed until the reshuffle is over.")
+  }
 }
 
 fn check_name_is_free(db: State, id: Str, name: Str, field: Str = "") {

@@ -6,6 +6,7 @@ import ./account_mail
 import ./desks
 import ./people
 import ./reset
+import ./reshuffles
 import ./seating
 import ./state { database }
 
@@ -22,6 +23,7 @@ pub fn add(edit router: backend.Router) {
   desks.add_routes(edit router)
   people.add_routes(edit router)
   reset.add_routes(edit router)
+  reshuffles.add_routes(edit router)
   seating.add_routes(edit router)
   backend.add_sign_out(edit router, database)
   router.background(() => account_mail.send_codes(database))

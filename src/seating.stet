@@ -38,6 +38,10 @@ pub fn put(edit db: State, desk_id: Str, person_id: Str) {
     fail calls.invalid("{account.name_of(db, owner_id)} already sits at {name}.")
   }
 
+  if db.under_way()?.1.spare_id == desk_id {
+    fail calls.invalid("{name} is the spare, so it has to stay empty.")
+  }
+
   release(edit db, person_id)
   db.seats.put(desk_id, person_id)
 }

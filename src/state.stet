@@ -5,7 +5,9 @@ import server/members
 import server/saved_state
 import server/store
 import ../share/desk { Details }
+import ../share/schedule { Phase, Schedule }
 import ./roles { Role }
+import ./rule
 
 // A form shows the message that follows each `where`.
 pub type UserName = Text
@@ -28,6 +30,17 @@ pub SeatIndexes is store.Indexes<Text, Text> {
   fn add_keys(edit self, _desk_id: Text, owner_id: Text) { @owner.add_unique(owner_id) }
 }
 
+pub data Reshuffle { schedule: Schedule, spare_id: Text, phase: Phase = :open }
+
+pub data ReshuffleIndexes { under_way: store.Index<Text> }
+
+pub ReshuffleIndexes is store.Indexes<Text, Reshuffle> {
+  fn add_keys(edit self, _id: Text, reshuffle: Reshuffle) {
+    // They would share this key, so there can't be two under way.
+    if reshuffle.phase is :open | :moving { @under_way.add_unique("") }
+  }
+}
+
 pub type State {
   // By user id. Show these to others, and not email addresses.
   pub names: store.Table<Text, UserName> = store.Table(),
@@ -36,6 +49,9 @@ pub type State {
   // The id of each occupied desk's owner, by the desk's. So a desk has room for only one owner, and
   // the index keeps anyone from having two desks.
   pub seats: store.Table<Text, Text, store.InMemory, SeatIndexes> = store.Table(),
+
+  // By id, so the oldest comes first.
+  pub reshuffles: store.Table<Text, Reshuffle, store.InMemory, ReshuffleIndexes> = store.Table(),
 }
 
 pub State is store.Tables
@@ -44,6 +60,12 @@ pub fn State.desk_of(self, person_id: Str) -> Text? { @seats.find(it => it.owner
 
 pub fn State.desk_name(self, desk_id: Str) -> Text {
   @desks.get(desk_id)?.details.name else "A removed desk"
+}
+
+pub fn State.under_way(self) -> (Text, Reshuffle)? { @reshuffles.find(it => it.under_way, "") }
+
+pub fn State.latest(self) -> (Text, Reshuffle)? {
+  @reshuffles.all().reversed().limit(1).to_list().first()
 }
 
 pub const database = saved_state.Database<State>.new()
@@ -66,23 +88,49 @@ pub State is saved_state.Stored {
   // This runs after every change, whichever mutation, job or sign-up made it. If a rule is broken,
   // nothing is saved. Each `proved require` has the prover show that no change breaks that rule.
   fn rules(before: State, after: State, edit tx: saved_state.Tx) {
-    State { names, desks, seats } = after
+    State { names, desks: _, seats: _, reshuffles: _ } = after
     is_manager = tx.role >= Role.manager.rank()
 
     only_own_name = names.all_changes(before.names, (member_id, _, _) => member_id == tx.user_id)
     tx.guard_rule("only a manager can set someone else's name", only_own_name or is_manager)
 
-    same_desks = desks.all_changes(before.desks, (_, _, _) => false)
-    kept_desks = tx.keeps_rule("only a manager can change the desks", same_desks or is_manager)
+    kept_desks = tx.keeps_rule(
+      "only a manager can change the desks",
+      is_manager or rule.desks_are_unchanged(before, after),
+    )
     proved require kept_desks
 
-    same_seats = seats.all_changes(before.seats, (_, _, _) => false)
-    tx.guard_rule("only a manager can change who sits where", same_seats or is_manager)
+    kept_ranked_desks = tx.keeps_rule(
+      "no desk is edited or removed during a reshuffle",
+      rule.desks_stay_as_ranked(before, after),
+    )
+    proved require kept_ranked_desks
 
-    only_empty_desks =
-      seats.all_changes(before.seats, (_, was, now) => was is none or now is none or was == now)
-    kept_owners = tx.keeps_rule("nobody is put at an occupied desk", only_empty_desks)
+    tx.guard_rule(
+      "only a manager can change who sits where",
+      is_manager or rule.seats_are_unchanged(before, after),
+    )
+
+    kept_owners = tx.keeps_rule(
+      "nobody is put at an occupied desk",
+      rule.only_empty_desks_are_given(before, after),
+    )
     proved require kept_owners
+
+    tx.guard_rule(
+      "the spare stays empty while ranking is open",
+      rule.spare_is_empty_while_open(after),
+    )
+    tx.guard_rule(
+      "only a manager can run a reshuffle",
+      is_manager or rule.reshuffles_are_unchanged(before, after),
+    )
+
+    kept_order = tx.keeps_rule(
+      "a reshuffle is never opened again",
+      rule.reshuffles_only_go_forward(before, after),
+    )
+    proved require kept_order
   }
 
   // A release also tests these on all the rows that it starts with.

@@ -48,3 +48,47 @@ test "nobody sits at a desk that isn't there" {
   expect not is_allowed(office(), "fay", db => db.seats.put("nowhere", "di"))
   expect not is_allowed(office(), "fay", db => db.desks.remove("a"))
 }
+
+const closing_time = Moment.epoch() + 1h
+
+fn reshuffle_in(phase: Phase) -> Reshuffle {
+  Reshuffle {
+    schedule: Schedule { title: "Swap", closes_at: closing_time },
+    spare_id: "spare",
+    phase,
+  }
+}
+
+fn office_in(phase: Phase) -> State {
+  var db = office()
+  db.reshuffles.put("r", reshuffle_in(phase))
+  db
+}
+
+test "no desk is edited or removed during a reshuffle" {
+  during = office_in(each(:open, :moving))
+  expect is_allowed(during, "fay", db => db.desks.put("new", desk_called("Z9")))
+  expect not is_allowed(during, "fay", db => db.desks.put("a", desk_called("Z9")))
+  expect not is_allowed(during, "fay", db => db.desks.remove("spare"))
+  expect is_allowed(office_in(:finished), "fay", db => db.desks.put("a", desk_called("Z9")))
+}
+
+test "the spare stays empty while ranking is open" {
+  expect not is_allowed(office_in(:open), "fay", db => db.seats.put("spare", "di"))
+}
+
+test "only a manager can run a reshuffle" {
+  expect is_allowed(office(), "fay", db => db.reshuffles.put("r", reshuffle_in(:open)))
+  expect not is_allowed(office(), "ann", db => db.reshuffles.put("r", reshuffle_in(:open)))
+  expect not is_allowed(
+    office_in(:open),
+    "ann",
+    db => db.reshuffles.put("r", reshuffle_in(:canceled)),
+  )
+}
+
+test "a reshuffle is never opened again" {
+  closed = office_in(each(:moving, :finished, :canceled))
+  expect not is_allowed(closed, "fay", db => db.reshuffles.put("r", reshuffle_in(:open)))
+  expect not is_allowed(closed, "fay", db => db.reshuffles.remove("r"))
+}

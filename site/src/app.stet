@@ -8,6 +8,7 @@ import ./office_screen
 import ./people_screen
 import ./reset_screens
 import ./sign_in { SignInForm }
+import ./waiting { Waiting }
 
 const config = site.Config {}
 
@@ -17,6 +18,8 @@ view ErrorPage(error: CallError) at else in Lobby {
   // If a session has just ended, the layout is already offering a sign-in.
   if error.kind is :signed_out and not Server.session_ended {
     <SignInForm/>
+  } else if error.code == "needs_desk" {
+    <Waiting/>
   } else {
     <h1>{error.message}</h1>
     <a href="/">"Go to the first page"</a>

@@ -1,20 +1,45 @@
-// The first screen.
+// The first screen, which shows whatever phase the latest reshuffle is in.
 import icons { Icon }
-import ../../src/account
+import ../../src/account { Me }
+import ../../src/desks { ListedDesk }
+import ../../src/reshuffles
 import ./layout { Shell }
+import ./open_header { OpenHeader }
+import ./schedule_dialogs { OpenButton }
 
 view HomeScreen() at "/" in Shell {
   live me = await Server.account.me()
+  live all_desks = await Server.desks.list()
+  live latest = await Server.reshuffles.latest()
 
-  if @me.may_see_office {
-    <a href="/office">"See the office"</a>
+  if @latest is some(reshuffle) and reshuffle.phase is :open {
+    <OpenHeader reshuffle={reshuffle} is_manager={@me.is_manager}/>
   } else {
-    <div class="notice">
-      <Icon name={icons.armchair}/>
-      <h1>"Welcome, {@me.name}"</h1>
-      <p>
-        "Ask your facilities manager to put you at your desk. The office will show up here as soon as they have."
-      </p>
-    </div>
+    if @latest is some(canceled) {
+      <p class="alert">"“{canceled.schedule.title}” was canceled, and nobody moved."</p>
+    }
+    <NothingOpen me={@me} desks={@all_desks}/>
   }
+}
+
+view NothingOpen(me: Me, desks: List<ListedDesk>) {
+  live seated = desks.count(it => it.owner is not none)
+
+  <div class="notice">
+    <Icon name={icons.armchair}/>
+    <h1>"No reshuffle is open"</h1>
+    if desks.first_where(it => it.owner?.id == me.id) is some(own) {
+      <p>"You sit at {own.details.name}, in {own.details.area}."</p>
+    }
+    if me.is_manager and @seated < 2 {
+      <p>"First list the desks and who sits at each. Leave one empty, to be the spare."</p>
+      <a class="button primary" href="/office">"Set up the office"</a>
+    } else if me.is_manager {
+      <OpenButton desks={desks}/>
+    } else {
+      <p>
+        "When your facilities manager opens one, you can rank the desks that you'd rather have."
+      </p>
+    }
+  </div>
 }

@@ -34,6 +34,7 @@ pub view Shell(children: view()) in Layout {
     <header>
       <a class="brand" href="/"><Icon name={icons.refresh_ccw}/>"Desk Reshuffle"</a>
       <nav>
+        <NavLink to=""><Icon name={icons.shuffle}/>"Reshuffle"</NavLink>
         if @me.may_see_office {
           <NavLink to="office"><Icon name={icons.layout_grid}/>"Office"</NavLink>
         }

@@ -1,0 +1,72 @@
+// Opening a reshuffle, changing its schedule and calling it off.
+import calls { Edit }
+import server/backend { Staff, Tx, User }
+import ../share/schedule { Phase, Schedule }
+import ./access
+import ./desks
+import ./state { Reshuffle, State }
+
+pub data Summary { key id: Text, schedule: Schedule, phase: Phase, spare_id: Text }
+
+pub fn summary(id: Str, reshuffle: Reshuffle) -> Summary {
+  Summary { id, schedule: reshuffle.schedule, phase: reshuffle.phase, spare_id: reshuffle.spare_id }
+}
+
+export query latest(user: User, db: State) -> Summary? {
+  access.check_may_see_office(db, user)
+  (id, reshuffle) = try db.latest()
+  summary(id, reshuffle)
+}
+
+export mutation open(_: Staff, edit db: State, edit tx: Tx, schedule: Schedule, spare_id: Text) {
+  if db.under_way() is some((_, other)) {
+    fail calls.invalid("“{other.schedule.title}” is still under way.")
+  }
+
+  check_is_ahead(schedule, tx.now)
+  name = desks.saved(db, spare_id).details.name
+  if db.seats.has(spare_id) {
+    fail calls.invalid("The spare has to be empty, and someone sits at {name}.", field: "spare_id")
+  }
+
+  db.reshuffles.insert(tx.new_id(), Reshuffle { schedule, spare_id })
+}
+
+export mutation reschedule(
+  _: Staff,
+  edit db: State,
+  edit tx: Tx,
+  id: Text,
+  change: Edit<Schedule>,
+) -> Schedule {
+  reshuffle = still_open(db, id, tx.now)
+  schedule = change.over(reshuffle.schedule)
+  check_is_ahead(schedule, tx.now)
+  db.reshuffles.put(id, Reshuffle { ..reshuffle, schedule })
+  schedule
+}
+
+export mutation cancel(_: Staff, edit db: State, edit tx: Tx, id: Text) {
+  db.reshuffles.put(id, Reshuffle { ..still_open(db, id, tx.now), phase: :canceled })
+}
+
+pub fn saved(db: State, id: Str) -> Reshuffle {
+  db.reshuffles.get(id) else fail calls.not_found("There's no such reshuffle.")
+}
+
+// This looks at the time as well as the phase, since the closing may run a little late.
+pub fn still_open(db: State, id: Str, now: Moment) -> Reshuffle {
+  reshuffle = saved(db, id)
+  if reshuffle.phase is :canceled { fail calls.invalid("This reshuffle has been canceled.") }
+  if reshuffle.phase != :open or now >= reshuffle.schedule.closes_at {
+    fail calls.invalid("Ranking has closed.")
+  }
+
+  reshuffle
+}
+
+fn check_is_ahead(schedule: Schedule, now: Moment) {
+  if schedule.closes_at <= now {
+    fail calls.invalid("Choose a time that's still ahead.", field: "closes_at")
+  }
+}

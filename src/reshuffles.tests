@@ -1,0 +1,102 @@
+import calls { Seen }
+import test_tabs { css }
+import server/scenarios { TestClient }
+import ../share/desk { Details }
+import ./main { play }
+import ./seating { admin_with_desks, desk_id, id_of, seated }
+
+with scenarios
+
+// Ann, Bo, Cy and Di sit at A, B, C and D. E is empty, and so is the spare, S.
+pub data Cast { admin: TestClient, ann: TestClient, bo: TestClient, cy: TestClient, di: TestClient }
+
+pub fn seated_cast() -> Cast {
+  admin = admin_with_desks("A, B, C, D, E, S")
+  (ann, bo) = (seated(admin, "ann", "A"), seated(admin, "bo", "B"))
+  (cy, di) = (seated(admin, "cy", "C"), seated(admin, "di", "D"))
+  Cast { admin, ann, bo, cy, di }
+}
+
+pub fn closing_in(time: Duration) -> Schedule {
+  Schedule { title: "Spring swap", closes_at: Clock.now() + time }
+}
+
+// Opens a reshuffle that closes in an hour, and returns its id.
+pub fn open_one(admin: TestClient) -> Text {
+  admin.send(Server.reshuffles.open(closing_in(1h), desk_id(admin, "S")))
+  latest_of(admin).id
+}
+
+pub fn latest_of(client: TestClient) -> Summary {
+  client.send(Server.reshuffles.latest()) else panic("there's none")
+}
+
+test "a manager opens a reshuffle, moves its closing time, and cancels it" with test_tabs {
+  play(() => {
+    cast = seated_cast()
+    tab = cast.admin.open_tab("/")
+    tab.click("Open a reshuffle")
+    expect tab.texts(css("dialog option")) == ["E, East", "S, East"]
+    tab.type("Ranking closes", "2027-02-26T17:00")
+    tab.click("Open ranking")
+    expect tab.is_visible("Choose a time that's still ahead.")
+    tab.type("Ranking closes", "2027-03-05T17:00")
+    tab.type("Spare desk", "S, East")
+    tab.click("Open ranking")
+    expect tab.texts(css("h1")) == ["2027 desk reshuffle"]
+    expect latest_of(cast.ann).spare_id == desk_id(cast.ann, "S")
+
+    tab.click("Manage")
+    tab.click("Change the schedule…")
+    tab.type("Ranking closes", "2027-03-08T12:30")
+    tab.click("Save")
+    expect "{latest_of(cast.ann).schedule.closes_at}".starts_with("2027-03-08T12:30:00")
+
+    tab.click("Manage")
+    tab.click("Cancel the reshuffle…")
+    tab.click("Cancel it")
+    expect cast.ann.open_tab("/", browser: "ann")
+      .is_visible("“2027 desk reshuffle” was canceled, and nobody moved.")
+  })
+}
+
+test "a reshuffle needs an empty spare, and the last one to be over" {
+  play(() => {
+    admin = seated_cast().admin
+    expect admin.send(Server.reshuffles.open(closing_in(1h), desk_id(admin, "A"))) fails e
+      and e.message == "The spare has to be empty, and someone sits at A."
+    id = open_one(admin)
+    expect open_one(admin) fails e and e.message == "“Spring swap” is still under way."
+    admin.send(Server.reshuffles.cancel(id))
+    expect open_one(admin) != id
+    expect admin.send(Server.reshuffles.cancel(id)) fails e and e.message.contains("canceled")
+  })
+}
+
+test "an employee can't open, reschedule or cancel a reshuffle" {
+  play(() => {
+    Cast { admin, ann, .. } = seated_cast()
+    expect open_one(ann) fails e and e.kind is :forbidden
+    id = open_one(admin)
+    change = Edit.of(latest_of(ann).schedule, closing_in(5h))
+    expect ann.send(Server.reshuffles.reschedule(id, change)) fails e and e.kind is :forbidden
+    expect ann.send(Server.reshuffles.cancel(id)) fails e and e.kind is :forbidden
+  })
+}
+
+test "while ranking is open, desks stay as they are and the spare stays empty" {
+  play(() => {
+    Cast { admin, ann, .. } = seated_cast()
+    _ = open_one(admin)
+    empty = copy admin.send(Server.desks.list())[4]
+    rename = Edit.of(empty.details, Details { ..empty.details, name: "F" })
+    expect admin.send(Server.desks.update(empty.id, rename)) fails e
+      and e.message.contains("until the reshuffle is over")
+    expect admin.send(Server.desks.remove(Seen.of(empty))) fails e
+      and e.message.contains("until the reshuffle is over")
+    expect admin.send(
+      Server.seating.seat(desk_id(admin, "S"), id_of(ann), desk_id(admin, "A"))
+    ) fails e and e.message == "S is the spare, so it has to stay empty."
+    admin.send(Server.desks.add("F", "East", []))
+  })
+}
