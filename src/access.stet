@@ -2,8 +2,9 @@
 // themselves. The exception is an export that takes `Staff`, which only a manager can call.
 import calls
 import server/backend { User }
+import server/private_rows
 import ./roles { Role }
-import ./state { State }
+import ./state { Ranking, State }
 
 pub fn is_manager(user: User) -> Bool { user.role >= Role.manager.rank() }
 pub fn is_admin(user: User) -> Bool { user.role >= Role.admin.rank() }
@@ -17,4 +18,16 @@ pub fn check_may_see_office(db: State, user: User) {
   if not may_see_office(db, user) {
     fail calls.forbidden("Ask your facilities manager to give you a desk.").with_code("needs_desk")
   }
+}
+
+pub fn check_may_rank(db: State, user: User) {
+  if db.desk_of(user.id) is none { fail calls.forbidden("You need a desk to take part.") }
+}
+
+// There's no exception here for a manager or an admin.
+pub fn own_ranking(db: State, user: User, reshuffle_id: Str) -> Ranking? {
+  claim if result is not none { db.rankings.row((reshuffle_id, user.id))?.owner == user.id }
+
+  stored = try db.rankings.get((reshuffle_id, user.id))
+  stored.read(private_rows.read_as(user.id))
 }

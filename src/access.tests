@@ -1,18 +1,29 @@
+import calls { Edit, Seen }
 import server/access_test { Customer }
-import server/scenarios { anonymous }
+import server/scenarios { TestClient, anonymous }
 import server/two_worlds
 import ./account { joined, signed_in }
+import ./desks
 import ./main { play }
 import ./people { invited }
-import ./seating
+import ./rankings
+import ./reset
+import ./reshuffles { Cast, latest_of, open_one, seated_cast }
+import ./seating { admin_with_desks, desk_id, id_of, seated }
 
 // This fails if a user can see or change what's another's, or use what's only for staff. It finds
 // each export by itself. What the whole office is meant to share is listed here.
 test "each route keeps users apart" with scenarios {
   set_time_limit(5m)
-  access_test.run(play, set_up_users, [
+  access_test.run(play_while_open, set_up_users, [
     :shared("/_calls/account/join"),
     :shared("/_calls/reset/*"),
+    :shared("/_calls/desks/list"),
+    :shared("/_calls/reshuffles/latest"),
+
+    // Everyone ranks the same desks in the same reshuffle.
+    :shared_input("/_calls/rankings/*", "reshuffle_id"),
+    :shared_input("/_calls/rankings/change", "add"),
   ])
 }
 
@@ -33,16 +44,60 @@ test "only staff can tell what a member's email address is" with scenarios {
   })
 }
 
+test "nobody else can tell what's in a ranking, not even an admin" with scenarios {
+  set_time_limit(5m)
+  two_worlds.run(play, worlds => {
+    Cast { admin, ann, bo, .. } = seated_cast()
+    (id, own) = (open_one(admin), desk_id(ann, "A"))
+    (b, c) = (desk_id(ann, "B"), desk_id(ann, "C"))
+    _ = worlds.secretly_either(
+      owner: ann,
+      outsiders: [admin, bo, anonymous()],
+      () => ann.post_call(Server.rankings.change(id, own, :add(b))),
+      () => ann.post_call(Server.rankings.change(id, own, :add(c))),
+    )
+
+    // The test can't make up these calls. A refusal mustn't depend on who wants the desk.
+    wanted = copy admin.send(Server.desks.list())[1]
+    for outsider in [admin, bo, anonymous()] {
+      _ = outsider.post_call(Server.desks.update(b, Edit.of(wanted.details, wanted.details)))
+      _ = outsider.post_call(Server.desks.remove(Seen.of(wanted)))
+      _ = outsider.post_call(Server.people.withdraw(id_of(ann)))
+      _ = outsider.post_call(Server.reset.set_password("a-code", "a-password"))
+    }
+  })
+}
+
 // List what a lower role may use after `except`, so that a route that's added later is refused too.
 const only_for_admins = """
   /_calls/people/* except /_calls/people/list /_calls/people/invite /_calls/people/withdraw
   /_calls/people/set_disabled
   """
 
-// This is called for each of two users, on one server. If the test can't make an export work, it
-// prints a line to add here, and a release waits for that.
+const only_with_a_desk =
+  "/_calls/* except /_calls/account/* /_calls/reset/* /_calls/session /_calls/sign_out"
+
+fn play_while_open(scene: fn()) {
+  play(() => {
+    _ = open_one(admin_with_desks("S"))
+    scene()
+  })
+}
+
+// Seats two people, and has the first rank the second's desk.
+fn ranking_user(admin: TestClient, name: Str) -> TestClient {
+  admin.send(Server.desks.add("{name} 1 to {name} 2", "East", []))
+  (user, _) = (seated(admin, name, "{name} 1"), seated(admin, "near-{name}", "{name} 2"))
+  (id, own) = (latest_of(user).id, desk_id(user, "{name} 1"))
+  user.send(Server.rankings.change(id, own, :add(desk_id(user, "{name} 2"))))
+  user.send(Server.rankings.confirm(id, own))
+  user
+}
+
+// This is called for each of two users, on one server.
 fn set_up_users(name: Str) -> Customer {
-  (user, signed_out, admin) = (joined(name), joined("old-{name}"), signed_in("admin"))
+  (signed_out, admin) = (joined("old-{name}"), signed_in("admin"))
+  user = ranking_user(admin, name)
   expect signed_out.post("/_calls/sign_out", "").status() == 204
   ((clerk, _), (leaver, leaver_id)) =
     (invited("clerk-{name}", :manager), invited("left-{name}", :manager))
@@ -50,9 +105,15 @@ fn set_up_users(name: Str) -> Customer {
     people: [user],
     staff: [copy admin, copy clerk],  // They may see every user's data.
     staff_only: [
-      "/_calls/people/*", "/_calls/desks/*", "/_calls/seating/*", "/_calls/reshuffles/*",
+      "/_calls/people/*", "/_calls/seating/*", "/_calls/desks/add", "/_calls/desks/update",
+      "/_calls/desks/remove", "/_calls/reshuffles/open", "/_calls/reshuffles/reschedule",
+      "/_calls/reshuffles/cancel",
     ],
-    refused: [(signed_out, "/_calls/account/me"), (clerk, only_for_admins)],
+    refused: [
+      (signed_out, "/_calls/account/me"),
+      (clerk, only_for_admins),
+      (joined("new-{name}"), only_with_a_desk),
+    ],
     leavers: [(leaver, admin.new_call(Server.people.set_disabled(leaver_id, true)))],
   }
 }

@@ -6,16 +6,20 @@ import ./access
 import ./desks
 import ./state { Reshuffle, State }
 
-pub data Summary { key id: Text, schedule: Schedule, phase: Phase, spare_id: Text }
-
-pub fn summary(id: Str, reshuffle: Reshuffle) -> Summary {
-  Summary { id, schedule: reshuffle.schedule, phase: reshuffle.phase, spare_id: reshuffle.spare_id }
-}
+// `entered` is how many of those with a desk have a ranking.
+pub data Summary { key id: Text, schedule: Schedule, phase: Phase, spare_id: Text, entered: Int }
 
 export query latest(user: User, db: State) -> Summary? {
   access.check_may_see_office(db, user)
   (id, reshuffle) = try db.latest()
-  summary(id, reshuffle)
+  entered = db.seats.all().values().count(person_id => db.rankings.has((id, person_id)))
+  Summary {
+    id,
+    schedule: reshuffle.schedule,
+    phase: reshuffle.phase,
+    spare_id: reshuffle.spare_id,
+    entered,
+  }
 }
 
 export mutation open(_: Staff, edit db: State, edit tx: Tx, schedule: Schedule, spare_id: Text) {

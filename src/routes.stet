@@ -5,6 +5,7 @@ import ./account
 import ./account_mail
 import ./desks
 import ./people
+import ./rankings
 import ./reset
 import ./reshuffles
 import ./seating
@@ -22,6 +23,7 @@ pub fn add(edit router: backend.Router) {
   account.add_routes(edit router)
   desks.add_routes(edit router)
   people.add_routes(edit router)
+  rankings.add_routes(edit router)
   reset.add_routes(edit router)
   reshuffles.add_routes(edit router)
   seating.add_routes(edit router)

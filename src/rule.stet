@@ -41,3 +41,18 @@ table may_follow(was: Phase?, now: Phase?) -> Bool {
   some(:moving) | some(:moving) or some(:finished) => true
   _             | _                                => false
 }
+
+pub fn only_own_rankings_change(before: State, after: State, user_id: Str) -> Bool {
+  after.rankings.all_changes(
+    before.rankings,
+    (key, _, now) => key.1 == user_id and (now is none or now?.owner == user_id),
+  )
+}
+
+pub fn rankings_change_in_time(before: State, after: State, now: Moment) -> Bool {
+  after.rankings.all_changes(before.rankings, (key, _, _) => {
+    before.reshuffles.get(key.0) is some(reshuffle)
+      and reshuffle.phase is :open
+      and now < reshuffle.schedule.closes_at
+  })
+}

@@ -2,6 +2,7 @@
 // synced to a log on disk before the reply is sent.
 import unicode
 import server/members
+import server/private_rows { Private }
 import server/saved_state
 import server/store
 import ../share/desk { Details }
@@ -41,6 +42,10 @@ pub ReshuffleIndexes is store.Indexes<Text, Reshuffle> {
   }
 }
 
+// The desks that someone would rather have than `own_desk_id`, best first. It says nothing about
+// any other desk, so it only counts while they still sit there.
+pub data Ranking { own_desk_id: Text, choices: List<Text> }
+
 pub type State {
   // By user id. Show these to others, and not email addresses.
   pub names: store.Table<Text, UserName> = store.Table(),
@@ -52,6 +57,9 @@ pub type State {
 
   // By id, so the oldest comes first.
   pub reshuffles: store.Table<Text, Reshuffle, store.InMemory, ReshuffleIndexes> = store.Table(),
+
+  // By reshuffle and author. Only those who have ranked a desk have one.
+  pub rankings: store.Table<(Text, Text), Private<Ranking>> = store.Table(),
 }
 
 pub State is store.Tables
@@ -88,7 +96,7 @@ pub State is saved_state.Stored {
   // This runs after every change, whichever mutation, job or sign-up made it. If a rule is broken,
   // nothing is saved. Each `proved require` has the prover show that no change breaks that rule.
   fn rules(before: State, after: State, edit tx: saved_state.Tx) {
-    State { names, desks: _, seats: _, reshuffles: _ } = after
+    State { names, desks: _, seats: _, reshuffles: _, rankings: _ } = after
     is_manager = tx.role >= Role.manager.rank()
 
     only_own_name = names.all_changes(before.names, (member_id, _, _) => member_id == tx.user_id)
@@ -131,6 +139,18 @@ pub State is saved_state.Stored {
       rule.reshuffles_only_go_forward(before, after),
     )
     proved require kept_order
+
+    kept_authors = tx.keeps_rule(
+      "only its author can change a ranking",
+      rule.only_own_rankings_change(before, after, tx.user_id),
+    )
+    proved require kept_authors
+
+    kept_deadline = tx.keeps_rule(
+      "no ranking changes after the closing time",
+      rule.rankings_change_in_time(before, after, tx.now),
+    )
+    proved require kept_deadline
   }
 
   // A release also tests these on all the rows that it starts with.

@@ -2,9 +2,14 @@
 // would notice if a rule were weakened or removed.
 
 // Returns whether the rules let `user_id` make this edit. "fay" is the facilities manager.
-fn is_allowed(before: State, user_id: Str, make_edit: fn(edit State)) -> Bool {
+fn is_allowed(
+  before: State,
+  user_id: Str,
+  now: Moment = Moment.epoch(),
+  make_edit: fn(edit State),
+) -> Bool {
   role = if user_id == "fay" { Role.manager } else { Role.employee }
-  var after = copy before, tx = saved_state.fake_tx(user_id, Moment.epoch(), role.rank())
+  var after = copy before, tx = saved_state.fake_tx(user_id, now, role.rank())
   make_edit(edit after)
   saved_state.run_rules(before, after, edit tx)
   tx.broken_rule is none
@@ -91,4 +96,36 @@ test "a reshuffle is never opened again" {
   closed = office_in(each(:moving, :finished, :canceled))
   expect not is_allowed(closed, "fay", db => db.reshuffles.put("r", reshuffle_in(:open)))
   expect not is_allowed(closed, "fay", db => db.reshuffles.remove("r"))
+}
+
+fn put_ranking(edit db: State, author: Str, own_desk_id: Str, choice: Str) {
+  db.rankings.put(("r", author), Private(author, Ranking { own_desk_id, choices: [choice] }))
+}
+
+test "only its author can change a ranking" {
+  var ranked = office_in(:open)
+  put_ranking(edit ranked, "ann", "a", "b")
+  expect is_allowed(ranked, "ann", db => put_ranking(edit db, "ann", "a", "c"))
+  expect not is_allowed(ranked, each("bo", "fay", ""), db => put_ranking(edit db, "ann", "a", "c"))
+  expect not is_allowed(ranked, each("bo", "fay", ""), db => db.rankings.remove(("r", "ann")))
+}
+
+test "no ranking changes after the closing time" {
+  expect is_allowed(
+    office_in(:open),
+    "ann",
+    closing_time - 1ms,
+    db => put_ranking(edit db, "ann", "a", "b"),
+  )
+  expect not is_allowed(
+    office_in(:open),
+    "ann",
+    closing_time,
+    db => put_ranking(edit db, "ann", "a", "b"),
+  )
+  expect not is_allowed(
+    office_in(each(:moving, :canceled)),
+    "ann",
+    db => put_ranking(edit db, "ann", "a", "b"),
+  )
 }

@@ -37,6 +37,7 @@ view OwnerPicker(desk_id: Str, on.done) {
     await on.done()
   }
 
+  // allow(unchecked-edit): The field starts blank, and the server only fills a desk that's empty.
   <form class="row seat-form" on.submit={await seat(form)}>
     <label>
       "Who sits here"

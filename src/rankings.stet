@@ -1,0 +1,90 @@
+// Each person's own ranking. No export here takes a person's id, so none can reach anyone else's.
+import calls
+import server/backend { Tx, User }
+import server/private_rows { Private }
+import ../share/ranking { Change }
+import ./access
+import ./desks
+import ./reshuffles
+import ./state { Ranking, State }
+
+// `choices` are the desks that its author would rather have than `own_desk_id`, best first.
+pub data MyRanking { own_desk_id: Text, choices: List<Text> }
+
+// Gives the user's ranking in a reshuffle, or in the latest if they name none.
+export query mine(user: User, db: State, reshuffle_id: Text?) -> MyRanking? {
+  access.check_may_see_office(db, user)
+  id = reshuffle_id else (try db.latest()).0
+  saved = try access.own_ranking(db, user, id)
+  is_open = db.reshuffles.get(id)?.phase == :open
+  choices = if is_open and db.desk_of(user.id) is some(desk_id) {
+    above(saved.choices, desk_id)
+  } else {
+    saved.choices
+  }
+
+  if choices.is_empty() { none } else { MyRanking { own_desk_id: saved.own_desk_id, choices } }
+}
+
+// `own_desk_id` is the desk that the screen showed as the user's, and so the one that they're
+// comparing the others with.
+export mutation change(
+  user: User,
+  edit db: State,
+  edit tx: Tx,
+  reshuffle_id: Text,
+  own_desk_id: Text,
+  step: Change,
+) {
+  var mine = to_edit(db, user, tx.now, reshuffle_id, own_desk_id)
+  if step is :add(desk_id) { check_is_on_offer(db, desk_id, own_desk_id) }
+  ranking.apply(edit mine.choices, step)
+  save(edit db, tx, reshuffle_id, mine)
+}
+
+// Takes a ranking off hold, for someone who has been reseated since they made it.
+export mutation confirm(
+  user: User,
+  edit db: State,
+  edit tx: Tx,
+  reshuffle_id: Text,
+  own_desk_id: Text,
+) {
+  mine = to_edit(db, user, tx.now, reshuffle_id, own_desk_id)
+  save(edit db, tx, reshuffle_id, Ranking { ..mine, own_desk_id })
+}
+
+fn to_edit(db: State, user: User, now: Moment, reshuffle_id: Str, own_desk_id: Str) -> Ranking {
+  access.check_may_rank(db, user)
+  _ = reshuffles.still_open(db, reshuffle_id, now)
+  if db.desk_of(user.id) != own_desk_id {
+    fail calls.invalid("You've just been given another desk. Please look at your ranking again.")
+  }
+
+  fresh = Ranking { own_desk_id, choices: [] }
+  saved = access.own_ranking(db, user, reshuffle_id) else return fresh
+  choices = above(saved.choices, own_desk_id)
+  if choices.is_empty() { fresh } else { Ranking { ..saved, choices } }
+}
+
+// Someone who is reseated at a desk that they ranked has said that the ones below it are worse.
+fn above(choices: [Text], desk_id: Str) -> List<Text> {
+  choices[..choices.find(desk_id) else choices.size].list()
+}
+
+fn check_is_on_offer(db: State, desk_id: Str, own_desk_id: Str) {
+  name = desks.saved(db, desk_id).details.name
+  if desk_id == own_desk_id { fail calls.invalid("{name} is already yours.") }
+  if not db.seats.has(desk_id) {
+    fail calls.invalid("{name} is empty, so there's nobody to trade with.")
+  }
+}
+
+fn save(edit db: State, tx: Tx, reshuffle_id: Str, mine: Ranking) {
+  key: (Text, Text) = (reshuffle_id, tx.user_id)
+  if mine.choices.is_empty() {
+    db.rankings.remove(key)
+  } else {
+    db.rankings.put(key, Private(tx.user_id, mine))
+  }
+}
