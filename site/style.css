@@ -39,6 +39,35 @@ button.desk:hover { border-color: var(--primary); box-shadow: 0 2px 8px rgb(0 0 
 .desk.mine { border-color: var(--foreground); box-shadow: 0 0 0 1px var(--foreground) }
 .desk-note { padding: 0 0.625rem 0.5rem; color: var(--muted-foreground); line-height: 1.3; overflow-wrap: anywhere }
 
+.desk.vacant { border-style: dashed; background: none }
+.desk.vacant .desk-top { background: none; color: var(--muted-foreground) }
+.desk[aria-pressed=true] { border-color: var(--primary); box-shadow: 0 0 0 1px var(--primary) }
+.desk[aria-pressed=true] .desk-top { background: var(--primary); color: var(--primary-foreground) }
+.desk-tag { position: absolute; inset: auto -0.375rem -0.5rem auto; padding: 0 0.5rem; border-radius: 1rem; background: var(--foreground); color: var(--background); font-size: 0.75rem; font-weight: 600; line-height: 1.25rem }
+.rank { display: grid; flex: none; place-items: center; min-width: 1.625rem; height: 1.625rem; border-radius: 1rem; background: var(--primary); color: var(--primary-foreground); font-size: 0.8125rem; font-weight: 700 }
+
+/* Ranking */
+.ranking-board { display: grid; gap: 1.5rem 2rem; align-items: start }
+.ranking { display: grid; gap: 0.75rem }
+.ranking h2 { margin: 0; font-size: 1.125rem }
+.ranking-heading { display: flex; flex-wrap: wrap; align-items: center; justify-content: space-between; gap: 0.5rem }
+.ranking .empty { padding: 1.25rem 1rem }
+.on-hold { display: grid; gap: 0.5rem }
+.choice, .ranking-floor { display: flex; flex: 1; align-items: center; gap: 0.625rem; min-width: 0 }
+.choice > div, .ranking-floor > div { display: grid; flex: 1; min-width: 0; line-height: 1.3; overflow-wrap: anywhere }
+.ranking-floor { padding: 0.625rem 0.75rem; border-radius: var(--radius); background: var(--wood); color: var(--ink-on-wood) }
+.ranking-floor svg { width: 1.375rem; height: 1.375rem }
+@media (min-width: 56rem) {
+  .ranking-board { grid-template-columns: 1fr 20rem }
+  .ranking { position: sticky; top: 4.5rem; order: 1; max-height: calc(100dvh - 5.5rem); overflow-y: auto }
+}
+
+.how-it-works { display: grid; grid-template-columns: repeat(auto-fit, minmax(14rem, 1fr)); gap: 1.5rem 2rem; margin-block-start: 1.5rem; padding: 1.75rem 0 0; border-top: 1px solid var(--border); list-style: none }
+.how-it-works li { display: grid; grid-template-columns: auto 1fr; align-content: start; gap: 0.25rem 0.625rem; margin: 0 }
+.how-it-works svg { width: 1.25rem; height: 1.25rem; align-self: center; color: var(--primary-text) }
+.how-it-works h2 { margin: 0; font-size: 1rem }
+.how-it-works p { grid-column: 2; color: var(--muted-foreground); font-size: 0.875rem }
+
 /* Forms */
 .desk-dialog { width: 32rem }
 .field-pair { display: grid; grid-template-columns: repeat(auto-fit, minmax(11rem, 1fr)); gap: 1rem }

@@ -1,5 +1,6 @@
 import tasks
-import server/scenarios { TestClient, kill, start }
+import test_tabs { css }
+import server/scenarios { TestClient, becomes_true, kill, start, wait }
 import ./account { joined }
 import ./main { play }
 import ./reshuffles { Cast, latest_of, open_one, seated_cast }
@@ -86,5 +87,74 @@ test "someone who is reseated at a desk that they ranked keeps only the ones abo
     ann.send(Server.rankings.confirm(id, desk_id(ann, "C")))
     expect ann.send(Server.rankings.mine(id))
       == MyRanking { own_desk_id: desk_id(ann, "C"), choices: [desk_id(ann, "B")] }
+  })
+}
+
+// ## Through the page
+
+test "someone picks desks, reorders them and drops one" with test_tabs {
+  play(() => {
+    Cast { admin, ann, .. } = seated_cast()
+    _ = open_one(admin)
+    tab = ann.open_tab("/")
+    expect tab.is_visible("Otherwise you keep A")
+      and tab.has_text(css("hgroup"), "0 people have entered")
+    for desk in ["D", "B", "C"] { tab.click("Rank {desk}") }
+    expect tab.texts(css(".choice strong")) == ["D", "B", "C"]
+    expect tab.texts(css(".desk-tag")) == ["Yours", "2", "3", "1", "Spare"]
+
+    tab.press_in(css(".ranking li:last-child button:not(.ghost)"), "space")
+    for key in ["up", "up", "space"] { tab.press(key) }
+    expect ranked_by(ann) == "CDB"
+    tab.click("Remove D")
+    tab.reload()
+    expect tab.texts(css(".choice strong")) == ["C", "B"]
+      and tab.texts(css(".choice .rank")) == ["1", "2"]
+    expect tab.has_text(css("hgroup"), "1 person has entered")
+
+    tab.click("Rank B")
+    tab.click("Rank C")
+    expect tab.has_text(css("hgroup"), "0 people have entered")
+  })
+}
+
+test "quick picks are saved in order, whatever the network does" with test_tabs {
+  play(() => {
+    Cast { admin, ann, .. } = seated_cast()
+    _ = open_one(admin)
+    tab = ann.open_tab("/")
+    tab.set_network(each(:lost_request(1), :lost_reply(1), :repeat(5s), :late_request(5s)))
+    for desk in ["D", "B", "C", "B"] { tab.click("Rank {desk}") }
+    expect tab.texts(css(".choice strong")) == ["D", "C"]
+    wait(1m)
+    expect ranked_by(ann) == "DC" and tab.texts(css(".choice strong")) == ["D", "C"]
+  })
+}
+
+test "a pick that can't be saved goes back, and says so" with test_tabs {
+  play(() => {
+    Cast { admin, ann, .. } = seated_cast()
+    _ = open_one(admin)
+    tab = ann.open_tab("/")
+    tab.set_network(:offline)
+    tab.click("Rank B")
+    expect tab.is_visible("Saving…")
+    wait(1m)
+    expect tab.count(css(".choice")) == 0 and tab.has_text(css("body"), "can't be reached")
+  })
+}
+
+test "a ranking is on hold after a reseating, until it's confirmed" with test_tabs {
+  play(() => {
+    Cast { admin, ann, bo, .. } = seated_cast()
+    _ = open_one(admin)
+    rank(ann, "BC")
+    tab = ann.open_tab("/")
+    reseat(admin, ann, "E")
+    reseat(admin, bo, "A")
+    expect becomes_true(15s, () => tab.is_visible("Empty now, so it will be skipped"))
+    tab.click("Rank D")
+    tab.click("I'd still rather have these")
+    expect tab.count(css(".on-hold")) == 0 and tab.is_visible("Otherwise you keep E")
   })
 }

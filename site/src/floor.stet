@@ -73,6 +73,12 @@ pub view DeskFace(listed: ListedDesk) {
   if not listed.details.note.is_blank() { <small class="desk-note">{listed.details.note}</small> }
 }
 
+// Says what's on a tile, for a button whose label is only the desk's name.
+pub fn describe(listed: ListedDesk) -> Text {
+  features = listed.details.features.map(feature => Text(feature.label))
+  ([listed.owner?.name else "Empty"] + features + [Text(listed.details.note)]).filter(it => not it.is_blank()).join(", ")
+}
+
 pub view FeatureIcon(feature: Feature) {
   match feature {
     :window => <Icon name={icons.sun}/>

@@ -2,23 +2,30 @@
 import icons { Icon }
 import ../../src/account { Me }
 import ../../src/desks { ListedDesk }
+import ../../src/rankings
 import ../../src/reshuffles
+import ./how_it_works { HowItWorks }
 import ./layout { Shell }
 import ./open_header { OpenHeader }
+import ./ranking_board { RankingBoard }
 import ./schedule_dialogs { OpenButton }
 
 view HomeScreen() at "/" in Shell {
   live me = await Server.account.me()
   live all_desks = await Server.desks.list()
   live latest = await Server.reshuffles.latest()
+  live my_ranking = await Server.rankings.mine(none)
 
   if @latest is some(reshuffle) and reshuffle.phase is :open {
     <OpenHeader reshuffle={reshuffle} is_manager={@me.is_manager}/>
+    <RankingBoard me={@me} reshuffle={reshuffle} desks={@all_desks} saved={@my_ranking}/>
+    <HowItWorks/>
   } else {
     if @latest is some(canceled) {
       <p class="alert">"“{canceled.schedule.title}” was canceled, and nobody moved."</p>
     }
     <NothingOpen me={@me} desks={@all_desks}/>
+    <HowItWorks/>
   }
 }
 

@@ -3,7 +3,7 @@ import icons { Icon }
 import ../../src/account
 import ../../src/desks
 import ./desk_dialogs { AddDesksDialog, DeskDialog }
-import ./floor { DeskFace, Floor }
+import ./floor { DeskFace, Floor, describe }
 import ./layout { Shell }
 
 view OfficeScreen() at "/office" in Shell {
@@ -37,7 +37,7 @@ view OfficeScreen() at "/office" in Shell {
           <button
             class="desk plain"
             class.mine={listed.owner?.id == @me.id}
-            aria-label="Manage {listed.details.name}"
+            aria-label="Manage {listed.details.name}" aria-description={describe(listed)}
             on.click={@open_id = listed.id}
           >
             <DeskFace listed={listed}/>

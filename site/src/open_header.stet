@@ -16,7 +16,8 @@ pub view OpenHeader(reshuffle: Summary, is_manager: Bool) {
       <p>
         "Ranking closes "
         <strong><RelativeTime at={@closes_at}/></strong>
-        ", on {locale.date_time(@closes_at)}."
+        ", on {locale.date_time(@closes_at)}. "
+        "{reshuffle.entered.with_noun("person has", "people have")} entered so far."
       </p>
     </hgroup>
     if is_manager { <ManageMenu key={reshuffle.id} reshuffle={reshuffle}/> }
