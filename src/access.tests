@@ -19,6 +19,7 @@ test "each route keeps users apart" with scenarios {
     :shared("/_calls/account/join"),
     :shared("/_calls/reset/*"),
     :shared("/_calls/desks/list"),
+    :shared("/_calls/results/*"),
     :shared("/_calls/reshuffles/latest"),
 
     // Everyone ranks the same desks in the same reshuffle.
@@ -105,6 +106,7 @@ fn set_up_users(name: Str) -> Customer {
     people: [user],
     staff: [copy admin, copy clerk],  // They may see every user's data.
     staff_only: [
+      "/_calls/closing/*",
       "/_calls/people/*", "/_calls/seating/*", "/_calls/desks/add", "/_calls/desks/update",
       "/_calls/desks/remove", "/_calls/reshuffles/open", "/_calls/reshuffles/reschedule",
       "/_calls/reshuffles/cancel",

@@ -13,13 +13,14 @@ import server/http
 import server/private_rows
 import server/saved_state
 import ./access
+import ./closing
 import ./people
 import ./routes
 import ./state { database }
-import ./moves
 
-// Nothing else can look inside a saved ranking.
-claim never uses private_rows.read_as except [access.own_ranking]
+// A saved ranking can only be read for its author, by the closing, and by the rule that checks
+// that.
+claim never uses private_rows.read_as except [access.own_ranking, closing.close, state.State.rules]
 
 fn main() {
   system.private_file_modes()  // so that this machine's other users can't read what it saves

@@ -11,18 +11,13 @@ import ./state { Ranking, State }
 // `choices` are the desks that its author would rather have than `own_desk_id`, best first.
 pub data MyRanking { own_desk_id: Text, choices: List<Text> }
 
-// Gives the user's ranking in a reshuffle, or in the latest if they name none.
-export query mine(user: User, db: State, reshuffle_id: Text?) -> MyRanking? {
+// Gives the user's ranking in the reshuffle that's open.
+export query mine(user: User, db: State) -> MyRanking? {
   access.check_may_see_office(db, user)
-  id = reshuffle_id else (try db.latest()).0
+  (id, reshuffle) = try db.under_way()
+  if reshuffle.phase != :open { return none }
   saved = try access.own_ranking(db, user, id)
-  is_open = db.reshuffles.get(id)?.phase == :open
-  choices = if is_open and db.desk_of(user.id) is some(desk_id) {
-    above(saved.choices, desk_id)
-  } else {
-    saved.choices
-  }
-
+  choices = above(saved.choices, try db.desk_of(user.id))
   if choices.is_empty() { none } else { MyRanking { own_desk_id: saved.own_desk_id, choices } }
 }
 

@@ -23,7 +23,7 @@ pub fn rank(person: TestClient, letters: Str) {
 
 pub fn ranked_by(person: TestClient) -> Text {
   names = Map.of(person.send(Server.desks.list()), it => (it.id, it.details.name))
-  (person.send(Server.rankings.mine(none))?.choices else []).map(id => Text(names[id])).join("")
+  (person.send(Server.rankings.mine())?.choices else []).map(id => Text(names[id])).join("")
 }
 
 pub fn reseat(admin: TestClient, person: TestClient, desk: Str) {
@@ -85,7 +85,7 @@ test "someone who is reseated at a desk that they ranked keeps only the ones abo
     reseat(admin, ann, "C")
     expect ranked_by(ann) == "B"
     ann.send(Server.rankings.confirm(id, desk_id(ann, "C")))
-    expect ann.send(Server.rankings.mine(id))
+    expect ann.send(Server.rankings.mine())
       == MyRanking { own_desk_id: desk_id(ann, "C"), choices: [desk_id(ann, "B")] }
   })
 }

@@ -54,18 +54,24 @@ export mutation cancel(_: Staff, edit db: State, edit tx: Tx, id: Text) {
   db.reshuffles.put(id, Reshuffle { ..still_open(db, id, tx.now), phase: :canceled })
 }
 
-pub fn saved(db: State, id: Str) -> Reshuffle {
-  db.reshuffles.get(id) else fail calls.not_found("There's no such reshuffle.")
+// Returns the reshuffle, or else says what has become of it.
+pub fn in_phase(db: State, id: Str, wanted: Phase) -> Reshuffle {
+  reshuffle = db.reshuffles.get(id) else fail calls.not_found("There's no such reshuffle.")
+  if reshuffle.phase != wanted { fail calls.invalid(why_not(wanted, reshuffle.phase)) }
+  reshuffle
+}
+
+table why_not(wanted: Phase, actual: Phase) -> Str {
+  _     | :canceled => "This reshuffle has been canceled."
+  :open | _         => "Ranking has closed."
+  _     | :open     => "Ranking is still open."
+  _     | _         => "This reshuffle has been wrapped up."
 }
 
 // This looks at the time as well as the phase, since the closing may run a little late.
 pub fn still_open(db: State, id: Str, now: Moment) -> Reshuffle {
-  reshuffle = saved(db, id)
-  if reshuffle.phase is :canceled { fail calls.invalid("This reshuffle has been canceled.") }
-  if reshuffle.phase != :open or now >= reshuffle.schedule.closes_at {
-    fail calls.invalid("Ranking has closed.")
-  }
-
+  reshuffle = in_phase(db, id, :open)
+  if now >= reshuffle.schedule.closes_at { fail calls.invalid("Ranking has closed.") }
   reshuffle
 }
 

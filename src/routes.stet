@@ -3,11 +3,13 @@ import server/backend
 import server/http
 import ./account
 import ./account_mail
+import ./closing
 import ./desks
 import ./people
 import ./rankings
 import ./reset
 import ./reshuffles
+import ./results
 import ./seating
 import ./state { database }
 
@@ -21,13 +23,16 @@ pub fn config() -> http.Config {
 // A file's add_routes serves its queries and mutations.
 pub fn add(edit router: backend.Router) {
   account.add_routes(edit router)
+  closing.add_routes(edit router)
   desks.add_routes(edit router)
   people.add_routes(edit router)
   rankings.add_routes(edit router)
   reset.add_routes(edit router)
   reshuffles.add_routes(edit router)
+  results.add_routes(edit router)
   seating.add_routes(edit router)
   backend.add_sign_out(edit router, database)
+  router.background(() => closing.close_when_due())
   router.background(() => account_mail.send_codes(database))
   router.background(() => account_mail.send_links(database))
 }

@@ -1,7 +1,8 @@
 // The tests behind `State.rules`. Each compares the data before a change with the data after it.
 // They share no code with the mutations, so that one slip can't get past both.
+import server/private_rows
 import ../share/schedule { Phase }
-import ./state { State }
+import ./state { Plan, State }
 
 pub fn desks_are_unchanged(before: State, after: State) -> Bool {
   after.desks.all_changes(before.desks, (_, _, _) => false)
@@ -24,8 +25,13 @@ pub fn spare_is_empty_while_open(after: State) -> Bool {
   reshuffle.phase != :open or not after.seats.has(reshuffle.spare_id)
 }
 
-pub fn reshuffles_are_unchanged(before: State, after: State) -> Bool {
-  after.reshuffles.all_changes(before.reshuffles, (_, _, _) => false)
+pub fn reshuffles_only_close_when_due(before: State, after: State, now: Moment) -> Bool {
+  after.reshuffles.all_changes(before.reshuffles, (id, was, _) => {
+    was is some(reshuffle)
+      and reshuffle.phase is :open
+      and reshuffle.schedule.closes_at <= now
+      and after.plans.has(id)
+  })
 }
 
 pub fn reshuffles_only_go_forward(before: State, after: State) -> Bool {
@@ -55,4 +61,31 @@ pub fn rankings_change_in_time(before: State, after: State, now: Moment) -> Bool
       and reshuffle.phase is :open
       and now < reshuffle.schedule.closes_at
   })
+}
+
+pub fn new_plans_are_sound(before: State, after: State) -> Bool {
+  after.plans.all_changes(
+    before.plans,
+    (id, _, now) => now is some(plan) and is_sound(before, id, plan),
+  )
+}
+
+// Plays the moves through, and then looks at where everyone is.
+fn is_sound(db: State, reshuffle_id: Str, plan: Plan) -> Bool {
+  var seats = db.seats.all().to_map()
+  for move in plan.moves {
+    if seats.swap_remove(move.from) != move.person or seats.has(move.to) { return false }
+    seats[move.to] = move.person
+  }
+
+  seats.all(
+    (desk_id, person_id) => db.seats.get(desk_id) == person_id
+      or prefers(db, reshuffle_id, person_id, desk_id)
+  )
+}
+
+fn prefers(db: State, reshuffle_id: Str, person_id: Str, desk_id: Str) -> Bool {
+  stored = db.rankings.get((reshuffle_id, person_id)) else return false
+  ranking = stored.read(private_rows.read_as(person_id)) else return false
+  db.seats.get(ranking.own_desk_id) == person_id and ranking.choices.has(desk_id)
 }

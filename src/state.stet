@@ -7,6 +7,7 @@ import server/saved_state
 import server/store
 import ../share/desk { Details }
 import ../share/schedule { Phase, Schedule }
+import ./moves { Move, Seats }
 import ./roles { Role }
 import ./rule
 
@@ -33,18 +34,22 @@ pub SeatIndexes is store.Indexes<Text, Text> {
 
 pub data Reshuffle { schedule: Schedule, spare_id: Text, phase: Phase = :open }
 
-pub data ReshuffleIndexes { under_way: store.Index<Text> }
+pub data ReshuffleIndexes { under_way: store.Index<Text>, closes: store.Due }
 
 pub ReshuffleIndexes is store.Indexes<Text, Reshuffle> {
   fn add_keys(edit self, _id: Text, reshuffle: Reshuffle) {
     // They would share this key, so there can't be two under way.
     if reshuffle.phase is :open | :moving { @under_way.add_unique("") }
+    if reshuffle.phase is :open { @closes.add(reshuffle.schedule.closes_at) }
   }
 }
 
 // The desks that someone would rather have than `own_desk_id`, best first. It says nothing about
 // any other desk, so it only counts while they still sit there.
 pub data Ranking { own_desk_id: Text, choices: List<Text> }
+
+// What a closing worked out, with who sat where and what the desks were called at the time.
+pub data Plan { moves: List<Move>, seats: Seats, desk_names: Map<Text, Text> }
 
 pub type State {
   // By user id. Show these to others, and not email addresses.
@@ -60,6 +65,7 @@ pub type State {
 
   // By reshuffle and author. Only those who have ranked a desk have one.
   pub rankings: store.Table<(Text, Text), Private<Ranking>> = store.Table(),
+  pub plans: store.Table<Text, Plan> = store.Table(),  // by reshuffle
 }
 
 pub State is store.Tables
@@ -96,7 +102,7 @@ pub State is saved_state.Stored {
   // This runs after every change, whichever mutation, job or sign-up made it. If a rule is broken,
   // nothing is saved. Each `proved require` has the prover show that no change breaks that rule.
   fn rules(before: State, after: State, edit tx: saved_state.Tx) {
-    State { names, desks: _, seats: _, reshuffles: _, rankings: _ } = after
+    State { names, desks: _, seats: _, reshuffles: _, rankings: _, plans } = after
     is_manager = tx.role >= Role.manager.rank()
 
     only_own_name = names.all_changes(before.names, (member_id, _, _) => member_id == tx.user_id)
@@ -131,7 +137,7 @@ pub State is saved_state.Stored {
     )
     tx.guard_rule(
       "only a manager can run a reshuffle",
-      is_manager or rule.reshuffles_are_unchanged(before, after),
+      is_manager or rule.reshuffles_only_close_when_due(before, after, tx.now),
     )
 
     kept_order = tx.keeps_rule(
@@ -151,6 +157,16 @@ pub State is saved_state.Stored {
       rule.rankings_change_in_time(before, after, tx.now),
     )
     proved require kept_deadline
+
+    kept_plans =
+      tx.keeps_rule("a move list never changes", plans.all_old_rows(before.plans, _ => false))
+    proved require kept_plans
+
+    // `moves.plan` is proved. This checks what it was given, against the saved seats and rankings.
+    tx.guard_rule(
+      "a move list can be followed, and leaves nobody worse off",
+      rule.new_plans_are_sound(before, after),
+    )
   }
 
   // A release also tests these on all the rows that it starts with.

@@ -129,3 +129,49 @@ test "no ranking changes after the closing time" {
     db => put_ranking(edit db, "ann", "a", "b"),
   )
 }
+
+// Ann and Bo want each other's desks.
+fn ranked_office() -> State {
+  var db = office_in(:open)
+  put_ranking(edit db, "ann", "a", "b")
+  put_ranking(edit db, "bo", "b", "a")
+  db
+}
+
+const swap = "ann a spare, bo b a, ann spare b"
+
+fn close_with(edit db: State, move_list: Str) {
+  moves = move_list.split(',').list().map(move => {
+    [person, from, to] = move.trim().split(' ').list() else panic("a move has three words")
+    Move { person, from, to }
+  })
+
+  db.plans.put("r", Plan { moves, seats: db.seats.all().to_map(), desk_names: Map() })
+  db.reshuffles.put("r", reshuffle_in(:moving))
+}
+
+test "without a manager, a reshuffle only closes when it's due" {
+  expect is_allowed(ranked_office(), "", closing_time, db => close_with(edit db, swap))
+  expect not is_allowed(ranked_office(), "", closing_time - 1ms, db => close_with(edit db, swap))
+}
+
+test "a move list can be followed, and leaves nobody worse off" {
+  expect is_allowed(ranked_office(), "fay", db => close_with(edit db, swap))
+  bad_list = each(
+    "ann a b, bo b a",                           // Bo is still there.
+    "ann a spare, bo b a",                       // Ann is left at the spare.
+    "cy a spare, bo b a, cy spare b",            // That isn't Cy's desk.
+    "ann a spare, bo b a, cy c b, ann spare c",  // Neither Ann nor Cy ranked those.
+  )
+  expect not is_allowed(ranked_office(), "fay", db => close_with(edit db, bad_list))
+
+  var on_hold = ranked_office()
+  put_ranking(edit on_hold, "ann", "c", "b")
+  expect not is_allowed(on_hold, "fay", db => close_with(edit db, swap))
+}
+
+test "a move list never changes" {
+  var closed = ranked_office()
+  close_with(edit closed, swap)
+  expect not is_allowed(closed, "fay", db => close_with(edit db, "bo b spare, ann a b, bo spare a"))
+}

@@ -76,7 +76,9 @@ pub view DeskFace(listed: ListedDesk) {
 // Says what's on a tile, for a button whose label is only the desk's name.
 pub fn describe(listed: ListedDesk) -> Text {
   features = listed.details.features.map(feature => Text(feature.label))
-  ([listed.owner?.name else "Empty"] + features + [Text(listed.details.note)]).filter(it => not it.is_blank()).join(", ")
+  ([listed.owner?.name else "Empty"] + features + [Text(listed.details.note)])
+    .filter(it => not it.is_blank())
+    .join(", ")
 }
 
 pub view FeatureIcon(feature: Feature) {

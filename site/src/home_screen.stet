@@ -14,7 +14,7 @@ view HomeScreen() at "/" in Shell {
   live me = await Server.account.me()
   live all_desks = await Server.desks.list()
   live latest = await Server.reshuffles.latest()
-  live my_ranking = await Server.rankings.mine(none)
+  live my_ranking = await Server.rankings.mine()
 
   if @latest is some(reshuffle) and reshuffle.phase is :open {
     <OpenHeader reshuffle={reshuffle} is_manager={@me.is_manager}/>

@@ -37,7 +37,8 @@ view OfficeScreen() at "/office" in Shell {
           <button
             class="desk plain"
             class.mine={listed.owner?.id == @me.id}
-            aria-label="Manage {listed.details.name}" aria-description={describe(listed)}
+            aria-label="Manage {listed.details.name}"
+            aria-description={describe(listed)}
             on.click={@open_id = listed.id}
           >
             <DeskFace listed={listed}/>

@@ -20,19 +20,27 @@ pub view RankingBoard(me: Me, reshuffle: Summary, desks: List<ListedDesk>, saved
   <div class="ranking-board">
     <aside class="card ranking">
       if @own is some(own) {
-        <RankingList reshuffle_id={reshuffle.id} own={own}
+        <RankingList
+          reshuffle_id={reshuffle.id}
+          own={own}
           ranked={@choices.filter_map(id => desks.first_where(it => it.id == id))}
           is_on_hold={saved is some(mine) and mine.own_desk_id != own.id}
-          is_saving={not @pending.is_empty()} on.change={change(value)}/>
+          is_saving={not @pending.is_empty()}
+          on.change={change(value)}
+        />
       } else {
         <h2>"You aren't taking part"</h2>
-        <p class="muted">"Only people with a desk can trade. You can't see anyone else's ranking."</p>
+        <p class="muted">
+          "Only people with a desk can trade. You can't see anyone else's ranking."
+        </p>
       }
     </aside>
     <Floor desks={desks}>
       view tile(listed) {
         if listed.id == @own?.id {
-          <div class="desk mine"><DeskFace listed={listed}/><span class="desk-tag">"Yours"</span></div>
+          <div class="desk mine">
+            <DeskFace listed={listed}/><span class="desk-tag">"Yours"</span>
+          </div>
         } else if listed.owner is none {
           <div class="desk vacant">
             <DeskFace listed={listed}/>
@@ -41,7 +49,11 @@ pub view RankingBoard(me: Me, reshuffle: Summary, desks: List<ListedDesk>, saved
         } else if @own is none {
           <div class="desk"><DeskFace listed={listed}/></div>
         } else {
-          <ChoiceTile listed={listed} position={@choices.find(listed.id)} on.change={change(value)}/>
+          <ChoiceTile
+            listed={listed}
+            position={@choices.find(listed.id)}
+            on.change={change(value)}
+          />
         }
       }
     </Floor>
@@ -55,8 +67,13 @@ fn with_changes(saved: [Text], changes: [Change]) -> List<Text> {
 }
 
 view ChoiceTile(listed: ListedDesk, position: Int?, on.change: Change) {
-  <button class="desk plain" aria-label="Rank {listed.details.name}" aria-description={describe(listed)} aria-pressed={position is not none}
-    on.click={on.change(if position is none { :add(listed.id) } else { :remove(listed.id) })}>
+  <button
+    class="desk plain"
+    aria-label="Rank {listed.details.name}"
+    aria-description={describe(listed)}
+    aria-pressed={position is not none}
+    on.click={on.change(if position is none { :add(listed.id) } else { :remove(listed.id) })}
+  >
     <DeskFace listed={listed}/>
     if position is some(at) { <span class="desk-tag rank">"{at + 1}"</span> }
   </button>

@@ -1,0 +1,54 @@
+// Closing a reshuffle, which turns everyone's rankings into a list of moves.
+import server/backend { Staff, Tx }
+import server/jobs
+import server/private_rows
+import server/saved_state
+import ./moves { Seats }
+import ./reshuffles
+import ./state { Plan, State, database }
+import ./trading { Rankings }
+
+// It's no mistake if the closing time, or another manager, has just got there first.
+export mutation close_now(_: Staff, edit db: State, edit tx: Tx, id: Text) {
+  if db.plans.has(id) { return }
+  _ = reshuffles.in_phase(db, id, :open)
+  close(edit db, edit tx, id)
+}
+
+// Closes each reshuffle at its time, until the server stops.
+pub fn close_when_due() {
+  jobs.when_due(database, db => db.reshuffles.times(it => it.closes), close)
+}
+
+// This reads every ranking, and all that it keeps of them is the moves.
+pub fn close(edit db: State, edit tx: saved_state.Tx, id: Str) {
+  var reshuffle = db.reshuffles.get(id) else panic("its caller has just found it")
+  if reshuffle.phase != :open { panic("only one that's open is ever due") }
+  seats: Seats = db.seats.all().to_map()
+  if seats.has(reshuffle.spare_id) { panic("a rule keeps the spare empty while ranking is open") }
+
+  planned = moves.plan(seats, counted_rankings(db, id, seats), reshuffle.spare_id)
+  reshuffle.phase = if planned.is_empty() { :finished } else { :moving }
+  reshuffle.schedule.closes_at = min(reshuffle.schedule.closes_at, tx.now)
+  desk_names = Map.of_pairs(db.desks.all().map(row => (row.key(), Text(row.value().details.name))))
+  db.plans.insert(id, Plan { moves: planned, seats, desk_names })
+  db.reshuffles.put(id, reshuffle)
+}
+
+fn counted_rankings(db: State, reshuffle_id: Str, seats: Seats) -> Rankings {
+  claim every desk_id: Text { result.has(desk_id) == seats.has(desk_id) }
+
+  var rankings = Rankings()
+  for desk_id, person_id in seats {
+    rankings[desk_id] = counted_choices(db, reshuffle_id, desk_id, person_id)
+  }
+
+  rankings
+}
+
+// A ranking that was made at another desk is on hold, since this one may be better than all of it.
+fn counted_choices(db: State, reshuffle_id: Str, desk_id: Str, person_id: Str) -> List<Text> {
+  stored = db.rankings.get((reshuffle_id, person_id)) else return []
+  ranking = stored.read(private_rows.read_as(person_id)) else panic("it's under its author's id")
+  if ranking.own_desk_id == desk_id { ranking.choices } else { [] }
+}

@@ -1,0 +1,72 @@
+// What people are shown once a reshuffle has closed. Desks go by the names that they had then.
+import server/backend { User }
+import ../share/schedule { Phase, Schedule }
+import ./access
+import ./account
+import ./state { Plan, Reshuffle, State }
+
+// The moves are numbered from 1, through all the loops.
+pub data Step { key number: Int, person_id: Text, person: Text, from: Text, to: Text }
+
+// The first step takes someone to the spare, and the last takes them on from there.
+pub data Loop { steps: List<Step> } where steps.size >= 3
+
+pub data Results {
+  id: Text,
+  schedule: Schedule,
+  phase: Phase,
+  seated: Int,
+  loops: List<Loop>,
+  mine: Outcome?,
+}
+
+// How it went for the person who is asking, if they had a desk at closing.
+pub data Outcome { old_desk: Text, new_desk: Text?, choices: List<Text>, was_on_hold: Bool }
+
+// Gives none until the latest reshuffle has closed.
+export query latest(user: User, db: State) -> Results? {
+  access.check_may_see_office(db, user)
+  (id, reshuffle) = try db.latest()
+  results(db, user, id, reshuffle, try db.plans.get(id))
+}
+
+fn results(db: State, user: User, id: Str, reshuffle: Reshuffle, plan: Plan) -> Results {
+  Results {
+    id,
+    schedule: reshuffle.schedule,
+    phase: reshuffle.phase,
+    seated: plan.seats.size,
+    loops: loops(db, plan, reshuffle.spare_id),
+    mine: outcome(db, user, id, plan),
+  }
+}
+
+fn loops(db: State, plan: Plan, spare_id: Str) -> List<Loop> {
+  var found = List<Loop>(), steps = List<Step>()
+  for index, move in plan.moves {
+    steps.push(Step {
+      number: index + 1,
+      person_id: move.person,
+      person: account.name_of(db, move.person),
+      from: plan.desk_names[move.from],
+      to: plan.desk_names[move.to],
+    })
+
+    if move.from == spare_id { found.push(Loop { steps: replace(edit steps, []) }) }
+  }
+
+  found
+}
+
+fn outcome(db: State, user: User, id: Str, plan: Plan) -> Outcome? {
+  old_desk_id = try plan.seats.keys().first_where(desk_id => plan.seats[desk_id] == user.id)
+  ranking = access.own_ranking(db, user, id)
+  Outcome {
+    old_desk: plan.desk_names[old_desk_id],
+    new_desk: plan.moves
+      .last_where(move => move.person == user.id)
+      .map(move => plan.desk_names[move.to]),
+    choices: (ranking?.choices else []).map(desk_id => plan.desk_names[desk_id]),
+    was_on_hold: ranking is some(mine) and mine.own_desk_id != old_desk_id,
+  }
+}
