@@ -3,6 +3,7 @@
 import calls
 import server/backend { User }
 import server/private_rows
+import ./moves { Move }
 import ./roles { Role }
 import ./state { Ranking, State }
 
@@ -30,4 +31,18 @@ pub fn own_ranking(db: State, user: User, reshuffle_id: Str) -> Ranking? {
 
   stored = try db.rankings.get((reshuffle_id, user.id))
   stored.read(private_rows.read_as(user.id))
+}
+
+pub fn may_record(user: User, move: Move) -> Bool { is_manager(user) or move.person == user.id }
+
+// Returns a move that the user may tick off or undo. They're numbered from 1.
+pub fn move_to_record(db: State, user: User, reshuffle_id: Str, number: Int) -> Move {
+  check_may_see_office(db, user)
+  planned = db.plans.get(reshuffle_id)?.moves else []
+  if not (1 <= number <= planned.size) { fail calls.not_found("There's no such move.") }
+  if not may_record(user, planned[number - 1]) {
+    fail calls.forbidden("That's someone else's move.")
+  }
+
+  planned[number - 1]
 }

@@ -25,6 +25,10 @@ test "each route keeps users apart" with scenarios {
     // Everyone ranks the same desks in the same reshuffle.
     :shared_input("/_calls/rankings/*", "reshuffle_id"),
     :shared_input("/_calls/rankings/change", "add"),
+
+    // Nobody can move while ranking is open, as it is here. moving.tests has who may.
+    :untested("/_calls/moving/tick"),
+    :untested("/_calls/moving/undo"),
   ])
 }
 
@@ -106,6 +110,7 @@ fn set_up_users(name: Str) -> Customer {
     people: [user],
     staff: [copy admin, copy clerk],  // They may see every user's data.
     staff_only: [
+      "/_calls/moving/wrap_up",
       "/_calls/closing/*",
       "/_calls/people/*", "/_calls/seating/*", "/_calls/desks/add", "/_calls/desks/update",
       "/_calls/desks/remove", "/_calls/reshuffles/open", "/_calls/reshuffles/reschedule",

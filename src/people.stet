@@ -96,7 +96,8 @@ export mutation set_role(staff: Staff, edit _db: State, edit tx: Tx, id: Text, r
   members.set_role(edit tx, id, role.rank(), members.as_staff(staff), database)
 }
 
-// For someone who has left. They're signed out and can't sign in, and their desk is freed.
+// For someone who has left. They're signed out and can't sign in, and their desk is freed unless
+// the moves are under way.
 export mutation set_disabled(
   staff: Staff,
   edit db: State,
@@ -106,7 +107,7 @@ export mutation set_disabled(
 ) {
   if is_disabled {
     members.disable(edit tx, id, members.as_staff(staff), database)
-    seating.release(edit db, id)
+    if not db.is_moving() { seating.release(edit db, id) }
   } else {
     members.enable(edit tx, id, members.as_staff(staff), database)
   }

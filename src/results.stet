@@ -6,7 +6,14 @@ import ./account
 import ./state { Plan, Reshuffle, State }
 
 // The moves are numbered from 1, through all the loops.
-pub data Step { key number: Int, person_id: Text, person: Text, from: Text, to: Text }
+pub data Step {
+  key number: Int,
+  person_id: Text,
+  person: Text,
+  from: Text,
+  to: Text,
+  may_record: Bool,
+}
 
 // The first step takes someone to the spare, and the last takes them on from there.
 pub data Loop { steps: List<Step> } where steps.size >= 3
@@ -17,6 +24,7 @@ pub data Results {
   phase: Phase,
   seated: Int,
   loops: List<Loop>,
+  moves_made: Int,
   mine: Outcome?,
 }
 
@@ -36,12 +44,13 @@ fn results(db: State, user: User, id: Str, reshuffle: Reshuffle, plan: Plan) -> 
     schedule: reshuffle.schedule,
     phase: reshuffle.phase,
     seated: plan.seats.size,
-    loops: loops(db, plan, reshuffle.spare_id),
+    loops: loops(db, user, plan, reshuffle.spare_id),
+    moves_made: reshuffle.moves_made,
     mine: outcome(db, user, id, plan),
   }
 }
 
-fn loops(db: State, plan: Plan, spare_id: Str) -> List<Loop> {
+fn loops(db: State, user: User, plan: Plan, spare_id: Str) -> List<Loop> {
   var found = List<Loop>(), steps = List<Step>()
   for index, move in plan.moves {
     steps.push(Step {
@@ -50,6 +59,7 @@ fn loops(db: State, plan: Plan, spare_id: Str) -> List<Loop> {
       person: account.name_of(db, move.person),
       from: plan.desk_names[move.from],
       to: plan.desk_names[move.to],
+      may_record: access.may_record(user, move),
     })
 
     if move.from == spare_id { found.push(Loop { steps: replace(edit steps, []) }) }

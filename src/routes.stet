@@ -5,6 +5,7 @@ import ./account
 import ./account_mail
 import ./closing
 import ./desks
+import ./moving
 import ./people
 import ./rankings
 import ./reset
@@ -25,6 +26,7 @@ pub fn add(edit router: backend.Router) {
   account.add_routes(edit router)
   closing.add_routes(edit router)
   desks.add_routes(edit router)
+  moving.add_routes(edit router)
   people.add_routes(edit router)
   rankings.add_routes(edit router)
   reset.add_routes(edit router)

@@ -2,7 +2,8 @@
 // They share no code with the mutations, so that one slip can't get past both.
 import server/private_rows
 import ../share/schedule { Phase }
-import ./state { Plan, State }
+import ./moves { Move }
+import ./state { Plan, Reshuffle, State }
 
 pub fn desks_are_unchanged(before: State, after: State) -> Bool {
   after.desks.all_changes(before.desks, (_, _, _) => false)
@@ -25,13 +26,38 @@ pub fn spare_is_empty_while_open(after: State) -> Bool {
   reshuffle.phase != :open or not after.seats.has(reshuffle.spare_id)
 }
 
-pub fn reshuffles_only_close_when_due(before: State, after: State, now: Moment) -> Bool {
-  after.reshuffles.all_changes(before.reshuffles, (id, was, _) => {
-    was is some(reshuffle)
-      and reshuffle.phase is :open
-      and reshuffle.schedule.closes_at <= now
-      and after.plans.has(id)
+// A reshuffle may close once it's due, and someone may tick off or undo their own move.
+pub fn needs_no_manager(before: State, after: State, user_id: Str, now: Moment) -> Bool {
+  after.reshuffles.all_changes(before.reshuffles, (id, old_row, new_row) => {
+    (some(was), some(changed)) = (old_row, new_row) else return false
+    if was.phase is :open { return was.schedule.closes_at <= now and after.plans.has(id) }
+    changed == Reshuffle { ..was, moves_made: changed.moves_made }
+      and recorded_move(before, id, was.moves_made, changed.moves_made)?.person == user_id
   })
+}
+
+pub fn seats_follow_the_moves(before: State, after: State) -> Bool {
+  (id, was) = before.under_way() else return true
+  if was.phase != :moving { return true }
+  changed = after.reshuffles.get(id) else return false
+  if changed.phase != :moving and after.seats.has(was.spare_id) { return false }
+  if changed.moves_made == was.moves_made { return seats_are_unchanged(before, after) }
+
+  move = recorded_move(before, id, was.moves_made, changed.moves_made) else return false
+  after.seats.get(move.to) == move.person
+    and not after.seats.has(move.from)
+    and after.seats.all_changes(
+      before.seats,
+      (desk_id, _, _) => desk_id == move.from or desk_id == move.to,
+    )
+}
+
+// The one move that takes the count of those made from `was` to `now`. An undo goes backward.
+fn recorded_move(db: State, reshuffle_id: Str, was: Size, now: Size) -> Move? {
+  plan = try db.plans.get(reshuffle_id)
+  move = try plan.moves.get(min(was, now))
+  if now == was + 1 { return move }
+  if now == was - 1 { Move { person: move.person, from: move.to, to: move.from } } else { none }
 }
 
 pub fn reshuffles_only_go_forward(before: State, after: State) -> Bool {

@@ -32,6 +32,7 @@ export mutation free(_: Staff, edit db: State, desk_id: Text, seen: Seen<Owner>)
 
 // Moves someone to an empty desk, and frees the one that they had.
 pub fn put(edit db: State, desk_id: Str, person_id: Str) {
+  check_nobody_is_moving(db)
   name = desks.saved(db, desk_id).details.name
   if db.seats.get(desk_id) is some(owner_id) {
     if owner_id == person_id { return }
@@ -47,5 +48,16 @@ pub fn put(edit db: State, desk_id: Str, person_id: Str) {
 }
 
 pub fn release(edit db: State, person_id: Str) {
-  if db.desk_of(person_id) is some(desk_id) { db.seats.remove(desk_id) }
+  desk_id = db.desk_of(person_id) else return
+  check_nobody_is_moving(db)
+  db.seats.remove(desk_id)
+}
+
+// The move list is only safe to follow from the seating that it was made for.
+fn check_nobody_is_moving(db: State) {
+  if db.is_moving() {
+    fail calls.invalid(
+      "People are moving, so the seating can't be changed until that's wrapped up."
+    )
+  }
 }

@@ -32,7 +32,12 @@ pub SeatIndexes is store.Indexes<Text, Text> {
   fn add_keys(edit self, _desk_id: Text, owner_id: Text) { @owner.add_unique(owner_id) }
 }
 
-pub data Reshuffle { schedule: Schedule, spare_id: Text, phase: Phase = :open }
+pub data Reshuffle {
+  schedule: Schedule,
+  spare_id: Text,
+  phase: Phase = :open,
+  moves_made: Size = 0,
+}
 
 pub data ReshuffleIndexes { under_way: store.Index<Text>, closes: store.Due }
 
@@ -78,6 +83,8 @@ pub fn State.desk_name(self, desk_id: Str) -> Text {
 
 pub fn State.under_way(self) -> (Text, Reshuffle)? { @reshuffles.find(it => it.under_way, "") }
 
+pub fn State.is_moving(self) -> Bool { @under_way()?.1.phase == :moving }
+
 pub fn State.latest(self) -> (Text, Reshuffle)? {
   @reshuffles.all().reversed().limit(1).to_list().first()
 }
@@ -121,8 +128,12 @@ pub State is saved_state.Stored {
     proved require kept_ranked_desks
 
     tx.guard_rule(
-      "only a manager can change who sits where",
-      is_manager or rule.seats_are_unchanged(before, after),
+      "only a manager can change who sits where, unless people are moving",
+      is_manager or before.is_moving() or rule.seats_are_unchanged(before, after),
+    )
+    tx.guard_rule(
+      "while people are moving, the seating follows the move list",
+      rule.seats_follow_the_moves(before, after),
     )
 
     kept_owners = tx.keeps_rule(
@@ -137,7 +148,7 @@ pub State is saved_state.Stored {
     )
     tx.guard_rule(
       "only a manager can run a reshuffle",
-      is_manager or rule.reshuffles_only_close_when_due(before, after, tx.now),
+      is_manager or rule.needs_no_manager(before, after, tx.user_id, tx.now),
     )
 
     kept_order = tx.keeps_rule(

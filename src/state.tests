@@ -39,7 +39,7 @@ test "only a manager can change the desks" {
   expect not is_allowed(office(), "ann", db => db.desks.remove("spare"))
 }
 
-test "only a manager can change who sits where" {
+test "only a manager can change who sits where, unless people are moving" {
   expect is_allowed(office(), "fay", db => db.seats.put("spare", "di"))
   expect not is_allowed(office(), "di", db => db.seats.put("spare", "di"))
   expect not is_allowed(office(), "ann", db => db.seats.remove(each("a", "b")))
@@ -174,4 +174,29 @@ test "a move list never changes" {
   var closed = ranked_office()
   close_with(edit closed, swap)
   expect not is_allowed(closed, "fay", db => close_with(edit db, "bo b spare, ann a b, bo spare a"))
+}
+
+fn moving_office() -> State {
+  var db = ranked_office()
+  close_with(edit db, swap)
+  db
+}
+
+fn record(edit db: State, from: Str, to: Str, moves_made: Size, phase: Phase = :moving) {
+  person = db.seats.get(from) else panic("nobody sits there")
+  db.seats.remove(from)
+  db.seats.put(to, person)
+  db.reshuffles.put("r", Reshuffle { ..reshuffle_in(phase), moves_made })
+}
+
+test "while people are moving, the seating follows the move list" {
+  expect is_allowed(moving_office(), each("ann", "fay"), db => record(edit db, "a", "spare", 1))
+  expect not is_allowed(moving_office(), "bo", db => record(edit db, "a", "spare", 1))
+  expect not is_allowed(moving_office(), "fay", db => record(edit db, "c", "spare", each(0, 1)))
+  expect not is_allowed(moving_office(), "fay", db => record(edit db, "a", "spare", 2))
+  expect not is_allowed(moving_office(), "fay", db => record(edit db, "a", "spare", 1, :finished))
+  expect not is_allowed(moving_office(), "fay", db => {
+    record(edit db, "a", "spare", 1)
+    db.seats.remove("c")
+  })
 }

@@ -1,0 +1,119 @@
+import tasks
+import server/scenarios { TestClient, kill, start }
+import ./account { joined }
+import ./closing { ranked_cast, results_for }
+import ./desks { Owner }
+import ./main { play }
+import ./people
+import ./rankings { rank, reseat }
+import ./reshuffles { Cast, open_one, seated_cast }
+import ./seating { desk_id, id_of, seating_chart }
+
+with scenarios
+
+// The moves are Ann's to the spare, Cy's, Bo's, and Ann's from the spare.
+pub fn moving_cast() -> (Cast, Text) {
+  (cast, id) = ranked_cast()
+  cast.admin.send(Server.closing.close_now(id))
+  (cast, id)
+}
+
+// Ann swaps with Bo, and then Cy with Di.
+pub fn two_loops() -> (Cast, Text) {
+  cast = seated_cast()
+  id = open_one(cast.admin)
+  rank(cast.ann, "B")
+  rank(cast.bo, "A")
+  rank(cast.cy, "D")
+  rank(cast.di, "C")
+  cast.admin.send(Server.closing.close_now(id))
+  (cast, id)
+}
+
+pub fn tick_through(admin: TestClient, id: Str, last: Int) {
+  for number in 1..=last { admin.send(Server.moving.tick(id, number)) }
+}
+
+test "the seating follows each move, through a restart" {
+  play(() => {
+    (Cast { admin, ann, bo, cy, di }, id) = moving_cast()
+    expect seating_chart(di) == "A ann, B bo, C cy, D di"
+    ann.send(Server.moving.tick(id, 1))
+    cy.send(Server.moving.tick(id, 2))
+    kill()
+    start([])
+    expect seating_chart(di) == "A cy, B bo, D di, S ann"
+    bo.send(Server.moving.tick(id, 3))
+    ann.send(Server.moving.tick(id, 4))
+    admin.send(Server.moving.wrap_up(id, Seen.of(4)))
+    expect seating_chart(di) == "A cy, B ann, C bo, D di"
+    expect ann.send(Server.moving.undo(id, 4)) fails e and e.message.contains("wrapped up")
+  })
+}
+
+test "nobody can move out of turn, or tick off a colleague's move" {
+  play(() => {
+    (Cast { admin, ann, bo, cy, .. }, id) = moving_cast()
+    expect cy.send(Server.moving.tick(id, 2)) fails e and e.message.contains("Move 1 comes first")
+    expect admin.send(Server.moving.tick(id, 4)) fails e
+      and e.message.contains("Move 1 comes first")
+    expect bo.send(Server.moving.tick(id, 1)) fails e and e.kind is :forbidden
+    expect joined("mal").send(Server.moving.tick(id, 1)) fails e and e.kind is :forbidden
+    expect admin.send(Server.moving.tick(id, each(0, 5, Int.min_value()))) fails e
+      and e.kind is :not_found
+    expect ann.send(Server.moving.wrap_up(id, Seen.of(0))) fails e and e.kind is :forbidden
+  })
+}
+
+test "a move can be undone until the next one is made" {
+  play(() => {
+    (Cast { admin, ann, cy, .. }, id) = moving_cast()
+    tick_through(admin, id, 2)
+    expect ann.send(Server.moving.undo(id, 1)) fails e
+      and e.message.contains("someone has moved since")
+    expect ann.send(Server.moving.undo(id, 2)) fails e and e.kind is :forbidden
+    for _ in 0..2 { cy.send(Server.moving.undo(id, 2)) }
+    expect seating_chart(cy) == "B bo, C cy, D di, S ann"
+  })
+}
+
+test "a move is made once if two people tick it, even if the server crashes" {
+  play(() => {
+    (Cast { admin, ann, .. }, id) = moving_cast()
+    _ = simulate(
+      () => tasks.map_index(2, i => [copy admin, copy ann][i].post_call(Server.moving.tick(id, 1)))
+    )
+    ann.send(Server.moving.tick(id, 1))
+    expect seating_chart(ann) == "B bo, C cy, D di, S ann" and results_for(ann).moves_made == 1
+  })
+}
+
+test "a manager can wrap up between loops, but not within one" {
+  play(() => {
+    (Cast { admin, .. }, id) = two_loops()
+    tick_through(admin, id, 2)
+    expect admin.send(Server.moving.wrap_up(id, Seen.of(2))) fails e
+      and e.message.starts_with("ann is still at the spare")
+    tick_through(admin, id, 3)
+    expect admin.send(Server.moving.wrap_up(id, Seen.of(0))) fails e
+      and e.code == "changed_elsewhere"
+    admin.send(Server.moving.wrap_up(id, Seen.of(3)))
+    expect admin.send(Server.moving.tick(id, 4)) fails e and e.message.contains("wrapped up")
+    expect seating_chart(admin) == "A bo, B ann, C cy, D di"
+  })
+}
+
+test "nothing else changes the seating while people are moving" {
+  play(() => {
+    (Cast { admin, bo, di, .. }, id) = moving_cast()
+    (bo_id, owner) = (id_of(bo), Owner { id: id_of(di), name: "di" })
+    expect reseat(admin, di, "E") fails e and e.message.contains("People are moving")
+    expect admin.send(Server.seating.free(desk_id(di, "D"), Seen.of(owner))) fails e
+      and e.message.contains("People are moving")
+
+    // Someone who leaves is shut out at once, and a manager makes their move.
+    admin.send(Server.people.set_disabled(bo_id, true))
+    tick_through(admin, id, 4)
+    expect seating_chart(di) == "A cy, B ann, C bo, D di"
+  })
+}
