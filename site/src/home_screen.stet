@@ -4,19 +4,33 @@ import ../../src/account { Me }
 import ../../src/desks { ListedDesk }
 import ../../src/rankings
 import ../../src/reshuffles
+import ../../src/results
 import ./how_it_works { HowItWorks }
 import ./layout { Shell }
 import ./open_header { OpenHeader }
 import ./ranking_board { RankingBoard }
+import ./results_view { ResultsView }
 import ./schedule_dialogs { OpenButton }
+import ./wrap_up_button { WrapUpButton }
 
 view HomeScreen() at "/" in Shell {
   live me = await Server.account.me()
   live all_desks = await Server.desks.list()
   live latest = await Server.reshuffles.latest()
   live my_ranking = await Server.rankings.mine()
+  live closed = await Server.results.latest()
 
-  if @latest is some(reshuffle) and reshuffle.phase is :open {
+  if @closed is some(closed) {
+    <ResultsView key={closed.id} results={closed} me={@me}>
+      if @me.is_manager {
+        if closed.phase is :moving {
+          <WrapUpButton results={closed}/>
+        } else {
+          <OpenButton desks={@all_desks}/>
+        }
+      }
+    </ResultsView>
+  } else if @latest is some(reshuffle) and reshuffle.phase is :open {
     <OpenHeader reshuffle={reshuffle} is_manager={@me.is_manager}/>
     <RankingBoard me={@me} reshuffle={reshuffle} desks={@all_desks} saved={@my_ranking}/>
     <HowItWorks/>

@@ -4,6 +4,7 @@ import locale
 import widgets/dialog
 import widgets/menus
 import widgets/relative_time { RelativeTime }
+import ../../src/closing
 import ../../src/reshuffles { Summary }
 import ./schedule_dialogs { RescheduleDialog }
 
@@ -27,6 +28,16 @@ pub view OpenHeader(reshuffle: Summary, is_manager: Bool) {
 view ManageMenu(reshuffle: Summary) {
   var is_rescheduling = false
 
+  fn close_now() {
+    is_sure = await dialog.confirm(
+      "Close ranking now?",
+      detail: "Everyone will see the moves at once, and ranking can't be opened again.",
+      accept: "Close and swap",
+      decline: "Keep it open",
+    )
+    if is_sure { await Server.closing.close_now(reshuffle.id) }
+  }
+
   fn cancel() {
     is_sure = await dialog.confirm(
       "Cancel this reshuffle?",
@@ -41,6 +52,7 @@ view ManageMenu(reshuffle: Summary) {
   <menus.Menu>
     view label() { "Manage" <Icon name={icons.chevron_down}/> }
     <menus.MenuItem on.click={@is_rescheduling = true}>"Change the schedule…"</menus.MenuItem>
+    <menus.MenuItem on.click={await close_now()}>"Close ranking now…"</menus.MenuItem>
     <menus.MenuItem on.click={await cancel()}>"Cancel the reshuffle…"</menus.MenuItem>
   </menus.Menu>
   if @is_rescheduling {

@@ -1,0 +1,69 @@
+// How a reshuffle went for the person who is looking.
+import icons { Icon }
+import ../../src/results { Outcome, Step }
+
+pub view MyOutcome(outcome: Outcome, my_steps: List<Step>, moves_made: Int, is_moving: Bool) {
+  live has_arrived = my_steps.all(step => step.number <= moves_made)
+  live was_called_off = not is_moving and not @has_arrived
+  live new_desk = if @was_called_off { none } else { outcome.new_desk }
+
+  <div class="outcome" class.is-better={@new_desk is not none}>
+    if @new_desk is some(desk) {
+      <h2>
+        if @has_arrived { "You moved" } else { "You're moving" }
+        " from {outcome.old_desk} to {desk}"
+      </h2>
+      <p>
+        if outcome.choices.find(desk) is some(at) { "That's your {ordinal(at + 1)} choice. " }
+        if not @has_arrived { {when_to_move(my_steps)} }
+      </p>
+    } else {
+      <h2>"You keep {outcome.old_desk}"</h2>
+      <p>
+        {why_staying(
+          @was_called_off,
+          outcome.was_on_hold,
+          has_entered: not outcome.choices.is_empty(),
+        )}
+      </p>
+    }
+    if not outcome.choices.is_empty() {
+      <details>
+        <summary><Icon name={icons.lock}/>"Your ranking, which only you can see"</summary>
+        <ol>
+          for choice in outcome.choices { <li>{choice}</li> }
+        </ol>
+      </details>
+    }
+  </div>
+}
+
+table why_staying(was_called_off: Bool, was_on_hold: Bool, has_entered: Bool) -> Str {
+  true | _    | _     => "Your loop was called off before it began."
+  _    | true | _     => "Your ranking was from another desk, and you hadn't confirmed it."
+  _    | _    | true  => "No loop led to any of the desks that you ranked."
+  _    | _    | false => "You didn't rank any other desk."
+}
+
+fn when_to_move(my_steps: [Step]) -> Text {
+  match my_steps {
+    [out, back] => "You go to the spare, {out.to}, at move {out.number}, and on from there at move {back.number}."
+    [only] => "Yours is move {only.number}."
+    else => panic("a mover has one move, or two by way of the spare")
+  }
+}
+
+fn ordinal(number: Int) -> Text {
+  suffix = match number % 10 {
+    _ if number % 100 is 11..=13 => "th"
+    1 => "st"
+    2 => "nd"
+    3 => "rd"
+    else => "th"
+  }
+
+  "{number}{suffix}"
+}
+
+expect [1, 2, 3, 4, 11, 13, 22, 111].map(ordinal).join(" ")
+  == "1st 2nd 3rd 4th 11th 13th 22nd 111th"

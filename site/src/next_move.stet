@@ -1,0 +1,32 @@
+// Whose turn it is, with the button that ticks off their move.
+import icons { Icon }
+import ../../src/account { Me }
+import ../../src/moving
+import ../../src/results { Step }
+
+pub view NextMove(reshuffle_id: Str, steps: List<Step>, moves_made: Int, me: Me) {
+  live next = steps.get(moves_made)
+
+  <div class="card next-move" class.is-mine={@next?.person_id == me.id}>
+    <div role="status">
+      if @next is some(step) {
+        <small>"Move {step.number} of {steps.size}"</small>
+        if step.person_id == me.id {
+          <strong>"It's your turn: move from {step.from} to {step.to}"</strong>
+        } else {
+          <strong>"{step.person} moves from {step.from} to {step.to}"</strong>
+        }
+      } else {
+        <small>"All {steps.size} moves are made"</small>
+        <strong>"Everyone is at their new desk"</strong>
+      }
+    </div>
+    if @next is some(step) and step.may_record {
+      <button class="primary" on.click={await Server.moving.tick(reshuffle_id, step.number)}>
+        <Icon name={icons.check}/>
+        if step.person_id == me.id { "I've moved" } else { "They've moved" }
+      </button>
+    }
+    <progress aria-label="Moves made" value="{moves_made}" max="{steps.size}"></progress>
+  </div>
+}

@@ -1,0 +1,36 @@
+// How a manager ends a reshuffle, which unlocks the desks and the seating.
+import calls
+import widgets/dialog
+import ../../src/moving
+import ../../src/results { Results }
+
+pub view WrapUpButton(results: Results) {
+  live decision = calls.deciding_on(results.moves_made)
+  live unfinished =
+    results.loops.filter(it => it.steps[it.steps.size - 1].number > results.moves_made)
+  live is_mid_loop = @unfinished.any(it => it.steps[0].number <= results.moves_made)
+
+  fn wrap_up() {
+    if not @unfinished.is_empty() {
+      is_sure = await dialog.confirm(
+        "Call off {@unfinished.size.with_noun("loop", "loops")}?",
+        detail: "The people who haven't moved will keep their desks. This can't be undone.",
+        accept: "Call off and wrap up",
+        decline: "Keep going",
+        is_destructive: true,
+      )
+      if not is_sure { return }
+    }
+
+    await Server.moving.wrap_up(results.id, @decision.seen)
+  }
+
+  <button
+    class.primary={@unfinished.is_empty()}
+    disabled={@is_mid_loop}
+    title={if @is_mid_loop { "Finish this loop first" }}
+    on.click={await wrap_up()}
+  >
+    if @unfinished.is_empty() { "Wrap up" } else { "Wrap up early…" }
+  </button>
+}

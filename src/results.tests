@@ -1,0 +1,97 @@
+import test_tabs { BrowserTab, css }
+import server/scenarios { becomes_true, wait }
+import ./closing { ranked_cast }
+import ./main { play }
+import ./moving { moving_cast, tick_through, two_loops }
+import ./rankings { rank }
+import ./reshuffles { Cast, open_one, seated_cast }
+import ./seating { seating_chart }
+
+with scenarios, test_tabs
+
+// Gives how many get a better desk, how many keep theirs, and the number of loops.
+fn figures(tab: BrowserTab) -> List<Text> { tab.texts(css(".stats dd")) }
+
+test "an open screen turns into the move list at the closing time" {
+  play(() => {
+    tab = ranked_cast().0.ann.open_tab("/")
+    wait(61m)
+    expect tab.is_visible("You're moving from A to B")
+    expect tab.is_visible(
+      "That's your 2nd choice. You go to the spare, S, at move 1, and on from there at move 4."
+    )
+    expect tab.texts(css(".step-person")) == ["ann (you)", "cy", "bo", "ann (you)"]
+    expect tab.texts(css(".step-desks")) == ["A → S (spare)", "C → A", "B → C", "S (spare) → B"]
+    expect figures(tab) == ["3", "1", "1"]
+    tab.click("Your ranking, which only you can see")
+    expect tab.texts(css(".outcome li")) == ["D", "B"]
+  })
+}
+
+test "people take turns, and each is offered only their own move" {
+  play(() => {
+    (Cast { ann, cy, .. }, _) = moving_cast()
+    (anns, cys) = (ann.open_tab("/", browser: "ann"), cy.open_tab("/", browser: "cy"))
+    expect cys.is_visible("ann moves from A to S") and cys.count(css(".next-move button")) == 0
+    expect cys.is_visible("That's your 1st choice. Yours is move 2.")
+    anns.click("I've moved")
+    expect becomes_true(15s, () => cys.is_visible("It's your turn: move from C to A"))
+    expect not cys.is_visible("Undo move 1") and not cys.is_visible("Wrap up early…")
+
+    cys.set_network(:lost_reply(1))
+    cys.click("I've moved")
+    wait(30s)
+    expect cys.is_visible("You moved from C to A") and cys.is_visible("Move 3 of 4")
+    expect cys.texts(css(".is-made .step-number")) == ["1", "2"]
+    cys.click("Undo move 2")
+    expect cys.texts(css("[aria-current=step] .step-number")) == ["2"]
+  })
+}
+
+test "a manager closes early, ticks off every move and wraps up" {
+  play(() => {
+    (Cast { admin, di, .. }, _) = ranked_cast()
+    tab = admin.open_tab("/")
+    tab.click("Manage")
+    tab.click("Close ranking now…")
+    tab.click("Close and swap")
+    expect tab.has_text(css("hgroup"), "Ranking closed on Mar 1, 2027, 9:0")
+    tab.click("They've moved")
+    expect tab.is_disabled("Wrap up early…")
+    for _ in 2..=4 { tab.click("They've moved") }
+    expect tab.is_visible("Everyone is at their new desk")
+    tab.click("Wrap up")
+    expect tab.is_visible("Open a reshuffle") and seating_chart(di) == "A cy, B ann, C bo, D di"
+    expect di.open_tab("/", browser: "di").is_visible("You didn't rank any other desk.")
+  })
+}
+
+test "a loop that's called off isn't counted, and its people are told" {
+  play(() => {
+    (Cast { admin, cy, .. }, id) = two_loops()
+    tick_through(admin, id, 3)
+    tab = admin.open_tab("/")
+    expect figures(tab) == ["4", "0", "2"]
+    tab.click("Wrap up early…")
+    expect tab.is_visible("Call off 1 loop?")
+    tab.click("Call off and wrap up")
+    expect figures(tab) == ["2", "2", "1"]
+      and tab.texts(css(".loop .badge")) == ["Done", "Called off"]
+    cys = cy.open_tab("/", browser: "cy")
+    expect cys.is_visible("You keep C")
+      and cys.is_visible("Your loop was called off before it began.")
+  })
+}
+
+test "if no loop forms, everyone is told that they stay" {
+  play(() => {
+    Cast { admin, ann, .. } = seated_cast()
+    id = open_one(admin)
+    rank(ann, "B")
+    admin.send(Server.closing.close_now(id))
+    tab = ann.open_tab("/")
+    expect tab.is_visible("No loop led to any of the desks that you ranked.")
+    expect tab.is_visible("No loops formed, so everyone keeps their desk.")
+      and figures(tab) == ["0", "4", "0"]
+  })
+}
