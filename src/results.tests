@@ -1,11 +1,12 @@
-import test_tabs { BrowserTab, css }
+import test_tabs { BrowserTab, css, role }
 import server/scenarios { becomes_true, wait }
 import ./closing { ranked_cast }
 import ./main { play }
 import ./moving { moving_cast, tick_through, two_loops }
 import ./rankings { rank }
-import ./reshuffles { Cast, open_one, seated_cast }
+import ./reshuffles { Cast, latest_of, open_one, seated_cast }
 import ./seating { seating_chart }
+import ./studio { ranked_studio }
 
 with scenarios, test_tabs
 
@@ -93,5 +94,23 @@ test "if no loop forms, everyone is told that they stay" {
     expect tab.is_visible("No loop led to any of the desks that you ranked.")
     expect tab.is_visible("No loops formed, so everyone keeps their desk.")
       and figures(tab) == ["0", "4", "0"]
+  })
+}
+
+// Ben and Grace have each other as first choices. Without them, Amara points at Felix's G1, he at
+// Keiko's S2, and she at Amara's N1. Chloé and Jonas stay, which leaves Elif pointing at S4.
+test "in a whole office, each ring has the same trades as its moves" {
+  play(() => {
+    (admin, people) = ranked_studio()
+    id = latest_of(admin).id
+    admin.send(Server.closing.close_now(id))
+    tick_through(admin, id, 2)
+    tab = people["f"].open_tab("/")
+    expect figures(tab) == ["10", "3", "3"]
+    expect tab.texts(css(".loop-size")) == ["3 people", "2 people", "5 people"]
+    expect tab.texts(css(".loop-diagram g text")).join(" ") == "N1 G1 S2 N2 G2 N4 G4 S3 N5 S4"
+    expect tab.is_visible(role(:img, "N1 to G1 to S2 to N1"))
+    expect tab.texts(css(".loop-diagram .made text")) == ["S2"]
+      and tab.texts(css(".loop-diagram .mine text")) == ["G1"]
   })
 }

@@ -2,6 +2,7 @@
 import icons { Icon }
 import ../../src/moving
 import ../../src/results { Step }
+import ./loop_diagram { LoopDiagram }
 
 pub view LoopCard(
   reshuffle_id: Str,
@@ -24,6 +25,7 @@ pub view LoopCard(
         <span class="badge success">"Done"</span>
       }
     </div>
+    <LoopDiagram steps={steps} moves_made={moves_made} my_id={my_id}/>
     <ol start="{@first}">
       for step in steps {
         is_made = step.number <= moves_made

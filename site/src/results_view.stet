@@ -1,4 +1,5 @@
 // A reshuffle that has closed: how it went for the viewer, and everyone's moves.
+import icons { Icon }
 import locale
 import ../../src/account { Me }
 import ../../src/results { Results }
@@ -22,7 +23,12 @@ pub view ResultsView(results: Results, me: Me, children: view()) {
         if @is_moving { "People are moving now." } else { "It's over." }
       </p>
     </hgroup>
-    children()
+    <div class="row">
+      if not results.loops.is_empty() {
+        <button class="ghost wide-only" on.click={Window.print()}><Icon name={icons.printer}/>"Print"</button>
+      }
+      children()
+    </div>
   </header>
   <div class="results-top">
     if results.mine is some(outcome) {
