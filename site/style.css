@@ -135,3 +135,4 @@ div.seat-form { align-items: center }
 .person { display: flex; align-items: center; gap: 0.625rem }
 .person > div { display: grid; min-width: 0; line-height: 1.3 }
 .person strong { font-weight: 600 }
+.history a { font-weight: 600 }

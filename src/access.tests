@@ -3,10 +3,11 @@ import server/access_test { Customer }
 import server/scenarios { TestClient, anonymous }
 import server/two_worlds
 import ./account { joined, signed_in }
+import ./closing
 import ./desks
 import ./main { play }
 import ./people { invited }
-import ./rankings
+import ./rankings { rank }
 import ./reset
 import ./reshuffles { Cast, latest_of, open_one, seated_cast }
 import ./seating { admin_with_desks, desk_id, id_of, seated }
@@ -70,6 +71,26 @@ test "nobody else can tell what's in a ranking, not even an admin" with scenario
       _ = outsider.post_call(Server.people.withdraw(id_of(ann)))
       _ = outsider.post_call(Server.reset.set_password("a-code", "a-password"))
     }
+  })
+}
+
+// Ann would get B either way, though in one world she'd rather have had C.
+test "closing gives away nothing about the choices that someone didn't get" with scenarios {
+  set_time_limit(5m)
+  two_worlds.run(play, worlds => {
+    Cast { admin, ann, bo, .. } = seated_cast()
+    (id, own) = (open_one(admin), desk_id(ann, "A"))
+    (b, c) = (desk_id(ann, "B"), desk_id(ann, "C"))
+    rank(ann, "BC")
+    rank(bo, "A")
+    _ = worlds.secretly_either(
+      owner: ann,
+      outsiders: [admin, bo],
+      () => ann.post_call(Server.rankings.change(id, own, :move(b, c))),
+      () => ann.post_call(Server.rankings.change(id, own, :move(c, b))),
+    )
+
+    admin.send(Server.closing.close_now(id))
   })
 }
 

@@ -1,4 +1,5 @@
 // What people are shown once a reshuffle has closed. Desks go by the names that they had then.
+import calls
 import server/backend { User }
 import ../share/schedule { Phase, Schedule }
 import ./access
@@ -36,6 +37,33 @@ export query latest(user: User, db: State) -> Results? {
   access.check_may_see_office(db, user)
   (id, reshuffle) = try db.latest()
   results(db, user, id, reshuffle, try db.plans.get(id))
+}
+
+export query of(user: User, db: State, id: Text) -> Results {
+  access.check_may_see_office(db, user)
+  (some(reshuffle), some(plan)) = (db.reshuffles.get(id), db.plans.get(id))
+    else fail calls.not_found("That reshuffle has no results.")
+  results(db, user, id, reshuffle, plan)
+}
+
+pub data Past { key id: Text, schedule: Schedule, is_moving: Bool, movers: Int, seated: Int }
+
+// Gives the newest first.
+export query history(user: User, db: State) -> List<Past> {
+  access.check_may_see_office(db, user)
+  var past = List<Past>()
+  for (id, reshuffle) in db.reshuffles.all().reversed().to_list() {
+    plan = db.plans.get(id) else continue
+    past.push(Past {
+      id,
+      schedule: reshuffle.schedule,
+      is_moving: reshuffle.phase is :moving,
+      movers: plan.moves[..reshuffle.moves_made].count(move => move.to != reshuffle.spare_id),
+      seated: plan.seats.size,
+    })
+  }
+
+  past
 }
 
 fn results(db: State, user: User, id: Str, reshuffle: Reshuffle, plan: Plan) -> Results {

@@ -1,5 +1,8 @@
+import calls { Edit, Seen }
 import test_tabs { BrowserTab, css, role }
 import server/scenarios { becomes_true, wait }
+import ../share/desk { Details }
+import ./account { joined }
 import ./closing { ranked_cast }
 import ./main { play }
 import ./moving { moving_cast, tick_through, two_loops }
@@ -7,6 +10,7 @@ import ./rankings { rank }
 import ./reshuffles { Cast, latest_of, open_one, seated_cast }
 import ./seating { seating_chart }
 import ./studio { ranked_studio }
+import ./desks
 
 with scenarios, test_tabs
 
@@ -112,5 +116,31 @@ test "in a whole office, each ring has the same trades as its moves" {
     expect tab.is_visible(role(:img, "N1 to G1 to S2 to N1"))
     expect tab.texts(css(".loop-diagram .made text")) == ["S2"]
       and tab.texts(css(".loop-diagram .mine text")) == ["G1"]
+  })
+}
+
+test "the history keeps each year's moves, under the names that the desks had then" {
+  play(() => {
+    (Cast { admin, ann, cy, .. }, first) = two_loops()
+    tick_through(admin, first, 3)
+    admin.send(Server.moving.wrap_up(first, Seen.of(3)))
+    a = copy admin.send(Server.desks.list())[0]
+    _ = admin.send(Server.desks.update(a.id, Edit.of(a.details, Details {
+      ..a.details,
+      name: "Z",
+    })))
+
+    admin.send(Server.reshuffles.cancel(open_one(admin)))
+
+    second = open_one(admin)
+    rank(ann, "C")
+    rank(cy, "B")
+    admin.send(Server.closing.close_now(second))
+
+    tab = ann.open_tab("/history")
+    expect tab.texts(css(".history li > span")) == ["Moving now", "2 of 4 got a better desk"]
+    tab.click(css(".history li:last-child a"))
+    expect tab.is_visible("You moved from A to B") and tab.texts(css(".step-desks"))[1] == "B → A"
+    expect joined("mal").send(Server.results.of(first)) fails e and e.kind is :forbidden
   })
 }

@@ -3,6 +3,7 @@ import calls { CallError }
 import site
 import ./layout { Lobby }
 import ./account_screen
+import ./history_screens
 import ./home_screen
 import ./office_screen
 import ./people_screen

@@ -37,6 +37,7 @@ pub view Shell(children: view()) in Layout {
         <NavLink to=""><Icon name={icons.shuffle}/>"Reshuffle"</NavLink>
         if @me.may_see_office {
           <NavLink to="office"><Icon name={icons.layout_grid}/>"Office"</NavLink>
+          <NavLink to="history"><Icon name={icons.history}/>"History"</NavLink>
         }
         if @me.is_manager {
           <NavLink to="people"><Icon name={icons.users}/>"People"</NavLink>

@@ -6,7 +6,12 @@ data Trade { person_id: Text, from: Text, is_made: Bool }
 
 // The moves go round the loop backward, and whoever steps out to the spare arrives last.
 fn trades_in(steps: [Step], moves_made: Int) -> List<Trade> {
-  var trades = steps[1..].reversed().map(step => Trade { person_id: step.person_id, from: step.from, is_made: step.number <= moves_made })
+  var trades = steps[1..].reversed().map(step => Trade {
+    person_id: step.person_id,
+    from: step.from,
+    is_made: step.number <= moves_made,
+  })
+
   trades[0].from = steps[0].from
   trades
 }
@@ -24,7 +29,11 @@ pub view LoopDiagram(steps: List<Step>, moves_made: Int, my_id: Str) {
 
   <svg class="loop-diagram" viewBox="-110 -110 220 220" role="img" aria-label={@route}>
     for i, trade in @trades key i {
-      <g transform="rotate({@angle * F64(i)})" class.made={trade.is_made} class.mine={trade.person_id == my_id}>
+      <g
+        transform="rotate({@angle * F64(i)})"
+        class.made={trade.is_made}
+        class.mine={trade.person_id == my_id}
+      >
         <Arrow angle={@angle} gap={@size * 0.85}/>
         <g transform="translate(0 {-radius}) rotate({-@angle * F64(i)})">
           <circle r="{@size}"/>
@@ -41,7 +50,10 @@ view Arrow(angle: F64, gap: F64) {
   live head = min(7.0, angle / 5.0)
 
   <path d="M {on_ring(gap)} A {radius} {radius} 0 0 1 {on_ring(angle - gap - @head / 2.0)}"/>
-  <polygon transform="rotate({angle - gap}) translate(0 {-radius})" points="0,0 {-@head},{-@head * 0.6} {-@head},{@head * 0.6}"/>
+  <polygon
+    transform="rotate({angle - gap}) translate(0 {-radius})"
+    points="0,0 {-@head},{-@head * 0.6} {-@head},{@head * 0.6}"
+  />
 }
 
 fn on_ring(degrees: F64) -> Text {

@@ -25,7 +25,9 @@ pub view ResultsView(results: Results, me: Me, children: view()) {
     </hgroup>
     <div class="row">
       if not results.loops.is_empty() {
-        <button class="ghost wide-only" on.click={Window.print()}><Icon name={icons.printer}/>"Print"</button>
+        <button class="ghost wide-only" on.click={Window.print()}>
+          <Icon name={icons.printer}/>"Print"
+        </button>
       }
       children()
     </div>
