@@ -4,6 +4,7 @@ import server/jobs
 import server/private_rows
 import server/saved_state
 import ./moves { Seats }
+import ./notices
 import ./reshuffles
 import ./state { Plan, State, database }
 import ./trading { Rankings }
@@ -33,6 +34,8 @@ pub fn close(edit db: State, edit tx: saved_state.Tx, id: Str) {
   desk_names = Map.of_pairs(db.desks.all().map(row => (row.key(), Text(row.value().details.name))))
   db.plans.insert(id, Plan { moves: planned, seats, desk_names })
   db.reshuffles.put(id, reshuffle)
+  notices.tell_everyone(db, edit tx, id, :closed)
+  notices.tell_mover(db, edit tx, id, :turn(1))
 }
 
 fn counted_rankings(db: State, reshuffle_id: Str, seats: Seats) -> Rankings {

@@ -1,14 +1,15 @@
 // Moving day. Each move is ticked off in turn, which keeps the seating true as people go.
 import calls { Seen }
-import server/backend { Staff, User }
+import server/backend { Staff, Tx, User }
 import ./access
 import ./account
 import ./moves { Move }
+import ./notices
 import ./reshuffles
 import ./state { Reshuffle, State }
 
 // It's no mistake if the mover and a manager both tick the same move.
-export mutation tick(user: User, edit db: State, id: Text, number: Int) {
+export mutation tick(user: User, edit db: State, edit tx: Tx, id: Text, number: Int) {
   move = access.move_to_record(db, user, id, number)
   reshuffle = reshuffles.in_phase(db, id, :moving)
   if number <= reshuffle.moves_made { return }
@@ -20,9 +21,10 @@ export mutation tick(user: User, edit db: State, id: Text, number: Int) {
 
   make(edit db, move)
   db.reshuffles.put(id, Reshuffle { ..reshuffle, moves_made: number })
+  notices.tell_mover(db, edit tx, id, :turn(number + 1))
 }
 
-export mutation undo(user: User, edit db: State, id: Text, number: Int) {
+export mutation undo(user: User, edit db: State, edit tx: Tx, id: Text, number: Int) {
   move = access.move_to_record(db, user, id, number)
   reshuffle = reshuffles.in_phase(db, id, :moving)
   if number > reshuffle.moves_made { return }
@@ -32,6 +34,7 @@ export mutation undo(user: User, edit db: State, id: Text, number: Int) {
 
   make(edit db, Move { person: move.person, from: move.to, to: move.from })
   db.reshuffles.put(id, Reshuffle { ..reshuffle, moves_made: number - 1 })
+  notices.tell_mover(db, edit tx, id, :not_yet(number + 1))
 }
 
 // Ends the reshuffle, and calls off any loops that haven't begun.

@@ -4,6 +4,7 @@ import server/backend { Staff, Tx, User }
 import ../share/schedule { Phase, Schedule }
 import ./access
 import ./desks
+import ./notices
 import ./state { Reshuffle, State }
 
 // `entered` is how many of those with a desk have a ranking.
@@ -33,7 +34,9 @@ export mutation open(_: Staff, edit db: State, edit tx: Tx, schedule: Schedule, 
     fail calls.invalid("The spare has to be empty, and someone sits at {name}.", field: "spare_id")
   }
 
-  db.reshuffles.insert(tx.new_id(), Reshuffle { schedule, spare_id })
+  id = tx.new_id()
+  db.reshuffles.insert(id, Reshuffle { schedule, spare_id })
+  notices.tell_everyone(db, edit tx, id, :opened)
 }
 
 export mutation reschedule(

@@ -6,6 +6,7 @@ import ./account_mail
 import ./closing
 import ./desks
 import ./moving
+import ./notices
 import ./people
 import ./rankings
 import ./reset
@@ -35,6 +36,7 @@ pub fn add(edit router: backend.Router) {
   seating.add_routes(edit router)
   backend.add_sign_out(edit router, database)
   router.background(() => closing.close_when_due())
+  router.background(() => notices.send_all())
   router.background(() => account_mail.send_codes(database))
   router.background(() => account_mail.send_links(database))
 }

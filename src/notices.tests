@@ -1,0 +1,70 @@
+import server/scenarios { Checkpoint, checkpoint, last_as_reply, wait }
+import ../share/schedule { Phase, Schedule }
+import ./closing { ranked_cast }
+import ./main { play }
+import ./moves { Move }
+import ./moving
+import ./reshuffles { Cast, open_one, seated_cast }
+
+with scenarios
+
+// Gives the first sentence of each mail that someone has been sent, in alphabetical order.
+fn mail_to(name: Str, since: Checkpoint) -> List<Text> {
+  wait(30s)
+  sent = since.outgoing_calls("MAIL {name}@example.com")
+  sent.map(call => Text(last_as_reply([copy call]).body.cut('.').0)).sorted()
+}
+
+test "everyone with a desk is told that ranking is open" {
+  play(() => {
+    (admin, since) = (seated_cast().admin, checkpoint())
+    _ = open_one(admin)
+    expect mail_to(each("ann", "di"), since)
+      == ["Rank the desks that you'd rather have in “Spring swap”"]
+    expect mail_to("admin", since) == []
+  })
+}
+
+test "people are told how it went, and each mover when it's their turn" {
+  play(() => {
+    (Cast { admin, ann, .. }, id) = ranked_cast()
+    wait(1m)
+    since = checkpoint()
+    admin.send(Server.closing.close_now(id))
+    expect mail_to("ann", since) == ["Move from A to S, which is empty now", "Your new desk is B"]
+    expect mail_to("cy", since) == ["Your new desk is A"]
+    expect mail_to("di", since) == ["You keep your desk"]
+
+    later = checkpoint()
+    ann.send(Server.moving.tick(id, 1))
+    expect mail_to("cy", later) == ["Move from C to A, which is empty now"]
+      and mail_to("bo", later) == []
+
+    last = checkpoint()
+    ann.send(Server.moving.undo(id, 1))
+    expect mail_to("cy", last)
+      == ["The move before yours was undone, so it isn't your turn after all"]
+  })
+}
+
+test "a notice that's no longer true isn't sent" {
+  var db = State {}
+  schedule = Schedule { title: "Swap", closes_at: Moment.epoch() }
+  moves: List<Move> = [
+    Move { person: "ann", from: "a", to: "s" },
+    Move { person: "bo", from: "b", to: "a" },
+  ]
+  db.plans.put("r", Plan {
+    moves,
+    seats: Map(),
+    desk_names: Map.of(["a", "b", "s"], id => (Text(id), Text(id))),
+  })
+
+  (phase, moves_made) = (each(Phase.moving, Phase.finished), each(0..=2))
+  db.reshuffles.put("r", Reshuffle { schedule, spare_id: "s", phase, moves_made })
+
+  is_bos_turn = phase is :moving and moves_made == 1
+  expect (write(db, Notice { reshuffle_id: "r", person_id: "bo", news: :turn(2) }) is not none)
+    == is_bos_turn
+  expect write(db, Notice { reshuffle_id: "r", person_id: "bo", news: :opened }) is none
+}
