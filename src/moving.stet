@@ -8,8 +8,10 @@ import ./notices
 import ./reshuffles
 import ./state { Reshuffle, State }
 
-// It's no mistake if the mover and a manager both tick the same move.
-export mutation tick(user: User, edit db: State, edit tx: Tx, id: Text, number: Int) {
+// It's no mistake if the mover and a manager both tick the same move. The number is a `Seen` so
+// that the page stops a press if the next move has just taken that one's place on the screen.
+export mutation tick(user: User, edit db: State, edit tx: Tx, id: Text, seen: Seen<Int>) {
+  number = seen.value
   move = access.move_to_record(db, user, id, number)
   reshuffle = reshuffles.in_phase(db, id, :moving)
   if number <= reshuffle.moves_made { return }

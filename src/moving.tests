@@ -31,20 +31,20 @@ pub fn two_loops() -> (Cast, Text) {
 }
 
 pub fn tick_through(admin: TestClient, id: Str, last: Int) {
-  for number in 1..=last { admin.send(Server.moving.tick(id, number)) }
+  for number in 1..=last { admin.send(Server.moving.tick(id, Seen.of(number))) }
 }
 
 test "the seating follows each move, through a restart" {
   play(() => {
     (Cast { admin, ann, bo, cy, di }, id) = moving_cast()
     expect seating_chart(di) == "A ann, B bo, C cy, D di"
-    ann.send(Server.moving.tick(id, 1))
-    cy.send(Server.moving.tick(id, 2))
+    ann.send(Server.moving.tick(id, Seen.of(1)))
+    cy.send(Server.moving.tick(id, Seen.of(2)))
     kill()
     start([])
     expect seating_chart(di) == "A cy, B bo, D di, S ann"
-    bo.send(Server.moving.tick(id, 3))
-    ann.send(Server.moving.tick(id, 4))
+    bo.send(Server.moving.tick(id, Seen.of(3)))
+    ann.send(Server.moving.tick(id, Seen.of(4)))
     admin.send(Server.moving.wrap_up(id, Seen.of(4)))
     expect seating_chart(di) == "A cy, B ann, C bo, D di"
     expect ann.send(Server.moving.undo(id, 4)) fails e and e.message.contains("wrapped up")
@@ -54,12 +54,13 @@ test "the seating follows each move, through a restart" {
 test "nobody can move out of turn, or tick off a colleague's move" {
   play(() => {
     (Cast { admin, ann, bo, cy, .. }, id) = moving_cast()
-    expect cy.send(Server.moving.tick(id, 2)) fails e and e.message.contains("Move 1 comes first")
-    expect admin.send(Server.moving.tick(id, 4)) fails e
+    expect cy.send(Server.moving.tick(id, Seen.of(2))) fails e
       and e.message.contains("Move 1 comes first")
-    expect bo.send(Server.moving.tick(id, 1)) fails e and e.kind is :forbidden
-    expect joined("mal").send(Server.moving.tick(id, 1)) fails e and e.kind is :forbidden
-    expect admin.send(Server.moving.tick(id, each(0, 5, Int.min_value()))) fails e
+    expect admin.send(Server.moving.tick(id, Seen.of(4))) fails e
+      and e.message.contains("Move 1 comes first")
+    expect bo.send(Server.moving.tick(id, Seen.of(1))) fails e and e.kind is :forbidden
+    expect joined("mal").send(Server.moving.tick(id, Seen.of(1))) fails e and e.kind is :forbidden
+    expect admin.send(Server.moving.tick(id, Seen.of(each(0, 5, Int.min_value())))) fails e
       and e.kind is :not_found
     expect ann.send(Server.moving.wrap_up(id, Seen.of(0))) fails e and e.kind is :forbidden
   })
@@ -81,9 +82,12 @@ test "a move is made once if two people tick it, even if the server crashes" {
   play(() => {
     (Cast { admin, ann, .. }, id) = moving_cast()
     _ = simulate(
-      () => tasks.map_index(2, i => [copy admin, copy ann][i].post_call(Server.moving.tick(id, 1)))
+      () => tasks.map_index(
+        2,
+        i => [copy admin, copy ann][i].post_call(Server.moving.tick(id, Seen.of(1))),
+      )
     )
-    ann.send(Server.moving.tick(id, 1))
+    ann.send(Server.moving.tick(id, Seen.of(1)))
     expect seating_chart(ann) == "B bo, C cy, D di, S ann" and results_for(ann).moves_made == 1
   })
 }
@@ -98,7 +102,8 @@ test "a manager can wrap up between loops, but not within one" {
     expect admin.send(Server.moving.wrap_up(id, Seen.of(0))) fails e
       and e.code == "changed_elsewhere"
     admin.send(Server.moving.wrap_up(id, Seen.of(3)))
-    expect admin.send(Server.moving.tick(id, 4)) fails e and e.message.contains("wrapped up")
+    expect admin.send(Server.moving.tick(id, Seen.of(4))) fails e
+      and e.message.contains("wrapped up")
     expect seating_chart(admin) == "A bo, B ann, C cy, D di"
   })
 }

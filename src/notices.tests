@@ -1,3 +1,4 @@
+import calls { Seen }
 import server/scenarios { Checkpoint, checkpoint, last_as_reply, wait }
 import ../share/schedule { Phase, Schedule }
 import ./closing { ranked_cast }
@@ -36,7 +37,7 @@ test "people are told how it went, and each mover when it's their turn" {
     expect mail_to("di", since) == ["You keep your desk"]
 
     later = checkpoint()
-    ann.send(Server.moving.tick(id, 1))
+    ann.send(Server.moving.tick(id, Seen.of(1)))
     expect mail_to("cy", later) == ["Move from C to A, which is empty now"]
       and mail_to("bo", later) == []
 

@@ -71,6 +71,19 @@ test "a manager closes early, ticks off every move and wraps up" {
   })
 }
 
+test "a manager who is about to tick one move doesn't tick the next by accident" {
+  play(() => {
+    (Cast { admin, ann, .. }, id) = moving_cast()
+    tab = admin.open_tab("/")
+    ann.send(Server.moving.tick(id, Seen.of(1)))
+    expect becomes_true(15s, () => tab.is_visible("Move 2 of 4"))
+    tab.click("They've moved")
+    expect tab.is_visible("Move 2 of 4") and tab.has_text(css("body"), "has changed since")
+    tab.click("They've moved")
+    expect tab.is_visible("Move 3 of 4")
+  })
+}
+
 test "a loop that's called off isn't counted, and its people are told" {
   play(() => {
     (Cast { admin, cy, .. }, id) = two_loops()

@@ -1,4 +1,5 @@
 // Whose turn it is, with the button that ticks off their move.
+import calls
 import icons { Icon }
 import ../../src/account { Me }
 import ../../src/moving
@@ -22,11 +23,21 @@ pub view NextMove(reshuffle_id: Str, steps: List<Step>, moves_made: Int, me: Me)
       }
     </div>
     if @next is some(step) and step.may_record {
-      <button class="primary" on.click={await Server.moving.tick(reshuffle_id, step.number)}>
-        <Icon name={icons.check}/>
-        if step.person_id == me.id { "I've moved" } else { "They've moved" }
-      </button>
+      <TickButton
+        reshuffle_id={reshuffle_id}
+        number={step.number}
+        is_mine={step.person_id == me.id}
+      />
     }
     <progress aria-label="Moves made" value="{moves_made}" max="{steps.size}"></progress>
   </div>
+}
+
+view TickButton(reshuffle_id: Str, number: Int, is_mine: Bool) {
+  live decision = calls.deciding_on(number)
+
+  <button class="primary" on.click={await Server.moving.tick(reshuffle_id, @decision.seen)}>
+    <Icon name={icons.check}/>
+    if is_mine { "I've moved" } else { "They've moved" }
+  </button>
 }

@@ -5,12 +5,13 @@ import ../../src/moving
 import ../../src/results { Results }
 
 pub view WrapUpButton(results: Results) {
-  live decision = calls.deciding_on(results.moves_made)
   live unfinished =
     results.loops.filter(it => it.steps[it.steps.size - 1].number > results.moves_made)
   live is_mid_loop = @unfinished.any(it => it.steps[0].number <= results.moves_made)
 
   fn wrap_up() {
+    // Moves keep being made as the manager watches, so only one during the question stops this.
+    seen = calls.Seen.of(results.moves_made)
     if not @unfinished.is_empty() {
       is_sure = await dialog.confirm(
         "Call off {@unfinished.size.with_noun("loop", "loops")}?",
@@ -22,7 +23,7 @@ pub view WrapUpButton(results: Results) {
       if not is_sure { return }
     }
 
-    await Server.moving.wrap_up(results.id, @decision.seen)
+    await Server.moving.wrap_up(results.id, seen)
   }
 
   <button
