@@ -36,11 +36,11 @@ button.desk:hover { border-color: var(--primary); box-shadow: 0 2px 8px rgb(0 0 
 .desk-owner-name { min-width: 0; overflow-wrap: anywhere }
 .desk-owner .avatar, .empty-chair { flex: none; width: 1.75rem; height: 1.75rem }
 .empty-chair { border: 1.5px dashed var(--input); border-radius: 50% }
-.desk.mine { border-color: var(--foreground); box-shadow: 0 0 0 1px var(--foreground) }
+.desk:has(.mine) { border-color: var(--foreground); box-shadow: 0 0 0 1px var(--foreground) }
 .desk-note { padding: 0 0.625rem 0.5rem; color: var(--muted-foreground); line-height: 1.3; overflow-wrap: anywhere }
 
-.desk.vacant { border-style: dashed; background: none }
-.desk.vacant .desk-top { background: none; color: var(--muted-foreground) }
+.desk:has(.empty-chair) { border-style: dashed; background: none }
+.desk:has(.empty-chair) .desk-top { background: none; color: var(--muted-foreground) }
 .desk[aria-pressed=true] { border-color: var(--primary); box-shadow: 0 0 0 1px var(--primary) }
 .desk[aria-pressed=true] .desk-top { background: var(--primary); color: var(--primary-foreground) }
 .desk-tag { position: absolute; inset: auto -0.375rem -0.5rem auto; padding: 0 0.5rem; border-radius: 1rem; background: var(--foreground); color: var(--background); font-size: 0.75rem; font-weight: 600; line-height: 1.25rem }
@@ -123,9 +123,14 @@ button.desk:hover { border-color: var(--primary); box-shadow: 0 2px 8px rgb(0 0 
 .feature-boxes { display: grid; grid-template-columns: repeat(auto-fit, minmax(11rem, 1fr)); gap: 0.5rem }
 .feature-boxes label { display: flex; align-items: center; gap: 0.5rem }
 footer .start { margin-inline-end: auto }
-.seat-form { align-items: end; margin-block: 1rem; padding: 0.875rem; border-radius: var(--radius); background: var(--muted) }
-div.seat-form { align-items: center }
+.desk-dialog[open] { display: grid; gap: 1rem }
+.desk-dialog > * { margin-block: 0 }
+.seat-form { display: flex; flex-flow: row wrap; align-items: center; gap: 0.625rem; padding: 0.875rem; border-radius: var(--radius); background: var(--wood) }
+form.seat-form { align-items: end }
 .seat-form label { flex: 1 }
+.seat-form input { width: 100% }
+.seat-form button { border: 1px solid var(--wood-edge); background: var(--card) }
+.seat-form > :is(.form-error, .field-error) { order: 1; flex-basis: 100% }
 
 /* A screen that has just one thing to say */
 .notice { display: grid; justify-items: center; gap: 0.75rem; max-width: 32rem; margin: 3rem auto 1rem; text-align: center }

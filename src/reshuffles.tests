@@ -100,3 +100,17 @@ test "while ranking is open, desks stay as they are and the spare stays empty" {
     admin.send(Server.desks.add("F", "East", []))
   })
 }
+
+test "during a reshuffle, a desk's dialog offers only what's allowed" with test_tabs {
+  play(() => {
+    admin = seated_cast().admin
+    _ = open_one(admin)
+    tab = admin.open_tab("/office")
+    tab.click("Manage A")
+    expect tab.is_visible("Free this desk") and not tab.is_visible("Save")
+    tab.click("Close")
+    tab.click("Manage S")
+    expect tab.is_visible("This is the spare, so it has to stay empty.")
+      and not tab.is_visible("Seat")
+  })
+}

@@ -6,6 +6,7 @@ import widgets/combobox
 import widgets/dialog
 import ../../share/desk { Feature }
 import ../../share/desk_names
+import ../../share/schedule { Phase }
 import ../../src/desks { ListedDesk }
 import ./floor { FeatureIcon }
 import ./layout { Field }
@@ -84,11 +85,25 @@ fn preview(typed: Str) -> Text {
   "{names.size.with_noun("desk", "desks")}: {shown}"
 }
 
-pub view DeskDialog(listed: ListedDesk, on.close) {
+// `phase` is that of the latest reshuffle. This leaves out what the server would refuse during it.
+pub view DeskDialog(listed: ListedDesk, phase: Phase?, is_spare: Bool, on.close) {
   <dialog.Dialog aria-label="Desk {listed.details.name}" class="desk-dialog" on.close={on.close()}>
     <h2>"Desk {listed.details.name}"</h2>
-    <SeatForm listed={listed} on.done={on.close()}/>
-    <DetailsForm listed={listed} on.close={on.close()}/>
+    if phase is some(:moving) {
+      <p class="alert">"People are moving, so desks and seating are locked until you wrap up."</p>
+    } else if is_spare {
+      <p class="alert">"This is the spare, so it has to stay empty."</p>
+    } else {
+      <SeatForm listed={listed} on.done={on.close()}/>
+    }
+    if phase is some(:open) {
+      <p class="muted">"People are ranking the desks, so none can be edited or removed for now."</p>
+    }
+    if phase is some(:open | :moving) {
+      <footer><button on.click={on.close()}>"Close"</button></footer>
+    } else {
+      <DetailsForm listed={listed} on.close={on.close()}/>
+    }
   </dialog.Dialog>
 }
 
@@ -130,9 +145,11 @@ view DetailsForm(listed: ListedDesk, on.close) {
       }
     </fieldset>
     <footer>
-      <button type="button" class="ghost danger start" on.click={await remove()}>
-        "Remove desk"
-      </button>
+      if listed.owner is none {
+        <button type="button" class="ghost danger start" on.click={await remove()}>
+          "Remove desk"
+        </button>
+      }
       <button type="button" on.click={on.close()}>"Cancel"</button>
       <button class="primary">"Save"</button>
     </footer>

@@ -51,7 +51,7 @@ fn matches(listed: ListedDesk, search: Str, wanted: [Feature]) -> Bool {
 }
 
 // What goes inside a tile, which has the class "desk".
-pub view DeskFace(listed: ListedDesk) {
+pub view DeskFace(listed: ListedDesk, my_id: Str = "", spare_id: Text? = none) {
   <span class="desk-top">
     <span class="desk-name">{listed.details.name}</span>
     <span class="desk-features">
@@ -71,6 +71,11 @@ pub view DeskFace(listed: ListedDesk) {
     <span class="desk-owner-name">{listed.owner?.name else "Empty"}</span>
   </span>
   if not listed.details.note.is_blank() { <small class="desk-note">{listed.details.note}</small> }
+  if listed.id == spare_id {
+    <span class="desk-tag">"Spare"</span>
+  } else if listed.owner?.id == my_id {
+    <span class="desk-tag mine">"Yours"</span>
+  }
 }
 
 // Says what's on a tile, for a button whose label is only the desk's name.

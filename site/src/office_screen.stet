@@ -2,6 +2,7 @@
 import icons { Icon }
 import ../../src/account
 import ../../src/desks
+import ../../src/reshuffles
 import ./desk_dialogs { AddDesksDialog, DeskDialog }
 import ./floor { DeskFace, Floor, describe }
 import ./layout { Shell }
@@ -9,6 +10,8 @@ import ./layout { Shell }
 view OfficeScreen() at "/office" in Shell {
   live me = await Server.account.me()
   live all_desks = await Server.desks.list()
+  live latest = await Server.reshuffles.latest()
+  live spare_id = if @latest?.phase is some(:open | :moving) { @latest?.spare_id } else { none }
   live areas = Set.of(@all_desks.map(it => Text(it.details.area))).into_list()
   live empty_count = @all_desks.count(it => it.owner is none)
   var is_adding = false
@@ -36,16 +39,15 @@ view OfficeScreen() at "/office" in Shell {
         if @me.is_manager {
           <button
             class="desk plain"
-            class.mine={listed.owner?.id == @me.id}
             aria-label="Manage {listed.details.name}"
             aria-description={describe(listed)}
             on.click={@open_id = listed.id}
           >
-            <DeskFace listed={listed}/>
+            <DeskFace listed={listed} my_id={@me.id} spare_id={@spare_id}/>
           </button>
         } else {
-          <div class="desk" class.mine={listed.owner?.id == @me.id}>
-            <DeskFace listed={listed}/>
+          <div class="desk">
+            <DeskFace listed={listed} my_id={@me.id} spare_id={@spare_id}/>
           </div>
         }
       }
@@ -55,6 +57,12 @@ view OfficeScreen() at "/office" in Shell {
     <AddDesksDialog areas={@areas} on.close={@is_adding = false}/>
   }
   if @all_desks.first_where(it => it.id == @open_id) is some(listed) {
-    <DeskDialog key={listed.id} listed={listed} on.close={@open_id = none}/>
+    <DeskDialog
+      key={listed.id}
+      listed={listed}
+      phase={@latest?.phase}
+      is_spare={listed.id == @spare_id}
+      on.close={@open_id = none}
+    />
   }
 }

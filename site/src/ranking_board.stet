@@ -37,23 +37,16 @@ pub view RankingBoard(me: Me, reshuffle: Summary, desks: List<ListedDesk>, saved
     </aside>
     <Floor desks={desks}>
       view tile(listed) {
-        if listed.id == @own?.id {
-          <div class="desk mine">
-            <DeskFace listed={listed}/><span class="desk-tag">"Yours"</span>
-          </div>
-        } else if listed.owner is none {
-          <div class="desk vacant">
-            <DeskFace listed={listed}/>
-            if listed.id == reshuffle.spare_id { <span class="desk-tag">"Spare"</span> }
-          </div>
-        } else if @own is none {
-          <div class="desk"><DeskFace listed={listed}/></div>
-        } else {
+        if @own is some(own) and listed.id != own.id and listed.owner is not none {
           <ChoiceTile
             listed={listed}
             position={@choices.find(listed.id)}
             on.change={change(value)}
           />
+        } else {
+          <div class="desk">
+            <DeskFace listed={listed} my_id={me.id} spare_id={reshuffle.spare_id}/>
+          </div>
         }
       }
     </Floor>

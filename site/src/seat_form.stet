@@ -18,7 +18,7 @@ pub view SeatForm(listed: ListedDesk, on.done) {
 view CurrentOwner(desk_id: Str, owner: Owner) {
   live decision = calls.deciding_on(owner)
 
-  <div class="row seat-form">
+  <div class="seat-form">
     <Avatar name={owner.name}/>
     <span>"{owner.name} sits here."</span>
     <button class="end" on.click={await Server.seating.free(desk_id, @decision.seen)}>
@@ -38,7 +38,7 @@ view OwnerPicker(desk_id: Str, on.done) {
   }
 
   // allow(unchecked-edit): The field starts blank, and the server only fills a desk that's empty.
-  <form class="row seat-form" on.submit={await seat(form)}>
+  <form class="seat-form" on.submit={await seat(form)}>
     <label>
       "Who sits here"
       <combobox.SearchableSelect
