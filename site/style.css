@@ -16,6 +16,21 @@
 .sign-in-again::backdrop { background: var(--background) }
 fieldset[name=code] { display: contents }
 
+/* Signing in */
+.welcome { display: grid; grid-template-columns: repeat(auto-fit, minmax(min(20rem, 100%), 1fr)); align-items: center; gap: 2rem 3rem; align-content: center; max-width: 62rem; min-height: 90dvh; margin-inline: auto; padding: 1.5rem }
+.welcome p { margin: 0 }
+.sign-in button { width: 100% }
+.pitch { display: grid; gap: 1rem }
+.pitch .brand { display: flex; align-items: center; gap: 0.5rem; color: var(--primary-text); font-weight: 700 }
+.pitch .headline { font-size: 2.25rem; font-weight: 700; letter-spacing: -0.02em; line-height: 1.15 }
+.pitch .how-it-works { grid-template-columns: 1fr; gap: 1rem; margin: 0; padding-top: 0.5rem; border: 0 }
+@media (max-width: 48rem) {
+  .pitch { display: contents }
+  .pitch .headline { font-size: 1.625rem }
+  .pitch .how-it-works { order: 1 }
+  .welcome { grid-template-columns: 1fr; gap: 1.25rem }
+}
+
 /* The floor, and a desk's tile */
 :root { --wood: light-dark(#f1e4cf, #3b3226); --wood-edge: light-dark(#dcc7a4, #574936); --ink-on-wood: light-dark(#4d3a1c, #f0e2c8) }
 .floor { display: grid; gap: 1.5rem; align-content: start; min-width: 0 }
@@ -118,7 +133,7 @@ button.desk:hover { border-color: var(--primary); box-shadow: 0 2px 8px rgb(0 0 
 }
 
 /* Forms */
-.desk-dialog { width: 32rem }
+.desk-dialog { width: 32rem; text-align: start }
 .field-pair { display: grid; grid-template-columns: repeat(auto-fit, minmax(11rem, 1fr)); gap: 1rem }
 .feature-boxes { display: grid; grid-template-columns: repeat(auto-fit, minmax(11rem, 1fr)); gap: 0.5rem }
 .feature-boxes label { display: flex; align-items: center; gap: 0.5rem }
@@ -129,13 +144,15 @@ footer .start { margin-inline-end: auto }
 form.seat-form { align-items: end }
 .seat-form label { flex: 1 }
 .seat-form input { width: 100% }
+form.seat-form button { align-self: end }
 .seat-form button { border: 1px solid var(--wood-edge); background: var(--card) }
-.seat-form > :is(.form-error, .field-error) { order: 1; flex-basis: 100% }
+.seat-form > :is(small, .form-error) { order: 1; flex-basis: 100% }
 
 /* A screen that has just one thing to say */
-.notice { display: grid; justify-items: center; gap: 0.75rem; max-width: 32rem; margin: 3rem auto 1rem; text-align: center }
+.notice { display: grid; justify-items: center; gap: 0.75rem; max-width: 32rem; margin: 3rem auto; text-align: center }
 .notice > svg { width: 3rem; height: 3rem; color: var(--primary-text) }
-.notice p { color: var(--muted-foreground) }
+.notice > * { margin-block: 0 }
+.notice > p { color: var(--muted-foreground) }
 
 .person { display: flex; align-items: center; gap: 0.625rem }
 .person > div { display: grid; min-width: 0; line-height: 1.3 }

@@ -1,5 +1,5 @@
 // Joining, signing in, and a user's own account.
-import calls
+import calls { Edit }
 import server/backend { Password, Session, User }
 import ../share/joining { anyone_may_join }
 import ./access
@@ -10,16 +10,26 @@ pub type UserName = state.UserName
 
 pub fn name_of(db: State, user_id: Str) -> Text { db.names.get(user_id) else "" }
 
-pub data Me { id: Text, name: Text, may_see_office: Bool, is_manager: Bool, is_admin: Bool }
+fn own_name(db: State, user: User) -> UserName {
+  db.names.get(user.id) else panic("every account is made with a name")
+}
+
+pub data Me { id: Text, name: UserName, may_see_office: Bool, is_manager: Bool, is_admin: Bool }
 
 export query me(user: User, db: State) -> Me {
   Me {
     id: user.id,
-    name: name_of(db, user.id),
+    name: own_name(db, user),
     may_see_office: access.may_see_office(db, user),
     is_manager: access.is_manager(user),
     is_admin: access.is_admin(user),
   }
+}
+
+export mutation rename(user: User, edit db: State, change: Edit<UserName>) -> UserName {
+  name = change.over(own_name(db, user))
+  db.names.put(user.id, name)
+  name
 }
 
 // The page calls this twice: the first call mails a code, and the second brings it. Without that, a

@@ -1,28 +1,29 @@
 // The page. Each screen is a view with an address. Their files are imported here.
 import calls { CallError }
 import site
-import ./layout { Lobby }
+import ./layout { Layout }
 import ./account_screen
 import ./history_screens
 import ./home_screen
 import ./office_screen
 import ./people_screen
 import ./reset_screens
-import ./sign_in { SignInForm }
-import ./waiting { Waiting }
+import ./welcome { Waiting, Welcome }
 
 const config = site.Config {}
 
 // This takes a screen's place if there's no such address, or if a query that the screen awaits is
 // refused.
-view ErrorPage(error: CallError) at else in Lobby {
+view ErrorPage(error: CallError) at else in Layout {
   // If a session has just ended, the layout is already offering a sign-in.
   if error.kind is :signed_out and not Server.session_ended {
-    <SignInForm/>
+    <Welcome/>
   } else if error.code == "needs_desk" {
     <Waiting/>
   } else {
-    <h1>{error.message}</h1>
-    <a href="/">"Go to the first page"</a>
+    <div class="notice">
+      <h1>{error.message}</h1>
+      <a class="button" href="/">"Go to the reshuffle"</a>
+    </div>
   }
 }

@@ -21,7 +21,9 @@ view OfficeScreen() at "/office" in Shell {
   <header>
     <hgroup>
       <h1>"Office"</h1>
-      <p>"{@all_desks.size.with_noun("desk", "desks")}, {@empty_count} of them empty"</p>
+      if not @all_desks.is_empty() {
+        <p>"{@all_desks.size.with_noun("desk", "desks")}, {@empty_count} of them empty"</p>
+      }
     </hgroup>
     if @me.is_manager {
       <button class="primary" on.click={@is_adding = true}>

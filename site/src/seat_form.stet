@@ -50,6 +50,7 @@ view OwnerPicker(desk_id: Str, on.done) {
       />
     </label>
     <button>"Seat"</button>
+    <small>"Not here yet? " <a href="/people">"Invite them"</a> " straight to this desk."</small>
   </form>
 }
 

@@ -10,7 +10,7 @@ pub view WrapUpButton(results: Results) {
   live is_mid_loop = @unfinished.any(it => it.steps[0].number <= results.moves_made)
 
   fn wrap_up() {
-    // Moves keep being made as the manager watches, so only one during the question stops this.
+    // allow(unchecked-edit): Moves are made as the manager watches. One during the question counts.
     seen = calls.Seen.of(results.moves_made)
     if not @unfinished.is_empty() {
       is_sure = await dialog.confirm(
