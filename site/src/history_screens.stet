@@ -13,9 +13,9 @@ view HistoryScreen() at "/history" in Shell {
   if @past.is_empty() {
     <p class="empty">"Once a reshuffle has closed, its moves are kept here."</p>
   }
-  <ul class="list history">
+  <ul class="history">
     for one in @past {
-      <li>
+      <li class="card row">
         <div>
           <a href="/history/{one.id}">{one.schedule.title}</a>
           <small>"Closed on {locale.moment_date(one.schedule.closes_at)}"</small>
