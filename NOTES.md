@@ -26,7 +26,7 @@
 ## Other rules
 - One reshuffle is under way at a time. It closes by itself at its closing time, or earlier if a manager says so, and can't be opened again.
 - A ranking lists only desks that its author would take over their own. Someone who ranks nothing hasn't entered, and keeps their desk.
-- If I'm reseated after I've ranked, my ranking is on hold until I confirm it for my new desk. If I don't, I stay put.
+- If I'm reseated after I've ranked, my ranking is on hold until I confirm it for my new desk, and I can't add to it meanwhile. If I don't confirm, I stay put. If the new desk is one that I ranked, only those above it are kept.
 - A ranked desk that's empty at closing is skipped.
 - The spare is an empty desk that the manager picks. Nobody can be seated there while ranking is open.
 - Moves are ticked off strictly in order, and each tick updates who sits where. Nothing else changes the seating until the reshuffle is wrapped up.

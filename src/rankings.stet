@@ -32,7 +32,15 @@ export mutation change(
   step: Change,
 ) {
   var mine = to_edit(db, user, tx.now, reshuffle_id, own_desk_id)
-  if step is :add(desk_id) { check_is_on_offer(db, desk_id, own_desk_id) }
+  if step is :add(desk_id) {
+    // Otherwise it would mix desks that are better than the old one with some that may not be.
+    if mine.own_desk_id != own_desk_id {
+      fail calls.invalid("First confirm or remove the desks that you ranked from your old one.")
+    }
+
+    check_is_on_offer(db, desk_id, own_desk_id)
+  }
+
   ranking.apply(edit mine.choices, step)
   save(edit db, tx, reshuffle_id, mine)
 }

@@ -1,7 +1,9 @@
+import calls { Seen }
 import tasks
 import test_tabs { css }
 import server/scenarios { TestClient, becomes_true, kill, start, wait }
 import ./account { joined }
+import ./desks { Owner }
 import ./main { play }
 import ./reshuffles { Cast, latest_of, open_one, seated_cast }
 import ./seating { desk_id, id_of }
@@ -90,6 +92,31 @@ test "someone who is reseated at a desk that they ranked keeps only the ones abo
   })
 }
 
+// D may be better than E and worse than A, so it mustn't count if Ann is put back at A.
+test "no desk can be added to a ranking that's on hold" {
+  play(() => {
+    Cast { admin, ann, .. } = seated_cast()
+    _ = open_one(admin)
+    rank(ann, "B")
+    reseat(admin, ann, "E")
+    expect rank(ann, "D") fails e and e.message.starts_with("First confirm")
+    reseat(admin, ann, "A")
+    expect ranked_by(ann) == "B"
+  })
+}
+
+test "a manager can't find out who has entered by freeing their desk" {
+  play(() => {
+    Cast { admin, ann, .. } = seated_cast()
+    _ = open_one(admin)
+    rank(ann, "B")
+    admin.send(
+      Server.seating.free(own_desk_id(ann), Seen.of(Owner { id: id_of(ann), name: "ann" }))
+    )
+    expect latest_of(admin).entered == 1
+  })
+}
+
 // ## Through the page
 
 test "someone picks desks, reorders them and drops one" with test_tabs {
@@ -153,8 +180,10 @@ test "a ranking is on hold after a reseating, until it's confirmed" with test_ta
     reseat(admin, ann, "E")
     reseat(admin, bo, "A")
     expect becomes_true(15s, () => tab.is_visible("Empty now, so it will be skipped"))
-    tab.click("Rank D")
+    expect tab.is_disabled("Rank D")
     tab.click("I'd still rather have these")
+    tab.click("Rank D")
+    expect ranked_by(ann) == "BCD"
     expect tab.count(css(".on-hold")) == 0 and tab.is_visible("Otherwise you keep E")
   })
 }

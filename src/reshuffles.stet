@@ -7,19 +7,19 @@ import ./desks
 import ./notices
 import ./state { Reshuffle, State }
 
-// `entered` is how many of those with a desk have a ranking.
+// `entered` is the number of rankings. If it left out those who no longer have a desk, a manager
+// could free someone's to see whether they had entered.
 pub data Summary { key id: Text, schedule: Schedule, phase: Phase, spare_id: Text, entered: Int }
 
 export query latest(user: User, db: State) -> Summary? {
   access.check_may_see_office(db, user)
   (id, reshuffle) = try db.latest()
-  entered = db.seats.all().values().count(person_id => db.rankings.has((id, person_id)))
   Summary {
     id,
     schedule: reshuffle.schedule,
     phase: reshuffle.phase,
     spare_id: reshuffle.spare_id,
-    entered,
+    entered: db.rankings.count_under(id),
   }
 }
 

@@ -9,6 +9,7 @@ import ./ranking_list { RankingList }
 
 pub view RankingBoard(me: Me, reshuffle: Summary, desks: List<ListedDesk>, saved: MyRanking?) {
   live own = desks.first_where(it => it.owner?.id == me.id)
+  live is_on_hold = saved is some(mine) and mine.own_desk_id != @own?.id
   live pending = Server.rankings.change.pending.map(call => call.args.step)
   live choices = with_changes(saved?.choices else [], @pending)
 
@@ -24,7 +25,7 @@ pub view RankingBoard(me: Me, reshuffle: Summary, desks: List<ListedDesk>, saved
           reshuffle_id={reshuffle.id}
           own={own}
           ranked={@choices.filter_map(id => desks.first_where(it => it.id == id))}
-          is_on_hold={saved is some(mine) and mine.own_desk_id != own.id}
+          is_on_hold={@is_on_hold}
           is_saving={not @pending.is_empty()}
           on.change={change(value)}
         />
@@ -41,6 +42,7 @@ pub view RankingBoard(me: Me, reshuffle: Summary, desks: List<ListedDesk>, saved
           <ChoiceTile
             listed={listed}
             position={@choices.find(listed.id)}
+            may_add={not @is_on_hold}
             on.change={change(value)}
           />
         } else {
@@ -59,11 +61,12 @@ fn with_changes(saved: [Text], changes: [Change]) -> List<Text> {
   choices
 }
 
-view ChoiceTile(listed: ListedDesk, position: Int?, on.change: Change) {
+view ChoiceTile(listed: ListedDesk, position: Int?, may_add: Bool, on.change: Change) {
   <button
     class="desk plain"
     aria-label="Rank {listed.details.name}"
     aria-description={describe(listed)}
+    disabled={position is none and not may_add}
     aria-pressed={position is not none}
     on.click={on.change(if position is none { :add(listed.id) } else { :remove(listed.id) })}
   >
