@@ -20,6 +20,9 @@ pub fn plan(seats: Seats, rankings: Rankings, spare: Str) -> List<Move> {
     }
   }
 
+  // That desk is the one that top trading cycles gives them.
+  claim every swap in find_loops(rankings) { has_swapped(seats, result, swap) }
+
   // The spare ends empty, and so does any other desk that began so.
   claim every desk: Text { seats.has(desk) or sitter(seats, result, desk) is none }
 

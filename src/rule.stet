@@ -1,9 +1,13 @@
 // The tests behind `State.rules`. Each compares the data before a change with the data after it.
-// They share no code with the mutations, so that one slip can't get past both.
+// They don't call the mutations' helpers, so that one slip is unlikely to get past both.
 import server/private_rows
 import ../share/schedule { Phase }
 import ./moves { Move }
 import ./state { Plan, Reshuffle, State }
+
+pub fn only_own_name_changes(before: State, after: State, user_id: Str) -> Bool {
+  after.names.all_changes(before.names, (id, _, _) => id == user_id)
+}
 
 pub fn desks_are_unchanged(before: State, after: State) -> Bool {
   after.desks.all_changes(before.desks, (_, _, _) => false)

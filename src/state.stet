@@ -107,13 +107,17 @@ pub State is saved_state.Stored {
   staff_role = Role.manager.rank()  // The lowest rank for an export that takes `Staff`.
 
   // This runs after every change, whichever mutation, job or sign-up made it. If a rule is broken,
-  // nothing is saved. Each `proved require` has the prover show that no change breaks that rule.
+  // nothing is saved. Those that say `keeps_rule` are also proved of every change.
   fn rules(before: State, after: State, edit tx: saved_state.Tx) {
-    State { names, desks: _, seats: _, reshuffles: _, rankings: _, plans } = after
+    // A new table won't compile until it's listed here, as a reminder to give it a rule.
+    State { names: _, desks: _, seats: _, reshuffles: _, rankings: _, plans: _ } = after
     is_manager = tx.role >= Role.manager.rank()
 
-    only_own_name = names.all_changes(before.names, (member_id, _, _) => member_id == tx.user_id)
-    tx.guard_rule("only a manager can set someone else's name", only_own_name or is_manager)
+    kept_names = tx.keeps_rule(
+      "only a manager can set someone else's name",
+      is_manager or rule.only_own_name_changes(before, after, tx.user_id),
+    )
+    proved require kept_names
 
     kept_desks = tx.keeps_rule(
       "only a manager can change the desks",
@@ -127,35 +131,23 @@ pub State is saved_state.Stored {
     )
     proved require kept_ranked_desks
 
-    tx.guard_rule(
+    kept_seats = tx.keeps_rule(
       "only a manager can change who sits where, unless people are moving",
       is_manager or before.is_moving() or rule.seats_are_unchanged(before, after),
     )
-    tx.guard_rule(
+    proved require kept_seats
+
+    kept_moves = tx.keeps_rule(
       "while people are moving, the seating follows the move list",
       rule.seats_follow_the_moves(before, after),
     )
+    proved require kept_moves
 
     kept_owners = tx.keeps_rule(
       "nobody is put at an occupied desk",
       rule.only_empty_desks_are_given(before, after),
     )
     proved require kept_owners
-
-    tx.guard_rule(
-      "the spare stays empty while ranking is open",
-      rule.spare_is_empty_while_open(after),
-    )
-    tx.guard_rule(
-      "only a manager can run a reshuffle",
-      is_manager or rule.needs_no_manager(before, after, tx.user_id, tx.now),
-    )
-
-    kept_order = tx.keeps_rule(
-      "a reshuffle is never opened again",
-      rule.reshuffles_only_go_forward(before, after),
-    )
-    proved require kept_order
 
     kept_authors = tx.keeps_rule(
       "only its author can change a ranking",
@@ -169,9 +161,24 @@ pub State is saved_state.Stored {
     )
     proved require kept_deadline
 
+    kept_order = tx.keeps_rule(
+      "a reshuffle is never opened again",
+      rule.reshuffles_only_go_forward(before, after),
+    )
+    proved require kept_order
+
     kept_plans =
-      tx.keeps_rule("a move list never changes", plans.all_old_rows(before.plans, _ => false))
+      tx.keeps_rule("a move list never changes", after.plans.all_old_rows(before.plans, _ => false))
     proved require kept_plans
+
+    tx.guard_rule(
+      "the spare stays empty while ranking is open",
+      rule.spare_is_empty_while_open(after),
+    )
+    tx.guard_rule(
+      "only a manager can run a reshuffle",
+      is_manager or rule.needs_no_manager(before, after, tx.user_id, tx.now),
+    )
 
     // `moves.plan` is proved. This checks what it was given, against the saved seats and rankings.
     tx.guard_rule(
