@@ -1,7 +1,8 @@
 import calls { Seen }
-import test_tabs { css }
-import server/scenarios { TestClient }
+import test_tabs { css, open_blank_tab }
+import server/scenarios { TestClient, wait }
 import ../share/desk { Details }
+import ./account { sign_in_by_form }
 import ./main { play }
 import ./seating { admin_with_desks, desk_id, id_of, seated }
 
@@ -112,5 +113,21 @@ test "during a reshuffle, a desk's dialog offers only what's allowed" with test_
     tab.click("Manage S")
     expect tab.is_visible("This is the spare, so it has to stay empty.")
       and not tab.is_visible("Seat")
+  })
+}
+
+test "the closing time is in each person's own zone, however far ahead it is" with test_tabs {
+  play(() => {
+    ann = seated_cast().ann
+    (year, tab, anns) = (each(2027, 9999), open_blank_tab(), ann.open_tab("/", browser: "ann"))
+    tab.set_time_zone("Asia/Tokyo")
+    tab.visit("/")
+    sign_in_by_form(tab, "admin", "a-password")
+    tab.click("Open a reshuffle")
+    tab.type("Ranking closes", "{year}-12-31T17:00")
+    tab.click("Open ranking")
+    wait(1m)
+    expect tab.has_text(css("hgroup"), "Dec 31, {year}, 5:00")
+    expect anns.has_text(css("hgroup"), "Dec 31, {year}, 8:00")
   })
 }

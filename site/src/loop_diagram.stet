@@ -19,7 +19,7 @@ fn trades_in(steps: [Step], moves_made: Int) -> List<Trade> {
 const radius = 80.0
 
 // A ring of more desks than this has no room for their names.
-const most_named = 12
+const most_named = 18
 
 pub view LoopDiagram(steps: List<Step>, moves_made: Int, my_id: Str) {
   live trades = trades_in(steps, moves_made)
