@@ -131,3 +131,15 @@ test "the closing time is in each person's own zone, however far ahead it is" wi
     expect anns.has_text(css("hgroup"), "Dec 31, {year}, 8:00")
   })
 }
+
+test "ranking ends at the closing time, even if the closing hasn't run yet" {
+  var db = State {}
+  closes_at = Moment.epoch() + 1h
+  db.reshuffles.put("r", Reshuffle {
+    schedule: Schedule { title: "Swap", closes_at },
+    spare_id: "s",
+  })
+
+  _ = still_open(db, "r", closes_at - 1ms)
+  expect still_open(db, "r", closes_at) fails e and e.message == "Ranking has closed."
+}

@@ -48,6 +48,7 @@ test "people take turns, and each is offered only their own move" {
     wait(30s)
     expect cys.is_visible("You moved from C to A") and cys.is_visible("Move 3 of 4")
     expect cys.texts(css(".is-made .step-number")) == ["1", "2"]
+    expect cys.value(css("progress")) == "2" and cys.attribute(css("progress"), "max") == "4"
     cys.click("Undo move 2")
     expect cys.texts(css("[aria-current=step] .step-number")) == ["2"]
   })

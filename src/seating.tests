@@ -105,3 +105,16 @@ test "disabling someone frees their desk, and they can't be given another" {
       and e.message == "ann's account is disabled."
   })
 }
+
+test "an employee sees where they sit, and can look up a colleague" with test_tabs {
+  play(() => {
+    admin = admin_with_desks("A1 to A5")
+    (_, bo) = (seated(admin, "ann", "A1"), seated(admin, "bo", "A4"))
+    tab = bo.open_tab("/")
+    expect tab.is_visible("You sit at A4, in East.") and not tab.is_visible("Open a reshuffle")
+    tab.click("Office")
+    expect tab.is_visible("5 desks, 3 of them empty") and tab.count(css("button.desk")) == 0
+    tab.type("Find a desk or a person", "Ann")
+    expect tab.texts(css(".desk-name")) == ["A1"]
+  })
+}
