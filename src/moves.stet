@@ -11,6 +11,7 @@ pub fn plan(seats: Seats, rankings: Rankings, spare: Str) -> List<Move> {
   proved require not seats.has(spare)
   proved require every desk: Text { rankings.has(desk) == seats.has(desk) }
   claim terminates
+  claim never panics
   claim can_be_followed(seats, result)
 
   // Everyone ends at their own desk, or at one that they ranked.

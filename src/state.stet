@@ -81,7 +81,18 @@ pub fn State.desk_name(self, desk_id: Str) -> Text {
   @desks.get(desk_id)?.details.name else "A removed desk"
 }
 
-pub fn State.under_way(self) -> (Text, Reshuffle)? { @reshuffles.find(it => it.under_way, "") }
+pub fn State.under_way(self) -> (Text, Reshuffle)? {
+  // The rules and the mutations both call this, so only these claims would notice a mistake in it.
+  claim if result is some((id, found)) {
+    @reshuffles.row(id) == found and found.phase is :open | :moving
+  }
+
+  claim if result is none {
+    every id: Text { @reshuffles.row(id)?.phase is not some(:open | :moving) }
+  }
+
+  @reshuffles.find(it => it.under_way, "")
+}
 
 pub fn State.is_moving(self) -> Bool { @under_way()?.1.phase == :moving }
 
