@@ -128,7 +128,7 @@ pub proof fn no_group_does_better(
 }
 
 // The first of such a group to leave would want a desk that had left before, and so isn't theirs.
-proof fn none_leaves(rankings: Rankings, loops: [Loop], group: Set<Text>, turn: Size) {
+proof fn none_leaves(rankings: Rankings, loops: [Loop], group: Set<Text>, turn: Int) {
   require is_top_trading(loops, rankings) and each_wants_another(group, rankings, loops)
   require every desk in group { rankings.has(desk) }
   claim every desk in group { not left_before(loops, turn, desk) }
