@@ -30,6 +30,7 @@ pub fn close(edit db: State, edit tx: saved_state.Tx, id: Str) {
 
   planned = moves.plan(seats, counted_rankings(db, id, seats), reshuffle.spare_id)
   reshuffle.phase = if planned.is_empty() { :finished } else { :moving }
+  reshuffle.moves_made = 0
   reshuffle.schedule.closes_at = min(reshuffle.schedule.closes_at, tx.now)
   desk_names = Map.of_pairs(db.desks.all().map(row => (row.key(), Text(row.value().details.name))))
   db.plans.insert(id, Plan { moves: planned, seats, desk_names })

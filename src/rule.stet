@@ -78,6 +78,47 @@ table may_follow(was: Phase?, now: Phase?) -> Bool {
   _             | _                                => false
 }
 
+pub fn spare_stays_the_same(before: State, after: State) -> Bool {
+  after.reshuffles.all_changes(
+    before.reshuffles,
+    (_, was, now) => was is none or now?.spare_id == was?.spare_id,
+  )
+}
+
+// The closing may run late, and a later time meanwhile would let rankings change again.
+pub fn schedule_changes_in_time(before: State, after: State, now: Moment) -> Bool {
+  after.reshuffles.all_changes(before.reshuffles, (_, old_row, new_row) => {
+    was = old_row else return true
+    new_row?.schedule == was.schedule or (was.phase is :open and now < was.schedule.closes_at)
+  })
+}
+
+pub fn closings_start_a_move_list(before: State, after: State) -> Bool {
+  after.reshuffles.all_changes(before.reshuffles, (id, _, new_row) => {
+    if not is_closing(before, after, id) { return true }
+    (some(closed), some(plan)) = (new_row, after.plans.get(id)) else return false
+    closed.moves_made == 0 and (closed.phase is :finished) == plan.moves.is_empty()
+  })
+}
+
+// The move list is made for, and checked against, the seating before the change.
+pub fn closings_leave_the_seats(before: State, after: State) -> Bool {
+  seats_are_unchanged(before, after)
+    or after.reshuffles.all_changes(
+      before.reshuffles,
+      (id, _, _) => not is_closing(before, after, id),
+    )
+}
+
+pub fn plans_come_from_closings(before: State, after: State) -> Bool {
+  after.plans.all_changes(before.plans, (id, _, _) => is_closing(before, after, id))
+}
+
+fn is_closing(before: State, after: State, id: Str) -> Bool {
+  before.reshuffles.get(id)?.phase == :open
+    and after.reshuffles.get(id)?.phase is some(:moving | :finished)
+}
+
 pub fn only_own_rankings_change(before: State, after: State, user_id: Str) -> Bool {
   after.rankings.all_changes(
     before.rankings,

@@ -182,6 +182,34 @@ pub State is saved_state.Stored {
       tx.keeps_rule("a move list never changes", after.plans.all_old_rows(before.plans, _ => false))
     proved require kept_plans
 
+    kept_spare =
+      tx.keeps_rule("a reshuffle keeps its spare", rule.spare_stays_the_same(before, after))
+    proved require kept_spare
+
+    kept_schedule = tx.keeps_rule(
+      "the schedule only changes before the closing time",
+      rule.schedule_changes_in_time(before, after, tx.now),
+    )
+    proved require kept_schedule
+
+    kept_start = tx.keeps_rule(
+      "ranking closes with a move list, none of which has been made",
+      rule.closings_start_a_move_list(before, after),
+    )
+    proved require kept_start
+
+    kept_closing_seats = tx.keeps_rule(
+      "the seating doesn't change as ranking closes",
+      rule.closings_leave_the_seats(before, after),
+    )
+    proved require kept_closing_seats
+
+    kept_plan_timing = tx.keeps_rule(
+      "a move list only comes out as ranking closes",
+      rule.plans_come_from_closings(before, after),
+    )
+    proved require kept_plan_timing
+
     tx.guard_rule(
       "the spare stays empty while ranking is open",
       rule.spare_is_empty_while_open(after),

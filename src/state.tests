@@ -8,11 +8,21 @@ fn is_allowed(
   now: Moment = Moment.epoch(),
   make_edit: fn(edit State),
 ) -> Bool {
+  first_broken(before, user_id, now, make_edit) is none
+}
+
+// An edit may break several rules, and then a test has to say which it's about.
+fn first_broken(
+  before: State,
+  user_id: Str,
+  now: Moment = Moment.epoch(),
+  make_edit: fn(edit State),
+) -> Text? {
   role = if user_id == "fay" { Role.manager } else { Role.employee }
   var after = copy before, tx = saved_state.fake_tx(user_id, now, role.rank())
   make_edit(edit after)
   saved_state.run_rules(before, after, edit tx)
-  tx.broken_rule is none
+  tx.broken_rule.map(broken => Text(broken.text()))
 }
 
 fn desk_called(name: Str) -> Desk { Desk { details: Details { name, area: "East" } } }
@@ -170,10 +180,65 @@ test "a move list can be followed, and leaves nobody worse off" {
   expect not is_allowed(on_hold, "fay", db => close_with(edit db, swap))
 }
 
+fn edit_reshuffle(edit db: State, make_edit: fn(edit Reshuffle)) {
+  var reshuffle = db.reshuffles.get("r") else panic("there's none")
+  make_edit(edit reshuffle)
+  db.reshuffles.put("r", reshuffle)
+}
+
+test "a reshuffle keeps its spare" {
+  // Otherwise a manager could name another, and wrap up with Ann still at the first.
+  var before = each(office_in(:open), office_in_a_loop())
+  before.desks.insert("e", desk_called("e"))
+  expect not is_allowed(before, "fay", db => edit_reshuffle(edit db, it => it.spare_id = "e"))
+}
+
+fn postpone(edit db: State) { edit_reshuffle(edit db, it => it.schedule.closes_at += 1h) }
+
+test "the schedule only changes before the closing time" {
+  expect is_allowed(office_in(:open), "fay", closing_time - 1ms, db => postpone(edit db))
+  expect not is_allowed(office_in(:open), "fay", closing_time, db => postpone(edit db))
+  expect not is_allowed(moving_office(), "fay", db => postpone(edit db))
+}
+
+test "ranking closes with a move list, none of which has been made" {
+  expect not is_allowed(
+    ranked_office(),
+    "fay",
+    db => db.reshuffles.put("r", reshuffle_in(each(:moving, :finished))),
+  )
+
+  expect not is_allowed(ranked_office(), "fay", db => {
+    close_with(edit db, swap)
+    edit_reshuffle(edit db, it => it.moves_made = each(1, 3, 4))
+  })
+
+  expect not is_allowed(ranked_office(), "fay", db => {
+    close_with(edit db, swap)
+    edit_reshuffle(edit db, it => it.phase = :finished)
+  })
+}
+
+test "the seating doesn't change as ranking closes" {
+  expect not is_allowed(ranked_office(), "fay", db => {
+    close_with(edit db, swap)
+    if each(true, false) { db.seats.put("spare", "di") } else { db.seats.remove("b") }
+  })
+}
+
+test "a move list only comes out as ranking closes" {
+  expect not is_allowed(ranked_office(), each("ann", "fay"), closing_time, db => {
+    close_with(edit db, swap)
+    db.reshuffles.put("r", reshuffle_in(each(:open, :canceled)))
+  })
+}
+
 test "a move list never changes" {
   var closed = ranked_office()
   close_with(edit closed, swap)
-  expect not is_allowed(closed, "fay", db => close_with(edit db, "bo b spare, ann a b, bo spare a"))
+  other_way = "bo b spare, ann a b, bo spare a"
+  expect first_broken(closed, "fay", db => close_with(edit db, other_way))
+    == "a move list never changes"
 }
 
 fn moving_office() -> State {
@@ -187,6 +252,12 @@ fn record(edit db: State, from: Str, to: Str, moves_made: Size, phase: Phase = :
   db.seats.remove(from)
   db.seats.put(to, person)
   db.reshuffles.put("r", Reshuffle { ..reshuffle_in(phase), moves_made })
+}
+
+fn office_in_a_loop() -> State {
+  var db = moving_office()
+  record(edit db, "a", "spare", 1)
+  db
 }
 
 test "while people are moving, the seating follows the move list" {
