@@ -15,11 +15,17 @@ pub fn plan(seats: Seats, rankings: Rankings, spare: Str) -> List<Move> {
   claim can_be_followed(seats, result)
 
   // Everyone ends at their own desk, or at one that they ranked.
-  claim every own, person in seats {
-    any desk, _ in seats {
-      sitter(seats, result, desk) == person and (desk == own or rankings[own].has(desk))
+  claim nobody_is_worse_off(seats, rankings, result)
+
+  // So they are at each point at which the spare is empty, where a manager may wrap up.
+  claim every made in 0..=result.size {
+    if sitter(seats, result[..made], spare) is none {
+      nobody_is_worse_off(seats, rankings, result[..made])
     }
   }
+
+  // The moves use no empty desk but the spare.
+  claim stays_within(seats, result, spare)
 
   // That desk is the one that top trading cycles gives them.
   claim every swap in find_loops(rankings) { has_swapped(seats, result, swap) }
@@ -27,7 +33,17 @@ pub fn plan(seats: Seats, rankings: Rankings, spare: Str) -> List<Move> {
   // The spare ends empty, and so does any other desk that began so.
   claim every desk: Text { seats.has(desk) or sitter(seats, result, desk) is none }
 
-  moves_for(find_loops(rankings), seats, spare)
+  loops = find_loops(rankings)
+  moves = moves_for(loops, seats, spare)
+  prove every made in 0..=moves.size {
+    if sitter(seats, moves[..made], spare) is none {
+      nobody_is_worse_off(seats, rankings, moves[..made])
+    }
+  } by {
+    safe_between_loops(seats, rankings, moves[..made], loops)
+  }
+
+  moves
 }
 
 // The order in which the loops formed, and the desk at which each was entered, would give away
@@ -38,11 +54,13 @@ fn moves_for(loops: [Loop], seats: Seats, spare: Str) -> List<Move> {
   claim terminates
   claim can_be_followed(seats, result)
   claim every swap in loops { has_swapped(seats, result, swap) }
+  claim stops_between_loops(seats, result, loops, spare) and stays_within(seats, result, spare)
   claim every desk: Text { seats.has(desk) or sitter(seats, result, desk) is none }
 
   var moves = List<Move>(), done = Set<Text>()
   for start, _ in seats {
-    invariant can_be_followed(seats, moves)
+    invariant can_be_followed(seats, moves) and stays_within(seats, moves, spare)
+    invariant stops_between_loops(seats, moves, loops, spare)
     invariant every desk, _ in seats { _rest.has(desk) or done.has(desk) }
     invariant every desk in done { seats.has(desk) }
     invariant every desk: Text {
@@ -69,6 +87,7 @@ fn add_loop_from(edit moves: List<Move>, swap: Loop, start: Str, seats: Seats, s
   proved require swap.has(start) and is_ready(seats, moves, swap, spare)
   claim terminates
   claim can_be_followed(seats, moves) and has_swapped(seats, moves, swap)
+  claim stays_within(seats, moves, spare) and holds_the_spare(seats, old moves, moves, spare)
   claim every desk: Text {
     swap.has(desk) or sitter(seats, moves, desk) == sitter(seats, old moves, desk)
   }
@@ -88,6 +107,7 @@ fn add_loop(edit moves: List<Move>, swap: Loop, seats: Seats, spare: Str) {
   proved require is_ready(seats, moves, swap, spare)
   claim terminates
   claim can_be_followed(seats, moves) and has_swapped(seats, moves, swap)
+  claim stays_within(seats, moves, spare) and holds_the_spare(seats, old moves, moves, spare)
   claim every desk: Text {
     swap.has(desk) or sitter(seats, moves, desk) == sitter(seats, old moves, desk)
   }
@@ -97,6 +117,7 @@ fn add_loop(edit moves: List<Move>, swap: Loop, seats: Seats, spare: Str) {
   var empty = copy swap[0]
   for i in reverse 1..swap.size {
     invariant can_be_followed(seats, moves) and sitter(seats, moves, spare) == first
+    invariant stays_within(seats, moves, spare) and holds_the_spare(seats, old moves, moves, spare)
     invariant empty == next_in(swap, i - 1) and sitter(seats, moves, empty) is none
     invariant every waiting in 1..i { sitter(seats, moves, swap[waiting]) == seats[swap[waiting]] }
     invariant every moved in i..swap.size {
@@ -120,7 +141,7 @@ fn add_move(edit moves: List<Move>, seats: Seats, move: Move) {
   proved require can_be_followed(seats, moves)
   proved require sitter(seats, moves, move.from) == move.person
     and sitter(seats, moves, move.to) is none
-  claim can_be_followed(seats, moves)
+  claim can_be_followed(seats, moves) and moves == old moves + [move]
   claim sitter(seats, moves, move.to) == move.person and sitter(seats, moves, move.from) is none
   claim every desk: Text {
     desk == move.from
@@ -129,6 +150,22 @@ fn add_move(edit moves: List<Move>, seats: Seats, move: Move) {
   }
 
   moves.push(move)
+}
+
+// ## Proofs
+
+proof fn safe_between_loops(seats: Seats, rankings: Rankings, moves: [Move], loops: [Loop]) {
+  require every desk: Text { seats.has(desk) == left_before(loops, loops.size, desk) }
+  require trading.leaves_nobody_worse_off(loops, rankings) and is_between_loops(seats, moves, loops)
+  claim nobody_is_worse_off(seats, rankings, moves)
+
+  prove every swap in loops {
+    every i, own in swap {
+      seats.has(next_in(swap, i))
+        and (sitter(seats, moves, own) == seats.get(own)
+          or sitter(seats, moves, next_in(swap, i)) == seats.get(own))
+    }
+  }
 }
 
 // ## What the claims mean
@@ -149,6 +186,43 @@ spec fn can_be_followed(seats: Seats, moves: [Move]) -> Bool {
     and sitter(seats, earlier, last.to) is none
 }
 
+// Once these moves have been made, everyone is at their own desk or at one that they ranked.
+spec fn nobody_is_worse_off(seats: Seats, rankings: Rankings, moves: [Move]) -> Bool {
+  every own, person in seats {
+    any desk, _ in seats {
+      sitter(seats, moves, desk) == person
+        and (desk == own or (rankings.get(own) is some(ranking) and ranking.has(desk)))
+    }
+  }
+}
+
+spec fn stays_within(seats: Seats, moves: [Move], spare: Str) -> Bool {
+  every move in moves { move.to == spare or seats.has(move.to) }
+}
+
+// Whenever the spare is empty, each loop has either swapped or not begun.
+spec fn stops_between_loops(seats: Seats, moves: [Move], loops: [Loop], spare: Str) -> Bool {
+  every made in 0..=moves.size {
+    if sitter(seats, moves[..made], spare) is none { is_between_loops(seats, moves[..made], loops) }
+  }
+}
+
+spec fn is_between_loops(seats: Seats, moves: [Move], loops: [Loop]) -> Bool {
+  every swap in loops {
+    has_swapped(seats, moves, swap)
+      or every own in swap { sitter(seats, moves, own) == seats.get(own) }
+  }
+}
+
+// `later` goes on from `earlier`, and someone is at the spare at each point between the two.
+spec fn holds_the_spare(seats: Seats, earlier: [Move], later: [Move], spare: Str) -> Bool {
+  earlier.size < later.size
+    and later[..earlier.size] == earlier
+    and every made in earlier.size + 1..later.size {
+      sitter(seats, later[..made], spare) is not none
+    }
+}
+
 spec fn has_swapped(seats: Seats, moves: [Move], swap: Loop) -> Bool {
   every i, own in swap { sitter(seats, moves, next_in(swap, i)) == seats.get(own) }
 }
@@ -158,6 +232,7 @@ spec fn is_ready(seats: Seats, moves: [Move], swap: Loop, spare: Str) -> Bool {
   swap.size > 1
     and has_no_repeats(swap)
     and can_be_followed(seats, moves)
+    and stays_within(seats, moves, spare)
     and sitter(seats, moves, spare) is none
     and every desk in swap {
       seats.has(desk) and sitter(seats, moves, desk) == seats[desk]

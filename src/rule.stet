@@ -141,18 +141,20 @@ pub fn new_plans_are_sound(before: State, after: State) -> Bool {
   )
 }
 
-// Plays the moves through, and then looks at where everyone is.
+// Plays the moves through. Each has to go to the spare, or to an occupied desk that its mover
+// ranked, since a manager may wrap up whenever the spare is empty.
 fn is_sound(db: State, reshuffle_id: Str, plan: Plan) -> Bool {
+  spare_id = db.reshuffles.get(reshuffle_id)?.spare_id else return false
   var seats = db.seats.all().to_map()
+  if plan.seats != seats { return false }
   for move in plan.moves {
     if seats.swap_remove(move.from) != move.person or seats.has(move.to) { return false }
+    is_a_gain = db.seats.has(move.to) and prefers(db, reshuffle_id, move.person, move.to)
+    if move.to != spare_id and not is_a_gain { return false }
     seats[move.to] = move.person
   }
 
-  seats.all(
-    (desk_id, person_id) => db.seats.get(desk_id) == person_id
-      or prefers(db, reshuffle_id, person_id, desk_id)
-  )
+  not seats.has(spare_id)
 }
 
 fn prefers(db: State, reshuffle_id: Str, person_id: Str, desk_id: Str) -> Bool {

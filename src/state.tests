@@ -180,6 +180,25 @@ test "a move list can be followed, and leaves nobody worse off" {
   expect not is_allowed(on_hold, "fay", db => close_with(edit db, swap))
 }
 
+test "a move list leaves nobody worse off if it's wrapped up early, and uses only the spare" {
+  var before = ranked_office()
+  before.desks.insert("e", desk_called("e"))
+  put_ranking(edit before, "cy", "c", "e")
+  bad_list = each(
+    "ann a e, bo b a, ann e b",  // A manager could wrap up with Ann at e.
+    "cy c e",  // Cy ranked it, but empty desks aren't on offer.
+    "ann a spare, cy c a, ann spare c, cy a spare, bo b a, ann c b, cy spare c",  // It ends well.
+  )
+  expect not is_allowed(before, "fay", db => close_with(edit db, bad_list))
+}
+
+test "a move list is saved with the seating that it starts from" {
+  expect not is_allowed(ranked_office(), "fay", db => {
+    close_with(edit db, swap)
+    _ = db.plans.update("r", plan => { plan.seats["c"] = "di" })
+  })
+}
+
 fn edit_reshuffle(edit db: State, make_edit: fn(edit Reshuffle)) {
   var reshuffle = db.reshuffles.get("r") else panic("there's none")
   make_edit(edit reshuffle)
