@@ -6,7 +6,7 @@ import server/saved_state
 import ./moves { Seats }
 import ./notices
 import ./reshuffles
-import ./state { Plan, State, database }
+import ./state { Plan, Ranking, State, database }
 import ./trading { Rankings }
 
 // It's no mistake if the closing time, or another manager, has just got there first.
@@ -23,6 +23,8 @@ pub fn close_when_due() {
 
 // This reads every ranking, and all that it keeps of them is the moves.
 pub fn close(edit db: State, edit tx: saved_state.Tx, id: Str) {
+  claim db.plans.row(id) is some(plan) and is_planned_from(old db, id, plan)
+
   var reshuffle = db.reshuffles.get(id) else panic("its caller has just found it")
   if reshuffle.phase != :open { panic("only one that's open is ever due") }
   seats: Seats = db.seats.all().to_map()
@@ -40,7 +42,7 @@ pub fn close(edit db: State, edit tx: saved_state.Tx, id: Str) {
 }
 
 fn counted_rankings(db: State, reshuffle_id: Str, seats: Seats) -> Rankings {
-  claim every desk_id: Text { result.has(desk_id) == seats.has(desk_id) }
+  claim are_as_saved(db, reshuffle_id, seats, result)
 
   var rankings = Rankings()
   for desk_id, person_id in seats {
@@ -55,4 +57,36 @@ fn counted_choices(db: State, reshuffle_id: Str, desk_id: Str, person_id: Str) -
   stored = db.rankings.get((reshuffle_id, person_id)) else return []
   ranking = stored.read(private_rows.read_as(person_id)) else panic("it's under its author's id")
   if ranking.own_desk_id == desk_id { ranking.choices } else { [] }
+}
+
+// ## What the claims mean
+
+// The list is the one that `moves.plan` makes from the saved seating, rankings and spare.
+spec fn is_planned_from(db: State, reshuffle_id: Str, plan: Plan) -> Bool {
+  reshuffle = db.reshuffles.row(reshuffle_id) else return false
+  (every desk_id: Text { plan.seats.get(desk_id) == db.seats.row(desk_id) })
+    and not plan.seats.has(reshuffle.spare_id)
+    and any rankings: Rankings {
+      are_as_saved(db, reshuffle_id, plan.seats, rankings)
+        and plan.moves == moves.plan(plan.seats, rankings, reshuffle.spare_id)
+    }
+}
+
+// Each occupied desk has the whole of its owner's ranking, in order, if they made it at that desk.
+// Otherwise it has an empty one.
+spec fn are_as_saved(db: State, reshuffle_id: Str, seats: Seats, rankings: Rankings) -> Bool {
+  (every desk_id: Text { rankings.has(desk_id) == seats.has(desk_id) })
+    and every desk_id, person_id in seats {
+      if saved_ranking(db, reshuffle_id, person_id) is some(saved)
+          and saved.own_desk_id == desk_id {
+        rankings.get(desk_id) == saved.choices
+      } else {
+        rankings.get(desk_id)?.size == 0
+      }
+    }
+}
+
+spec fn saved_ranking(db: State, reshuffle_id: Str, person_id: Str) -> Ranking? {
+  stored = try db.rankings.row((reshuffle_id, person_id))
+  stored.read(private_rows.read_as(person_id))
 }

@@ -219,7 +219,7 @@ pub State is saved_state.Stored {
       is_manager or rule.needs_no_manager(before, after, tx.user_id, tx.now),
     )
 
-    // `moves.plan` is proved. This checks what it was given, against the saved seats and rankings.
+    // That's proved of `closing.close`. This also covers any other code that may save a list.
     tx.guard_rule(
       "a move list can be followed, and leaves nobody worse off",
       rule.new_plans_are_sound(before, after),
