@@ -3,11 +3,14 @@ import calls { Edit, Seen }
 import unicode
 import extra/text_order
 import server/backend { Staff, Tx, User }
+import server/store
 import ../share/desk { AreaName, DeskName, Details, Feature }
 import ../share/desk_names
 import ./access
 import ./account
-import ./state { Desk, State }
+import ./state { Desk, DeskIndexes, State }
+
+type DeskTable = store.Table<Text, Desk, store.InMemory, DeskIndexes>
 
 pub data Owner { id: Text, name: Text }
 pub data ListedDesk { key id: Text, details: Details, owner: Owner? }
@@ -39,19 +42,30 @@ export mutation add(
   features: List<Feature>,
 ) {
   each_name = desk_names.read(names) catch e { fail calls.invalid(e.message, field: "names") }
-  for name in each_name {
+  add_each(edit db.desks, edit tx, each_name, area, features)
+}
+
+// privacy.stet couldn't follow this loop if it had the whole State.
+fn add_each(
+  edit desks: DeskTable,
+  edit tx: Tx,
+  names: [DeskName],
+  area: AreaName,
+  features: List<Feature>,
+) {
+  for name in names {
     id = tx.new_id()
-    check_name_is_free(db, id, name, field: "names")
-    db.desks.insert(id, Desk {
-      details: tidied(db, id, Details { name, area, features: copy features }),
+    check_name_is_free(desks, id, name, field: "names")
+    desks.insert(id, Desk {
+      details: tidied(desks, id, Details { name, area, features: copy features }),
     })
   }
 }
 
 export mutation update(_: Staff, edit db: State, id: Text, change: Edit<Details>) -> Details {
   check_is_editable(db)
-  details = tidied(db, id, change.over(saved(db, id).details))
-  check_name_is_free(db, id, details.name, field: "name")
+  details = tidied(db.desks, id, change.over(saved(db, id).details))
+  check_name_is_free(db.desks, id, details.name, field: "name")
   db.desks.put(id, Desk { details })
   details
 }
@@ -75,16 +89,16 @@ fn check_is_editable(db: State) {
   }
 }
 
-fn check_name_is_free(db: State, id: Str, name: Str, field: Str = "") {
-  if db.desks.find(it => it.name, unicode.name_key(name)) is some((other_id, other))
+fn check_name_is_free(desks: DeskTable, id: Str, name: Str, field: Str = "") {
+  if desks.find(it => it.name, unicode.name_key(name)) is some((other_id, other))
       and other_id != id {
     fail calls.invalid("There's already a desk called {other.details.name}.", field: field)
   }
 }
 
 // Takes the area's spelling from its other desks, so that "east " doesn't start a second East.
-fn tidied(db: State, id: Str, typed: Details) -> Details {
-  neighbors = db.desks.all_with_key(it => it.area, unicode.name_key(typed.area)).limit(2).to_list()
+fn tidied(desks: DeskTable, id: Str, typed: Details) -> Details {
+  neighbors = desks.all_with_key(it => it.area, unicode.name_key(typed.area)).limit(2).to_list()
   area = neighbors.first_where(row => row.0 != id)?.1.details.area else typed.area
   Details {
     name: DeskName.of(unicode.trim(typed.name)) else fail calls.invalid("Give the desk a name."),

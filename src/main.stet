@@ -15,12 +15,27 @@ import server/saved_state
 import ./access
 import ./closing
 import ./people
+import ./privacy
+import ./rankings
+import ./results
 import ./routes
 import ./state { database }
 
 // A saved ranking can only be read for its author, by the closing, and by the rule that checks
 // that.
 claim never uses private_rows.read_as except [access.own_ranking, closing.close, state.State.rules]
+
+// So that a new export can't read a ranking, or try out a closing, without being noticed here.
+// privacy.stet proves what those in the first list do with one.
+claim never uses access.own_ranking except [
+  rankings.mine,
+  rankings.change,
+  rankings.confirm,
+  results.latest,
+  results.of,
+]
+
+claim never uses closing.close except [closing.close_now, closing.close_when_due]
 
 fn main() {
   system.private_file_modes()  // so that this machine's other users can't read what it saves

@@ -8,6 +8,7 @@ import server/mail
 import server/saved_state { Tx }
 import ./account_mail
 import ./mail_settings { Mailer }
+import ./privacy { SavedRankings }
 import ./state { Plan, Reshuffle, State, database }
 
 // `not_yet` takes back a `turn`, when the move before it is undone.
@@ -70,6 +71,20 @@ fn write(db: State, notice: Notice) -> Letter? {
     :turn(number) => turn(reshuffle, try db.plans.get(id), number)
     :not_yet(number) => not_yet(reshuffle, number)
   }
+}
+
+// Nothing calls this. It proves that a letter is the same whatever the saved rankings are.
+pub fn no_mail_has_a_ranking(
+  db: State,
+  others: SavedRankings,
+  reshuffle_id: Text,
+  person_id: Text,
+  news: News,
+) -> ProofOnly<Bool> fails nothing {
+  claim result
+
+  notice = Notice { reshuffle_id, person_id, news }
+  privacy.reply_alike(db, privacy.with_rankings(db, others), it => write(it, notice))
 }
 
 fn opened(reshuffle: Reshuffle) -> Letter? {
