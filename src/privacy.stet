@@ -146,11 +146,11 @@ pub fn ranking_is_done_alone(
 ) -> ProofOnly<Bool> fails nothing {
   claim result
 
-  a = tried(db, tx, (d, t) => rank(edit d, edit t, user, id, own_desk_id, step))
+  a = tried(db, tx, (d, t) => edit_ranking(edit d, edit t, user, id, own_desk_id, step))
   b = tried(
     with_rankings(db, others),
     tx,
-    (d, t) => rank(edit d, edit t, user, id, own_desk_id, step),
+    (d, t) => edit_ranking(edit d, edit t, user, id, own_desk_id, step),
   )
   a_but_for_rankings = with_rankings(a.db, db.rankings)
   proof_only(
@@ -162,7 +162,14 @@ pub fn ranking_is_done_alone(
   )
 }
 
-fn rank(edit db: State, edit tx: Tx, user: User, id: Text, own_desk_id: Text, step: Change?) {
+fn edit_ranking(
+  edit db: State,
+  edit tx: Tx,
+  user: User,
+  id: Text,
+  own_desk_id: Text,
+  step: Change?,
+) {
   match step {
     some(change) => rankings.change(user, edit db, edit tx, id, own_desk_id, change)
     none => rankings.confirm(user, edit db, edit tx, id, own_desk_id)
