@@ -4,9 +4,10 @@ import server/request_search
 import server/scenarios { TestClient, anonymous }
 import server/two_worlds
 import ./account { joined, signed_in }
-import ./closing
+import ./closing { results_for }
 import ./desks
 import ./main { play }
+import ./moving
 import ./people { invited }
 import ./rankings { rank }
 import ./reset
@@ -28,13 +29,26 @@ test "each route keeps users apart" with scenarios {
     :shared_input("/_calls/rankings/*", "reshuffle_id"),
     :shared_input("/_calls/rankings/change", "add"),
 
-    // Nobody can move while ranking is open, as it is here. moving.tests has who may.
+    // Nobody can move while ranking is open, as it is here. The next test has these.
     :untested("/_calls/moving/tick"),
     :untested("/_calls/moving/undo"),
   ])
 }
 
-// The test above lets a `:shared` route send anything. This one plays a scene twice, changing only
+test "each route keeps users apart while people are moving" with scenarios {
+  set_time_limit(5m)
+  access_test.run(play_while_moving, set_up_movers, [
+    :shared("/_calls/account/join"),
+    :shared("/_calls/reset/*"),
+    :shared("/_calls/desks/list"),
+    :shared("/_calls/results/*"),
+    :shared("/_calls/reshuffles/latest"),
+    :shared_input("/_calls/moving/*", "id"),  // Everyone moves in the same reshuffle.
+    :untested("/_calls/rankings/*"),  // Ranking has closed here, and the test above has these.
+  ])
+}
+
+// The tests above let a `:shared` route send anything. This one plays a scene twice, changing only
 // a secret, and fails if any route then sends an outsider something different.
 test "only staff can tell what a member's email address is" with scenarios {
   set_time_limit(5m)
@@ -121,10 +135,41 @@ fn ranking_user(admin: TestClient, name: Str) -> TestClient {
   user
 }
 
-// This is called for each of two users, on one server.
-fn set_up_users(name: Str) -> Customer {
+// Each user swaps with a neighbor, in a loop of their own. Nobody can be seated after this.
+fn play_while_moving(scene: fn()) {
+  play(() => {
+    admin = admin_with_desks("S")
+    id = open_one(admin)
+    for name in access_test.names {
+      _ = ranking_user(admin, name)
+      (own, wanted) = (desk_id(admin, "{name} 2"), desk_id(admin, "{name} 1"))
+      signed_in("near-{name}").send(Server.rankings.change(id, own, :add(wanted)))
+    }
+
+    admin.send(Server.closing.close_now(id))
+    scene()
+  })
+}
+
+// These are called for each of two users, on one server.
+fn set_up_users(name: Str) -> Customer { with_roles(ranking_user(signed_in("admin"), name), name) }
+
+// This goes through the user's loop, with one undo. The admin ticks off their neighbor's move.
+fn set_up_movers(name: Str) -> Customer {
+  (admin, user) = (signed_in("admin"), signed_in(name))
+  customer = with_roles(copy user, name)
+  results = results_for(user)
+  (id, first) = (results.id, results.moves_made + 1)
+  user.send(Server.moving.tick(id, Seen.of(first)))
+  user.send(Server.moving.undo(id, first))
+  user.send(Server.moving.tick(id, Seen.of(first)))
+  admin.send(Server.moving.tick(id, Seen.of(first + 1)))
+  user.send(Server.moving.tick(id, Seen.of(first + 2)))
+  customer
+}
+
+fn with_roles(take user: TestClient, name: Str) -> Customer {
   (signed_out, admin) = (joined("old-{name}"), signed_in("admin"))
-  user = ranking_user(admin, name)
   expect signed_out.post("/_calls/sign_out", "").status() == 204
   ((clerk, _), (leaver, leaver_id)) =
     (invited("clerk-{name}", :manager), invited("left-{name}", :manager))
@@ -151,4 +196,9 @@ test "no request breaks a rule, or gets an unexplained error" (seed: request_sea
     with scenarios {
   set_time_limit(10m)
   request_search.run(play_while_open, seed, set_up_users)
+}
+
+test "no request breaks a rule while people are moving" (seed: request_search.Seed) with scenarios {
+  set_time_limit(10m)
+  request_search.run(play_while_moving, seed, set_up_movers)
 }
