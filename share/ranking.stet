@@ -9,6 +9,11 @@ pub fn apply(edit choices: List<Text>, change: Change) {
   claim every id in choices { (old choices).has(id) or change == :add(id) }
   claim if change is :remove(id) { not choices.has(id) }
 
+  // One that they add or move is there, and the others all stay, in their order.
+  claim if change is :add(id) { choices.has(id) }
+  claim if change is :move(id, _) { choices.has(id) == (old choices).has(id) }
+  claim without(choices, subject(change)) == without(old choices, subject(change))
+
   match change {
     :add(id) => if not choices.has(id) { choices.push(id) }
     :remove(id) => choices.retain(other => other != id)
@@ -25,6 +30,14 @@ pub fn apply(edit choices: List<Text>, change: Change) {
     }
   }
 }
+
+spec fn subject(change: Change) -> Text {
+  match change {
+    :add(id) | :remove(id) | :move(id, _) => id
+  }
+}
+
+spec fn without(choices: [Text], id: Text) -> [Text] { choices.filter(other => other != id) }
 
 fn after(change: Change) -> Text {
   var choices: List<Text> = ["a", "b", "c"]

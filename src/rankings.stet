@@ -31,6 +31,19 @@ export mutation change(
   own_desk_id: Text,
   step: Change,
 ) {
+  // A desk only gets into a ranking by being added from the desk that the ranking is about.
+  claim if succeeds and tx.user_id == user.id and saved_by(db, user, reshuffle_id) is some(now) {
+    every desk_id in now.choices {
+      if step == :add(desk_id) {
+        db.seats.row(now.own_desk_id) == user.id
+      } else {
+        saved_by(old db, user, reshuffle_id) is some(was)
+          and was.own_desk_id == now.own_desk_id
+          and was.choices.has(desk_id)
+      }
+    }
+  }
+
   var mine = to_edit(db, user, tx.now, reshuffle_id, own_desk_id)
   if step is :add(desk_id) {
     // Otherwise it would mix desks that are better than the old one with some that may not be.
@@ -53,6 +66,15 @@ export mutation confirm(
   reshuffle_id: Text,
   own_desk_id: Text,
 ) {
+  // It's now about the desk that they have, and has nothing that they had put below that one.
+  claim if succeeds and tx.user_id == user.id and saved_by(db, user, reshuffle_id) is some(now) {
+    db.seats.row(now.own_desk_id) == user.id
+      and not now.choices.has(now.own_desk_id)
+      and saved_by(old db, user, reshuffle_id) is some(was)
+      and now.choices.size <= was.choices.size
+      and now.choices == was.choices[..now.choices.size]
+  }
+
   mine = to_edit(db, user, tx.now, reshuffle_id, own_desk_id)
   save(edit db, tx, reshuffle_id, Ranking { ..mine, own_desk_id })
 }
@@ -90,4 +112,8 @@ fn save(edit db: State, tx: Tx, reshuffle_id: Str, mine: Ranking) {
   } else {
     db.rankings.put(key, Private(tx.user_id, mine))
   }
+}
+
+spec fn saved_by(db: State, user: User, reshuffle_id: Text) -> Ranking? {
+  access.own_ranking(db, user, reshuffle_id)
 }
