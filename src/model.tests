@@ -1,0 +1,211 @@
+// Runs generated reshuffles on the server, and on a plain model that's written from NOTES.md.
+import calls { Seen }
+import server/scenarios { TestClient, kill, start, wait }
+import ./closing { results_for }
+import ./main { play }
+import ./moving
+import ./rankings { own_desk_id, rank, ranked_by, reseat }
+import ./reshuffles { Cast, latest_of, open_one, seated_cast }
+import ./seating { desk_id, seating_chart }
+import ./trading { Rankings, plain_new_desks }
+import ./desks
+
+type Person = ann | bo | cy | di
+
+table Desk | letter: Str {
+  a        | "A"
+  b        | "B"
+  c        | "C"
+  d        | "D"
+  e        | "E"
+  spare    | "S"
+}
+
+type Step =
+  | add(Person, Desk)
+  | remove(Person, Desk)
+  | put_first(Person, Desk)
+  | confirm(Person)
+  | seat(Person, Desk)
+
+type Ending = closed_early | closed_on_time | closed_after_a_crash | canceled
+type MovingStep = tick | tick_two | undo | crash
+
+// Everyone first ranks a drawn desk and then the next person's, so that most years have a loop.
+data Year {
+  first_choices: (Desk, Desk, Desk, Desk),
+  steps: List<Step>,
+  ending: Ending,
+  moving: List<MovingStep>,
+} where steps.size <= 10 and moving.size <= 6
+
+// A ranking is kept with the desk that it was made at.
+data Model { desks: List<Desk> = [:a, :b, :c, :d], rankings: List<(Desk, List<Desk>)> = [] }
+
+fn Model.shown(self, person: Person) -> List<Desk> {
+  var above = List<Desk>()
+  for desk in @rankings[Int(person)].1 {
+    if desk == @desks[Int(person)] { break }
+    above.push(desk)
+  }
+
+  above
+}
+
+// Returns whether the step is allowed.
+fn Model.take_step(edit self, step: Step) -> Bool {
+  if step is :seat(person, desk) {
+    if desk is :spare or (@desks.has(desk) and @desks[Int(person)] != desk) { return false }
+    @desks[Int(person)] = desk
+    return true
+  }
+
+  :add(person, _) | :remove(person, _) | :put_first(person, _) | :confirm(person) = step else never
+  own = @desks[Int(person)]
+  var choices = @shown(person)
+  var made_at = if choices.is_empty() { own } else { @rankings[Int(person)].0 }
+  match step {
+    :add(_, desk) => {
+      if made_at != own or desk == own or not @desks.has(desk) { return false }
+      if not choices.has(desk) { choices.push(desk) }
+    }
+    :remove(_, desk) => choices.retain(it => it != desk)
+    :put_first(_, desk) => choices.sort_by(it => it != desk)
+    else => made_at = own
+  }
+
+  @rankings[Int(person)] = (made_at, choices)
+  true
+}
+
+// Gives each person's desk once every loop has swapped.
+fn Model.traded(self) -> List<Desk> {
+  var counted = Rankings()
+  for i, (made_at, choices) in @rankings {
+    counted[@desks[i].name] = if made_at == @desks[i] {
+      choices.map(it => Text(it.name))
+    } else {
+      []
+    }
+  }
+
+  gets = plain_new_desks(counted)
+  @desks.map(own => Desk.from_name(gets[own.name]) else never)
+}
+
+fn client(cast: Cast, person: Person) -> TestClient {
+  [copy cast.ann, copy cast.bo, copy cast.cy, copy cast.di][Int(person)]
+}
+
+fn send_step(cast: Cast, id: Str, step: Step) {
+  :add(person, _)
+    | :remove(person, _)
+    | :put_first(person, _)
+    | :confirm(person)
+    | :seat(person, _) = step
+  user = client(cast, person)
+  own = own_desk_id(user)
+  match step {
+    :add(_, desk) => rank(user, desk.letter)
+    :remove(_, desk) =>
+      user.send(Server.rankings.change(id, own, :remove(desk_id(user, desk.letter))))
+    :put_first(_, desk) => {
+      first = user.send(Server.rankings.mine())?.choices.first()
+      user.send(Server.rankings.change(id, own, :move(desk_id(user, desk.letter), first)))
+    }
+    :confirm(_) => user.send(Server.rankings.confirm(id, own))
+    :seat(_, desk) => reseat(cast.admin, user, desk.letter)
+  }
+}
+
+// Gives each person's desk, as the server has it.
+fn desks_now(cast: Cast) -> List<Desk> {
+  listed = cast.admin.send(Server.desks.list())
+  Person.all.map(person => {
+    [own] = listed.filter(it => it.owner?.name == person.name) else panic("they have one desk")
+    Desk.all.first_where(it => it.letter == own.details.name) else never
+  })
+}
+
+fn run_ranking(cast: Cast, id: Str, year: Year, edit model: Model) {
+  model.rankings = model.desks.map(own => (own, []))
+  (first, second, third, fourth) = year.first_choices
+  var steps = List<Step>()
+  for person in Person.all {
+    steps.push(:add(person, [first, second, third, fourth][Int(person)]))
+    steps.push(:add(person, model.desks[(Int(person) + 1) % 4]))
+  }
+
+  for step in steps + year.steps {
+    expect (send_step(cast, id, step) fails _) == not model.take_step(step)
+  }
+
+  for person in Person.all {
+    expect ranked_by(client(cast, person)) == model.shown(person).map(it => it.letter).join("")
+  }
+
+  expect latest_of(cast.admin).entered == model.rankings.count(it => not it.1.is_empty())
+}
+
+// Stops wherever the steps end, and then goes on only until the manager is allowed to wrap up.
+fn run_moving(cast: Cast, id: Str, year: Year, edit model: Model) {
+  (admin, traded) = (copy cast.admin, model.traded())
+  total = results_for(admin).loops.sum(it => it.steps.size)
+  expect (total == 0) == (traded == model.desks)
+  if total == 0 { return }
+
+  var made = 0
+  for step in year.moving {
+    match step {
+      :tick | :tick_two => for _ in 0..min(total - made, if step is :tick { 1 } else { 2 }) {
+        made += 1
+        admin.send(Server.moving.tick(id, Seen.of(made)))
+      }
+      :undo => if made > 0 {
+        admin.send(Server.moving.undo(id, made))
+        made -= 1
+      }
+      :crash => restart()
+    }
+  }
+
+  while desks_now(cast).has(:spare) {
+    expect admin.send(Server.moving.wrap_up(id, Seen.of(made))) fails _
+    made += 1
+    admin.send(Server.moving.tick(id, Seen.of(made)))
+  }
+
+  admin.send(Server.moving.wrap_up(id, Seen.of(made)))
+  reached = desks_now(cast)
+  for i, desk in reached {
+    expect desk == traded[i] or (made < total and desk == model.desks[i])
+  }
+
+  model.desks = reached
+}
+
+fn restart() {
+  kill()
+  start([])
+}
+
+test "two years of reshuffles go as a plain model says" (first: Year, second: Year) with scenarios {
+  set_time_limit(5m)
+  play(() => {
+    cast = seated_cast()
+    var model = Model {}
+    for year in [copy first, copy second] {
+      id = open_one(cast.admin)
+      run_ranking(cast, id, year, edit model)
+      if year.ending is :closed_after_a_crash { restart() }
+      match year.ending {
+        :canceled => cast.admin.send(Server.reshuffles.cancel(id))
+        :closed_early => cast.admin.send(Server.closing.close_now(id))
+        :closed_on_time | :closed_after_a_crash => wait(61m, jumps: 5)
+      }
+
+      expect desks_now(cast) == model.desks
+      if year.ending is not :canceled { run_moving(cast, id, year, edit model) }
+    }
+  })
+}
