@@ -31,13 +31,15 @@ type Step =
 type Ending = closed_early | closed_on_time | closed_after_a_crash | canceled
 type MovingStep = tick | tick_two | undo | crash
 
-// Everyone first ranks a drawn desk and then the next person's, so that most years have a loop.
+// Drawn steps alone seldom make a loop or put a ranking on hold. So everyone first ranks one desk,
+// some are reseated, and after the steps everyone tries to add the next person's desk.
 data Year {
   first_choices: (Desk, Desk, Desk, Desk),
+  reseated: List<Person>,
   steps: List<Step>,
   ending: Ending,
   moving: List<MovingStep>,
-} where steps.size <= 10 and moving.size <= 6
+} where reseated.size <= 2 and steps.size <= 10 and moving.size <= 6
 
 // A ranking is kept with the desk that it was made at.
 data Model { desks: List<Desk> = [:a, :b, :c, :d], rankings: List<(Desk, List<Desk>)> = [] }
@@ -127,17 +129,25 @@ fn desks_now(cast: Cast) -> List<Desk> {
   })
 }
 
+fn compare_step(cast: Cast, id: Str, step: Step, edit model: Model) {
+  expect (send_step(cast, id, step) fails _) == not model.take_step(step)
+}
+
 fn run_ranking(cast: Cast, id: Str, year: Year, edit model: Model) {
   model.rankings = model.desks.map(own => (own, []))
   (first, second, third, fourth) = year.first_choices
-  var steps = List<Step>()
-  for person in Person.all {
-    steps.push(:add(person, [first, second, third, fourth][Int(person)]))
-    steps.push(:add(person, model.desks[(Int(person) + 1) % 4]))
+  for i, person in Person.all {
+    compare_step(cast, id, :add(person, [first, second, third, fourth][i]), edit model)
   }
 
-  for step in steps + year.steps {
-    expect (send_step(cast, id, step) fails _) == not model.take_step(step)
+  for person in year.reseated {
+    empty = Desk.all.first_where(it => not model.desks.has(it)) else never
+    compare_step(cast, id, :seat(person, empty), edit model)
+  }
+
+  for step in year.steps { compare_step(cast, id, step, edit model) }
+  for i, person in Person.all {
+    compare_step(cast, id, :add(person, model.desks[(i + 1) % 4]), edit model)
   }
 
   for person in Person.all {
