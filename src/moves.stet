@@ -124,6 +124,7 @@ fn add_loop(edit moves: List<Move>, swap: Loop, seats: Seats, spare: Str) {
       sitter(seats, moves, next_in(swap, moved)) == seats[swap[moved]]
     }
 
+    // Nobody outside the loop is disturbed.
     invariant every desk: Text {
       desk == spare
         or swap.has(desk)
@@ -158,14 +159,6 @@ proof fn safe_between_loops(seats: Seats, rankings: Rankings, moves: [Move], loo
   require every desk: Text { seats.has(desk) == left_before(loops, loops.size, desk) }
   require trading.leaves_nobody_worse_off(loops, rankings) and is_between_loops(seats, moves, loops)
   claim nobody_is_worse_off(seats, rankings, moves)
-
-  prove every swap in loops {
-    every i, own in swap {
-      seats.has(next_in(swap, i))
-        and (sitter(seats, moves, own) == seats.get(own)
-          or sitter(seats, moves, next_in(swap, i)) == seats.get(own))
-    }
-  }
 }
 
 // ## What the claims mean

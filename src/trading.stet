@@ -17,6 +17,7 @@ pub fn find_loops(rankings: Rankings) -> List<Loop> {
 
   var remaining = Set.of(rankings.keys()), loops = List<Loop>()
   while not remaining.is_empty() {
+    // The desks that remain are those that are in no loop yet.
     invariant every desk: Text {
       remaining.has(desk) == (rankings.has(desk) and not left_before(loops, loops.size, desk))
     }
@@ -73,13 +74,8 @@ fn remove_loop(edit remaining: Set<Text>, found: [Text]) {
     remaining.size < old remaining.size
   }
 
-  for done, desk in found {
+  for desk in found {
     invariant remaining.size <= old remaining.size
-    invariant if done == 0 {
-      remaining == old remaining
-    } else if (old remaining).has(found[0]) {
-      remaining.size < old remaining.size
-    }
 
     remaining.swap_remove(desk)
   }
@@ -105,12 +101,6 @@ proof fn still_top_trading(rankings: Rankings, loops: [Loop], remaining: Set<Tex
   }
 
   claim is_top_trading(loops + [found], rankings)
-
-  prove every turn in 0..=loops.size {
-    every desk: Text {
-      left_before(loops + [found], turn, desk) == left_before(loops, turn, desk)
-    }
-  }
 }
 
 // No group of people could all have done better by trading among themselves.
