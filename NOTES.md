@@ -6,10 +6,10 @@
 - **May a manager reseat someone while ranking is open?** We allow it, since people join and leave. The promise of no worse desk is then about the desk that they have at closing.
 
 ## Rules that always hold
-1. Everyone keeps their desk, or gets one that they ranked above it.
+1. Everyone keeps their desk, or gets one that they ranked above it, even if the reshuffle is wrapped up early.
 2. Nobody but me can see or change my ranking: not a colleague, a manager or an admin, and not after closing either.
 3. No desk has two owners, and nobody has two desks.
-4. Following the move list in order never sends anyone to an occupied desk. It takes one spare desk, which is empty again after each loop.
+4. Following the move list in order never sends anyone to an occupied desk. It takes one spare desk, which is empty again after each loop, and no other empty one.
 5. The trades are those of top trading cycles: everyone points at their favorite remaining desk, and those who form a loop swap.
 6. No ranking changes after the closing time, and a move list never changes once it's out.
 7. The desk that I ranked is the desk that I get: none is edited or removed during a reshuffle.
@@ -24,11 +24,11 @@
 | An admin | All of that, and give out roles |
 
 ## Other rules
-- One reshuffle is under way at a time. It closes by itself at its closing time, or earlier if a manager says so, and can't be opened again.
+- One reshuffle is under way at a time. It closes by itself at its closing time, or earlier if a manager says so, and can't be opened again. The closing time can only be changed until it has passed.
 - A ranking lists only desks that its author would take over their own. Someone who ranks nothing hasn't entered, and keeps their desk.
 - If I'm reseated after I've ranked, my ranking is on hold until I confirm it for my new desk, and I can't add to it meanwhile. If I don't confirm, I stay put. If the new desk is one that I ranked, only those above it are kept.
 - A ranked desk that's empty at closing is skipped.
-- The spare is an empty desk that the manager picks. Nobody can be seated there while ranking is open.
+- The spare is an empty desk that the manager picks on opening, and can't be changed. Nobody can be seated there while ranking is open.
 - Moves are ticked off strictly in order, and each tick updates who sits where. Nothing else changes the seating until the reshuffle is wrapped up.
 - A manager can wrap up between loops, which calls off the loops that are left, but never in the middle of one.
 - Disabling someone frees their desk, unless the moves are under way. A manager then ticks off their moves, and frees the desk afterward.
