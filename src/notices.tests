@@ -4,16 +4,21 @@ import ../share/schedule { Phase, Schedule }
 import ./closing { ranked_cast }
 import ./main { play }
 import ./moves { Move }
-import ./moving
+import ./moving { tick_through, two_loops }
 import ./reshuffles { Cast, open_one, seated_cast }
 
 with scenarios
 
-// Gives the first sentence of each mail that someone has been sent, in alphabetical order.
+// Gives each mail that someone has been sent, oldest first.
+fn inbox(name: Str, since: Checkpoint) -> List<Text> {
+  sent = since.outgoing_calls("MAIL {name}@example.com")
+  sent.map(call => copy last_as_reply([copy call]).body)
+}
+
+// Gives the first sentence of each, in alphabetical order.
 fn mail_to(name: Str, since: Checkpoint) -> List<Text> {
   wait(30s)
-  sent = since.outgoing_calls("MAIL {name}@example.com")
-  sent.map(call => Text(last_as_reply([copy call]).body.cut('.').0)).sorted()
+  inbox(name, since).map(text => Text(text.cut('.').0)).sorted()
 }
 
 test "everyone with a desk is told that ranking is open" {
@@ -45,6 +50,20 @@ test "people are told how it went, and each mover when it's their turn" {
     ann.send(Server.moving.undo(id, 1))
     expect mail_to("cy", last)
       == ["The move before yours was undone, so it isn't your turn after all"]
+  })
+}
+
+// Cy has been sent to the spare, which a manager may now give to someone else.
+test "those whose loop is called off are told not to move" {
+  play(() => {
+    (Cast { admin, .. }, id) = two_loops()
+    tick_through(admin, id, 3)
+    wait(1m)
+    since = checkpoint()
+    admin.send(Server.moving.wrap_up(id, Seen.of(3)))
+    expect mail_to(each("cy", "di"), since)
+      == ["“Spring swap” was wrapped up before your loop began, so you keep your desk"]
+    expect mail_to("ann", since) == [] and mail_to("bo", since) == []
   })
 }
 
