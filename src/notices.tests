@@ -10,7 +10,7 @@ import ./reshuffles { Cast, open_one, seated_cast }
 with scenarios
 
 // Gives each mail that someone has been sent, oldest first.
-fn inbox(name: Str, since: Checkpoint) -> List<Text> {
+pub fn inbox(name: Str, since: Checkpoint) -> List<Text> {
   sent = since.outgoing_calls("MAIL {name}@example.com")
   sent.map(call => copy last_as_reply([copy call]).body)
 }

@@ -1,0 +1,101 @@
+// People may go by their mail, and not look at the page. This runs generated moving days, and
+// checks what each mover's inbox leaves them believing once the mail has caught up.
+import calls { Seen }
+import server/scenarios { TestClient, checkpoint, kill, set_peer, start, wait }
+import ./closing { results_for }
+import ./main { play }
+import ./moving { two_loops }
+import ./notices { inbox }
+import ./reshuffles { open_one }
+import ./results { Results, Step }
+
+with scenarios
+
+type Count = Int where 1 <= it <= 3
+type Relay = working | down
+type Event = tick(Count) | undo(Count) | pause | relay(Relay) | crash
+type Ending = still_moving | wrapped_up | next_one_opened
+
+data Day { events: List<Event>, ending: Ending } where events.size <= 12
+
+fn steps_of(results: Results) -> List<Step> { results.loops.flat_map(it => it.steps) }
+
+// Returns the results as they were when the day ended.
+fn run_day(admin: TestClient, id: Str, day: Day) -> Results {
+  steps = steps_of(results_for(admin))
+  var made = 0
+  for event in day.events {
+    match event {
+      :tick(count) => for _ in 0..min(count, steps.size - made) {
+        made += 1
+        admin.send(Server.moving.tick(id, Seen.of(made)))
+      }
+      :undo(count) => for _ in 0..min(count, made) {
+        admin.send(Server.moving.undo(id, made))
+        made -= 1
+      }
+      :pause => wait(1m)
+      :relay(:working) => set_peer("smtp", :ok, optional: true)
+      :relay(:down) => set_peer("smtp", :down, optional: true)
+      :crash => {
+        kill()
+        start([])
+      }
+    }
+  }
+
+  if day.ending is not :still_moving {
+    // Each loop has three moves. To give up on one, a manager undoes it.
+    while made % 3 != 0 {
+      admin.send(Server.moving.undo(id, made))
+      made -= 1
+    }
+
+    admin.send(Server.moving.wrap_up(id, Seen.of(made)))
+  }
+
+  if day.ending is :next_one_opened { _ = open_one(admin) }
+  admin.send(Server.results.of(id))
+}
+
+type Belief = nothing_yet | go(Step) | stay | called_off
+
+// The latest mail that says what to do is the one that counts.
+fn belief_from(mails: [Text], own_steps: [Step]) -> Belief {
+  for text in reverse mails {
+    for step in own_steps {
+      if text.starts_with("Move from {step.from} to {step.to}") { return :go(step) }
+    }
+
+    if text.contains("isn't your turn") { return :stay }
+    if text.contains("wrapped up") { return :called_off }
+  }
+
+  :nothing_yet
+}
+
+test "each mover's mail leaves them knowing where they stand" (day: Day) {
+  set_time_limit(5m)
+  play(() => {
+    since = checkpoint()
+    (cast, id) = two_loops()
+    results = run_day(cast.admin, id, day)
+    set_peer("smtp", :ok, optional: true)
+    for _ in 0..2 { wait(10m) }
+
+    is_moving = results.phase is :moving
+    for name in ["ann", "bo", "cy", "di"] {
+      own_steps = steps_of(results).filter(it => it.person == name)
+      next = own_steps.first_where(it => it.number > results.moves_made)
+      is_their_turn = is_moving and next?.number == results.moves_made + 1
+      belief = belief_from(inbox(name, since), own_steps)
+
+      // Nobody is left with a move to make that isn't the next on the list.
+      if belief is :go(step) {
+        expect step.number <= results.moves_made or (is_their_turn and next == step)
+      }
+
+      expect (belief is :called_off) == (not is_moving and next is not none)
+    }
+  })
+}
