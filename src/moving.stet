@@ -40,7 +40,7 @@ export mutation undo(user: User, edit db: State, edit tx: Tx, id: Text, number: 
 }
 
 // Ends the reshuffle, and calls off any loops that haven't begun.
-export mutation wrap_up(_: Staff, edit db: State, id: Text, moves_made: Seen<Int>) {
+export mutation wrap_up(_: Staff, edit db: State, edit tx: Tx, id: Text, moves_made: Seen<Int>) {
   reshuffle = reshuffles.in_phase(db, id, :moving)
   moves_made.check_unchanged(reshuffle.moves_made)
   if db.seats.get(reshuffle.spare_id) is some(person_id) {
@@ -49,6 +49,7 @@ export mutation wrap_up(_: Staff, edit db: State, id: Text, moves_made: Seen<Int
   }
 
   db.reshuffles.put(id, Reshuffle { ..reshuffle, phase: :finished })
+  notices.tell_called_off(db, edit tx, id, reshuffle.moves_made)
 }
 
 fn make(edit db: State, move: Move) {

@@ -38,6 +38,18 @@ pub fn tell_mover(db: State, edit tx: Tx, reshuffle_id: Str, news: News) {
   Notices {}.add(edit tx, move.person, Notice { reshuffle_id, person_id: move.person, news })
 }
 
+// Tells each person who has a move left after the first `moves_made`.
+pub fn tell_called_off(db: State, edit tx: Tx, reshuffle_id: Str, moves_made: Size) {
+  plan = db.plans.get(reshuffle_id) else return
+  var told = Set<Text>()
+  for index, move in plan.moves {
+    if index < moves_made or told.has(move.person) { continue }
+    told.add(move.person)
+    notice = Notice { reshuffle_id, person_id: move.person, news: :turn(index + 1) }
+    Notices {}.add(edit tx, move.person, notice)
+  }
+}
+
 // Sends the notices until the server stops. `account_mail` logs what's wrong with the settings.
 pub fn send_all() {
   (mailer, site_url) = account_mail.read_settings() catch _ { return }
@@ -63,8 +75,17 @@ fn send(mailer: Mailer, site_url: Href, notice: Notice) {
 data Letter { subject: Text, text: Text }
 
 fn write(db: State, notice: Notice) -> Letter? {
-  (id, reshuffle) = try db.latest()
-  if id != notice.reshuffle_id { return none }
+  id = notice.reshuffle_id
+  reshuffle = try db.reshuffles.get(id)
+
+  // This stays true once the next reshuffle has opened, and the others don't.
+  if notice.news is :turn(number)
+      and reshuffle.phase is :finished
+      and number > reshuffle.moves_made {
+    return called_off(reshuffle)
+  }
+
+  if db.latest()?.0 != id { return none }
   match notice.news {
     :opened => opened(reshuffle)
     :closed => closed(reshuffle, try db.plans.get(id), notice.person_id)
@@ -121,5 +142,12 @@ fn not_yet(reshuffle: Reshuffle, number: Int) -> Letter? {
   Letter {
     subject: "Please don't move yet",
     text: "The move before yours was undone, so it isn't your turn after all. We'll write again when it is.",
+  }
+}
+
+fn called_off(reshuffle: Reshuffle) -> Letter {
+  Letter {
+    subject: "Your move is called off",
+    text: "“{reshuffle.schedule.title}” was wrapped up before your loop began, so you keep your desk. Please don't move, or go back if you already have.",
   }
 }

@@ -83,8 +83,12 @@ test "a notice that's no longer true isn't sent" {
   (phase, moves_made) = (each(Phase.moving, Phase.finished), each(0..=2))
   db.reshuffles.put("r", Reshuffle { schedule, spare_id: "s", phase, moves_made })
 
-  is_bos_turn = phase is :moving and moves_made == 1
-  expect (write(db, Notice { reshuffle_id: "r", person_id: "bo", news: :turn(2) }) is not none)
-    == is_bos_turn
+  letter = write(db, Notice { reshuffle_id: "r", person_id: "bo", news: :turn(2) })
+  expect (letter?.subject else "") == match (phase, moves_made) {
+    (:moving, 1) => "It's your turn to move"
+    (:finished, 0 | 1) => "Your move is called off"
+    else => ""
+  }
+
   expect write(db, Notice { reshuffle_id: "r", person_id: "bo", news: :opened }) is none
 }

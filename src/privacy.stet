@@ -106,7 +106,7 @@ pub fn other_mutations_ignore_rankings(
     :tick(id, number) => both.change_alike((d, t) => moving.tick(user, edit d, edit t, id, number))
     :undo(id, number) => both.change_alike((d, t) => moving.undo(user, edit d, edit t, id, number))
     :wrap_up(id, moves_made) =>
-      both.change_alike((d, _) => moving.wrap_up(staff, edit d, id, moves_made))
+      both.change_alike((d, t) => moving.wrap_up(staff, edit d, edit t, id, moves_made))
   }
 }
 
