@@ -53,6 +53,31 @@ test "people are told how it went, and each mover when it's their turn" {
   })
 }
 
+// Her turn is sent ahead of the mail to the whole office.
+test "the first mover isn't told to wait once it's their turn" {
+  play(() => {
+    since = checkpoint()
+    _ = two_loops()
+    wait(1m)
+    mails = inbox("ann", since)
+    turn = mails.find_where(it => it.starts_with("Move from A to S")) else panic("it wasn't sent")
+    expect not mails[turn..].any(it => it.contains("wait"))
+  })
+}
+
+// Ann was last told that her second move had to wait, and that we'd write again.
+test "someone is told when an undo makes it their turn again" {
+  play(() => {
+    (Cast { admin, .. }, id) = two_loops()
+    tick_through(admin, id, 2)
+    admin.send(Server.moving.undo(id, 2))
+    wait(1m)
+    since = checkpoint()
+    admin.send(Server.moving.undo(id, 1))
+    expect mail_to("ann", since) == ["Move from A to S, which is empty now"]
+  })
+}
+
 // Cy has been sent to the spare, which a manager may now give to someone else.
 test "those whose loop is called off are told not to move" {
   play(() => {
