@@ -67,7 +67,7 @@ fn belief_from(mails: [Text], own_steps: [Step]) -> Belief {
       if text.starts_with("Move from {step.from} to {step.to}") { return :go(step) }
     }
 
-    if text.contains("isn't your turn") { return :stay }
+    if text.contains("isn't your turn") or text.contains("wait") { return :stay }
     if text.contains("wrapped up") { return :called_off }
   }
 
@@ -95,6 +95,8 @@ test "each mover's mail leaves them knowing where they stand" (day: Day) {
         expect step.number <= results.moves_made or (is_their_turn and next == step)
       }
 
+      // Whoever the office is waiting for knows it.
+      if is_their_turn { expect belief is :go(step) and next == step }
       expect (belief is :called_off) == (not is_moving and next is not none)
     }
   })
