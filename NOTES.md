@@ -32,5 +32,5 @@
 - Moves are ticked off strictly in order, and each tick updates who sits where. Nothing else changes the seating until the reshuffle is wrapped up.
 - A manager can wrap up between loops, which calls off the loops that are left, but never in the middle of one.
 - Disabling someone frees their desk, unless the moves are under way. A manager then ticks off their moves, and frees the desk afterward.
-- Everyone with a desk is emailed when ranking opens and when it closes, and each mover when it's their turn, or if their loop is called off. No mail has any of a ranking.
+- Everyone with a desk is emailed when ranking opens and when it closes, and each mover when it's their turn, when an undo takes that back, and if their loop is called off. No mail has any of a ranking.
 - No two desks have the same name, ignoring case.

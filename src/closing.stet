@@ -38,7 +38,7 @@ pub fn close(edit db: State, edit tx: saved_state.Tx, id: Str) {
   db.plans.insert(id, Plan { moves: planned, seats, desk_names })
   db.reshuffles.put(id, reshuffle)
   notices.tell_everyone(db, edit tx, id, :closed)
-  notices.tell_mover(db, edit tx, id, :turn(1))
+  notices.tell_movers(db, edit tx, id, count: 1)
 }
 
 fn counted_rankings(db: State, reshuffle_id: Str, seats: Seats) -> Rankings {

@@ -23,7 +23,7 @@ export mutation tick(user: User, edit db: State, edit tx: Tx, id: Text, seen: Se
 
   make(edit db, move)
   db.reshuffles.put(id, Reshuffle { ..reshuffle, moves_made: number })
-  notices.tell_mover(db, edit tx, id, :turn(number + 1))
+  notices.tell_movers(db, edit tx, id, count: 1)
 }
 
 export mutation undo(user: User, edit db: State, edit tx: Tx, id: Text, number: Int) {
@@ -36,7 +36,7 @@ export mutation undo(user: User, edit db: State, edit tx: Tx, id: Text, number: 
 
   make(edit db, Move { person: move.person, from: move.to, to: move.from })
   db.reshuffles.put(id, Reshuffle { ..reshuffle, moves_made: number - 1 })
-  notices.tell_mover(db, edit tx, id, :not_yet(number + 1))
+  notices.tell_movers(db, edit tx, id, count: 2)
 }
 
 // Ends the reshuffle, and calls off any loops that haven't begun.
@@ -49,7 +49,7 @@ export mutation wrap_up(_: Staff, edit db: State, edit tx: Tx, id: Text, moves_m
   }
 
   db.reshuffles.put(id, Reshuffle { ..reshuffle, phase: :finished })
-  notices.tell_called_off(db, edit tx, id, reshuffle.moves_made)
+  notices.tell_movers(db, edit tx, id)
 }
 
 fn make(edit db: State, move: Move) {

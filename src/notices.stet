@@ -3,6 +3,7 @@
 import error
 import json { Json }
 import smtp
+import system
 import server/jobs
 import server/mail
 import server/saved_state { Tx }
@@ -11,8 +12,9 @@ import ./mail_settings { Mailer }
 import ./privacy { SavedRankings }
 import ./state { Plan, Reshuffle, State, database }
 
-// `not_yet` takes back a `turn`, when the move before it is undone.
-pub type News = opened | closed | turn(number: Int) | not_yet(number: Int)
+// `standing` tells a mover how things stand with their next move, whatever they were told before.
+// `turn` and `not_yet` are only in jobs that an earlier release queued, and are read as that.
+pub type News = opened | closed | standing | turn(number: Int) | not_yet(number: Int)
 
 data Notice { reshuffle_id: Text, person_id: Text, news: News }
 Notice is Json { is_saved = true }
@@ -30,23 +32,14 @@ pub fn tell_everyone(db: State, edit tx: Tx, reshuffle_id: Str, news: News) {
   }
 }
 
-// Tells whoever has the move that the news is about, if there is such a move.
-pub fn tell_mover(db: State, edit tx: Tx, reshuffle_id: Str, news: News) {
-  :turn(number) | :not_yet(number) = news else panic("that news is for everyone")
-  plan = db.plans.get(reshuffle_id) else return
-  move = plan.moves.get(number - 1) else return
-  Notices {}.add(edit tx, move.person, Notice { reshuffle_id, person_id: move.person, news })
-}
-
-// Tells each person who has a move left after the first `moves_made`.
-pub fn tell_called_off(db: State, edit tx: Tx, reshuffle_id: Str, moves_made: Size) {
-  plan = db.plans.get(reshuffle_id) else return
-  var told = Set<Text>()
-  for index, move in plan.moves {
-    if index < moves_made or told.has(move.person) { continue }
-    told.add(move.person)
-    notice = Notice { reshuffle_id, person_id: move.person, news: :turn(index + 1) }
-    Notices {}.add(edit tx, move.person, notice)
+// Tells those who have the next `count` moves where they stand. Call it once the change is made,
+// for each move that has become the next one, been put back behind another, or been called off.
+pub fn tell_movers(db: State, edit tx: Tx, reshuffle_id: Str, count: Size = system.no_limit) {
+  (some(reshuffle), some(plan)) = (db.reshuffles.get(reshuffle_id), db.plans.get(reshuffle_id))
+    else panic("its callers have closed the reshuffle, or found a move in it")
+  next_moves = plan.moves[reshuffle.moves_made..].first_items(count)
+  for person_id in Set.of(next_moves.map(move => move.person)) {
+    Notices {}.add(edit tx, person_id, Notice { reshuffle_id, person_id, news: :standing })
   }
 }
 
@@ -78,19 +71,12 @@ fn write(db: State, notice: Notice) -> Letter? {
   id = notice.reshuffle_id
   reshuffle = try db.reshuffles.get(id)
 
-  // This stays true once the next reshuffle has opened, and the others don't.
-  if notice.news is :turn(number)
-      and reshuffle.phase is :finished
-      and number > reshuffle.moves_made {
-    return called_off(reshuffle)
-  }
-
-  if db.latest()?.0 != id { return none }
   match notice.news {
     :opened => opened(reshuffle)
+    :closed if db.latest()?.0 != id => none
     :closed => closed(reshuffle, try db.plans.get(id), notice.person_id)
-    :turn(number) => turn(reshuffle, try db.plans.get(id), number)
-    :not_yet(number) => not_yet(reshuffle, number)
+    :standing | :turn(_) | :not_yet(_) =>
+      standing(reshuffle, try db.plans.get(id), notice.person_id)
   }
 }
 
@@ -121,33 +107,35 @@ fn closed(reshuffle: Reshuffle, plan: Plan, person_id: Str) -> Letter? {
   arrival = plan.moves.last_where(move => move.person == person_id)
     else return Letter { subject, text: "You keep your desk." }
   if reshuffle.phase != :moving { return none }
+
+  // This may arrive after the mail about their turn, so it mustn't tell them to wait.
   Letter {
     subject,
-    text: "Your new desk is {plan.desk_names[arrival.to]}. People move one at a time, so please wait for your turn.",
+    text: "Your new desk is {plan.desk_names[arrival.to]}. People move one at a time, and a separate email says when to go.",
   }
 }
 
-fn turn(reshuffle: Reshuffle, plan: Plan, number: Int) -> Letter? {
-  if reshuffle.phase != :moving or reshuffle.moves_made != number - 1 { return none }
-  move = plan.moves[number - 1]
-  (from, to) = (plan.desk_names[move.from], plan.desk_names[move.to])
+// Gives none once they've made all of their moves.
+fn standing(reshuffle: Reshuffle, plan: Plan, person_id: Str) -> Letter? {
+  moves_left = plan.moves[reshuffle.moves_made..]
+  moves_ahead = try moves_left.find_where(move => move.person == person_id)
+  if reshuffle.phase != :moving {
+    return Letter {
+      subject: "Your move is called off",
+      text: "“{reshuffle.schedule.title}” was wrapped up before your loop began, so you keep your desk. Please don't move, or go back if you already have.",
+    }
+  }
+
+  if moves_ahead > 0 {
+    return Letter {
+      subject: "Please don't move yet",
+      text: "It isn't your turn now, whatever we wrote before. We'll write again when it is.",
+    }
+  }
+
+  (from, to) = (plan.desk_names[moves_left[0].from], plan.desk_names[moves_left[0].to])
   Letter {
     subject: "It's your turn to move",
     text: "Move from {from} to {to}, which is empty now. Then tick that off, so that the next person can go.",
-  }
-}
-
-fn not_yet(reshuffle: Reshuffle, number: Int) -> Letter? {
-  if reshuffle.phase != :moving or reshuffle.moves_made >= number - 1 { return none }
-  Letter {
-    subject: "Please don't move yet",
-    text: "The move before yours was undone, so it isn't your turn after all. We'll write again when it is.",
-  }
-}
-
-fn called_off(reshuffle: Reshuffle) -> Letter {
-  Letter {
-    subject: "Your move is called off",
-    text: "“{reshuffle.schedule.title}” was wrapped up before your loop began, so you keep your desk. Please don't move, or go back if you already have.",
   }
 }

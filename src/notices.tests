@@ -48,8 +48,7 @@ test "people are told how it went, and each mover when it's their turn" {
 
     last = checkpoint()
     ann.send(Server.moving.undo(id, 1))
-    expect mail_to("cy", last)
-      == ["The move before yours was undone, so it isn't your turn after all"]
+    expect mail_to("cy", last) == ["It isn't your turn now, whatever we wrote before"]
   })
 }
 
@@ -92,7 +91,7 @@ test "those whose loop is called off are told not to move" {
   })
 }
 
-test "a notice that's no longer true isn't sent" {
+test "a notice says what's true as it's sent, even one from an earlier release" {
   var db = State {}
   schedule = Schedule { title: "Swap", closes_at: Moment.epoch() }
   moves: List<Move> = [
@@ -108,8 +107,10 @@ test "a notice that's no longer true isn't sent" {
   (phase, moves_made) = (each(Phase.moving, Phase.finished), each(0..=2))
   db.reshuffles.put("r", Reshuffle { schedule, spare_id: "s", phase, moves_made })
 
-  letter = write(db, Notice { reshuffle_id: "r", person_id: "bo", news: :turn(2) })
+  news = each(News.standing, :turn(2), :not_yet(2))
+  letter = write(db, Notice { reshuffle_id: "r", person_id: "bo", news })
   expect (letter?.subject else "") == match (phase, moves_made) {
+    (:moving, 0) => "Please don't move yet"
     (:moving, 1) => "It's your turn to move"
     (:finished, 0 | 1) => "Your move is called off"
     else => ""
