@@ -1,5 +1,5 @@
 import calls { Seen }
-import server/scenarios { Checkpoint, checkpoint, last_as_reply, wait }
+import server/scenarios { Checkpoint, checkpoint, last_as_reply, set_peer, wait }
 import ../share/schedule { Phase, Schedule }
 import ./closing { ranked_cast }
 import ./main { play }
@@ -74,6 +74,41 @@ test "someone is told when an undo makes it their turn again" {
     since = checkpoint()
     admin.send(Server.moving.undo(id, 1))
     expect mail_to("ann", since) == ["Move from A to S, which is empty now"]
+  })
+}
+
+test "a mail that says to move doesn't arrive after the one that takes it back" {
+  play(() => {
+    (Cast { ann, .. }, id) = two_loops()
+    wait(1m)
+    since = checkpoint()
+    simulate(only: [:slow], () => {
+      _ = ann.post_call(Server.moving.tick(id, Seen.of(1)))
+      _ = ann.post_call(Server.moving.undo(id, 1))
+      wait(10s)
+    })
+
+    ann.send(Server.moving.undo(id, 1))
+    wait(5m)
+    expect not (inbox("bo", since).last() else "").starts_with("Move from")
+  })
+}
+
+test "ticking and undoing while the relay is down doesn't pile up mail" {
+  play(() => {
+    (Cast { ann, .. }, id) = two_loops()
+    wait(1m)
+    since = checkpoint()
+    set_peer("smtp", :down)
+    for _ in 0..20 {
+      ann.send(Server.moving.tick(id, Seen.of(1)))
+      ann.send(Server.moving.undo(id, 1))
+    }
+
+    ann.send(Server.moving.tick(id, Seen.of(1)))
+    set_peer("smtp", :ok)
+    wait(10m)
+    expect mail_to("bo", since) == ["Move from B to A, which is empty now"]
   })
 }
 
