@@ -80,6 +80,7 @@ test "each mover's mail leaves them knowing where they stand" (day: Day) {
     since = checkpoint()
     (cast, id) = two_loops()
     results = run_day(cast.admin, id, day)
+    evening = checkpoint()
     set_peer("smtp", :ok, optional: true)
     for _ in 0..2 { wait(10m) }
 
@@ -98,6 +99,11 @@ test "each mover's mail leaves them knowing where they stand" (day: Day) {
       // Whoever the office is waiting for knows it.
       if is_their_turn { expect belief is :go(step) and next == step }
       expect (belief is :called_off) == (not is_moving and next is not none)
+
+      // However busy the day was, there's the latest word to come, and one that was on its way.
+      late =
+        inbox(name, evening).filter(it => belief_from([copy it], own_steps) is not :nothing_yet)
+      expect late.size <= 2
     }
   })
 }
