@@ -26,6 +26,15 @@ Notices is jobs.Queue {
   Value = Notice
 }
 
+// Each mover has at most one of these waiting, and it isn't sent until their last one has gone. So
+// the last that they get is the latest.
+data Standings {}
+
+Standings is jobs.Queue {
+  name = "standings"
+  Value = Notice
+}
+
 pub fn tell_everyone(db: State, edit tx: Tx, reshuffle_id: Str, news: News) {
   for person_id in db.seats.all().values() {
     Notices {}.add(edit tx, reshuffle_id, Notice { reshuffle_id, person_id, news })
@@ -39,14 +48,26 @@ pub fn tell_movers(db: State, edit tx: Tx, reshuffle_id: Str, count: Size = syst
     else panic("its callers have closed the reshuffle, or found a move in it")
   next_moves = plan.moves[reshuffle.moves_made..].first_items(count)
   for person_id in Set.of(next_moves.map(move => move.person)) {
-    Notices {}.add(edit tx, person_id, Notice { reshuffle_id, person_id, news: :standing })
+    Standings {}.remove_for(edit tx, person_id)
+    Standings {}.add(edit tx, person_id, Notice { reshuffle_id, person_id, news: :standing })
   }
 }
 
-// Sends the notices until the server stops. `account_mail` logs what's wrong with the settings.
-pub fn send_all() {
+// These two run until the server stops. `account_mail` logs what's wrong with the settings.
+pub fn send_notices() {
   (mailer, site_url) = account_mail.read_settings() catch _ { return }
   Notices {}.run_calls(database, :one_peer, job => send(mailer, site_url, job.value))
+}
+
+pub fn send_standings() {
+  (mailer, site_url) = account_mail.read_settings() catch _ { return }
+  options = jobs.Options { max_concurrent_per_owner: 1 }
+  Standings {}.run_calls(
+    database,
+    :one_peer,
+    job => send(mailer, site_url, job.value),
+    options: options,
+  )
 }
 
 fn send(mailer: Mailer, site_url: Href, notice: Notice) {

@@ -36,7 +36,8 @@ pub fn add(edit router: backend.Router) {
   seating.add_routes(edit router)
   backend.add_sign_out(edit router, database)
   router.background(() => closing.close_when_due())
-  router.background(() => notices.send_all())
+  router.background(() => notices.send_notices())
+  router.background(() => notices.send_standings())
   router.background(() => account_mail.send_codes(database))
   router.background(() => account_mail.send_links(database))
 }
