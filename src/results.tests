@@ -6,7 +6,7 @@ import ./account { joined }
 import ./closing { ranked_cast }
 import ./main { play }
 import ./moving { moving_cast, tick_through, two_loops }
-import ./rankings { rank }
+import ./rankings { rank, reseat }
 import ./reshuffles { Cast, latest_of, open_one, seated_cast }
 import ./seating { seating_chart }
 import ./studio { ranked_studio }
@@ -112,6 +112,20 @@ test "if no loop forms, everyone is told that they stay" {
     expect tab.is_visible("No loop led to any of the desks that you ranked.")
     expect tab.is_visible("No loops formed, so everyone keeps their desk.")
       and figures(tab) == ["0", "4", "0"]
+  })
+}
+
+// Her ranking then has nothing left in it, so she's never asked to confirm it.
+test "someone who was reseated at their first choice isn't told that they failed to confirm" {
+  play(() => {
+    Cast { admin, ann, bo, .. } = seated_cast()
+    id = open_one(admin)
+    rank(ann, "BC")
+    reseat(admin, bo, "E")
+    reseat(admin, ann, "B")
+    admin.send(Server.closing.close_now(id))
+    tab = ann.open_tab("/")
+    expect tab.texts(css(".outcome")) == ["You keep B You didn't rank any desk above it."]
   })
 }
 
