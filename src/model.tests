@@ -32,14 +32,16 @@ type Ending = closed_early | closed_on_time | closed_after_a_crash | canceled
 type MovingStep = tick | tick_two | undo | crash
 
 // Drawn steps alone seldom make a loop or put a ranking on hold. So everyone first ranks one desk,
-// some are reseated, and after the steps everyone tries to add the next person's desk.
+// some are reseated, and after the steps everyone tries to add the next person's desk. Some are
+// then reseated with no chance to edit their ranking again.
 data Year {
   first_choices: (Desk, Desk, Desk, Desk),
   reseated: List<Person>,
   steps: List<Step>,
+  reseated_late: List<Person>,
   ending: Ending,
   moving: List<MovingStep>,
-} where reseated.size <= 2 and steps.size <= 10 and moving.size <= 6
+} where reseated.size <= 2 and steps.size <= 10 and reseated_late.size <= 3 and moving.size <= 6
 
 // A ranking is kept with the desk that it was made at.
 data Model { desks: List<Desk> = [:a, :b, :c, :d], rankings: List<(Desk, List<Desk>)> = [] }
@@ -133,6 +135,13 @@ fn compare_step(cast: Cast, id: Str, step: Step, edit model: Model) {
   expect (send_step(cast, id, step) fails _) == not model.take_step(step)
 }
 
+fn reseat_each(cast: Cast, id: Str, people: [Person], edit model: Model) {
+  for person in people {
+    empty = Desk.all.first_where(it => not model.desks.has(it)) else never
+    compare_step(cast, id, :seat(person, empty), edit model)
+  }
+}
+
 fn run_ranking(cast: Cast, id: Str, year: Year, edit model: Model) {
   model.rankings = model.desks.map(own => (own, []))
   (first, second, third, fourth) = year.first_choices
@@ -140,21 +149,28 @@ fn run_ranking(cast: Cast, id: Str, year: Year, edit model: Model) {
     compare_step(cast, id, :add(person, [first, second, third, fourth][i]), edit model)
   }
 
-  for person in year.reseated {
-    empty = Desk.all.first_where(it => not model.desks.has(it)) else never
-    compare_step(cast, id, :seat(person, empty), edit model)
-  }
-
+  reseat_each(cast, id, year.reseated, edit model)
   for step in year.steps { compare_step(cast, id, step, edit model) }
   for i, person in Person.all {
     compare_step(cast, id, :add(person, model.desks[(i + 1) % 4]), edit model)
   }
 
+  reseat_each(cast, id, year.reseated_late, edit model)
   for person in Person.all {
     expect ranked_by(client(cast, person)) == model.shown(person).map(it => it.letter).join("")
   }
 
   expect latest_of(cast.admin).entered == model.rankings.count(it => not it.1.is_empty())
+}
+
+// The results give each person the ranking that they last saw, and say so if it was on hold.
+fn compare_outcomes(cast: Cast, model: Model) {
+  for i, person in Person.all {
+    outcome = results_for(client(cast, person)).mine else panic("they had a desk at closing")
+    shown = model.shown(person)
+    expect outcome.choices == shown.map(it => Text(it.letter))
+    expect outcome.was_on_hold == (not shown.is_empty() and model.rankings[i].0 != model.desks[i])
+  }
 }
 
 // Stops wherever the steps end, and then goes on only until the manager is allowed to wrap up.
@@ -215,7 +231,9 @@ test "two years of reshuffles go as a plain model says" (first: Year, second: Ye
       }
 
       expect desks_now(cast) == model.desks
-      if year.ending is not :canceled { run_moving(cast, id, year, edit model) }
+      if year.ending is :canceled { continue }
+      compare_outcomes(cast, model)
+      run_moving(cast, id, year, edit model)
     }
   })
 }
