@@ -93,7 +93,7 @@ fn to_edit(db: State, user: User, now: Moment, reshuffle_id: Str, own_desk_id: S
 }
 
 // Someone who is reseated at a desk that they ranked has said that the ones below it are worse.
-fn above(choices: [Text], desk_id: Str) -> List<Text> {
+pub fn above(choices: [Text], desk_id: Str) -> List<Text> {
   choices[..choices.find(desk_id) else choices.size].list()
 }
 

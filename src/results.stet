@@ -4,6 +4,7 @@ import server/backend { User }
 import ../share/schedule { Phase, Schedule }
 import ./access
 import ./account
+import ./rankings
 import ./state { Plan, Reshuffle, State }
 
 // The moves are numbered from 1, through all the loops.
@@ -99,12 +100,13 @@ fn loops(db: State, user: User, plan: Plan, spare_id: Str) -> List<Loop> {
 fn outcome(db: State, user: User, id: Str, plan: Plan) -> Outcome? {
   old_desk_id = try plan.seats.keys().first_where(desk_id => plan.seats[desk_id] == user.id)
   ranking = access.own_ranking(db, user, id)
+  choices = rankings.above(ranking?.choices else [], old_desk_id)
   Outcome {
     old_desk: plan.desk_names[old_desk_id],
     new_desk: plan.moves
       .last_where(move => move.person == user.id)
       .map(move => plan.desk_names[move.to]),
-    choices: (ranking?.choices else []).map(desk_id => plan.desk_names[desk_id]),
-    was_on_hold: ranking is some(mine) and mine.own_desk_id != old_desk_id,
+    choices: choices.map(desk_id => plan.desk_names[desk_id]),
+    was_on_hold: not choices.is_empty() and ranking?.own_desk_id != old_desk_id,
   }
 }

@@ -68,7 +68,7 @@ test "a manager closes early, ticks off every move and wraps up" {
     expect tab.is_visible("Everyone is at their new desk")
     tab.click("Wrap up")
     expect tab.is_visible("Open a reshuffle") and seating_chart(di) == "A cy, B ann, C bo, D di"
-    expect di.open_tab("/", browser: "di").is_visible("You didn't rank any other desk.")
+    expect di.open_tab("/", browser: "di").is_visible("You didn't rank any desk above it.")
   })
 }
 

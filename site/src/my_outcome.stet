@@ -42,7 +42,7 @@ table why_staying(was_called_off: Bool, was_on_hold: Bool, has_entered: Bool) ->
   true | _    | _     => "Your loop was called off before it began."
   _    | true | _     => "Your ranking was from another desk, and you hadn't confirmed it."
   _    | _    | true  => "No loop led to any of the desks that you ranked."
-  _    | _    | false => "You didn't rank any other desk."
+  _    | _    | false => "You didn't rank any desk above it."
 }
 
 fn when_to_move(my_steps: [Step]) -> Text {
