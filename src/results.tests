@@ -63,7 +63,7 @@ test "a manager closes early, ticks off every move and wraps up" {
     tab.click("Close and swap")
     expect tab.has_text(css("hgroup"), "Ranking closed on Mar 1, 2027, 9:0")
     tab.click("They've moved")
-    expect tab.is_disabled("Wrap up early…")
+    expect tab.is_disabled("Wrap up early…") and tab.is_visible("Finish this loop first")
     for _ in 2..=4 { tab.click("They've moved") }
     expect tab.is_visible("Everyone is at their new desk")
     tab.click("Wrap up")
