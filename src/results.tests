@@ -172,3 +172,21 @@ test "the history keeps each year's moves, under the names that the desks had th
     expect joined("mal").send(Server.results.of(first)) fails e and e.kind is :forbidden
   })
 }
+
+// A keyboard or a finger can't hover. The floor's filters name each feature's icon.
+test "no screen says anything only in a tooltip" {
+  play(() => {
+    (admin, _) = ranked_studio()
+    id = latest_of(admin).id
+    if each(none, some(0), some(1), some(3)) is some(moves_made) {
+      admin.send(Server.closing.close_now(id))
+      tick_through(admin, id, moves_made)
+    }
+
+    tab = admin.open_tab("/")
+    for address in ["/", "/office", "/history", "/people", "/account"] {
+      tab.visit(address)
+      expect tab.texts(css("[title]:not(.desk-features > span, time)")) == []
+    }
+  })
+}
