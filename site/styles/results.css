@@ -145,7 +145,7 @@
 
 @media print {
   /* A printed list is for the office wall, so it leaves out what's private. */
-  .outcome, .next-move, .account, .shell button { display: none }
+  .outcome, .next-move, .account, .wrap-up-hint, .shell button { display: none }
 }
 
 @media (max-width: 48rem) {
