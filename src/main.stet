@@ -37,6 +37,13 @@ claim never uses access.own_ranking except [
 
 claim never uses closing.close except [closing.close_now, closing.close_when_due]
 
+// An export is also a function, so another could call this one on a copy of the data, and show the
+// moves while ranking is still open. Keep any other export out of closing.stet, which is let off.
+claim never uses closing.close_now except [closing.add_routes]
+
+// Saved rankings can be compared, so code that made one could test a guess at someone's.
+claim never uses private_rows.Private.new except [rankings.change, rankings.confirm]
+
 fn main() {
   system.private_file_modes()  // so that this machine's other users can't read what it saves
   host = settings.host("HOST") else "127.0.0.1"

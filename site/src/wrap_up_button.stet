@@ -26,12 +26,10 @@ pub view WrapUpButton(results: Results) {
     await Server.moving.wrap_up(results.id, seen)
   }
 
-  if @is_mid_loop { <small class="muted wrap-up-hint">"Finish this loop first"</small> }
-  <button
-    class.primary={@unfinished.is_empty()}
-    disabled={@is_mid_loop}
-    on.click={await wrap_up()}
-  >
+  if @is_mid_loop {
+    <small class="muted wrap-up-hint">"Finish this loop first"</small>
+  }
+  <button class.primary={@unfinished.is_empty()} disabled={@is_mid_loop} on.click={await wrap_up()}>
     if @unfinished.is_empty() { "Wrap up" } else { "Wrap up early…" }
   </button>
 }
