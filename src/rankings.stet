@@ -44,6 +44,13 @@ export mutation change(
     }
   }
 
+  // One that's removed is gone, so its author can't be sent there. One that's added is there.
+  claim if succeeds and tx.user_id == user.id {
+    choices = saved_by(db, user, reshuffle_id)?.choices else []
+    (if step is :remove(desk_id) { not choices.has(desk_id) })
+      and if step is :add(desk_id) { choices.has(desk_id) }
+  }
+
   var mine = to_edit(db, user, tx.now, reshuffle_id, own_desk_id)
   if step is :add(desk_id) {
     // Otherwise it would mix desks that are better than the old one with some that may not be.
