@@ -91,7 +91,6 @@ data Letter { subject: Text, text: Text }
 fn write(db: State, notice: Notice) -> Letter? {
   id = notice.reshuffle_id
   reshuffle = try db.reshuffles.get(id)
-
   match notice.news {
     :opened => opened(reshuffle)
     :closed if db.latest()?.0 != id => none
