@@ -10,6 +10,7 @@ import server/compression
 import server/config
 import server/earlier_pages
 import server/http
+import server/members
 import server/private_rows
 import server/saved_state
 import ./access
@@ -43,6 +44,9 @@ claim never uses closing.close_now except [closing.add_routes]
 
 // Saved rankings can be compared, so code that made one could test a guess at someone's.
 claim never uses private_rows.Private.new except [rankings.change, rankings.confirm]
+
+// A desk stops being kept for someone when their account goes, which only a withdrawal may cause.
+claim never uses members.remove_account except [members.withdraw_invitation]
 
 fn main() {
   system.private_file_modes()  // so that this machine's other users can't read what it saves

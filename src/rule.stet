@@ -25,6 +25,25 @@ pub fn only_empty_desks_are_given(before: State, after: State) -> Bool {
   after.seats.all_changes(before.seats, (_, was, now) => was is none or now is none or was == now)
 }
 
+pub fn desks_stay_kept(before: State, after: State) -> Bool {
+  id = before.open_id() else return true
+  after.seats.all_changes(before.seats, (desk_id, _, _) => stays_kept(before, after, id, desk_id))
+    and after.freed_desks.all_changes(
+      before.freed_desks,
+      (key, _, _) => stays_kept(before, after, id, key.1),
+    )
+}
+
+// Only withdrawing an invitation removes an account, and so a name.
+fn stays_kept(before: State, after: State, reshuffle_id: Str, desk_id: Str) -> Bool {
+  person_id = latest_owner(before, reshuffle_id, desk_id) else return true
+  latest_owner(after, reshuffle_id, desk_id) == person_id or not after.names.has(person_id)
+}
+
+fn latest_owner(db: State, reshuffle_id: Str, desk_id: Str) -> Text? {
+  db.seats.get(desk_id) else db.freed_desks.get((reshuffle_id, desk_id))
+}
+
 pub fn spare_is_empty_while_open(after: State) -> Bool {
   (_, reshuffle) = after.under_way() else return true
   reshuffle.phase != :open or not after.seats.has(reshuffle.spare_id)

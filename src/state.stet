@@ -32,6 +32,12 @@ pub SeatIndexes is store.Indexes<Text, Text> {
   fn add_keys(edit self, _desk_id: Text, owner_id: Text) { @owner.add_unique(owner_id) }
 }
 
+pub data FreedDeskIndexes { owner: store.Index<Text> }
+
+pub FreedDeskIndexes is store.Indexes<(Text, Text), Text> {
+  fn add_keys(edit self, _key: (Text, Text), owner_id: Text) { @owner.add(owner_id) }
+}
+
 pub data Reshuffle {
   schedule: Schedule,
   spare_id: Text,
@@ -65,6 +71,10 @@ pub type State {
   // the index keeps anyone from having two desks.
   pub seats: store.Table<Text, Text, store.InMemory, SeatIndexes> = store.Table(),
 
+  // Who had each desk that was freed while ranking was open, by reshuffle and desk.
+  pub freed_desks: store.Table<(Text, Text), Text, store.InMemory, FreedDeskIndexes> =
+    store.Table(),
+
   // By id, so the oldest comes first.
   pub reshuffles: store.Table<Text, Reshuffle, store.InMemory, ReshuffleIndexes> = store.Table(),
 
@@ -96,6 +106,24 @@ pub fn State.under_way(self) -> (Text, Reshuffle)? {
 
 pub fn State.is_moving(self) -> Bool { @under_way()?.1.phase == :moving }
 
+// The id of the reshuffle that's open for ranking.
+pub fn State.open_id(self) -> Text? {
+  claim if result is some(id) { @reshuffles.row(id)?.phase == :open }
+  claim if result is none {
+    every id: Text { @reshuffles.row(id)?.phase != :open }
+  }
+
+  (id, reshuffle) = try @under_way()
+  if reshuffle.phase is :open { id } else { none }
+}
+
+// While ranking is open, this is the only person who may have the desk. Otherwise a manager could
+// seat accounts of their own at the desks that someone ranked, and read the move list.
+pub fn State.kept_for(self, desk_id: Str) -> Text? {
+  reshuffle_id = try @open_id()
+  @seats.get(desk_id) else @freed_desks.get((reshuffle_id, desk_id))
+}
+
 pub fn State.latest(self) -> (Text, Reshuffle)? {
   @reshuffles.all().reversed().limit(1).to_list().first()
 }
@@ -121,7 +149,8 @@ pub State is saved_state.Stored {
   // nothing is saved. Those that say `keeps_rule` are also proved of every change.
   fn rules(before: State, after: State, edit tx: saved_state.Tx) {
     // A new table won't compile until it's listed here, as a reminder to give it a rule.
-    State { names: _, desks: _, seats: _, reshuffles: _, rankings: _, plans: _ } = after
+    State { names: _, desks: _, seats: _, freed_desks: _, reshuffles: _, rankings: _, plans: _ } =
+      after
     is_manager = tx.role >= Role.manager.rank()
 
     kept_names = tx.keeps_rule(
@@ -159,6 +188,12 @@ pub State is saved_state.Stored {
       rule.only_empty_desks_are_given(before, after),
     )
     proved require kept_owners
+
+    kept_first_owners = tx.keeps_rule(
+      "while ranking is open, a desk is kept for the first person who has it",
+      rule.desks_stay_kept(before, after),
+    )
+    proved require kept_first_owners
 
     kept_authors = tx.keeps_rule(
       "only its author can change a ranking",
@@ -213,6 +248,13 @@ pub State is saved_state.Stored {
     tx.guard_rule(
       "the spare stays empty while ranking is open",
       rule.spare_is_empty_while_open(after),
+    )
+    tx.guard_rule(
+      "a name is only removed along with its account",
+      after.names.all_changes(
+        before.names,
+        (id, _, now) => now is not none or tx.members.get(id) is none,
+      ),
     )
     tx.guard_rule(
       "only a manager can run a reshuffle",

@@ -31,6 +31,7 @@ fn office() -> State {
   var office = State {}
   for id in ["a", "b", "c", "spare"] { office.desks.insert(id, desk_called(id)) }
   for desk, person in Map.of_pairs([("a", "ann"), ("b", "bo"), ("c", "cy")]) {
+    office.names.put(person, person)
     office.seats.put(desk, person)
   }
 
@@ -40,6 +41,14 @@ fn office() -> State {
 test "only a manager can set someone else's name" {
   expect is_allowed(office(), each("ann", "fay"), db => db.names.put("ann", "Ann"))
   expect not is_allowed(office(), "bo", db => db.names.put("ann", "Ann"))
+}
+
+test "a name is only removed along with its account" {
+  var before = office(), tx = saved_state.fake_tx("fay", Moment.epoch(), Role.manager.rank())
+  di = members.add_account(edit tx, "di@example.com", members.no_password(), database)
+  before.names.put(di.id, "Di")
+  saved_state.run_rules(before, office(), edit tx)
+  expect tx.broken_rule?.text() == "a name is only removed along with its account"
 }
 
 test "only a manager can change the desks" {
@@ -90,6 +99,30 @@ test "no desk is edited or removed during a reshuffle" {
 
 test "the spare stays empty while ranking is open" {
   expect not is_allowed(office_in(:open), "fay", db => db.seats.put("spare", "di"))
+}
+
+fn free_anns_desk(edit db: State) {
+  db.seats.remove("a")
+  db.freed_desks.put(("r", "a"), "ann")
+}
+
+test "while ranking is open, a desk is kept for the first person who has it" {
+  expect is_allowed(office_in(:open), "fay", db => free_anns_desk(edit db))
+  expect not is_allowed(office_in(:open), "fay", db => db.seats.remove("a"))
+
+  var freed = office_in(:open)
+  free_anns_desk(edit freed)
+  expect is_allowed(freed, "fay", db => db.seats.put("a", "ann"))
+  expect not is_allowed(freed, "fay", db => db.seats.put("a", "di"))
+  expect not is_allowed(freed, "fay", db => db.freed_desks.put(("r", "a"), "di"))
+  expect not is_allowed(freed, "fay", db => db.freed_desks.remove(("r", "a")))
+  expect is_allowed(freed, "fay", db => {
+    db.names.remove("ann")
+    db.freed_desks.remove(("r", "a"))
+  })
+
+  freed.reshuffles.put("r", reshuffle_in(each(:canceled, :finished)))
+  expect is_allowed(freed, "fay", db => db.seats.put("a", "di"))
 }
 
 test "only a manager can run a reshuffle" {
