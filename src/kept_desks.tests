@@ -1,11 +1,16 @@
 // While ranking is open, a desk is kept for the first person who has it.
-import server/scenarios { TestClient, wait }
-import ./account { joined }
+import calls { Seen }
+import tasks
+import server/scenarios { TestClient, checkpoint, kill, start, wait }
+import ./account { joined, signed_in }
 import ./closing { move_list }
+import ./desks { Owner }
 import ./main { play }
-import ./rankings { rank, reseat }
-import ./reshuffles { closing_in, latest_of }
-import ./seating { admin_with_desks, desk_id, id_of, seated }
+import ./notices { inbox }
+import ./rankings { own_desk_id, rank, reseat }
+import ./reshuffles { closing_in, latest_of, open_one }
+import ./seating { admin_with_desks, desk_id, id_of, invite_to, seated, seating_chart }
+import ./people
 
 with scenarios
 
@@ -36,6 +41,15 @@ pub fn give_desk(admin: TestClient, person: TestClient, desk: Str) {
   admin.send(Server.seating.seat(desk_id(admin, desk), id_of(person), none))
 }
 
+pub fn free_desk_of(admin: TestClient, person: TestClient) {
+  me = person.send(Server.account.me())
+  admin.send(Server.seating.free(own_desk_id(person), Seen.of(Owner { id: me.id, name: me.name })))
+}
+
+fn refusal(desk: Str, name: Str) -> Text {
+  "{desk} is kept for {name}, since a desk can't change hands while ranking is open."
+}
+
 test "a manager can't learn a first choice by putting their own accounts at the ranked desks" {
   play(() => {
     OpenOffice { id, admin, bo, cy, xi, yu, .. } = open_office()
@@ -45,5 +59,83 @@ test "a manager can't learn a first choice by putting their own accounts at the 
     if not (give_desk(admin, yu, "C") fails _) { rank(yu, "A") }
     admin.send(Server.closing.close_now(id))
     expect move_list(admin) == ""
+  })
+}
+
+test "a freed desk goes to nobody else, by any route or after a restart, until ranking closes" {
+  play(() => {
+    OpenOffice { id, admin, bo, cy, xi, .. } = open_office()
+    reseat(admin, bo, "D")
+    reseat(admin, cy, "E")
+    (everyone, since) = (admin.send(Server.people.list()), checkpoint())
+    for _ in 0..2 {
+      expect give_desk(admin, xi, "B") fails e and e.message == refusal("B", "bo")
+      expect reseat(admin, bo, "C") fails e and e.message == refusal("C", "cy")
+      expect invite_to(admin, "di", "C") fails e and e.message == refusal("C", "cy")
+      wait(1m)
+      expect admin.send(Server.people.list()) == everyone and inbox("di", since) == []
+      kill()
+      start([])
+    }
+
+    admin.send(Server.closing.close_now(id))
+    expect move_list(admin) == ""
+    give_desk(admin, xi, "B")
+    expect seating_chart(admin) == "A ann, B xi, D bo, E cy"
+  })
+}
+
+test "someone who is disabled and enabled again can have their desk back, and trade it" {
+  play(() => {
+    OpenOffice { id, admin, cy, xi, .. } = open_office()
+    cy_id = id_of(cy)
+    admin.send(Server.people.set_disabled(cy_id, true))
+    expect give_desk(admin, xi, "C") fails e and e.message == refusal("C", "cy")
+    expect admin.send(Server.people.withdraw(cy_id)) fails _
+    admin.send(Server.people.set_disabled(cy_id, false))
+    cy_again = signed_in("cy")
+    give_desk(admin, cy_again, "C")
+    rank(cy_again, "A")
+    admin.send(Server.closing.close_now(id))
+    expect move_list(admin) == "ann A>S, cy C>A, ann S>C"
+  })
+}
+
+test "a desk that's first given out after the opening is kept too, until a cancellation" {
+  play(() => {
+    OpenOffice { id, admin, xi, yu, .. } = open_office()
+    give_desk(admin, xi, "D")
+    free_desk_of(admin, xi)
+    expect give_desk(admin, yu, "D") fails e and e.message == refusal("D", "xi")
+    admin.send(Server.reshuffles.cancel(id))
+    if each(false, true) { _ = open_one(admin) }
+    give_desk(admin, yu, "D")
+  })
+}
+
+test "withdrawing an invitation ends it for each of that person's desks, and for no other" {
+  play(() => {
+    OpenOffice { admin, cy, xi, yu, .. } = open_office()
+    free_desk_of(admin, cy)
+    _ = invite_to(admin, "dj", "E")
+    admin.send(Server.people.withdraw(invite_to(admin, "dj", "D")))
+    _ = invite_to(admin, "di", "D")
+    give_desk(admin, xi, "E")
+    expect give_desk(admin, yu, "C") fails e and e.message == refusal("C", "cy")
+    expect seating_chart(admin) == "A ann, B bo, D di, E xi"
+  })
+}
+
+test "nobody gets a desk by being seated just as its owner is moved" {
+  play(() => {
+    OpenOffice { admin, bo, xi, yu, .. } = open_office()
+    b = desk_id(admin, "B")
+    seatings = [
+      Server.seating.seat(desk_id(admin, "D"), id_of(bo), b),
+      Server.seating.seat(b, id_of(xi), none),
+      Server.seating.seat(b, id_of(yu), none),
+    ]
+    simulate(only: [], () => { _ = tasks.map_index(3, i => admin.post_call(seatings[i])) })
+    expect seating_chart(admin) == "A ann, C cy, D bo"
   })
 }

@@ -6,9 +6,10 @@ import ./main { play }
 import ./moving
 import ./rankings { own_desk_id, rank, ranked_by, reseat }
 import ./reshuffles { Cast, latest_of, open_one, seated_cast }
-import ./seating { desk_id, seating_chart }
+import ./seating { desk_id, invite_to, seating_chart }
 import ./trading { Rankings, plain_new_desks }
 import ./desks
+import ./people
 
 type Person = ann | bo | cy | di
 
@@ -18,6 +19,8 @@ table Desk | letter: Str {
   c        | "C"
   d        | "D"
   e        | "E"
+  f        | "F"
+  g        | "G"
   spare    | "S"
 }
 
@@ -34,6 +37,9 @@ type MovingStep = tick | tick_two | undo | crash
 // Drawn steps alone seldom make a loop or put a ranking on hold. So everyone first ranks one desk,
 // some are reseated, and after the steps everyone tries to add the next person's desk. Some are
 // then reseated with no chance to edit their ranking again.
+//
+// Two desks start each year with an invitee. Withdrawing one is the only way to seat someone at a
+// desk that they ranked, so everyone tries to add those too.
 data Year {
   first_choices: (Desk, Desk, Desk, Desk),
   reseated: List<Person>,
@@ -43,8 +49,16 @@ data Year {
   moving: List<MovingStep>,
 } where reseated.size <= 2 and steps.size <= 10 and reseated_late.size <= 3 and moving.size <= 6
 
-// A ranking is kept with the desk that it was made at.
-data Model { desks: List<Desk> = [:a, :b, :c, :d], rankings: List<(Desk, List<Desk>)> = [] }
+data Model {
+  desks: List<Desk> = [:a, :b, :c, :d],
+  rankings: List<(Desk, List<Desk>)> = [],  // each with the desk that it was made at
+  first_owners: Map<Desk, Person> = Map(),
+  invitees: Map<Desk, Text> = Map(),  // their accounts' ids
+}
+
+fn Model.may_have(self, person: Person, desk: Desk) -> Bool {
+  desk != :spare and not @invitees.has(desk) and (@first_owners.get(desk) else person) == person
+}
 
 fn Model.shown(self, person: Person) -> List<Desk> {
   var above = List<Desk>()
@@ -59,7 +73,8 @@ fn Model.shown(self, person: Person) -> List<Desk> {
 // Returns whether the step is allowed.
 fn Model.take_step(edit self, step: Step) -> Bool {
   if step is :seat(person, desk) {
-    if desk is :spare or (@desks.has(desk) and @desks[Int(person)] != desk) { return false }
+    if not @may_have(person, desk) { return false }
+    @first_owners[desk] = person
     @desks[Int(person)] = desk
     return true
   }
@@ -70,7 +85,8 @@ fn Model.take_step(edit self, step: Step) -> Bool {
   var made_at = if choices.is_empty() { own } else { @rankings[Int(person)].0 }
   match step {
     :add(_, desk) => {
-      if made_at != own or desk == own or not @desks.has(desk) { return false }
+      is_occupied = @desks.has(desk) or @invitees.has(desk)
+      if made_at != own or desk == own or not is_occupied { return false }
       if not choices.has(desk) { choices.push(desk) }
     }
     :remove(_, desk) => choices.retain(it => it != desk)
@@ -135,15 +151,29 @@ fn compare_step(cast: Cast, id: Str, step: Step, edit model: Model) {
   expect (send_step(cast, id, step) fails _) == not model.take_step(step)
 }
 
+fn invite_two(cast: Cast, edit model: Model) {
+  for desk in Desk.all.filter(it => not model.desks.has(it)).first_items(2) {
+    model.invitees[desk] = invite_to(cast.admin, "new-{desk.name}", desk.letter)
+  }
+}
+
+fn withdraw_one(cast: Cast, edit model: Model) {
+  desk = model.invitees.keys().first() else return
+  cast.admin.send(Server.people.withdraw(model.invitees.swap_remove(desk) else never))
+}
+
 fn reseat_each(cast: Cast, id: Str, people: [Person], edit model: Model) {
   for person in people {
-    empty = Desk.all.first_where(it => not model.desks.has(it)) else never
+    withdraw_one(cast, edit model)
+    empty = Desk.all.first_where(it => not model.desks.has(it) and model.may_have(person, it))
+      else continue
     compare_step(cast, id, :seat(person, empty), edit model)
   }
 }
 
 fn run_ranking(cast: Cast, id: Str, year: Year, edit model: Model) {
   model.rankings = model.desks.map(own => (own, []))
+  model.first_owners = Map.of(Person.all, person => (model.desks[Int(person)], person))
   (first, second, third, fourth) = year.first_choices
   for i, person in Person.all {
     compare_step(cast, id, :add(person, [first, second, third, fourth][i]), edit model)
@@ -152,10 +182,12 @@ fn run_ranking(cast: Cast, id: Str, year: Year, edit model: Model) {
   reseat_each(cast, id, year.reseated, edit model)
   for step in year.steps { compare_step(cast, id, step, edit model) }
   for i, person in Person.all {
+    for desk in model.invitees.keys() { compare_step(cast, id, :add(person, desk), edit model) }
     compare_step(cast, id, :add(person, model.desks[(i + 1) % 4]), edit model)
   }
 
   reseat_each(cast, id, year.reseated_late, edit model)
+  while model.invitees.size > 0 { withdraw_one(cast, edit model) }
   for person in Person.all {
     expect ranked_by(client(cast, person)) == model.shown(person).map(it => it.letter).join("")
   }
@@ -219,8 +251,10 @@ test "two years of reshuffles go as a plain model says" (first: Year, second: Ye
   set_time_limit(5m)
   play(() => {
     cast = seated_cast()
+    cast.admin.send(Server.desks.add("F, G", "East", []))
     var model = Model {}
     for year in [copy first, copy second] {
+      invite_two(cast, edit model)
       id = open_one(cast.admin)
       run_ranking(cast, id, year, edit model)
       if year.ending is :closed_after_a_crash { restart() }

@@ -8,15 +8,21 @@ import ./main { play }
 import ./moving { tick_through }
 import ./rankings { own_desk_id, rank, ranked_by, reseat }
 import ./reshuffles { Cast, open_one, seated_cast }
-import ./seating { desk_id, id_of, seating_chart }
+import ./seating { desk_id, id_of, invite_to, seating_chart }
 
 with scenarios
 
 // Ann and Bo want each other's desks. Her second choice is the secret: Cy's C, or Di's D.
-fn keep_anns_secret(story: concurrent fn(Cast, Str)) {
+// With `invitee_at_c`, Cy has moved to E before the opening, and Eve has been invited to C.
+fn keep_anns_secret(invitee_at_c: Bool = false, story: concurrent fn(Cast, Str)) {
   two_worlds.run(play, worlds => {
     cast = seated_cast()
     Cast { admin, ann, bo, cy, .. } = cast
+    if invitee_at_c {
+      reseat(admin, cy, "E")
+      _ = invite_to(admin, "eve", "C")
+    }
+
     (id, own) = (open_one(admin), desk_id(ann, "A"))
     (c, d) = (desk_id(ann, "C"), desk_id(ann, "D"))
     rank(ann, "B")
@@ -48,8 +54,9 @@ test "a ranking stays private while it's on hold, and if it closes so" {
 // That cuts her ranking short in only one of the worlds.
 test "a manager can't find out whether someone ranked a desk by seating them at it" {
   set_time_limit(5m)
-  keep_anns_secret((Cast { admin, ann, bo, cy, .. }, id) => {
-    reseat(admin, cy, "E")
+  keep_anns_secret(invitee_at_c: true, (Cast { admin, ann, bo, .. }, id) => {
+    invitee = admin.send(Server.people.list()).first_where(it => it.is_invited)?.id else never
+    admin.send(Server.people.withdraw(invitee))
     reseat(admin, ann, "C")
     ann.send(Server.rankings.confirm(id, desk_id(ann, "C")))
     rank(bo, "C")
@@ -63,7 +70,7 @@ test "a ranking stays private once its author is disabled" {
   closes = each(false, true)
   keep_anns_secret((Cast { admin, ann, cy, .. }, id) => {
     admin.send(Server.people.set_disabled(id_of(ann), true))
-    reseat(admin, cy, "A")
+    expect reseat(admin, cy, "A") fails e and e.message.starts_with("A is kept for ann")
     if closes { admin.send(Server.closing.close_now(id)) }
   })
 }

@@ -4,9 +4,11 @@ import test_tabs { css }
 import server/scenarios { TestClient, becomes_true, kill, start, wait }
 import ./account { joined }
 import ./desks { Owner }
+import ./kept_desks { free_desk_of }
 import ./main { play }
 import ./reshuffles { Cast, latest_of, open_one, seated_cast }
-import ./seating { desk_id, id_of }
+import ./seating { desk_id, id_of, invite_to }
+import ./people
 
 with scenarios
 
@@ -80,15 +82,15 @@ test "a screen that shows someone's old desk can't add to their ranking" {
 
 test "someone who is reseated at a desk that they ranked keeps only the ones above it" {
   play(() => {
-    Cast { admin, ann, cy, .. } = seated_cast()
-    id = open_one(admin)
-    rank(ann, "BCD")
-    reseat(admin, cy, "E")
-    reseat(admin, ann, "C")
+    Cast { admin, ann, .. } = seated_cast()
+    (invitee, id) = (invite_to(admin, "eve", "E"), open_one(admin))
+    rank(ann, "BED")
+    admin.send(Server.people.withdraw(invitee))
+    reseat(admin, ann, "E")
     expect ranked_by(ann) == "B"
-    ann.send(Server.rankings.confirm(id, desk_id(ann, "C")))
+    ann.send(Server.rankings.confirm(id, desk_id(ann, "E")))
     expect ann.send(Server.rankings.mine())
-      == MyRanking { own_desk_id: desk_id(ann, "C"), choices: [desk_id(ann, "B")] }
+      == MyRanking { own_desk_id: desk_id(ann, "E"), choices: [desk_id(ann, "B")] }
   })
 }
 
@@ -178,7 +180,7 @@ test "a ranking is on hold after a reseating, until it's confirmed" with test_ta
     rank(ann, "BC")
     tab = ann.open_tab("/")
     reseat(admin, ann, "E")
-    reseat(admin, bo, "A")
+    free_desk_of(admin, bo)
     expect becomes_true(15s, () => tab.is_visible("Empty now, so it will be skipped"))
     expect tab.is_disabled("Rank D")
     tab.click("I'd still rather have these")

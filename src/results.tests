@@ -8,7 +8,8 @@ import ./main { play }
 import ./moving { moving_cast, tick_through, two_loops }
 import ./rankings { rank, reseat }
 import ./reshuffles { Cast, latest_of, open_one, seated_cast }
-import ./seating { seating_chart }
+import ./people
+import ./seating { invite_to, seating_chart }
 import ./studio { ranked_studio }
 import ./desks
 
@@ -118,14 +119,14 @@ test "if no loop forms, everyone is told that they stay" {
 // Her ranking then has nothing left in it, so she's never asked to confirm it.
 test "someone who was reseated at their first choice isn't told that they failed to confirm" {
   play(() => {
-    Cast { admin, ann, bo, .. } = seated_cast()
-    id = open_one(admin)
-    rank(ann, "BC")
-    reseat(admin, bo, "E")
-    reseat(admin, ann, "B")
+    Cast { admin, ann, .. } = seated_cast()
+    (invitee, id) = (invite_to(admin, "eve", "E"), open_one(admin))
+    rank(ann, "EC")
+    admin.send(Server.people.withdraw(invitee))
+    reseat(admin, ann, "E")
     admin.send(Server.closing.close_now(id))
     tab = ann.open_tab("/")
-    expect tab.texts(css(".outcome")) == ["You keep B You didn't rank any desk above it."]
+    expect tab.texts(css(".outcome")) == ["You keep E You didn't rank any desk above it."]
   })
 }
 

@@ -43,6 +43,12 @@ pub fn put(edit db: State, desk_id: Str, person_id: Str) {
     fail calls.invalid("{name} is the spare, so it has to stay empty.")
   }
 
+  if db.kept_for(desk_id) is some(first_id) and first_id != person_id {
+    fail calls.invalid(
+      "{name} is kept for {account.name_of(db, first_id)}, since a desk can't change hands while ranking is open."
+    )
+  }
+
   release(edit db, person_id)
   db.seats.put(desk_id, person_id)
 }
@@ -51,6 +57,15 @@ pub fn release(edit db: State, person_id: Str) {
   desk_id = db.desk_of(person_id) else return
   check_nobody_is_moving(db)
   db.seats.remove(desk_id)
+  if db.open_id() is some(id) { db.freed_desks.put((id, desk_id), person_id) }
+}
+
+// For someone whose invitation is withdrawn. Frees their desk, and stops keeping any for them.
+pub fn forget(edit db: State, person_id: Str) {
+  release(edit db, person_id)
+  for key in db.freed_desks.all_with_key(it => it.owner, person_id).keys() {
+    db.freed_desks.remove(key)
+  }
 }
 
 // The move list is only safe to follow from the seating that it was made for.

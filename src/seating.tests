@@ -21,6 +21,12 @@ pub fn seated(admin: TestClient, name: Str, desk: Str) -> TestClient {
   person
 }
 
+// Invites someone to a desk, and returns their account's id.
+pub fn invite_to(admin: TestClient, name: Str, desk: Str) -> Text {
+  admin.send(Server.people.invite(name, "{name}@example.com", :employee, desk_id(admin, desk)))
+  admin.send(Server.people.list()).first_where(it => it.name == name)?.id else panic("not listed")
+}
+
 // Gives the occupied desks, as in "A1 ann, A2 bo".
 pub fn seating_chart(client: TestClient) -> Text {
   all_desks = client.send(Server.desks.list())
