@@ -1,6 +1,7 @@
 // While ranking is open, a desk is kept for the first person who has it.
 import calls { Seen }
 import tasks
+import test_tabs { css }
 import server/scenarios { TestClient, checkpoint, kill, start, wait }
 import ./account { joined, signed_in }
 import ./closing { move_list }
@@ -137,5 +138,36 @@ test "nobody gets a desk by being seated just as its owner is moved" {
     ]
     simulate(only: [], () => { _ = tasks.map_index(3, i => admin.post_call(seatings[i])) })
     expect seating_chart(admin) == "A ann, C cy, D bo"
+  })
+}
+
+test "a manager sees whom a desk is kept for, wherever they could give it out" with test_tabs {
+  play(() => {
+    OpenOffice { id, admin, ann, bo, cy, .. } = open_office()
+    reseat(admin, bo, "D")
+    admin.send(Server.people.set_disabled(id_of(cy), true))
+    expect ann.send(Server.desks.list()).all(it => it.kept_for is none)
+
+    tab = admin.open_tab("/people")
+    tab.click("Invite someone")
+    expect tab.texts(css("[name=desk_id] option"))
+      == ["None yet", "B, East (kept for bo)", "C, East (kept for cy)", "E, East", "S, East"]
+    tab.click("Done")
+    tab.click("Office")
+    tiles = css(".desk-owner-name")
+    expect tab.texts(tiles) == ["ann", "Kept for bo", "Kept for cy", "bo", "Empty", "Empty"]
+
+    tab.click("Manage B")
+    expect tab.has_text(css("dialog .alert"), "This desk is kept for bo")
+    tab.type("Who sits here", "example")
+    expect tab.texts(css("[role=option]")) == ["bo (bo@example.com), now at D"]
+    tab.click("bo (bo@example.com), now at D")
+    tab.click("Seat")
+    expect tab.texts(tiles) == ["ann", "bo", "Kept for cy", "Kept for bo", "Empty", "Empty"]
+    tab.type("Find a desk or a person", "bo")
+    expect tab.texts(css(".desk-name")) == ["B", "D"]
+
+    admin.send(Server.reshuffles.cancel(id))
+    expect admin.send(Server.desks.list()).all(it => it.kept_for is none)
   })
 }

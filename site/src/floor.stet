@@ -45,7 +45,8 @@ pub view Floor(desks: List<ListedDesk>, tile: view(ListedDesk)) {
 
 fn matches(listed: ListedDesk, search: Str, wanted: [Feature]) -> Bool {
   details = listed.details
-  text: Text = "{details.name} {details.area} {details.note} {listed.owner?.name else ""}"
+  person = listed.owner?.name else listed.kept_for?.name else ""
+  text: Text = "{details.name} {details.area} {details.note} {person}"
   wanted.all(feature => details.features.has(feature))
     and search.split(' ').list().all(word => text_search.contains(text, word))
 }
@@ -68,7 +69,7 @@ pub view DeskFace(listed: ListedDesk, my_id: Str = "", spare_id: Text? = none) {
     } else {
       <span class="empty-chair"></span>
     }
-    <span class="desk-owner-name">{listed.owner?.name else "Empty"}</span>
+    <span class="desk-owner-name">{whose(listed)}</span>
   </span>
   if not listed.details.note.is_blank() { <small class="desk-note">{listed.details.note}</small> }
   if listed.id == spare_id {
@@ -78,10 +79,15 @@ pub view DeskFace(listed: ListedDesk, my_id: Str = "", spare_id: Text? = none) {
   }
 }
 
+fn whose(listed: ListedDesk) -> Text {
+  if listed.kept_for is some(person) { return "Kept for {person.name}" }
+  listed.owner?.name else "Empty"
+}
+
 // Says what's on a tile, for a button whose label is only the desk's name.
 pub fn describe(listed: ListedDesk) -> Text {
   features = listed.details.features.map(feature => Text(feature.label))
-  ([listed.owner?.name else "Empty"] + features + [Text(listed.details.note)])
+  ([whose(listed)] + features + [Text(listed.details.note)])
     .filter(it => not it.is_blank())
     .join(", ")
 }

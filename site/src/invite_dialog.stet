@@ -38,7 +38,8 @@ pub view InviteDialog(is_admin: Bool, on.close) {
           <select name="desk_id">
             <option value="">"None yet"</option>
             for listed in @all_desks else [] if listed.owner is none {
-              <option value={listed.id}>"{listed.details.name}, {listed.details.area}"</option>
+              kept = if listed.kept_for is some(person) { " (kept for {person.name})" } else { "" }
+              <option value={listed.id}>"{listed.details.name}, {listed.details.area}{kept}"</option>
             }
           </select>
         </label>

@@ -11,7 +11,12 @@ pub view SeatForm(listed: ListedDesk, on.done) {
   if listed.owner is some(owner) {
     <CurrentOwner desk_id={listed.id} owner={owner}/>
   } else {
-    <OwnerPicker desk_id={listed.id} on.done={on.done()}/>
+    if listed.kept_for is some(person) {
+      <p class="alert">
+        "This desk is kept for {person.name}, since a desk can't change hands while ranking is open."
+      </p>
+    }
+    <OwnerPicker desk_id={listed.id} only_id={listed.kept_for?.id} on.done={on.done()}/>
   }
 }
 
@@ -27,8 +32,9 @@ view CurrentOwner(desk_id: Str, owner: Owner) {
   </div>
 }
 
-view OwnerPicker(desk_id: Str, on.done) {
+view OwnerPicker(desk_id: Str, only_id: Text?, on.done) {
   live everyone = Server.people.list()
+  live allowed = @everyone.map(all => all.filter(it => only_id is none or it.id == only_id))
   var search = ""
 
   fn seat(person_id: Text) {
@@ -45,12 +51,14 @@ view OwnerPicker(desk_id: Str, on.done) {
         name="person_id"
         required
         placeholder="Type a name"
-        options={@everyone.map(all => options_for(all, @search))}
+        options={@allowed.map(all => options_for(all, @search))}
         on.search={@search = value}
       />
     </label>
     <button>"Seat"</button>
-    <small>"Not here yet? " <a href="/people">"Invite them"</a> " straight to this desk."</small>
+    if only_id is none {
+      <small>"Not here yet? " <a href="/people">"Invite them"</a> " straight to this desk."</small>
+    }
   </form>
 }
 
