@@ -16,7 +16,7 @@ pub fn inbox(name: Str, since: Checkpoint) -> List<Text> {
 }
 
 // Gives the first sentence of each, in alphabetical order.
-fn mail_to(name: Str, since: Checkpoint) -> List<Text> {
+pub fn mail_to(name: Str, since: Checkpoint) -> List<Text> {
   wait(30s)
   inbox(name, since).map(text => Text(text.cut('.').0)).sorted()
 }
