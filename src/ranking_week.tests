@@ -1,11 +1,13 @@
 // Generated weeks in which a manager changes things while people rank.
 import calls { Seen }
-import server/scenarios { TestClient, kill, start }
+import server/scenarios { TestClient, checkpoint, kill, set_peer, start, wait }
 import ./desks { Owner }
 import ./kept_desks { open_office }
 import ./main { play }
+import ./notices { inbox }
 import ./people { Person }
-import ./reshuffles { closing_in, latest_of }
+import ./ranking_mail { reschedule, shift_closing }
+import ./reshuffles { Summary, closing_in, latest_of }
 import ./seating { desk_id }
 import ./closing
 
@@ -28,10 +30,14 @@ type Event =
   | free(Name)
   | withdraw(Name)
   | set_disabled(Name, Bool)
+  | bring_forward
+  | put_back
+  | retitle
   | cancel
   | close
   | open
   | crash
+  | deliver
 
 data Week { events: List<Event> } where events.size <= 60
 
@@ -71,12 +77,20 @@ fn send(admin: TestClient, event: Event) {
     :withdraw(name) => admin.send(Server.people.withdraw(account_of(admin, name)?.id else ""))
     :set_disabled(name, is_disabled) =>
       admin.send(Server.people.set_disabled(account_of(admin, name)?.id else "", is_disabled))
+    :bring_forward => shift_closing(admin, -10h)
+    :put_back => shift_closing(admin, 15h)
+    :retitle => reschedule(admin, it => it.title = "Summer swap")
     :cancel => admin.send(Server.reshuffles.cancel(latest_of(admin).id))
     :close => admin.send(Server.closing.close_now(latest_of(admin).id))
     :open => admin.send(Server.reshuffles.open(closing_in(104h), desk_id(admin, "S")))
     :crash => {
       kill()
       start([])
+    }
+    :deliver => {
+      set_peer("smtp", :ok, optional: true)
+      wait(2m)
+      set_peer("smtp", :down, optional: true)
     }
   }
 }
@@ -136,4 +150,114 @@ fn note_owners(admin: TestClient, edit first_owners: Map<Text, Owner>) {
     owner = listed.owner else continue
     expect first_owners.get_or_insert(listed.details.name, owner) == owner
   }
+}
+
+// ## Mail
+
+// All that the mail may depend on. It has nothing of who ranked what, though Ann has a ranking.
+data Snapshot { reshuffle: Summary, seated: List<Person> }
+
+fn snapshot(admin: TestClient) -> Snapshot {
+  Snapshot {
+    reshuffle: latest_of(admin),
+    seated: admin.send(Server.people.list()).filter(it => it.desk_id is not none),
+  }
+}
+
+// What someone has yet to be told. If it was untrue for a while, a try may have dropped it then.
+type Change = seated(desk: Text) | earlier(than: Moment) | canceled(title: Text)
+data Owed { person: Person, reshuffle_id: Text, change: Change, was_untrue: Bool = false }
+
+// This goes only by what's different, so it doesn't matter which event did it.
+fn owed_for(before: Snapshot, after: Snapshot) -> List<Owed> {
+  (was, now) = (before.reshuffle, after.reshuffle)
+  if was.phase != :open { return [] }
+
+  var owed = List<Owed>()
+  for person in after.seated {
+    change: Change = if now.phase is :canceled {
+      :canceled(was.schedule.title)
+    } else if now.schedule.closes_at < was.schedule.closes_at {
+      :earlier(was.schedule.closes_at)
+    } else if not before.seated.any(it => it.id == person.id and it.desk_id == person.desk_id) {
+      :seated(person.desk)
+    } else {
+      continue
+    }
+
+    owed.push(Owed { person, reshuffle_id: was.id, change })
+  }
+
+  owed
+}
+
+// Gives the mail's first sentence, or none if it isn't true.
+fn Owed.mail(self, office: Snapshot) -> Text? {
+  own_desk = try office.seated.first_where(it => it.id == @person.id)?.desk
+  now = office.reshuffle
+  is_open = now.id == @reshuffle_id and now.phase is :open
+  match @change {
+    :seated(desk) if is_open and desk == own_desk => "Your desk is now {desk}"
+    :earlier(than) if is_open and now.schedule.closes_at < than =>
+      "The closing time of “{now.schedule.title}” is now earlier"
+    :canceled(title) => "“{title}” was canceled, so you keep your desk"
+    else => none
+  }
+}
+
+// The opening's mail, the closing's and invitations have their own tests.
+fn is_about_a_change(mail: Str) -> Bool {
+  not ["Rank the desks", "You keep your desk.", "https://"].any(it => mail.starts_with(it))
+}
+
+// The relay is down except at each `deliver`.
+fn check_the_mail(events: [Event]) {
+  admin = open_office().admin
+  set_peer("smtp", :down, optional: true)
+  var owed = List<Owed>(), office = snapshot(admin)
+  for event in events {
+    since = checkpoint()
+    _ = attempt(admin, event)
+    before = replace(edit office, snapshot(admin))
+    owed += owed_for(before, office)
+    for edit item in owed {
+      if item.mail(office) is none { item.was_untrue = true }
+    }
+
+    if event is not :deliver { continue }
+    for name in Name.all {
+      got = inbox(name.name, since).filter(is_about_a_change).map(it => Text(it.cut('.').0))
+      due = owed.filter(it => it.person.name == name.name).filter_map(item => {
+        mail = try item.mail(office)
+        if item.was_untrue and not got.has(mail) { none } else { some(mail) }
+      })
+
+      expect got.sorted() == Set.of(due).into_list().sorted()
+    }
+
+    owed.clear()
+  }
+}
+
+test "people are told once of each change that still affects them, and of no other" (week: Week) {
+  set_time_limit(5m)
+  play(() => check_the_mail(week.events + [:deliver]))
+}
+
+const main_events: List<Event> = [
+  :bring_forward, :put_back, :seat(:ann, :d), :free(:ann), :cancel, :close, :open,
+]
+
+test "the mail is right after any three of the main events in one outage" {
+  set_time_limit(5m)
+  first = main_events[each(0..main_events.size)]
+  var events = List<Event>()
+  for second in main_events {
+    for third in main_events {
+      events += [first, second, third, :deliver]
+      events += [:close, :seat(:ann, :a), :open]  // This starts afresh.
+    }
+  }
+
+  play(() => check_the_mail(events))
 }
