@@ -14,7 +14,15 @@ import ./state { Plan, Reshuffle, State, database }
 
 // `standing` tells a mover how things stand with their next move, whatever they were told before.
 // `turn` and `not_yet` are only in jobs that an earlier release queued, and are read as that.
-pub type News = opened | closed | standing | turn(number: Int) | not_yet(number: Int)
+pub type News =
+  | opened
+  | closed
+  | standing
+  | turn(number: Int)
+  | not_yet(number: Int)
+  | earlier(than: Moment)
+  | seated
+  | canceled
 
 data Notice { reshuffle_id: Text, person_id: Text, news: News }
 Notice is Json { is_saved = true }
@@ -32,6 +40,15 @@ data Standings {}
 
 Standings is jobs.Queue {
   name = "standings"
+  Value = Notice
+}
+
+// What has changed while ranking was open. A job's owner is a person and a topic, so that a change
+// that's repeated can replace the mail that's waiting.
+data Changes {}
+
+Changes is jobs.Queue {
+  name = "changes"
   Value = Notice
 }
 
@@ -53,7 +70,37 @@ pub fn tell_movers(db: State, edit tx: Tx, reshuffle_id: Str, count: Size = syst
   }
 }
 
-// These two run until the server stops. `account_mail` logs what's wrong with the settings.
+pub fn tell_seated(edit tx: Tx, reshuffle_id: Str, person_id: Str) {
+  replace_waiting(edit tx, "{person_id} seated", Notice { reshuffle_id, person_id, news: :seated })
+}
+
+// `was` is the closing time before it was brought forward.
+pub fn tell_earlier(db: State, edit tx: Tx, reshuffle_id: Str, was: Moment) {
+  for person_id in db.seats.all().values() {
+    owner: Text = "{person_id} earlier {reshuffle_id}"
+
+    // Someone whose last mail is still waiting goes by the time before that. Reading it only fails
+    // if a later release queued it, and then it's just replaced.
+    waiting = Changes {}.first_for(tx, owner) catch _ { none }
+    than = if waiting?.value.news is some(:earlier(first)) { max(first, was) } else { was }
+    replace_waiting(edit tx, owner, Notice { reshuffle_id, person_id, news: :earlier(than) })
+  }
+}
+
+// Two cancellations only give the same mail if they have the same title.
+pub fn tell_canceled(db: State, edit tx: Tx, reshuffle_id: Str, title: Str) {
+  for person_id in db.seats.all().values() {
+    notice = Notice { reshuffle_id, person_id, news: :canceled }
+    replace_waiting(edit tx, "{person_id} canceled {title}", notice)
+  }
+}
+
+fn replace_waiting(edit tx: Tx, owner: Str, notice: Notice) {
+  Changes {}.remove_for(edit tx, owner)
+  Changes {}.add(edit tx, owner, notice)
+}
+
+// These three run until the server stops. `account_mail` logs what's wrong with the settings.
 pub fn send_notices() {
   (mailer, site_url) = account_mail.read_settings() catch _ { return }
   Notices {}.run_calls(database, :one_peer, job => send(mailer, site_url, job.value))
@@ -70,10 +117,21 @@ pub fn send_standings() {
   )
 }
 
+pub fn send_changes() {
+  (mailer, site_url) = account_mail.read_settings() catch _ { return }
+  options = jobs.Options { max_concurrent_per_owner: 1 }
+  Changes {}.run_calls(
+    database,
+    :one_peer,
+    job => send(mailer, site_url, job.value),
+    options: options,
+  )
+}
+
 fn send(mailer: Mailer, site_url: Href, notice: Notice) {
   member = database.members().get(notice.person_id) else return
   if member.disabled { return }
-  letter = write(database.state(), notice) else return
+  letter = write(database.state(), notice, Clock.now()) else return
   address =
     smtp.Address.parse_international(member.name) else fail jobs.give_up(error.other("bad address"))
   message = smtp.Mail {
@@ -88,15 +146,22 @@ fn send(mailer: Mailer, site_url: Href, notice: Notice) {
 
 data Letter { subject: Text, text: Text }
 
-fn write(db: State, notice: Notice) -> Letter? {
+fn write(db: State, notice: Notice, now: Moment) -> Letter? {
   id = notice.reshuffle_id
   reshuffle = try db.reshuffles.get(id)
+  is_open = reshuffle.phase is :open and now < reshuffle.schedule.closes_at
+  own_desk_id = db.desk_of(notice.person_id)
   match notice.news {
     :opened => opened(reshuffle)
     :closed if db.latest()?.0 != id => none
     :closed => closed(reshuffle, try db.plans.get(id), notice.person_id)
     :standing | :turn(_) | :not_yet(_) =>
       standing(reshuffle, try db.plans.get(id), notice.person_id)
+    :earlier(_) | :seated if not is_open => none
+    :earlier(_) | :canceled if own_desk_id is none => none
+    :earlier(than) => earlier(reshuffle, than)
+    :seated => seated(reshuffle, db.desk_name(try own_desk_id))
+    :canceled => canceled(reshuffle, db.plans.all().after(id).values(), notice.person_id)
   }
 }
 
@@ -107,11 +172,12 @@ pub fn no_mail_has_a_ranking(
   reshuffle_id: Text,
   person_id: Text,
   news: News,
+  now: Moment,
 ) -> ProofOnly<Bool> fails nothing {
   claim result
 
   notice = Notice { reshuffle_id, person_id, news }
-  privacy.reply_alike(db, privacy.with_rankings(db, others), it => write(it, notice))
+  privacy.reply_alike(db, privacy.with_rankings(db, others), it => write(it, notice, now))
 }
 
 fn opened(reshuffle: Reshuffle) -> Letter? {
@@ -119,6 +185,30 @@ fn opened(reshuffle: Reshuffle) -> Letter? {
   Letter {
     subject: "Ranking is open",
     text: "Rank the desks that you'd rather have in “{reshuffle.schedule.title}”. You'll get one of them or keep your own, and nobody else sees your list. The closing time is at the top of the page.",
+  }
+}
+
+fn earlier(reshuffle: Reshuffle, than: Moment) -> Letter? {
+  if reshuffle.schedule.closes_at >= than { return none }
+  Letter {
+    subject: "Ranking now closes earlier",
+    text: "The closing time of “{reshuffle.schedule.title}” is now earlier. The new time is at the top of the page.",
+  }
+}
+
+fn seated(reshuffle: Reshuffle, desk_name: Str) -> Letter {
+  Letter {
+    subject: "You've been given a desk, and ranking is open",
+    text: "Your desk is now {desk_name}. Ranking is open in “{reshuffle.schedule.title}”. If you made a ranking at another desk, you may need to confirm it before it counts. The closing time is at the top of the page.",
+  }
+}
+
+// Someone whom a later move list sends elsewhere mustn't be told that they keep their desk.
+fn canceled(reshuffle: Reshuffle, later_plans: [Plan], person_id: Str) -> Letter? {
+  if later_plans.any(plan => plan.moves.any(move => move.person == person_id)) { return none }
+  Letter {
+    subject: "A reshuffle was canceled",
+    text: "“{reshuffle.schedule.title}” was canceled, so you keep your desk. Rankings made in it won't count.",
   }
 }
 

@@ -143,7 +143,7 @@ test "a notice says what's true as it's sent, even one from an earlier release" 
   db.reshuffles.put("r", Reshuffle { schedule, spare_id: "s", phase, moves_made })
 
   news = each(News.standing, :turn(2), :not_yet(2))
-  letter = write(db, Notice { reshuffle_id: "r", person_id: "bo", news })
+  letter = write(db, Notice { reshuffle_id: "r", person_id: "bo", news }, Moment.epoch())
   expect (letter?.subject else "") == match (phase, moves_made) {
     (:moving, 0) => "Please don't move yet"
     (:moving, 1) => "It's your turn to move"
@@ -151,5 +151,20 @@ test "a notice says what's true as it's sent, even one from an earlier release" 
     else => ""
   }
 
-  expect write(db, Notice { reshuffle_id: "r", person_id: "bo", news: :opened }) is none
+  expect write(db, Notice { reshuffle_id: "r", person_id: "bo", news: :opened }, Moment.epoch())
+    is none
+}
+
+test "nobody is told of a change once the closing time has passed, even if the closing is late" {
+  var db = State {}
+  closes_at = Moment.epoch() + 1h
+  db.reshuffles.put("r", Reshuffle {
+    schedule: Schedule { title: "Swap", closes_at },
+    spare_id: "s",
+  })
+
+  db.seats.put("b", "bo")
+  news = each(News.seated, News.earlier(Moment.epoch() + 2h))
+  notice = Notice { reshuffle_id: "r", person_id: "bo", news }
+  expect write(db, notice, closes_at - 1ms) is not none and write(db, notice, closes_at) is none
 }

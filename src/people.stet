@@ -80,7 +80,7 @@ Invitation is backend.Change {
     member = password_reset.invite(edit tx, @email, members.as_staff(staff), database)
     members.set_role(edit tx, member.id, @role.rank(), members.as_staff(staff), database)
     db.names.put(member.id, @name)
-    if @desk_id is some(desk_id) { seating.put(edit db, desk_id, member.id) }
+    if @desk_id is some(desk_id) { seating.put(edit db, edit tx, desk_id, member.id) }
   }
 }
 

@@ -1,13 +1,15 @@
 // The mail that people get when a manager changes things while ranking is open.
 import calls { Edit }
-import server/scenarios { Checkpoint, TestClient, checkpoint, wait }
+import server/scenarios { Checkpoint, TestClient, checkpoint, set_peer, wait }
 import ../share/schedule { Schedule }
 import ./kept_desks { OpenOffice, free_desk_of, give_desk, open_office }
 import ./main { play }
 import ./notices { inbox, mail_to }
-import ./rankings { reseat }
-import ./reshuffles { latest_of }
-import ./seating { desk_id }
+import ./rankings { rank, reseat }
+import ./reshuffles { latest_of, open_one }
+import ./seating { desk_id, invite_to }
+import ./closing
+import ./people
 
 with scenarios
 
@@ -72,5 +74,68 @@ test "a newcomer is told their desk, and only those with a desk are told of a ca
     give_desk(admin, yu, "D")
     expect_only_the_seated_got([canceled], later)
     expect inbox("ann", later)[0].contains("Rankings made in it won't count.")
+  })
+}
+
+test "someone who is invited again at the right address gets the invitation, and their desk" {
+  play(() => {
+    (admin, since) = (open_office().admin, checkpoint())
+    admin.send(Server.people.withdraw(invite_to(admin, "dj", "D")))
+    _ = invite_to(admin, "di", "D")
+    expect mail_to("di", since) == ["Your desk is now D", "https://app"]
+  })
+}
+
+// Makes changes while the relay is down, and returns the point at which it came back.
+fn in_an_outage(make_changes: fn()) -> Checkpoint {
+  set_peer("smtp", :down)
+  make_changes()
+  since = checkpoint()
+  set_peer("smtp", :ok)
+  wait(10m)
+  since
+}
+
+test "repeating a change while the relay is down leaves one mail about it, which is the latest" {
+  play(() => {
+    OpenOffice { admin, ann, .. } = open_office()
+    since = in_an_outage(() => {
+      for _ in 0..5 { shift_closing(admin, -1h) }
+      for desk in ["D", "E"] { reseat(admin, ann, desk) }
+    })
+
+    expect mail_to("ann", since) == [earlier, "Your desk is now E"]
+    expect mail_to("bo", since) == [earlier] and mail_to("cy", since) == [earlier]
+  })
+}
+
+test "a cancellation ends the mail that's waiting, and is sent even once the next one is open" {
+  play(() => {
+    OpenOffice { id, admin, ann, .. } = open_office()
+    since = in_an_outage(() => {
+      shift_closing(admin, -48h)
+      reseat(admin, ann, "D")
+      admin.send(Server.reshuffles.cancel(id))
+      _ = open_one(admin)
+    })
+
+    opened = "Rank the desks that you'd rather have in “Spring swap”"
+    expect_only_the_seated_got([opened, canceled], since)
+  })
+}
+
+test "a late mail about a cancellation doesn't tell the next one's movers to keep their desks" {
+  play(() => {
+    OpenOffice { id, admin, ann, bo, .. } = open_office()
+    since = in_an_outage(() => {
+      admin.send(Server.reshuffles.cancel(id))
+      next = open_one(admin)
+      rank(ann, "B")
+      rank(bo, "A")
+      admin.send(Server.closing.close_now(next))
+    })
+
+    expect mail_to("bo", since) == ["Your new desk is A"]
+    expect mail_to("cy", since) == ["You keep your desk", canceled]
   })
 }

@@ -50,11 +50,15 @@ export mutation reschedule(
   schedule = change.over(reshuffle.schedule)
   check_is_ahead(schedule, tx.now)
   db.reshuffles.put(id, Reshuffle { ..reshuffle, schedule })
+  was = reshuffle.schedule.closes_at
+  if schedule.closes_at < was { notices.tell_earlier(db, edit tx, id, was) }
   schedule
 }
 
 export mutation cancel(_: Staff, edit db: State, edit tx: Tx, id: Text) {
-  db.reshuffles.put(id, Reshuffle { ..still_open(db, id, tx.now), phase: :canceled })
+  reshuffle = still_open(db, id, tx.now)
+  db.reshuffles.put(id, Reshuffle { ..reshuffle, phase: :canceled })
+  notices.tell_canceled(db, edit tx, id, reshuffle.schedule.title)
 }
 
 // Returns the reshuffle, or else says what has become of it.

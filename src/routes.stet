@@ -38,6 +38,7 @@ pub fn add(edit router: backend.Router) {
   router.background(() => closing.close_when_due())
   router.background(() => notices.send_notices())
   router.background(() => notices.send_standings())
+  router.background(() => notices.send_changes())
   router.background(() => account_mail.send_codes(database))
   router.background(() => account_mail.send_links(database))
 }

@@ -3,6 +3,7 @@ import calls { Seen }
 import server/backend { Staff, Tx }
 import ./account
 import ./desks { Owner }
+import ./notices
 import ./state { State }
 
 // `from` is the desk that the manager saw this person at, in case their screen is out of date.
@@ -21,7 +22,7 @@ export mutation seat(
     fail calls.invalid("Someone has just changed {name}'s desk.")
   }
 
-  put(edit db, desk_id, person_id)
+  put(edit db, edit tx, desk_id, person_id)
 }
 
 export mutation free(_: Staff, edit db: State, desk_id: Text, seen: Seen<Owner>) {
@@ -31,7 +32,7 @@ export mutation free(_: Staff, edit db: State, desk_id: Text, seen: Seen<Owner>)
 }
 
 // Moves someone to an empty desk, and frees the one that they had.
-pub fn put(edit db: State, desk_id: Str, person_id: Str) {
+pub fn put(edit db: State, edit tx: Tx, desk_id: Str, person_id: Str) {
   check_nobody_is_moving(db)
   name = desks.saved(db, desk_id).details.name
   if db.seats.get(desk_id) is some(owner_id) {
@@ -51,6 +52,7 @@ pub fn put(edit db: State, desk_id: Str, person_id: Str) {
 
   release(edit db, person_id)
   db.seats.put(desk_id, person_id)
+  if db.open_id() is some(id) { notices.tell_seated(edit tx, id, person_id) }
 }
 
 pub fn release(edit db: State, person_id: Str) {
