@@ -1,12 +1,7 @@
 # Notes
 
 ## Open questions
-- **Should empty desks be on offer?** The brief only has trades between people. Handing out an empty desk needs an order of priority, which it doesn't give. So only occupied desks can be ranked, and a manager gives out empty ones by hand.
-- **How much may the result give away?** The move list shows that each mover ranked their new desk, even if their loop is then called off. With my own ranking I can work out a little more: if I ranked only Ann's desk and she stays, she didn't rank mine. Everyone also sees how many people have entered, as it changes, which in a very small office can show who. We take all that to be within "rankings are visible only to their authors". The count could be hidden.
-- **Is a manager trusted not to rig a closing?** One who seats accounts of their own at the other desks, has them all rank Ann's, and closes, sees Ann's first choice in the move list. They can then call the loop off. Everyone can see the odd seating, but nothing stops it. Locking the seating while ranking is open would, at the cost that's in the next question.
-- **May a manager reseat someone while ranking is open?** We allow it, since people join and leave. The promise of no worse desk is then about the desk that they have at closing, which may be worse than the one that they entered with. If the seating were locked, a newcomer would have to wait for a desk.
-- **Should more be emailed?** Nobody is mailed when the closing time is brought forward, when a reshuffle is canceled, or when they're seated or reseated while ranking is open. So someone who doesn't look at the page can miss the closing, or not find out that their ranking is on hold.
-- **Should undoing be limited?** Someone whose turn it is can tick and undo as often as they like, and each time the next mover is mailed.
+None.
 
 ## Rules that always hold
 1. Everyone keeps their desk, or gets one that they ranked above it, even if the reshuffle is wrapped up early.
@@ -16,6 +11,8 @@
 5. The trades are those of top trading cycles: everyone points at their favorite remaining desk, and those who form a loop swap.
 6. No ranking changes after the closing time, and a move list never changes once it's out.
 7. The desk that I ranked is the desk that I get: none is edited or removed during a reshuffle.
+8. While ranking is open, a desk is never handed from one person to another, unless the first one's invitation was withdrawn.
+9. Neither the words of a mail nor who gets it tells anything of a ranking, beyond what the move list shows.
 
 ## Who may do what
 | Who | May |
@@ -23,7 +20,7 @@
 | A visitor | Join or sign in |
 | Someone who has joined, and has no desk | See their own account, and nothing of the office |
 | An employee with a desk | See the desks, who sits at them and the move lists. Rank desks. Tick off their own moves, and undo one until the next is made |
-| A facilities manager | All of that, though they need a desk to rank. List desks and seat people. Open, reschedule, close, cancel and wrap up a reshuffle. Tick off anyone's move. Invite and disable employees |
+| A facilities manager | All of that, though they need a desk to rank. List desks, seat people, and see whom an empty desk is kept for. Open, reschedule, close, cancel and wrap up a reshuffle. Tick off anyone's move. Invite and disable employees |
 | An admin | All of that, and give out roles |
 
 ## Other rules
@@ -31,9 +28,16 @@
 - A ranking lists only desks that its author would take over their own. Someone who ranks nothing hasn't entered, and keeps their desk.
 - If I'm reseated after I've ranked, my ranking is on hold until I confirm it for my new desk, and I can't add to it meanwhile. If I don't confirm, I stay put. If the new desk is one that I ranked, only those above it are kept, and if there are none, I have nothing to confirm.
 - A ranked desk that's empty at closing is skipped.
+- While ranking is open, a desk is kept for the first person who has it, at the opening or later, even if they're disabled. It can be freed and given back to them, and one person may have several kept. That ends at the closing or a cancellation, or for an invitee's desks, when their invitation is withdrawn. A desk that has been empty since the opening can go to anyone.
 - The spare is an empty desk that the manager picks on opening, and can't be changed. Nobody can be seated there while ranking is open.
 - Moves are ticked off strictly in order, and each tick updates who sits where. Nothing else changes the seating until the reshuffle is wrapped up.
 - A manager can wrap up between loops, which calls off the loops that are left, but never in the middle of one.
 - Disabling someone frees their desk, unless the moves are under way. A manager then ticks off their moves, and frees the desk afterward.
-- Everyone with a desk is emailed when ranking opens and when it closes, and each mover when it's their turn, when an undo takes that back, and if their loop is called off. No mail has any of a ranking.
+- Everyone with a desk is emailed when ranking opens and when it closes, and each mover when it's their turn, when an undo takes that back, and if their loop is called off.
+- Everyone with a desk is also emailed when the closing time is brought forward, and when a reshuffle is canceled. Anyone who is seated or reseated while ranking is open is emailed their desk, even one that they had before. A later time, a new title or a freed desk sends nothing.
+- Disabled people get no mail, and one that's no longer true when it's sent is dropped. The three above are dropped for someone who has no desk by then. Those about the time and the desk are dropped once ranking is over, and the one about the time also if it has been put back to what it was, or later. The one about a cancellation is dropped for someone on a later move list.
+- While the relay is down, each person has at most one mail to come about the time, one about their desk, and one for each title that was canceled.
 - No two desks have the same name, ignoring case.
+- The owner has decided that the move list and the live count of entrants are fine as they are. The list shows that each mover ranked their new desk, and in a very small office the count can show who entered.
+- The owner has decided that undoing stays unlimited, though each tick and undo mails the next mover.
+- The owner has decided that empty desks aren't on offer for now. Only occupied ones can be ranked, and a manager gives out the others by hand.
