@@ -106,26 +106,13 @@ pub fn send_notices() {
   Notices {}.run_calls(database, :one_peer, job => send(mailer, site_url, job.value))
 }
 
-pub fn send_standings() {
-  (mailer, site_url) = account_mail.read_settings() catch _ { return }
-  options = jobs.Options { max_concurrent_per_owner: 1 }
-  Standings {}.run_calls(
-    database,
-    :one_peer,
-    job => send(mailer, site_url, job.value),
-    options: options,
-  )
-}
+pub fn send_standings() { send_in_turn(Standings {}) }
+pub fn send_changes() { send_in_turn(Changes {}) }
 
-pub fn send_changes() {
+fn send_in_turn<Q: jobs.Queue of Notice>(queue: Q) {
   (mailer, site_url) = account_mail.read_settings() catch _ { return }
   options = jobs.Options { max_concurrent_per_owner: 1 }
-  Changes {}.run_calls(
-    database,
-    :one_peer,
-    job => send(mailer, site_url, job.value),
-    options: options,
-  )
+  queue.run_calls(database, :one_peer, job => send(mailer, site_url, job.value), options: options)
 }
 
 fn send(mailer: Mailer, site_url: Href, notice: Notice) {
