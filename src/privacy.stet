@@ -62,14 +62,7 @@ pub type Mutation =
   | rename(Edit<UserName>)
   | add_desks(names: Text, area: AreaName, features: List<Feature>)
   | update_desk(id: Text, change: Edit<Details>)
-  | remove_desk(Seen<ListedDesk>)
-  | seat(desk_id: Text, person_id: Text, from: Text?)
-  | free(desk_id: Text, seen: Seen<Owner>)
-  | withdraw(id: Text)
   | set_role(id: Text, role: Role)
-  | set_disabled(id: Text, is_disabled: Bool)
-  | reschedule(id: Text, change: Edit<Schedule>)
-  | cancel(id: Text)
   | tick(id: Text, number: Seen<Int>)
   | undo(id: Text, number: Int)
   | wrap_up(id: Text, moves_made: Seen<Int>)
@@ -91,23 +84,100 @@ pub fn other_mutations_ignore_rankings(
     :add_desks(names, area, features) =>
       both.change_alike((d, t) => desks.add(staff, edit d, edit t, names, area, features))
     :update_desk(id, change) => both.change_alike((d, _) => desks.update(staff, edit d, id, change))
-    :remove_desk(seen) => both.change_alike((d, _) => desks.remove(staff, edit d, seen))
-    :seat(desk_id, person_id, from) =>
-      both.change_alike((d, t) => seating.seat(staff, edit d, edit t, desk_id, person_id, from))
-    :free(desk_id, seen) => both.change_alike((d, _) => seating.free(staff, edit d, desk_id, seen))
-    :withdraw(id) => both.change_alike((d, t) => people.withdraw(staff, edit d, edit t, id))
     :set_role(id, role) =>
       both.change_alike((d, t) => people.set_role(staff, edit d, edit t, id, role))
-    :set_disabled(id, is_disabled) =>
-      both.change_alike((d, t) => people.set_disabled(staff, edit d, edit t, id, is_disabled))
-    :reschedule(id, change) =>
-      both.change_alike((d, t) => reshuffles.reschedule(staff, edit d, edit t, id, change))
-    :cancel(id) => both.change_alike((d, t) => reshuffles.cancel(staff, edit d, edit t, id))
     :tick(id, number) => both.change_alike((d, t) => moving.tick(user, edit d, edit t, id, number))
     :undo(id, number) => both.change_alike((d, t) => moving.undo(user, edit d, edit t, id, number))
     :wrap_up(id, moves_made) =>
       both.change_alike((d, t) => moving.wrap_up(staff, edit d, edit t, id, moves_made))
   }
+}
+
+// The same for removing a desk. One proof of all the mutations is too large to find.
+pub fn removing_ignores_rankings(
+  db: State,
+  others: SavedRankings,
+  tx: Tx,
+  staff: Staff,
+  seen: Seen<ListedDesk>,
+) -> ProofOnly<Bool> fails nothing {
+  claim result
+
+  both = Worlds { a: copy db, b: with_rankings(db, others), tx: copy tx }
+  both.change_alike((d, _) => desks.remove(staff, edit d, seen))
+}
+
+// The same for freeing a desk.
+pub fn freeing_ignores_rankings(
+  db: State,
+  others: SavedRankings,
+  tx: Tx,
+  staff: Staff,
+  desk_id: Text,
+  seen: Seen<Owner>,
+) -> ProofOnly<Bool> fails nothing {
+  claim result
+
+  both = Worlds { a: copy db, b: with_rankings(db, others), tx: copy tx }
+  both.change_alike((d, _) => seating.free(staff, edit d, desk_id, seen))
+}
+
+// The same for withdrawing an invitation.
+pub fn withdrawing_ignores_rankings(
+  db: State,
+  others: SavedRankings,
+  tx: Tx,
+  staff: Staff,
+  id: Text,
+) -> ProofOnly<Bool> fails nothing {
+  claim result
+
+  both = Worlds { a: copy db, b: with_rankings(db, others), tx: copy tx }
+  both.change_alike((d, t) => people.withdraw(staff, edit d, edit t, id))
+}
+
+// The same for disabling someone.
+pub fn disabling_ignores_rankings(
+  db: State,
+  others: SavedRankings,
+  tx: Tx,
+  staff: Staff,
+  id: Text,
+  is_disabled: Bool,
+) -> ProofOnly<Bool> fails nothing {
+  claim result
+
+  both = Worlds { a: copy db, b: with_rankings(db, others), tx: copy tx }
+  both.change_alike((d, t) => people.set_disabled(staff, edit d, edit t, id, is_disabled))
+}
+
+// The same for changing the schedule.
+pub fn rescheduling_ignores_rankings(
+  db: State,
+  others: SavedRankings,
+  tx: Tx,
+  staff: Staff,
+  id: Text,
+  change: Edit<Schedule>,
+) -> ProofOnly<Bool> fails nothing {
+  claim result
+
+  both = Worlds { a: copy db, b: with_rankings(db, others), tx: copy tx }
+  both.change_alike((d, t) => reshuffles.reschedule(staff, edit d, edit t, id, change))
+}
+
+// The same for canceling.
+pub fn canceling_ignores_rankings(
+  db: State,
+  others: SavedRankings,
+  tx: Tx,
+  staff: Staff,
+  id: Text,
+) -> ProofOnly<Bool> fails nothing {
+  claim result
+
+  both = Worlds { a: copy db, b: with_rankings(db, others), tx: copy tx }
+  both.change_alike((d, t) => reshuffles.cancel(staff, edit d, edit t, id))
 }
 
 // The same for opening a reshuffle, whose proof needs two steps.
@@ -129,6 +199,31 @@ pub fn opening_ignores_rankings(
   )
   prove identical(a.outcome, b.outcome)
   prove identical(a.db.reshuffles, b.db.reshuffles)
+  b_but_for_rankings = with_rankings(b.db, a.db.rankings)
+  proof_only(identical(a.outcome, b.outcome) and identical(a.db, b_but_for_rankings))
+}
+
+// The same for seating someone, whose proof also needs steps.
+pub fn seating_ignores_rankings(
+  db: State,
+  others: SavedRankings,
+  tx: Tx,
+  staff: Staff,
+  desk_id: Text,
+  person_id: Text,
+  from: Text?,
+) -> ProofOnly<Bool> fails nothing {
+  claim result
+
+  other = with_rankings(db, others)
+  prove db.open_id() == other.open_id()
+  prove db.kept_for(desk_id) == other.kept_for(desk_id)
+  prove db.desk_of(person_id) == other.desk_of(person_id)
+  a = tried(db, tx, (d, t) => seating.seat(staff, edit d, edit t, desk_id, person_id, from))
+  b = tried(other, tx, (d, t) => seating.seat(staff, edit d, edit t, desk_id, person_id, from))
+  prove identical(a.outcome, b.outcome)
+  prove identical(a.db.seats, b.db.seats)
+  prove identical(a.db.freed_desks, b.db.freed_desks)
   b_but_for_rankings = with_rankings(b.db, a.db.rankings)
   proof_only(identical(a.outcome, b.outcome) and identical(a.db, b_but_for_rankings))
 }

@@ -1,10 +1,13 @@
 // Who sits where, as a manager sets it.
 import calls { Seen }
 import server/backend { Staff, Tx }
+import server/store
 import ./account
 import ./desks { Owner }
 import ./notices
-import ./state { State }
+import ./state { FreedDeskIndexes, State }
+
+type FreedDesks = store.Table<(Text, Text), Text, store.InMemory, FreedDeskIndexes>
 
 // `from` is the desk that the manager saw this person at, in case their screen is out of date.
 export mutation seat(
@@ -50,9 +53,9 @@ pub fn put(edit db: State, edit tx: Tx, desk_id: Str, person_id: Str) {
     )
   }
 
+  if db.open_id() is some(id) { notices.tell_seated(edit tx, id, person_id) }
   release(edit db, person_id)
   db.seats.put(desk_id, person_id)
-  if db.open_id() is some(id) { notices.tell_seated(edit tx, id, person_id) }
 }
 
 pub fn release(edit db: State, person_id: Str) {
@@ -65,9 +68,12 @@ pub fn release(edit db: State, person_id: Str) {
 // For someone whose invitation is withdrawn. Frees their desk, and stops keeping any for them.
 pub fn forget(edit db: State, person_id: Str) {
   release(edit db, person_id)
-  for key in db.freed_desks.all_with_key(it => it.owner, person_id).keys() {
-    db.freed_desks.remove(key)
-  }
+  stop_keeping(edit db.freed_desks, person_id)
+}
+
+// privacy.stet couldn't follow this loop if it had the whole State.
+fn stop_keeping(edit freed: FreedDesks, person_id: Str) {
+  for key in freed.all_with_key(it => it.owner, person_id).keys() { freed.remove(key) }
 }
 
 // The move list is only safe to follow from the seating that it was made for.

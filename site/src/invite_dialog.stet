@@ -39,7 +39,9 @@ pub view InviteDialog(is_admin: Bool, on.close) {
             <option value="">"None yet"</option>
             for listed in @all_desks else [] if listed.owner is none {
               kept = if listed.kept_for is some(person) { " (kept for {person.name})" } else { "" }
-              <option value={listed.id}>"{listed.details.name}, {listed.details.area}{kept}"</option>
+              <option value={listed.id}>
+                "{listed.details.name}, {listed.details.area}{kept}"
+              </option>
             }
           </select>
         </label>
