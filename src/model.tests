@@ -7,7 +7,7 @@ import ./moving
 import ./rankings { own_desk_id, rank, ranked_by, reseat }
 import ./reshuffles { Cast, latest_of, open_one, seated_cast }
 import ./seating { desk_id, invite_to, seating_chart }
-import ./trading { Rankings, plain_new_desks }
+import ./trading { Market, Rankings, plain_new_desks }
 import ./desks
 import ./people
 
@@ -109,7 +109,7 @@ fn Model.traded(self) -> List<Desk> {
     }
   }
 
-  gets = plain_new_desks(counted)
+  gets = plain_new_desks(Market { draw: counted.keys(), rankings: counted, offered: Set() })
   @desks.map(own => Desk.from_name(gets[own.name]) else never)
 }
 

@@ -1,6 +1,6 @@
 // Turns the loops of trades into a list of moves, which are made one at a time. Everyone in a loop
 // is waiting for someone else's desk, so one of them steps out to the spare desk first.
-import ./trading { Loop, Rankings, find_loops, has_no_repeats, left_before, next_in }
+import ./trading { Loop, Market, Rankings, has_no_repeats, left_before, next_in }
 
 // Who sits at each occupied desk.
 pub type Seats = Map<Text, Text>
@@ -28,12 +28,18 @@ pub fn plan(seats: Seats, rankings: Rankings, spare: Str) -> List<Move> {
   claim stays_within(seats, result, spare)
 
   // That desk is the one that top trading cycles gives them.
-  claim every swap in find_loops(rankings) { has_swapped(seats, result, swap) }
+  claim every swap in trading.trade(Market {
+    rankings,
+    offered: Set(),
+    draw: rankings.keys(),
+  }).loops {
+    has_swapped(seats, result, swap)
+  }
 
   // The spare ends empty, and so does any other desk that began so.
   claim every desk: Text { seats.has(desk) or sitter(seats, result, desk) is none }
 
-  loops = find_loops(rankings)
+  loops = trading.trade(Market { rankings, offered: Set(), draw: rankings.keys() }).loops
   moves = moves_for(loops, seats, spare)
   prove every made in 0..=moves.size {
     if sitter(seats, moves[..made], spare) is none {
@@ -157,7 +163,7 @@ fn add_move(edit moves: List<Move>, seats: Seats, move: Move) {
 
 proof fn safe_between_loops(seats: Seats, rankings: Rankings, moves: [Move], loops: [Loop]) {
   require every desk: Text { seats.has(desk) == left_before(loops, loops.size, desk) }
-  require trading.leaves_nobody_worse_off(loops, rankings) and is_between_loops(seats, moves, loops)
+  require is_between_loops(seats, moves, loops)
   claim nobody_is_worse_off(seats, rankings, moves)
 }
 

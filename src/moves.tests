@@ -1,4 +1,4 @@
-import ./trading { Office, drawn_rankings, plain_new_desks, rankings_of }
+import ./trading { Office, drawn_market, plain_new_desks, rankings_of }
 
 // Each person is called by their desk's letter, in upper case.
 fn seats_for(rankings: Rankings) -> Seats {
@@ -20,7 +20,8 @@ expect moves_of(["b", "a", "", "e", "d"])
 test "following the moves takes everyone to the desk that the textbook's method gives" (
   office: Office,
 ) {
-  rankings = drawn_rankings(office)
+  market = Market { ..drawn_market(office), offered: Set() }
+  rankings = market.rankings
   before = seats_for(rankings)
   var seats = copy before
   for move in plan(before, rankings, "spare") {
@@ -29,12 +30,12 @@ test "following the moves takes everyone to the desk that the textbook's method 
   }
 
   expect seats
-    == Map.of_pairs(plain_new_desks(rankings).map((own, new) => (copy new, copy before[own])))
+    == Map.of_pairs(plain_new_desks(market).map((own, new) => (copy new, copy before[own])))
 }
 
 test "the moves show who gets which desk, and nothing else about the rankings" (office: Office) {
-  rankings = drawn_rankings(office)
-  gets = plain_new_desks(rankings)
+  market = Market { ..drawn_market(office), offered: Set() }
+  (rankings, gets) = (market.rankings, plain_new_desks(market))
   only_what_they_got: Rankings = Map.of(rankings.keys(), desk => (desk, [copy gets[desk]].list()))
   seats = seats_for(rankings)
   expect plan(seats, rankings, "spare") == plan(seats, only_what_they_got, "spare")

@@ -1,71 +1,104 @@
-// Top trading cycles. Everyone points at their favorite remaining desk, and those who form a loop
-// swap and leave. That's repeated until nobody is left. A person goes by their desk's id here.
+// Top trading cycles. Everyone points at their favorite remaining desk, each desk points at its
+// owner, and those who form a loop get what they point at and leave. That's repeated until nobody
+// is left. A person goes by their desk's id here.
+//
+// A desk is free if it's on offer or its owner has left with another, until someone is given it. It
+// points at the remaining person who is earliest in the draw.
 
 // For each occupied desk, the desks that its owner would rather have, best first.
 pub type Rankings = Map<Text, List<Text>>
 
-// The owner of each desk gets the next one, and the last gets the first. Someone who keeps their
-// desk is in a loop by themselves.
+// For each occupied desk, the one that its owner gets, which may be the same.
+pub type NewDesks = Map<Text, Text>
+
+// Each of these people points at a desk that points at the next, and the last at the first. Someone
+// who keeps their desk is in a loop by themselves.
 pub type Loop = List<Text>
 
-// Returns the loops in the order that they formed.
-pub fn find_loops(rankings: Rankings) -> List<Loop> {
+pub data Market { rankings: Rankings, offered: Set<Text>, draw: List<Text> }
+
+// `loops` are in the order that they formed, which tells of the rankings and the draw.
+pub data Trades { gets: NewDesks, loops: List<Loop> }
+
+pub fn trade(market: Market) -> Trades {
+  proved require is_valid(market)
   claim terminates
-  claim has_each_desk_once(result, rankings)
-  claim is_top_trading(result, rankings)
-  claim leaves_nobody_worse_off(result, rankings)
+  claim has_each_desk_once(result.loops, market.rankings)
+  claim follows_the_pointing(market, result) and is_top_trading(market, result)
+  claim gives_one_each(market, result.gets)
+  claim leaves_nobody_worse_off(market.rankings, result.gets)
+  claim wastes_no_desk(market, result.gets)
 
-  var remaining = Set.of(rankings.keys()), loops = List<Loop>()
-  while not remaining.is_empty() {
-    // The desks that remain are those that are in no loop yet.
-    invariant every desk: Text {
-      remaining.has(desk) == (rankings.has(desk) and not left_before(loops, loops.size, desk))
-    }
+  var waiting = Set.of(market.rankings.keys()), desks = waiting.union(market.offered)
+  var trades = Trades { gets: NewDesks(), loops: [] }
+  while not waiting.is_empty() {
+    decreases waiting.size
 
-    invariant are_apart(loops) and is_top_trading(loops, rankings)
-    invariant every swap in loops {
-      every desk in swap { rankings.has(desk) }
-    }
-
-    decreases remaining.size
-
-    found = loop_from(remaining.key_at(0), rankings, remaining)
-    proof still_top_trading(rankings, loops, remaining, found)
-    remove_loop(edit remaining, found)
-    loops.push(found)
+    earliest = market.draw.first_where(own => waiting.has(own)) else never
+    left = Remaining { rankings: market.rankings, waiting, desks, earliest }
+    found = loop_from(earliest, left)
+    given = found.map(own => left.favorite(own))
+    for i, own in found { trades.gets[own] = given[i] }
+    remove_each(edit waiting, found)
+    remove_each(edit desks, given)
+    trades.loops.push(found)
   }
 
-  loops
+  trades
 }
 
-// Follows the pointing from `start`. It has to come back to a desk that it has passed.
-fn loop_from(start: Str, rankings: Rankings, remaining: Set<Text>) -> Loop {
-  proved require remaining.has(start) and every desk in remaining { rankings.has(desk) }
+// `waiting` are the people who remain, and `desks` are theirs and the free ones.
+data Remaining {
+  rankings: read Rankings,
+  waiting: read Set<Text>,
+  desks: read Set<Text>,
+  earliest: Str,
+}
+
+// Someone points at their own desk once all that they ranked have gone.
+fn Remaining.favorite(self, own: Str) -> Text {
+  proved require @rankings.has(own)
+
+  @rankings[own].first_where(choice => @desks.has(choice)) else own
+}
+
+// The person whom someone's favorite desk points at.
+fn Remaining.next_after(self, own: Str) -> Text {
+  proved require @rankings.has(own)
+
+  wanted = @favorite(own)
+  if @waiting.has(wanted) { wanted } else { @earliest }
+}
+
+// Follows the pointing from `start`. It has to come back to someone whom it has passed.
+fn loop_from(start: Str, left: Remaining) -> Loop {
+  proved require left.waiting.has(start) and left.waiting.has(left.earliest)
+  proved require every own in left.waiting { left.rankings.has(own) }
   claim terminates
   claim not result.is_empty() and has_no_repeats(result)
-  claim every i, desk in result {
-    remaining.has(desk) and next_in(result, i) == favorite(desk, rankings, remaining)
+  claim every i, own in result {
+    left.waiting.has(own) and next_in(result, i) == left.next_after(own)
   }
 
-  var path: List<Text> = [start], unvisited = copy remaining
+  var path: List<Text> = [start], unvisited = copy left.waiting
   unvisited.swap_remove(start)
   loop {
     invariant not path.is_empty() and has_no_repeats(path)
-    invariant every desk in path { remaining.has(desk) }
-    invariant every desk: Text {
-      unvisited.has(desk) == (remaining.has(desk) and not path.has(desk))
+    invariant every own in path { left.waiting.has(own) }
+    invariant every own: Text {
+      unvisited.has(own) == (left.waiting.has(own) and not path.has(own))
     }
 
-    invariant every i in 1..path.size { path[i] == favorite(path[i - 1], rankings, remaining) }
+    invariant every i in 1..path.size { path[i] == left.next_after(path[i - 1]) }
     decreases unvisited.size
 
-    wanted = favorite(path[path.size - 1], rankings, remaining)
-    if not unvisited.swap_remove(wanted) { return path[(path.find(wanted) else never)..].list() }
-    path.push(wanted)
+    next = left.next_after(path[path.size - 1])
+    if not unvisited.swap_remove(next) { return path[(path.find(next) else never)..].list() }
+    path.push(next)
   }
 }
 
-fn remove_loop(edit remaining: Set<Text>, found: [Text]) {
+fn remove_each(edit remaining: Set<Text>, found: [Text]) {
   claim every desk: Text {
     remaining.has(desk) == ((old remaining).has(desk) and not found.has(desk))
   }
@@ -81,49 +114,28 @@ fn remove_loop(edit remaining: Set<Text>, found: [Text]) {
   }
 }
 
-// Someone points at their own desk once all that they ranked have gone.
-fn favorite(desk: Str, rankings: Rankings, remaining: Set<Text>) -> Text {
-  proved require rankings.has(desk)
-
-  rankings[desk].first_where(choice => remaining.has(choice)) else desk
-}
-
 // ## Proofs
 
-proof fn still_top_trading(rankings: Rankings, loops: [Loop], remaining: Set<Text>, found: Loop) {
-  require is_top_trading(loops, rankings)
-  require every desk: Text {
-    remaining.has(desk) == (rankings.has(desk) and not left_before(loops, loops.size, desk))
-  }
-
-  require every i, desk in found {
-    remaining.has(desk) and next_in(found, i) == favorite(desk, rankings, remaining)
-  }
-
-  claim is_top_trading(loops + [found], rankings)
-}
-
 // No group of people could all have done better by trading among themselves.
-pub proof fn no_group_does_better(
-  rankings: Rankings,
-  loops: [Loop],
-  group: Set<Text>,
-  member: Text,
-) {
-  require has_each_desk_once(loops, rankings) and is_top_trading(loops, rankings)
-  require group.has(member) and every desk in group { rankings.has(desk) }
-  claim not each_wants_another(group, rankings, loops)
+pub proof fn no_group_does_better(market: Market, trades: Trades, group: Set<Text>, member: Text) {
+  require is_valid(market) and has_each_desk_once(trades.loops, market.rankings)
+  require follows_the_pointing(market, trades) and is_top_trading(market, trades)
+  require group.has(member) and every own in group { market.rankings.has(own) }
+  claim not each_wants_another(group, market.rankings, trades.gets)
 
-  if each_wants_another(group, rankings, loops) { none_leaves(rankings, loops, group, loops.size) }
+  if each_wants_another(group, market.rankings, trades.gets) {
+    none_leaves(market, trades, group, trades.loops.size)
+  }
 }
 
-// The first of such a group to leave would want a desk that had left before, and so isn't theirs.
-proof fn none_leaves(rankings: Rankings, loops: [Loop], group: Set<Text>, turn: Int) {
-  require is_top_trading(loops, rankings) and each_wants_another(group, rankings, loops)
-  require every desk in group { rankings.has(desk) }
-  claim every desk in group { not left_before(loops, turn, desk) }
+// The first of such a group to leave would want a desk that had gone before, and so isn't theirs.
+proof fn none_leaves(market: Market, trades: Trades, group: Set<Text>, turn: Int) {
+  require is_valid(market) and follows_the_pointing(market, trades)
+  require is_top_trading(market, trades) and each_wants_another(group, market.rankings, trades.gets)
+  require every own in group { market.rankings.has(own) }
+  claim every own in group { not left_before(trades.loops, turn, own) }
 
-  if turn > 0 { none_leaves(rankings, loops, group, turn - 1) }
+  if turn > 0 { none_leaves(market, trades, group, turn - 1) }
 }
 
 // ## What the claims mean
@@ -165,31 +177,91 @@ pub spec fn prefers(rankings: Rankings, own: Str, better: Str, worse: Str) -> Bo
     and any rank, choice in ranking { choice == better and not ranking[..rank + 1].has(worse) }
 }
 
-// Each person got their favorite of the desks that were left when their loop formed.
-pub spec fn is_top_trading(loops: [Loop], rankings: Rankings) -> Bool {
-  every turn, swap in loops {
+// The desks on offer are empty, and everyone is in the draw.
+pub spec fn is_valid(market: Market) -> Bool {
+  every own, _ in market.rankings { not market.offered.has(own) and market.draw.has(own) }
+}
+
+pub spec fn could_be_had(market: Market, desk: Str) -> Bool {
+  market.rankings.has(desk) or market.offered.has(desk)
+}
+
+spec fn given_before(trades: Trades, turn: Int, desk: Str) -> Bool {
+  any own, new in trades.gets { new == desk and left_before(trades.loops, turn, own) }
+}
+
+spec fn is_free(market: Market, trades: Trades, turn: Int, desk: Str) -> Bool {
+  (market.offered.has(desk) or left_before(trades.loops, turn, desk))
+    and not given_before(trades, turn, desk)
+}
+
+// Everyone who is ahead of them in the draw has left.
+spec fn is_earliest(market: Market, loops: [Loop], turn: Int, own: Str) -> Bool {
+  any place, drawn in market.draw {
+    drawn == own and every ahead in market.draw[..place] {
+      not market.rankings.has(ahead) or left_before(loops, turn, ahead)
+    }
+  }
+}
+
+// In each loop, a person gets the next one's desk, or a free desk if the next is the earliest.
+pub spec fn follows_the_pointing(market: Market, trades: Trades) -> Bool {
+  every turn, swap in trades.loops {
     every i, own in swap {
-      every better, _ in rankings {
-        if prefers(rankings, own, better, next_in(swap, i)) { left_before(loops, turn, better) }
+      trades.gets.get(own) is some(new)
+        and (new == next_in(swap, i)
+          or (is_free(market, trades, turn, new)
+            and is_earliest(market, trades.loops, turn, next_in(swap, i))))
+    }
+  }
+}
+
+// Each person got their favorite of the desks that were left when their loop formed.
+pub spec fn is_top_trading(market: Market, trades: Trades) -> Bool {
+  every turn, swap in trades.loops {
+    every own in swap {
+      trades.gets.get(own) is some(new) and every better: Text {
+        if could_be_had(market, better) and prefers(market.rankings, own, better, new) {
+          given_before(trades, turn, better)
+        }
       }
     }
   }
 }
 
-pub spec fn leaves_nobody_worse_off(loops: [Loop], rankings: Rankings) -> Bool {
-  every swap in loops {
-    every i, own in swap {
-      next_in(swap, i) == own
-        or (rankings.get(own) is some(ranking) and ranking.has(next_in(swap, i)))
+// Everyone gets a desk that was occupied or on offer, and no two get the same.
+pub spec fn gives_one_each(market: Market, gets: NewDesks) -> Bool {
+  (every own: Text { gets.has(own) == market.rankings.has(own) })
+    and (every _, new in gets { could_be_had(market, new) })
+    and gives_none_twice(gets)
+}
+
+pub spec fn gives_none_twice(gets: NewDesks) -> Bool {
+  every own, new in gets {
+    every other, theirs in gets { own == other or new != theirs }
+  }
+}
+
+pub spec fn leaves_nobody_worse_off(rankings: Rankings, gets: NewDesks) -> Bool {
+  every own, new in gets {
+    new == own or (rankings.get(own) is some(ranking) and ranking.has(new))
+  }
+}
+
+// Any desk that could be had, and that someone would rather have, went to someone else.
+pub spec fn wastes_no_desk(market: Market, gets: NewDesks) -> Bool {
+  every own, new in gets {
+    every better: Text {
+      if could_be_had(market, better) and prefers(market.rankings, own, better, new) {
+        any _, theirs in gets { theirs == better }
+      }
     }
   }
 }
 
 // Each of the group would rather have one of the group's desks than the one that they got.
-pub spec fn each_wants_another(group: Set<Text>, rankings: Rankings, loops: [Loop]) -> Bool {
-  every swap in loops {
-    every i, own in swap {
-      not group.has(own) or any other in group { prefers(rankings, own, other, next_in(swap, i)) }
-    }
+pub spec fn each_wants_another(group: Set<Text>, rankings: Rankings, gets: NewDesks) -> Bool {
+  every own in group {
+    gets.get(own) is some(new) and any other in group { prefers(rankings, own, other, new) }
   }
 }

@@ -11,8 +11,17 @@ pub fn rankings_of(words: [Str]) -> Rankings {
 
 fn desk_at(i: Int) -> Text { "{Char(u8(97 + i))}" }
 
+// Each letter of `offered` is a desk on offer, and `draw` has a letter for each person.
+pub fn market_of(words: [Str], offered: Str = "", draw: Str = "abcdefg") -> Market {
+  Market {
+    rankings: rankings_of(words),
+    offered: Set.of(offered.bytes.map(letter => "{Char(letter)}")),
+    draw: draw.bytes.map(letter => "{Char(letter)}"),
+  }
+}
+
 fn loops_of(words: [Str]) -> List<Text> {
-  find_loops(rankings_of(words)).map(swap => swap.join("")).sorted()
+  trade(market_of(words)).loops.map(swap => swap.join("")).sorted()
 }
 
 expect loops_of([]) == []
@@ -29,39 +38,57 @@ expect loops_of(["bd", "c", "b", "ca"]) == ["ad", "bc"]
 // All three could move, but a and b each have their first choice without c.
 expect loops_of(["b", "ac", "a"]) == ["ab", "c"]
 
-// These may repeat a desk, or have the person's own or one that has no owner.
-type Letter = u8 where 'a' <= it <= 'g'
-pub type Office = List<List<Letter>> where it.size <= 6
+pub const every_draw_of_three: List<Text> = ["abc", "acb", "bac", "bca", "cab", "cba"]
 
-pub fn drawn_rankings(office: Office) -> Rankings {
-  var rankings = Rankings()
-  for i, letters in office {
-    rankings[desk_at(i)] = letters.map(letter => "{Char(letter)}")
-  }
-
-  rankings
+// Gives the desks that a, b and c get, with e on offer.
+fn outcome_of(words: [Str], draw: Str) -> Text {
+  gets = trade(market_of(words, "e", draw)).gets
+  rankings_of(words).keys().map(own => copy gets[own]).join("")
 }
 
-fn new_desks(rankings: Rankings) -> Map<Text, Text> {
-  var gets = Map<Text, Text>()
-  for swap in find_loops(rankings) {
-    for i, desk in swap { gets[desk] = swap[(i + 1) % swap.size] }
+test "a desk on offer goes to the earlier of two, whose own desk is then free" {
+  expect outcome_of(["eb", "ea"], "ab") == "ea" and outcome_of(["eb", "ea"], "ba") == "be"
+}
+
+test "someone who wants your desk lends you their place in the draw" {
+  draw = every_draw_of_three[each(0..6)]
+  expect outcome_of(["e", "e", "a"], draw) == if draw.starts_with("b") { "aec" } else { "eba" }
+}
+
+// f is empty and isn't on offer.
+expect outcome_of(["fe", "f"], each("ab", "ba")) == "eb"
+
+// A ranking may repeat a desk, or have the person's own or one that can't be had.
+type Letter = u8 where 'a' <= it <= 'i'
+data Entrant { choices: List<Letter>, ticket: u8 }
+pub data Office { people: List<Entrant>, offered: List<Letter> } where people.size <= 6
+
+pub fn drawn_market(office: Office) -> Market {
+  var rankings = Rankings(), tickets = Map<Text, u8>()
+  for i, person in office.people {
+    rankings[desk_at(i)] = person.choices.map(letter => "{Char(letter)}")
+    tickets[desk_at(i)] = person.ticket
   }
 
-  gets
+  offered =
+    Set.of(office.offered.map(letter => "{Char(letter)}")).filter(it => not rankings.has(it))
+  Market { offered, draw: rankings.keys().sorted_by(own => tickets[own]), rankings }
 }
 
 // The textbook's way: everyone points at once, and all the loops leave together.
-pub fn plain_new_desks(rankings: Rankings) -> Map<Text, Text> {
+pub fn plain_new_desks(market: Market) -> Map<Text, Text> {
+  rankings = market.rankings
   var gets = Map<Text, Text>()
   while gets.size < rankings.size {
-    left = rankings.keys().filter(desk => not gets.has(desk))
-    points = Map.of(left, desk => (desk, (rankings[desk] + [desk]).filter(it => left.has(it))[0]))
-    for desk in left {
-      var at = copy desk
-      for _ in left {
-        at = points[at]
-        if at == desk { gets[desk] = points[desk] }
+    people = market.draw.filter(own => not gets.has(own))
+    desks = (rankings.keys() + market.offered.keys()).filter(it => not gets.values().has(it))
+    points = Map.of(people, own => (own, (rankings[own] + [own]).filter(it => desks.has(it))[0]))
+    points_back = Map.of(desks, desk => (desk, if people.has(desk) { desk } else { people[0] }))
+    for own in people {
+      var at = copy own
+      for _ in people {
+        at = points_back[points[at]]
+        if at == own { gets[own] = points[own] }
       }
     }
   }
@@ -70,16 +97,22 @@ pub fn plain_new_desks(rankings: Rankings) -> Map<Text, Text> {
 }
 
 test "the trades are those of the textbook's method" (office: Office) {
-  expect new_desks(drawn_rankings(office)) == plain_new_desks(drawn_rankings(office))
+  market = drawn_market(office)
+  expect trade(market).gets == plain_new_desks(market)
+}
+
+test "with nothing on offer, the draw makes no difference" (office: Office) {
+  market = Market { ..drawn_market(office), offered: Set() }
+  expect trade(market).gets == trade(Market { ..market, draw: market.rankings.keys() }).gets
 }
 
 test "nobody gains by giving a false ranking" (office: Office, lie: List<Letter>) {
-  honest = drawn_rankings(office)
-  for desk, ranking in honest {
+  honest = drawn_market(office)
+  for desk, ranking in honest.rankings {
     var told = copy honest
-    told[desk] = lie.map(letter => "{Char(letter)}")
+    told.rankings[desk] = lie.map(letter => "{Char(letter)}")
     order = ranking + [desk]
-    with_lie = order.find(new_desks(told)[desk]) else continue
-    expect (order.find(new_desks(honest)[desk]) else never) <= with_lie
+    with_lie = order.find(trade(told).gets[desk]) else continue
+    expect (order.find(trade(honest).gets[desk]) else never) <= with_lie
   }
 }
