@@ -7,7 +7,7 @@ import ./moves { Seats }
 import ./notices
 import ./reshuffles
 import ./state { Plan, Ranking, State, database }
-import ./trading { Rankings }
+import ./trading { Market, Rankings }
 
 // It's no mistake if the closing time, or another manager, has just got there first.
 export mutation close_now(_: Staff, edit db: State, edit tx: Tx, id: Text) {
@@ -30,7 +30,8 @@ pub fn close(edit db: State, edit tx: saved_state.Tx, id: Str) {
   seats: Seats = db.seats.all().to_map()
   if seats.has(reshuffle.spare_id) { panic("a rule keeps the spare empty while ranking is open") }
 
-  planned = moves.plan(seats, counted_rankings(db, id, seats), reshuffle.spare_id)
+  market = Market { rankings: counted_rankings(db, id, seats), offered: Set(), draw: seats.keys() }
+  planned = moves.plan(seats, market, reshuffle.spare_id)
   reshuffle.phase = if planned.is_empty() { :finished } else { :moving }
   reshuffle.moves_made = 0
   reshuffle.schedule.closes_at = min(reshuffle.schedule.closes_at, tx.now)
@@ -66,9 +67,9 @@ spec fn is_planned_from(db: State, reshuffle_id: Str, plan: Plan) -> Bool {
   reshuffle = db.reshuffles.row(reshuffle_id) else return false
   (every desk_id: Text { plan.seats.get(desk_id) == db.seats.row(desk_id) })
     and not plan.seats.has(reshuffle.spare_id)
-    and any rankings: Rankings {
-      are_as_saved(db, reshuffle_id, plan.seats, rankings)
-        and plan.moves == moves.plan(plan.seats, rankings, reshuffle.spare_id)
+    and any market: Market {
+      are_as_saved(db, reshuffle_id, plan.seats, market.rankings)
+        and plan.moves == moves.plan(plan.seats, market, reshuffle.spare_id)
     }
 }
 

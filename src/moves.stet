@@ -1,115 +1,86 @@
-// Turns the loops of trades into a list of moves, which are made one at a time. Everyone in a loop
-// is waiting for someone else's desk, so one of them steps out to the spare desk first.
-import ./trading { Loop, Market, Rankings, has_no_repeats, left_before, next_in }
+// Turns the trades into a list of moves, which are made one at a time. Everyone in a loop is
+// waiting for someone else's desk, so one of them steps out to the spare desk first. A chain starts
+// at a desk on offer, which is empty already.
+import ./groups { Group, groups_in, is_loop, is_whole }
+import ./trading { Market, NewDesks, Rankings, could_be_had, has_no_repeats, next_in, trade }
 
 // Who sits at each occupied desk.
 pub type Seats = Map<Text, Text>
 
 pub data Move { person: Text, from: Text, to: Text }
 
-pub fn plan(seats: Seats, rankings: Rankings, spare: Str) -> List<Move> {
-  proved require not seats.has(spare)
-  proved require every desk: Text { rankings.has(desk) == seats.has(desk) }
+pub fn plan(seats: Seats, market: Market, spare: Str) -> List<Move> {
+  proved require trading.is_valid(market) and not could_be_had(market, spare)
+  proved require every desk: Text { market.rankings.has(desk) == seats.has(desk) }
   claim terminates
   claim never panics
   claim can_be_followed(seats, result)
 
   // Everyone ends at their own desk, or at one that they ranked.
-  claim nobody_is_worse_off(seats, rankings, result)
+  claim nobody_is_worse_off(seats, market.rankings, result)
 
   // So they are at each point at which the spare is empty, where a manager may wrap up.
   claim every made in 0..=result.size {
     if sitter(seats, result[..made], spare) is none {
-      nobody_is_worse_off(seats, rankings, result[..made])
+      nobody_is_worse_off(seats, market.rankings, result[..made])
     }
   }
 
-  // The moves use no empty desk but the spare.
-  claim stays_within(seats, result, spare)
+  // The moves use no empty desk but the spare and those on offer.
+  claim every move in result { move.to == spare or could_be_had(market, move.to) }
 
-  // That desk is the one that top trading cycles gives them.
-  claim every swap in trading.trade(Market {
-    rankings,
-    offered: Set(),
-    draw: rankings.keys(),
-  }).loops {
-    has_swapped(seats, result, swap)
-  }
+  // Everyone ends at the desk that top trading cycles gives them.
+  claim have_arrived(seats, result, trade(market).gets)
 
-  // The spare ends empty, and so does any other desk that began so.
-  claim every desk: Text { seats.has(desk) or sitter(seats, result, desk) is none }
-
-  loops = trading.trade(Market { rankings, offered: Set(), draw: rankings.keys() }).loops
-  moves = moves_for(loops, seats, spare)
-  prove every made in 0..=moves.size {
-    if sitter(seats, moves[..made], spare) is none {
-      nobody_is_worse_off(seats, rankings, moves[..made])
-    }
-  } by {
-    safe_between_loops(seats, rankings, moves[..made], loops)
-  }
-
-  moves
-}
-
-// The order in which the loops formed, and the desk at which each was entered, would give away
-// choices that people didn't get. So this goes by the order of the desks instead.
-fn moves_for(loops: [Loop], seats: Seats, spare: Str) -> List<Move> {
-  proved require trading.are_apart(loops) and not seats.has(spare)
-  proved require every desk: Text { seats.has(desk) == left_before(loops, loops.size, desk) }
-  claim terminates
-  claim can_be_followed(seats, result)
-  claim every swap in loops { has_swapped(seats, result, swap) }
-  claim stops_between_loops(seats, result, loops, spare) and stays_within(seats, result, spare)
-  claim every desk: Text { seats.has(desk) or sitter(seats, result, desk) is none }
-
-  var moves = List<Move>(), done = Set<Text>()
-  for start, _ in seats {
-    invariant can_be_followed(seats, moves) and stays_within(seats, moves, spare)
-    invariant stops_between_loops(seats, moves, loops, spare)
-    invariant every desk, _ in seats { _rest.has(desk) or done.has(desk) }
-    invariant every desk in done { seats.has(desk) }
-    invariant every desk: Text {
-      done.has(desk) or sitter(seats, moves, desk) == seats.get(desk)
-    }
-
-    invariant every swap in loops {
-      every i, own in swap {
-        done.has(own) == done.has(swap[0])
-          and (not done.has(own) or sitter(seats, moves, next_in(swap, i)) == seats.get(own))
-      }
-    }
-
-    if done.has(start) { continue }
-    swap = loops.first_where(it => it.has(start)) else never
-    if swap.size > 1 { add_loop_from(edit moves, swap, start, seats, spare) }
-    done.extend(swap)
-  }
-
-  moves
-}
-
-fn add_loop_from(edit moves: List<Move>, swap: Loop, start: Str, seats: Seats, spare: Str) {
-  proved require swap.has(start) and is_ready(seats, moves, swap, spare)
-  claim terminates
-  claim can_be_followed(seats, moves) and has_swapped(seats, moves, swap)
-  claim stays_within(seats, moves, spare) and holds_the_spare(seats, old moves, moves, spare)
+  // The spare ends empty, and so does any other desk that began so and wasn't on offer.
   claim every desk: Text {
-    swap.has(desk) or sitter(seats, moves, desk) == sitter(seats, old moves, desk)
+    could_be_had(market, desk) or sitter(seats, result, desk) is none
   }
 
-  at = swap.find(start) else never
-  turned = swap[at..] + swap[..at]
-  prove every i in 0..swap.size {
-    j = if i < at { i + swap.size - at } else { i - at }
-    turned[j] == swap[i] and next_in(turned, j) == next_in(swap, i)
+  // Nobody would rather have a desk that could be had, and that ends empty.
+  claim leaves_no_wanted_desk_empty(seats, market, result)
+
+  moves_for(trade(market).gets, seats, spare)
+}
+
+// This isn't given the rankings or the draw, so the order of the moves can't give them away.
+fn moves_for(gets: NewDesks, seats: Seats, spare: Str) -> List<Move> {
+  proved require trading.gives_none_twice(gets)
+  proved require every desk: Text { seats.has(desk) == gets.has(desk) }
+  proved require not seats.has(spare) and not is_given(gets, spare)
+  claim terminates
+  claim can_be_followed(seats, result) and have_arrived(seats, result, gets)
+  claim is_safe_to_stop(seats, result, gets, spare)
+  claim every move in result {
+    move.to == spare or seats.has(move.to) or is_given(gets, move.to)
   }
 
-  add_loop(edit moves, turned, seats, spare)
+  claim every desk: Text {
+    seats.has(desk) or is_given(gets, desk) or sitter(seats, result, desk) is none
+  }
+
+  all_groups = groups_in(gets, seats.keys())
+  var moves = List<Move>()
+  for group in all_groups {
+    if is_loop(group, gets) and group.size > 1 { add_loop(edit moves, group, seats, spare) }
+  }
+
+  for group in all_groups {
+    if not is_loop(group, gets) { add_chain(edit moves, group, gets, seats) }
+  }
+
+  moves
+}
+
+// This goes along the chain backward, since each person's new desk has to be left first.
+fn add_chain(edit moves: List<Move>, chain: Group, gets: NewDesks, seats: Seats) {
+  for own in reverse chain {
+    add_move(edit moves, seats, Move { person: seats[own], from: own, to: gets[own] })
+  }
 }
 
 // This goes round the loop backward, since each person's new desk has to be left first.
-fn add_loop(edit moves: List<Move>, swap: Loop, seats: Seats, spare: Str) {
+fn add_loop(edit moves: List<Move>, swap: Group, seats: Seats, spare: Str) {
   proved require is_ready(seats, moves, swap, spare)
   claim terminates
   claim can_be_followed(seats, moves) and has_swapped(seats, moves, swap)
@@ -159,14 +130,6 @@ fn add_move(edit moves: List<Move>, seats: Seats, move: Move) {
   moves.push(move)
 }
 
-// ## Proofs
-
-proof fn safe_between_loops(seats: Seats, rankings: Rankings, moves: [Move], loops: [Loop]) {
-  require every desk: Text { seats.has(desk) == left_before(loops, loops.size, desk) }
-  require is_between_loops(seats, moves, loops)
-  claim nobody_is_worse_off(seats, rankings, moves)
-}
-
 // ## What the claims mean
 
 // Who sits at a desk once these moves have been made.
@@ -188,9 +151,22 @@ spec fn can_be_followed(seats: Seats, moves: [Move]) -> Bool {
 // Once these moves have been made, everyone is at their own desk or at one that they ranked.
 spec fn nobody_is_worse_off(seats: Seats, rankings: Rankings, moves: [Move]) -> Bool {
   every own, person in seats {
-    any desk, _ in seats {
+    any desk: Text {
       sitter(seats, moves, desk) == person
         and (desk == own or (rankings.get(own) is some(ranking) and ranking.has(desk)))
+    }
+  }
+}
+
+// Nobody has ranked, above the desk that they end at, an empty one that was on offer or occupied.
+spec fn leaves_no_wanted_desk_empty(seats: Seats, market: Market, moves: [Move]) -> Bool {
+  every own, person in seats {
+    any reached: Text {
+      sitter(seats, moves, reached) == person and every better: Text {
+        if could_be_had(market, better) and trading.prefers(market.rankings, own, better, reached) {
+          sitter(seats, moves, better) is not none
+        }
+      }
     }
   }
 }
@@ -199,17 +175,27 @@ spec fn stays_within(seats: Seats, moves: [Move], spare: Str) -> Bool {
   every move in moves { move.to == spare or seats.has(move.to) }
 }
 
-// Whenever the spare is empty, each loop has either swapped or not begun.
-spec fn stops_between_loops(seats: Seats, moves: [Move], loops: [Loop], spare: Str) -> Bool {
-  every made in 0..=moves.size {
-    if sitter(seats, moves[..made], spare) is none { is_between_loops(seats, moves[..made], loops) }
+spec fn is_given(gets: NewDesks, desk: Str) -> Bool {
+  any _, new in gets { new == desk }
+}
+
+spec fn have_arrived(seats: Seats, moves: [Move], gets: NewDesks) -> Bool {
+  every own, person in seats {
+    gets.get(own) is some(new) and sitter(seats, moves, new) == person
   }
 }
 
-spec fn is_between_loops(seats: Seats, moves: [Move], loops: [Loop]) -> Bool {
-  every swap in loops {
-    has_swapped(seats, moves, swap)
-      or every own in swap { sitter(seats, moves, own) == seats.get(own) }
+// Whenever the spare is empty, everyone is at their old desk or their new one.
+spec fn is_safe_to_stop(seats: Seats, moves: [Move], gets: NewDesks, spare: Str) -> Bool {
+  every made in 0..=moves.size {
+    if sitter(seats, moves[..made], spare) is none { are_settled(seats, moves[..made], gets) }
+  }
+}
+
+spec fn are_settled(seats: Seats, moves: [Move], gets: NewDesks) -> Bool {
+  every own, person in seats {
+    sitter(seats, moves, own) == person
+      or (gets.get(own) is some(new) and sitter(seats, moves, new) == person)
   }
 }
 
@@ -222,12 +208,12 @@ spec fn holds_the_spare(seats: Seats, earlier: [Move], later: [Move], spare: Str
     }
 }
 
-spec fn has_swapped(seats: Seats, moves: [Move], swap: Loop) -> Bool {
+spec fn has_swapped(seats: Seats, moves: [Move], swap: Group) -> Bool {
   every i, own in swap { sitter(seats, moves, next_in(swap, i)) == seats.get(own) }
 }
 
 // The spare is empty, and nobody in this loop has moved yet.
-spec fn is_ready(seats: Seats, moves: [Move], swap: Loop, spare: Str) -> Bool {
+spec fn is_ready(seats: Seats, moves: [Move], swap: Group, spare: Str) -> Bool {
   swap.size > 1
     and has_no_repeats(swap)
     and can_be_followed(seats, moves)
