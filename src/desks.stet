@@ -15,7 +15,7 @@ type DeskTable = store.Table<Text, Desk, store.InMemory, DeskIndexes>
 pub data Owner { id: Text, name: Text }
 
 // `kept_for` is the only person who may be given an empty desk for now. Only a manager is told.
-pub data ListedDesk { key id: Text, details: Details, owner: Owner?, kept_for: Owner? }
+pub data ListedDesk { key id: Text, details: Details, owner: Owner?, kept_for: Owner?, is_on_offer: Bool }
 
 pub fn owner_of(db: State, desk_id: Str) -> Owner? {
   db.seats.get(desk_id).map(id => named(db, id))
@@ -23,16 +23,17 @@ pub fn owner_of(db: State, desk_id: Str) -> Owner? {
 
 fn named(db: State, id: Str) -> Owner { Owner { id, name: account.name_of(db, id) } }
 
-fn listed(db: State, id: Str, row: Desk, for_manager: Bool) -> ListedDesk {
+fn listed(db: State, id: Str, row: Desk, offered: Set<Text>, for_manager: Bool) -> ListedDesk {
   owner = owner_of(db, id)
   kept_for = if for_manager and owner is none { db.kept_for(id) } else { none }
-  ListedDesk { id, details: row.details, owner, kept_for: kept_for.map(it => named(db, it)) }
+  ListedDesk { id, details: row.details, owner, kept_for: kept_for.map(it => named(db, it)), is_on_offer: owner is none and offered.has(id) }
 }
 
 // Gives the desks by area and then by name, with A2 before A10.
 export query list(user: User, db: State) -> List<ListedDesk> {
   access.check_may_see_office(db, user)
-  var desks = db.desks.all().map(row => listed(db, row.key(), row.value(), access.is_manager(user)))
+  (offered, is_manager) = (db.current_offer(), access.is_manager(user))
+  var desks = db.desks.all().map(row => listed(db, row.key(), row.value(), offered, is_manager))
   text_order.sort_by(edit desks, it => it.details.name)
   text_order.sort_by(edit desks, it => it.details.area)
   desks
@@ -79,7 +80,7 @@ export mutation update(_: Staff, edit db: State, id: Text, change: Edit<Details>
 export mutation remove(_: Staff, edit db: State, seen: Seen<ListedDesk>) {
   check_is_editable(db)
   id = seen.value.id
-  seen.check_unchanged(listed(db, id, saved(db, id), for_manager: true))
+  seen.check_unchanged(listed(db, id, saved(db, id), db.current_offer(), for_manager: true))
   if db.seats.has(id) { fail calls.invalid("Free this desk before you remove it.") }
   db.desks.remove(id)
 }

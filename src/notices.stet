@@ -139,7 +139,7 @@ fn write(db: State, notice: Notice, now: Moment) -> Letter? {
   is_open = reshuffle.phase is :open and now < reshuffle.schedule.closes_at
   own_desk_id = db.desk_of(notice.person_id)
   match notice.news {
-    :opened => opened(reshuffle)
+    :opened => opened(reshuffle, db.offers.read(id, it => it.size) else 0)
     :closed if db.latest()?.0 != id => none
     :closed => closed(reshuffle, try db.plans.get(id), notice.person_id)
     :standing | :turn(_) | :not_yet(_) =>
@@ -167,11 +167,12 @@ pub fn no_mail_has_a_ranking(
   privacy.reply_alike(db, privacy.with_rankings(db, others), it => write(it, notice, now))
 }
 
-fn opened(reshuffle: Reshuffle) -> Letter? {
+fn opened(reshuffle: Reshuffle, on_offer: Size) -> Letter? {
   if reshuffle.phase != :open { return none }
+  offer: Text = if on_offer == 0 { "" } else { " {on_offer.with_noun("empty desk is", "empty desks are")} on offer." }
   Letter {
     subject: "Ranking is open",
-    text: "Rank the desks that you'd rather have in “{reshuffle.schedule.title}”. You'll get one of them or keep your own, and nobody else sees your list. The closing time is at the top of the page.",
+    text: "Rank the desks that you'd rather have in “{reshuffle.schedule.title}”. You'll get one of them or keep your own, and nobody else sees your list.{offer} The closing time is at the top of the page.",
   }
 }
 

@@ -188,14 +188,15 @@ pub fn opening_ignores_rankings(
   staff: Staff,
   schedule: Schedule,
   spare_id: Text,
+  offered_ids: List<Text>,
 ) -> ProofOnly<Bool> fails nothing {
   claim result
 
-  a = tried(db, tx, (d, t) => reshuffles.open(staff, edit d, edit t, schedule, spare_id))
+  a = tried(db, tx, (d, t) => reshuffles.open(staff, edit d, edit t, schedule, spare_id, offered_ids))
   b = tried(
     with_rankings(db, others),
     tx,
-    (d, t) => reshuffles.open(staff, edit d, edit t, schedule, spare_id),
+    (d, t) => reshuffles.open(staff, edit d, edit t, schedule, spare_id, offered_ids),
   )
   prove identical(a.outcome, b.outcome)
   prove identical(a.db.reshuffles, b.db.reshuffles)

@@ -23,7 +23,14 @@ export query latest(user: User, db: State) -> Summary? {
   }
 }
 
-export mutation open(_: Staff, edit db: State, edit tx: Tx, schedule: Schedule, spare_id: Text) {
+export mutation open(
+  _: Staff,
+  edit db: State,
+  edit tx: Tx,
+  schedule: Schedule,
+  spare_id: Text,
+  offered_ids: List<Text> = [],
+) {
   if db.under_way() is some((_, other)) {
     fail calls.invalid("“{other.schedule.title}” is still under way.")
   }
@@ -34,9 +41,23 @@ export mutation open(_: Staff, edit db: State, edit tx: Tx, schedule: Schedule, 
     fail calls.invalid("The spare has to be empty, and someone sits at {name}.", field: "spare_id")
   }
 
+  check_may_offer(db, offered_ids, spare_id)
   id = tx.new_id()
   db.reshuffles.insert(id, Reshuffle { schedule, spare_id })
+  db.offers.put(id, Set.of(offered_ids))
   notices.tell_everyone(db, edit tx, id, :opened)
+}
+
+fn check_may_offer(db: State, desk_ids: [Text], spare_id: Str) {
+  wrong_id = desk_ids.first_where(id => id == spare_id or db.seats.has(id) or not db.desks.has(id))
+    else return
+  reason: Text = match db.desks.get(wrong_id)?.details.name {
+    none => "One of the desks to offer has been removed."
+    some(name) if wrong_id == spare_id => "{name} is the spare, so it can't be offered."
+    some(name) => "Only an empty desk can be offered, and someone sits at {name}."
+  }
+
+  fail calls.invalid(reason, field: "offered_ids")
 }
 
 export mutation reschedule(

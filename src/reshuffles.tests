@@ -22,9 +22,10 @@ pub fn closing_in(time: Duration) -> Schedule {
   Schedule { title: "Spring swap", closes_at: Clock.now() + time }
 }
 
-// Opens a reshuffle that closes in an hour, and returns its id.
-pub fn open_one(admin: TestClient) -> Text {
-  admin.send(Server.reshuffles.open(closing_in(1h), desk_id(admin, "S")))
+// Opens a reshuffle that closes in an hour, and returns its id. Each letter is a desk to offer.
+pub fn open_one(admin: TestClient, offered: Str = "") -> Text {
+  offered_ids = offered.bytes.map(letter => desk_id(admin, "{Char(letter)}"))
+  admin.send(Server.reshuffles.open(closing_in(1h), desk_id(admin, "S"), offered_ids))
   latest_of(admin).id
 }
 

@@ -49,6 +49,21 @@ pub fn spare_is_empty_while_open(after: State) -> Bool {
   reshuffle.phase != :open or not after.seats.has(reshuffle.spare_id)
 }
 
+pub fn offers_come_from_openings(before: State, after: State) -> Bool {
+  after.offers.all_changes(
+    before.offers,
+    (id, _, _) => not before.reshuffles.has(id) and after.reshuffles.has(id),
+  )
+}
+
+pub fn offer_is_empty_while_open(before: State, after: State) -> Bool {
+  (id, reshuffle) = after.under_way() else return true
+  if reshuffle.phase != :open { return true }
+  if before.reshuffles.has(id) and seats_are_unchanged(before, after) { return true }
+  offered = after.offers.get(id) else return true
+  offered.all(it => after.desks.has(it) and it != reshuffle.spare_id and not after.seats.has(it))
+}
+
 // A reshuffle may close once it's due, and someone may tick off or undo their own move.
 pub fn needs_no_manager(before: State, after: State, user_id: Str, now: Moment) -> Bool {
   after.reshuffles.all_changes(before.reshuffles, (id, old_row, new_row) => {

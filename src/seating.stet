@@ -47,6 +47,10 @@ pub fn put(edit db: State, edit tx: Tx, desk_id: Str, person_id: Str) {
     fail calls.invalid("{name} is the spare, so it has to stay empty.")
   }
 
+  if db.current_offer().has(desk_id) {
+    fail calls.invalid("{name} is on offer, so it has to stay empty while ranking is open.")
+  }
+
   if db.kept_for(desk_id) is some(first_id) and first_id != person_id {
     fail calls.invalid(
       "{name} is kept for {account.name_of(db, first_id)}, since a desk can't change hands while ranking is open."

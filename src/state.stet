@@ -78,6 +78,9 @@ pub type State {
   // By id, so the oldest comes first.
   pub reshuffles: store.Table<Text, Reshuffle, store.InMemory, ReshuffleIndexes> = store.Table(),
 
+  // The ids of the empty desks that each reshuffle offers. Those of earlier releases have no row.
+  pub offers: store.Table<Text, Set<Text>> = store.Table(),
+
   // By reshuffle and author. Only those who have ranked a desk have one.
   pub rankings: store.Table<(Text, Text), Private<Ranking>> = store.Table(),
   pub plans: store.Table<Text, Plan> = store.Table(),  // by reshuffle
@@ -124,6 +127,14 @@ pub fn State.kept_for(self, desk_id: Str) -> Text? {
   @seats.get(desk_id) else @freed_desks.get((reshuffle_id, desk_id))
 }
 
+pub fn State.offer_in(self, reshuffle_id: Str) -> Set<Text> { @offers.get(reshuffle_id) else Set() }
+
+// The desks that are on offer in the reshuffle that's under way, if there is one.
+pub fn State.current_offer(self) -> Set<Text> {
+  (id, _) = @under_way() else return Set()
+  @offer_in(id)
+}
+
 pub fn State.latest(self) -> (Text, Reshuffle)? {
   @reshuffles.all().reversed().limit(1).to_list().first()
 }
@@ -149,8 +160,17 @@ pub State is saved_state.Stored {
   // nothing is saved. Those that say `keeps_rule` are also proved of every change.
   fn rules(before: State, after: State, edit tx: saved_state.Tx) {
     // A new table won't compile until it's listed here, as a reminder to give it a rule.
-    State { names: _, desks: _, seats: _, freed_desks: _, reshuffles: _, rankings: _, plans: _ } =
-      after
+    State {
+      names: _,
+      desks: _,
+      seats: _,
+      freed_desks: _,
+      reshuffles: _,
+      offers: _,
+      rankings: _,
+      plans: _,
+    } = after
+
     is_manager = tx.role >= Role.manager.rank()
 
     kept_names = tx.keeps_rule(
@@ -221,6 +241,12 @@ pub State is saved_state.Stored {
       tx.keeps_rule("a reshuffle keeps its spare", rule.spare_stays_the_same(before, after))
     proved require kept_spare
 
+    kept_offer = tx.keeps_rule(
+      "an offer is only made as its reshuffle opens, and never changes",
+      rule.offers_come_from_openings(before, after),
+    )
+    proved require kept_offer
+
     kept_schedule = tx.keeps_rule(
       "the schedule only changes before the closing time",
       rule.schedule_changes_in_time(before, after, tx.now),
@@ -248,6 +274,10 @@ pub State is saved_state.Stored {
     tx.guard_rule(
       "the spare stays empty while ranking is open",
       rule.spare_is_empty_while_open(after),
+    )
+    tx.guard_rule(
+      "the desks on offer are there, aren't the spare, and stay empty while ranking is open",
+      rule.offer_is_empty_while_open(before, after),
     )
     tx.guard_rule(
       "a name is only removed along with its account",

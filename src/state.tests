@@ -101,6 +101,38 @@ test "the spare stays empty while ranking is open" {
   expect not is_allowed(office_in(:open), "fay", db => db.seats.put("spare", "di"))
 }
 
+fn open_with(edit db: State, offered_id: Text) {
+  db.reshuffles.put("r", reshuffle_in(:open))
+  db.offers.put("r", Set.of([offered_id]))
+}
+
+fn office_with_room() -> State {
+  var db = office()
+  for id in ["e", "f"] { db.desks.insert(id, desk_called(id)) }
+  db
+}
+
+test "the desks on offer are there, aren't the spare, and stay empty while ranking is open" {
+  var before = office_with_room()
+  expect is_allowed(before, "fay", db => open_with(edit db, "e"))
+  expect not is_allowed(before, "fay", db => open_with(edit db, each("a", "spare", "nowhere")))
+
+  open_with(edit before, "e")
+  expect is_allowed(before, "fay", db => db.seats.put("f", "di"))
+  expect not is_allowed(before, "fay", db => db.seats.put("e", "di"))
+}
+
+test "an offer is only made as its reshuffle opens, and never changes" {
+  var before = office_with_room()
+  expect not is_allowed(before, "fay", db => db.offers.put("r", Set()))
+  before.reshuffles.put("r", reshuffle_in(:open))
+  expect not is_allowed(before, "fay", db => open_with(edit db, "e"))
+
+  open_with(edit before, "e")
+  expect not is_allowed(before, "fay", db => open_with(edit db, "f"))
+  expect not is_allowed(before, "fay", db => db.offers.remove("r"))
+}
+
 fn free_anns_desk(edit db: State) {
   db.seats.remove("a")
   db.freed_desks.put(("r", "a"), "ann")

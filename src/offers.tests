@@ -1,0 +1,104 @@
+// Putting empty desks on offer.
+import tasks
+import server/scenarios { TestClient, checkpoint, kill, start, wait }
+import ./account { joined }
+import ./kept_desks { give_desk }
+import ./main { play }
+import ./notices { inbox }
+import ./rankings { reseat }
+import ./reshuffles { Cast, closing_in, open_one, seated_cast }
+import ./seating { desk_id, id_of, invite_to, seating_chart }
+import ./closing
+import ./desks
+import ./people
+
+with scenarios
+
+// Ann, Bo, Cy and Di sit at A, B, C and D. E and F are empty, and so is the spare, S.
+pub fn roomy_cast() -> Cast {
+  cast = seated_cast()
+  cast.admin.send(Server.desks.add("F", "East", []))
+  cast
+}
+
+// Ranking is open, with E on offer and F not.
+pub fn offering_cast() -> (Cast, Text) {
+  cast = roomy_cast()
+  id = open_one(cast.admin, "E")
+  (cast, id)
+}
+
+pub fn on_offer(client: TestClient) -> Text {
+  listed = client.send(Server.desks.list()).filter(it => it.is_on_offer)
+  listed.map(it => Text(it.details.name)).join("")
+}
+
+test "the spare, an occupied desk or one that isn't there can't be offered, and nothing opens" {
+  play(() => {
+    (admin, since) = (roomy_cast().admin, checkpoint())
+    expect open_one(admin, "ES") fails e and e.message == "S is the spare, so it can't be offered."
+    expect open_one(admin, "AE") fails e
+      and e.message == "Only an empty desk can be offered, and someone sits at A."
+    expect admin.send(Server.reshuffles.open(closing_in(1h), desk_id(admin, "S"), ["gone"])) fails e
+      and e.message == "One of the desks to offer has been removed."
+    wait(1m)
+    expect admin.send(Server.reshuffles.latest()) is none and inbox("ann", since) == []
+  })
+}
+
+test "the opening mail says how many desks are on offer, if any" {
+  play(() => {
+    (Cast { admin, ann, .. }, since) = (roomy_cast(), checkpoint())
+    (picked, shown, sentence) = each(
+      ("", "", ""),
+      ("E", "E", " 1 empty desk is on offer."),
+      ("FEF", "EF", " 2 empty desks are on offer."),
+    )
+    _ = open_one(admin, picked)
+    wait(1m)
+    expect on_offer(ann) == shown
+    expect inbox("ann", since) == [
+      "Rank the desks that you'd rather have in “Spring swap”. You'll get one of them or keep your own, and nobody else sees your list.{sentence} The closing time is at the top of the page.\n\nhttps://app.example\n",
+    ]
+  })
+}
+
+test "nobody is given a desk on offer, by any route or after a restart, until the offer ends" {
+  play(() => {
+    ((Cast { admin, ann, .. }, id), xi) = (offering_cast(), joined("xi"))
+    refusal = "E is on offer, so it has to stay empty while ranking is open."
+    everyone = admin.send(Server.people.list())
+    for _ in 0..2 {
+      expect give_desk(admin, xi, "E") fails e and e.message == refusal
+      expect reseat(admin, ann, "E") fails e and e.message == refusal
+      expect invite_to(admin, "eve", "E") fails e and e.message == refusal
+      expect admin.send(Server.people.list()) == everyone
+      kill()
+      start([])
+    }
+
+    give_desk(admin, xi, "F")
+    admin.send(each(Server.reshuffles.cancel(id), Server.closing.close_now(id)))
+    if each(false, true) { _ = open_one(admin) }
+    expect on_offer(ann) == ""
+    reseat(admin, ann, "E")
+    expect seating_chart(admin) == "B bo, C cy, D di, E ann, F xi"
+  })
+}
+
+test "a desk that's offered just as someone is seated there is either on offer or theirs" {
+  play(() => {
+    (admin, xi) = (roomy_cast().admin, joined("xi"))
+    (e, spare) = (desk_id(admin, "E"), desk_id(admin, "S"))
+    racing = [
+      Server.reshuffles.open(closing_in(1h), spare, [copy e]),
+      Server.seating.seat(e, id_of(xi), none),
+    ]
+    simulate(only: [], () => {
+      statuses = tasks.map_index(2, i => admin.post_call(racing[i]).status())
+      expect statuses.count(it => it < 300) == 1 and statuses.all(it => it < 500)
+    })
+
+    expect (on_offer(admin) == "E") != seating_chart(admin).contains("E xi")
+  })
+}
