@@ -1,36 +1,60 @@
 // Closing a reshuffle, which turns everyone's rankings into a list of moves.
-import server/backend { Staff, Tx }
+import server/backend { After, Staff, Tx }
 import server/jobs
 import server/private_rows
 import server/saved_state
+import ./draw { Seed }
 import ./moves { Seats }
 import ./notices
 import ./reshuffles
 import ./state { Plan, Ranking, State, database }
 import ./trading { Market, Rankings }
 
-// It's no mistake if the closing time, or another manager, has just got there first.
-export mutation close_now(_: Staff, edit db: State, edit tx: Tx, id: Text) {
-  if db.plans.has(id) { return }
-  _ = reshuffles.in_phase(db, id, :open)
-  close(edit db, edit tx, id)
+// The seed needs a port, which a transaction can't use. So Closing's `save` is the transaction.
+export mutation close_now(_: Staff, id: Text) -> After<Closing, ()> {
+  After(Closing { id, seed: Seed() })
+}
+
+data Closing { id: Text, seed: Seed }
+
+Closing is backend.Change {
+  // It's no mistake if the closing time, or another manager, has just got there first.
+  fn save(self, _: Staff, edit db: State, edit tx: Tx) {
+    if db.plans.has(@id) { return }
+    _ = reshuffles.in_phase(db, @id, :open)
+    close(edit db, edit tx, @id, @seed)
+  }
 }
 
 // Closes each reshuffle at its time, until the server stops.
 pub fn close_when_due() {
-  jobs.when_due(database, db => db.reshuffles.times(it => it.closes), close)
+  seed = Seed()
+  jobs.when_due(
+    database,
+    db => db.reshuffles.times(it => it.closes),
+    (db, tx, id) => close(edit db, edit tx, id, seed),
+  )
 }
 
-// This reads every ranking, and all that it keeps of them is the moves.
-pub fn close(edit db: State, edit tx: saved_state.Tx, id: Str) {
-  claim db.plans.row(id) is some(plan) and is_planned_from(old db, id, plan)
+// This reads every ranking and makes the draw, and all that it keeps of them is the moves.
+pub fn close(edit db: State, edit tx: saved_state.Tx, id: Str, seed: Seed) {
+  claim db.plans.row(id) is some(plan) and is_planned_from(old db, id, seed, plan)
 
   var reshuffle = db.reshuffles.get(id) else panic("its caller has just found it")
   if reshuffle.phase != :open { panic("only one that's open is ever due") }
   seats: Seats = db.seats.all().to_map()
   if seats.has(reshuffle.spare_id) { panic("a rule keeps the spare empty while ranking is open") }
+  offered = db.offer_in(id)
+  if offered.has(reshuffle.spare_id) or offered.any(desk_id => seats.has(desk_id)) {
+    panic("a rule keeps the desks on offer empty, and the spare out of them")
+  }
 
-  market = Market { rankings: counted_rankings(db, id, seats), offered: Set(), draw: seats.keys() }
+  market = Market {
+    rankings: counted_rankings(db, id, seats),
+    offered,
+    draw: draw.order(seed, id, seats.keys()),
+  }
+
   planned = moves.plan(seats, market, reshuffle.spare_id)
   reshuffle.phase = if planned.is_empty() { :finished } else { :moving }
   reshuffle.moves_made = 0
@@ -62,13 +86,18 @@ fn counted_choices(db: State, reshuffle_id: Str, desk_id: Str, person_id: Str) -
 
 // ## What the claims mean
 
-// The list is the one that `moves.plan` makes from the saved seating, rankings and spare.
-spec fn is_planned_from(db: State, reshuffle_id: Str, plan: Plan) -> Bool {
+// The list is the one that `moves.plan` makes from the saved seating, rankings, offer and spare,
+// and from the draw of everyone with a desk.
+spec fn is_planned_from(db: State, reshuffle_id: Str, seed: Seed, plan: Plan) -> Bool {
   reshuffle = db.reshuffles.row(reshuffle_id) else return false
   (every desk_id: Text { plan.seats.get(desk_id) == db.seats.row(desk_id) })
     and not plan.seats.has(reshuffle.spare_id)
     and any market: Market {
       are_as_saved(db, reshuffle_id, plan.seats, market.rankings)
+        and (every desk_id: Text {
+          market.offered.has(desk_id) == (db.offers.row(reshuffle_id)?.has(desk_id) == true)
+        })
+        and market.draw == draw.order(seed, reshuffle_id, plan.seats.keys())
         and plan.moves == moves.plan(plan.seats, market, reshuffle.spare_id)
     }
 }

@@ -4,7 +4,7 @@ import server/scenarios { TestClient, kill, start, wait }
 import ./main { play }
 import ./rankings { rank, reseat }
 import ./reshuffles { Cast, closing_in, latest_of, open_one, seated_cast }
-import ./results { Results }
+import ./results { Results, Step }
 import ./seating { desk_id, id_of }
 import ./people
 
@@ -14,9 +14,13 @@ pub fn results_for(client: TestClient) -> Results {
   client.send(Server.results.latest()) else panic("it hasn't closed")
 }
 
+pub fn steps_of(results: Results) -> List<Step> {
+  results.loops.flat_map(it => it.steps) + results.chains.flat_map(it => it.steps)
+}
+
 // Gives the moves, as in "ann A>S, bo B>A, ann S>B".
 pub fn move_list(client: TestClient) -> Text {
-  steps = results_for(client).loops.flat_map(it => it.steps)
+  steps = steps_of(results_for(client))
   steps.map(step => Text("{step.person} {step.from}>{step.to}")).join(", ")
 }
 

@@ -2,7 +2,7 @@
 // checks what each mover's inbox leaves them believing once the mail has caught up.
 import calls { Seen }
 import server/scenarios { TestClient, checkpoint, kill, set_peer, start, wait }
-import ./closing { results_for }
+import ./closing { results_for, steps_of }
 import ./main { play }
 import ./moving { two_loops }
 import ./notices { inbox }
@@ -17,8 +17,6 @@ type Event = tick(Count) | undo(Count) | pause | relay(Relay) | crash
 type Ending = still_moving | wrapped_up | next_one_opened
 
 data Day { events: List<Event>, ending: Ending } where events.size <= 12
-
-fn steps_of(results: Results) -> List<Step> { results.loops.flat_map(it => it.steps) }
 
 // Returns the results as they were when the day ended.
 fn run_day(admin: TestClient, id: Str, day: Day) -> Results {

@@ -15,6 +15,7 @@ import server/private_rows
 import server/saved_state
 import ./access
 import ./closing
+import ./draw
 import ./people
 import ./privacy
 import ./rankings
@@ -36,11 +37,15 @@ claim never uses access.own_ranking except [
   results.of,
 ]
 
-claim never uses closing.close except [closing.close_now, closing.close_when_due]
+claim never uses closing.close except [closing.Closing.save, closing.close_when_due]
 
 // An export is also a function, so another could call this one on a copy of the data, and show the
 // moves while ranking is still open. Keep any other export out of closing.stet, which is let off.
 claim never uses closing.close_now except [closing.add_routes]
+claim never uses closing.Closing.save except [closing.add_routes]
+
+// Only the closing makes a draw.
+claim never uses draw.order except [closing.close]
 
 // Saved rankings can be compared, so code that made one could test a guess at someone's.
 claim never uses private_rows.Private.new except [rankings.change, rankings.confirm]

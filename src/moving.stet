@@ -39,7 +39,7 @@ export mutation undo(user: User, edit db: State, edit tx: Tx, id: Text, number: 
   notices.tell_movers(db, edit tx, id, count: 2)
 }
 
-// Ends the reshuffle, and calls off any loops that haven't begun.
+// Ends the reshuffle, and calls off the moves that are left. A chain is safe to stop partway.
 export mutation wrap_up(_: Staff, edit db: State, edit tx: Tx, id: Text, moves_made: Seen<Int>) {
   reshuffle = reshuffles.in_phase(db, id, :moving)
   moves_made.check_unchanged(reshuffle.moves_made)

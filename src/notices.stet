@@ -169,7 +169,12 @@ pub fn no_mail_has_a_ranking(
 
 fn opened(reshuffle: Reshuffle, on_offer: Size) -> Letter? {
   if reshuffle.phase != :open { return none }
-  offer: Text = if on_offer == 0 { "" } else { " {on_offer.with_noun("empty desk is", "empty desks are")} on offer." }
+  offer: Text = if on_offer == 0 {
+    ""
+  } else {
+    " {on_offer.with_noun("empty desk is", "empty desks are")} on offer."
+  }
+
   Letter {
     subject: "Ranking is open",
     text: "Rank the desks that you'd rather have in “{reshuffle.schedule.title}”. You'll get one of them or keep your own, and nobody else sees your list.{offer} The closing time is at the top of the page.",
@@ -218,9 +223,12 @@ fn standing(reshuffle: Reshuffle, plan: Plan, person_id: Str) -> Letter? {
   moves_left = plan.moves[reshuffle.moves_made..]
   moves_ahead = try moves_left.find_where(move => move.person == person_id)
   if reshuffle.phase != :moving {
+    // The loops come first, and each ends with a move from the spare.
+    is_in_a_loop = moves_left[moves_ahead..].any(move => move.from == reshuffle.spare_id)
+    when = if is_in_a_loop { "before your loop began" } else { "before your move was ticked off" }
     return Letter {
       subject: "Your move is called off",
-      text: "“{reshuffle.schedule.title}” was wrapped up before your loop began, so you keep your desk. Please don't move, or go back if you already have.",
+      text: "“{reshuffle.schedule.title}” was wrapped up {when}, so you keep your desk. Please don't move, or go back if you already have.",
     }
   }
 

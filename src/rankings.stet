@@ -58,7 +58,7 @@ export mutation change(
       fail calls.invalid("First confirm or remove the desks that you ranked from your old one.")
     }
 
-    check_is_on_offer(db, desk_id, own_desk_id)
+    check_can_be_had(db, desk_id, own_desk_id)
   }
 
   ranking.apply(edit mine.choices, step)
@@ -104,11 +104,11 @@ pub fn above(choices: [Text], desk_id: Str) -> List<Text> {
   choices[..choices.find(desk_id) else choices.size].list()
 }
 
-fn check_is_on_offer(db: State, desk_id: Str, own_desk_id: Str) {
+fn check_can_be_had(db: State, desk_id: Str, own_desk_id: Str) {
   name = desks.saved(db, desk_id).details.name
   if desk_id == own_desk_id { fail calls.invalid("{name} is already yours.") }
-  if not db.seats.has(desk_id) {
-    fail calls.invalid("{name} is empty, so there's nobody to trade with.")
+  if not db.seats.has(desk_id) and not db.current_offer().has(desk_id) {
+    fail calls.invalid("{name} is empty, and isn't on offer.")
   }
 }
 

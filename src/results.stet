@@ -7,7 +7,7 @@ import ./account
 import ./rankings
 import ./state { Plan, Reshuffle, State }
 
-// The moves are numbered from 1, through all the loops.
+// The moves are numbered from 1, through all the loops and then the chains.
 pub data Step {
   key number: Int,
   person_id: Text,
@@ -20,12 +20,17 @@ pub data Step {
 // The first step takes someone to the spare, and the last takes them on from there.
 pub data Loop { steps: List<Step> } where steps.size >= 3
 
+// The first step takes someone to a desk on offer, and the last leaves a desk that nobody gets.
+pub data Chain { steps: List<Step> } where steps.size >= 1
+
 pub data Results {
   id: Text,
   schedule: Schedule,
   phase: Phase,
   seated: Int,
+  had_offer: Bool,
   loops: List<Loop>,
+  chains: List<Chain>,
   moves_made: Int,
   mine: Outcome?,
 }
@@ -68,19 +73,22 @@ export query history(user: User, db: State) -> List<Past> {
 }
 
 fn results(db: State, user: User, id: Str, reshuffle: Reshuffle, plan: Plan) -> Results {
+  (loops, chains) = grouped_steps(db, user, plan, reshuffle.spare_id)
   Results {
     id,
     schedule: reshuffle.schedule,
     phase: reshuffle.phase,
     seated: plan.seats.size,
-    loops: loops(db, user, plan, reshuffle.spare_id),
+    had_offer: not db.offer_in(id).is_empty(),
+    loops,
+    chains,
     moves_made: reshuffle.moves_made,
     mine: outcome(db, user, id, plan),
   }
 }
 
-fn loops(db: State, user: User, plan: Plan, spare_id: Str) -> List<Loop> {
-  var found = List<Loop>(), steps = List<Step>()
+fn grouped_steps(db: State, user: User, plan: Plan, spare_id: Str) -> (List<Loop>, List<Chain>) {
+  var loops = List<Loop>(), chains = List<Chain>(), steps = List<Step>()
   for index, move in plan.moves {
     steps.push(Step {
       number: index + 1,
@@ -91,10 +99,14 @@ fn loops(db: State, user: User, plan: Plan, spare_id: Str) -> List<Loop> {
       may_record: access.may_record(user, move),
     })
 
-    if move.from == spare_id { found.push(Loop { steps: replace(edit steps, []) }) }
+    if move.from == spare_id {
+      loops.push(Loop { steps: replace(edit steps, []) })
+    } else if plan.moves.get(index + 1)?.to != move.from {
+      chains.push(Chain { steps: replace(edit steps, []) })
+    }
   }
 
-  found
+  (loops, chains)
 }
 
 fn outcome(db: State, user: User, id: Str, plan: Plan) -> Outcome? {

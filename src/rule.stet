@@ -175,15 +175,17 @@ pub fn new_plans_are_sound(before: State, after: State) -> Bool {
   )
 }
 
-// Plays the moves through. Each has to go to the spare, or to an occupied desk that its mover
-// ranked, since a manager may wrap up whenever the spare is empty.
+// Plays the moves through. Each has to go to the spare, or to a desk that its mover ranked and
+// that's occupied or on offer, since a manager may wrap up whenever the spare is empty.
 fn is_sound(db: State, reshuffle_id: Str, plan: Plan) -> Bool {
   spare_id = db.reshuffles.get(reshuffle_id)?.spare_id else return false
   var seats = db.seats.all().to_map()
   if plan.seats != seats { return false }
+  offered = db.offers.get(reshuffle_id) else Set()
   for move in plan.moves {
     if seats.swap_remove(move.from) != move.person or seats.has(move.to) { return false }
-    is_a_gain = db.seats.has(move.to) and prefers(db, reshuffle_id, move.person, move.to)
+    can_be_had = db.seats.has(move.to) or offered.has(move.to)
+    is_a_gain = can_be_had and prefers(db, reshuffle_id, move.person, move.to)
     if move.to != spare_id and not is_a_gain { return false }
     seats[move.to] = move.person
   }

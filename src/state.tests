@@ -251,9 +251,20 @@ test "a move list leaves nobody worse off if it's wrapped up early, and uses onl
   put_ranking(edit before, "cy", "c", "e")
   bad_list = each(
     "ann a e, bo b a, ann e b",  // A manager could wrap up with Ann at e.
-    "cy c e",  // Cy ranked it, but empty desks aren't on offer.
+    "cy c e",  // Cy ranked it, but it isn't on offer.
     "ann a spare, cy c a, ann spare c, cy a spare, bo b a, ann c b, cy spare c",  // It ends well.
   )
+  expect not is_allowed(before, "fay", db => close_with(edit db, bad_list))
+}
+
+test "a move list may send someone to a desk on offer, if they ranked it" {
+  var before = office_with_room()
+  open_with(edit before, "e")
+  put_ranking(edit before, "ann", "a", "e")
+  put_ranking(edit before, "bo", "b", "a")
+  put_ranking(edit before, "cy", "c", "f")
+  expect is_allowed(before, "fay", db => close_with(edit db, each("ann a e", "ann a e, bo b a")))
+  bad_list = each("bo b e", "cy c f", "bo b a, ann a e", "ann a e, cy c a")
   expect not is_allowed(before, "fay", db => close_with(edit db, bad_list))
 }
 
