@@ -57,7 +57,7 @@
 }
 
 .notice > svg { width: 3rem; height: 3rem; color: var(--primary-text) }
-.notice > * { margin-block: 0 }
+.notice > :not(dialog) { margin-block: 0 }
 .notice > p { color: var(--muted-foreground) }
 
 .person { display: flex; align-items: center; gap: 0.625rem }

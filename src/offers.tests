@@ -1,12 +1,13 @@
 // Putting empty desks on offer.
 import tasks
+import test_tabs { css }
 import server/scenarios { TestClient, checkpoint, kill, start, wait }
 import ./account { joined }
 import ./kept_desks { give_desk }
 import ./main { play }
 import ./notices { inbox }
-import ./rankings { reseat }
-import ./reshuffles { Cast, closing_in, open_one, seated_cast }
+import ./rankings { ranked_by, reseat }
+import ./reshuffles { Cast, closing_in, latest_of, open_one, seated_cast }
 import ./seating { desk_id, id_of, invite_to, seating_chart }
 import ./closing
 import ./desks
@@ -100,5 +101,78 @@ test "a desk that's offered just as someone is seated there is either on offer o
     })
 
     expect (on_offer(admin) == "E") != seating_chart(admin).contains("E xi")
+  })
+}
+
+// ## Through the page
+
+test "a manager offers no desk, the ones that they pick, or all but the spare" with test_tabs {
+  play(() => {
+    Cast { admin, ann, .. } = roomy_cast()
+    tab = admin.open_tab("/")
+    tab.click("Open a reshuffle")
+    expect tab.count(css(".chip")) == 0
+    wanted = each("", "F", "EF")
+    if wanted == "" {
+      tab.click("Offer all 2")
+      tab.click("Offer none")
+    }
+
+    tab.type("Spare desk", "S, East")
+    if wanted == "EF" { tab.click("Offer all 2") }
+    if wanted == "F" {
+      tab.type("Empty desks on offer", "east")
+      expect tab.texts(css("[role=option]")) == ["E, East", "F, East"]
+      tab.click(css("[role=option]", text: "F, East"))
+    }
+
+    tab.click("Open ranking")
+    expect on_offer(ann) == wanted and latest_of(ann).spare_id == desk_id(ann, "S")
+  })
+}
+
+test "a picked desk that's then made the spare isn't offered" with test_tabs {
+  play(() => {
+    Cast { admin, ann, .. } = roomy_cast()
+    tab = admin.open_tab("/")
+    tab.click("Open a reshuffle")
+    tab.click("Offer all 2")
+    expect tab.texts(css(".chip")) == ["F, East ×", "S, East ×"]
+    tab.type("Spare desk", "S, East")
+    expect tab.texts(css(".chip")) == ["F, East ×"]
+    tab.click("Open ranking")
+    expect on_offer(ann) == "F"
+  })
+}
+
+test "everyone sees the offer, and ranks it like any other desk" with test_tabs {
+  play(() => {
+    (Cast { admin, ann, .. }, id) = offering_cast()
+    (tab, tiles) = (ann.open_tab("/"), css(".desk-owner-name"))
+    expect tab.texts(tiles) == ["ann", "bo", "cy", "di", "On offer", "Empty", "Empty"]
+    expect tab.has_text(css("main > .alert"), "1 empty desk is on offer. At closing, a random draw")
+    expect not tab.is_visible("Rank F") and not tab.is_visible("Rank S")
+    for desk in ["E", "B"] { tab.click("Rank {desk}") }
+    expect ranked_by(ann) == "EB" and tab.texts(css(".choice small")) == ["East, on offer", "East"]
+    tab.click("Office")
+    expect tab.texts(tiles)[4] == "On offer"
+
+    admin.send(Server.reshuffles.cancel(id))
+    _ = open_one(admin)
+    tab.visit("/")
+    expect tab.texts(tiles)[4] == "Empty" and not tab.screen().contains("draw")
+  })
+}
+
+test "a manager sees that a desk is on offer, wherever they could give it out" with test_tabs {
+  play(() => {
+    tab = offering_cast().0.admin.open_tab("/office")
+    tab.click("Manage E")
+    expect tab.has_text(css("dialog .alert"), "This desk is on offer")
+      and not tab.is_visible("Seat")
+    tab.visit("/people")
+    tab.click("Invite someone")
+    expect tab.texts(css("[name=desk_id] option"))
+      == ["None yet", "E, East (on offer)", "F, East", "S, East"]
   })
 }

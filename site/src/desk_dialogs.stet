@@ -93,6 +93,8 @@ pub view DeskDialog(listed: ListedDesk, phase: Phase?, is_spare: Bool, on.close)
       <p class="alert">"People are moving, so desks and seating are locked until you wrap up."</p>
     } else if is_spare {
       <p class="alert">"This is the spare, so it has to stay empty."</p>
+    } else if listed.is_on_offer {
+      <p class="alert">"This desk is on offer, so it has to stay empty while ranking is open."</p>
     } else {
       <SeatForm listed={listed} on.done={on.close()}/>
     }

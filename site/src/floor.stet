@@ -63,7 +63,7 @@ pub view DeskFace(listed: ListedDesk, my_id: Str = "", spare_id: Text? = none) {
       }
     </span>
   </span>
-  <span class="desk-owner" class.muted={listed.owner is none}>
+  <span class="desk-owner" class.muted={listed.owner is none and not listed.is_on_offer} class.on-offer={listed.is_on_offer}>
     if listed.owner is some(owner) {
       <Avatar name={owner.name} aria-hidden="true"/>
     } else {
@@ -81,6 +81,7 @@ pub view DeskFace(listed: ListedDesk, my_id: Str = "", spare_id: Text? = none) {
 
 fn whose(listed: ListedDesk) -> Text {
   if listed.kept_for is some(person) { return "Kept for {person.name}" }
+  if listed.is_on_offer { return "On offer" }
   listed.owner?.name else "Empty"
 }
 

@@ -39,8 +39,9 @@ pub view InviteDialog(is_admin: Bool, on.close) {
             <option value="">"None yet"</option>
             for listed in @all_desks else [] if listed.owner is none {
               kept = if listed.kept_for is some(person) { " (kept for {person.name})" } else { "" }
+              offered = if listed.is_on_offer { " (on offer)" } else { "" }
               <option value={listed.id}>
-                "{listed.details.name}, {listed.details.area}{kept}"
+                "{listed.details.name}, {listed.details.area}{kept}{offered}"
               </option>
             }
           </select>

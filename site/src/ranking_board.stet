@@ -10,6 +10,7 @@ import ./ranking_list { RankingList }
 pub view RankingBoard(me: Me, reshuffle: Summary, desks: List<ListedDesk>, saved: MyRanking?) {
   live own = desks.first_where(it => it.owner?.id == me.id)
   live is_on_hold = saved is some(mine) and mine.own_desk_id != @own?.id
+  live on_offer = desks.count(it => it.is_on_offer)
   live pending = Server.rankings.change.pending.map(call => call.args.step)
   live choices = with_changes(saved?.choices else [], @pending)
 
@@ -18,6 +19,14 @@ pub view RankingBoard(me: Me, reshuffle: Summary, desks: List<ListedDesk>, saved
     if @own is some(own) { Server.rankings.change(reshuffle.id, own.id, step) }
   }
 
+  if @on_offer > 0 {
+    <p class="alert">
+      <span>
+        <strong>"{@on_offer.with_noun("empty desk is", "empty desks are")} on offer. "</strong>
+        "At closing, a random draw that nobody sees puts everyone with a desk in order, for picking among the desks that are free. If you'd rather have a colleague's desk, they pick just ahead of you, which may free it."
+      </span>
+    </p>
+  }
   <div class="ranking-board">
     <aside class="card ranking">
       if @own is some(own) {
@@ -38,7 +47,7 @@ pub view RankingBoard(me: Me, reshuffle: Summary, desks: List<ListedDesk>, saved
     </aside>
     <Floor desks={desks}>
       view tile(listed) {
-        if @own is some(own) and listed.id != own.id and listed.owner is not none {
+        if @own is some(own) and listed.id != own.id and (listed.owner is not none or listed.is_on_offer) {
           <ChoiceTile
             listed={listed}
             position={@choices.find(listed.id)}

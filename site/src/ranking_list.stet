@@ -71,7 +71,9 @@ view Choice(listed: ListedDesk, place: Int, on.remove) {
     <span class="rank">"{place}"</span>
     <div>
       <strong>{listed.details.name}</strong>
-      if listed.owner is none {
+      if listed.is_on_offer {
+        <small class="muted">"{listed.details.area}, on offer"</small>
+      } else if listed.owner is none {
         <small class="warning">"Empty now, so it will be skipped"</small>
       } else {
         <small class="muted">{listed.details.area}</small>

@@ -6,6 +6,7 @@ import widgets/dialog
 import ../../src/desks { ListedDesk }
 import ../../src/reshuffles { Summary }
 import ./layout { Field }
+import ./offer_picker { OfferPicker }
 
 pub view OpenButton(desks: List<ListedDesk>) {
   var is_asking = false
@@ -18,6 +19,7 @@ pub view OpenButton(desks: List<ListedDesk>) {
 
 view OpenDialog(desks: List<ListedDesk>, on.close) {
   var today = locale.local_date(Clock.now()) else time.date(Clock.now())
+  var spare_id = desks.first_where(it => it.owner is none)?.id else ""
   live empty_desks = desks.filter(it => it.owner is none)
 
   <dialog.Dialog aria-label="Open a reshuffle" class="desk-dialog" on.close={on.close()}>
@@ -40,13 +42,16 @@ view OpenDialog(desks: List<ListedDesk>, on.close) {
         />
         <label>
           "Spare desk"
-          <select name="spare_id" required>
+          <select name="spare_id" required value={edit @spare_id}>
             for listed in @empty_desks {
               <option value={listed.id}>"{listed.details.name}, {listed.details.area}"</option>
             }
           </select>
         </label>
       </div>
+      if @empty_desks.size > 1 {
+        <OfferPicker desks={@empty_desks.filter(it => it.id != @spare_id)}/>
+      }
       if @empty_desks.is_empty() {
         <p class="alert warning">
           "Every desk is taken. Add one more in the office to be the spare. A meeting room's table will do."

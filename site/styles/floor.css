@@ -80,8 +80,12 @@ button.desk:hover { border-color: var(--primary); box-shadow: 0 2px 8px rgb(0 0 
   overflow-wrap: anywhere;
 }
 
-.desk:has(.empty-chair) { border-style: dashed; background: none }
-.desk:has(.empty-chair) .desk-top { background: none; color: var(--muted-foreground) }
+.desk:has(.empty-chair) { border-style: dashed }
+.desk:has(> .muted) { background: none }
+.desk:has(> .muted) .desk-top { background: none; color: var(--muted-foreground) }
+.on-offer { color: var(--primary-text); font-weight: 600 }
+.on-offer .empty-chair { border-color: currentColor }
+.desk:has(.on-offer) { border-color: var(--primary-text) }
 .desk[aria-pressed=true] { border-color: var(--primary); box-shadow: 0 0 0 1px var(--primary) }
 .desk[aria-pressed=true] .desk-top { background: var(--primary); color: var(--primary-foreground) }
 

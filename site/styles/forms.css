@@ -34,3 +34,6 @@ form.seat-form { align-items: end }
 form.seat-form button { align-self: end }
 .seat-form button { border: 1px solid var(--wood-edge); background: var(--card) }
 .seat-form > :is(small, .form-error) { order: 1; flex-basis: 100% }
+
+.offer-picker { display: grid; gap: 0.375rem }
+.offer-picker .multi-select { max-height: 11rem; overflow-y: auto }
