@@ -1,5 +1,6 @@
 // Who gets the desks on offer, and how people move there.
 import calls { Seen }
+import test_tabs { css, role }
 import server/scenarios { TestClient, checkpoint, wait }
 import ./closing { move_list, results_for }
 import ./main { play }
@@ -8,9 +9,9 @@ import ./notices { mail_to }
 import ./offers { offering_cast, on_offer, roomy_cast }
 import ./rankings { rank, reseat }
 import ./reshuffles { Cast, open_one }
+import ./results { figures }
 import ./seating { id_of, seating_chart }
 import ./people
-import ./results
 
 with scenarios
 
@@ -142,5 +143,87 @@ test "either of two people may get the desk on offer, however the reshuffle is c
 
     expect counts.keys().sorted() == ["ann A>E, bo B>A", "bo B>E, ann A>B"]
     expect counts.all((_, count) => 70 <= count <= 130)
+  })
+}
+
+// ## Through the page
+
+test "the page shows a chain, and the desk that it leaves empty" with test_tabs {
+  play(() => {
+    (Cast { admin, bo, .. }, id) = one_chain()
+    tab = bo.open_tab("/")
+    expect tab.texts(css(".loop h2")) == ["Chain 1"] and figures(tab) == ["3", "1", "0", "1"]
+    expect tab.texts(css(".step-desks")) == ["A → E", "B → A", "C → B"]
+    expect tab.is_visible(role(:img, "C to B to A to E")) and tab.is_visible("It leaves C empty.")
+    expect tab.is_visible("That's your 1st choice. Yours is move 2.") and tab.is_visible("Print")
+
+    tick_through(admin, id, 3)
+    admin.send(Server.moving.wrap_up(id, Seen.of(3)))
+    tab.visit("/history")
+    tab.click("Spring swap")
+    expect tab.is_visible("You moved from B to A") and tab.is_visible("It left C empty.")
+    expect tab.texts(css(".loop .badge")) == ["Done"] and figures(tab) == ["3", "1", "0", "1"]
+  })
+}
+
+test "a chain that's stopped partway counts only those who moved" with test_tabs {
+  play(() => {
+    (Cast { admin, ann, bo, .. }, _) = one_chain()
+    tab = admin.open_tab("/")
+    tab.click("They've moved")
+    tab.click("Wrap up early…")
+    expect tab.is_visible("Call off 2 moves?")
+    tab.click("Call off and wrap up")
+    expect figures(tab) == ["1", "3", "0", "1"] and tab.is_visible("It left A empty.")
+    expect tab.texts(css(".loop .badge")) == ["Stopped partway"]
+    expect tab.texts(css(".step-end")) == ["", "Called off", "Called off"]
+    tab.click("History")
+    expect tab.is_visible("1 of 4 got a better desk")
+    expect ann.open_tab("/", browser: "ann").is_visible("You moved from A to E")
+    expect bo.open_tab("/", browser: "bo").texts(css(".outcome > :is(h2, p)"))
+      == ["You keep B", "Your move was called off."]
+  })
+}
+
+test "a chain that's called off after a loop isn't counted" with test_tabs {
+  play(() => {
+    tab = loop_and_chain().0.admin.open_tab("/")
+    expect tab.texts(css(".loop h2")) == ["Loop 1", "Chain 1"]
+    expect figures(tab) == ["4", "0", "1", "1"]
+    for _ in 0..2 {
+      tab.click("They've moved")
+      expect tab.is_disabled("Wrap up early…")
+    }
+
+    tab.click("They've moved")
+    expect tab.is_visible("Move 4 of 5") and tab.is_visible("cy moves from C to E")
+    tab.click("Wrap up early…")
+    tab.click("Call off and wrap up")
+    expect tab.texts(css(".loop .badge")) == ["Done", "Called off"]
+    expect figures(tab) == ["2", "2", "1", "0"] and tab.is_visible("It would have left D empty.")
+  })
+}
+
+test "someone makes the only move, and undoes it" with test_tabs {
+  play(() => {
+    (Cast { admin, ann, .. }, id) = offering_cast()
+    rank(ann, "E")
+    admin.send(Server.closing.close_now(id))
+    tab = ann.open_tab("/")
+    tab.click("I've moved")
+    expect tab.is_visible("The only move is made") and tab.is_visible("It leaves A empty.")
+    tab.click("Undo move 1")
+    expect tab.is_visible("It's your turn: move from A to E")
+  })
+}
+
+test "if nobody moves though desks were on offer, the page speaks of chains too" with test_tabs {
+  play(() => {
+    (Cast { admin, ann, .. }, id) = offering_cast()
+    rank(ann, "B")
+    admin.send(Server.closing.close_now(id))
+    tab = ann.open_tab("/")
+    expect tab.is_visible("No loop or chain took you to any of the desks that you ranked.")
+    expect tab.is_visible("No loops or chains formed, so everyone keeps their desk.")
   })
 }

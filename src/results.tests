@@ -15,8 +15,9 @@ import ./desks
 
 with scenarios, test_tabs
 
-// Gives how many get a better desk, how many keep theirs, and the number of loops.
-fn figures(tab: BrowserTab) -> List<Text> { tab.texts(css(".stats dd")) }
+// Gives how many get a better desk, how many keep theirs, the number of loops, and, if desks were
+// on offer, the number of chains.
+pub fn figures(tab: BrowserTab) -> List<Text> { tab.texts(css(".stats dd")) }
 
 test "an open screen turns into the move list at the closing time" {
   play(() => {

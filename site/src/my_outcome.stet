@@ -2,7 +2,7 @@
 import icons { Icon }
 import ../../src/results { Outcome, Step }
 
-pub view MyOutcome(outcome: Outcome, my_steps: List<Step>, moves_made: Int, is_moving: Bool) {
+pub view MyOutcome(outcome: Outcome, my_steps: List<Step>, is_in_a_chain: Bool, had_offer: Bool, moves_made: Int, is_moving: Bool) {
   live has_arrived = my_steps.all(step => step.number <= moves_made)
   live was_called_off = not is_moving and not @has_arrived
   live new_desk = if @was_called_off { none } else { outcome.new_desk }
@@ -20,11 +20,13 @@ pub view MyOutcome(outcome: Outcome, my_steps: List<Step>, moves_made: Int, is_m
     } else {
       <h2>"You keep {outcome.old_desk}"</h2>
       <p>
-        {why_staying(
-          @was_called_off,
-          outcome.was_on_hold,
-          has_entered: not outcome.choices.is_empty(),
-        )}
+        if not @was_called_off {
+          {why_staying(outcome.was_on_hold, not outcome.choices.is_empty(), had_offer)}
+        } else if is_in_a_chain {
+          "Your move was called off."
+        } else {
+          "Your loop was called off before it began."
+        }
       </p>
     }
     if not outcome.choices.is_empty() {
@@ -38,11 +40,12 @@ pub view MyOutcome(outcome: Outcome, my_steps: List<Step>, moves_made: Int, is_m
   </div>
 }
 
-table why_staying(was_called_off: Bool, was_on_hold: Bool, has_entered: Bool) -> Str {
-  true | _    | _     => "Your loop was called off before it began."
-  _    | true | _     => "Your ranking was from another desk, and you hadn't confirmed it."
-  _    | _    | true  => "No loop led to any of the desks that you ranked."
-  _    | _    | false => "You didn't rank any desk above it."
+// None of these may say whether it was down to the draw.
+table why_staying(was_on_hold: Bool, has_entered: Bool, had_offer: Bool) -> Str {
+  true | _     | _     => "Your ranking was from another desk, and you hadn't confirmed it."
+  _    | true  | false => "No loop led to any of the desks that you ranked."
+  _    | true  | true  => "No loop or chain took you to any of the desks that you ranked."
+  _    | false | _     => "You didn't rank any desk above it."
 }
 
 fn when_to_move(my_steps: [Step]) -> Text {

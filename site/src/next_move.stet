@@ -18,7 +18,9 @@ pub view NextMove(reshuffle_id: Str, steps: List<Step>, moves_made: Int, me: Me)
           <strong>"{step.person} moves from {step.from} to {step.to}"</strong>
         }
       } else {
-        <small>"All {steps.size} moves are made"</small>
+        <small>
+          if steps.size == 1 { "The only move is made" } else { "All {steps.size} moves are made" }
+        </small>
         <strong>"Everyone is at their new desk"</strong>
       }
     </div>

@@ -8,13 +8,21 @@ pub view WrapUpButton(results: Results) {
   live unfinished =
     results.loops.filter(it => it.steps[it.steps.size - 1].number > results.moves_made)
   live is_mid_loop = @unfinished.any(it => it.steps[0].number <= results.moves_made)
+  live total = results.loops.sum(it => it.steps.size) + results.chains.sum(it => it.steps.size)
+  live moves_left = @total - results.moves_made
 
   fn wrap_up() {
     // allow(unchecked-edit): Moves are made as the manager watches. One during the question counts.
     seen = calls.Seen.of(results.moves_made)
-    if not @unfinished.is_empty() {
+    if @moves_left > 0 {
+      what = if results.chains.is_empty() {
+        @unfinished.size.with_noun("loop", "loops")
+      } else {
+        @moves_left.with_noun("move", "moves")
+      }
+
       is_sure = await dialog.confirm(
-        "Call off {@unfinished.size.with_noun("loop", "loops")}?",
+        "Call off {what}?",
         detail: "The people who haven't moved will keep their desks. This can't be undone.",
         accept: "Call off and wrap up",
         decline: "Keep going",
@@ -29,7 +37,7 @@ pub view WrapUpButton(results: Results) {
   if @is_mid_loop {
     <small class="muted wrap-up-hint">"Finish this loop first"</small>
   }
-  <button class.primary={@unfinished.is_empty()} disabled={@is_mid_loop} on.click={await wrap_up()}>
-    if @unfinished.is_empty() { "Wrap up" } else { "Wrap up early…" }
+  <button class.primary={@moves_left == 0} disabled={@is_mid_loop} on.click={await wrap_up()}>
+    if @moves_left == 0 { "Wrap up" } else { "Wrap up early…" }
   </button>
 }

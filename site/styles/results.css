@@ -7,6 +7,7 @@
 }
 
 .results-top .stats { grid-template-columns: repeat(3, auto) }
+.results-top .stats:has(> :nth-child(4)) { grid-template-columns: repeat(4, auto) }
 
 .outcome {
   display: grid;
@@ -141,7 +142,23 @@
 }
 
 .loop-diagram .loop-size { fill: var(--muted-foreground); font-size: 13px; font-weight: normal }
-.called-off .loop-diagram { opacity: 0.5 }
+.called-off :is(.loop-diagram, .chain-diagram) { opacity: 0.5 }
+
+.chain-summary { grid-area: 1 / 1 / 3; display: grid; align-content: start; gap: 0.75rem }
+.chain-summary p { margin: 0; font-size: 0.875rem }
+
+.chain-diagram {
+  display: flex;
+  flex-wrap: wrap;
+  align-items: center;
+  gap: 0.5rem 0.25rem;
+  color: var(--muted-foreground);
+}
+
+.chain-diagram .desk-chip { padding: 0.25rem 0.625rem; border-radius: 1rem }
+.chain-diagram .made { color: var(--primary-text); font-weight: 700 }
+.chain-diagram .mine .desk-chip { border-color: var(--foreground); outline: 1px solid var(--foreground) }
+.chain-diagram .offered { border: 1px dashed var(--primary-text) }
 
 @media print {
   /* A printed list is for the office wall, so it leaves out what's private. */
@@ -149,8 +166,9 @@
 }
 
 @media (max-width: 48rem) {
+  .results-top .stats:has(> :nth-child(4)) { grid-template-columns: repeat(2, 1fr) }
   .loop { grid-template-columns: 1fr }
-  .loop-diagram { grid-area: auto }
+  .loop-diagram, .chain-summary { grid-area: auto }
   .next-move { position: static; grid-template-columns: 1fr }
   .loop li { grid-template-columns: auto 1fr auto; padding-inline: 0.375rem }
   .step-number, .step-end { grid-row: span 2 }
