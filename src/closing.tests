@@ -1,6 +1,8 @@
 import calls { Edit }
 import tasks
+import server/private_rows { Private }
 import server/scenarios { TestClient, kill, start, wait }
+import ../share/schedule { Schedule }
 import ./main { play }
 import ./rankings { rank, reseat }
 import ./reshuffles { Cast, closing_in, latest_of, open_one, seated_cast }
@@ -120,4 +122,26 @@ test "someone who has left takes no part" {
     admin.send(Server.closing.close_now(id))
     expect move_list(di) == ""
   })
+}
+
+// Gives the two rows that a closing saves. Bo has ranked A, and E is on offer.
+fn saved_by_closing(anns_choices: List<Text>, seed: Seed) -> (Plan?, state.Reshuffle?) {
+  var db = State {}, tx = saved_state.fake_tx("", Moment.epoch(), 0)
+  for (desk, person) in [("a", "ann"), ("b", "bo"), ("c", "cy"), ("d", "di")] {
+    db.seats.put(desk, person)
+  }
+
+  schedule = Schedule { title: "Swap", closes_at: Moment.epoch() }
+  db.reshuffles.put("r", state.Reshuffle { schedule, spare_id: "s" })
+  db.offers.put("r", Set.of([Text("e")]))
+  db.rankings.put(("r", "ann"), Private("ann", Ranking { own_desk_id: "a", choices: anns_choices }))
+  db.rankings.put(("r", "bo"), Private("bo", Ranking { own_desk_id: "b", choices: ["a"] }))
+  close(edit db, edit tx, "r", seed)
+  (db.plans.get("r"), db.reshuffles.get("r"))
+}
+
+test "a closing saves no trace of the draw, or of a choice that someone didn't get" {
+  first = saved_by_closing(["e", "c"], Seed())
+  expect first.0?.moves.map(it => Text(it.to)) == ["e", "a"]
+  for _ in 0..50 { expect saved_by_closing(["e", "d"], Seed()) == first }
 }

@@ -15,7 +15,13 @@ type DeskTable = store.Table<Text, Desk, store.InMemory, DeskIndexes>
 pub data Owner { id: Text, name: Text }
 
 // `kept_for` is the only person who may be given an empty desk for now. Only a manager is told.
-pub data ListedDesk { key id: Text, details: Details, owner: Owner?, kept_for: Owner?, is_on_offer: Bool }
+pub data ListedDesk {
+  key id: Text,
+  details: Details,
+  owner: Owner?,
+  kept_for: Owner?,
+  is_on_offer: Bool,
+}
 
 pub fn owner_of(db: State, desk_id: Str) -> Owner? {
   db.seats.get(desk_id).map(id => named(db, id))
@@ -26,7 +32,13 @@ fn named(db: State, id: Str) -> Owner { Owner { id, name: account.name_of(db, id
 fn listed(db: State, id: Str, row: Desk, offered: Set<Text>, for_manager: Bool) -> ListedDesk {
   owner = owner_of(db, id)
   kept_for = if for_manager and owner is none { db.kept_for(id) } else { none }
-  ListedDesk { id, details: row.details, owner, kept_for: kept_for.map(it => named(db, it)), is_on_offer: owner is none and offered.has(id) }
+  ListedDesk {
+    id,
+    details: row.details,
+    owner,
+    kept_for: kept_for.map(it => named(db, it)),
+    is_on_offer: owner is none and offered.has(id),
+  }
 }
 
 // Gives the desks by area and then by name, with A2 before A10.

@@ -27,7 +27,12 @@ pub fn groups_in(gets: NewDesks, desks: [Text]) -> List<Group> {
 }
 
 // `takers` says who gets each desk.
-fn group_of(start: Str, gets: NewDesks, takers: Map<Text, Text>, edit ungrouped: Set<Text>) -> Group {
+fn group_of(
+  start: Str,
+  gets: NewDesks,
+  takers: Map<Text, Text>,
+  edit ungrouped: Set<Text>,
+) -> Group {
   var group: List<Text> = [start]
   ungrouped.swap_remove(start)
   while ungrouped.swap_remove(gets[group[group.size - 1]]) {

@@ -2,6 +2,7 @@
 // checks what each mover's inbox leaves them believing once the mail has caught up.
 import calls { Seen }
 import server/scenarios { TestClient, checkpoint, kill, set_peer, start, wait }
+import ./chains { loop_and_chain }
 import ./closing { results_for, steps_of }
 import ./main { play }
 import ./moving { two_loops }
@@ -16,7 +17,7 @@ type Relay = working | down
 type Event = tick(Count) | undo(Count) | pause | relay(Relay) | crash
 type Ending = still_moving | wrapped_up | next_one_opened
 
-data Day { events: List<Event>, ending: Ending } where events.size <= 12
+data Day { has_a_chain: Bool, events: List<Event>, ending: Ending } where events.size <= 12
 
 // Returns the results as they were when the day ended.
 fn run_day(admin: TestClient, id: Str, day: Day) -> Results {
@@ -43,8 +44,8 @@ fn run_day(admin: TestClient, id: Str, day: Day) -> Results {
   }
 
   if day.ending is not :still_moving {
-    // Each loop has three moves. To give up on one, a manager undoes it.
-    while made % 3 != 0 {
+    // Each loop has three moves. To give up on one, a manager undoes it. A chain can just stop.
+    while made % 3 != 0 and not (day.has_a_chain and made > 3) {
       admin.send(Server.moving.undo(id, made))
       made -= 1
     }
@@ -76,7 +77,7 @@ test "each mover's mail leaves them knowing where they stand" (day: Day) {
   set_time_limit(5m)
   play(() => {
     since = checkpoint()
-    (cast, id) = two_loops()
+    (cast, id) = if day.has_a_chain { loop_and_chain() } else { two_loops() }
     results = run_day(cast.admin, id, day)
     evening = checkpoint()
     set_peer("smtp", :ok, optional: true)

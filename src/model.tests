@@ -1,7 +1,7 @@
 // Runs generated reshuffles on the server, and on a plain model that's written from NOTES.md.
 import calls { Seen }
 import server/scenarios { TestClient, kill, start, wait }
-import ./closing { results_for }
+import ./closing { results_for, steps_of }
 import ./main { play }
 import ./moving
 import ./rankings { own_desk_id, rank, ranked_by, reseat }
@@ -21,6 +21,8 @@ table Desk | letter: Str {
   e        | "E"
   f        | "F"
   g        | "G"
+  h        | "H"
+  i        | "I"
   spare    | "S"
 }
 
@@ -39,25 +41,36 @@ type MovingStep = tick | tick_two | undo | crash
 // then reseated with no chance to edit their ranking again.
 //
 // Two desks start each year with an invitee. Withdrawing one is the only way to seat someone at a
-// desk that they ranked, so everyone tries to add those too.
+// desk that they ranked, so everyone tries to add those too. Ann and Cy also try for those on
+// offer.
 data Year {
+  offered: List<Desk>,
   first_choices: (Desk, Desk, Desk, Desk),
   reseated: List<Person>,
   steps: List<Step>,
   reseated_late: List<Person>,
   ending: Ending,
   moving: List<MovingStep>,
-} where reseated.size <= 2 and steps.size <= 10 and reseated_late.size <= 3 and moving.size <= 6
+}
+  where offered.size <= 4
+    and reseated.size <= 2
+    and steps.size <= 10
+    and reseated_late.size <= 3
+    and moving.size <= 6
 
 data Model {
   desks: List<Desk> = [:a, :b, :c, :d],
   rankings: List<(Desk, List<Desk>)> = [],  // each with the desk that it was made at
   first_owners: Map<Desk, Person> = Map(),
   invitees: Map<Desk, Text> = Map(),  // their accounts' ids
+  offered: List<Desk> = [],
 }
 
 fn Model.may_have(self, person: Person, desk: Desk) -> Bool {
-  desk != :spare and not @invitees.has(desk) and (@first_owners.get(desk) else person) == person
+  desk != :spare
+    and not @offered.has(desk)
+    and not @invitees.has(desk)
+    and (@first_owners.get(desk) else person) == person
 }
 
 fn Model.shown(self, person: Person) -> List<Desk> {
@@ -85,8 +98,8 @@ fn Model.take_step(edit self, step: Step) -> Bool {
   var made_at = if choices.is_empty() { own } else { @rankings[Int(person)].0 }
   match step {
     :add(_, desk) => {
-      is_occupied = @desks.has(desk) or @invitees.has(desk)
-      if made_at != own or desk == own or not is_occupied { return false }
+      can_be_had = @desks.has(desk) or @invitees.has(desk) or @offered.has(desk)
+      if made_at != own or desk == own or not can_be_had { return false }
       if not choices.has(desk) { choices.push(desk) }
     }
     :remove(_, desk) => choices.retain(it => it != desk)
@@ -98,8 +111,8 @@ fn Model.take_step(edit self, step: Step) -> Bool {
   true
 }
 
-// Gives each person's desk once every loop has swapped.
-fn Model.traded(self) -> List<Desk> {
+// Gives each person's desk once all the moves are made.
+fn Model.traded(self, draw: [Person]) -> List<Desk> {
   var counted = Rankings()
   for i, (made_at, choices) in @rankings {
     counted[@desks[i].name] = if made_at == @desks[i] {
@@ -109,8 +122,20 @@ fn Model.traded(self) -> List<Desk> {
     }
   }
 
-  gets = plain_new_desks(Market { draw: counted.keys(), rankings: counted, offered: Set() })
+  gets = plain_new_desks(Market {
+    rankings: counted,
+    offered: Set.of(@offered.map(it => Text(it.name))),
+    draw: draw.map(person => Text(@desks[Int(person)].name)),
+  })
+
   @desks.map(own => Desk.from_name(gets[own.name]) else never)
+}
+
+fn every_order(people: [Person]) -> List<List<Person>> {
+  if people.is_empty() { return [[]] }
+  people.flat_map(
+    first => every_order(people.filter(it => it != first)).map(rest => [first] + rest)
+  )
 }
 
 fn client(cast: Cast, person: Person) -> TestClient {
@@ -143,7 +168,18 @@ fn desks_now(cast: Cast) -> List<Desk> {
   listed = cast.admin.send(Server.desks.list())
   Person.all.map(person => {
     [own] = listed.filter(it => it.owner?.name == person.name) else panic("they have one desk")
-    Desk.all.first_where(it => it.letter == own.details.name) else never
+    desk_called(own.details.name)
+  })
+}
+
+fn desk_called(name: Str) -> Desk { Desk.all.first_where(it => it.letter == name) else never }
+
+// Gives each person's desk at the end of the server's list.
+fn desks_planned(cast: Cast, model: Model) -> List<Desk> {
+  steps = steps_of(results_for(cast.admin))
+  Person.all.map(person => {
+    arrival = steps.last_where(it => it.person == person.name) else return model.desks[Int(person)]
+    desk_called(arrival.to)
   })
 }
 
@@ -183,6 +219,10 @@ fn run_ranking(cast: Cast, id: Str, year: Year, edit model: Model) {
   for step in year.steps { compare_step(cast, id, step, edit model) }
   for i, person in Person.all {
     for desk in model.invitees.keys() { compare_step(cast, id, :add(person, desk), edit model) }
+    if person is :ann | :cy {
+      for desk in copy model.offered { compare_step(cast, id, :add(person, desk), edit model) }
+    }
+
     compare_step(cast, id, :add(person, model.desks[(i + 1) % 4]), edit model)
   }
 
@@ -207,8 +247,11 @@ fn compare_outcomes(cast: Cast, model: Model) {
 
 // Stops wherever the steps end, and then goes on only until the manager is allowed to wrap up.
 fn run_moving(cast: Cast, id: Str, year: Year, edit model: Model) {
-  (admin, traded) = (copy cast.admin, model.traded())
-  total = results_for(admin).loops.sum(it => it.steps.size)
+  (admin, traded) = (copy cast.admin, desks_planned(cast, model))
+
+  // Nobody can see the draw, so the list has to be that of one of the 24.
+  expect every_order(Person.all).any(draw => model.traded(draw) == traded)
+  total = steps_of(results_for(admin)).size
   expect (total == 0) == (traded == model.desks)
   if total == 0 { return }
 
@@ -251,11 +294,13 @@ test "two years of reshuffles go as a plain model says" (first: Year, second: Ye
   set_time_limit(5m)
   play(() => {
     cast = seated_cast()
-    cast.admin.send(Server.desks.add("F, G", "East", []))
+    cast.admin.send(Server.desks.add("F, G, H, I", "East", []))
     var model = Model {}
     for year in [copy first, copy second] {
       invite_two(cast, edit model)
-      id = open_one(cast.admin)
+      taken = Set.of(model.desks + model.invitees.keys() + [Desk.spare])
+      model.offered = year.offered.filter(it => not taken.has(it))
+      id = open_one(cast.admin, model.offered.map(it => it.letter).join(""))
       run_ranking(cast, id, year, edit model)
       if year.ending is :closed_after_a_crash { restart() }
       match year.ending {

@@ -192,7 +192,11 @@ pub fn opening_ignores_rankings(
 ) -> ProofOnly<Bool> fails nothing {
   claim result
 
-  a = tried(db, tx, (d, t) => reshuffles.open(staff, edit d, edit t, schedule, spare_id, offered_ids))
+  a = tried(
+    db,
+    tx,
+    (d, t) => reshuffles.open(staff, edit d, edit t, schedule, spare_id, offered_ids),
+  )
   b = tried(
     with_rankings(db, others),
     tx,

@@ -1,11 +1,13 @@
 // The proofs look at one call at a time, and leave out the closing, the accounts and the server
 // around the exports. These scenes run the whole server in two worlds, through each thing that can
 // become of a ranking. access.tests has the two plainest.
-import server/scenarios { anonymous }
+import server/scenarios { anonymous, checkpoint, wait }
 import server/two_worlds { Worlds }
 import ./closing { move_list }
 import ./main { play }
 import ./moving { tick_through }
+import ./notices { inbox }
+import ./offers { offering_cast }
 import ./rankings { own_desk_id, rank, ranked_by, reseat }
 import ./reshuffles { Cast, open_one, seated_cast }
 import ./seating { desk_id, id_of, invite_to, seating_chart }
@@ -121,5 +123,52 @@ test "others can tell how many have entered, but not who" {
     )
 
     reseat(admin, ann, "E")
+  })
+}
+
+// Ann gets E whatever her second choice is, and Bo then gets A.
+test "a chain gives away nothing about the choices that someone didn't get" {
+  set_time_limit(5m)
+  made = each(0, 1)
+  two_worlds.run(play, worlds => {
+    (Cast { admin, ann, bo, cy, di }, id) = offering_cast()
+    (own, c, d) = (desk_id(ann, "A"), desk_id(ann, "C"), desk_id(ann, "D"))
+    rank(ann, "E")
+    rank(bo, "A")
+    _ = worlds.secretly_either(
+      owner: ann,
+      outsiders: [admin, bo, cy, di],
+      () => ann.post_call(Server.rankings.change(id, own, :add(c))),
+      () => ann.post_call(Server.rankings.change(id, own, :add(d))),
+    )
+
+    admin.send(Server.closing.close_now(id))
+    expect move_list(admin) == "ann A>E, bo B>A"
+    if made > 0 {
+      tick_through(admin, id, made)
+      admin.send(Server.moving.wrap_up(id, Seen.of(made)))
+    }
+  })
+}
+
+// The two worlds above have the same draw, and their mail isn't compared.
+test "others are mailed the same, whatever the draw and the choices that someone didn't get" {
+  play(() => {
+    Cast { admin, ann, bo, .. } = seated_cast()
+    var first_mails = List<List<Text>>()
+    for round in 0..8 {
+      since = checkpoint()
+      id = open_one(admin, "E")
+      rank(ann, ["EC", "ED"][round % 2])
+      rank(bo, "A")
+      wait(1m)
+      admin.send(Server.closing.close_now(id))
+      wait(1m)
+      admin.send(Server.moving.wrap_up(id, Seen.of(0)))
+      wait(1m)
+      mails = ["bo", "cy", "di", "admin"].map(name => inbox(name, since))
+      if round == 0 { first_mails = copy mails }
+      expect mails == first_mails and mails.map(it => it.size) == [3, 2, 2, 0]
+    }
   })
 }

@@ -1,5 +1,8 @@
 #!/usr/bin/env python3
-"""Runs a whole reshuffle of 500 people through the built server, and checks every move."""
+"""Runs two whole reshuffles of 500 people through the built server, and checks every move.
+
+The first has nothing on offer, and the second has 100 empty desks.
+"""
 import concurrent.futures
 import datetime
 import http.client
@@ -12,6 +15,7 @@ import time
 
 PEOPLE = 500
 CHOICES = 8
+OFFERED = 100
 PASSWORD = "a-long-password"
 PORT = int(os.environ["PORT"])
 
@@ -55,12 +59,16 @@ def for_each(work, items):
         return list(pool.map(work, items))
 
 
+def desk_ids(admin):
+    return {desk["details"]["name"]: desk["id"] for desk in admin.call("desks/list")}
+
+
 def set_up_office(admin):
     """Seats each person at the desk that has their name, and returns the desks' ids by name."""
     for first in range(0, PEOPLE, 100):
         admin.call("desks/add", names=f"d{first} to d{first + 99}", area="Hall", features=[])
     admin.call("desks/add", names="spare", area="Hall", features=[])
-    ids = {desk["details"]["name"]: desk["id"] for desk in admin.call("desks/list")}
+    ids = desk_ids(admin)
 
     def invite(name):
         email = f"{name}@example.com"
@@ -83,36 +91,63 @@ def textbook_trades(rankings):
     return gets
 
 
-def reshuffle(admin, ids):
+def reshuffle(admin, ids, offered):
+    """Returns each person's ranking and new desk, by the name of their old desk."""
     tomorrow = datetime.datetime.now(datetime.timezone.utc) + datetime.timedelta(days=1)
     schedule = {"title": "The big one", "closes_at": tomorrow.strftime("%Y-%m-%dT%H:%M:%SZ")}
-    admin.call("reshuffles/open", schedule=schedule, spare_id=ids["spare"])
+    offered_ids = [ids[desk] for desk in offered]
+    admin.call("reshuffles/open", schedule=schedule, spare_id=ids["spare"], offered_ids=offered_ids)
     reshuffle_id = admin.call("reshuffles/latest")["id"]
 
-    names, rng = [name for name in ids if name != "spare"], random.Random(1)
-    rankings = {name: rng.sample([it for it in names if it != name], CHOICES) for name in names}
+    before, rng = seating(admin), random.Random(1)
+    desks = list(before) + offered
+    rankings = {own: rng.sample([it for it in desks if it != own], CHOICES) for own in before}
 
-    def rank(name):
-        person = signed_in(name)
-        basis = {"reshuffle_id": reshuffle_id, "own_desk_id": ids[name]}
-        for choice in rankings[name]:
+    def rank(own):
+        person = signed_in(before[own])
+        basis = {"reshuffle_id": reshuffle_id, "own_desk_id": ids[own]}
+        for choice in rankings[own]:
             person.call("rankings/change", step={"add": ids[choice]}, **basis)
 
-    for_each(rank, names)
+    for_each(rank, before)
     started = time.monotonic()
     admin.call("closing/close_now", id=reshuffle_id)
     print(f"Closing took {time.monotonic() - started:.2f} s.")
 
-    seats = {name: name for name in names}
-    for loop in admin.call("results/latest")["loops"]:
-        for step in loop["steps"]:
-            assert seats.pop(step["from"]) == step["person"] and step["to"] not in seats, step
-            seats[step["to"]] = step["person"]
-            admin.call("moving/tick", id=reshuffle_id, seen=step["number"])
+    results, seats = admin.call("results/latest"), dict(before)
+    assert all(chain["steps"][0]["to"] in offered for chain in results["chains"])
+    steps = [step for group in results["loops"] + results["chains"] for step in group["steps"]]
+    for step in steps:
+        assert seats.pop(step["from"]) == step["person"] and step["to"] not in seats, step
+        seats[step["to"]] = step["person"]
+        admin.call("moving/tick", id=reshuffle_id, seen=step["number"])
 
+    admin.call("moving/wrap_up", id=reshuffle_id, moves_made=len(steps))
+    assert seats == seating(admin)
+    desk_of = {person: desk for desk, person in seats.items()}
+    return rankings, {own: desk_of[person] for own, person in before.items()}
+
+
+def seating(admin):
     listed = [desk for desk in admin.call("desks/list") if desk.get("owner")]
-    assert seats == {desk["details"]["name"]: desk["owner"]["name"] for desk in listed}
-    assert seats == {desk: name for name, desk in textbook_trades(rankings).items()}
+    return {desk["details"]["name"]: desk["owner"]["name"] for desk in listed}
+
+
+def reshuffle_with_no_offer(admin, ids):
+    rankings, gets = reshuffle(admin, ids, [])
+    assert gets == textbook_trades(rankings)
+
+
+def reshuffle_with_an_offer(admin):
+    """The draw can't be seen, so this checks that nobody is worse off and no desk is wasted."""
+    offered = [f"e{number}" for number in range(OFFERED)]
+    admin.call("desks/add", names=", ".join(offered), area="Annex", features=[])
+    rankings, gets = reshuffle(admin, desk_ids(admin), offered)
+    taken = set(gets.values())
+    assert taken & set(offered)
+    for own, ranking in rankings.items():
+        order = ranking + [own]
+        assert gets[own] in order and taken.issuperset(order[:order.index(gets[own])]), own
 
 
 def main():
@@ -124,7 +159,8 @@ def main():
     try:
         find_in_log(r"listening on", 1)
         admin = signed_in("admin")
-        reshuffle(admin, set_up_office(admin))
+        reshuffle_with_no_offer(admin, set_up_office(admin))
+        reshuffle_with_an_offer(admin)
     finally:
         server.terminate()
         server.wait()

@@ -19,7 +19,9 @@ pub view ChainCard(
       if @made == steps.size {
         <span class="badge success">"Done"</span>
       } else if not is_moving {
-        <span class="badge">if @was_called_off { "Called off" } else { "Stopped partway" }</span>
+        <span class="badge">
+          if @was_called_off { "Called off" } else { "Stopped partway" }
+        </span>
       }
     </div>
     <div class="chain-summary">
@@ -41,7 +43,11 @@ pub view ChainCard(
 fn what_it_leaves(steps: [Step], made: Int, is_moving: Bool) -> Text {
   last_desk = steps[steps.size - 1].from
   if is_moving { return "It leaves {last_desk} empty." }
-  if made == 0 { "It would have left {last_desk} empty." } else { "It left {steps[made - 1].from} empty." }
+  if made == 0 {
+    "It would have left {last_desk} empty."
+  } else {
+    "It left {steps[made - 1].from} empty."
+  }
 }
 
 // A row of desks, with an arrow from each person's old desk to their new one.

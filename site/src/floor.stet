@@ -63,7 +63,11 @@ pub view DeskFace(listed: ListedDesk, my_id: Str = "", spare_id: Text? = none) {
       }
     </span>
   </span>
-  <span class="desk-owner" class.muted={listed.owner is none and not listed.is_on_offer} class.on-offer={listed.is_on_offer}>
+  <span
+    class="desk-owner"
+    class.muted={listed.owner is none and not listed.is_on_offer}
+    class.on-offer={listed.is_on_offer}
+  >
     if listed.owner is some(owner) {
       <Avatar name={owner.name} aria-hidden="true"/>
     } else {

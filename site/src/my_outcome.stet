@@ -2,7 +2,14 @@
 import icons { Icon }
 import ../../src/results { Outcome, Step }
 
-pub view MyOutcome(outcome: Outcome, my_steps: List<Step>, is_in_a_chain: Bool, had_offer: Bool, moves_made: Int, is_moving: Bool) {
+pub view MyOutcome(
+  outcome: Outcome,
+  my_steps: List<Step>,
+  is_in_a_chain: Bool,
+  had_offer: Bool,
+  moves_made: Int,
+  is_moving: Bool,
+) {
   live has_arrived = my_steps.all(step => step.number <= moves_made)
   live was_called_off = not is_moving and not @has_arrived
   live new_desk = if @was_called_off { none } else { outcome.new_desk }

@@ -47,7 +47,9 @@ pub view RankingBoard(me: Me, reshuffle: Summary, desks: List<ListedDesk>, saved
     </aside>
     <Floor desks={desks}>
       view tile(listed) {
-        if @own is some(own) and listed.id != own.id and (listed.owner is not none or listed.is_on_offer) {
+        if @own is some(own)
+            and listed.id != own.id
+            and (listed.owner is not none or listed.is_on_offer) {
           <ChoiceTile
             listed={listed}
             position={@choices.find(listed.id)}
