@@ -19,7 +19,19 @@ pub fn groups_in(gets: NewDesks, desks: [Text]) -> List<Group> {
 
   takers = Map.of(desks, own => (copy gets[own], copy own))
   var ungrouped = Set.of(desks), groups = List<Group>()
-  for start in desks {
+  for at, start in desks {
+    invariant are_apart(groups) and every group in groups { is_whole(group, gets) }
+    invariant every desk: Text {
+      ungrouped.has(desk) == (gets.has(desk) and not left_before(groups, groups.size, desk))
+    }
+
+    invariant every group in groups {
+      every desk in group { gets.has(desk) }
+    }
+
+    invariant splits_no_group(ungrouped, gets)
+    invariant every desk in desks[..at] { not ungrouped.has(desk) }
+
     if ungrouped.has(start) { groups.push(group_of(start, gets, takers, edit ungrouped)) }
   }
 
@@ -33,29 +45,80 @@ fn group_of(
   takers: Map<Text, Text>,
   edit ungrouped: Set<Text>,
 ) -> Group {
+  proved require every own, new in gets { takers.get(new) == own }
+  proved require every new, own in takers { gets.get(own) == new }
+  proved require ungrouped.has(start) and splits_no_group(ungrouped, gets)
+  proved require every desk in ungrouped { gets.has(desk) }
+  claim terminates
+  claim result.has(start) and has_no_repeats(result) and is_whole(result, gets)
+  claim is_taken_from(old ungrouped, ungrouped, result) and splits_no_group(ungrouped, gets)
+
   var group: List<Text> = [start]
   ungrouped.swap_remove(start)
   while ungrouped.swap_remove(gets[group[group.size - 1]]) {
+    invariant group.has(start) and has_no_repeats(group) and is_linked(group, gets)
+    invariant is_taken_from(old ungrouped, ungrouped, group)
+    decreases ungrouped.size
+
     group.push(copy gets[group[group.size - 1]])
   }
 
   // `start` may be partway along a chain.
   while takers.get(group[0]) is some(taker) and ungrouped.swap_remove(taker) {
+    invariant group.has(start) and has_no_repeats(group) and is_linked(group, gets)
+    invariant is_taken_from(old ungrouped, ungrouped, group)
+    invariant is_loop(group, gets) or not gets.has(gets[group[group.size - 1]])
+    decreases ungrouped.size
+
     group.insert(0, taker)
   }
 
   group
 }
 
+// ## Proofs
+
+// Nobody in one group has or gets a desk that someone in another has or gets.
+pub proof fn share_no_desk(groups: [Group], gets: NewDesks, turn: Int) {
+  require are_apart(groups) and gives_none_twice(gets) and 0 <= turn < groups.size
+  require every group in groups { is_whole(group, gets) }
+  claim every i, other in groups {
+    i == turn or every own in other {
+      not groups[turn].has(own) and gets.get(own) is some(new) and not groups[turn].has(new)
+    }
+  }
+
+  prove every i, other in groups {
+    i == turn or every own in other { not groups[turn].has(own) }
+  }
+
+  prove every own, new in gets {
+    if groups[turn].has(new) { groups[turn].has(own) }
+  }
+}
+
 // ## What the claims mean
 
 pub spec fn is_whole(group: Group, gets: NewDesks) -> Bool {
-  (every i in 1..group.size { gets.get(group[i - 1]) == group[i] })
-    and (is_loop(group, gets) or is_chain(group, gets))
+  is_linked(group, gets) and (is_loop(group, gets) or is_chain(group, gets))
+}
+
+spec fn is_linked(desks: [Text], gets: NewDesks) -> Bool {
+  every i in 1..desks.size { gets.get(desks[i - 1]) == desks[i] }
 }
 
 spec fn is_chain(group: Group, gets: NewDesks) -> Bool {
   gets.get(group[group.size - 1]) is some(end)
     and not gets.has(end)
     and every _, new in gets { new != group[0] }
+}
+
+spec fn splits_no_group(desks: Set<Text>, gets: NewDesks) -> Bool {
+  every own, new in gets { not gets.has(new) or desks.has(own) == desks.has(new) }
+}
+
+spec fn is_taken_from(before: Set<Text>, after: Set<Text>, taken: [Text]) -> Bool {
+  (every desk in taken { before.has(desk) }) and every desk: Text {
+    after.has(desk) == (before.has(desk) and not taken.has(desk))
+  }
 }

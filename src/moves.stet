@@ -2,7 +2,9 @@
 // waiting for someone else's desk, so one of them steps out to the spare desk first. A chain starts
 // at a desk on offer, which is empty already.
 import ./groups { Group, groups_in, is_loop, is_whole }
-import ./trading { Market, NewDesks, Rankings, could_be_had, has_no_repeats, next_in, trade }
+import ./trading {
+  Market, NewDesks, Rankings, could_be_had, has_no_repeats, is_given, next_in, trade,
+}
 
 // Who sits at each occupied desk.
 pub type Seats = Map<Text, Text>
@@ -40,7 +42,10 @@ pub fn plan(seats: Seats, market: Market, spare: Str) -> List<Move> {
   // Nobody would rather have a desk that could be had, and that ends empty.
   claim leaves_no_wanted_desk_empty(seats, market, result)
 
-  moves_for(trade(market).gets, seats, spare)
+  gets = trade(market).gets
+  moves = moves_for(gets, seats, spare)
+  proof nothing_is_wasted(seats, market, moves, gets)
+  moves
 }
 
 // This isn't given the rankings or the draw, so the order of the moves can't give them away.
@@ -61,20 +66,98 @@ fn moves_for(gets: NewDesks, seats: Seats, spare: Str) -> List<Move> {
 
   all_groups = groups_in(gets, seats.keys())
   var moves = List<Move>()
-  for group in all_groups {
-    if is_loop(group, gets) and group.size > 1 { add_loop(edit moves, group, seats, spare) }
+  spec var moved = List<Text>()
+  for turn, group in all_groups {
+    invariant can_be_followed(seats, moves) and stays_within(seats, moves, spare)
+    invariant is_safe_to_stop(seats, moves, gets, spare) and have_moved(seats, moves, gets, moved)
+    invariant every desk: Text { seats.has(desk) or sitter(seats, moves, desk) is none }
+    invariant every i, other in all_groups {
+      every own in other { moved.has(own) == (i < turn and is_loop(other, gets)) }
+    }
+
+    if not is_loop(group, gets) { continue }
+    if group.size > 1 { add_loop(edit moves, group, seats, spare) }
+    proof groups.share_no_desk(all_groups, gets, turn)
+    prove every i, own in group { gets.get(own) == next_in(group, i) }
+    prove has_arrived(seats, moves, group, gets)
+    prove every own, new in gets {
+      if group.has(new) { group.has(own) }
+    }
+
+    spec moved = moved + group
+    prove have_moved(seats, moves, gets, moved)
+    prove are_settled(seats, moves, gets)
   }
 
-  for group in all_groups {
-    if not is_loop(group, gets) { add_chain(edit moves, group, gets, seats) }
+  for turn, group in all_groups {
+    invariant can_be_followed(seats, moves)
+    invariant is_safe_to_stop(seats, moves, gets, spare) and have_moved(seats, moves, gets, moved)
+    invariant every move in moves {
+      move.to == spare or seats.has(move.to) or is_given(gets, move.to)
+    }
+
+    invariant every desk: Text {
+      seats.has(desk)
+        or sitter(seats, moves, desk) is none
+        or any own in moved { gets.get(own) == desk }
+    }
+
+    invariant every i, other in all_groups {
+      every own in other { moved.has(own) == (i < turn or is_loop(other, gets)) }
+    }
+
+    if is_loop(group, gets) { continue }
+    add_chain(edit moves, group, gets, seats, spare)
+    proof groups.share_no_desk(all_groups, gets, turn)
+    prove every own, new in gets {
+      if group.has(new) { group.has(own) }
+    }
+
+    spec moved = moved + group
   }
 
+  prove every own, _ in seats { moved.has(own) }
   moves
 }
 
 // This goes along the chain backward, since each person's new desk has to be left first.
-fn add_chain(edit moves: List<Move>, chain: Group, gets: NewDesks, seats: Seats) {
-  for own in reverse chain {
+fn add_chain(edit moves: List<Move>, chain: Group, gets: NewDesks, seats: Seats, spare: Str) {
+  proved require trading.gives_none_twice(gets)
+    and every desk: Text { seats.has(desk) == gets.has(desk) }
+  proved require has_no_repeats(chain) and is_whole(chain, gets) and not is_loop(chain, gets)
+  proved require can_be_followed(seats, moves) and is_waiting(seats, moves, chain)
+  proved require sitter(seats, moves, gets[chain[chain.size - 1]]) is none
+  proved require are_settled(seats, moves, gets) and is_safe_to_stop(seats, moves, gets, spare)
+  claim terminates
+  claim can_be_followed(seats, moves) and has_arrived(seats, moves, chain, gets)
+  claim is_safe_to_stop(seats, moves, gets, spare)
+  claim every move in moves { (old moves).has(move) or is_given(gets, move.to) }
+  claim every desk: Text {
+    chain.has(desk)
+      or desk == gets[chain[chain.size - 1]]
+      or sitter(seats, moves, desk) == sitter(seats, old moves, desk)
+  }
+
+  for i, own in reverse chain {
+    invariant can_be_followed(seats, moves)
+    invariant every waiting in 0..i {
+      sitter(seats, moves, chain[waiting]) == seats[chain[waiting]]
+    }
+
+    invariant every moved in i..chain.size {
+      sitter(seats, moves, gets[chain[moved]]) == seats[chain[moved]]
+    }
+
+    invariant i == 0 or sitter(seats, moves, gets[chain[i - 1]]) is none
+    invariant every desk: Text {
+      chain.has(desk)
+        or desk == gets[chain[chain.size - 1]]
+        or sitter(seats, moves, desk) == sitter(seats, old moves, desk)
+    }
+
+    invariant are_settled(seats, moves, gets) and is_safe_to_stop(seats, moves, gets, spare)
+    invariant every move in moves { (old moves).has(move) or is_given(gets, move.to) }
+
     add_move(edit moves, seats, Move { person: seats[own], from: own, to: gets[own] })
   }
 }
@@ -130,6 +213,23 @@ fn add_move(edit moves: List<Move>, seats: Seats, move: Move) {
   moves.push(move)
 }
 
+// ## Proofs
+
+proof fn nothing_is_wasted(seats: Seats, market: Market, moves: [Move], gets: NewDesks) {
+  require have_arrived(seats, moves, gets) and trading.wastes_no_desk(market, gets)
+  require every desk: Text { seats.has(desk) == gets.has(desk) }
+  claim leaves_no_wanted_desk_empty(seats, market, moves)
+
+  prove every desk: Text {
+    if is_given(gets, desk) { sitter(seats, moves, desk) is not none }
+  }
+
+  prove every own, person in seats {
+    sitter(seats, moves, gets[own]) == person
+      and wants_no_empty_desk(seats, market, moves, own, gets[own])
+  }
+}
+
 // ## What the claims mean
 
 // Who sits at a desk once these moves have been made.
@@ -158,15 +258,26 @@ spec fn nobody_is_worse_off(seats: Seats, rankings: Rankings, moves: [Move]) -> 
   }
 }
 
-// Nobody has ranked, above the desk that they end at, an empty one that was on offer or occupied.
 spec fn leaves_no_wanted_desk_empty(seats: Seats, market: Market, moves: [Move]) -> Bool {
   every own, person in seats {
     any reached: Text {
-      sitter(seats, moves, reached) == person and every better: Text {
-        if could_be_had(market, better) and trading.prefers(market.rankings, own, better, reached) {
-          sitter(seats, moves, better) is not none
-        }
-      }
+      sitter(seats, moves, reached) == person
+        and wants_no_empty_desk(seats, market, moves, own, reached)
+    }
+  }
+}
+
+// The owner of `own` hasn't ranked, above `reached`, an empty desk that was on offer or occupied.
+spec fn wants_no_empty_desk(
+  seats: Seats,
+  market: Market,
+  moves: [Move],
+  own: Text,
+  reached: Text,
+) -> Bool {
+  every better: Text {
+    if could_be_had(market, better) and trading.prefers(market.rankings, own, better, reached) {
+      sitter(seats, moves, better) is not none
     }
   }
 }
@@ -175,14 +286,32 @@ spec fn stays_within(seats: Seats, moves: [Move], spare: Str) -> Bool {
   every move in moves { move.to == spare or seats.has(move.to) }
 }
 
-spec fn is_given(gets: NewDesks, desk: Str) -> Bool {
-  any _, new in gets { new == desk }
-}
-
 spec fn have_arrived(seats: Seats, moves: [Move], gets: NewDesks) -> Bool {
   every own, person in seats {
     gets.get(own) is some(new) and sitter(seats, moves, new) == person
   }
+}
+
+// Those in `moved` are at their new desks, and the others at their old ones.
+spec fn have_moved(seats: Seats, moves: [Move], gets: NewDesks, moved: [Text]) -> Bool {
+  every own, person in seats {
+    gets.get(own) is some(new)
+      and if moved.has(own) {
+        sitter(seats, moves, new) == person
+      } else {
+        sitter(seats, moves, own) == person
+      }
+  }
+}
+
+spec fn has_arrived(seats: Seats, moves: [Move], group: Group, gets: NewDesks) -> Bool {
+  every own in group {
+    gets.get(own) is some(new) and sitter(seats, moves, new) == seats.get(own)
+  }
+}
+
+spec fn is_waiting(seats: Seats, moves: [Move], group: Group) -> Bool {
+  every own in group { seats.has(own) and sitter(seats, moves, own) == seats[own] }
 }
 
 // Whenever the spare is empty, everyone is at their old desk or their new one.

@@ -180,7 +180,7 @@ pub fn canceling_ignores_rankings(
   both.change_alike((d, t) => reshuffles.cancel(staff, edit d, edit t, id))
 }
 
-// The same for opening a reshuffle, whose proof needs two steps.
+// The same for opening a reshuffle, whose proof needs steps.
 pub fn opening_ignores_rankings(
   db: State,
   others: SavedRankings,
@@ -192,6 +192,7 @@ pub fn opening_ignores_rankings(
 ) -> ProofOnly<Bool> fails nothing {
   claim result
 
+  proof maps_go_by_entries()
   a = tried(
     db,
     tx,
@@ -204,6 +205,7 @@ pub fn opening_ignores_rankings(
   )
   prove identical(a.outcome, b.outcome)
   prove identical(a.db.reshuffles, b.db.reshuffles)
+  prove identical(a.db.offers, b.db.offers)
   b_but_for_rankings = with_rankings(b.db, a.db.rankings)
   proof_only(identical(a.outcome, b.outcome) and identical(a.db, b_but_for_rankings))
 }

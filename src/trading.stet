@@ -32,19 +32,50 @@ pub fn trade(market: Market) -> Trades {
   var waiting = Set.of(market.rankings.keys()), desks = waiting.union(market.offered)
   var trades = Trades { gets: NewDesks(), loops: [] }
   while not waiting.is_empty() {
+    invariant is_partway(market, trades, waiting, desks)
+    invariant follows_the_pointing(market, trades) and is_top_trading(market, trades)
     decreases waiting.size
 
     earliest = market.draw.first_where(own => waiting.has(own)) else never
     left = Remaining { rankings: market.rankings, waiting, desks, earliest }
     found = loop_from(earliest, left)
     given = found.map(own => left.favorite(own))
-    for i, own in found { trades.gets[own] = given[i] }
+    spec before = trades
+    trades.add(found, given)
+    prove every own in found { trades.gets.get(own) == left.favorite(own) }
+    prove leaves_nobody_worse_off(market.rankings, trades.gets)
+    prove is_next_turn(market, before, trades, waiting, desks, earliest, found)
+    proof still_pointing(market, before, trades, waiting, desks, earliest, found)
+    proof still_top_trading(market, before, trades, waiting, desks, earliest, found)
+    proof still_one_each(market, before, trades, waiting, desks, earliest, found)
+    prove every new in given { not waiting.has(new) or found.has(new) }
     remove_each(edit waiting, found)
     remove_each(edit desks, given)
-    trades.loops.push(found)
+    prove are_apart(trades.loops)
+    prove every own: Text {
+      trades.gets.has(own) == left_before(trades.loops, trades.loops.size, own)
+    }
+
+    prove every own in waiting { not given.has(own) }
   }
 
   trades
+}
+
+fn Trades.add(edit self, found: Loop, given: [Text]) {
+  proved require has_no_repeats(found) and given.size == found.size
+  proved require every own in found { not @gets.has(own) }
+  claim @loops == old @loops + [found]
+  claim every i, own in found { @gets.get(own) == given[i] }
+  claim every own: Text { found.has(own) or @gets.get(own) == (old @gets).get(own) }
+  claim every desk: Text {
+    is_given(@gets, desk) == (is_given(old @gets, desk) or given.has(desk))
+  }
+
+  for i, own in found { @gets[own] = given[i] }
+  prove every own, new in old @gets { @gets.get(own) == new }
+  prove every i, new in given { @gets.get(found[i]) == new }
+  @loops.push(found)
 }
 
 // `waiting` are the people who remain, and `desks` are theirs and the free ones.
@@ -58,6 +89,8 @@ data Remaining {
 // Someone points at their own desk once all that they ranked have gone.
 fn Remaining.favorite(self, own: Str) -> Text {
   proved require @rankings.has(own)
+  claim result == own or (@desks.has(result) and @rankings[own].has(result))
+  claim every better in @desks { not prefers(@rankings, own, better, result) }
 
   @rankings[own].first_where(choice => @desks.has(choice)) else own
 }
@@ -115,6 +148,105 @@ fn remove_each(edit remaining: Set<Text>, found: [Text]) {
 }
 
 // ## Proofs
+
+// What's true between two loops.
+spec fn is_partway(market: Market, trades: Trades, waiting: Set<Text>, desks: Set<Text>) -> Bool {
+  are_apart(trades.loops)
+    and (every own: Text {
+      trades.gets.has(own) == left_before(trades.loops, trades.loops.size, own)
+    })
+    and (every own: Text {
+      waiting.has(own) == (market.rankings.has(own) and not trades.gets.has(own))
+    })
+    and (every own, new in trades.gets { market.rankings.has(own) and could_be_had(market, new) })
+    and (every desk: Text {
+      desks.has(desk) == (could_be_had(market, desk) and not is_given(trades.gets, desk))
+    })
+    and (every own in waiting { desks.has(own) })
+    and gives_none_twice(trades.gets)
+    and leaves_nobody_worse_off(market.rankings, trades.gets)
+}
+
+// `after` has one more loop than `before`, which is `found`.
+spec fn is_next_turn(
+  market: Market,
+  before: Trades,
+  after: Trades,
+  waiting: Set<Text>,
+  desks: Set<Text>,
+  earliest: Text,
+  found: Loop,
+) -> Bool {
+  is_partway(market, before, waiting, desks)
+    and is_earliest(market, before.loops, before.loops.size, earliest)
+    and after.loops == before.loops + [found]
+    and has_no_repeats(found)
+    and (every own: Text {
+      found.has(own) or after.gets.get(own) == before.gets.get(own)
+    })
+    and every i, own in found {
+      waiting.has(own)
+        and after.gets.get(own) is some(new)
+        and desks.has(new)
+        and next_in(found, i) == (if waiting.has(new) { new } else { earliest })
+        and every better in desks { not prefers(market.rankings, own, better, new) }
+    }
+}
+
+proof fn still_pointing(
+  market: Market,
+  before: Trades,
+  after: Trades,
+  waiting: Set<Text>,
+  desks: Set<Text>,
+  earliest: Text,
+  found: Loop,
+) {
+  require is_next_turn(market, before, after, waiting, desks, earliest, found)
+  require follows_the_pointing(market, before)
+  claim follows_the_pointing(market, after)
+}
+
+proof fn still_top_trading(
+  market: Market,
+  before: Trades,
+  after: Trades,
+  waiting: Set<Text>,
+  desks: Set<Text>,
+  earliest: Text,
+  found: Loop,
+) {
+  require is_next_turn(market, before, after, waiting, desks, earliest, found)
+  require is_top_trading(market, before)
+  claim is_top_trading(market, after)
+
+  prove every turn in 0..=before.loops.size {
+    every desk: Text {
+      if given_before(before, turn, desk) { given_before(after, turn, desk) }
+    }
+  }
+
+  prove every own in found {
+    after.gets.get(own) is some(new) and every better: Text {
+      if could_be_had(market, better) and prefers(market.rankings, own, better, new) {
+        given_before(before, before.loops.size, better)
+      }
+    }
+  }
+}
+
+proof fn still_one_each(
+  market: Market,
+  before: Trades,
+  after: Trades,
+  waiting: Set<Text>,
+  desks: Set<Text>,
+  earliest: Text,
+  found: Loop,
+) {
+  require is_next_turn(market, before, after, waiting, desks, earliest, found)
+  claim gives_none_twice(after.gets)
+}
 
 // No group of people could all have done better by trading among themselves.
 pub proof fn no_group_does_better(market: Market, trades: Trades, group: Set<Text>, member: Text) {
@@ -186,6 +318,10 @@ pub spec fn could_be_had(market: Market, desk: Str) -> Bool {
   market.rankings.has(desk) or market.offered.has(desk)
 }
 
+pub spec fn is_given(gets: NewDesks, desk: Str) -> Bool {
+  any _, new in gets { new == desk }
+}
+
 spec fn given_before(trades: Trades, turn: Int, desk: Str) -> Bool {
   any own, new in trades.gets { new == desk and left_before(trades.loops, turn, own) }
 }
@@ -253,7 +389,7 @@ pub spec fn wastes_no_desk(market: Market, gets: NewDesks) -> Bool {
   every own, new in gets {
     every better: Text {
       if could_be_had(market, better) and prefers(market.rankings, own, better, new) {
-        any _, theirs in gets { theirs == better }
+        is_given(gets, better)
       }
     }
   }
