@@ -31,7 +31,7 @@ None.
 - A ranking lists only desks that its author would take over their own. Someone who ranks nothing hasn't entered, and keeps their desk.
 - If I'm reseated after I've ranked, my ranking is on hold until I confirm it for my new desk, and I can't add to it meanwhile. If I don't confirm, I stay put. If the new desk is one that I ranked, only those above it are kept, and if there are none, I have nothing to confirm.
 - Only an occupied desk or one on offer can be ranked. Any other that's empty at closing, even a kept one, is skipped.
-- On opening, the manager picks which empty desks are on offer: none at first, or all in one go. The spare, an occupied desk or one that isn't there is refused, and nothing opens. A desk that's picked twice counts once.
+- On opening, the manager picks which empty desks are on offer: none at first, or all in one go. The spare, an occupied desk or one that isn't there is refused, and nothing opens.
 - The offer can't be changed, and ends with its reshuffle. One that was opened by an earlier release has nothing on offer. While ranking is open, nobody can be seated at or invited to a desk on offer.
 - The floor marks a desk as on offer for as long as it's empty and its reshuffle is under way. The opening mail says how many are, if any, and the ranking page then explains the draw.
 - While ranking is open, a desk is kept for the first person who has it, at the opening or later, even if they're disabled. It can be freed and given back to them, and one person may have several kept. That ends at the closing or a cancellation, or for an invitee's desks, when their invitation is withdrawn. A desk that has been empty since the opening can go to anyone, unless it's the spare or on offer.

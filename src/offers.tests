@@ -40,8 +40,9 @@ test "the spare, an occupied desk or one that isn't there can't be offered, and 
     expect open_one(admin, "ES") fails e and e.message == "S is the spare, so it can't be offered."
     expect open_one(admin, "AE") fails e
       and e.message == "Only an empty desk can be offered, and someone sits at A."
-    expect admin.send(Server.reshuffles.open(closing_in(1h), desk_id(admin, "S"), ["gone"])) fails e
-      and e.message == "One of the desks to offer has been removed."
+    expect admin.send(
+      Server.reshuffles.open(closing_in(1h), desk_id(admin, "S"), Set.of([Text("gone")]))
+    ) fails e and e.message == "One of the desks to offer has been removed."
     wait(1m)
     expect admin.send(Server.reshuffles.latest()) is none and inbox("ann", since) == []
   })
@@ -53,7 +54,7 @@ test "the opening mail says how many desks are on offer, if any" {
     (picked, shown, sentence) = each(
       ("", "", ""),
       ("E", "E", " 1 empty desk is on offer."),
-      ("FEF", "EF", " 2 empty desks are on offer."),
+      ("FE", "EF", " 2 empty desks are on offer."),
     )
     _ = open_one(admin, picked)
     wait(1m)
@@ -92,7 +93,7 @@ test "a desk that's offered just as someone is seated there is either on offer o
     (admin, xi) = (roomy_cast().admin, joined("xi"))
     (e, spare) = (desk_id(admin, "E"), desk_id(admin, "S"))
     racing = [
-      Server.reshuffles.open(closing_in(1h), spare, [copy e]),
+      Server.reshuffles.open(closing_in(1h), spare, Set.of([copy e])),
       Server.seating.seat(e, id_of(xi), none),
     ]
     simulate(only: [], () => {

@@ -188,11 +188,10 @@ pub fn opening_ignores_rankings(
   staff: Staff,
   schedule: Schedule,
   spare_id: Text,
-  offered_ids: List<Text>,
+  offered_ids: Set<Text>,
 ) -> ProofOnly<Bool> fails nothing {
   claim result
 
-  proof maps_go_by_entries()
   a = tried(
     db,
     tx,

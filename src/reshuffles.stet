@@ -29,7 +29,7 @@ export mutation open(
   edit tx: Tx,
   schedule: Schedule,
   spare_id: Text,
-  offered_ids: List<Text> = [],
+  offered_ids: Set<Text> = Set(),
 ) {
   if db.under_way() is some((_, other)) {
     fail calls.invalid("“{other.schedule.title}” is still under way.")
@@ -41,10 +41,10 @@ export mutation open(
     fail calls.invalid("The spare has to be empty, and someone sits at {name}.", field: "spare_id")
   }
 
-  check_may_offer(db, offered_ids, spare_id)
+  check_may_offer(db, offered_ids.keys(), spare_id)
   id = tx.new_id()
   db.reshuffles.insert(id, Reshuffle { schedule, spare_id })
-  db.offers.put(id, Set.of(offered_ids))
+  db.offers.put(id, offered_ids)
   notices.tell_everyone(db, edit tx, id, :opened)
 }
 

@@ -24,7 +24,7 @@ pub fn closing_in(time: Duration) -> Schedule {
 
 // Opens a reshuffle that closes in an hour, and returns its id. Each letter is a desk to offer.
 pub fn open_one(admin: TestClient, offered: Str = "") -> Text {
-  offered_ids = offered.bytes.map(letter => desk_id(admin, "{Char(letter)}"))
+  offered_ids = Set.of(offered.bytes.map(letter => desk_id(admin, "{Char(letter)}")))
   admin.send(Server.reshuffles.open(closing_in(1h), desk_id(admin, "S"), offered_ids))
   latest_of(admin).id
 }
