@@ -43,9 +43,18 @@ pub fn plan(seats: Seats, market: Market, spare: Str) -> List<Move> {
   claim leaves_no_wanted_desk_empty(seats, market, result)
 
   gets = trade(market).gets
-  moves = moves_for(gets, seats, spare)
+  moves = moves_for(in_desk_order(gets, seats), seats, spare)
+  prove have_arrived(seats, moves, gets) and is_safe_to_stop(seats, moves, gets, spare)
   proof nothing_is_wasted(seats, market, moves, gets)
   moves
+}
+
+// The order in which people got their desks would give away the draw, and other choices.
+fn in_desk_order(gets: NewDesks, seats: Seats) -> NewDesks {
+  proved require every desk: Text { seats.has(desk) == gets.has(desk) }
+  claim result.keys() == seats.keys() and every desk: Text { result.get(desk) == gets.get(desk) }
+
+  Map.of(seats.keys(), own => (own, copy gets[own]))
 }
 
 // This isn't given the rankings or the draw, so the order of the moves can't give them away.
@@ -214,6 +223,21 @@ fn add_move(edit moves: List<Move>, seats: Seats, move: Move) {
 }
 
 // ## Proofs
+
+// Whatever the rankings and the draw, the list is the same if everyone gets the same desk.
+pub proof fn shows_only_who_gets_which_desk(seats: Seats, a: Market, b: Market, spare: Text) {
+  require trading.is_valid(a) and not could_be_had(a, spare)
+  require trading.is_valid(b) and not could_be_had(b, spare)
+  require every desk: Text {
+    a.rankings.has(desk) == seats.has(desk) and b.rankings.has(desk) == seats.has(desk)
+  }
+
+  require every own: Text { trade(a).gets.get(own) == trade(b).gets.get(own) }
+  claim plan(seats, a, spare) == plan(seats, b, spare)
+
+  maps_go_by_entries()
+  prove identical(in_desk_order(trade(a).gets, seats), in_desk_order(trade(b).gets, seats))
+}
 
 proof fn nothing_is_wasted(seats: Seats, market: Market, moves: [Move], gets: NewDesks) {
   require have_arrived(seats, moves, gets) and trading.wastes_no_desk(market, gets)
