@@ -36,7 +36,7 @@ None.
 - The floor marks a desk as on offer for as long as it's empty and its reshuffle is under way. The opening mail says how many are, if any, and the ranking page then explains the draw.
 - While ranking is open, a desk is kept for the first person who has it, at the opening or later, even if they're disabled. It can be freed and given back to them, and one person may have several kept. That ends at the closing or a cancellation, or for an invitee's desks, when their invitation is withdrawn. A desk that has been empty since the opening can go to anyone, unless it's the spare or on offer.
 - The spare is an empty desk that the manager picks on opening, and can't be changed. Nobody can be seated there while ranking is open.
-- The move list has the loops first and then the chains, each whole, and each kind in the order in which their movers' desks were added. A chain starts with a move to a desk on offer, may be just that move, never uses the spare, and leaves its last mover's desk empty.
+- The move list has the loops first and then the chains, each whole, and within each kind, the one with the oldest occupied desk comes first. A chain starts with a move to a desk on offer, may be just that move, never uses the spare, and leaves its last mover's desk empty.
 - Moves are ticked off strictly in order, and each tick updates who sits where. Nothing else changes the seating until the reshuffle is wrapped up.
 - A manager can wrap up whenever the spare is empty, so partway through a chain but never through a loop. Those who have moved stay where they are, and only they count as having got a better desk. The other moves are called off.
 - Disabling someone frees their desk, unless the moves are under way. A manager then ticks off their moves, and frees the desk afterward.
@@ -45,5 +45,5 @@ None.
 - Disabled people get no mail, and one that's no longer true when it's sent is dropped. The three above are dropped for someone who has no desk by then. Those about the time and the desk are dropped once ranking is over, and the one about the time also if it has been put back to what it was, or later. The one about a cancellation is dropped for someone on a later move list.
 - While the relay is down, each person has at most one mail to come about the time, one about their desk, and one for each title that was canceled.
 - No two desks have the same name, ignoring case.
-- The owner has decided that the move list and the live count of entrants are fine as they are. The list shows that each mover ranked their new desk, and in a very small office the count can show who entered.
+- The owner has decided that the move list and the live count of entrants are fine as they are. The list shows that each mover ranked their new desk, and that nobody's counted ranking put a desk that could be had and ends empty above what they got. In a very small office the count can show who entered.
 - The owner has decided that undoing stays unlimited, though each tick and undo mails the next mover.

@@ -75,7 +75,7 @@ fn moves_for(gets: NewDesks, seats: Seats, spare: Str) -> List<Move> {
 
   all_groups = groups_in(gets, seats.keys())
   var moves = List<Move>()
-  spec var moved = List<Text>()
+  spec var moved = List<Text>()  // only for the proof
   for turn, group in all_groups {
     invariant can_be_followed(seats, moves) and stays_within(seats, moves, spare)
     invariant is_safe_to_stop(seats, moves, gets, spare) and have_moved(seats, moves, gets, moved)

@@ -42,6 +42,7 @@ pub fn trade(market: Market) -> Trades {
     given = found.map(own => left.favorite(own))
     spec before = trades
     trades.add(found, given)
+
     prove every own in found { trades.gets.get(own) == left.favorite(own) }
     prove leaves_nobody_worse_off(market.rankings, trades.gets)
     prove is_next_turn(market, before, trades, waiting, desks, earliest, found)
@@ -49,6 +50,7 @@ pub fn trade(market: Market) -> Trades {
     proof still_top_trading(market, before, trades, waiting, desks, earliest, found)
     proof still_one_each(market, before, trades, waiting, desks, earliest, found)
     prove every new in given { not waiting.has(new) or found.has(new) }
+
     remove_each(edit waiting, found)
     remove_each(edit desks, given)
     prove are_apart(trades.loops)
