@@ -146,6 +146,22 @@ test "a picked desk that's then made the spare isn't offered" with test_tabs {
   })
 }
 
+test "a manager is told if a desk is taken while their offer is on its way" with test_tabs {
+  play(() => {
+    Cast { admin, ann, .. } = roomy_cast()
+    tab = admin.open_tab("/")
+    tab.click("Open a reshuffle")
+    tab.click("Offer all 2")
+    tab.set_network(:offline)
+    tab.click("Open ranking")
+    reseat(admin, ann, "F")
+    tab.set_network(:ok)
+    wait(20s)
+    expect tab.is_visible("Only an empty desk can be offered, and someone sits at F.")
+    expect admin.send(Server.reshuffles.latest()) is none
+  })
+}
+
 test "everyone sees the offer, and ranks it like any other desk" with test_tabs {
   play(() => {
     (Cast { admin, ann, .. }, id) = offering_cast()
