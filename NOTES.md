@@ -1,7 +1,7 @@
 # Notes
 
 ## Open questions
-None.
+- Should a newcomer be able to have the desk that a finished chain left empty, before the wrap-up? Today they can't, since moves can be undone without limit, and an undo would send its last mover back to an occupied desk (rules 3 and 4). Allowing it would mean refusing that undo.
 
 ## Rules that always hold
 1. Everyone keeps their desk, or gets one that they ranked above it, wherever the reshuffle is wrapped up.
@@ -16,6 +16,8 @@ None.
 10. No desk goes to waste: once all the moves are made, nobody whose ranking counted has ranked, above the desk that they end at, an empty one that was on offer or that a mover left.
 11. The draw is a random order of everyone with a desk at closing. Every order is equally likely, afresh for each reshuffle, and nobody can choose or see it, then or later.
 12. Nothing that anyone is shown or mailed tells of the draw or another's ranking, beyond who gets which desk and the count of entrants. That goes for the order and grouping of the moves too.
+13. Seating, moving or freeing a newcomer changes nobody else's desk, and neither the move list nor whose turn it is. A newcomer is anyone who had no desk when ranking closed, even if they had one earlier and ranked from it.
+14. Only a manager can give a newcomer a desk, or take it away.
 
 ## Who may do what
 | Who | May |
@@ -37,9 +39,11 @@ None.
 - While ranking is open, a desk is kept for the first person who has it, at the opening or later, even if they're disabled. It can be freed and given back to them, and one person may have several kept. That ends at the closing or a cancellation, or for an invitee's desks, when their invitation is withdrawn. A desk that has been empty since the opening can go to anyone, unless it's the spare or on offer.
 - The spare is an empty desk that the manager picks on opening, and can't be changed. Nobody can be seated there while ranking is open.
 - The move list has the loops first and then the chains, each whole, and within each kind, the one with the oldest occupied desk comes first. A chain starts with a move to a desk on offer, may be just that move, never uses the spare, and leaves its last mover's desk empty.
-- Moves are ticked off strictly in order, and each tick updates who sits where. Nothing else changes the seating until the reshuffle is wrapped up.
+- Moves are ticked off strictly in order, and each tick updates who sits where. Until the wrap-up, nothing else changes the desk of anyone who had one at the closing, whether they move or not, and their invitation can't be withdrawn.
+- While people are moving, a manager can seat a newcomer at an empty desk, invite one to it, move them to another, or free theirs. That includes a desk that was kept, on offer or added since. It leaves out the spare, even if no move uses it, and every desk that a move goes to or from, even a move that's been made. A refusal names the desk or the person, and says why.
+- A seated newcomer sees the floor and the move list, has no result, and isn't counted in the results or the history. Seating them sends no mail but an invitation. They keep their desk after any wrap-up.
 - A manager can wrap up whenever the spare is empty, so partway through a chain but never through a loop. Those who have moved stay where they are, and only they count as having got a better desk. The other moves are called off.
-- Disabling someone frees their desk, unless the moves are under way. A manager then ticks off their moves, and frees the desk afterward.
+- Disabling someone frees their desk, unless the moves are under way and they had a desk at the closing. A manager then ticks off their moves, and frees the desk afterward.
 - Everyone with a desk is emailed when ranking opens and when it closes, and each mover when it's their turn, when an undo takes that back, and if their move is called off.
 - Everyone with a desk is also emailed when the closing time is brought forward, and when a reshuffle is canceled. Anyone who is seated or reseated while ranking is open is emailed their desk, even one that they had before. A later time, a new title or a freed desk sends nothing.
 - Disabled people get no mail, and one that's no longer true when it's sent is dropped. The three above are dropped for someone who has no desk by then. Those about the time and the desk are dropped once ranking is over, and the one about the time also if it has been put back to what it was, or later. The one about a cancellation is dropped for someone on a later move list.
