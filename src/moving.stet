@@ -54,7 +54,7 @@ export mutation wrap_up(_: Staff, edit db: State, edit tx: Tx, id: Text, moves_m
 
 fn make(edit db: State, move: Move) {
   if db.seats.get(move.from) != move.person or db.seats.has(move.to) {
-    panic("the list can be followed, and nothing else changes the seating meanwhile")
+    panic("the list can be followed, and nobody else is given a desk that's on it")
   }
 
   db.seats.remove(move.from)

@@ -108,7 +108,7 @@ test "a manager can wrap up between loops, but not within one" {
   })
 }
 
-test "nothing else changes the seating while people are moving" {
+test "nothing else changes the seat of anyone who had a desk at the closing" {
   play(() => {
     (Cast { admin, bo, di, .. }, id) = moving_cast()
     (bo_id, owner) = (id_of(bo), Owner { id: id_of(di), name: "di" })

@@ -87,8 +87,8 @@ Invitation is backend.Change {
 // Removes someone who hasn't accepted, which ends their link and frees their address and desks.
 export mutation withdraw(staff: Staff, edit db: State, edit tx: Tx, id: Text) {
   members.withdraw_invitation(edit tx, id, members.as_staff(staff), database)
+  seating.forget(edit db, id)  // A refusal needs their name.
   db.names.remove(id)
-  seating.forget(edit db, id)
 }
 
 export mutation set_role(staff: Staff, edit _db: State, edit tx: Tx, id: Text, role: Role) {
@@ -97,7 +97,7 @@ export mutation set_role(staff: Staff, edit _db: State, edit tx: Tx, id: Text, r
 }
 
 // For someone who has left. They're signed out and can't sign in, and their desk is freed unless
-// the moves are under way.
+// it's locked for the moves.
 export mutation set_disabled(
   staff: Staff,
   edit db: State,
@@ -107,7 +107,7 @@ export mutation set_disabled(
 ) {
   if is_disabled {
     members.disable(edit tx, id, members.as_staff(staff), database)
-    if not db.is_moving() { seating.release(edit db, id) }
+    if not db.locked().people.has(id) { seating.release(edit db, id) }
   } else {
     members.enable(edit tx, id, members.as_staff(staff), database)
   }

@@ -74,20 +74,41 @@ pub fn needs_no_manager(before: State, after: State, user_id: Str, now: Moment) 
   })
 }
 
+// `seats_follow_the_moves` says what such a change does to the seating.
+pub fn is_a_move_or_an_undo(before: State, after: State) -> Bool {
+  (id, was) = before.under_way() else return false
+  was.phase is :moving and after.reshuffles.get(id)?.moves_made != was.moves_made
+}
+
 pub fn seats_follow_the_moves(before: State, after: State) -> Bool {
   (id, was) = before.under_way() else return true
   if was.phase != :moving { return true }
   changed = after.reshuffles.get(id) else return false
   if changed.phase != :moving and after.seats.has(was.spare_id) { return false }
-  if changed.moves_made == was.moves_made { return seats_are_unchanged(before, after) }
+  if changed.moves_made == was.moves_made {
+    return seats_are_unchanged(before, after)
+      or (changed.phase is :moving and only_newcomers_change(before, after, id, was.spare_id))
+  }
 
   move = recorded_move(before, id, was.moves_made, changed.moves_made) else return false
-  after.seats.get(move.to) == move.person
+  before.seats.get(move.from) == move.person
+    and after.seats.get(move.to) == move.person
     and not after.seats.has(move.from)
     and after.seats.all_changes(
       before.seats,
       (desk_id, _, _) => desk_id == move.from or desk_id == move.to,
     )
+}
+
+// Whoever gets or loses a desk had none at the closing, and isn't put in the way of a move, an undo
+// or the wrap-up.
+fn only_newcomers_change(before: State, after: State, reshuffle_id: Str, spare_id: Str) -> Bool {
+  plan = before.plans.get(reshuffle_id) else return false
+  after.seats.all_changes(before.seats, (desk_id, was, now) => {
+    is_needed = desk_id == spare_id or plan.moves.any(it => it.from == desk_id or it.to == desk_id)
+    plan.seats.all((_, person_id) => was != person_id and now != person_id)
+      and (now is none or not is_needed)
+  })
 }
 
 // The one move that takes the count of those made from `was` to `now`. An undo goes backward.

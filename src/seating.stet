@@ -36,7 +36,7 @@ export mutation free(_: Staff, edit db: State, desk_id: Text, seen: Seen<Owner>)
 
 // Moves someone to an empty desk, and frees the one that they had.
 pub fn put(edit db: State, edit tx: Tx, desk_id: Str, person_id: Str) {
-  check_nobody_is_moving(db)
+  check_is_not_locked(db, person_id)
   name = desks.saved(db, desk_id).details.name
   if db.seats.get(desk_id) is some(owner_id) {
     if owner_id == person_id { return }
@@ -47,7 +47,11 @@ pub fn put(edit db: State, edit tx: Tx, desk_id: Str, person_id: Str) {
     fail calls.invalid("{name} is the spare, so it has to stay empty.")
   }
 
-  if db.current_offer().has(desk_id) {
+  if db.locked().desks.has(desk_id) {
+    fail calls.invalid("{name} is on the move list, so it can't be given out until the wrap-up.")
+  }
+
+  if db.open_id() is not none and db.current_offer().has(desk_id) {
     fail calls.invalid("{name} is on offer, so it has to stay empty while ranking is open.")
   }
 
@@ -64,7 +68,7 @@ pub fn put(edit db: State, edit tx: Tx, desk_id: Str, person_id: Str) {
 
 pub fn release(edit db: State, person_id: Str) {
   desk_id = db.desk_of(person_id) else return
-  check_nobody_is_moving(db)
+  check_is_not_locked(db, person_id)
   db.seats.remove(desk_id)
   if db.open_id() is some(id) { db.freed_desks.put((id, desk_id), person_id) }
 }
@@ -80,11 +84,12 @@ fn stop_keeping(edit freed: FreedDesks, person_id: Str) {
   for key in freed.all_with_key(it => it.owner, person_id).keys() { freed.remove(key) }
 }
 
-// The move list is only safe to follow from the seating that it was made for.
-fn check_nobody_is_moving(db: State) {
-  if db.is_moving() {
+// The move list is only safe to follow while those whom it was made for are where it has them.
+fn check_is_not_locked(db: State, person_id: Str) {
+  if db.locked().people.has(person_id) {
+    name = account.name_of(db, person_id)
     fail calls.invalid(
-      "People are moving, so the seating can't be changed until that's wrapped up."
+      "People are moving, and {name} had a desk when ranking closed, so their seat is locked until the wrap-up."
     )
   }
 }

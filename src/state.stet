@@ -107,7 +107,25 @@ pub fn State.under_way(self) -> (Text, Reshuffle)? {
   @reshuffles.find(it => it.under_way, "")
 }
 
-pub fn State.is_moving(self) -> Bool { @under_way()?.1.phase == :moving }
+// What only a move or an undo may change, from the closing until the wrap-up.
+pub data Locked {
+  // Everyone who had a desk at the closing. Anyone else is a newcomer.
+  people: Set<Text> = Set(),
+
+  // Their desks, the spare, and both ends of each move, since one that's been made can be undone.
+  desks: Set<Text> = Set(),
+}
+
+pub fn State.locked(self) -> Locked {
+  (id, reshuffle) = @under_way() else return Locked {}
+  if reshuffle.phase != :moving { return Locked {} }
+  plan = @plans.get(id) else panic("ranking closes with a move list")
+  in_moves = plan.moves.map(move => move.from) + plan.moves.map(move => move.to)
+  Locked {
+    people: Set.of(plan.seats.values()),
+    desks: Set.of(plan.seats.keys() + in_moves + [reshuffle.spare_id]),
+  }
+}
 
 // The id of the reshuffle that's open for ranking.
 pub fn State.open_id(self) -> Text? {
@@ -192,13 +210,15 @@ pub State is saved_state.Stored {
     proved require kept_ranked_desks
 
     kept_seats = tx.keeps_rule(
-      "only a manager can change who sits where, unless people are moving",
-      is_manager or before.is_moving() or rule.seats_are_unchanged(before, after),
+      "only a manager can change who sits where, apart from a move or an undo",
+      is_manager
+        or rule.is_a_move_or_an_undo(before, after)
+        or rule.seats_are_unchanged(before, after),
     )
     proved require kept_seats
 
     kept_moves = tx.keeps_rule(
-      "while people are moving, the seating follows the move list",
+      "while people are moving, the seating follows the move list, apart from newcomers",
       rule.seats_follow_the_moves(before, after),
     )
     proved require kept_moves

@@ -58,7 +58,7 @@ test "only a manager can change the desks" {
   expect not is_allowed(office(), "ann", db => db.desks.remove("spare"))
 }
 
-test "only a manager can change who sits where, unless people are moving" {
+test "only a manager can change who sits where, apart from a move or an undo" {
   expect is_allowed(office(), "fay", db => db.seats.put("spare", "di"))
   expect not is_allowed(office(), "di", db => db.seats.put("spare", "di"))
   expect not is_allowed(office(), "ann", db => db.seats.remove(each("a", "b")))
@@ -355,7 +355,7 @@ fn office_in_a_loop() -> State {
   db
 }
 
-test "while people are moving, the seating follows the move list" {
+test "while people are moving, the seating follows the move list, apart from newcomers" {
   expect is_allowed(moving_office(), each("ann", "fay"), db => record(edit db, "a", "spare", 1))
   expect not is_allowed(moving_office(), "bo", db => record(edit db, "a", "spare", 1))
   expect not is_allowed(moving_office(), "fay", db => record(edit db, "c", "spare", each(0, 1)))
@@ -365,4 +365,55 @@ test "while people are moving, the seating follows the move list" {
     record(edit db, "a", "spare", 1)
     db.seats.remove("c")
   })
+}
+
+// Ann moves to e, and Bo to a. Cy stays at c, the newcomer Xi is at g, and f is empty.
+fn office_with_a_newcomer() -> State {
+  var db = office_with_room()
+  db.desks.insert("g", desk_called("g"))
+  close_with(edit db, "ann a e, bo b a")
+  db.seats.put("g", "xi")
+  db
+}
+
+fn shift(edit db: State, from: Str, to: Str) {
+  person = db.seats.get(from) else panic("nobody sits there")
+  db.seats.remove(from)
+  db.seats.put(to, person)
+}
+
+test "only a manager can seat, move or free a newcomer" {
+  (before, user_id) = (office_with_a_newcomer(), each("fay", "ann", "xi", "yu", ""))
+  expect is_allowed(before, user_id, db => db.seats.put("f", "yu")) == (user_id == "fay")
+  expect is_allowed(before, user_id, db => shift(edit db, "g", "f")) == (user_id == "fay")
+  expect is_allowed(before, user_id, db => db.seats.remove("g")) == (user_id == "fay")
+}
+
+test "a newcomer's desk doesn't change along with a move or the wrap-up" {
+  before = office_with_a_newcomer()
+  expect is_allowed(before, each("ann", "fay"), db => record(edit db, "a", "e", 1))
+  expect not is_allowed(before, each("ann", "fay"), db => {
+    record(edit db, "a", "e", 1)
+    db.seats.remove("g")
+  })
+
+  expect is_allowed(before, "fay", db => edit_reshuffle(edit db, it => it.phase = :finished))
+  expect not is_allowed(before, "fay", db => {
+    edit_reshuffle(edit db, it => it.phase = :finished)
+    db.seats.remove("g")
+  })
+}
+
+test "someone who had a desk at the closing is no newcomer, whether they move or not" {
+  (before, desk) = (office_with_a_newcomer(), each("a", "c"))
+  expect not is_allowed(before, "fay", db => db.seats.remove(desk))
+  expect not is_allowed(before, "fay", db => shift(edit db, desk, "f"))
+}
+
+test "a newcomer isn't put at the spare, or where a move or an undo goes" {
+  var before = office_with_a_newcomer()
+  expect not is_allowed(before, "fay", db => db.seats.put(each("e", "spare"), "yu"))
+  record(edit before, "a", "e", 1)
+  record(edit before, "b", "a", 2)
+  expect not is_allowed(before, "fay", db => shift(edit db, "g", "b"))
 }

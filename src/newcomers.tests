@@ -1,0 +1,203 @@
+// While people are moving, a manager can seat those who had no desk when ranking closed.
+import calls { Seen }
+import tasks
+import server/scenarios { TestClient, checkpoint, kill, start, wait }
+import ./account { joined }
+import ./chains { one_chain }
+import ./closing { move_list, results_for }
+import ./desks { Owner }
+import ./kept_desks { free_desk_of, give_desk }
+import ./main { play }
+import ./moving { tick_through }
+import ./notices { inbox, mail_to }
+import ./offers { offering_cast, on_offer }
+import ./rankings { rank, reseat }
+import ./reshuffles { Cast, open_one }
+import ./seating { desk_id, id_of, invite_to, seating_chart }
+import ./people
+import ./results
+
+with scenarios
+
+const swap = "ann A>S, bo B>A, ann S>B"
+
+// Ann, Bo, Cy and Di sit at A, B, C and D, and Xi and Yu have no desk. F is empty, and so is E,
+// which was on offer. Ann and Bo are about to swap, and the closing's mail has gone.
+data Closed { id: Text, cast: Cast, xi: TestClient, yu: TestClient }
+
+fn closed_office(before_closing: fn(Cast)) -> Closed {
+  ((cast, id), xi, yu) = (offering_cast(), joined("xi"), joined("yu"))
+  rank(cast.ann, "B")
+  rank(cast.bo, "A")
+  before_closing(cast)
+  cast.admin.send(Server.closing.close_now(id))
+  wait(1m)
+  Closed { id, cast, xi, yu }
+}
+
+fn moving_office() -> Closed {
+  closed_office(_ => {})
+}
+
+fn locked(name: Str) -> Text {
+  "People are moving, and {name} had a desk when ranking closed, so their seat is locked until the wrap-up."
+}
+
+// Gives the name of each person who has been mailed, once for each mail.
+fn mailed(since: scenarios.Checkpoint) -> List<Text> {
+  wait(1m)
+  names: List<Text> = ["admin", "ann", "bo", "cy", "di", "xi", "yu", "zo"]
+  names.flat_map(name => inbox(name, since).map(_ => copy name))
+}
+
+test "a newcomer is seated with no mail, sees the moves, and isn't counted" {
+  play(() => {
+    (Closed { id, cast, xi, .. }, since) = (moving_office(), checkpoint())
+    give_desk(cast.admin, xi, "F")
+    expect mailed(since) == []
+    expect move_list(xi) == swap and results_for(xi).mine is none and results_for(xi).seated == 4
+
+    tick_through(cast.admin, id, 3)
+    cast.admin.send(Server.moving.wrap_up(id, Seen.of(3)))
+    expect seating_chart(xi) == "A bo, B ann, C cy, D di, F xi"
+    expect xi.send(Server.results.history()).map(it => (it.movers, it.seated)) == [(2, 4)]
+  })
+}
+
+test "a newcomer is invited to a desk that was on offer, partway through a loop" {
+  play(() => {
+    Closed { id, cast, .. } = moving_office()
+    tick_through(cast.admin, id, 1)
+    wait(1m)
+    since = checkpoint()
+    _ = invite_to(cast.admin, "zo", "E")
+    expect mailed(since) == ["zo"] and inbox("zo", since)[0].contains("/reset#")
+    kill()
+    start([])
+    expect seating_chart(cast.bo) == "B bo, C cy, D di, E zo, S ann" and on_offer(cast.bo) == ""
+    expect move_list(cast.bo) == swap and results_for(cast.bo).moves_made == 1
+    cast.bo.send(Server.moving.tick(id, Seen.of(2)))
+  })
+}
+
+test "a newcomer isn't given an occupied desk, or any desk by someone who isn't a manager" {
+  play(() => {
+    Closed { cast: Cast { admin, cy, .. }, xi, yu, .. } = moving_office()
+    give_desk(admin, xi, "F")
+    (everyone, since) = (admin.send(Server.people.list()), checkpoint())
+    expect give_desk(admin, yu, "F") fails e and e.message == "xi already sits at F."
+    expect give_desk(admin, yu, "C") fails e and e.message == "cy already sits at C."
+    expect invite_to(admin, "zo", "F") fails e and e.message == "xi already sits at F."
+    expect give_desk(cy, yu, "E") fails e and e.kind is :forbidden
+    expect free_desk_of(cy, xi) fails e and e.kind is :forbidden
+    expect reseat(xi, xi, "E") fails e and e.kind is :forbidden
+    expect admin.send(Server.people.list()) == everyone and mailed(since) == []
+  })
+}
+
+test "a newcomer can be moved, and loses their desk if it's freed, or they're withdrawn or disabled" {
+  play(() => {
+    Closed { cast: Cast { admin, .. }, xi, yu, .. } = moving_office()
+    others = "A ann, B bo, C cy, D di"
+    give_desk(admin, xi, "F")
+    reseat(admin, xi, "E")
+    expect seating_chart(admin) == "{others}, E xi"
+    free_desk_of(admin, xi)
+    expect xi.send(Server.desks.list()) fails e and e.code == "needs_desk"
+    expect xi.send(Server.results.latest()) fails e and e.code == "needs_desk"
+
+    admin.send(Server.people.withdraw(invite_to(admin, "zo", "F")))
+    expect seating_chart(admin) == others
+    give_desk(admin, yu, "F")
+    admin.send(Server.people.set_disabled(id_of(yu), true))
+    expect seating_chart(admin) == others
+  })
+}
+
+test "those who had a desk at the closing stay locked, even if they don't move or are only invited" {
+  play(() => {
+    Closed { cast: Cast { admin, cy, di, .. }, .. } =
+      closed_office(it => { _ = invite_to(it.admin, "zo", "F") })
+
+    zo = admin.send(Server.people.list()).first_where(it => it.name == "zo")?.id else never
+    expect reseat(admin, cy, "E") fails e and e.message == locked("cy")
+    expect free_desk_of(admin, di) fails e and e.message == locked("di")
+    expect invite_to(admin, "zo", "E") fails e and e.message == locked("zo")
+    expect admin.send(Server.people.withdraw(zo)) fails e and e.message == locked("zo")
+    admin.send(Server.people.set_disabled(id_of(cy), true))
+    expect seating_chart(admin) == "A ann, B bo, C cy, D di, F zo"
+  })
+}
+
+test "someone whose desk was freed before the closing is a newcomer, and that desk can be given out" {
+  play(() => {
+    Closed { cast: Cast { admin, di, .. }, xi, .. } = closed_office(it => {
+      rank(it.cy, "D")
+      rank(it.di, "C")
+      free_desk_of(it.admin, it.di)
+    })
+
+    give_desk(admin, xi, "D")
+    give_desk(admin, di, "F")
+    expect seating_chart(di) == "A ann, B bo, C cy, D xi, F di"
+    expect move_list(di) == swap and results_for(di).mine is none and results_for(di).seated == 3
+    free_desk_of(admin, di)
+    expect seating_chart(admin) == "A ann, B bo, C cy, D xi"
+  })
+}
+
+test "a newcomer keeps their desk after an early wrap-up, and takes part in the next reshuffle" {
+  play(() => {
+    (Closed { id, cast: Cast { admin, cy, .. }, xi, .. }, since) = (moving_office(), checkpoint())
+    give_desk(admin, xi, "F")
+    admin.send(Server.moving.wrap_up(id, Seen.of(0)))
+    expect mailed(since) == ["ann", "bo"]
+
+    next = open_one(admin)
+    expect mail_to("xi", since) == ["Rank the desks that you'd rather have in “Spring swap”"]
+    rank(xi, "C")
+    rank(cy, "F")
+    admin.send(Server.closing.close_now(next))
+    expect move_list(xi) == "cy C>S, xi F>C, cy S>F"
+    expect free_desk_of(admin, xi) fails e and e.message == locked("xi")
+  })
+}
+
+// Ann moves to E, Bo to A and Cy to B. No move goes to C, but an undo would.
+test "a desk on the move list isn't given out until the wrap-up, and nor is a spare that no move uses" {
+  play(() => {
+    ((Cast { admin, .. }, id), xi) = (one_chain(), joined("xi"))
+    (made, desk) = each((0, "E"), (1, "A"), (2, "B"), (3, "C"))
+    tick_through(admin, id, made)
+    refusal = "{desk} is on the move list, so it can't be given out until the wrap-up."
+    expect give_desk(admin, xi, desk) fails e and e.message == refusal
+    expect invite_to(admin, "zo", desk) fails e and e.message == refusal
+    expect give_desk(admin, xi, "S") fails e
+      and e.message == "S is the spare, so it has to stay empty."
+
+    admin.send(Server.desks.add("G", "East", []))
+    give_desk(admin, xi, "G")
+    expect reseat(admin, xi, desk) fails e and e.message == refusal
+    admin.send(Server.moving.wrap_up(id, Seen.of(made)))
+    reseat(admin, xi, desk)
+  })
+}
+
+test "if two newcomers are given one desk during a move, one gets it and the move is made" {
+  play(() => {
+    Closed { id, cast: Cast { admin, .. }, xi, yu } = moving_office()
+    (a, f) = (desk_id(admin, "A"), desk_id(admin, "F"))
+    racing = [
+      Server.seating.seat(f, id_of(xi), none),
+      Server.seating.seat(f, id_of(yu), none),
+      Server.moving.tick(id, Seen.of(1)),
+      Server.seating.seat(a, id_of(joined("zo")), none),
+    ]
+    simulate(only: [], () => {
+      statuses = tasks.map_index(4, i => admin.post_call(racing[i]).status())
+      expect statuses.count(it => it < 300) == 2 and statuses.all(it => it < 500)
+    })
+
+    expect seating_chart(admin) is "B bo, C cy, D di, F xi, S ann" | "B bo, C cy, D di, F yu, S ann"
+  })
+}
