@@ -8,19 +8,21 @@ import ../share/desk { AreaName, DeskName, Details, Feature }
 import ../share/desk_names
 import ./access
 import ./account
-import ./state { Desk, DeskIndexes, State }
+import ./state { Desk, DeskIndexes, Locked, State }
 
 type DeskTable = store.Table<Text, Desk, store.InMemory, DeskIndexes>
 
 pub data Owner { id: Text, name: Text }
 
 // `kept_for` is the only person who may be given an empty desk for now. Only a manager is told.
+// `is_locked` says that people are moving, and that this desk can't be freed or given out.
 pub data ListedDesk {
   key id: Text,
   details: Details,
   owner: Owner?,
   kept_for: Owner?,
   is_on_offer: Bool,
+  is_locked: Bool = false,
 }
 
 pub fn owner_of(db: State, desk_id: Str) -> Owner? {
@@ -29,7 +31,14 @@ pub fn owner_of(db: State, desk_id: Str) -> Owner? {
 
 fn named(db: State, id: Str) -> Owner { Owner { id, name: account.name_of(db, id) } }
 
-fn listed(db: State, id: Str, row: Desk, offered: Set<Text>, for_manager: Bool) -> ListedDesk {
+fn listed(
+  db: State,
+  id: Str,
+  row: Desk,
+  offered: Set<Text>,
+  locked: Locked,
+  for_manager: Bool,
+) -> ListedDesk {
   owner = owner_of(db, id)
   kept_for = if for_manager and owner is none { db.kept_for(id) } else { none }
   ListedDesk {
@@ -38,14 +47,16 @@ fn listed(db: State, id: Str, row: Desk, offered: Set<Text>, for_manager: Bool) 
     owner,
     kept_for: kept_for.map(it => named(db, it)),
     is_on_offer: owner is none and offered.has(id),
+    is_locked: locked.desks.has(id),
   }
 }
 
 // Gives the desks by area and then by name, with A2 before A10.
 export query list(user: User, db: State) -> List<ListedDesk> {
   access.check_may_see_office(db, user)
-  (offered, is_manager) = (db.current_offer(), access.is_manager(user))
-  var desks = db.desks.all().map(row => listed(db, row.key(), row.value(), offered, is_manager))
+  (offered, locked, is_manager) = (db.current_offer(), db.locked(), access.is_manager(user))
+  var desks =
+    db.desks.all().map(row => listed(db, row.key(), row.value(), offered, locked, is_manager))
   text_order.sort_by(edit desks, it => it.details.name)
   text_order.sort_by(edit desks, it => it.details.area)
   desks
@@ -92,7 +103,9 @@ export mutation update(_: Staff, edit db: State, id: Text, change: Edit<Details>
 export mutation remove(_: Staff, edit db: State, seen: Seen<ListedDesk>) {
   check_is_editable(db)
   id = seen.value.id
-  seen.check_unchanged(listed(db, id, saved(db, id), db.current_offer(), for_manager: true))
+  seen.check_unchanged(
+    listed(db, id, saved(db, id), db.current_offer(), db.locked(), for_manager: true)
+  )
   if db.seats.has(id) { fail calls.invalid("Free this desk before you remove it.") }
   db.desks.remove(id)
 }

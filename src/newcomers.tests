@@ -1,7 +1,8 @@
 // While people are moving, a manager can seat those who had no desk when ranking closed.
 import calls { Seen }
 import tasks
-import server/scenarios { TestClient, checkpoint, kill, start, wait }
+import test_tabs { css }
+import server/scenarios { TestClient, becomes_true, checkpoint, kill, start, wait }
 import ./account { joined }
 import ./chains { one_chain }
 import ./closing { move_list, results_for }
@@ -15,7 +16,7 @@ import ./rankings { rank, reseat }
 import ./reshuffles { Cast, open_one }
 import ./seating { desk_id, id_of, invite_to, seating_chart }
 import ./people
-import ./results
+import ./results { figures }
 
 with scenarios
 
@@ -199,5 +200,90 @@ test "if two newcomers are given one desk during a move, one gets it and the mov
     })
 
     expect seating_chart(admin) is "B bo, C cy, D di, F xi, S ann" | "B bo, C cy, D di, F yu, S ann"
+  })
+}
+
+// ## Through the page
+
+test "a manager seats a newcomer from the Office screen, moves them and frees their desk"
+    with test_tabs {
+  play(() => {
+    Closed { id, cast: Cast { admin, .. }, xi, .. } = moving_office()
+    (office, xis) = (admin.open_tab("/office"), xi.open_tab("/", browser: "xi"))
+    office.click("Manage F")
+    office.type("Who sits here", "example")
+    expect office.texts(css("[role=option]"))
+      == ["Admin (admin@example.com)", "xi (xi@example.com)", "yu (yu@example.com)"]
+    office.click("xi (xi@example.com)")
+    office.click("Seat")
+    expect becomes_true(15s, () => xis.is_visible("ann moves from A to S"))
+    expect xis.texts(css(".step-desks")) == ["A → S (spare)", "B → A", "S (spare) → B"]
+    expect figures(xis) == ["2", "2", "1", "0"] and xis.count(css(".outcome")) == 0
+
+    office.click("Manage E")
+    office.type("Who sits here", "xi")
+    office.click("xi (xi@example.com), now at F")
+    office.click("Seat")
+    tick_through(admin, id, 3)
+    xis.click("Office")
+    expect xis.texts(css(".desk-owner-name")) == ["bo", "ann", "cy", "di", "xi", "Empty", "Empty"]
+
+    office.click("Manage E")
+    office.click("Free this desk")
+    expect becomes_true(15s, () => xis.is_visible("Welcome, xi")) and on_offer(admin) == "E"
+  })
+}
+
+test "a manager invites a newcomer from the People screen, to a desk that the moves don't need"
+    with test_tabs {
+  play(() => {
+    Closed { id, cast: Cast { admin, .. }, .. } = moving_office()
+    tick_through(admin, id, each(0, 1))
+    tab = admin.open_tab("/people")
+    tab.click("Invite someone")
+    expect tab.texts(css("[name=desk_id] option")) == ["None yet", "E, East (on offer)", "F, East"]
+    tab.type("Their name", "zo")
+    tab.type("Their email", "zo@example.com")
+    tab.type("Their desk", "E, East (on offer)")
+    tab.click("Invite")
+    tab.click("Done")
+    tab.click("Office")
+    expect tab.texts(css(".desk-owner-name"))[4] == "zo"
+  })
+}
+
+test "a locked desk's dialog says why, and has nothing to change it with" with test_tabs {
+  play(() => {
+    (Cast { admin, .. }, id) = one_chain()
+    tick_through(admin, id, 1)
+    tab = admin.open_tab("/office")
+    seat_is_locked = "had a desk when ranking closed, so their seat is locked until you wrap up."
+    for (desk, reason) in [
+      ("A", Text("This desk is on the move list, so it can't be given out until you wrap up.")),
+      ("D", Text("People are moving, and di {seat_is_locked}")),
+      ("E", Text("People are moving, and ann {seat_is_locked}")),
+      ("S", Text("This is the spare, so it has to stay empty.")),
+    ] {
+      tab.click("Manage {desk}")
+      expect tab.texts(css("dialog .alert")) == [reason]
+      expect tab.texts(css("dialog button")) == ["Close"]
+      tab.click("Close")
+    }
+  })
+}
+
+test "before disabling someone, a manager is told whether that frees their desk" with test_tabs {
+  play(() => {
+    Closed { cast: Cast { admin, .. }, xi, .. } = moving_office()
+    give_desk(admin, xi, "F")
+    tab = admin.open_tab("/people")
+    for (name, warning) in [("cy", "can't be freed until you wrap up"), ("xi", "will be freed")] {
+      tab.click("Change {name}@example.com")
+      tab.click("Disable…")
+      expect tab.has_text(css("dialog"), warning)
+      tab.click("Disable")
+    }
+
+    expect seating_chart(admin) == "A ann, B bo, C cy, D di"
   })
 }

@@ -34,7 +34,8 @@ pub data Person {
   email: Text,
   role: Role,
   desk_id: Text?,
-  desk: Text,  // Its name, or "" if they have none.
+  desk: Text,       // Its name, or "" if they have none.
+  is_locked: Bool,  // People are moving, and they had a desk at the closing.
   is_invited: Bool,
   is_disabled: Bool,
   may_change: Bool,
@@ -44,6 +45,7 @@ pub Person is fields.Fields
 
 export query list(staff: Staff) -> List<Person> {
   db = database.state()
+  locked = db.locked()
   database.members().list().items.map(member => Person {
     id: member.id,
     name: account.name_of(db, member.id),
@@ -51,6 +53,7 @@ export query list(staff: Staff) -> List<Person> {
     role: roles.with_rank(member.role),
     desk_id: db.desk_of(member.id),
     desk: db.desk_of(member.id).map(id => db.desk_name(id)) else "",
+    is_locked: locked.people.has(member.id),
     is_invited: member.invited,
     is_disabled: member.disabled,
     may_change: member.role < staff.role

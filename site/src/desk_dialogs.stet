@@ -89,17 +89,27 @@ fn preview(typed: Str) -> Text {
 pub view DeskDialog(listed: ListedDesk, phase: Phase?, is_spare: Bool, on.close) {
   <dialog.Dialog aria-label="Desk {listed.details.name}" class="desk-dialog" on.close={on.close()}>
     <h2>"Desk {listed.details.name}"</h2>
-    if phase is some(:moving) {
-      <p class="alert">"People are moving, so desks and seating are locked until you wrap up."</p>
+    if listed.is_locked and listed.owner is some(owner) {
+      <p class="alert">
+        "People are moving, and {owner.name} had a desk when ranking closed, so their seat is locked until you wrap up."
+      </p>
     } else if is_spare {
       <p class="alert">"This is the spare, so it has to stay empty."</p>
-    } else if listed.is_on_offer {
+    } else if listed.is_locked {
+      <p class="alert">
+        "This desk is on the move list, so it can't be given out until you wrap up."
+      </p>
+    } else if listed.is_on_offer and phase is some(:open) {
       <p class="alert">"This desk is on offer, so it has to stay empty while ranking is open."</p>
     } else {
       <SeatForm listed={listed} on.done={on.close()}/>
     }
     if phase is some(:open) {
       <p class="muted">"People are ranking the desks, so none can be edited or removed for now."</p>
+    } else if phase is some(:moving) {
+      <p class="muted">
+        "Until you wrap up, only those who had no desk when ranking closed can be seated, and no desk can be edited or removed."
+      </p>
     }
     if phase is some(:open | :moving) {
       <footer><button on.click={on.close()}>"Close"</button></footer>

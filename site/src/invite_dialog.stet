@@ -37,7 +37,7 @@ pub view InviteDialog(is_admin: Bool, on.close) {
           "Their desk"
           <select name="desk_id">
             <option value="">"None yet"</option>
-            for listed in @all_desks else [] if listed.owner is none {
+            for listed in @all_desks else [] if listed.owner is none and not listed.is_locked {
               kept = if listed.kept_for is some(person) { " (kept for {person.name})" } else { "" }
               offered = if listed.is_on_offer { " (on offer)" } else { "" }
               <option value={listed.id}>

@@ -72,7 +72,12 @@ view DeskCell(person: Person) {
 
 view PersonMenu(person: Person, is_admin: Bool) {
   fn disable() {
-    detail = "They'll be signed out, and their desk will be freed unless people are moving."
+    detail = if person.is_locked {
+      "They'll be signed out. People are moving, so their desk can't be freed until you wrap up."
+    } else {
+      "They'll be signed out, and any desk that they have will be freed."
+    }
+
     if await dialog.confirm(
       "Disable {person.name}?",
       detail: detail,

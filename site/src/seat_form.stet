@@ -64,8 +64,8 @@ view OwnerPicker(desk_id: Str, only_id: Text?, on.done) {
 
 // Those who need a desk come first. The address tells apart two people who share a name.
 fn options_for(everyone: [Person], search: Str) -> List<Option> {
-  active = everyone.filter(it => not it.is_disabled).sorted_by(it => it.desk_id is not none)
-  options = active.map(person => {
+  seatable = everyone.filter(it => not it.is_disabled and not it.is_locked)
+  options = seatable.sorted_by(it => it.desk_id is not none).map(person => {
     place = if person.desk_id is none { "" } else { ", now at {person.desk}" }
     Option { value: person.id, label: "{person.name} ({person.email}){place}" }
   })
