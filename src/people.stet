@@ -89,6 +89,8 @@ Invitation is backend.Change {
 
 // Removes someone who hasn't accepted, which ends their link and frees their address and desks.
 export mutation withdraw(staff: Staff, edit db: State, edit tx: Tx, id: Text) {
+  claim seating.only_reseats(old db, db, id)
+
   members.withdraw_invitation(edit tx, id, members.as_staff(staff), database)
   seating.forget(edit db, id)  // A refusal needs their name.
   db.names.remove(id)
@@ -108,6 +110,8 @@ export mutation set_disabled(
   id: Text,
   is_disabled: Bool,
 ) {
+  claim seating.only_reseats(old db, db, id)
+
   if is_disabled {
     members.disable(edit tx, id, members.as_staff(staff), database)
     if not db.locked().people.has(id) { seating.release(edit db, id) }

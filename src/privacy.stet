@@ -122,7 +122,7 @@ pub fn freeing_ignores_rankings(
   both.change_alike((d, _) => seating.free(staff, edit d, desk_id, seen))
 }
 
-// The same for withdrawing an invitation.
+// The same for withdrawing an invitation, whose proof needs steps.
 pub fn withdrawing_ignores_rankings(
   db: State,
   others: SavedRankings,
@@ -132,8 +132,17 @@ pub fn withdrawing_ignores_rankings(
 ) -> ProofOnly<Bool> fails nothing {
   claim result
 
-  both = Worlds { a: copy db, b: with_rankings(db, others), tx: copy tx }
-  both.change_alike((d, t) => people.withdraw(staff, edit d, edit t, id))
+  other = with_rankings(db, others)
+  prove db.open_id() == other.open_id()
+  prove db.desk_of(id) == other.desk_of(id)
+  prove identical(db.locked(), other.locked())
+  a = tried(db, tx, (d, t) => people.withdraw(staff, edit d, edit t, id))
+  b = tried(other, tx, (d, t) => people.withdraw(staff, edit d, edit t, id))
+  prove identical(a.outcome, b.outcome)
+  prove identical(a.db.seats, b.db.seats)
+  prove identical(a.db.freed_desks, b.db.freed_desks)
+  b_but_for_rankings = with_rankings(b.db, a.db.rankings)
+  proof_only(identical(a.outcome, b.outcome) and identical(a.db, b_but_for_rankings))
 }
 
 // The same for disabling someone.

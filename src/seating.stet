@@ -18,6 +18,8 @@ export mutation seat(
   person_id: Text,
   from: Text?,
 ) {
+  claim only_reseats(old db, db, person_id)
+
   member = tx.members.get(person_id) else fail calls.not_found("That person has been removed.")
   name = account.name_of(db, person_id)
   if member.disabled { fail calls.invalid("{name}'s account is disabled.") }
@@ -29,6 +31,8 @@ export mutation seat(
 }
 
 export mutation free(_: Staff, edit db: State, desk_id: Text, seen: Seen<Owner>) {
+  claim only_reseats(old db, db, (old db).seats.row(desk_id) else "")
+
   owner = desks.owner_of(db, desk_id) else return
   seen.check_unchanged(owner, message: "{owner.name} sits there now.")
   release(edit db, owner.id)
@@ -36,6 +40,8 @@ export mutation free(_: Staff, edit db: State, desk_id: Text, seen: Seen<Owner>)
 
 // Moves someone to an empty desk, and frees the one that they had.
 pub fn put(edit db: State, edit tx: Tx, desk_id: Str, person_id: Str) {
+  claim only_reseats(old db, db, person_id)
+
   check_is_not_locked(db, person_id)
   name = desks.saved(db, desk_id).details.name
   if db.seats.get(desk_id) is some(owner_id) {
@@ -81,6 +87,11 @@ pub fn forget(edit db: State, person_id: Str) {
 
 // privacy.stet couldn't follow this loop if it had the whole State.
 fn stop_keeping(edit freed: FreedDesks, person_id: Str) {
+  claim every key: (Text, Text) {
+    freed.row(key) == (old freed).row(key)
+      or ((old freed).row(key) == person_id and freed.row(key) is none)
+  }
+
   for key in freed.all_with_key(it => it.owner, person_id).keys() { freed.remove(key) }
 }
 
@@ -92,4 +103,17 @@ fn check_is_not_locked(db: State, person_id: Str) {
       "People are moving, and {name} had a desk when ranking closed, so their seat is locked until the wrap-up."
     )
   }
+}
+
+// ## What the claims mean
+
+// Nobody else gets or loses a desk, and the move lists and the counts of moves made stay as they
+// are.
+pub spec fn only_reseats(before: State, after: State, person_id: Str) -> Bool {
+  identical(after.plans, before.plans)
+    and identical(after.reshuffles, before.reshuffles)
+    and every desk_id: Text {
+      (was, now) = (before.seats.row(desk_id), after.seats.row(desk_id))
+      was == now or (was is none and now == person_id) or (was == person_id and now is none)
+    }
 }
