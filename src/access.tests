@@ -135,7 +135,7 @@ fn ranking_user(admin: TestClient, name: Str) -> TestClient {
   user
 }
 
-// Each user swaps with a neighbor, in a loop of their own. Nobody can be seated after this.
+// Each user swaps with a neighbor, in a loop of their own. Nobody can enter after this.
 fn play_while_moving(scene: fn()) {
   play(() => {
     admin = admin_with_desks("S")
@@ -155,9 +155,12 @@ fn play_while_moving(scene: fn()) {
 fn set_up_users(name: Str) -> Customer { with_roles(ranking_user(signed_in("admin"), name), name) }
 
 // This goes through the user's loop, with one undo. The admin ticks off their neighbor's move.
+// There's also a seated newcomer, and an empty desk that one could have.
 fn set_up_movers(name: Str) -> Customer {
   (admin, user) = (signed_in("admin"), signed_in(name))
   customer = with_roles(copy user, name)
+  admin.send(Server.desks.add("{name} 3 to {name} 4", "East", []))
+  _ = seated(admin, "late-{name}", "{name} 3")
   results = results_for(user)
   (id, first) = (results.id, results.moves_made + 1)
   user.send(Server.moving.tick(id, Seen.of(first)))

@@ -1,12 +1,14 @@
 // Runs generated reshuffles on the server, and on a plain model that's written from NOTES.md.
 import calls { Seen }
 import server/scenarios { TestClient, kill, start, wait }
+import ./account { joined }
 import ./closing { results_for, steps_of }
+import ./kept_desks { free_desk_of }
 import ./main { play }
 import ./moving
 import ./rankings { own_desk_id, rank, ranked_by, reseat }
 import ./reshuffles { Cast, latest_of, open_one, seated_cast }
-import ./seating { desk_id, invite_to, seating_chart }
+import ./seating { desk_id, id_of, invite_to, seating_chart }
 import ./trading { Market, Rankings, plain_new_desks }
 import ./desks
 import ./people
@@ -34,7 +36,8 @@ type Step =
   | seat(Person, Desk)
 
 type Ending = closed_early | closed_on_time | closed_after_a_crash | canceled
-type MovingStep = tick | tick_two | undo | crash
+type Newcomer = xi | yu
+type MovingStep = tick | tick_two | undo | crash | seat(Newcomer, Desk) | free(Newcomer)
 
 // Drawn steps alone seldom make a loop or put a ranking on hold. So everyone first ranks one desk,
 // some are reseated, and after the steps everyone tries to add the next person's desk. Some are
@@ -56,7 +59,7 @@ data Year {
     and reseated.size <= 2
     and steps.size <= 10
     and reseated_late.size <= 3
-    and moving.size <= 6
+    and moving.size <= 10
 
 data Model {
   desks: List<Desk> = [:a, :b, :c, :d],
@@ -64,6 +67,7 @@ data Model {
   first_owners: Map<Desk, Person> = Map(),
   invitees: Map<Desk, Text> = Map(),  // their accounts' ids
   offered: List<Desk> = [],
+  newcomers: Map<Newcomer, Desk> = Map(),
 }
 
 fn Model.may_have(self, person: Person, desk: Desk) -> Bool {
@@ -71,6 +75,14 @@ fn Model.may_have(self, person: Person, desk: Desk) -> Bool {
     and not @offered.has(desk)
     and not @invitees.has(desk)
     and (@first_owners.get(desk) else person) == person
+}
+
+// `traded` has each person's desk once all the moves are made. Returns whether this is allowed.
+fn Model.seat_newcomer(edit self, newcomer: Newcomer, desk: Desk, traded: [Desk]) -> Bool {
+  is_taken = @newcomers.any((other, theirs) => other != newcomer and theirs == desk)
+  if is_taken or desk == :spare or @desks.has(desk) or traded.has(desk) { return false }
+  @newcomers[newcomer] = desk
+  true
 }
 
 fn Model.shown(self, person: Person) -> List<Desk> {
@@ -245,8 +257,16 @@ fn compare_outcomes(cast: Cast, model: Model) {
   }
 }
 
+fn compare_newcomers(admin: TestClient, model: Model) {
+  everyone = admin.send(Server.people.list())
+  for newcomer in Newcomer.all {
+    expect everyone.first_where(it => it.name == newcomer.name)?.desk
+      == (model.newcomers.get(newcomer)?.letter else "")
+  }
+}
+
 // Stops wherever the steps end, and then goes on only until the manager is allowed to wrap up.
-fn run_moving(cast: Cast, id: Str, year: Year, edit model: Model) {
+fn run_moving(cast: Cast, newcomers: [TestClient], id: Str, year: Year, edit model: Model) {
   (admin, traded) = (copy cast.admin, desks_planned(cast, model))
 
   // Nobody can see the draw, so the list has to be that of one of the 24.
@@ -267,7 +287,20 @@ fn run_moving(cast: Cast, id: Str, year: Year, edit model: Model) {
         made -= 1
       }
       :crash => restart()
+      :seat(newcomer, desk) => {
+        from = model.newcomers.get(newcomer).map(it => desk_id(admin, it.letter))
+        call =
+          Server.seating.seat(desk_id(admin, desk.letter), id_of(newcomers[Int(newcomer)]), from)
+        expect (admin.send(call) fails e and e.kind is :invalid)
+          == not model.seat_newcomer(newcomer, desk, traded)
+      }
+      :free(newcomer) => if model.newcomers.swap_remove(newcomer) is not none {
+        free_desk_of(admin, newcomers[Int(newcomer)])
+      }
     }
+
+    compare_newcomers(admin, model)
+    expect results_for(admin).moves_made == made and desks_planned(cast, model) == traded
   }
 
   while desks_now(cast).has(:spare) {
@@ -283,6 +316,11 @@ fn run_moving(cast: Cast, id: Str, year: Year, edit model: Model) {
   }
 
   model.desks = reached
+  compare_newcomers(admin, model)
+
+  // The model's ranking week has just the four, so the newcomers leave before the next.
+  for newcomer in model.newcomers.keys() { free_desk_of(admin, newcomers[Int(newcomer)]) }
+  model.newcomers = Map()
 }
 
 fn restart() {
@@ -295,6 +333,7 @@ test "two years of reshuffles go as a plain model says" (first: Year, second: Ye
   play(() => {
     cast = seated_cast()
     cast.admin.send(Server.desks.add("F, G, H, I", "East", []))
+    newcomers = Newcomer.all.map(it => joined(it.name))
     var model = Model {}
     for year in [copy first, copy second] {
       invite_two(cast, edit model)
@@ -312,7 +351,7 @@ test "two years of reshuffles go as a plain model says" (first: Year, second: Ye
       expect desks_now(cast) == model.desks
       if year.ending is :canceled { continue }
       compare_outcomes(cast, model)
-      run_moving(cast, id, year, edit model)
+      run_moving(cast, newcomers, id, year, edit model)
     }
   })
 }

@@ -1,7 +1,7 @@
 #!/usr/bin/env python3
 """Runs two whole reshuffles of 500 people through the built server, and checks every move.
 
-The first has nothing on offer, and the second has 100 empty desks.
+The first has nothing on offer, and the second has 100 empty desks. Newcomers start during both.
 """
 import concurrent.futures
 import datetime
@@ -16,6 +16,7 @@ import time
 PEOPLE = 500
 CHOICES = 8
 OFFERED = 100
+MOVES_PER_NEWCOMER = 100
 PASSWORD = "a-long-password"
 PORT = int(os.environ["PORT"])
 
@@ -121,11 +122,25 @@ def reshuffle(admin, ids, offered):
         assert seats.pop(step["from"]) == step["person"] and step["to"] not in seats, step
         seats[step["to"]] = step["person"]
         admin.call("moving/tick", id=reshuffle_id, seen=step["number"])
+        if step["number"] % MOVES_PER_NEWCOMER == 0:
+            name = f"new{len(seats)}"
+            invite_newcomer(admin, name)
+            seats[name] = name
 
     admin.call("moving/wrap_up", id=reshuffle_id, moves_made=len(steps))
     assert seats == seating(admin)
     desk_of = {person: desk for desk, person in seats.items()}
     return rankings, {own: desk_of[person] for own, person in before.items()}
+
+
+def invite_newcomer(admin, name):
+    """Adds a desk that has their name, and invites them to it."""
+    admin.call("desks/add", names=name, area="Lobby", features=[])
+    desk_id, email = desk_ids(admin)[name], f"{name}@example.com"
+    invited = len(find_in_log(r"/reset#(\w+)", PEOPLE))
+    admin.call("people/invite", name=name, email=email, role="employee", desk_id=desk_id)
+    code = find_in_log(r"/reset#(\w+)", invited + 1)[-1]
+    Client().call("reset/set_password", code=code, password=PASSWORD)
 
 
 def seating(admin):
