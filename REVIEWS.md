@@ -32,3 +32,25 @@ These follow the rules as they're written, but could hurt someone. I tried each.
 - **The desk that a finished chain leaves can't go to a newcomer before the wrap-up.** It's the open question in NOTES.md. In an office whose only other empty desk is the spare, a new hire still has to wait.
 - **The first screen can name a desk that's no longer yours.** Di was moved to F after the wrap-up, and hers still said "You keep D", under "It's over." It shows that result until the next reshuffle opens.
 - **Whoever runs the server can see who entered.** The log has the account's id for each edit of a ranking, as README.md says.
+
+## 2027-01-09, a second review, at 2c737b3
+I looked where the first didn't: the page in a real browser, the accounts, and the saved files. I found one bug, in the navigation. The code hasn't changed since the first review, so its three bugs are still open.
+
+**What I tried.**
+- In Chromium, on the built server: setting up an office and running a whole reshuffle, dragging a ranking, Back and a second tab after signing out, printing, phone widths, long and right-to-left names, and closing times at a change of the clocks. A colleague's page gets nothing when someone edits a ranking, except a new count of entrants.
+- In scenes: leaving the screen or signing out with picks unsent, a session that ends under an open ranking, a demotion under an open page, an expired invitation, and confirming a closing after its reshuffle was replaced.
+- On the built server: upgrading from c24919a and 99b870e while ranking is open and partway through a loop, a second server on the same folder, each of the store's files cut short, ADMIN_EMAIL set to an employee's address, odd addresses, and a relay that puts off 10 of 40 recipients.
+- With 1,000 people and 1,200 desks: a ranking of 1,100 desks loaded in 2 s, and the move list of one loop of everyone showed in under 1 s. With 1,000 clients following changes as the page does, a pick was saved in under 1 s.
+
+### The bug
+**1. "Reshuffle" in the navigation does nothing.**
+- Input: sign in, go to Office, History, People or your account, and click "Reshuffle", the first link in the navigation. In a scene, that's `joined("ann").open_tab("/account").click("Reshuffle")`.
+- Right: it opens the first screen, which is where people rank desks and see their turn. README.md says that the navigation is links, so that each screen has an address.
+- Seen: the screen and the address stay as they were, with no message, for an employee or an admin, on a desktop or a phone. The console has "Error: this link has data that doesn't fit in its address, such as an empty part of its path", and the scene fails with that as a panic. The Tab key skips the link. The logo still leads to the first screen.
+
+### For the owner to decide
+These break no rule, but could hurt someone. I tried each.
+- **A mover who is disabled as their turn comes is never mailed about it, even once they're enabled.** Bo was disabled, Ann ticked move 1, and Bo was enabled a minute later. A day on he had no mail, and every later move waits for his. Should enabling someone tell them where they stand?
+- **A manager isn't told that an invitation has expired, or was never sent.** After eight days the People screen still says "Invited", though the link is dead and its owner can neither join nor rank until they're invited again. Inviting josé@example.com succeeds through a relay that only takes ASCII addresses, and only the server's log says that the mail was given up.
+- **Two people with one name look the same in the move list.** With two called Sam Lee, it read "Sam Lee, A2 → A4" and "Sam Lee, A3 → A2", so a manager who ticks off their moves has only the desks to go by.
+- **An area's capitals can't be corrected directly, once it has two desks.** Changing a desk's area from "east wing" to "East Wing" closes the dialog as if it were saved, and leaves "east wing".
