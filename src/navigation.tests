@@ -1,0 +1,42 @@
+// The links at the top of every screen.
+import test_tabs { css }
+import server/scenarios
+import ./account { joined }
+import ./main { play }
+import ./reshuffles { Cast, open_one, seated_cast }
+
+with scenarios, test_tabs
+
+const current_link = css("nav a[aria-current=page]")
+
+test "Reshuffle opens the first screen from each of the others" {
+  play(() => {
+    Cast { admin, ann, .. } = seated_cast()
+    _ = open_one(admin)
+    from = each("/office", "/history", "/account", "/people")
+    tab = if from == "/people" { admin.open_tab(from) } else { ann.open_tab(from) }
+    tab.click("Reshuffle")
+    expect tab.address() == "/" and tab.texts(css("h1")) == ["Spring swap"]
+    expect tab.texts(current_link) == ["Reshuffle"]
+  })
+}
+
+test "Reshuffle takes someone who has no desk to the welcome" {
+  play(() => {
+    _ = open_one(seated_cast().admin)
+    tab = joined("xi").open_tab("/account")
+    tab.click("Reshuffle")
+    expect tab.address() == "/" and tab.is_visible("Welcome, xi")
+  })
+}
+
+test "the Tab key reaches Reshuffle, and Enter follows it" {
+  play(() => {
+    tab = seated_cast().ann.open_tab("/account")
+    tab.focus("Desk Reshuffle")
+    tab.press("tab")
+    expect tab.is_focused("Reshuffle")
+    tab.press("enter")
+    expect tab.address() == "/"
+  })
+}
