@@ -40,3 +40,21 @@ test "the Tab key reaches Reshuffle, and Enter follows it" {
     expect tab.address() == "/"
   })
 }
+
+// This finds the links on the page, so it covers one that's added later. An address with no screen
+// has no navigation, and so no current link.
+test "every link in the navigation opens its screen, from every screen" {
+  play(() => {
+    Cast { admin, ann, .. } = seated_cast()
+    tab = [admin, ann][each(0, 1)].open_tab("/")
+    links = tab.texts(css("nav a"))
+    expect links.size >= 3
+    for from in links + ["Your account"] {
+      for to in links {
+        tab.click(from)
+        tab.click(to)
+        expect tab.texts(current_link) == [copy to]
+      }
+    }
+  })
+}
