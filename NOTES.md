@@ -18,6 +18,7 @@
 12. Nothing that anyone is shown or mailed tells of the draw or another's ranking, beyond who gets which desk and the count of entrants. That goes for the order and grouping of the moves too.
 13. Seating, moving or freeing a newcomer changes nobody else's desk, and neither the move list nor whose turn it is. A newcomer is anyone who had no desk when ranking closed, even if they had one earlier and ranked from it.
 14. Only a manager can give a newcomer a desk, or take it away.
+15. Every link in the navigation opens its screen.
 
 ## Who may do what
 | Who | May |

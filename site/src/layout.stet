@@ -34,13 +34,13 @@ pub view Shell(children: view()) in Layout {
     <header>
       <a class="brand" href="/"><Icon name={icons.refresh_ccw}/>"Desk Reshuffle"</a>
       <nav>
-        <NavLink to=""><Icon name={icons.shuffle}/>"Reshuffle"</NavLink>
+        <NavLink to="/"><Icon name={icons.shuffle}/>"Reshuffle"</NavLink>
         if @me.may_see_office {
-          <NavLink to="office"><Icon name={icons.layout_grid}/>"Office"</NavLink>
-          <NavLink to="history"><Icon name={icons.history}/>"History"</NavLink>
+          <NavLink to="/office"><Icon name={icons.layout_grid}/>"Office"</NavLink>
+          <NavLink to="/history"><Icon name={icons.history}/>"History"</NavLink>
         }
         if @me.is_manager {
-          <NavLink to="people"><Icon name={icons.users}/>"People"</NavLink>
+          <NavLink to="/people"><Icon name={icons.users}/>"People"</NavLink>
         }
       </nav>
       <div class="row">
@@ -55,11 +55,11 @@ pub view Shell(children: view()) in Layout {
   </div>
 }
 
-// `to` is the first segment of the screen's address.
-view NavLink(to: Str, children: view()) {
-  live is_current = (router.segments().first() else "") == to
+// It's also the current link at the addresses below its own, such as a past reshuffle's.
+view NavLink(to: Href, children: view()) {
+  live is_current = "{to}" == "/{router.segments().first() else ""}"
 
-  <a href="/{to}" aria-current={if @is_current { "page" }}>
+  <a href={to} aria-current={if @is_current { "page" }}>
     children()
   </a>
 }
