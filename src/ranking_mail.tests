@@ -87,7 +87,7 @@ test "someone who is invited again at the right address gets the invitation, and
 }
 
 // Makes changes while the relay is down, and returns the point at which it came back.
-fn in_an_outage(make_changes: fn()) -> Checkpoint {
+pub fn in_an_outage(make_changes: fn()) -> Checkpoint {
   set_peer("smtp", :down)
   make_changes()
   since = checkpoint()

@@ -1,0 +1,83 @@
+// The mail for those whose desk was freed while ranking was open.
+import server/scenarios { checkpoint, wait }
+import ./account { joined }
+import ./kept_desks { free_desk_of, give_desk }
+import ./main { play }
+import ./notices { inbox, mail_to }
+import ./offers { roomy_cast }
+import ./ranking_mail { in_an_outage }
+import ./rankings { rank }
+import ./reshuffles { Cast, open_one }
+import ./seating { id_of }
+import ./closing
+import ./people
+
+with scenarios
+
+const left_out = "You were left out of “Spring swap”, because you had no desk when ranking closed"
+
+test "those who are left out are told in the same words, even once they're seated again" {
+  play(() => {
+    (Cast { admin, ann, bo, cy, di }, _) = (roomy_cast(), joined("xi"))
+    id = open_one(admin, "F")
+    for person in [ann, bo, cy] { rank(person, "F") }
+    wait(1m)
+    since = checkpoint()
+    for person in [bo, cy, di] { free_desk_of(admin, person) }
+    wait(1m)
+    expect since.outgoing_calls("MAIL") == []
+
+    _ = in_an_outage(() => {
+      admin.send(Server.closing.close_now(id))
+      for (person, desk) in [(bo, "B"), (cy, "C"), (di, "D")] { give_desk(admin, person, desk) }
+    })
+
+    expect mail_to("ann", since) == ["Move from A to F, which is empty now", "Your new desk is F"]
+    for name in ["bo", "cy", "di"] {
+      expect inbox(name, since) == ["{left_out}.\n\nhttps://app.example\n"]
+    }
+
+    expect inbox("xi", since) == []
+  })
+}
+
+// Bo's desk is freed and given back, Cy's is freed, and Di is disabled.
+fn thinned_office() -> (Cast, Text) {
+  cast = roomy_cast()
+  id = open_one(cast.admin)
+  free_desk_of(cast.admin, cast.bo)
+  give_desk(cast.admin, cast.bo, "B")
+  free_desk_of(cast.admin, cast.cy)
+  cast.admin.send(Server.people.set_disabled(id_of(cast.di), true))
+  wait(1m)
+  (cast, id)
+}
+
+test "someone who has their desk back isn't left out, and someone who is disabled isn't told" {
+  play(() => {
+    ((cast, id), since) = (thinned_office(), checkpoint())
+    if each(false, true) { wait(1h) } else { cast.admin.send(Server.closing.close_now(id)) }
+    for name in ["ann", "bo"] { expect mail_to(name, since) == ["You keep your desk"] }
+    expect mail_to("cy", since) == [left_out] and mail_to("di", since) == []
+  })
+}
+
+test "nobody is left out of a reshuffle that's canceled" {
+  play(() => {
+    ((cast, id), since) = (thinned_office(), checkpoint())
+    cast.admin.send(Server.reshuffles.cancel(id))
+    expect mail_to("ann", since).size == 1 and mail_to("cy", since) == []
+  })
+}
+
+test "the mail is dropped once a later reshuffle has opened, whose closing doesn't send it again" {
+  play(() => {
+    (Cast { admin, .. }, id) = thinned_office()
+    since = in_an_outage(() => {
+      admin.send(Server.closing.close_now(id))
+      admin.send(Server.closing.close_now(open_one(admin)))
+    })
+
+    expect mail_to("ann", since) == ["You keep your desk"] and mail_to("cy", since) == []
+  })
+}
