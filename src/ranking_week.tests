@@ -155,17 +155,24 @@ fn note_owners(admin: TestClient, edit first_owners: Map<Text, Owner>) {
 // ## Mail
 
 // All that the mail may depend on. It has nothing of who ranked what, though Ann has a ranking.
-data Snapshot { reshuffle: Summary, seated: List<Person> }
+data Snapshot {
+  reshuffle: Summary,
+  people: List<Person>,
+  have_had_a_desk: Set<Text>,  // The ids of those who have been seen at one since the opening.
+}
 
-fn snapshot(admin: TestClient) -> Snapshot {
-  Snapshot {
-    reshuffle: latest_of(admin),
-    seated: admin.send(Server.people.list()).filter(it => it.desk_id is not none),
+fn snapshot(admin: TestClient, before: Snapshot? = none) -> Snapshot {
+  (reshuffle, everyone) = (latest_of(admin), admin.send(Server.people.list()))
+  var ids = everyone.filter(it => it.desk_id is not none).map(it => copy it.id)
+  if before is some(last) and last.reshuffle.id == reshuffle.id {
+    ids += last.have_had_a_desk.keys()
   }
+
+  Snapshot { reshuffle, people: everyone, have_had_a_desk: Set.of(ids) }
 }
 
 // What someone has yet to be told. If it was untrue for a while, a try may have dropped it then.
-type Change = seated(desk: Text) | earlier(than: Moment) | canceled(title: Text)
+type Change = seated(desk: Text) | earlier(than: Moment) | canceled(title: Text) | left_out
 data Owed { person: Person, reshuffle_id: Text, change: Change, was_untrue: Bool = false }
 
 // This goes only by what's different, so it doesn't matter which event did it.
@@ -174,12 +181,15 @@ fn owed_for(before: Snapshot, after: Snapshot) -> List<Owed> {
   if was.phase != :open { return [] }
 
   var owed = List<Owed>()
-  for person in after.seated {
-    change: Change = if now.phase is :canceled {
+  for person in after.people {
+    change: Change = if person.desk_id is none {
+      if now.phase is :open | :canceled or not after.have_had_a_desk.has(person.id) { continue }
+      :left_out
+    } else if now.phase is :canceled {
       :canceled(was.schedule.title)
     } else if now.schedule.closes_at < was.schedule.closes_at {
       :earlier(was.schedule.closes_at)
-    } else if not before.seated.any(it => it.id == person.id and it.desk_id == person.desk_id) {
+    } else if not before.people.any(it => it.id == person.id and it.desk_id == person.desk_id) {
       :seated(person.desk)
     } else {
       continue
@@ -193,11 +203,14 @@ fn owed_for(before: Snapshot, after: Snapshot) -> List<Owed> {
 
 // Gives the mail's first sentence, or none if it isn't true.
 fn Owed.mail(self, office: Snapshot) -> Text? {
-  own_desk = try office.seated.first_where(it => it.id == @person.id)?.desk
+  person = try office.people.first_where(it => it.id == @person.id and not it.is_disabled)
   now = office.reshuffle
   is_open = now.id == @reshuffle_id and now.phase is :open
   match @change {
-    :seated(desk) if is_open and desk == own_desk => "Your desk is now {desk}"
+    :left_out if now.id == @reshuffle_id =>
+      "You were left out of “{now.schedule.title}”, because you had no desk when ranking closed"
+    _ if person.desk_id is none => none
+    :seated(desk) if is_open and desk == person.desk => "Your desk is now {desk}"
     :earlier(than) if is_open and now.schedule.closes_at < than =>
       "The closing time of “{now.schedule.title}” is now earlier"
     :canceled(title) => "“{title}” was canceled, so you keep your desk"
@@ -205,7 +218,7 @@ fn Owed.mail(self, office: Snapshot) -> Text? {
   }
 }
 
-// The opening's mail, the closing's and invitations have their own tests.
+// Invitations, the opening's mail and the closing's to those with a desk have their own tests.
 fn is_about_a_change(mail: Str) -> Bool {
   not ["Rank the desks", "You keep your desk.", "https://"].any(it => mail.starts_with(it))
 }
@@ -218,7 +231,7 @@ fn check_the_mail(events: [Event]) {
   for event in events {
     since = checkpoint()
     _ = attempt(admin, event)
-    before = replace(edit office, snapshot(admin))
+    before = replace(edit office, snapshot(admin, copy office))
     owed += owed_for(before, office)
     for edit item in owed {
       if item.mail(office) is none { item.was_untrue = true }
