@@ -19,6 +19,7 @@
 13. Seating, moving or freeing a newcomer changes nobody else's desk, and neither the move list nor whose turn it is. A newcomer is anyone who had no desk when ranking closed, even if they had one earlier and ranked from it.
 14. Only a manager can give a newcomer a desk, or take it away.
 15. Every link in the navigation opens its screen.
+16. Nobody who can sign in is left out by a freed desk without being told.
 
 ## Who may do what
 | Who | May |
@@ -46,8 +47,9 @@
 - A manager can wrap up whenever the spare is empty, so partway through a chain but never through a loop. Those who have moved stay where they are, and only they count as having got a better desk. The other moves are called off.
 - Disabling someone frees their desk, unless the moves are under way and they had a desk at the closing. A manager then ticks off their moves, and frees the desk afterward.
 - Everyone with a desk is emailed when ranking opens and when it closes, and each mover when it's their turn, when an undo takes that back, and if their move is called off.
+- Anyone whose desk was freed while ranking was open, and who has none at the closing, is emailed then that they were left out, in the same words whether or not they ranked, and even if they've been seated since. Like the closing's other mail, it's dropped once a later reshuffle has opened.
 - Everyone with a desk is also emailed when the closing time is brought forward, and when a reshuffle is canceled. Anyone who is seated or reseated while ranking is open is emailed their desk, even one that they had before. A later time, a new title or a freed desk sends nothing.
-- Disabled people get no mail, and one that's no longer true when it's sent is dropped. The three above are dropped for someone who has no desk by then. Those about the time and the desk are dropped once ranking is over, and the one about the time also if it has been put back to what it was, or later. The one about a cancellation is dropped for someone on a later move list.
+- Disabled people get no mail, and one that's no longer true when it's sent is dropped. Those about the time, the desk and a cancellation are dropped for someone who has no desk by then. Those about the time and the desk are dropped once ranking is over, and the one about the time also if it has been put back to what it was, or later. The one about a cancellation is dropped for someone on a later move list.
 - While the relay is down, each person has at most one mail to come about the time, one about their desk, and one for each title that was canceled.
 - No two desks have the same name, ignoring case.
 - The owner has decided that the move list and the live count of entrants are fine as they are. The list shows that each mover ranked their new desk, and that nobody's counted ranking put a desk that could be had and ends empty above what they got. In a very small office the count can show who entered.

@@ -63,6 +63,7 @@ pub fn close(edit db: State, edit tx: saved_state.Tx, id: Str, seed: Seed) {
   db.plans.insert(id, Plan { moves: planned, seats, desk_names })
   db.reshuffles.put(id, reshuffle)
   notices.tell_everyone(db, edit tx, id, :closed)
+  notices.tell_left_out(db, edit tx, id)
   notices.tell_movers(db, edit tx, id, count: 1)
 }
 

@@ -23,6 +23,7 @@ pub type News =
   | earlier(than: Moment)
   | seated
   | canceled
+  | left_out
 
 data Notice { reshuffle_id: Text, person_id: Text, news: News }
 Notice is Json { is_saved = true }
@@ -55,6 +56,14 @@ Changes is jobs.Queue {
 pub fn tell_everyone(db: State, edit tx: Tx, reshuffle_id: Str, news: News) {
   for person_id in db.seats.all().values() {
     Notices {}.add(edit tx, reshuffle_id, Notice { reshuffle_id, person_id, news })
+  }
+}
+
+// Call it at the closing. It goes by the desks alone, since who gets it mustn't show who ranked.
+pub fn tell_left_out(db: State, edit tx: Tx, reshuffle_id: Str) {
+  for person_id in Set.of(db.freed_desks.all().under(reshuffle_id).values()) {
+    if db.desk_of(person_id) is not none { continue }
+    Notices {}.add(edit tx, reshuffle_id, Notice { reshuffle_id, person_id, news: :left_out })
   }
 }
 
@@ -140,8 +149,9 @@ fn write(db: State, notice: Notice, now: Moment) -> Letter? {
   own_desk_id = db.desk_of(notice.person_id)
   match notice.news {
     :opened => opened(reshuffle, db.offers.read(id, it => it.size) else 0)
-    :closed if db.latest()?.0 != id => none
+    :closed | :left_out if db.latest()?.0 != id => none
     :closed => closed(reshuffle, try db.plans.get(id), notice.person_id)
+    :left_out => left_out(reshuffle)
     :standing | :turn(_) | :not_yet(_) =>
       standing(reshuffle, try db.plans.get(id), notice.person_id)
     :earlier(_) | :seated if not is_open => none
@@ -215,6 +225,13 @@ fn closed(reshuffle: Reshuffle, plan: Plan, person_id: Str) -> Letter? {
   Letter {
     subject,
     text: "Your new desk is {plan.desk_names[arrival.to]}. People move one at a time, and a separate email says when to go.",
+  }
+}
+
+fn left_out(reshuffle: Reshuffle) -> Letter {
+  Letter {
+    subject: "Ranking has closed, and you were left out",
+    text: "You were left out of “{reshuffle.schedule.title}”, because you had no desk when ranking closed.",
   }
 }
 
