@@ -3,10 +3,15 @@ import calls { Seen }
 import server/scenarios {
   Behavior, PeerResponse, checkpoint, kill, set_peer, set_peer_behavior, start, wait,
 }
+import ./kept_desks { free_desk_of }
 import ./main { play }
 import ./moving { two_loops }
 import ./notices { mail_to }
-import ./reshuffles { Cast }
+import ./ranking_mail { shift_closing }
+import ./rankings { rank, reseat }
+import ./reshuffles { Cast, closing_in, latest_of, open_one, seated_cast }
+import ./seating { admin_with_desks, desk_id, invite_to }
+import ./closing
 
 with scenarios
 
@@ -57,5 +62,86 @@ test "a mover whose mailbox was full is told their turn afterward, unless it has
     set_mailbox("bo", :ok)
     wait(55m)
     expect mail_to("bo", since) == if it_passes { [] } else { [bos_turn] }
+  })
+}
+
+type Topic = opening | earlier | new_seat | cancellation | no_move | left_out | turn | call_off
+
+// Has the manager do something that Bo is to be told of, just after `trouble` starts.
+fn give_bo_news(topic: Topic, trouble: fn()) {
+  Cast { admin, ann, bo, .. } = seated_cast()
+  if topic is :opening { trouble() }
+  admin.send(Server.reshuffles.open(closing_in(24h * 90), desk_id(admin, "S")))
+  id = latest_of(admin).id
+  if topic is :turn | :call_off {
+    rank(ann, "B")
+    rank(bo, "A")
+    admin.send(Server.closing.close_now(id))
+  }
+
+  if topic is not :opening {
+    wait(1m)
+    trouble()
+  }
+
+  match topic {
+    :opening => {}
+    :earlier => shift_closing(admin, -1h)
+    :new_seat => reseat(admin, bo, "E")
+    :cancellation => admin.send(Server.reshuffles.cancel(id))
+    :no_move | :left_out => {
+      if topic is :left_out { free_desk_of(admin, bo) }
+      admin.send(Server.closing.close_now(id))
+    }
+    :turn => admin.send(Server.moving.tick(id, Seen.of(1)))
+    :call_off => admin.send(Server.moving.wrap_up(id, Seen.of(0)))
+  }
+}
+
+table Topic.first_words(self) -> Str {
+  :opening      => "Rank the desks"
+  :earlier      => "The closing time"
+  :new_seat     => "Your desk is now E"
+  :cancellation => "“Spring swap” was canceled"
+  :no_move      => "You keep your desk"
+  :left_out     => "You were left out"
+  :turn         => bos_turn
+  :call_off     => called_off
+}
+
+// Besides a full mailbox, the refusals are for a relay that's closing, out of room or over a limit.
+test "every kind of mail arrives once, after up to 30 days of any trouble that can pass" {
+  set_time_limit(5m)
+  topic = Topic.all[each(0..Topic.all.size)]
+  trouble = each(PeerResponse.down, :status(421), :status(452), :status(554), mailbox_full)
+  play(() => {
+    give_bo_news(topic, () => set_peer("smtp", trouble))
+    wait(each(1m, 24h * 30))
+    since = checkpoint()
+    set_peer("smtp", :ok)
+    wait(55m)
+    mails = mail_to("bo", since)
+    expect mails.size == 1 and mails[0].starts_with(topic.first_words())
+  })
+}
+
+test "full mailboxes hold up nobody else's mail, however many there are" {
+  play(() => {
+    admin = admin_with_desks("A1 to A30, S")
+    for number in 1..=30 { _ = invite_to(admin, "p{number}", "A{number}") }
+    wait(1m)
+    (since, full) = (checkpoint(), List.filled_by(24, index => Text("p{index + 1}")))
+    for name in full { set_mailbox(name, mailbox_full) }
+    id = open_one(admin)
+    wait(10s)
+    expect since.outgoing_calls("MAIL").size == 6
+    wait(30m)
+    admin.send(Server.closing.close_now(id))
+    wait(10s)
+    expect since.outgoing_calls("MAIL").size == 12
+
+    for name in full { set_mailbox(name, :ok) }
+    wait(55m)
+    for name in full { expect mail_to(name, since) == ["You keep your desk"] }
   })
 }
