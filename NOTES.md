@@ -50,6 +50,7 @@
 - Anyone whose desk was freed while ranking was open, and who has none at the closing, is emailed then that they were left out, in the same words whether or not they ranked, and even if they've been seated since. Like the closing's other mail, it's dropped once a later reshuffle has opened.
 - Everyone with a desk is also emailed when the closing time is brought forward, and when a reshuffle is canceled. Anyone who is seated or reseated while ranking is open is emailed their desk, even one that they had before. A later time, a new title or a freed desk sends nothing.
 - Disabled people get no mail, and one that's no longer true when it's sent is dropped. Those about the time, the desk and a cancellation are dropped for someone who has no desk by then. Those about the time and the desk are dropped once ranking is over, and the one about the time also if it has been put back to what it was, or later. The one about a cancellation is dropped for someone on a later move list.
+- A reshuffle's mail is tried for 30 days, unless it stops being true. A full mailbox counts as an outage, and holds up nobody else's mail. README.md says which refusals end a mail.
 - While the relay is down, each person has at most one mail to come about the time, one about their desk, and one for each title that was canceled.
 - No two desks have the same name, ignoring case.
 - The owner has decided that the move list and the live count of entrants are fine as they are. The list shows that each mover ranked their new desk, and that nobody's counted ranking put a desk that could be had and ends empty above what they got. In a very small office the count can show who entered.

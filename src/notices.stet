@@ -110,17 +110,15 @@ fn replace_waiting(edit tx: Tx, owner: Str, notice: Notice) {
 }
 
 // These three run until the server stops. `account_mail` logs what's wrong with the settings.
-pub fn send_notices() {
-  (mailer, site_url) = account_mail.read_settings() catch _ { return }
-  Notices {}.run_calls(database, :one_peer, job => send(mailer, site_url, job.value))
-}
+pub fn send_notices() { send_all(Notices {}) }
+pub fn send_standings() { send_all(Standings {}, max_concurrent_per_owner: 1) }
+pub fn send_changes() { send_all(Changes {}, max_concurrent_per_owner: 1) }
 
-pub fn send_standings() { send_in_turn(Standings {}) }
-pub fn send_changes() { send_in_turn(Changes {}) }
+const keep_trying_for = 24h * 30
 
-fn send_in_turn<Q: jobs.Queue of Notice>(queue: Q) {
+fn send_all<Q: jobs.Queue of Notice>(queue: Q, max_concurrent_per_owner: Int? = none) {
   (mailer, site_url) = account_mail.read_settings() catch _ { return }
-  options = jobs.Options { max_concurrent_per_owner: 1 }
+  options = jobs.Options { give_up: :after(keep_trying_for), max_concurrent_per_owner }
   queue.run_calls(database, :one_peer, job => send(mailer, site_url, job.value), options: options)
 }
 
@@ -137,7 +135,19 @@ fn send(mailer: Mailer, site_url: Href, notice: Notice) {
     text: "{letter.text}\n\n{site_url}\n",
   }
 
-  with mail.Transport = mailer.relay { jobs.require_sent(mail.try_send("", message)) }
+  // A mail that's rejected may be given up at once. One that's put off delays no other.
+  sent: mail.SendResult = match mail.send(mailer.relay, message, mail.Options {}) {
+    :rejected(receipt) if says_mailbox_is_full(receipt.code, receipt.message) => :retry(receipt)
+    other => other
+  }
+
+  jobs.require_sent(mail.verdict(sent))
+}
+
+// The standard reply is "552 5.2.2", but some relays give only one of those codes, or just words.
+fn says_mailbox_is_full(code: Int, reply: Str) -> Bool {
+  words = reply.lower_ascii()
+  code == 552 or words.starts_with("5.2.2") or words.contains("full") or words.contains("quota")
 }
 
 data Letter { subject: Text, text: Text }

@@ -168,3 +168,13 @@ test "nobody is told of a change once the closing time has passed, even if the c
   notice = Notice { reshuffle_id: "r", person_id: "bo", news }
   expect write(db, notice, closes_at - 1ms) is not none and write(db, notice, closes_at) is none
 }
+
+test says_mailbox_is_full {
+  552, "5.2.2 Mailbox full"          => true
+  552, "Exceeded storage allocation" => true
+  554, "5.2.2 No room"               => true
+  550, "Mailbox is FULL"             => true
+  550, "5.2.0 User is over quota"    => true
+  550, "5.1.1 No such user"          => false
+  550, "5.2.1 Mailbox disabled"      => false
+}

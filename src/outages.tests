@@ -145,3 +145,16 @@ test "full mailboxes hold up nobody else's mail, however many there are" {
     for name in full { expect mail_to(name, since) == ["You keep your desk"] }
   })
 }
+
+test "a mail is given up after 30 days, or at once if there's no such mailbox" {
+  (trouble, time) =
+    each((PeerResponse.down, 24h * 31), (mailbox_full, 24h * 31), (PeerResponse.status(550), 1m))
+  play(() => {
+    give_bo_news(:turn, () => set_peer("smtp", trouble))
+    since = checkpoint()
+    wait(time)
+    set_peer("smtp", :ok)
+    wait(1h)
+    expect mail_to("bo", since) == []
+  })
+}
