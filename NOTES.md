@@ -20,6 +20,7 @@
 14. Only a manager can give a newcomer a desk, or take it away.
 15. Every link in the navigation opens its screen.
 16. Nobody who can sign in is left out by a freed desk without being told.
+17. A mail is true when it's sent, and each mover's latest says where they stand, even after an outage of weeks.
 
 ## Who may do what
 | Who | May |
@@ -50,6 +51,7 @@
 - Anyone whose desk was freed while ranking was open, and who has none at the closing, is emailed then that they were left out, in the same words whether or not they ranked, and even if they've been seated since. Like the closing's other mail, it's dropped once a later reshuffle has opened.
 - Everyone with a desk is also emailed when the closing time is brought forward, and when a reshuffle is canceled. Anyone who is seated or reseated while ranking is open is emailed their desk, even one that they had before. A later time, a new title or a freed desk sends nothing.
 - Disabled people get no mail, and one that's no longer true when it's sent is dropped. Those about the time, the desk and a cancellation are dropped for someone who has no desk by then. Those about the time and the desk are dropped once ranking is over, and the one about the time also if it has been put back to what it was, or later. The one about a cancellation is dropped for someone on a later move list.
+- Someone who has a move on a later list gets no mail about an earlier one's moves. In place of one that's waiting, they're told where they stand on the latest list that has them: to move, not to move yet, that it's called off, or that they have no move left. Otherwise someone who has made all of their moves is told nothing more about their turn.
 - A reshuffle's mail is tried for 30 days, unless it stops being true. A full mailbox counts as an outage, and holds up nobody else's mail. README.md says which refusals end a mail.
 - While the relay is down, each person has at most one mail to come about the time, one about their desk, and one for each title that was canceled.
 - No two desks have the same name, ignoring case.

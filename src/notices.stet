@@ -13,6 +13,7 @@ import ./privacy { SavedRankings }
 import ./state { Plan, Reshuffle, State, database }
 
 // `standing` tells a mover how things stand with their next move, whatever they were told before.
+// That's on the latest list that has them, which may be later than the notice's.
 // `turn` and `not_yet` are only in jobs that an earlier release queued, and are read as that.
 pub type News =
   | opened
@@ -74,8 +75,17 @@ pub fn tell_movers(db: State, edit tx: Tx, reshuffle_id: Str, count: Size = syst
     else panic("its callers have closed the reshuffle, or found a move in it")
   next_moves = plan.moves[reshuffle.moves_made..].first_items(count)
   for person_id in Set.of(next_moves.map(move => move.person)) {
+    // One that's waiting from an earlier list keeps its id, since it has to be answered for even if
+    // they make all of these moves. As in `tell_earlier`, one that can't be read is just replaced.
+    waiting = Standings {}.first_for(tx, person_id) catch _ { none }
+    notice = Notice {
+      reshuffle_id: waiting?.value.reshuffle_id else reshuffle_id,
+      person_id,
+      news: :standing,
+    }
+
     Standings {}.remove_for(edit tx, person_id)
-    Standings {}.add(edit tx, person_id, Notice { reshuffle_id, person_id, news: :standing })
+    Standings {}.add(edit tx, person_id, notice)
   }
 }
 
@@ -162,14 +172,26 @@ fn write(db: State, notice: Notice, now: Moment) -> Letter? {
     :closed | :left_out if db.latest()?.0 != id => none
     :closed => closed(reshuffle, try db.plans.get(id), notice.person_id)
     :left_out => left_out(reshuffle)
-    :standing | :turn(_) | :not_yet(_) =>
-      standing(reshuffle, try db.plans.get(id), notice.person_id)
+    :standing | :turn(_) | :not_yet(_) => match later_list_with(db, id, notice.person_id) {
+      none => standing(reshuffle, try db.plans.get(id), notice.person_id)
+      some((later, plan)) => standing(later, plan, notice.person_id) else no_move_left(later)
+    }
     :earlier(_) | :seated if not is_open => none
     :earlier(_) | :canceled if own_desk_id is none => none
     :earlier(than) => earlier(reshuffle, than)
     :seated => seated(reshuffle, db.desk_name(try own_desk_id))
-    :canceled => canceled(reshuffle, db.plans.all().after(id).values(), notice.person_id)
+    :canceled if later_list_with(db, id, notice.person_id) is not none => none
+    :canceled => canceled(reshuffle)
   }
+}
+
+// The latest reshuffle after this one that moves someone. It overtakes what this one did with them.
+fn later_list_with(db: State, reshuffle_id: Str, person_id: Str) -> (Reshuffle, Plan)? {
+  (id, plan) = try db.plans.all()
+    .after(reshuffle_id)
+    .to_list()
+    .last_where(((_, later)) => later.moves.any(move => move.person == person_id))
+  (try db.reshuffles.get(id), plan)
 }
 
 // Nothing calls this. It proves that a letter is the same whatever the saved rankings are.
@@ -216,9 +238,7 @@ fn seated(reshuffle: Reshuffle, desk_name: Str) -> Letter {
   }
 }
 
-// Someone whom a later move list sends elsewhere mustn't be told that they keep their desk.
-fn canceled(reshuffle: Reshuffle, later_plans: [Plan], person_id: Str) -> Letter? {
-  if later_plans.any(plan => plan.moves.any(move => move.person == person_id)) { return none }
+fn canceled(reshuffle: Reshuffle) -> Letter {
   Letter {
     subject: "A reshuffle was canceled",
     text: "“{reshuffle.schedule.title}” was canceled, so you keep your desk. Rankings made in it won't count.",
@@ -270,5 +290,13 @@ fn standing(reshuffle: Reshuffle, plan: Plan, person_id: Str) -> Letter? {
   Letter {
     subject: "It's your turn to move",
     text: "Move from {from} to {to}, which is empty now. Then tick that off, so that the next person can go.",
+  }
+}
+
+// Without this, their last word could be an earlier list's "It's your turn".
+fn no_move_left(reshuffle: Reshuffle) -> Letter {
+  Letter {
+    subject: "You have no move left to make",
+    text: "You have no move left to make in “{reshuffle.schedule.title}”, whatever we wrote before.",
   }
 }
