@@ -1,13 +1,16 @@
 // Mail that's sent late, once the office has moved on.
 import calls { Seen }
-import server/scenarios { checkpoint, wait }
+import server/scenarios { Checkpoint, checkpoint, wait }
 import ./closing { move_list }
+import ./kept_desks { free_desk_of }
 import ./main { play }
 import ./moving { tick_through, two_loops }
-import ./notices { mail_to }
+import ./notices { inbox, mail_to }
+import ./offers { roomy_cast }
 import ./ranking_mail { in_an_outage }
-import ./rankings { rank }
+import ./rankings { rank, reseat }
 import ./reshuffles { Cast, open_one }
+import ./desks
 
 with scenarios
 
@@ -51,5 +54,72 @@ test "an old turn isn't the last word for someone whose later move was made duri
 
     expect mail_to("ann", since)
       == ["You have no move left to make in “Spring swap”, whatever we wrote before"]
+  })
+}
+
+test "a late closing's mail needs the same desk, and a late opening's needs a desk" {
+  play(() => {
+    Cast { admin, bo, cy, di, .. } = roomy_cast()
+    id = open_one(admin)
+    wait(1m)
+    since = in_an_outage(() => {
+      admin.send(Server.closing.close_now(id))
+      free_desk_of(admin, cy)
+      reseat(admin, bo, "E")
+    })
+
+    for name in ["ann", "di"] { expect mail_to(name, since) == ["You keep your desk"] }
+    for name in ["bo", "cy"] { expect mail_to(name, since) == [] }
+
+    later = in_an_outage(() => {
+      _ = open_one(admin)
+      free_desk_of(admin, di)
+    })
+
+    opened = "Rank the desks that you'd rather have in “Spring swap”"
+    for name in ["ann", "bo"] { expect mail_to(name, later) == [opened] }
+    for name in ["cy", "di"] { expect mail_to(name, later) == [] }
+  })
+}
+
+fn expect_mail(names: [Str], since: Checkpoint, text: Str) {
+  for name in names {
+    expect inbox(name, since) == ["{text}\n\nhttps://app.example\n"]
+  }
+}
+
+test "a late call-off or cancellation says that someone keeps their desk only if they still have it" {
+  play(() => {
+    (Cast { admin, ann, bo, cy, .. }, id) = two_loops()
+    admin.send(Server.desks.add("F", "East", []))
+    wait(1m)
+    since = in_an_outage(() => {
+      admin.send(Server.moving.wrap_up(id, Seen.of(0)))
+      reseat(admin, ann, "E")
+      free_desk_of(admin, bo)
+    })
+
+    expect_mail(
+      ["cy", "di"],
+      since,
+      "{called_off}. Please don't move, or go back if you already have.",
+    )
+    expect_mail(
+      ["ann", "bo"],
+      since,
+      "“Spring swap” was wrapped up before your loop began, so your move is called off.",
+    )
+
+    next = open_one(admin)
+    wait(1m)
+    later = in_an_outage(() => {
+      admin.send(Server.reshuffles.cancel(next))
+      reseat(admin, cy, "F")
+    })
+
+    void = "Rankings made in it won't count."
+    expect_mail(["ann", "di"], later, "“Spring swap” was canceled, so you keep your desk. {void}")
+    expect_mail(["cy"], later, "“Spring swap” was canceled. {void}")
+    expect inbox("bo", later) == []
   })
 }
