@@ -4,6 +4,7 @@ import calls { Seen }
 import server/scenarios { Checkpoint, TestClient, checkpoint, set_peer, wait }
 import ../share/schedule { Phase, Schedule }
 import ./closing { results_for, steps_of }
+import ./kept_desks { free_desk_of }
 import ./main { play }
 import ./notices { inbox }
 import ./people { Person }
@@ -12,6 +13,7 @@ import ./reshuffles { closing_in, latest_of, seated_cast }
 import ./results { Results, Step }
 import ./seating { desk_id }
 import ./moving
+import ./desks
 
 with scenarios
 
@@ -20,7 +22,17 @@ type Count = Int where 1 <= it <= 3
 
 // Each does what it needs first. So `swap` ends the reshuffle whose moves are under way, opens one,
 // has those two rank each other's desks, and closes it.
-type Event = swap(Name, Name) | tick(Count) | undo | wrap_up | open | cancel | pause | deliver
+type Event =
+  | swap(Name, Name)
+  | tick(Count)
+  | undo
+  | wrap_up
+  | open
+  | cancel
+  | reseat(Name)
+  | free(Name)
+  | pause
+  | deliver
 
 data Months { events: List<Event> } where events.size <= 20
 
@@ -44,7 +56,7 @@ fn Office.run(edit self, event: Event) {
   match event {
     :swap(one, other) => {
       @run(:open)
-      if one != other {
+      if one != other and [one, other].all(it => @person(it).desk_id is not none) {
         rank(@clients[Int(one)], @person(other).desk)
         rank(@clients[Int(other)], @person(one).desk)
       }
@@ -74,6 +86,17 @@ fn Office.run(edit self, event: Event) {
     :cancel => {
       @run(:open)
       @admin.send(Server.reshuffles.cancel(latest_of(@admin).id))
+    }
+    :reseat(name) => {
+      @run(:wrap_up)
+      empty = @admin.send(Server.desks.list())
+          .first_where(it => it.owner is none and it.kept_for is none and it.details.name != "S")
+        else return
+      @admin.send(Server.seating.seat(empty.id, @person(name).id, @person(name).desk_id))
+    }
+    :free(name) => if @person(name).desk_id is not none {
+      @run(:wrap_up)
+      free_desk_of(@admin, @clients[Int(name)])
     }
     :pause => wait(1m)
     :deliver => {
@@ -119,6 +142,8 @@ fn Office.check_moves(edit self, name: Name, mails: [Text]) {
   truth = standing(list, name)
   for mail in about_moves {
     expect mail.starts_with(truth)
+    is_where_they_were = list.phase != :moving and next_step(list, name)?.from == @person(name).desk
+    for words in ["keep your desk", "go back"] { expect mail.contains(words) == is_where_they_were }
     @last_words[name] = LastWord { mail, list }
   }
 
@@ -150,7 +175,7 @@ test "late mail is true, and each mover's latest says where they stand" (months:
 }
 
 const main_events: List<Event> = [
-  :swap(:ann, :bo), :swap(:bo, :cy), :tick(1), :tick(3), :wrap_up, :cancel,
+  :swap(:ann, :bo), :swap(:bo, :cy), :tick(1), :tick(3), :wrap_up, :cancel, :reseat(:ann),
 ]
 
 test "late mail is true after any three of the main events, once Ann has been told to move" {

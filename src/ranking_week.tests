@@ -172,30 +172,36 @@ fn snapshot(admin: TestClient, before: Snapshot? = none) -> Snapshot {
 }
 
 // What someone has yet to be told. If it was untrue for a while, a try may have dropped it then.
-type Change = seated(desk: Text) | earlier(than: Moment) | canceled(title: Text) | left_out
+type Change = opened | seated | earlier(than: Moment) | canceled(title: Text) | closed | left_out
+
+// `person` is as they were just after the change.
 data Owed { person: Person, reshuffle_id: Text, change: Change, was_untrue: Bool = false }
 
 // This goes only by what's different, so it doesn't matter which event did it.
 fn owed_for(before: Snapshot, after: Snapshot) -> List<Owed> {
   (was, now) = (before.reshuffle, after.reshuffle)
-  if was.phase != :open { return [] }
+  if was.phase != :open and was.id == now.id { return [] }
 
   var owed = List<Owed>()
   for person in after.people {
     change: Change = if person.desk_id is none {
       if now.phase is :open | :canceled or not after.have_had_a_desk.has(person.id) { continue }
       :left_out
+    } else if now.id != was.id {
+      :opened
     } else if now.phase is :canceled {
       :canceled(was.schedule.title)
+    } else if now.phase != :open {
+      :closed
     } else if now.schedule.closes_at < was.schedule.closes_at {
       :earlier(was.schedule.closes_at)
     } else if not before.people.any(it => it.id == person.id and it.desk_id == person.desk_id) {
-      :seated(person.desk)
+      :seated
     } else {
       continue
     }
 
-    owed.push(Owed { person, reshuffle_id: was.id, change })
+    owed.push(Owed { person, reshuffle_id: now.id, change })
   }
 
   owed
@@ -206,22 +212,24 @@ fn Owed.mail(self, office: Snapshot) -> Text? {
   person = try office.people.first_where(it => it.id == @person.id and not it.is_disabled)
   now = office.reshuffle
   is_open = now.id == @reshuffle_id and now.phase is :open
+  has_same_desk = person.desk_id == @person.desk_id
   match @change {
     :left_out if now.id == @reshuffle_id =>
       "You were left out of “{now.schedule.title}”, because you had no desk when ranking closed"
     _ if person.desk_id is none => none
-    :seated(desk) if is_open and desk == person.desk => "Your desk is now {desk}"
+    :opened if is_open => "Rank the desks that you'd rather have in “{now.schedule.title}”"
+    :seated if is_open and has_same_desk => "Your desk is now {person.desk}"
     :earlier(than) if is_open and now.schedule.closes_at < than =>
       "The closing time of “{now.schedule.title}” is now earlier"
-    :canceled(title) => "“{title}” was canceled, so you keep your desk"
+    :canceled(title) if has_same_desk => "“{title}” was canceled, so you keep your desk"
+    :canceled(title) => "“{title}” was canceled"
+    :closed if now.id == @reshuffle_id and has_same_desk => "You keep your desk"
     else => none
   }
 }
 
-// Invitations, the opening's mail and the closing's to those with a desk have their own tests.
-fn is_about_a_change(mail: Str) -> Bool {
-  not ["Rank the desks", "You keep your desk.", "https://"].any(it => mail.starts_with(it))
-}
+// Invitations have their own tests.
+fn is_about_a_change(mail: Str) -> Bool { not mail.starts_with("https://") }
 
 // The relay is down except at each `deliver`.
 fn check_the_mail(events: [Event]) {
@@ -232,7 +240,15 @@ fn check_the_mail(events: [Event]) {
     since = checkpoint()
     _ = attempt(admin, event)
     before = replace(edit office, snapshot(admin, copy office))
-    owed += owed_for(before, office)
+    for item in owed_for(before, office) {
+      // A cancellation takes the place of one with the same title.
+      if item.change is :canceled(_) {
+        owed.retain(it => it.person.id != item.person.id or it.change != item.change)
+      }
+
+      owed.push(item)
+    }
+
     for edit item in owed {
       if item.mail(office) is none { item.was_untrue = true }
     }
