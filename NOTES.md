@@ -50,7 +50,8 @@
 - Everyone with a desk is emailed when ranking opens and when it closes, and each mover when it's their turn, when an undo takes that back, and if their move is called off.
 - Anyone whose desk was freed while ranking was open, and who has none at the closing, is emailed then that they were left out, in the same words whether or not they ranked, and even if they've been seated since. Like the closing's other mail, it's dropped once a later reshuffle has opened.
 - Everyone with a desk is also emailed when the closing time is brought forward, and when a reshuffle is canceled. Anyone who is seated or reseated while ranking is open is emailed their desk, even one that they had before. A later time, a new title or a freed desk sends nothing.
-- Disabled people get no mail, and one that's no longer true when it's sent is dropped. Those about the time, the desk and a cancellation are dropped for someone who has no desk by then. Those about the time and the desk are dropped once ranking is over, and the one about the time also if it has been put back to what it was, or later. The one about a cancellation is dropped for someone on a later move list.
+- Disabled people get no mail, and one that's no longer true when it's sent is dropped. Those about the opening, the time, the desk and a cancellation are dropped for someone who has no desk by then. The first three are dropped once ranking is over, and the one about the time also if it has been put back to what it was, or later. The one about a cancellation is dropped for someone on a later move list.
+- A mail says that someone keeps their desk only if, as it's sent, they have the one that they had at the closing or the cancellation. Otherwise the closing's mail is dropped, and a call-off or a cancellation goes without those words, or any about going back. A cancellation that an earlier release queued always goes without them.
 - Someone who has a move on a later list gets no mail about an earlier one's moves. In place of one that's waiting, they're told where they stand on the latest list that has them: to move, not to move yet, that it's called off, or that they have no move left. Otherwise someone who has made all of their moves is told nothing more about their turn.
 - A reshuffle's mail is tried for 30 days, unless it stops being true. A full mailbox counts as an outage, and holds up nobody else's mail. README.md says which refusals end a mail.
 - While the relay is down, each person has at most one mail to come about the time, one about their desk, and one for each title that was canceled.

@@ -14,7 +14,9 @@ import ./state { Plan, Reshuffle, State, database }
 
 // `standing` tells a mover how things stand with their next move, whatever they were told before.
 // That's on the latest list that has them, which may be later than the notice's.
-// `turn` and `not_yet` are only in jobs that an earlier release queued, and are read as that.
+//
+// Only earlier releases queued `turn` and `not_yet`, which are read as `standing`, and `canceled`,
+// which doesn't have the desk that they were at.
 pub type News =
   | opened
   | closed
@@ -25,6 +27,7 @@ pub type News =
   | seated
   | canceled
   | left_out
+  | canceled_at(desk_id: Text)
 
 data Notice { reshuffle_id: Text, person_id: Text, news: News }
 Notice is Json { is_saved = true }
@@ -106,10 +109,10 @@ pub fn tell_earlier(db: State, edit tx: Tx, reshuffle_id: Str, was: Moment) {
   }
 }
 
-// Two cancellations only give the same mail if they have the same title.
+// A cancellation only replaces the mail about another if they have the same title.
 pub fn tell_canceled(db: State, edit tx: Tx, reshuffle_id: Str, title: Str) {
-  for person_id in db.seats.all().values() {
-    notice = Notice { reshuffle_id, person_id, news: :canceled }
+  for (desk_id, person_id) in db.seats.all().to_list() {
+    notice = Notice { reshuffle_id, person_id, news: :canceled_at(desk_id) }
     replace_waiting(edit tx, "{person_id} canceled {title}", notice)
   }
 }
@@ -163,25 +166,28 @@ fn says_mailbox_is_full(code: Int, reply: Str) -> Bool {
 data Letter { subject: Text, text: Text }
 
 fn write(db: State, notice: Notice, now: Moment) -> Letter? {
-  id = notice.reshuffle_id
+  (id, person_id) = (notice.reshuffle_id, notice.person_id)
   reshuffle = try db.reshuffles.get(id)
   is_open = reshuffle.phase is :open and now < reshuffle.schedule.closes_at
-  own_desk_id = db.desk_of(notice.person_id)
+  own_desk_id = db.desk_of(person_id)
   match notice.news {
-    :opened => opened(reshuffle, db.offers.read(id, it => it.size) else 0)
     :closed | :left_out if db.latest()?.0 != id => none
-    :closed => closed(reshuffle, try db.plans.get(id), notice.person_id)
     :left_out => left_out(reshuffle)
-    :standing | :turn(_) | :not_yet(_) => match later_list_with(db, id, notice.person_id) {
-      none => standing(reshuffle, try db.plans.get(id), notice.person_id)
-      some((later, plan)) => standing(later, plan, notice.person_id) else no_move_left(later)
+    :standing | :turn(_) | :not_yet(_) => match later_list_with(db, id, person_id) {
+      none => standing(reshuffle, try db.plans.get(id), person_id, own_desk_id)
+      some((later, plan)) => standing(later, plan, person_id, own_desk_id) else no_move_left(later)
     }
-    :earlier(_) | :seated if not is_open => none
-    :earlier(_) | :canceled if own_desk_id is none => none
+
+    // The rest are only for someone who has a desk.
+    _ if own_desk_id is none => none
+    :closed => closed(reshuffle, try db.plans.get(id), person_id, try own_desk_id)
+    :opened | :earlier(_) | :seated if not is_open => none
+    :opened => opened(reshuffle, db.offers.read(id, it => it.size) else 0)
     :earlier(than) => earlier(reshuffle, than)
     :seated => seated(reshuffle, db.desk_name(try own_desk_id))
-    :canceled if later_list_with(db, id, notice.person_id) is not none => none
-    :canceled => canceled(reshuffle)
+    :canceled | :canceled_at(_) if later_list_with(db, id, person_id) is not none => none
+    :canceled_at(desk_id) => canceled(reshuffle, own_desk_id == desk_id)
+    :canceled => canceled(reshuffle, false)
   }
 }
 
@@ -209,8 +215,7 @@ pub fn no_mail_has_a_ranking(
   privacy.reply_alike(db, privacy.with_rankings(db, others), it => write(it, notice, now))
 }
 
-fn opened(reshuffle: Reshuffle, on_offer: Size) -> Letter? {
-  if reshuffle.phase != :open { return none }
+fn opened(reshuffle: Reshuffle, on_offer: Size) -> Letter {
   offer: Text = if on_offer == 0 {
     ""
   } else {
@@ -238,17 +243,21 @@ fn seated(reshuffle: Reshuffle, desk_name: Str) -> Letter {
   }
 }
 
-fn canceled(reshuffle: Reshuffle) -> Letter {
+fn canceled(reshuffle: Reshuffle, has_same_desk: Bool) -> Letter {
+  outcome = if has_same_desk { ", so you keep your desk" } else { "" }
   Letter {
     subject: "A reshuffle was canceled",
-    text: "“{reshuffle.schedule.title}” was canceled, so you keep your desk. Rankings made in it won't count.",
+    text: "“{reshuffle.schedule.title}” was canceled{outcome}. Rankings made in it won't count.",
   }
 }
 
-fn closed(reshuffle: Reshuffle, plan: Plan, person_id: Str) -> Letter? {
+fn closed(reshuffle: Reshuffle, plan: Plan, person_id: Str, own_desk_id: Str) -> Letter? {
   subject: Text = "Ranking has closed"
-  arrival = plan.moves.last_where(move => move.person == person_id)
-    else return Letter { subject, text: "You keep your desk." }
+  arrival = plan.moves.last_where(move => move.person == person_id) else {
+    if plan.seats.get(own_desk_id) != person_id { return none }
+    return Letter { subject, text: "You keep your desk." }
+  }
+
   if reshuffle.phase != :moving { return none }
 
   // This may arrive after the mail about their turn, so it mustn't tell them to wait.
@@ -266,16 +275,22 @@ fn left_out(reshuffle: Reshuffle) -> Letter {
 }
 
 // Gives none once they've made all of their moves.
-fn standing(reshuffle: Reshuffle, plan: Plan, person_id: Str) -> Letter? {
+fn standing(reshuffle: Reshuffle, plan: Plan, person_id: Str, own_desk_id: Text?) -> Letter? {
   moves_left = plan.moves[reshuffle.moves_made..]
   moves_ahead = try moves_left.find_where(move => move.person == person_id)
   if reshuffle.phase != :moving {
     // The loops come first, and each ends with a move from the spare.
     is_in_a_loop = moves_left[moves_ahead..].any(move => move.from == reshuffle.spare_id)
     when = if is_in_a_loop { "before your loop began" } else { "before your move was ticked off" }
+    outcome = if own_desk_id == moves_left[moves_ahead].from {
+      "you keep your desk. Please don't move, or go back if you already have"
+    } else {
+      "your move is called off"
+    }
+
     return Letter {
       subject: "Your move is called off",
-      text: "“{reshuffle.schedule.title}” was wrapped up {when}, so you keep your desk. Please don't move, or go back if you already have.",
+      text: "“{reshuffle.schedule.title}” was wrapped up {when}, so {outcome}.",
     }
   }
 

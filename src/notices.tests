@@ -155,7 +155,7 @@ test "a notice says what's true as it's sent, even one from an earlier release" 
     is none
 }
 
-test "nobody is told of a change once the closing time has passed, even if the closing is late" {
+test "nobody is told to rank, or of a change, once the closing time has passed, even if the closing is late" {
   var db = State {}
   closes_at = Moment.epoch() + 1h
   db.reshuffles.put("r", Reshuffle {
@@ -164,9 +164,19 @@ test "nobody is told of a change once the closing time has passed, even if the c
   })
 
   db.seats.put("b", "bo")
-  news = each(News.seated, News.earlier(Moment.epoch() + 2h))
+  news = each(News.opened, News.seated, News.earlier(Moment.epoch() + 2h))
   notice = Notice { reshuffle_id: "r", person_id: "bo", news }
   expect write(db, notice, closes_at - 1ms) is not none and write(db, notice, closes_at) is none
+}
+
+test "a cancellation that an earlier release queued is sent, but can't say that a desk is kept" {
+  var db = State {}
+  schedule = Schedule { title: "Swap", closes_at: Moment.epoch() }
+  db.reshuffles.put("r", Reshuffle { schedule, spare_id: "s", phase: :canceled })
+  db.seats.put("b", "bo")
+  notice = json.decode<Notice>(`{"reshuffle_id":"r","person_id":"bo","news":"canceled"}`)
+  expect write(db, notice, Moment.epoch())?.text
+    == "“Swap” was canceled. Rankings made in it won't count."
 }
 
 test says_mailbox_is_full {
