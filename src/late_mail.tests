@@ -14,7 +14,7 @@ import ./desks
 
 with scenarios
 
-const called_off = "“Spring swap” was wrapped up before your loop began, so you keep your desk"
+pub const called_off = "“Spring swap” was wrapped up before your loop began, so you keep your desk"
 
 // Calls off both loops, and closes another reshuffle with the same title. Returns its id.
 fn replace_with_a_chain(cast: Cast, id: Str) -> Text {

@@ -4,6 +4,7 @@ import server/scenarios {
   Behavior, PeerResponse, checkpoint, kill, set_peer, set_peer_behavior, start, wait,
 }
 import ./kept_desks { free_desk_of }
+import ./late_mail { called_off }
 import ./main { play }
 import ./moving { two_loops }
 import ./notices { mail_to }
@@ -17,7 +18,6 @@ with scenarios
 
 const mailbox_full = PeerResponse.status(552)
 const bos_turn = "Move from B to A, which is empty now"
-const called_off = "“Spring swap” was wrapped up before your loop began, so you keep your desk"
 
 fn set_mailbox(name: Str, response: PeerResponse) {
   set_peer_behavior("smtp", Behavior { response, path: "{name}@example.com" }, optional: true)
