@@ -1,7 +1,7 @@
 # Notes
 
 ## Open questions
-- Should a newcomer be able to have the desk that a finished chain left empty, before the wrap-up? Today they can't, since moves can be undone without limit, and an undo would send its last mover back to an occupied desk (rules 3 and 4). Allowing it would mean refusing that undo.
+None.
 
 ## Rules that always hold
 1. Everyone keeps their desk, or gets one that they ranked above it, wherever the reshuffle is wrapped up.
@@ -57,4 +57,5 @@
 - While the relay is down, each person has at most one mail to come about the time, one about their desk, and one for each title that was canceled.
 - No two desks have the same name, ignoring case.
 - The owner has decided that the move list and the live count of entrants are fine as they are. The list shows that each mover ranked their new desk, and that nobody's counted ranking put a desk that could be had and ends empty above what they got. In a very small office the count can show who entered.
-- The owner has decided that undoing stays unlimited, though each tick and undo mails the next mover.
+- The owner has decided that undoing stays unlimited, though each tick and undo mails the next mover. So a newcomer can't have the desk that a finished chain left empty until the wrap-up.
+- The owner has decided that the other things that REVIEWS.md puts to them stay as they are. So enabling someone sends nothing, even if they missed their turn's mail, or were left out, while they were disabled.
