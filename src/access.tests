@@ -3,16 +3,16 @@ import server/access_test { Customer }
 import server/request_search
 import server/scenarios { TestClient, anonymous }
 import server/two_worlds
-import ./account { joined, signed_in }
 import ./closing { results_for }
 import ./desks
+import ./helpers/accounts { id_of, invited, joined, signed_in }
 import ./main { play }
 import ./moving
-import ./people { invited }
+import ./people
 import ./rankings { rank }
 import ./reset
 import ./reshuffles { Cast, latest_of, open_one, seated_cast }
-import ./seating { admin_with_desks, desk_id, id_of, seated }
+import ./seating { admin_with_desks, desk_id, seated }
 
 // This fails if a user can see or change what's another's, or use what's only for staff. It finds
 // each export by itself. What the whole office is meant to share is listed here.

@@ -1,19 +1,20 @@
 // Generated runs of several reshuffles, in which the relay is down except at each `deliver`. Each
 // mail is compared with what the screens show as it's sent.
 import calls { Seen }
-import server/scenarios { Checkpoint, TestClient, checkpoint, set_peer, wait }
+import server/scenarios { TestClient, checkpoint, set_peer, wait }
 import ../share/schedule { Phase, Schedule }
 import ./closing { results_for, steps_of }
+import ./desks
+import ./helpers/accounts { account_of }
 import ./kept_desks { free_desk_of }
 import ./main { play }
+import ./moving
 import ./notices { inbox }
 import ./people { Person }
 import ./rankings { rank }
 import ./reshuffles { closing_in, latest_of, seated_cast }
 import ./results { Results, Step }
 import ./seating { desk_id }
-import ./moving
-import ./desks
 
 with scenarios
 
@@ -48,9 +49,7 @@ type Office {
 
 fn Office.phase(self) -> Phase? { @admin.send(Server.reshuffles.latest())?.phase }
 
-fn Office.person(self, name: Name) -> Person {
-  @admin.send(Server.people.list()).first_where(it => it.name == name.name) else never
-}
+fn Office.person(self, name: Name) -> Person { account_of(@admin, name.name) }
 
 fn Office.run(edit self, event: Event) {
   match event {

@@ -3,15 +3,16 @@ import calls { Seen }
 import test_tabs { css, role }
 import server/scenarios { TestClient, checkpoint, wait }
 import ./closing { move_list, results_for }
+import ./helpers/accounts { id_of }
 import ./main { play }
 import ./moving { tick_through }
 import ./notices { mail_to }
 import ./offers { offering_cast, on_offer, roomy_cast }
+import ./people
 import ./rankings { rank, reseat }
 import ./reshuffles { Cast, open_one }
 import ./results { figures }
-import ./seating { id_of, seating_chart }
-import ./people
+import ./seating { seating_chart }
 
 with scenarios
 

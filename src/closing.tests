@@ -3,12 +3,13 @@ import tasks
 import server/private_rows { Private }
 import server/scenarios { TestClient, kill, start, wait }
 import ../share/schedule { Schedule }
+import ./helpers/accounts { id_of }
 import ./main { play }
+import ./people
 import ./rankings { rank, reseat }
 import ./reshuffles { Cast, closing_in, latest_of, open_one, seated_cast }
 import ./results { Results, Step }
-import ./seating { desk_id, id_of }
-import ./people
+import ./seating { desk_id }
 
 with scenarios
 

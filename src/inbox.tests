@@ -1,10 +1,10 @@
 // People may go by their mail, and not look at the page. This runs generated moving days, and
 // checks what each mover's inbox leaves them believing once the mail has caught up.
 import calls { Seen }
-import server/scenarios { TestClient, checkpoint, kill, set_peer, start, wait }
+import server/scenarios { TestClient, checkpoint, set_peer, wait }
 import ./chains { loop_and_chain }
 import ./closing { results_for, steps_of }
-import ./main { play }
+import ./main { play, restart }
 import ./moving { two_loops }
 import ./notices { inbox }
 import ./reshuffles { open_one }
@@ -36,10 +36,7 @@ fn run_day(admin: TestClient, id: Str, day: Day) -> Results {
       :pause => wait(1m)
       :relay(:working) => set_peer("smtp", :ok, optional: true)
       :relay(:down) => set_peer("smtp", :down, optional: true)
-      :crash => {
-        kill()
-        start([])
-      }
+      :crash => restart()
     }
   }
 

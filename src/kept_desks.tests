@@ -2,16 +2,17 @@
 import calls { Seen }
 import tasks
 import test_tabs { css }
-import server/scenarios { TestClient, checkpoint, kill, start, wait }
-import ./account { joined, signed_in }
+import server/scenarios { TestClient, checkpoint, wait }
+import ./account
 import ./closing { move_list }
 import ./desks { Owner }
-import ./main { play }
+import ./helpers/accounts { id_of, joined, signed_in }
+import ./main { play, restart }
 import ./notices { inbox }
+import ./people
 import ./rankings { own_desk_id, rank, reseat }
 import ./reshuffles { closing_in, latest_of, open_one }
-import ./seating { admin_with_desks, desk_id, id_of, invite_to, seated, seating_chart }
-import ./people
+import ./seating { admin_with_desks, desk_id, invite_to, seated, seating_chart }
 
 with scenarios
 
@@ -75,8 +76,7 @@ test "a freed desk goes to nobody else, by any route or after a restart, until r
       expect invite_to(admin, "di", "C") fails e and e.message == refusal("C", "cy")
       wait(1m)
       expect admin.send(Server.people.list()) == everyone and inbox("di", since) == []
-      kill()
-      start([])
+      restart()
     }
 
     admin.send(Server.closing.close_now(id))

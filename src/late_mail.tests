@@ -1,7 +1,8 @@
 // Mail that's sent late, once the office has moved on.
 import calls { Seen }
-import server/scenarios { Checkpoint, checkpoint, wait }
+import server/scenarios { Checkpoint, wait }
 import ./closing { move_list }
+import ./desks
 import ./kept_desks { free_desk_of }
 import ./main { play }
 import ./moving { tick_through, two_loops }
@@ -10,7 +11,6 @@ import ./offers { roomy_cast }
 import ./ranking_mail { in_an_outage }
 import ./rankings { rank, reseat }
 import ./reshuffles { Cast, open_one }
-import ./desks
 
 with scenarios
 

@@ -1,16 +1,15 @@
 // The mail for those whose desk was freed while ranking was open.
 import server/scenarios { checkpoint, wait }
-import ./account { joined }
+import ./closing
+import ./helpers/accounts { id_of, joined }
 import ./kept_desks { free_desk_of, give_desk }
 import ./main { play }
 import ./notices { inbox, mail_to }
 import ./offers { roomy_cast }
+import ./people
 import ./ranking_mail { in_an_outage }
 import ./rankings { rank }
 import ./reshuffles { Cast, open_one }
-import ./seating { id_of }
-import ./closing
-import ./people
 
 with scenarios
 

@@ -1,7 +1,7 @@
 // Scenes run the real main on a simulated network, disk and clock.
-import server/scenarios
-import ./account { joined, signed_in }     // so that stet eval has them
-import ./studio { ranked_studio, studio }  // so that stet eval has them
+import server/scenarios { kill, start }
+import ./helpers/accounts { joined, signed_in }  // so that stet eval has them
+import ./studio { ranked_studio, studio }        // so that stet eval has them
 
 // Starts the server and runs a scene. Put any settings that the server needs here, as in "LIMIT=5".
 pub fn play(scene: fn()) {
@@ -14,4 +14,10 @@ pub fn play(scene: fn()) {
   ]
 
   scenarios.run(main, settings: settings, scene)
+}
+
+// Kills the server with no warning, and starts it again on the same data.
+pub fn restart() {
+  kill()
+  start([])
 }

@@ -1,17 +1,17 @@
 // Runs generated reshuffles on the server, and on a plain model that's written from NOTES.md.
 import calls { Seen }
-import server/scenarios { TestClient, kill, start, wait }
-import ./account { joined }
+import server/scenarios { TestClient, wait }
 import ./closing { results_for, steps_of }
+import ./desks
+import ./helpers/accounts { account_of, id_of, joined }
 import ./kept_desks { free_desk_of }
-import ./main { play }
+import ./main { play, restart }
 import ./moving
+import ./people
 import ./rankings { own_desk_id, rank, ranked_by, reseat }
 import ./reshuffles { Cast, latest_of, open_one, seated_cast }
-import ./seating { desk_id, id_of, invite_to, seating_chart }
+import ./seating { desk_id, invite_to }
 import ./trading { Market, Rankings, plain_new_desks }
-import ./desks
-import ./people
 
 type Person = ann | bo | cy | di
 
@@ -258,10 +258,8 @@ fn compare_outcomes(cast: Cast, model: Model) {
 }
 
 fn compare_newcomers(admin: TestClient, model: Model) {
-  everyone = admin.send(Server.people.list())
   for newcomer in Newcomer.all {
-    expect everyone.first_where(it => it.name == newcomer.name)?.desk
-      == (model.newcomers.get(newcomer)?.letter else "")
+    expect account_of(admin, newcomer.name).desk == (model.newcomers.get(newcomer)?.letter else "")
   }
 }
 
@@ -321,11 +319,6 @@ fn run_moving(cast: Cast, newcomers: [TestClient], id: Str, year: Year, edit mod
   // The model's ranking week has just the four, so the newcomers leave before the next.
   for newcomer in model.newcomers.keys() { free_desk_of(admin, newcomers[Int(newcomer)]) }
   model.newcomers = Map()
-}
-
-fn restart() {
-  kill()
-  start([])
 }
 
 test "two years of reshuffles go as a plain model says" (first: Year, second: Year) with scenarios {

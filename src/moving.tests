@@ -1,13 +1,13 @@
 import tasks
-import server/scenarios { TestClient, kill, start }
-import ./account { joined }
+import server/scenarios { TestClient }
 import ./closing { ranked_cast, results_for }
 import ./desks { Owner }
-import ./main { play }
+import ./helpers/accounts { id_of, joined }
+import ./main { play, restart }
 import ./people
 import ./rankings { rank, reseat }
 import ./reshuffles { Cast, open_one, seated_cast }
-import ./seating { desk_id, id_of, seating_chart }
+import ./seating { desk_id, seating_chart }
 
 with scenarios
 
@@ -40,8 +40,7 @@ test "the seating follows each move, through a restart" {
     expect seating_chart(di) == "A ann, B bo, C cy, D di"
     ann.send(Server.moving.tick(id, Seen.of(1)))
     cy.send(Server.moving.tick(id, Seen.of(2)))
-    kill()
-    start([])
+    restart()
     expect seating_chart(di) == "A cy, B bo, D di, S ann"
     bo.send(Server.moving.tick(id, Seen.of(3)))
     ann.send(Server.moving.tick(id, Seen.of(4)))

@@ -1,7 +1,7 @@
 // The links at the top of every screen.
 import test_tabs { css }
 import server/scenarios
-import ./account { joined }
+import ./helpers/accounts { joined }
 import ./main { play }
 import ./reshuffles { Cast, open_one, seated_cast }
 

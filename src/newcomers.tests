@@ -2,21 +2,21 @@
 import calls { Seen }
 import tasks
 import test_tabs { css }
-import server/scenarios { TestClient, becomes_true, checkpoint, kill, start, wait }
-import ./account { joined }
+import server/scenarios { TestClient, becomes_true, checkpoint, wait }
 import ./chains { one_chain }
 import ./closing { move_list, results_for }
-import ./desks { Owner }
+import ./desks
+import ./helpers/accounts { account_of, id_of, joined }
 import ./kept_desks { free_desk_of, give_desk }
-import ./main { play }
+import ./main { play, restart }
 import ./moving { tick_through }
 import ./notices { inbox, mail_to }
 import ./offers { offering_cast, on_offer }
+import ./people
 import ./rankings { rank, reseat }
 import ./reshuffles { Cast, open_one }
-import ./seating { desk_id, id_of, invite_to, seating_chart }
-import ./people
 import ./results { figures }
+import ./seating { desk_id, invite_to, seating_chart }
 
 with scenarios
 
@@ -73,8 +73,7 @@ test "a newcomer is invited to a desk that was on offer, partway through a loop"
     since = checkpoint()
     _ = invite_to(cast.admin, "zo", "E")
     expect mailed(since) == ["zo"] and inbox("zo", since)[0].contains("/reset#")
-    kill()
-    start([])
+    restart()
     expect seating_chart(cast.bo) == "B bo, C cy, D di, E zo, S ann" and on_offer(cast.bo) == ""
     expect move_list(cast.bo) == swap and results_for(cast.bo).moves_made == 1
     cast.bo.send(Server.moving.tick(id, Seen.of(2)))
@@ -120,7 +119,7 @@ test "those who had a desk at the closing stay locked, even if they don't move o
     Closed { cast: Cast { admin, cy, di, .. }, .. } =
       closed_office(it => { _ = invite_to(it.admin, "zo", "F") })
 
-    zo = admin.send(Server.people.list()).first_where(it => it.name == "zo")?.id else never
+    zo = account_of(admin, "zo").id
     expect reseat(admin, cy, "E") fails e and e.message == locked("cy")
     expect free_desk_of(admin, di) fails e and e.message == locked("di")
     expect invite_to(admin, "zo", "E") fails e and e.message == locked("zo")

@@ -1,17 +1,17 @@
 // Putting empty desks on offer.
 import tasks
 import test_tabs { css }
-import server/scenarios { TestClient, checkpoint, kill, start, wait }
-import ./account { joined }
-import ./kept_desks { give_desk }
-import ./main { play }
-import ./notices { inbox }
-import ./rankings { ranked_by, reseat }
-import ./reshuffles { Cast, closing_in, latest_of, open_one, seated_cast }
-import ./seating { desk_id, id_of, invite_to, seating_chart }
+import server/scenarios { TestClient, checkpoint, wait }
 import ./closing
 import ./desks
+import ./helpers/accounts { id_of, joined }
+import ./kept_desks { give_desk }
+import ./main { play, restart }
+import ./notices { inbox }
 import ./people
+import ./rankings { ranked_by, reseat }
+import ./reshuffles { Cast, closing_in, latest_of, open_one, seated_cast }
+import ./seating { desk_id, invite_to, seating_chart }
 
 with scenarios
 
@@ -75,8 +75,7 @@ test "nobody is given a desk on offer, by any route or after a restart, until th
       expect reseat(admin, ann, "E") fails e and e.message == refusal
       expect invite_to(admin, "eve", "E") fails e and e.message == refusal
       expect admin.send(Server.people.list()) == everyone
-      kill()
-      start([])
+      restart()
     }
 
     give_desk(admin, xi, "F")

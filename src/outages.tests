@@ -1,18 +1,16 @@
 // A reshuffle's mail outlasts a relay that's down for weeks, or a mailbox that's full.
 import calls { Seen }
-import server/scenarios {
-  Behavior, PeerResponse, checkpoint, kill, set_peer, set_peer_behavior, start, wait,
-}
+import server/scenarios { Behavior, PeerResponse, checkpoint, set_peer, set_peer_behavior, wait }
+import ./closing
 import ./kept_desks { free_desk_of }
 import ./late_mail { called_off }
-import ./main { play }
+import ./main { play, restart }
 import ./moving { two_loops }
 import ./notices { mail_to }
 import ./ranking_mail { shift_closing }
 import ./rankings { rank, reseat }
 import ./reshuffles { Cast, closing_in, latest_of, open_one, seated_cast }
 import ./seating { admin_with_desks, desk_id, invite_to }
-import ./closing
 
 with scenarios
 
@@ -35,8 +33,7 @@ test "a turn or a call-off is told once, within an hour of a long outage's end" 
       ann.send(Server.moving.tick(id, Seen.of(1)))
     }
 
-    kill()
-    start([])
+    restart()
     wait(each(80h, 24h * 29))
     set_peer("smtp", :ok)
     wait(55m)

@@ -1,16 +1,17 @@
 // The proofs look at one call at a time, and leave out the closing, the accounts and the server
 // around the exports. These scenes run the whole server in two worlds, through each thing that can
 // become of a ranking. access.tests has the two plainest.
-import server/scenarios { anonymous, checkpoint, wait }
-import server/two_worlds { Worlds }
+import server/scenarios { checkpoint, wait }
+import server/two_worlds
 import ./closing { move_list }
+import ./helpers/accounts { account_of, id_of }
 import ./main { play }
 import ./moving { tick_through }
 import ./notices { inbox }
 import ./offers { offering_cast }
 import ./rankings { own_desk_id, rank, ranked_by, reseat }
 import ./reshuffles { Cast, open_one, seated_cast }
-import ./seating { desk_id, id_of, invite_to, seating_chart }
+import ./seating { desk_id, invite_to }
 
 with scenarios
 
@@ -57,8 +58,7 @@ test "a ranking stays private while it's on hold, and if it closes so" {
 test "a manager can't find out whether someone ranked a desk by seating them at it" {
   set_time_limit(5m)
   keep_anns_secret(invitee_at_c: true, (Cast { admin, ann, bo, .. }, id) => {
-    invitee = admin.send(Server.people.list()).first_where(it => it.is_invited)?.id else never
-    admin.send(Server.people.withdraw(invitee))
+    admin.send(Server.people.withdraw(account_of(admin, "eve").id))
     reseat(admin, ann, "C")
     ann.send(Server.rankings.confirm(id, desk_id(ann, "C")))
     rank(bo, "C")

@@ -2,14 +2,14 @@
 import calls { Edit }
 import server/scenarios { Checkpoint, TestClient, checkpoint, set_peer, wait }
 import ../share/schedule { Schedule }
+import ./closing
 import ./kept_desks { OpenOffice, free_desk_of, give_desk, open_office }
 import ./main { play }
 import ./notices { inbox, mail_to }
+import ./people
 import ./rankings { rank, reseat }
 import ./reshuffles { latest_of, open_one }
 import ./seating { desk_id, invite_to }
-import ./closing
-import ./people
 
 with scenarios
 

@@ -1,15 +1,16 @@
 // Generated weeks in which a manager changes things while people rank.
 import calls { Seen }
-import server/scenarios { TestClient, checkpoint, kill, set_peer, start, wait }
+import server/scenarios { TestClient, checkpoint, set_peer, wait }
+import ./closing
 import ./desks { Owner }
+import ./helpers/accounts { find_account }
 import ./kept_desks { open_office }
-import ./main { play }
+import ./main { play, restart }
 import ./notices { inbox }
 import ./people { Person }
 import ./ranking_mail { reschedule, shift_closing }
 import ./reshuffles { Summary, closing_in, latest_of }
 import ./seating { desk_id }
-import ./closing
 
 with scenarios
 
@@ -41,10 +42,6 @@ type Event =
 
 data Week { events: List<Event> } where events.size <= 60
 
-fn account_of(admin: TestClient, name: Name) -> Person? {
-  admin.send(Server.people.list()).first_where(it => it.name == name.name)
-}
-
 // Returns whether the server took it.
 fn attempt(admin: TestClient, event: Event) -> Bool {
   send(admin, event) catch e {
@@ -58,7 +55,7 @@ fn attempt(admin: TestClient, event: Event) -> Bool {
 fn send(admin: TestClient, event: Event) {
   match event {
     :seat(name, desk) => {
-      person = account_of(admin, name)
+      person = find_account(admin, name.name)
       admin.send(
         Server.seating.seat(desk_id(admin, desk.letter), person?.id else "", person?.desk_id)
       )
@@ -71,22 +68,22 @@ fn send(admin: TestClient, event: Event) {
         desk_id(admin, desk.letter),
       )
     )
-    :free(name) => if account_of(admin, name) is some(person) and person.desk_id is some(own) {
+    :free(name) => if find_account(admin, name.name) is some(person)
+        and person.desk_id is some(own) {
       admin.send(Server.seating.free(own, Seen.of(Owner { id: person.id, name: person.name })))
     }
-    :withdraw(name) => admin.send(Server.people.withdraw(account_of(admin, name)?.id else ""))
-    :set_disabled(name, is_disabled) =>
-      admin.send(Server.people.set_disabled(account_of(admin, name)?.id else "", is_disabled))
+    :withdraw(name) =>
+      admin.send(Server.people.withdraw(find_account(admin, name.name)?.id else ""))
+    :set_disabled(name, is_disabled) => admin.send(
+      Server.people.set_disabled(find_account(admin, name.name)?.id else "", is_disabled)
+    )
     :bring_forward => shift_closing(admin, -10h)
     :put_back => shift_closing(admin, 15h)
     :retitle => reschedule(admin, it => it.title = "Summer swap")
     :cancel => admin.send(Server.reshuffles.cancel(latest_of(admin).id))
     :close => admin.send(Server.closing.close_now(latest_of(admin).id))
     :open => admin.send(Server.reshuffles.open(closing_in(104h), desk_id(admin, "S")))
-    :crash => {
-      kill()
-      start([])
-    }
+    :crash => restart()
     :deliver => {
       set_peer("smtp", :ok, optional: true)
       wait(2m)
@@ -100,7 +97,7 @@ fn send(admin: TestClient, event: Event) {
 // Says whether an event that gives out a desk should work, and gives none for any other.
 fn may_be_given(admin: TestClient, event: Event, first_owners: Map<Text, Owner>) -> Bool? {
   :seat(name, desk) | :invite(name, desk) = event else return none
-  person = account_of(admin, name)
+  person = find_account(admin, name.name)
   has_route = if event is :seat(_, _) { person is not none } else { person?.is_invited else true }
   owner = admin.send(Server.desks.list()).first_where(it => it.details.name == desk.letter)?.owner
   has_route

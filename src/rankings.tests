@@ -1,14 +1,14 @@
 import calls { Seen }
 import tasks
 import test_tabs { css }
-import server/scenarios { TestClient, becomes_true, kill, start, wait }
-import ./account { joined }
+import server/scenarios { TestClient, becomes_true, wait }
 import ./desks { Owner }
+import ./helpers/accounts { id_of, joined }
 import ./kept_desks { free_desk_of }
-import ./main { play }
-import ./reshuffles { Cast, latest_of, open_one, seated_cast }
-import ./seating { desk_id, id_of, invite_to }
+import ./main { play, restart }
 import ./people
+import ./reshuffles { Cast, latest_of, open_one, seated_cast }
+import ./seating { desk_id, invite_to }
 
 with scenarios
 
@@ -40,8 +40,7 @@ test "each person has their own ranking, which outlasts a restart" {
     _ = open_one(admin)
     rank(ann, "CBC")
     rank(bo, "D")
-    kill()
-    start([])
+    restart()
     expect [ranked_by(ann), ranked_by(bo), ranked_by(cy), ranked_by(admin)] == ["CB", "D", "", ""]
     expect latest_of(cy).entered == 2
   })

@@ -2,9 +2,9 @@ import calls { Seen }
 import test_tabs { css, open_blank_tab }
 import server/scenarios { TestClient, wait }
 import ../share/desk { Details }
-import ./account { sign_in_by_form }
+import ./helpers/accounts { id_of, sign_in_by_form }
 import ./main { play }
-import ./seating { admin_with_desks, desk_id, id_of, seated }
+import ./seating { admin_with_desks, desk_id, seated }
 
 with scenarios
 

@@ -2,16 +2,16 @@ import calls { Edit, Seen }
 import test_tabs { BrowserTab, css, role }
 import server/scenarios { becomes_true, wait }
 import ../share/desk { Details }
-import ./account { joined }
 import ./closing { ranked_cast }
+import ./desks
+import ./helpers/accounts { joined }
 import ./main { play }
 import ./moving { moving_cast, tick_through, two_loops }
+import ./people
 import ./rankings { rank, reseat }
 import ./reshuffles { Cast, latest_of, open_one, seated_cast }
-import ./people
 import ./seating { invite_to, seating_chart }
 import ./studio { ranked_studio }
-import ./desks
 
 with scenarios, test_tabs
 

@@ -1,7 +1,7 @@
 import tasks
 import test_tabs { css }
 import server/scenarios { TestClient, becomes_true }
-import ./account { joined, signed_in }
+import ./helpers/accounts { account_of, id_of, joined, signed_in }
 import ./main { play }
 import ./people
 
@@ -11,8 +11,6 @@ pub fn desk_id(client: TestClient, name: Str) -> Text {
   all_desks = client.send(Server.desks.list())
   copy (all_desks.first_where(it => it.details.name == name) else panic("no such desk")).id
 }
-
-pub fn id_of(client: TestClient) -> Text { client.send(Server.account.me()).id }
 
 // Has someone join, and gives them a desk.
 pub fn seated(admin: TestClient, name: Str, desk: Str) -> TestClient {
@@ -24,7 +22,7 @@ pub fn seated(admin: TestClient, name: Str, desk: Str) -> TestClient {
 // Invites someone to a desk, and returns their account's id.
 pub fn invite_to(admin: TestClient, name: Str, desk: Str) -> Text {
   admin.send(Server.people.invite(name, "{name}@example.com", :employee, desk_id(admin, desk)))
-  admin.send(Server.people.list()).first_where(it => it.name == name)?.id else panic("not listed")
+  account_of(admin, name).id
 }
 
 // Gives the occupied desks, as in "A1 ann, A2 bo".

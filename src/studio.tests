@@ -1,12 +1,12 @@
 // A lifelike office, for tests and for screenshots.
-import server/scenarios { TestClient, anonymous, as_user, checkpoint }
-import ./account { mailed_code, signed_in }
+import server/scenarios { TestClient, anonymous, checkpoint }
+import ./desks
+import ./helpers/accounts { mailed_code, signed_in }
+import ./people
 import ./rankings { own_desk_id }
+import ./reset
 import ./reshuffles { closing_in, latest_of }
 import ./seating { desk_id }
-import ./desks
-import ./people
-import ./reset
 
 // Each row has a person, their desk and their ranking.
 const staff: List<(Text, Text, Text)> = [
