@@ -3,16 +3,18 @@ import server/access_test { Customer }
 import server/request_search
 import server/scenarios { TestClient, anonymous }
 import server/two_worlds
-import ./closing { results_for }
+import ./closing
 import ./desks
 import ./helpers/accounts { id_of, invited, joined, signed_in }
+import ./helpers/office { admin_with_desks, desk_id, joined_at }
+import ./helpers/reshuffle { latest_of, open_one, rank, results_for }
 import ./main { play }
 import ./moving
 import ./people
-import ./rankings { rank }
+import ./rankings
 import ./reset
-import ./reshuffles { Cast, latest_of, open_one, seated_cast }
-import ./seating { admin_with_desks, desk_id, seated }
+import ./reshuffles { Cast, seated_cast }
+import ./seating
 
 // This fails if a user can see or change what's another's, or use what's only for staff. It finds
 // each export by itself. What the whole office is meant to share is listed here.
@@ -128,7 +130,7 @@ fn play_while_open(scene: fn()) {
 // Seats two people, and has the first rank the second's desk.
 fn ranking_user(admin: TestClient, name: Str) -> TestClient {
   admin.send(Server.desks.add("{name} 1 to {name} 2", "East", []))
-  (user, _) = (seated(admin, name, "{name} 1"), seated(admin, "near-{name}", "{name} 2"))
+  (user, _) = (joined_at(admin, name, "{name} 1"), joined_at(admin, "near-{name}", "{name} 2"))
   (id, own) = (latest_of(user).id, desk_id(user, "{name} 1"))
   user.send(Server.rankings.change(id, own, :add(desk_id(user, "{name} 2"))))
   user.send(Server.rankings.confirm(id, own))
@@ -160,7 +162,7 @@ fn set_up_movers(name: Str) -> Customer {
   (admin, user) = (signed_in("admin"), signed_in(name))
   customer = with_roles(copy user, name)
   admin.send(Server.desks.add("{name} 3 to {name} 4", "East", []))
-  _ = seated(admin, "late-{name}", "{name} 3")
+  _ = joined_at(admin, "late-{name}", "{name} 3")
   results = results_for(user)
   (id, first) = (results.id, results.moves_made + 1)
   user.send(Server.moving.tick(id, Seen.of(first)))

@@ -3,18 +3,18 @@
 import calls { Seen }
 import server/scenarios { TestClient, checkpoint, set_peer, wait }
 import ../share/schedule { Phase, Schedule }
-import ./closing { results_for, steps_of }
+import ./closing
 import ./desks
 import ./helpers/accounts { account_of }
-import ./kept_desks { free_desk_of }
+import ./helpers/office { desk_id, free_desk_of }
+import ./helpers/reshuffle { closing_in, latest_of, rank, results_for, steps_of }
 import ./main { play }
 import ./moving
 import ./notices { inbox }
 import ./people { Person }
-import ./rankings { rank }
-import ./reshuffles { closing_in, latest_of, seated_cast }
+import ./reshuffles { seated_cast }
 import ./results { Results, Step }
-import ./seating { desk_id }
+import ./seating
 
 with scenarios
 

@@ -2,17 +2,17 @@
 import calls { Seen }
 import test_tabs { css, role }
 import server/scenarios { TestClient, checkpoint, wait }
-import ./closing { move_list, results_for }
+import ./closing
 import ./helpers/accounts { id_of }
+import ./helpers/office { on_offer, seat, seating_chart }
+import ./helpers/reshuffle { figures, move_list, open_one, rank, results_for, tick_through }
 import ./main { play }
-import ./moving { tick_through }
+import ./moving
 import ./notices { mail_to }
-import ./offers { offering_cast, on_offer, roomy_cast }
+import ./offers { offering_cast, roomy_cast }
 import ./people
-import ./rankings { rank, reseat }
-import ./reshuffles { Cast, open_one }
-import ./results { figures }
-import ./seating { seating_chart }
+import ./reshuffles { Cast }
+import ./results
 
 with scenarios
 
@@ -121,7 +121,7 @@ test "a desk that was freed while ranking was open isn't on offer, and is skippe
     rank(bo, "E")
     rank(cy, "B")
     admin.send(Server.people.set_disabled(id_of(di), true))
-    reseat(admin, bo, "F")
+    seat(admin, bo, "F")
     expect rank(cy, "D") fails e and e.message == "D is empty, and isn't on offer."
     admin.send(Server.closing.close_now(id))
     expect move_list(admin) == "ann A>E"

@@ -1,31 +1,18 @@
 import calls { Edit }
 import tasks
 import server/private_rows { Private }
-import server/scenarios { TestClient, kill, start, wait }
+import server/scenarios { kill, start, wait }
 import ../share/schedule { Schedule }
 import ./helpers/accounts { id_of }
+import ./helpers/office { desk_id, seat }
+import ./helpers/reshuffle { closing_in, latest_of, move_list, open_one, rank, results_for }
 import ./main { play }
 import ./people
-import ./rankings { rank, reseat }
-import ./reshuffles { Cast, closing_in, latest_of, open_one, seated_cast }
-import ./results { Results, Step }
-import ./seating { desk_id }
+import ./rankings
+import ./reshuffles { Cast, seated_cast }
+import ./results
 
 with scenarios
-
-pub fn results_for(client: TestClient) -> Results {
-  client.send(Server.results.latest()) else panic("it hasn't closed")
-}
-
-pub fn steps_of(results: Results) -> List<Step> {
-  results.loops.flat_map(it => it.steps) + results.chains.flat_map(it => it.steps)
-}
-
-// Gives the moves, as in "ann A>S, bo B>A, ann S>B".
-pub fn move_list(client: TestClient) -> Text {
-  steps = steps_of(results_for(client))
-  steps.map(step => Text("{step.person} {step.from}>{step.to}")).join(", ")
-}
 
 // Ann, Bo and Cy form a loop, in which Ann gets her second choice. Di doesn't enter.
 pub fn ranked_cast() -> (Cast, Text) {
@@ -107,7 +94,7 @@ test "a ranking from someone's old desk only counts once they've confirmed it" {
     Cast { admin, ann, bo, .. } = seated_cast()
     (id, confirms) = (open_one(admin), each(false, true))
     rank(ann, "B")
-    reseat(admin, ann, "E")
+    seat(admin, ann, "E")
     rank(bo, "E")
     if confirms { ann.send(Server.rankings.confirm(id, desk_id(ann, "E"))) }
     admin.send(Server.closing.close_now(id))

@@ -3,11 +3,10 @@
 import calls { Seen }
 import server/scenarios { TestClient, checkpoint, set_peer, wait }
 import ./chains { loop_and_chain }
-import ./closing { results_for, steps_of }
+import ./helpers/reshuffle { open_one, results_for, steps_of }
 import ./main { play, restart }
 import ./moving { two_loops }
 import ./notices { inbox }
-import ./reshuffles { open_one }
 import ./results { Results, Step }
 
 with scenarios

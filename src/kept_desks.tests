@@ -1,18 +1,19 @@
 // While ranking is open, a desk is kept for the first person who has it.
-import calls { Seen }
 import tasks
 import test_tabs { css }
 import server/scenarios { TestClient, checkpoint, wait }
-import ./account
-import ./closing { move_list }
-import ./desks { Owner }
+import ./closing
+import ./desks
 import ./helpers/accounts { id_of, joined, signed_in }
+import ./helpers/office {
+  admin_with_desks, desk_id, free_desk_of, invite_to, joined_at, seat, seating_chart,
+}
+import ./helpers/reshuffle { closing_in, latest_of, move_list, open_one, rank }
 import ./main { play, restart }
 import ./notices { inbox }
 import ./people
-import ./rankings { own_desk_id, rank, reseat }
-import ./reshuffles { closing_in, latest_of, open_one }
-import ./seating { admin_with_desks, desk_id, invite_to, seated, seating_chart }
+import ./reshuffles
+import ./seating
 
 with scenarios
 
@@ -30,22 +31,13 @@ pub data OpenOffice {
 
 pub fn open_office() -> OpenOffice {
   admin = admin_with_desks("A, B, C, D, E, S")
-  (ann, bo, cy) = (seated(admin, "ann", "A"), seated(admin, "bo", "B"), seated(admin, "cy", "C"))
+  (ann, bo, cy) =
+    (joined_at(admin, "ann", "A"), joined_at(admin, "bo", "B"), joined_at(admin, "cy", "C"))
   (xi, yu) = (joined("xi"), joined("yu"))
   admin.send(Server.reshuffles.open(closing_in(104h), desk_id(admin, "S")))
   rank(ann, "CB")
   wait(1m)
   OpenOffice { id: latest_of(admin).id, admin, ann, bo, cy, xi, yu }
-}
-
-// Seats someone who has no desk.
-pub fn give_desk(admin: TestClient, person: TestClient, desk: Str) {
-  admin.send(Server.seating.seat(desk_id(admin, desk), id_of(person), none))
-}
-
-pub fn free_desk_of(admin: TestClient, person: TestClient) {
-  me = person.send(Server.account.me())
-  admin.send(Server.seating.free(own_desk_id(person), Seen.of(Owner { id: me.id, name: me.name })))
 }
 
 fn refusal(desk: Str, name: Str) -> Text {
@@ -55,10 +47,10 @@ fn refusal(desk: Str, name: Str) -> Text {
 test "a manager can't learn a first choice by putting their own accounts at the ranked desks" {
   play(() => {
     OpenOffice { id, admin, bo, cy, xi, yu, .. } = open_office()
-    reseat(admin, bo, "D")
-    reseat(admin, cy, "E")
-    if not (give_desk(admin, xi, "B") fails _) { rank(xi, "A") }
-    if not (give_desk(admin, yu, "C") fails _) { rank(yu, "A") }
+    seat(admin, bo, "D")
+    seat(admin, cy, "E")
+    if not (seat(admin, xi, "B") fails _) { rank(xi, "A") }
+    if not (seat(admin, yu, "C") fails _) { rank(yu, "A") }
     admin.send(Server.closing.close_now(id))
     expect move_list(admin) == ""
   })
@@ -67,12 +59,12 @@ test "a manager can't learn a first choice by putting their own accounts at the 
 test "a freed desk goes to nobody else, by any route or after a restart, until ranking closes" {
   play(() => {
     OpenOffice { id, admin, bo, cy, xi, .. } = open_office()
-    reseat(admin, bo, "D")
-    reseat(admin, cy, "E")
+    seat(admin, bo, "D")
+    seat(admin, cy, "E")
     (everyone, since) = (admin.send(Server.people.list()), checkpoint())
     for _ in 0..2 {
-      expect give_desk(admin, xi, "B") fails e and e.message == refusal("B", "bo")
-      expect reseat(admin, bo, "C") fails e and e.message == refusal("C", "cy")
+      expect seat(admin, xi, "B") fails e and e.message == refusal("B", "bo")
+      expect seat(admin, bo, "C") fails e and e.message == refusal("C", "cy")
       expect invite_to(admin, "di", "C") fails e and e.message == refusal("C", "cy")
       wait(1m)
       expect admin.send(Server.people.list()) == everyone and inbox("di", since) == []
@@ -81,7 +73,7 @@ test "a freed desk goes to nobody else, by any route or after a restart, until r
 
     admin.send(Server.closing.close_now(id))
     expect move_list(admin) == ""
-    give_desk(admin, xi, "B")
+    seat(admin, xi, "B")
     expect seating_chart(admin) == "A ann, B xi, D bo, E cy"
   })
 }
@@ -91,11 +83,11 @@ test "someone who is disabled and enabled again can have their desk back, and tr
     OpenOffice { id, admin, cy, xi, .. } = open_office()
     cy_id = id_of(cy)
     admin.send(Server.people.set_disabled(cy_id, true))
-    expect give_desk(admin, xi, "C") fails e and e.message == refusal("C", "cy")
+    expect seat(admin, xi, "C") fails e and e.message == refusal("C", "cy")
     expect admin.send(Server.people.withdraw(cy_id)) fails _
     admin.send(Server.people.set_disabled(cy_id, false))
     cy_again = signed_in("cy")
-    give_desk(admin, cy_again, "C")
+    seat(admin, cy_again, "C")
     rank(cy_again, "A")
     admin.send(Server.closing.close_now(id))
     expect move_list(admin) == "ann A>S, cy C>A, ann S>C"
@@ -105,12 +97,12 @@ test "someone who is disabled and enabled again can have their desk back, and tr
 test "a desk that's first given out after the opening is kept too, until a cancellation" {
   play(() => {
     OpenOffice { id, admin, xi, yu, .. } = open_office()
-    give_desk(admin, xi, "D")
+    seat(admin, xi, "D")
     free_desk_of(admin, xi)
-    expect give_desk(admin, yu, "D") fails e and e.message == refusal("D", "xi")
+    expect seat(admin, yu, "D") fails e and e.message == refusal("D", "xi")
     admin.send(Server.reshuffles.cancel(id))
     if each(false, true) { _ = open_one(admin) }
-    give_desk(admin, yu, "D")
+    seat(admin, yu, "D")
   })
 }
 
@@ -121,8 +113,8 @@ test "withdrawing an invitation ends it for each of that person's desks, and for
     _ = invite_to(admin, "dj", "E")
     admin.send(Server.people.withdraw(invite_to(admin, "dj", "D")))
     _ = invite_to(admin, "di", "D")
-    give_desk(admin, xi, "E")
-    expect give_desk(admin, yu, "C") fails e and e.message == refusal("C", "cy")
+    seat(admin, xi, "E")
+    expect seat(admin, yu, "C") fails e and e.message == refusal("C", "cy")
     expect seating_chart(admin) == "A ann, B bo, D di, E xi"
   })
 }
@@ -144,7 +136,7 @@ test "nobody gets a desk by being seated just as its owner is moved" {
 test "a manager sees whom a desk is kept for, wherever they could give it out" with test_tabs {
   play(() => {
     OpenOffice { id, admin, ann, bo, cy, .. } = open_office()
-    reseat(admin, bo, "D")
+    seat(admin, bo, "D")
     admin.send(Server.people.set_disabled(id_of(cy), true))
     expect ann.send(Server.desks.list()).all(it => it.kept_for is none)
 

@@ -1,16 +1,16 @@
 // Mail that's sent late, once the office has moved on.
 import calls { Seen }
 import server/scenarios { Checkpoint, wait }
-import ./closing { move_list }
+import ./closing
 import ./desks
-import ./kept_desks { free_desk_of }
+import ./helpers/office { free_desk_of, seat }
+import ./helpers/reshuffle { move_list, open_one, rank, tick_through }
 import ./main { play }
-import ./moving { tick_through, two_loops }
+import ./moving { two_loops }
 import ./notices { inbox, mail_to }
 import ./offers { roomy_cast }
 import ./ranking_mail { in_an_outage }
-import ./rankings { rank, reseat }
-import ./reshuffles { Cast, open_one }
+import ./reshuffles { Cast }
 
 with scenarios
 
@@ -65,7 +65,7 @@ test "a late closing's mail needs the same desk, and a late opening's needs a de
     since = in_an_outage(() => {
       admin.send(Server.closing.close_now(id))
       free_desk_of(admin, cy)
-      reseat(admin, bo, "E")
+      seat(admin, bo, "E")
     })
 
     for name in ["ann", "di"] { expect mail_to(name, since) == ["You keep your desk"] }
@@ -95,7 +95,7 @@ test "a late call-off or cancellation says that someone keeps their desk only if
     wait(1m)
     since = in_an_outage(() => {
       admin.send(Server.moving.wrap_up(id, Seen.of(0)))
-      reseat(admin, ann, "E")
+      seat(admin, ann, "E")
       free_desk_of(admin, bo)
     })
 
@@ -114,7 +114,7 @@ test "a late call-off or cancellation says that someone keeps their desk only if
     wait(1m)
     later = in_an_outage(() => {
       admin.send(Server.reshuffles.cancel(next))
-      reseat(admin, cy, "F")
+      seat(admin, cy, "F")
     })
 
     void = "Rankings made in it won't count."

@@ -2,14 +2,14 @@
 import server/scenarios { checkpoint, wait }
 import ./closing
 import ./helpers/accounts { id_of, joined }
-import ./kept_desks { free_desk_of, give_desk }
+import ./helpers/office { free_desk_of, seat }
+import ./helpers/reshuffle { open_one, rank }
 import ./main { play }
 import ./notices { inbox, mail_to }
 import ./offers { roomy_cast }
 import ./people
 import ./ranking_mail { in_an_outage }
-import ./rankings { rank }
-import ./reshuffles { Cast, open_one }
+import ./reshuffles { Cast }
 
 with scenarios
 
@@ -28,7 +28,7 @@ test "those who are left out are told in the same words, even once they're seate
 
     _ = in_an_outage(() => {
       admin.send(Server.closing.close_now(id))
-      for (person, desk) in [(bo, "B"), (cy, "C"), (di, "D")] { give_desk(admin, person, desk) }
+      for (person, desk) in [(bo, "B"), (cy, "C"), (di, "D")] { seat(admin, person, desk) }
     })
 
     expect mail_to("ann", since) == ["Move from A to F, which is empty now", "Your new desk is F"]
@@ -45,7 +45,7 @@ fn thinned_office() -> (Cast, Text) {
   cast = roomy_cast()
   id = open_one(cast.admin)
   free_desk_of(cast.admin, cast.bo)
-  give_desk(cast.admin, cast.bo, "B")
+  seat(cast.admin, cast.bo, "B")
   free_desk_of(cast.admin, cast.cy)
   cast.admin.send(Server.people.set_disabled(id_of(cast.di), true))
   wait(1m)

@@ -1,16 +1,17 @@
 // Runs generated reshuffles on the server, and on a plain model that's written from NOTES.md.
 import calls { Seen }
 import server/scenarios { TestClient, wait }
-import ./closing { results_for, steps_of }
+import ./closing
 import ./desks
 import ./helpers/accounts { account_of, id_of, joined }
-import ./kept_desks { free_desk_of }
+import ./helpers/office { desk_id, free_desk_of, invite_to, own_desk_id, seat }
+import ./helpers/reshuffle { latest_of, open_one, rank, ranked_by, results_for, steps_of }
 import ./main { play, restart }
 import ./moving
 import ./people
-import ./rankings { own_desk_id, rank, ranked_by, reseat }
-import ./reshuffles { Cast, latest_of, open_one, seated_cast }
-import ./seating { desk_id, invite_to }
+import ./rankings
+import ./reshuffles { Cast, seated_cast }
+import ./seating
 import ./trading { Market, Rankings, plain_new_desks }
 
 type Person = ann | bo | cy | di
@@ -171,7 +172,7 @@ fn send_step(cast: Cast, id: Str, step: Step) {
       user.send(Server.rankings.change(id, own, :move(desk_id(user, desk.letter), first)))
     }
     :confirm(_) => user.send(Server.rankings.confirm(id, own))
-    :seat(_, desk) => reseat(cast.admin, user, desk.letter)
+    :seat(_, desk) => seat(cast.admin, user, desk.letter)
   }
 }
 

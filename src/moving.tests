@@ -1,13 +1,12 @@
 import tasks
-import server/scenarios { TestClient }
-import ./closing { ranked_cast, results_for }
-import ./desks { Owner }
+import server/scenarios
+import ./closing { ranked_cast }
 import ./helpers/accounts { id_of, joined }
+import ./helpers/office { free_desk_of, seat, seating_chart }
+import ./helpers/reshuffle { open_one, rank, results_for, tick_through }
 import ./main { play, restart }
 import ./people
-import ./rankings { rank, reseat }
-import ./reshuffles { Cast, open_one, seated_cast }
-import ./seating { desk_id, seating_chart }
+import ./reshuffles { Cast, seated_cast }
 
 with scenarios
 
@@ -28,10 +27,6 @@ pub fn two_loops() -> (Cast, Text) {
   rank(cast.di, "C")
   cast.admin.send(Server.closing.close_now(id))
   (cast, id)
-}
-
-pub fn tick_through(admin: TestClient, id: Str, last: Int) {
-  for number in 1..=last { admin.send(Server.moving.tick(id, Seen.of(number))) }
 }
 
 test "the seating follows each move, through a restart" {
@@ -110,13 +105,11 @@ test "a manager can wrap up between loops, but not within one" {
 test "nothing else changes the seat of anyone who had a desk at the closing" {
   play(() => {
     (Cast { admin, bo, di, .. }, id) = moving_cast()
-    (bo_id, owner) = (id_of(bo), Owner { id: id_of(di), name: "di" })
-    expect reseat(admin, di, "E") fails e and e.message.contains("People are moving")
-    expect admin.send(Server.seating.free(desk_id(di, "D"), Seen.of(owner))) fails e
-      and e.message.contains("People are moving")
+    expect seat(admin, di, "E") fails e and e.message.contains("People are moving")
+    expect free_desk_of(admin, di) fails e and e.message.contains("People are moving")
 
     // Someone who leaves is shut out at once, and a manager makes their move.
-    admin.send(Server.people.set_disabled(bo_id, true))
+    admin.send(Server.people.set_disabled(id_of(bo), true))
     tick_through(admin, id, 4)
     expect seating_chart(di) == "A cy, B ann, C bo, D di"
   })

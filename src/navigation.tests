@@ -2,8 +2,9 @@
 import test_tabs { css }
 import server/scenarios
 import ./helpers/accounts { joined }
+import ./helpers/reshuffle { open_one }
 import ./main { play }
-import ./reshuffles { Cast, open_one, seated_cast }
+import ./reshuffles { Cast, seated_cast }
 
 with scenarios, test_tabs
 

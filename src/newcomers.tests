@@ -4,19 +4,19 @@ import tasks
 import test_tabs { css }
 import server/scenarios { TestClient, becomes_true, checkpoint, wait }
 import ./chains { one_chain }
-import ./closing { move_list, results_for }
+import ./closing
 import ./desks
 import ./helpers/accounts { account_of, id_of, joined }
-import ./kept_desks { free_desk_of, give_desk }
+import ./helpers/office { desk_id, free_desk_of, invite_to, on_offer, seat, seating_chart }
+import ./helpers/reshuffle { figures, move_list, open_one, rank, results_for, tick_through }
 import ./main { play, restart }
-import ./moving { tick_through }
+import ./moving
 import ./notices { inbox, mail_to }
-import ./offers { offering_cast, on_offer }
+import ./offers { offering_cast }
 import ./people
-import ./rankings { rank, reseat }
-import ./reshuffles { Cast, open_one }
-import ./results { figures }
-import ./seating { desk_id, invite_to, seating_chart }
+import ./reshuffles { Cast }
+import ./results
+import ./seating
 
 with scenarios
 
@@ -54,7 +54,7 @@ fn mailed(since: scenarios.Checkpoint) -> List<Text> {
 test "a newcomer is seated with no mail, sees the moves, and isn't counted" {
   play(() => {
     (Closed { id, cast, xi, .. }, since) = (moving_office(), checkpoint())
-    give_desk(cast.admin, xi, "F")
+    seat(cast.admin, xi, "F")
     expect mailed(since) == []
     expect move_list(xi) == swap and results_for(xi).mine is none and results_for(xi).seated == 4
 
@@ -83,14 +83,14 @@ test "a newcomer is invited to a desk that was on offer, partway through a loop"
 test "a newcomer isn't given an occupied desk, or any desk by someone who isn't a manager" {
   play(() => {
     Closed { cast: Cast { admin, cy, .. }, xi, yu, .. } = moving_office()
-    give_desk(admin, xi, "F")
+    seat(admin, xi, "F")
     (everyone, since) = (admin.send(Server.people.list()), checkpoint())
-    expect give_desk(admin, yu, "F") fails e and e.message == "xi already sits at F."
-    expect give_desk(admin, yu, "C") fails e and e.message == "cy already sits at C."
+    expect seat(admin, yu, "F") fails e and e.message == "xi already sits at F."
+    expect seat(admin, yu, "C") fails e and e.message == "cy already sits at C."
     expect invite_to(admin, "zo", "F") fails e and e.message == "xi already sits at F."
-    expect give_desk(cy, yu, "E") fails e and e.kind is :forbidden
+    expect seat(cy, yu, "E") fails e and e.kind is :forbidden
     expect free_desk_of(cy, xi) fails e and e.kind is :forbidden
-    expect reseat(xi, xi, "E") fails e and e.kind is :forbidden
+    expect seat(xi, xi, "E") fails e and e.kind is :forbidden
     expect admin.send(Server.people.list()) == everyone and mailed(since) == []
   })
 }
@@ -99,8 +99,8 @@ test "a newcomer can be moved, and loses their desk if it's freed, or they're wi
   play(() => {
     Closed { cast: Cast { admin, .. }, xi, yu, .. } = moving_office()
     others = "A ann, B bo, C cy, D di"
-    give_desk(admin, xi, "F")
-    reseat(admin, xi, "E")
+    seat(admin, xi, "F")
+    seat(admin, xi, "E")
     expect seating_chart(admin) == "{others}, E xi"
     free_desk_of(admin, xi)
     expect xi.send(Server.desks.list()) fails e and e.code == "needs_desk"
@@ -108,7 +108,7 @@ test "a newcomer can be moved, and loses their desk if it's freed, or they're wi
 
     admin.send(Server.people.withdraw(invite_to(admin, "zo", "F")))
     expect seating_chart(admin) == others
-    give_desk(admin, yu, "F")
+    seat(admin, yu, "F")
     admin.send(Server.people.set_disabled(id_of(yu), true))
     expect seating_chart(admin) == others
   })
@@ -120,7 +120,7 @@ test "those who had a desk at the closing stay locked, even if they don't move o
       closed_office(it => { _ = invite_to(it.admin, "zo", "F") })
 
     zo = account_of(admin, "zo").id
-    expect reseat(admin, cy, "E") fails e and e.message == locked("cy")
+    expect seat(admin, cy, "E") fails e and e.message == locked("cy")
     expect free_desk_of(admin, di) fails e and e.message == locked("di")
     expect invite_to(admin, "zo", "E") fails e and e.message == locked("zo")
     expect admin.send(Server.people.withdraw(zo)) fails e and e.message == locked("zo")
@@ -137,8 +137,8 @@ test "someone whose desk was freed before the closing is a newcomer, and that de
       free_desk_of(it.admin, it.di)
     })
 
-    give_desk(admin, xi, "D")
-    give_desk(admin, di, "F")
+    seat(admin, xi, "D")
+    seat(admin, di, "F")
     expect seating_chart(di) == "A ann, B bo, C cy, D xi, F di"
     expect move_list(di) == swap and results_for(di).mine is none and results_for(di).seated == 3
     free_desk_of(admin, di)
@@ -149,7 +149,7 @@ test "someone whose desk was freed before the closing is a newcomer, and that de
 test "a newcomer keeps their desk after an early wrap-up, and takes part in the next reshuffle" {
   play(() => {
     (Closed { id, cast: Cast { admin, cy, .. }, xi, .. }, since) = (moving_office(), checkpoint())
-    give_desk(admin, xi, "F")
+    seat(admin, xi, "F")
     admin.send(Server.moving.wrap_up(id, Seen.of(0)))
     expect mailed(since) == ["ann", "bo"]
 
@@ -170,16 +170,15 @@ test "a desk on the move list isn't given out until the wrap-up, and nor is a sp
     (made, desk) = each((0, "E"), (1, "A"), (2, "B"), (3, "C"))
     tick_through(admin, id, made)
     refusal = "{desk} is on the move list, so it can't be given out until the wrap-up."
-    expect give_desk(admin, xi, desk) fails e and e.message == refusal
+    expect seat(admin, xi, desk) fails e and e.message == refusal
     expect invite_to(admin, "zo", desk) fails e and e.message == refusal
-    expect give_desk(admin, xi, "S") fails e
-      and e.message == "S is the spare, so it has to stay empty."
+    expect seat(admin, xi, "S") fails e and e.message == "S is the spare, so it has to stay empty."
 
     admin.send(Server.desks.add("G", "East", []))
-    give_desk(admin, xi, "G")
-    expect reseat(admin, xi, desk) fails e and e.message == refusal
+    seat(admin, xi, "G")
+    expect seat(admin, xi, desk) fails e and e.message == refusal
     admin.send(Server.moving.wrap_up(id, Seen.of(made)))
-    reseat(admin, xi, desk)
+    seat(admin, xi, desk)
   })
 }
 
@@ -274,7 +273,7 @@ test "a locked desk's dialog says why, and has nothing to change it with" with t
 test "before disabling someone, a manager is told whether that frees their desk" with test_tabs {
   play(() => {
     Closed { cast: Cast { admin, .. }, xi, .. } = moving_office()
-    give_desk(admin, xi, "F")
+    seat(admin, xi, "F")
     tab = admin.open_tab("/people")
     for (name, warning) in [("cy", "can't be freed until you wrap up"), ("xi", "will be freed")] {
       tab.click("Change {name}@example.com")

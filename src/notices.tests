@@ -2,10 +2,11 @@ import calls { Seen }
 import server/scenarios { Checkpoint, checkpoint, last_as_reply, set_peer, wait }
 import ../share/schedule { Phase, Schedule }
 import ./closing { ranked_cast }
+import ./helpers/reshuffle { open_one, tick_through }
 import ./main { play }
 import ./moves { Move }
-import ./moving { tick_through, two_loops }
-import ./reshuffles { Cast, open_one, seated_cast }
+import ./moving { two_loops }
+import ./reshuffles { Cast, seated_cast }
 
 with scenarios
 

@@ -1,17 +1,17 @@
 // Putting empty desks on offer.
 import tasks
 import test_tabs { css }
-import server/scenarios { TestClient, checkpoint, wait }
+import server/scenarios { checkpoint, wait }
 import ./closing
 import ./desks
 import ./helpers/accounts { id_of, joined }
-import ./kept_desks { give_desk }
+import ./helpers/office { desk_id, invite_to, on_offer, seat, seating_chart }
+import ./helpers/reshuffle { closing_in, latest_of, open_one, ranked_by }
 import ./main { play, restart }
 import ./notices { inbox }
 import ./people
-import ./rankings { ranked_by, reseat }
-import ./reshuffles { Cast, closing_in, latest_of, open_one, seated_cast }
-import ./seating { desk_id, invite_to, seating_chart }
+import ./reshuffles { Cast, seated_cast }
+import ./seating
 
 with scenarios
 
@@ -27,11 +27,6 @@ pub fn offering_cast() -> (Cast, Text) {
   cast = roomy_cast()
   id = open_one(cast.admin, "E")
   (cast, id)
-}
-
-pub fn on_offer(client: TestClient) -> Text {
-  listed = client.send(Server.desks.list()).filter(it => it.is_on_offer)
-  listed.map(it => Text(it.details.name)).join("")
 }
 
 test "the spare, an occupied desk or one that isn't there can't be offered, and nothing opens" {
@@ -71,18 +66,18 @@ test "nobody is given a desk on offer, by any route or after a restart, until th
     refusal = "E is on offer, so it has to stay empty while ranking is open."
     everyone = admin.send(Server.people.list())
     for _ in 0..2 {
-      expect give_desk(admin, xi, "E") fails e and e.message == refusal
-      expect reseat(admin, ann, "E") fails e and e.message == refusal
+      expect seat(admin, xi, "E") fails e and e.message == refusal
+      expect seat(admin, ann, "E") fails e and e.message == refusal
       expect invite_to(admin, "eve", "E") fails e and e.message == refusal
       expect admin.send(Server.people.list()) == everyone
       restart()
     }
 
-    give_desk(admin, xi, "F")
+    seat(admin, xi, "F")
     admin.send(each(Server.reshuffles.cancel(id), Server.closing.close_now(id)))
     if each(false, true) { _ = open_one(admin) }
     expect on_offer(ann) == ""
-    reseat(admin, ann, "E")
+    seat(admin, ann, "E")
     expect seating_chart(admin) == "B bo, C cy, D di, E ann, F xi"
   })
 }
@@ -153,7 +148,7 @@ test "a manager is told if a desk is taken while their offer is on its way" with
     tab.click("Offer all 2")
     tab.set_network(:offline)
     tab.click("Open ranking")
-    reseat(admin, ann, "F")
+    seat(admin, ann, "F")
     tab.set_network(:ok)
     wait(20s)
     expect tab.is_visible("Only an empty desk can be offered, and someone sits at F.")

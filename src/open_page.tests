@@ -5,8 +5,8 @@
 import test_tabs { BrowserTab }
 import server/scenarios { becomes_true, checkpoint, kill, start, wait }
 import ./closing { ranked_cast }
+import ./helpers/reshuffle { latest_of }
 import ./main { play }
-import ./reshuffles { latest_of }
 import ./studio { ranked_studio }
 
 with scenarios, test_tabs

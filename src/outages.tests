@@ -2,15 +2,13 @@
 import calls { Seen }
 import server/scenarios { Behavior, PeerResponse, checkpoint, set_peer, set_peer_behavior, wait }
 import ./closing
-import ./kept_desks { free_desk_of }
+import ./helpers/office { admin_with_desks, desk_id, free_desk_of, invite_to, seat }
+import ./helpers/reshuffle { closing_in, latest_of, open_one, rank, shift_closing }
 import ./late_mail { called_off }
 import ./main { play, restart }
 import ./moving { two_loops }
 import ./notices { mail_to }
-import ./ranking_mail { shift_closing }
-import ./rankings { rank, reseat }
-import ./reshuffles { Cast, closing_in, latest_of, open_one, seated_cast }
-import ./seating { admin_with_desks, desk_id, invite_to }
+import ./reshuffles { Cast, seated_cast }
 
 with scenarios
 
@@ -84,7 +82,7 @@ fn give_bo_news(topic: Topic, trouble: fn()) {
   match topic {
     :opening => {}
     :earlier => shift_closing(admin, -1h)
-    :new_seat => reseat(admin, bo, "E")
+    :new_seat => seat(admin, bo, "E")
     :cancellation => admin.send(Server.reshuffles.cancel(id))
     :no_move | :left_out => {
       if topic is :left_out { free_desk_of(admin, bo) }

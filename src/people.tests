@@ -1,10 +1,10 @@
 import test_tabs { css }
 import server/scenarios { anonymous, checkpoint }
 import ./helpers/accounts { account_of, invited, joined, mailed_code, signed_in }
+import ./helpers/office { admin_with_desks, seating_chart }
 import ./main { play }
 import ./people
 import ./reset
-import ./seating { admin_with_desks, seating_chart }
 
 test "an admin invites someone as a manager, demotes them, and disables them"
     with scenarios, test_tabs {

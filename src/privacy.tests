@@ -3,15 +3,16 @@
 // become of a ranking. access.tests has the two plainest.
 import server/scenarios { checkpoint, wait }
 import server/two_worlds
-import ./closing { move_list }
+import ./closing
 import ./helpers/accounts { account_of, id_of }
+import ./helpers/office { desk_id, invite_to, own_desk_id, seat }
+import ./helpers/reshuffle { move_list, open_one, rank, ranked_by, tick_through }
 import ./main { play }
-import ./moving { tick_through }
+import ./moving
 import ./notices { inbox }
 import ./offers { offering_cast }
-import ./rankings { own_desk_id, rank, ranked_by, reseat }
-import ./reshuffles { Cast, open_one, seated_cast }
-import ./seating { desk_id, invite_to }
+import ./rankings
+import ./reshuffles { Cast, seated_cast }
 
 with scenarios
 
@@ -22,7 +23,7 @@ fn keep_anns_secret(invitee_at_c: Bool = false, story: concurrent fn(Cast, Str))
     cast = seated_cast()
     Cast { admin, ann, bo, cy, .. } = cast
     if invitee_at_c {
-      reseat(admin, cy, "E")
+      seat(admin, cy, "E")
       _ = invite_to(admin, "eve", "C")
     }
 
@@ -46,7 +47,7 @@ test "a ranking stays private while it's on hold, and if it closes so" {
   set_time_limit(5m)
   closes = each(false, true)
   keep_anns_secret((Cast { admin, ann, .. }, id) => {
-    reseat(admin, ann, "E")
+    seat(admin, ann, "E")
     if closes {
       admin.send(Server.closing.close_now(id))
       expect move_list(admin) == ""
@@ -59,7 +60,7 @@ test "a manager can't find out whether someone ranked a desk by seating them at 
   set_time_limit(5m)
   keep_anns_secret(invitee_at_c: true, (Cast { admin, ann, bo, .. }, id) => {
     admin.send(Server.people.withdraw(account_of(admin, "eve").id))
-    reseat(admin, ann, "C")
+    seat(admin, ann, "C")
     ann.send(Server.rankings.confirm(id, desk_id(ann, "C")))
     rank(bo, "C")
     admin.send(Server.closing.close_now(id))
@@ -72,7 +73,7 @@ test "a ranking stays private once its author is disabled" {
   closes = each(false, true)
   keep_anns_secret((Cast { admin, ann, cy, .. }, id) => {
     admin.send(Server.people.set_disabled(id_of(ann), true))
-    expect reseat(admin, cy, "A") fails e and e.message.starts_with("A is kept for ann")
+    expect seat(admin, cy, "A") fails e and e.message.starts_with("A is kept for ann")
     if closes { admin.send(Server.closing.close_now(id)) }
   })
 }
@@ -81,7 +82,7 @@ test "a ranking stays private after a cancellation, even if a desk in it is remo
   set_time_limit(5m)
   keep_anns_secret((Cast { admin, cy, .. }, id) => {
     admin.send(Server.reshuffles.cancel(id))
-    reseat(admin, cy, "E")
+    seat(admin, cy, "E")
     admin.send(Server.desks.remove(Seen.of(admin.send(Server.desks.list())[2])))
   })
 }
@@ -122,7 +123,7 @@ test "others can tell how many have entered, but not who" {
       () => bo.post_call(Server.rankings.change(id, bos, :add(d))),
     )
 
-    reseat(admin, ann, "E")
+    seat(admin, ann, "E")
   })
 }
 

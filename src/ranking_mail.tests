@@ -1,28 +1,16 @@
 // The mail that people get when a manager changes things while ranking is open.
-import calls { Edit }
-import server/scenarios { Checkpoint, TestClient, checkpoint, set_peer, wait }
-import ../share/schedule { Schedule }
+import server/scenarios { Checkpoint, checkpoint, set_peer, wait }
 import ./closing
-import ./kept_desks { OpenOffice, free_desk_of, give_desk, open_office }
+import ./helpers/office { desk_id, free_desk_of, invite_to, seat }
+import ./helpers/reshuffle { open_one, rank, reschedule, shift_closing }
+import ./kept_desks { OpenOffice, open_office }
 import ./main { play }
 import ./notices { inbox, mail_to }
 import ./people
-import ./rankings { rank, reseat }
-import ./reshuffles { latest_of, open_one }
-import ./seating { desk_id, invite_to }
+import ./rankings
+import ./reshuffles
 
 with scenarios
-
-pub fn shift_closing(admin: TestClient, shift: Duration) {
-  reschedule(admin, it => it.closes_at += shift)
-}
-
-pub fn reschedule(admin: TestClient, make_edit: fn(edit Schedule)) {
-  latest = latest_of(admin)
-  var changed = copy latest.schedule
-  make_edit(edit changed)
-  _ = admin.send(Server.reshuffles.reschedule(latest.id, Edit.of(latest.schedule, changed)))
-}
 
 const earlier = "The closing time of “Spring swap” is now earlier"
 const canceled = "“Spring swap” was canceled, so you keep your desk"
@@ -49,8 +37,8 @@ test "everyone with a desk is told of an earlier closing, and not of a later one
 test "someone who is reseated gets the same mail, whether or not they've ranked" {
   play(() => {
     (OpenOffice { admin, ann, bo, .. }, since) = (open_office(), checkpoint())
-    reseat(admin, ann, "D")
-    reseat(admin, bo, "E")
+    seat(admin, ann, "D")
+    seat(admin, bo, "E")
     expect mail_to("cy", since) == []
     for (name, desk) in [("ann", "D"), ("bo", "E")] {
       expect inbox(name, since) == [
@@ -65,13 +53,13 @@ test "someone who is reseated gets the same mail, whether or not they've ranked"
 test "a newcomer is told their desk, and only those with a desk are told of a cancellation" {
   play(() => {
     (OpenOffice { id, admin, xi, yu, .. }, since) = (open_office(), checkpoint())
-    give_desk(admin, xi, "D")
+    seat(admin, xi, "D")
     expect mail_to("xi", since) == ["Your desk is now D"]
 
     later = checkpoint()
     free_desk_of(admin, xi)
     admin.send(Server.reshuffles.cancel(id))
-    give_desk(admin, yu, "D")
+    seat(admin, yu, "D")
     expect_only_the_seated_got([canceled], later)
     expect inbox("ann", later)[0].contains("Rankings made in it won't count.")
   })
@@ -101,7 +89,7 @@ test "repeating a change while the relay is down leaves one mail about it, which
     OpenOffice { admin, ann, .. } = open_office()
     since = in_an_outage(() => {
       for _ in 0..5 { shift_closing(admin, -1h) }
-      for desk in ["D", "E"] { reseat(admin, ann, desk) }
+      for desk in ["D", "E"] { seat(admin, ann, desk) }
     })
 
     expect mail_to("ann", since) == [earlier, "Your desk is now E"]
@@ -114,7 +102,7 @@ test "a cancellation ends the mail that's waiting, and is sent even once the nex
     OpenOffice { id, admin, ann, .. } = open_office()
     since = in_an_outage(() => {
       shift_closing(admin, -48h)
-      reseat(admin, ann, "D")
+      seat(admin, ann, "D")
       admin.send(Server.reshuffles.cancel(id))
       _ = open_one(admin)
     })

@@ -4,13 +4,14 @@ import server/scenarios { TestClient, checkpoint, set_peer, wait }
 import ./closing
 import ./desks { Owner }
 import ./helpers/accounts { find_account }
+import ./helpers/office { desk_id, seat }
+import ./helpers/reshuffle { closing_in, latest_of, reschedule, shift_closing }
 import ./kept_desks { open_office }
 import ./main { play, restart }
 import ./notices { inbox }
 import ./people { Person }
-import ./ranking_mail { reschedule, shift_closing }
-import ./reshuffles { Summary, closing_in, latest_of }
-import ./seating { desk_id }
+import ./reshuffles { Summary }
+import ./seating
 
 with scenarios
 

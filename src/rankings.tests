@@ -1,38 +1,14 @@
-import calls { Seen }
 import tasks
 import test_tabs { css }
-import server/scenarios { TestClient, becomes_true, wait }
-import ./desks { Owner }
-import ./helpers/accounts { id_of, joined }
-import ./kept_desks { free_desk_of }
+import server/scenarios { becomes_true, wait }
+import ./helpers/accounts { joined }
+import ./helpers/office { desk_id, free_desk_of, invite_to, own_desk_id, seat }
+import ./helpers/reshuffle { latest_of, open_one, rank, ranked_by }
 import ./main { play, restart }
 import ./people
-import ./reshuffles { Cast, latest_of, open_one, seated_cast }
-import ./seating { desk_id, invite_to }
+import ./reshuffles { Cast, seated_cast }
 
 with scenarios
-
-pub fn own_desk_id(person: TestClient) -> Text {
-  id = id_of(person)
-  person.send(Server.desks.list()).first_where(it => it.owner?.id == id)?.id else ""
-}
-
-// Adds desks to someone's ranking. Each letter is a desk's name.
-pub fn rank(person: TestClient, letters: Str) {
-  (id, own) = (latest_of(person).id, own_desk_id(person))
-  for letter in letters.chars {
-    person.send(Server.rankings.change(id, own, :add(desk_id(person, "{letter}"))))
-  }
-}
-
-pub fn ranked_by(person: TestClient) -> Text {
-  names = Map.of(person.send(Server.desks.list()), it => (it.id, it.details.name))
-  (person.send(Server.rankings.mine())?.choices else []).map(id => Text(names[id])).join("")
-}
-
-pub fn reseat(admin: TestClient, person: TestClient, desk: Str) {
-  admin.send(Server.seating.seat(desk_id(admin, desk), id_of(person), own_desk_id(person)))
-}
 
 test "each person has their own ranking, which outlasts a restart" {
   play(() => {
@@ -74,7 +50,7 @@ test "a screen that shows someone's old desk can't add to their ranking" {
   play(() => {
     Cast { admin, ann, .. } = seated_cast()
     late = Server.rankings.change(open_one(admin), own_desk_id(ann), :add(desk_id(ann, "B")))
-    reseat(admin, ann, "E")
+    seat(admin, ann, "E")
     expect ann.send(late) fails e and e.message.contains("just been given another desk")
   })
 }
@@ -85,7 +61,7 @@ test "someone who is reseated at a desk that they ranked keeps only the ones abo
     (invitee, id) = (invite_to(admin, "eve", "E"), open_one(admin))
     rank(ann, "BED")
     admin.send(Server.people.withdraw(invitee))
-    reseat(admin, ann, "E")
+    seat(admin, ann, "E")
     expect ranked_by(ann) == "B"
     ann.send(Server.rankings.confirm(id, desk_id(ann, "E")))
     expect ann.send(Server.rankings.mine())
@@ -99,9 +75,9 @@ test "no desk can be added to a ranking that's on hold" {
     Cast { admin, ann, .. } = seated_cast()
     _ = open_one(admin)
     rank(ann, "B")
-    reseat(admin, ann, "E")
+    seat(admin, ann, "E")
     expect rank(ann, "D") fails e and e.message.starts_with("First confirm")
-    reseat(admin, ann, "A")
+    seat(admin, ann, "A")
     expect ranked_by(ann) == "B"
   })
 }
@@ -111,9 +87,7 @@ test "a manager can't find out who has entered by freeing their desk" {
     Cast { admin, ann, .. } = seated_cast()
     _ = open_one(admin)
     rank(ann, "B")
-    admin.send(
-      Server.seating.free(own_desk_id(ann), Seen.of(Owner { id: id_of(ann), name: "ann" }))
-    )
+    free_desk_of(admin, ann)
     expect latest_of(admin).entered == 1
   })
 }
@@ -178,7 +152,7 @@ test "a ranking is on hold after a reseating, until it's confirmed" with test_ta
     _ = open_one(admin)
     rank(ann, "BC")
     tab = ann.open_tab("/")
-    reseat(admin, ann, "E")
+    seat(admin, ann, "E")
     free_desk_of(admin, bo)
     expect becomes_true(15s, () => tab.is_visible("Empty now, so it will be skipped"))
     expect tab.is_disabled("Rank D")

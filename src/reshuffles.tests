@@ -3,8 +3,10 @@ import test_tabs { css, open_blank_tab }
 import server/scenarios { TestClient, wait }
 import ../share/desk { Details }
 import ./helpers/accounts { id_of, sign_in_by_form }
+import ./helpers/office { admin_with_desks, desk_id, joined_at }
+import ./helpers/reshuffle { closing_in, latest_of, open_one }
 import ./main { play }
-import ./seating { admin_with_desks, desk_id, seated }
+import ./seating
 
 with scenarios
 
@@ -13,24 +15,9 @@ pub data Cast { admin: TestClient, ann: TestClient, bo: TestClient, cy: TestClie
 
 pub fn seated_cast() -> Cast {
   admin = admin_with_desks("A, B, C, D, E, S")
-  (ann, bo) = (seated(admin, "ann", "A"), seated(admin, "bo", "B"))
-  (cy, di) = (seated(admin, "cy", "C"), seated(admin, "di", "D"))
+  (ann, bo) = (joined_at(admin, "ann", "A"), joined_at(admin, "bo", "B"))
+  (cy, di) = (joined_at(admin, "cy", "C"), joined_at(admin, "di", "D"))
   Cast { admin, ann, bo, cy, di }
-}
-
-pub fn closing_in(time: Duration) -> Schedule {
-  Schedule { title: "Spring swap", closes_at: Clock.now() + time }
-}
-
-// Opens a reshuffle that closes in an hour, and returns its id. Each letter is a desk to offer.
-pub fn open_one(admin: TestClient, offered: Str = "") -> Text {
-  offered_ids = Set.of(offered.bytes.map(letter => desk_id(admin, "{Char(letter)}")))
-  admin.send(Server.reshuffles.open(closing_in(1h), desk_id(admin, "S"), offered_ids))
-  latest_of(admin).id
-}
-
-pub fn latest_of(client: TestClient) -> Summary {
-  client.send(Server.reshuffles.latest()) else panic("there's none")
 }
 
 test "a manager opens a reshuffle, moves its closing time, and cancels it" with test_tabs {

@@ -1,23 +1,19 @@
 import calls { Edit, Seen }
-import test_tabs { BrowserTab, css, role }
+import test_tabs { css, role }
 import server/scenarios { becomes_true, wait }
 import ../share/desk { Details }
 import ./closing { ranked_cast }
 import ./desks
 import ./helpers/accounts { joined }
+import ./helpers/office { invite_to, seat, seating_chart }
+import ./helpers/reshuffle { figures, latest_of, open_one, rank, tick_through }
 import ./main { play }
-import ./moving { moving_cast, tick_through, two_loops }
+import ./moving { moving_cast, two_loops }
 import ./people
-import ./rankings { rank, reseat }
-import ./reshuffles { Cast, latest_of, open_one, seated_cast }
-import ./seating { invite_to, seating_chart }
+import ./reshuffles { Cast, seated_cast }
 import ./studio { ranked_studio }
 
 with scenarios, test_tabs
-
-// Gives how many get a better desk, how many keep theirs, the number of loops, and, if desks were
-// on offer, the number of chains.
-pub fn figures(tab: BrowserTab) -> List<Text> { tab.texts(css(".stats dd")) }
 
 test "an open screen turns into the move list at the closing time" {
   play(() => {
@@ -124,7 +120,7 @@ test "someone who was reseated at their first choice isn't told that they failed
     (invitee, id) = (invite_to(admin, "eve", "E"), open_one(admin))
     rank(ann, "EC")
     admin.send(Server.people.withdraw(invitee))
-    reseat(admin, ann, "E")
+    seat(admin, ann, "E")
     admin.send(Server.closing.close_now(id))
     tab = ann.open_tab("/")
     expect tab.texts(css(".outcome")) == ["You keep E You didn't rank any desk above it."]

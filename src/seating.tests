@@ -1,43 +1,12 @@
 import tasks
 import test_tabs { css }
-import server/scenarios { TestClient, becomes_true }
-import ./helpers/accounts { account_of, id_of, joined, signed_in }
+import server/scenarios { becomes_true }
+import ./helpers/accounts { id_of, joined }
+import ./helpers/office { admin_with_desks, desk_id, joined_at, seating_chart }
 import ./main { play }
 import ./people
 
 with scenarios
-
-pub fn desk_id(client: TestClient, name: Str) -> Text {
-  all_desks = client.send(Server.desks.list())
-  copy (all_desks.first_where(it => it.details.name == name) else panic("no such desk")).id
-}
-
-// Has someone join, and gives them a desk.
-pub fn seated(admin: TestClient, name: Str, desk: Str) -> TestClient {
-  person = joined(name)
-  admin.send(Server.seating.seat(desk_id(admin, desk), id_of(person), none))
-  person
-}
-
-// Invites someone to a desk, and returns their account's id.
-pub fn invite_to(admin: TestClient, name: Str, desk: Str) -> Text {
-  admin.send(Server.people.invite(name, "{name}@example.com", :employee, desk_id(admin, desk)))
-  account_of(admin, name).id
-}
-
-// Gives the occupied desks, as in "A1 ann, A2 bo".
-pub fn seating_chart(client: TestClient) -> Text {
-  all_desks = client.send(Server.desks.list())
-  all_desks
-    .filter_map(it => it.owner.map(owner => Text("{it.details.name} {owner.name}")))
-    .join(", ")
-}
-
-pub fn admin_with_desks(names: Str) -> TestClient {
-  admin = signed_in("admin")
-  admin.send(Server.desks.add(names, "East", []))
-  admin
-}
 
 test "a newcomer sees the office once they have a desk, and until it's freed" with test_tabs {
   play(() => {
@@ -62,7 +31,7 @@ test "a newcomer sees the office once they have a desk, and until it's freed" wi
 test "seating someone frees their old desk, and never takes another person's" {
   play(() => {
     admin = admin_with_desks("A1 to A3")
-    (ann, _) = (id_of(seated(admin, "ann", "A1")), seated(admin, "bo", "A2"))
+    (ann, _) = (id_of(joined_at(admin, "ann", "A1")), joined_at(admin, "bo", "A2"))
     (a1, a2, a3) = (desk_id(admin, "A1"), desk_id(admin, "A2"), desk_id(admin, "A3"))
     expect admin.send(Server.seating.seat(a2, ann, a1)) fails e
       and e.message == "bo already sits at A2."
@@ -89,7 +58,7 @@ test "of three people who are given one desk at once, just one gets it" {
 test "an employee can't seat anyone, and an occupied desk can't be removed" {
   play(() => {
     admin = admin_with_desks("A1, A2")
-    ann = seated(admin, "ann", "A1")
+    ann = joined_at(admin, "ann", "A1")
     (a1, a2) = (desk_id(ann, "A1"), desk_id(ann, "A2"))
     expect ann.send(Server.seating.seat(a2, id_of(ann), a1)) fails e and e.kind is :forbidden
     expect ann.send(Server.seating.free(a1, Seen.of(Owner { id: id_of(ann), name: "ann" }))) fails e
@@ -102,7 +71,7 @@ test "an employee can't seat anyone, and an occupied desk can't be removed" {
 test "disabling someone frees their desk, and they can't be given another" {
   play(() => {
     admin = admin_with_desks("A1")
-    ann = id_of(seated(admin, "ann", "A1"))
+    ann = id_of(joined_at(admin, "ann", "A1"))
     admin.send(Server.people.set_disabled(ann, true))
     expect seating_chart(admin) == ""
     expect admin.send(Server.seating.seat(desk_id(admin, "A1"), ann, none)) fails e
@@ -113,7 +82,7 @@ test "disabling someone frees their desk, and they can't be given another" {
 test "an employee sees where they sit, and can look up a colleague" with test_tabs {
   play(() => {
     admin = admin_with_desks("A1 to A5")
-    (_, bo) = (seated(admin, "ann", "A1"), seated(admin, "bo", "A4"))
+    (_, bo) = (joined_at(admin, "ann", "A1"), joined_at(admin, "bo", "A4"))
     tab = bo.open_tab("/")
     expect tab.is_visible("You sit at A4, in East.") and not tab.is_visible("Open a reshuffle")
     tab.click("Office")

@@ -2,11 +2,12 @@
 import server/scenarios { TestClient, anonymous, checkpoint }
 import ./desks
 import ./helpers/accounts { mailed_code, signed_in }
+import ./helpers/office { desk_id, own_desk_id }
+import ./helpers/reshuffle { closing_in, latest_of }
 import ./people
-import ./rankings { own_desk_id }
+import ./rankings
 import ./reset
-import ./reshuffles { closing_in, latest_of }
-import ./seating { desk_id }
+import ./reshuffles
 
 // Each row has a person, their desk and their ranking.
 const staff: List<(Text, Text, Text)> = [
