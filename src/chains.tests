@@ -4,11 +4,11 @@ import test_tabs { css, role }
 import server/scenarios { TestClient, checkpoint, wait }
 import ./closing
 import ./helpers/accounts { id_of }
+import ./helpers/inboxes { mail_to }
 import ./helpers/office { on_offer, seat, seating_chart }
 import ./helpers/reshuffle { figures, move_list, open_one, rank, results_for, tick_through }
 import ./main { play }
 import ./moving
-import ./notices { mail_to }
 import ./offers { offering_cast, roomy_cast }
 import ./people
 import ./reshuffles { Cast }

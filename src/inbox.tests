@@ -3,10 +3,10 @@
 import calls { Seen }
 import server/scenarios { TestClient, checkpoint, set_peer, wait }
 import ./chains { loop_and_chain }
+import ./helpers/inboxes { inbox }
 import ./helpers/reshuffle { open_one, results_for, steps_of }
 import ./main { play, restart }
 import ./moving { two_loops }
-import ./notices { inbox }
 import ./results { Results, Step }
 
 with scenarios

@@ -5,12 +5,10 @@ import server/scenarios { TestClient, checkpoint, wait }
 import ./closing
 import ./desks
 import ./helpers/accounts { id_of, joined, signed_in }
-import ./helpers/office {
-  admin_with_desks, desk_id, free_desk_of, invite_to, joined_at, seat, seating_chart,
-}
+import ./helpers/inboxes { inbox }
+import ./helpers/office { admin_with_desks, desk_id, free_desk_of, invite_to, joined_at, seat, seating_chart }
 import ./helpers/reshuffle { closing_in, latest_of, move_list, open_one, rank }
 import ./main { play, restart }
-import ./notices { inbox }
 import ./people
 import ./reshuffles
 import ./seating

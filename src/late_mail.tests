@@ -3,18 +3,15 @@ import calls { Seen }
 import server/scenarios { Checkpoint, wait }
 import ./closing
 import ./desks
+import ./helpers/inboxes { called_off_mail, in_an_outage, inbox, mail_to, opened_mail }
 import ./helpers/office { free_desk_of, seat }
 import ./helpers/reshuffle { move_list, open_one, rank, tick_through }
 import ./main { play }
 import ./moving { two_loops }
-import ./notices { inbox, mail_to }
 import ./offers { roomy_cast }
-import ./ranking_mail { in_an_outage }
 import ./reshuffles { Cast }
 
 with scenarios
-
-pub const called_off = "“Spring swap” was wrapped up before your loop began, so you keep your desk"
 
 // Calls off both loops, and closes another reshuffle with the same title. Returns its id.
 fn replace_with_a_chain(cast: Cast, id: Str) -> Text {
@@ -36,7 +33,7 @@ test "someone on a later move list is told where they stand on that, and not of 
     expect mail_to("ann", since)
       == ["It isn't your turn now, whatever we wrote before", "Your new desk is B"]
     for name in ["cy", "di"] {
-      expect mail_to(name, since) == ["You keep your desk", called_off]
+      expect mail_to(name, since) == ["You keep your desk", called_off_mail]
     }
   })
 }
@@ -76,8 +73,7 @@ test "a late closing's mail needs the same desk, and a late opening's needs a de
       free_desk_of(admin, di)
     })
 
-    opened = "Rank the desks that you'd rather have in “Spring swap”"
-    for name in ["ann", "bo"] { expect mail_to(name, later) == [opened] }
+    for name in ["ann", "bo"] { expect mail_to(name, later) == [opened_mail] }
     for name in ["cy", "di"] { expect mail_to(name, later) == [] }
   })
 }
@@ -102,7 +98,7 @@ test "a late call-off or cancellation says that someone keeps their desk only if
     expect_mail(
       ["cy", "di"],
       since,
-      "{called_off}. Please don't move, or go back if you already have.",
+      "{called_off_mail}. Please don't move, or go back if you already have.",
     )
     expect_mail(
       ["ann", "bo"],

@@ -2,18 +2,15 @@
 import server/scenarios { checkpoint, wait }
 import ./closing
 import ./helpers/accounts { id_of, joined }
+import ./helpers/inboxes { in_an_outage, inbox, left_out_mail, mail_to }
 import ./helpers/office { free_desk_of, seat }
 import ./helpers/reshuffle { open_one, rank }
 import ./main { play }
-import ./notices { inbox, mail_to }
 import ./offers { roomy_cast }
 import ./people
-import ./ranking_mail { in_an_outage }
 import ./reshuffles { Cast }
 
 with scenarios
-
-const left_out = "You were left out of “Spring swap”, because you had no desk when ranking closed"
 
 test "those who are left out are told in the same words, even once they're seated again" {
   play(() => {
@@ -33,7 +30,7 @@ test "those who are left out are told in the same words, even once they're seate
 
     expect mail_to("ann", since) == ["Move from A to F, which is empty now", "Your new desk is F"]
     for name in ["bo", "cy", "di"] {
-      expect inbox(name, since) == ["{left_out}.\n\nhttps://app.example\n"]
+      expect inbox(name, since) == ["{left_out_mail}.\n\nhttps://app.example\n"]
     }
 
     expect inbox("xi", since) == []
@@ -57,7 +54,7 @@ test "someone who has their desk back isn't left out, and someone who is disable
     ((cast, id), since) = (thinned_office(), checkpoint())
     if each(false, true) { wait(1h) } else { cast.admin.send(Server.closing.close_now(id)) }
     for name in ["ann", "bo"] { expect mail_to(name, since) == ["You keep your desk"] }
-    expect mail_to("cy", since) == [left_out] and mail_to("di", since) == []
+    expect mail_to("cy", since) == [left_out_mail] and mail_to("di", since) == []
   })
 }
 

@@ -4,6 +4,7 @@ import server/scenarios { TestClient, wait }
 import ./closing
 import ./desks
 import ./helpers/accounts { account_of, id_of, joined }
+import ./helpers/markets { plain_new_desks }
 import ./helpers/office { desk_id, free_desk_of, invite_to, own_desk_id, seat }
 import ./helpers/reshuffle { latest_of, open_one, rank, ranked_by, results_for, steps_of }
 import ./main { play, restart }
@@ -12,7 +13,7 @@ import ./people
 import ./rankings
 import ./reshuffles { Cast, seated_cast }
 import ./seating
-import ./trading { Market, Rankings, plain_new_desks }
+import ./trading { Market, Rankings }
 
 type Person = ann | bo | cy | di
 

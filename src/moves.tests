@@ -1,4 +1,4 @@
-import ./trading { Office, drawn_market, every_draw_of_three, market_of, plain_new_desks }
+import ./helpers/markets { Office, drawn_market, every_draw_of_three, market_of, plain_new_desks }
 
 // Each person is called by their desk's letter, in upper case.
 fn seats_for(rankings: Rankings) -> Seats {

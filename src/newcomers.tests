@@ -7,11 +7,11 @@ import ./chains { one_chain }
 import ./closing
 import ./desks
 import ./helpers/accounts { account_of, id_of, joined }
+import ./helpers/inboxes { inbox, mail_to, opened_mail }
 import ./helpers/office { desk_id, free_desk_of, invite_to, on_offer, seat, seating_chart }
 import ./helpers/reshuffle { figures, move_list, open_one, rank, results_for, tick_through }
 import ./main { play, restart }
 import ./moving
-import ./notices { inbox, mail_to }
 import ./offers { offering_cast }
 import ./people
 import ./reshuffles { Cast }
@@ -154,7 +154,7 @@ test "a newcomer keeps their desk after an early wrap-up, and takes part in the 
     expect mailed(since) == ["ann", "bo"]
 
     next = open_one(admin)
-    expect mail_to("xi", since) == ["Rank the desks that you'd rather have in “Spring swap”"]
+    expect mail_to("xi", since) == [opened_mail]
     rank(xi, "C")
     rank(cy, "F")
     admin.send(Server.closing.close_now(next))

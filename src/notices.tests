@@ -1,7 +1,8 @@
 import calls { Seen }
-import server/scenarios { Checkpoint, checkpoint, last_as_reply, set_peer, wait }
+import server/scenarios { checkpoint, set_peer, wait }
 import ../share/schedule { Phase, Schedule }
 import ./closing { ranked_cast }
+import ./helpers/inboxes { called_off_mail, inbox, mail_to, opened_mail }
 import ./helpers/reshuffle { open_one, tick_through }
 import ./main { play }
 import ./moves { Move }
@@ -10,24 +11,11 @@ import ./reshuffles { Cast, seated_cast }
 
 with scenarios
 
-// Gives each mail that someone has been sent, oldest first.
-pub fn inbox(name: Str, since: Checkpoint) -> List<Text> {
-  sent = since.outgoing_calls("MAIL {name}@example.com")
-  sent.map(call => copy last_as_reply([copy call]).body)
-}
-
-// Gives the first sentence of each, in alphabetical order.
-pub fn mail_to(name: Str, since: Checkpoint) -> List<Text> {
-  wait(30s)
-  inbox(name, since).map(text => Text(text.cut('.').0)).sorted()
-}
-
 test "everyone with a desk is told that ranking is open" {
   play(() => {
     (admin, since) = (seated_cast().admin, checkpoint())
     _ = open_one(admin)
-    expect mail_to(each("ann", "di"), since)
-      == ["Rank the desks that you'd rather have in “Spring swap”"]
+    expect mail_to(each("ann", "di"), since) == [opened_mail]
     expect mail_to("admin", since) == []
   })
 }
@@ -121,8 +109,7 @@ test "those whose loop is called off are told not to move" {
     wait(1m)
     since = checkpoint()
     admin.send(Server.moving.wrap_up(id, Seen.of(3)))
-    expect mail_to(each("cy", "di"), since)
-      == ["“Spring swap” was wrapped up before your loop began, so you keep your desk"]
+    expect mail_to(each("cy", "di"), since) == [called_off_mail]
     expect mail_to("ann", since) == [] and mail_to("bo", since) == []
   })
 }

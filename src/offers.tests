@@ -5,10 +5,10 @@ import server/scenarios { checkpoint, wait }
 import ./closing
 import ./desks
 import ./helpers/accounts { id_of, joined }
+import ./helpers/inboxes { inbox }
 import ./helpers/office { desk_id, invite_to, on_offer, seat, seating_chart }
 import ./helpers/reshuffle { closing_in, latest_of, open_one, ranked_by }
 import ./main { play, restart }
-import ./notices { inbox }
 import ./people
 import ./reshuffles { Cast, seated_cast }
 import ./seating

@@ -6,8 +6,8 @@ import test_tabs { BrowserTab }
 import server/scenarios { becomes_true, checkpoint, kill, start, wait }
 import ./closing { ranked_cast }
 import ./helpers/reshuffle { latest_of }
+import ./helpers/studio { ranked_studio }
 import ./main { play }
-import ./studio { ranked_studio }
 
 with scenarios, test_tabs
 

@@ -2,12 +2,11 @@
 import calls { Seen }
 import server/scenarios { Behavior, PeerResponse, checkpoint, set_peer, set_peer_behavior, wait }
 import ./closing
+import ./helpers/inboxes { called_off_mail, mail_to }
 import ./helpers/office { admin_with_desks, desk_id, free_desk_of, invite_to, seat }
 import ./helpers/reshuffle { closing_in, latest_of, open_one, rank, shift_closing }
-import ./late_mail { called_off }
 import ./main { play, restart }
 import ./moving { two_loops }
-import ./notices { mail_to }
 import ./reshuffles { Cast, seated_cast }
 
 with scenarios
@@ -36,7 +35,7 @@ test "a turn or a call-off is told once, within an hour of a long outage's end" 
     set_peer("smtp", :ok)
     wait(55m)
     mails = ["ann", "bo", "cy", "di"].map(name => mail_to(name, since).join(" / "))
-    expect mails == if wraps_up { [called_off; 4] } else { ["", bos_turn, "", ""] }
+    expect mails == if wraps_up { [called_off_mail; 4] } else { ["", bos_turn, "", ""] }
   })
 }
 
@@ -101,7 +100,7 @@ table Topic.first_words(self) -> Str {
   :no_move      => "You keep your desk"
   :left_out     => "You were left out"
   :turn         => bos_turn
-  :call_off     => called_off
+  :call_off     => called_off_mail
 }
 
 // Besides a full mailbox, the refusals are for a relay that's closing, out of room or over a limit.

@@ -5,11 +5,11 @@ import server/scenarios { checkpoint, wait }
 import server/two_worlds
 import ./closing
 import ./helpers/accounts { account_of, id_of }
+import ./helpers/inboxes { inbox }
 import ./helpers/office { desk_id, invite_to, own_desk_id, seat }
 import ./helpers/reshuffle { move_list, open_one, rank, ranked_by, tick_through }
 import ./main { play }
 import ./moving
-import ./notices { inbox }
 import ./offers { offering_cast }
 import ./rankings
 import ./reshuffles { Cast, seated_cast }

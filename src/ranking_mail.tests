@@ -1,19 +1,16 @@
 // The mail that people get when a manager changes things while ranking is open.
-import server/scenarios { Checkpoint, checkpoint, set_peer, wait }
+import server/scenarios { Checkpoint, checkpoint }
 import ./closing
+import ./helpers/inboxes { canceled_mail, earlier_mail, in_an_outage, inbox, mail_to, opened_mail }
 import ./helpers/office { desk_id, free_desk_of, invite_to, seat }
 import ./helpers/reshuffle { open_one, rank, reschedule, shift_closing }
 import ./kept_desks { OpenOffice, open_office }
 import ./main { play }
-import ./notices { inbox, mail_to }
 import ./people
 import ./rankings
 import ./reshuffles
 
 with scenarios
-
-const earlier = "The closing time of “Spring swap” is now earlier"
-const canceled = "“Spring swap” was canceled, so you keep your desk"
 
 fn expect_only_the_seated_got(mails: List<Text>, since: Checkpoint) {
   for name in ["ann", "bo", "cy"] { expect mail_to(name, since) == mails }
@@ -24,7 +21,7 @@ test "everyone with a desk is told of an earlier closing, and not of a later one
   play(() => {
     (admin, since) = (open_office().admin, checkpoint())
     shift_closing(admin, -48h)
-    expect_only_the_seated_got([earlier], since)
+    expect_only_the_seated_got([earlier_mail], since)
     expect inbox("ann", since)[0].ends_with("at the top of the page.\n\nhttps://app.example\n")
 
     later = checkpoint()
@@ -60,7 +57,7 @@ test "a newcomer is told their desk, and only those with a desk are told of a ca
     free_desk_of(admin, xi)
     admin.send(Server.reshuffles.cancel(id))
     seat(admin, yu, "D")
-    expect_only_the_seated_got([canceled], later)
+    expect_only_the_seated_got([canceled_mail], later)
     expect inbox("ann", later)[0].contains("Rankings made in it won't count.")
   })
 }
@@ -74,16 +71,6 @@ test "someone who is invited again at the right address gets the invitation, and
   })
 }
 
-// Makes changes while the relay is down, and returns the point at which it came back.
-pub fn in_an_outage(make_changes: fn()) -> Checkpoint {
-  set_peer("smtp", :down)
-  make_changes()
-  since = checkpoint()
-  set_peer("smtp", :ok)
-  wait(10m)
-  since
-}
-
 test "repeating a change while the relay is down leaves one mail about it, which is the latest" {
   play(() => {
     OpenOffice { admin, ann, .. } = open_office()
@@ -92,8 +79,8 @@ test "repeating a change while the relay is down leaves one mail about it, which
       for desk in ["D", "E"] { seat(admin, ann, desk) }
     })
 
-    expect mail_to("ann", since) == [earlier, "Your desk is now E"]
-    expect mail_to("bo", since) == [earlier] and mail_to("cy", since) == [earlier]
+    expect mail_to("ann", since) == [earlier_mail, "Your desk is now E"]
+    expect mail_to("bo", since) == [earlier_mail] and mail_to("cy", since) == [earlier_mail]
   })
 }
 
@@ -107,8 +94,7 @@ test "a cancellation ends the mail that's waiting, and is sent even once the nex
       _ = open_one(admin)
     })
 
-    opened = "Rank the desks that you'd rather have in “Spring swap”"
-    expect_only_the_seated_got([opened, canceled], since)
+    expect_only_the_seated_got([opened_mail, canceled_mail], since)
   })
 }
 
@@ -124,6 +110,6 @@ test "a late mail about a cancellation doesn't tell the next one's movers to kee
     })
 
     expect mail_to("bo", since) == ["Your new desk is A"]
-    expect mail_to("cy", since) == ["You keep your desk", canceled]
+    expect mail_to("cy", since) == ["You keep your desk", canceled_mail]
   })
 }

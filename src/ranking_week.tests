@@ -4,11 +4,11 @@ import server/scenarios { TestClient, checkpoint, set_peer, wait }
 import ./closing
 import ./desks { Owner }
 import ./helpers/accounts { find_account }
+import ./helpers/inboxes { inbox }
 import ./helpers/office { desk_id, seat }
 import ./helpers/reshuffle { closing_in, latest_of, reschedule, shift_closing }
 import ./kept_desks { open_office }
 import ./main { play, restart }
-import ./notices { inbox }
 import ./people { Person }
 import ./reshuffles { Summary }
 import ./seating

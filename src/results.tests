@@ -7,11 +7,11 @@ import ./desks
 import ./helpers/accounts { joined }
 import ./helpers/office { invite_to, seat, seating_chart }
 import ./helpers/reshuffle { figures, latest_of, open_one, rank, tick_through }
+import ./helpers/studio { ranked_studio }
 import ./main { play }
 import ./moving { moving_cast, two_loops }
 import ./people
 import ./reshuffles { Cast, seated_cast }
-import ./studio { ranked_studio }
 
 with scenarios, test_tabs
 

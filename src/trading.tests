@@ -1,23 +1,5 @@
-// A ranking is written as a word, so `["bc", "a", ""]` says that a's owner would like b and then
-// c, that b's would like a, and that c's hasn't entered.
-pub fn rankings_of(words: [Str]) -> Rankings {
-  var rankings = Rankings()
-  for i, word in words {
-    rankings[desk_at(i)] = word.bytes.map(letter => "{Char(letter)}")
-  }
-
-  rankings
-}
-
-fn desk_at(i: Int) -> Text { "{Char(u8(97 + i))}" }
-
-// Each letter of `offered` is a desk on offer, and `draw` has a letter for each person.
-pub fn market_of(words: [Str], offered: Str = "", draw: Str = "abcdefg") -> Market {
-  Market {
-    rankings: rankings_of(words),
-    offered: Set.of(offered.bytes.map(letter => "{Char(letter)}")),
-    draw: draw.bytes.map(letter => "{Char(letter)}"),
-  }
+import ./helpers/markets {
+  Letter, Office, drawn_market, every_draw_of_three, market_of, plain_new_desks, rankings_of,
 }
 
 fn loops_of(words: [Str]) -> List<Text> {
@@ -38,8 +20,6 @@ expect loops_of(["bd", "c", "b", "ca"]) == ["ad", "bc"]
 // All three could move, but a and b each have their first choice without c.
 expect loops_of(["b", "ac", "a"]) == ["ab", "c"]
 
-pub const every_draw_of_three: List<Text> = ["abc", "acb", "bac", "bca", "cab", "cba"]
-
 // Gives the desks that a, b and c get, with e on offer.
 fn outcome_of(words: [Str], draw: Str) -> Text {
   gets = trade(market_of(words, "e", draw)).gets
@@ -57,44 +37,6 @@ test "someone who wants your desk lends you their place in the draw" {
 
 // f is empty and isn't on offer.
 expect outcome_of(["fe", "f"], each("ab", "ba")) == "eb"
-
-// A ranking may repeat a desk, or have the person's own or one that can't be had.
-type Letter = u8 where 'a' <= it <= 'i'
-data Entrant { choices: List<Letter>, ticket: u8 }
-pub data Office { people: List<Entrant>, offered: List<Letter> } where people.size <= 6
-
-pub fn drawn_market(office: Office) -> Market {
-  var rankings = Rankings(), tickets = Map<Text, u8>()
-  for i, person in office.people {
-    rankings[desk_at(i)] = person.choices.map(letter => "{Char(letter)}")
-    tickets[desk_at(i)] = person.ticket
-  }
-
-  offered =
-    Set.of(office.offered.map(letter => "{Char(letter)}")).filter(it => not rankings.has(it))
-  Market { offered, draw: rankings.keys().sorted_by(own => tickets[own]), rankings }
-}
-
-// The textbook's way: everyone points at once, and all the loops leave together.
-pub fn plain_new_desks(market: Market) -> Map<Text, Text> {
-  rankings = market.rankings
-  var gets = Map<Text, Text>()
-  while gets.size < rankings.size {
-    people = market.draw.filter(own => not gets.has(own))
-    desks = (rankings.keys() + market.offered.keys()).filter(it => not gets.values().has(it))
-    points = Map.of(people, own => (own, (rankings[own] + [own]).filter(it => desks.has(it))[0]))
-    points_back = Map.of(desks, desk => (desk, if people.has(desk) { desk } else { people[0] }))
-    for own in people {
-      var at = copy own
-      for _ in people {
-        at = points_back[points[at]]
-        if at == own { gets[own] = points[own] }
-      }
-    }
-  }
-
-  gets
-}
 
 test "the trades are those of the textbook's method" (office: Office) {
   market = drawn_market(office)

@@ -1,13 +1,13 @@
 // A lifelike office, for tests and for screenshots.
 import server/scenarios { TestClient, anonymous, checkpoint }
-import ./desks
-import ./helpers/accounts { mailed_code, signed_in }
-import ./helpers/office { desk_id, own_desk_id }
-import ./helpers/reshuffle { closing_in, latest_of }
-import ./people
-import ./rankings
-import ./reset
-import ./reshuffles
+import ../desks
+import ../people
+import ../rankings
+import ../reset
+import ../reshuffles
+import ./accounts { mailed_code, signed_in }
+import ./office { desk_id, own_desk_id }
+import ./reshuffle { closing_in, latest_of }
 
 // Each row has a person, their desk and their ranking.
 const staff: List<(Text, Text, Text)> = [
