@@ -6,6 +6,7 @@ import server/two_worlds
 import ./closing
 import ./desks
 import ./helpers/accounts { id_of, invited, joined, signed_in }
+import ./helpers/casts { Cast, seated_cast }
 import ./helpers/office { admin_with_desks, desk_id, joined_at }
 import ./helpers/reshuffle { latest_of, open_one, rank, results_for }
 import ./main { play }
@@ -13,7 +14,6 @@ import ./moving
 import ./people
 import ./rankings
 import ./reset
-import ./reshuffles { Cast, seated_cast }
 import ./seating
 
 // This fails if a user can see or change what's another's, or use what's only for staff. It finds

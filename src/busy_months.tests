@@ -6,13 +6,14 @@ import ../share/schedule { Phase, Schedule }
 import ./closing
 import ./desks
 import ./helpers/accounts { account_of }
+import ./helpers/casts { seated_cast }
 import ./helpers/inboxes { inbox }
 import ./helpers/office { desk_id, free_desk_of }
 import ./helpers/reshuffle { closing_in, latest_of, rank, results_for, steps_of }
 import ./main { play }
 import ./moving
 import ./people { Person }
-import ./reshuffles { seated_cast }
+import ./reshuffles
 import ./results { Results, Step }
 import ./seating
 

@@ -4,38 +4,17 @@ import test_tabs { css, role }
 import server/scenarios { TestClient, checkpoint, wait }
 import ./closing
 import ./helpers/accounts { id_of }
+import ./helpers/casts { Cast, loop_and_chain, offering_cast, one_chain, seated_cast }
 import ./helpers/inboxes { mail_to }
 import ./helpers/office { on_offer, seat, seating_chart }
 import ./helpers/reshuffle { figures, move_list, open_one, rank, results_for, tick_through }
 import ./main { play }
 import ./moving
-import ./offers { offering_cast, roomy_cast }
 import ./people
-import ./reshuffles { Cast }
+import ./reshuffles
 import ./results
 
 with scenarios
-
-// Ann moves to E, Bo to A and Cy to B.
-pub fn one_chain() -> (Cast, Text) {
-  (cast, id) = offering_cast()
-  rank(cast.ann, "E")
-  rank(cast.bo, "A")
-  rank(cast.cy, "B")
-  cast.admin.send(Server.closing.close_now(id))
-  (cast, id)
-}
-
-// Ann swaps with Bo. Then Cy moves to E, and Di to C.
-pub fn loop_and_chain() -> (Cast, Text) {
-  (cast, id) = offering_cast()
-  rank(cast.ann, "BE")
-  rank(cast.bo, "A")
-  rank(cast.cy, "E")
-  rank(cast.di, "C")
-  cast.admin.send(Server.closing.close_now(id))
-  (cast, id)
-}
 
 // Gives the number of moves in each loop, and in each chain.
 fn shape(client: TestClient) -> (List<Int>, List<Int>) {
@@ -104,7 +83,7 @@ test "undoing a move to a desk on offer leaves that empty again" {
 
 test "a chain may be a single move, and two chains stay apart" {
   play(() => {
-    Cast { admin, ann, bo, cy, .. } = roomy_cast()
+    Cast { admin, ann, bo, cy, .. } = seated_cast()
     id = open_one(admin, "EF")
     rank(ann, "C")
     rank(bo, "E")
@@ -116,7 +95,7 @@ test "a chain may be a single move, and two chains stay apart" {
 
 test "a desk that was freed while ranking was open isn't on offer, and is skipped" {
   play(() => {
-    (Cast { admin, ann, bo, cy, di }, id) = offering_cast()
+    (Cast { admin, ann, bo, cy, di, .. }, id) = offering_cast()
     rank(ann, "DE")
     rank(bo, "E")
     rank(cy, "B")
@@ -131,7 +110,7 @@ test "a desk that was freed while ranking was open isn't on offer, and is skippe
 test "either of two people may get the desk on offer, however the reshuffle is closed" {
   set_time_limit(5m)
   play(() => {
-    (Cast { admin, ann, bo, .. }, is_closed_early) = (roomy_cast(), each(true, false))
+    (Cast { admin, ann, bo, .. }, is_closed_early) = (seated_cast(), each(true, false))
     var counts = Map<Text, Int>()
     for _ in 0..200 {
       id = open_one(admin, "E")

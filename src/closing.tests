@@ -4,25 +4,16 @@ import server/private_rows { Private }
 import server/scenarios { kill, start, wait }
 import ../share/schedule { Schedule }
 import ./helpers/accounts { id_of }
+import ./helpers/casts { Cast, ranked_cast, seated_cast }
 import ./helpers/office { desk_id, seat }
 import ./helpers/reshuffle { closing_in, latest_of, move_list, open_one, rank, results_for }
 import ./main { play }
 import ./people
 import ./rankings
-import ./reshuffles { Cast, seated_cast }
+import ./reshuffles
 import ./results
 
 with scenarios
-
-// Ann, Bo and Cy form a loop, in which Ann gets her second choice. Di doesn't enter.
-pub fn ranked_cast() -> (Cast, Text) {
-  cast = seated_cast()
-  id = open_one(cast.admin)
-  rank(cast.ann, "DB")
-  rank(cast.bo, "C")
-  rank(cast.cy, "AB")
-  (cast, id)
-}
 
 const their_moves = "ann A>S, cy C>A, bo B>C, ann S>B"
 

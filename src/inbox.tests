@@ -2,11 +2,11 @@
 // checks what each mover's inbox leaves them believing once the mail has caught up.
 import calls { Seen }
 import server/scenarios { TestClient, checkpoint, set_peer, wait }
-import ./chains { loop_and_chain }
+import ./helpers/casts { loop_and_chain, two_loops }
 import ./helpers/inboxes { inbox }
 import ./helpers/reshuffle { open_one, results_for, steps_of }
 import ./main { play, restart }
-import ./moving { two_loops }
+import ./moving
 import ./results { Results, Step }
 
 with scenarios

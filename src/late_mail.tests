@@ -2,14 +2,13 @@
 import calls { Seen }
 import server/scenarios { Checkpoint, wait }
 import ./closing
-import ./desks
+import ./helpers/casts { Cast, seated_cast, two_loops }
 import ./helpers/inboxes { called_off_mail, in_an_outage, inbox, mail_to, opened_mail }
 import ./helpers/office { free_desk_of, seat }
 import ./helpers/reshuffle { move_list, open_one, rank, tick_through }
 import ./main { play }
-import ./moving { two_loops }
-import ./offers { roomy_cast }
-import ./reshuffles { Cast }
+import ./moving
+import ./reshuffles
 
 with scenarios
 
@@ -56,7 +55,7 @@ test "an old turn isn't the last word for someone whose later move was made duri
 
 test "a late closing's mail needs the same desk, and a late opening's needs a desk" {
   play(() => {
-    Cast { admin, bo, cy, di, .. } = roomy_cast()
+    Cast { admin, bo, cy, di, .. } = seated_cast()
     id = open_one(admin)
     wait(1m)
     since = in_an_outage(() => {
@@ -87,7 +86,6 @@ fn expect_mail(names: [Str], since: Checkpoint, text: Str) {
 test "a late call-off or cancellation says that someone keeps their desk only if they still have it" {
   play(() => {
     (Cast { admin, ann, bo, cy, .. }, id) = two_loops()
-    admin.send(Server.desks.add("F", "East", []))
     wait(1m)
     since = in_an_outage(() => {
       admin.send(Server.moving.wrap_up(id, Seen.of(0)))

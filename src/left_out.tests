@@ -1,20 +1,20 @@
 // The mail for those whose desk was freed while ranking was open.
 import server/scenarios { checkpoint, wait }
 import ./closing
-import ./helpers/accounts { id_of, joined }
+import ./helpers/accounts { id_of }
+import ./helpers/casts { Cast, seated_cast }
 import ./helpers/inboxes { in_an_outage, inbox, left_out_mail, mail_to }
 import ./helpers/office { free_desk_of, seat }
 import ./helpers/reshuffle { open_one, rank }
 import ./main { play }
-import ./offers { roomy_cast }
 import ./people
-import ./reshuffles { Cast }
+import ./reshuffles
 
 with scenarios
 
 test "those who are left out are told in the same words, even once they're seated again" {
   play(() => {
-    (Cast { admin, ann, bo, cy, di }, _) = (roomy_cast(), joined("xi"))
+    Cast { admin, ann, bo, cy, di, .. } = seated_cast()
     id = open_one(admin, "F")
     for person in [ann, bo, cy] { rank(person, "F") }
     wait(1m)
@@ -39,7 +39,7 @@ test "those who are left out are told in the same words, even once they're seate
 
 // Bo's desk is freed and given back, Cy's is freed, and Di is disabled.
 fn thinned_office() -> (Cast, Text) {
-  cast = roomy_cast()
+  cast = seated_cast()
   id = open_one(cast.admin)
   free_desk_of(cast.admin, cast.bo)
   seat(cast.admin, cast.bo, "B")

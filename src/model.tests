@@ -3,7 +3,8 @@ import calls { Seen }
 import server/scenarios { TestClient, wait }
 import ./closing
 import ./desks
-import ./helpers/accounts { account_of, id_of, joined }
+import ./helpers/accounts { account_of, id_of }
+import ./helpers/casts { Cast, seated_cast }
 import ./helpers/markets { plain_new_desks }
 import ./helpers/office { desk_id, free_desk_of, invite_to, own_desk_id, seat }
 import ./helpers/reshuffle { latest_of, open_one, rank, ranked_by, results_for, steps_of }
@@ -11,7 +12,7 @@ import ./main { play, restart }
 import ./moving
 import ./people
 import ./rankings
-import ./reshuffles { Cast, seated_cast }
+import ./reshuffles
 import ./seating
 import ./trading { Market, Rankings }
 
@@ -266,8 +267,9 @@ fn compare_newcomers(admin: TestClient, model: Model) {
 }
 
 // Stops wherever the steps end, and then goes on only until the manager is allowed to wrap up.
-fn run_moving(cast: Cast, newcomers: [TestClient], id: Str, year: Year, edit model: Model) {
+fn run_moving(cast: Cast, id: Str, year: Year, edit model: Model) {
   (admin, traded) = (copy cast.admin, desks_planned(cast, model))
+  newcomers = [copy cast.xi, copy cast.yu]
 
   // Nobody can see the draw, so the list has to be that of one of the 24.
   expect every_order(Person.all).any(draw => model.traded(draw) == traded)
@@ -327,8 +329,7 @@ test "two years of reshuffles go as a plain model says" (first: Year, second: Ye
   set_time_limit(5m)
   play(() => {
     cast = seated_cast()
-    cast.admin.send(Server.desks.add("F, G, H, I", "East", []))
-    newcomers = Newcomer.all.map(it => joined(it.name))
+    cast.admin.send(Server.desks.add("G, H, I", "East", []))
     var model = Model {}
     for year in [copy first, copy second] {
       invite_two(cast, edit model)
@@ -346,7 +347,7 @@ test "two years of reshuffles go as a plain model says" (first: Year, second: Ye
       expect desks_now(cast) == model.desks
       if year.ending is :canceled { continue }
       compare_outcomes(cast, model)
-      run_moving(cast, newcomers, id, year, edit model)
+      run_moving(cast, id, year, edit model)
     }
   })
 }

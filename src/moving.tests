@@ -1,37 +1,17 @@
 import tasks
 import server/scenarios
-import ./closing { ranked_cast }
 import ./helpers/accounts { id_of, joined }
+import ./helpers/casts { Cast, loop_of_three, two_loops }
 import ./helpers/office { free_desk_of, seat, seating_chart }
-import ./helpers/reshuffle { open_one, rank, results_for, tick_through }
+import ./helpers/reshuffle { results_for, tick_through }
 import ./main { play, restart }
 import ./people
-import ./reshuffles { Cast, seated_cast }
 
 with scenarios
 
-// The moves are Ann's to the spare, Cy's, Bo's, and Ann's from the spare.
-pub fn moving_cast() -> (Cast, Text) {
-  (cast, id) = ranked_cast()
-  cast.admin.send(Server.closing.close_now(id))
-  (cast, id)
-}
-
-// Ann swaps with Bo, and then Cy with Di.
-pub fn two_loops() -> (Cast, Text) {
-  cast = seated_cast()
-  id = open_one(cast.admin)
-  rank(cast.ann, "B")
-  rank(cast.bo, "A")
-  rank(cast.cy, "D")
-  rank(cast.di, "C")
-  cast.admin.send(Server.closing.close_now(id))
-  (cast, id)
-}
-
 test "the seating follows each move, through a restart" {
   play(() => {
-    (Cast { admin, ann, bo, cy, di }, id) = moving_cast()
+    (Cast { admin, ann, bo, cy, di, .. }, id) = loop_of_three()
     expect seating_chart(di) == "A ann, B bo, C cy, D di"
     ann.send(Server.moving.tick(id, Seen.of(1)))
     cy.send(Server.moving.tick(id, Seen.of(2)))
@@ -47,7 +27,7 @@ test "the seating follows each move, through a restart" {
 
 test "nobody can move out of turn, or tick off a colleague's move" {
   play(() => {
-    (Cast { admin, ann, bo, cy, .. }, id) = moving_cast()
+    (Cast { admin, ann, bo, cy, .. }, id) = loop_of_three()
     expect cy.send(Server.moving.tick(id, Seen.of(2))) fails e
       and e.message.contains("Move 1 comes first")
     expect admin.send(Server.moving.tick(id, Seen.of(4))) fails e
@@ -62,7 +42,7 @@ test "nobody can move out of turn, or tick off a colleague's move" {
 
 test "a move can be undone until the next one is made" {
   play(() => {
-    (Cast { admin, ann, cy, .. }, id) = moving_cast()
+    (Cast { admin, ann, cy, .. }, id) = loop_of_three()
     tick_through(admin, id, 2)
     expect ann.send(Server.moving.undo(id, 1)) fails e
       and e.message.contains("someone has moved since")
@@ -74,7 +54,7 @@ test "a move can be undone until the next one is made" {
 
 test "a move is made once if two people tick it, even if the server crashes" {
   play(() => {
-    (Cast { admin, ann, .. }, id) = moving_cast()
+    (Cast { admin, ann, .. }, id) = loop_of_three()
     _ = simulate(
       () => tasks.map_index(
         2,
@@ -104,7 +84,7 @@ test "a manager can wrap up between loops, but not within one" {
 
 test "nothing else changes the seat of anyone who had a desk at the closing" {
   play(() => {
-    (Cast { admin, bo, di, .. }, id) = moving_cast()
+    (Cast { admin, bo, di, .. }, id) = loop_of_three()
     expect seat(admin, di, "E") fails e and e.message.contains("People are moving")
     expect free_desk_of(admin, di) fails e and e.message.contains("People are moving")
 

@@ -1,10 +1,9 @@
 // The links at the top of every screen.
 import test_tabs { css }
 import server/scenarios
-import ./helpers/accounts { joined }
+import ./helpers/casts { Cast, seated_cast }
 import ./helpers/reshuffle { open_one }
 import ./main { play }
-import ./reshuffles { Cast, seated_cast }
 
 with scenarios, test_tabs
 
@@ -24,8 +23,9 @@ test "Reshuffle opens the first screen from each of the others" {
 
 test "Reshuffle takes someone who has no desk to the welcome" {
   play(() => {
-    _ = open_one(seated_cast().admin)
-    tab = joined("xi").open_tab("/account")
+    Cast { admin, xi, .. } = seated_cast()
+    _ = open_one(admin)
+    tab = xi.open_tab("/account")
     tab.click("Reshuffle")
     expect tab.address() == "/" and tab.is_visible("Welcome, xi")
   })

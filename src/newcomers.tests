@@ -2,19 +2,17 @@
 import calls { Seen }
 import tasks
 import test_tabs { css }
-import server/scenarios { TestClient, becomes_true, checkpoint, wait }
-import ./chains { one_chain }
+import server/scenarios { becomes_true, checkpoint, wait }
 import ./closing
 import ./desks
 import ./helpers/accounts { account_of, id_of, joined }
+import ./helpers/casts { Cast, offering_cast, one_chain }
 import ./helpers/inboxes { inbox, mail_to, opened_mail }
 import ./helpers/office { desk_id, free_desk_of, invite_to, on_offer, seat, seating_chart }
 import ./helpers/reshuffle { figures, move_list, open_one, rank, results_for, tick_through }
 import ./main { play, restart }
 import ./moving
-import ./offers { offering_cast }
 import ./people
-import ./reshuffles { Cast }
 import ./results
 import ./seating
 
@@ -22,22 +20,20 @@ with scenarios
 
 const swap = "ann A>S, bo B>A, ann S>B"
 
-// Ann, Bo, Cy and Di sit at A, B, C and D, and Xi and Yu have no desk. F is empty, and so is E,
-// which was on offer. Ann and Bo are about to swap, and the closing's mail has gone.
-data Closed { id: Text, cast: Cast, xi: TestClient, yu: TestClient }
+// Ann and Bo are about to swap, and the closing's mail has gone. E was on offer, and is still
+// empty.
+fn one_swap() -> (Cast, Text) {
+  one_swap_after(_ => {})
+}
 
-fn closed_office(before_closing: fn(Cast)) -> Closed {
-  ((cast, id), xi, yu) = (offering_cast(), joined("xi"), joined("yu"))
+fn one_swap_after(before_closing: fn(Cast)) -> (Cast, Text) {
+  (cast, id) = offering_cast()
   rank(cast.ann, "B")
   rank(cast.bo, "A")
   before_closing(cast)
   cast.admin.send(Server.closing.close_now(id))
   wait(1m)
-  Closed { id, cast, xi, yu }
-}
-
-fn moving_office() -> Closed {
-  closed_office(_ => {})
+  (cast, id)
 }
 
 fn locked(name: Str) -> Text {
@@ -53,13 +49,13 @@ fn mailed(since: scenarios.Checkpoint) -> List<Text> {
 
 test "a newcomer is seated with no mail, sees the moves, and isn't counted" {
   play(() => {
-    (Closed { id, cast, xi, .. }, since) = (moving_office(), checkpoint())
-    seat(cast.admin, xi, "F")
+    ((Cast { admin, xi, .. }, id), since) = (one_swap(), checkpoint())
+    seat(admin, xi, "F")
     expect mailed(since) == []
     expect move_list(xi) == swap and results_for(xi).mine is none and results_for(xi).seated == 4
 
-    tick_through(cast.admin, id, 3)
-    cast.admin.send(Server.moving.wrap_up(id, Seen.of(3)))
+    tick_through(admin, id, 3)
+    admin.send(Server.moving.wrap_up(id, Seen.of(3)))
     expect seating_chart(xi) == "A bo, B ann, C cy, D di, F xi"
     expect xi.send(Server.results.history()).map(it => (it.movers, it.seated)) == [(2, 4)]
   })
@@ -67,22 +63,22 @@ test "a newcomer is seated with no mail, sees the moves, and isn't counted" {
 
 test "a newcomer is invited to a desk that was on offer, partway through a loop" {
   play(() => {
-    Closed { id, cast, .. } = moving_office()
-    tick_through(cast.admin, id, 1)
+    (Cast { admin, bo, .. }, id) = one_swap()
+    tick_through(admin, id, 1)
     wait(1m)
     since = checkpoint()
-    _ = invite_to(cast.admin, "zo", "E")
+    _ = invite_to(admin, "zo", "E")
     expect mailed(since) == ["zo"] and inbox("zo", since)[0].contains("/reset#")
     restart()
-    expect seating_chart(cast.bo) == "B bo, C cy, D di, E zo, S ann" and on_offer(cast.bo) == ""
-    expect move_list(cast.bo) == swap and results_for(cast.bo).moves_made == 1
-    cast.bo.send(Server.moving.tick(id, Seen.of(2)))
+    expect seating_chart(bo) == "B bo, C cy, D di, E zo, S ann" and on_offer(bo) == ""
+    expect move_list(bo) == swap and results_for(bo).moves_made == 1
+    bo.send(Server.moving.tick(id, Seen.of(2)))
   })
 }
 
 test "a newcomer isn't given an occupied desk, or any desk by someone who isn't a manager" {
   play(() => {
-    Closed { cast: Cast { admin, cy, .. }, xi, yu, .. } = moving_office()
+    (Cast { admin, cy, xi, yu, .. }, _) = one_swap()
     seat(admin, xi, "F")
     (everyone, since) = (admin.send(Server.people.list()), checkpoint())
     expect seat(admin, yu, "F") fails e and e.message == "xi already sits at F."
@@ -97,7 +93,7 @@ test "a newcomer isn't given an occupied desk, or any desk by someone who isn't 
 
 test "a newcomer can be moved, and loses their desk if it's freed, or they're withdrawn or disabled" {
   play(() => {
-    Closed { cast: Cast { admin, .. }, xi, yu, .. } = moving_office()
+    (Cast { admin, xi, yu, .. }, _) = one_swap()
     others = "A ann, B bo, C cy, D di"
     seat(admin, xi, "F")
     seat(admin, xi, "E")
@@ -116,8 +112,7 @@ test "a newcomer can be moved, and loses their desk if it's freed, or they're wi
 
 test "those who had a desk at the closing stay locked, even if they don't move or are only invited" {
   play(() => {
-    Closed { cast: Cast { admin, cy, di, .. }, .. } =
-      closed_office(it => { _ = invite_to(it.admin, "zo", "F") })
+    (Cast { admin, cy, di, .. }, _) = one_swap_after(it => { _ = invite_to(it.admin, "zo", "F") })
 
     zo = account_of(admin, "zo").id
     expect seat(admin, cy, "E") fails e and e.message == locked("cy")
@@ -131,7 +126,7 @@ test "those who had a desk at the closing stay locked, even if they don't move o
 
 test "someone whose desk was freed before the closing is a newcomer, and that desk can be given out" {
   play(() => {
-    Closed { cast: Cast { admin, di, .. }, xi, .. } = closed_office(it => {
+    (Cast { admin, di, xi, .. }, _) = one_swap_after(it => {
       rank(it.cy, "D")
       rank(it.di, "C")
       free_desk_of(it.admin, it.di)
@@ -148,7 +143,7 @@ test "someone whose desk was freed before the closing is a newcomer, and that de
 
 test "a newcomer keeps their desk after an early wrap-up, and takes part in the next reshuffle" {
   play(() => {
-    (Closed { id, cast: Cast { admin, cy, .. }, xi, .. }, since) = (moving_office(), checkpoint())
+    ((Cast { admin, cy, xi, .. }, id), since) = (one_swap(), checkpoint())
     seat(admin, xi, "F")
     admin.send(Server.moving.wrap_up(id, Seen.of(0)))
     expect mailed(since) == ["ann", "bo"]
@@ -166,7 +161,7 @@ test "a newcomer keeps their desk after an early wrap-up, and takes part in the 
 // Ann moves to E, Bo to A and Cy to B. No move goes to C, but an undo would.
 test "a desk on the move list isn't given out until the wrap-up, and nor is a spare that no move uses" {
   play(() => {
-    ((Cast { admin, .. }, id), xi) = (one_chain(), joined("xi"))
+    (Cast { admin, xi, .. }, id) = one_chain()
     (made, desk) = each((0, "E"), (1, "A"), (2, "B"), (3, "C"))
     tick_through(admin, id, made)
     refusal = "{desk} is on the move list, so it can't be given out until the wrap-up."
@@ -184,7 +179,7 @@ test "a desk on the move list isn't given out until the wrap-up, and nor is a sp
 
 test "if two newcomers are given one desk during a move, one gets it and the move is made" {
   play(() => {
-    Closed { id, cast: Cast { admin, .. }, xi, yu } = moving_office()
+    (Cast { admin, xi, yu, .. }, id) = one_swap()
     (a, f) = (desk_id(admin, "A"), desk_id(admin, "F"))
     racing = [
       Server.seating.seat(f, id_of(xi), none),
@@ -206,7 +201,7 @@ test "if two newcomers are given one desk during a move, one gets it and the mov
 test "a manager seats a newcomer from the Office screen, moves them and frees their desk"
     with test_tabs {
   play(() => {
-    Closed { id, cast: Cast { admin, .. }, xi, .. } = moving_office()
+    (Cast { admin, xi, .. }, id) = one_swap()
     (office, xis) = (admin.open_tab("/office"), xi.open_tab("/", browser: "xi"))
     office.click("Manage F")
     office.type("Who sits here", "example")
@@ -235,7 +230,7 @@ test "a manager seats a newcomer from the Office screen, moves them and frees th
 test "a manager invites a newcomer from the People screen, to a desk that the moves don't need"
     with test_tabs {
   play(() => {
-    Closed { id, cast: Cast { admin, .. }, .. } = moving_office()
+    (Cast { admin, .. }, id) = one_swap()
     tick_through(admin, id, each(0, 1))
     tab = admin.open_tab("/people")
     tab.click("Invite someone")
@@ -272,7 +267,7 @@ test "a locked desk's dialog says why, and has nothing to change it with" with t
 
 test "before disabling someone, a manager is told whether that frees their desk" with test_tabs {
   play(() => {
-    Closed { cast: Cast { admin, .. }, xi, .. } = moving_office()
+    (Cast { admin, xi, .. }, _) = one_swap()
     seat(admin, xi, "F")
     tab = admin.open_tab("/people")
     for (name, warning) in [("cy", "can't be freed until you wrap up"), ("xi", "will be freed")] {

@@ -1,13 +1,13 @@
 import calls { Seen }
 import server/scenarios { checkpoint, set_peer, wait }
 import ../share/schedule { Phase, Schedule }
-import ./closing { ranked_cast }
+import ./closing
+import ./helpers/casts { Cast, ranked_cast, seated_cast, two_loops }
 import ./helpers/inboxes { called_off_mail, inbox, mail_to, opened_mail }
 import ./helpers/reshuffle { open_one, tick_through }
 import ./main { play }
 import ./moves { Move }
-import ./moving { two_loops }
-import ./reshuffles { Cast, seated_cast }
+import ./moving
 
 with scenarios
 

@@ -3,35 +3,21 @@ import tasks
 import test_tabs { css }
 import server/scenarios { checkpoint, wait }
 import ./closing
-import ./desks
-import ./helpers/accounts { id_of, joined }
+import ./helpers/accounts { id_of }
+import ./helpers/casts { Cast, offering_cast, seated_cast }
 import ./helpers/inboxes { inbox }
 import ./helpers/office { desk_id, invite_to, on_offer, seat, seating_chart }
 import ./helpers/reshuffle { closing_in, latest_of, open_one, ranked_by }
 import ./main { play, restart }
 import ./people
-import ./reshuffles { Cast, seated_cast }
+import ./reshuffles
 import ./seating
 
 with scenarios
 
-// Ann, Bo, Cy and Di sit at A, B, C and D. E and F are empty, and so is the spare, S.
-pub fn roomy_cast() -> Cast {
-  cast = seated_cast()
-  cast.admin.send(Server.desks.add("F", "East", []))
-  cast
-}
-
-// Ranking is open, with E on offer and F not.
-pub fn offering_cast() -> (Cast, Text) {
-  cast = roomy_cast()
-  id = open_one(cast.admin, "E")
-  (cast, id)
-}
-
 test "the spare, an occupied desk or one that isn't there can't be offered, and nothing opens" {
   play(() => {
-    (admin, since) = (roomy_cast().admin, checkpoint())
+    (admin, since) = (seated_cast().admin, checkpoint())
     expect open_one(admin, "ES") fails e and e.message == "S is the spare, so it can't be offered."
     expect open_one(admin, "AE") fails e
       and e.message == "Only an empty desk can be offered, and someone sits at A."
@@ -45,7 +31,7 @@ test "the spare, an occupied desk or one that isn't there can't be offered, and 
 
 test "the opening mail says how many desks are on offer, if any" {
   play(() => {
-    (Cast { admin, ann, .. }, since) = (roomy_cast(), checkpoint())
+    (Cast { admin, ann, .. }, since) = (seated_cast(), checkpoint())
     (picked, shown, sentence) = each(
       ("", "", ""),
       ("E", "E", " 1 empty desk is on offer."),
@@ -62,7 +48,7 @@ test "the opening mail says how many desks are on offer, if any" {
 
 test "nobody is given a desk on offer, by any route or after a restart, until the offer ends" {
   play(() => {
-    ((Cast { admin, ann, .. }, id), xi) = (offering_cast(), joined("xi"))
+    (Cast { admin, ann, xi, .. }, id) = offering_cast()
     refusal = "E is on offer, so it has to stay empty while ranking is open."
     everyone = admin.send(Server.people.list())
     for _ in 0..2 {
@@ -84,7 +70,7 @@ test "nobody is given a desk on offer, by any route or after a restart, until th
 
 test "a desk that's offered just as someone is seated there is either on offer or theirs" {
   play(() => {
-    (admin, xi) = (roomy_cast().admin, joined("xi"))
+    Cast { admin, xi, .. } = seated_cast()
     (e, spare) = (desk_id(admin, "E"), desk_id(admin, "S"))
     racing = [
       Server.reshuffles.open(closing_in(1h), spare, Set.of([copy e])),
@@ -103,7 +89,7 @@ test "a desk that's offered just as someone is seated there is either on offer o
 
 test "a manager offers no desk, the ones that they pick, or all but the spare" with test_tabs {
   play(() => {
-    Cast { admin, ann, .. } = roomy_cast()
+    Cast { admin, ann, .. } = seated_cast()
     tab = admin.open_tab("/")
     tab.click("Open a reshuffle")
     expect tab.count(css(".chip")) == 0
@@ -128,7 +114,7 @@ test "a manager offers no desk, the ones that they pick, or all but the spare" w
 
 test "a picked desk that's then made the spare isn't offered" with test_tabs {
   play(() => {
-    Cast { admin, ann, .. } = roomy_cast()
+    Cast { admin, ann, .. } = seated_cast()
     tab = admin.open_tab("/")
     tab.click("Open a reshuffle")
     tab.click("Offer all 2")
@@ -142,7 +128,7 @@ test "a picked desk that's then made the spare isn't offered" with test_tabs {
 
 test "a manager is told if a desk is taken while their offer is on its way" with test_tabs {
   play(() => {
-    Cast { admin, ann, .. } = roomy_cast()
+    Cast { admin, ann, .. } = seated_cast()
     tab = admin.open_tab("/")
     tab.click("Open a reshuffle")
     tab.click("Offer all 2")

@@ -4,7 +4,8 @@
 // jumps but runs all of the page's timers, so an hour of the page's retries arrive at one instant.
 import test_tabs { BrowserTab }
 import server/scenarios { becomes_true, checkpoint, kill, start, wait }
-import ./closing { ranked_cast }
+import ./closing
+import ./helpers/casts { ranked_cast }
 import ./helpers/reshuffle { latest_of }
 import ./helpers/studio { ranked_studio }
 import ./main { play }

@@ -2,12 +2,13 @@
 import calls { Seen }
 import server/scenarios { Behavior, PeerResponse, checkpoint, set_peer, set_peer_behavior, wait }
 import ./closing
+import ./helpers/casts { Cast, seated_cast, two_loops }
 import ./helpers/inboxes { called_off_mail, mail_to }
 import ./helpers/office { admin_with_desks, desk_id, free_desk_of, invite_to, seat }
 import ./helpers/reshuffle { closing_in, latest_of, open_one, rank, shift_closing }
 import ./main { play, restart }
-import ./moving { two_loops }
-import ./reshuffles { Cast, seated_cast }
+import ./moving
+import ./reshuffles
 
 with scenarios
 

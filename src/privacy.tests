@@ -5,14 +5,14 @@ import server/scenarios { checkpoint, wait }
 import server/two_worlds
 import ./closing
 import ./helpers/accounts { account_of, id_of }
+import ./helpers/casts { Cast, offering_cast, seated_cast }
 import ./helpers/inboxes { inbox }
 import ./helpers/office { desk_id, invite_to, own_desk_id, seat }
 import ./helpers/reshuffle { move_list, open_one, rank, ranked_by, tick_through }
 import ./main { play }
 import ./moving
-import ./offers { offering_cast }
 import ./rankings
-import ./reshuffles { Cast, seated_cast }
+import ./reshuffles
 
 with scenarios
 
@@ -132,7 +132,7 @@ test "a chain gives away nothing about the choices that someone didn't get" {
   set_time_limit(5m)
   made = each(0, 1)
   two_worlds.run(play, worlds => {
-    (Cast { admin, ann, bo, cy, di }, id) = offering_cast()
+    (Cast { admin, ann, bo, cy, di, .. }, id) = offering_cast()
     (own, c, d) = (desk_id(ann, "A"), desk_id(ann, "C"), desk_id(ann, "D"))
     rank(ann, "E")
     rank(bo, "A")

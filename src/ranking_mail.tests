@@ -1,10 +1,10 @@
 // The mail that people get when a manager changes things while ranking is open.
 import server/scenarios { Checkpoint, checkpoint }
 import ./closing
+import ./helpers/casts { Cast, open_until_friday }
 import ./helpers/inboxes { canceled_mail, earlier_mail, in_an_outage, inbox, mail_to, opened_mail }
 import ./helpers/office { desk_id, free_desk_of, invite_to, seat }
 import ./helpers/reshuffle { open_one, rank, reschedule, shift_closing }
-import ./kept_desks { OpenOffice, open_office }
 import ./main { play }
 import ./people
 import ./rankings
@@ -13,13 +13,13 @@ import ./reshuffles
 with scenarios
 
 fn expect_only_the_seated_got(mails: List<Text>, since: Checkpoint) {
-  for name in ["ann", "bo", "cy"] { expect mail_to(name, since) == mails }
+  for name in ["ann", "bo", "cy", "di"] { expect mail_to(name, since) == mails }
   for name in ["xi", "yu", "admin"] { expect mail_to(name, since) == [] }
 }
 
 test "everyone with a desk is told of an earlier closing, and not of a later one or a new title" {
   play(() => {
-    (admin, since) = (open_office().admin, checkpoint())
+    (admin, since) = (open_until_friday().0.admin, checkpoint())
     shift_closing(admin, -48h)
     expect_only_the_seated_got([earlier_mail], since)
     expect inbox("ann", since)[0].ends_with("at the top of the page.\n\nhttps://app.example\n")
@@ -33,11 +33,11 @@ test "everyone with a desk is told of an earlier closing, and not of a later one
 
 test "someone who is reseated gets the same mail, whether or not they've ranked" {
   play(() => {
-    (OpenOffice { admin, ann, bo, .. }, since) = (open_office(), checkpoint())
-    seat(admin, ann, "D")
-    seat(admin, bo, "E")
+    ((Cast { admin, ann, bo, .. }, _), since) = (open_until_friday(), checkpoint())
+    seat(admin, ann, "E")
+    seat(admin, bo, "F")
     expect mail_to("cy", since) == []
-    for (name, desk) in [("ann", "D"), ("bo", "E")] {
+    for (name, desk) in [("ann", "E"), ("bo", "F")] {
       expect inbox(name, since) == [
         "Your desk is now {desk}. Ranking is open in “Spring swap”. If you made a ranking at another desk, you may need to confirm it before it counts. The closing time is at the top of the page.\n\nhttps://app.example\n",
       ]
@@ -49,14 +49,14 @@ test "someone who is reseated gets the same mail, whether or not they've ranked"
 
 test "a newcomer is told their desk, and only those with a desk are told of a cancellation" {
   play(() => {
-    (OpenOffice { id, admin, xi, yu, .. }, since) = (open_office(), checkpoint())
-    seat(admin, xi, "D")
-    expect mail_to("xi", since) == ["Your desk is now D"]
+    ((Cast { admin, xi, yu, .. }, id), since) = (open_until_friday(), checkpoint())
+    seat(admin, xi, "E")
+    expect mail_to("xi", since) == ["Your desk is now E"]
 
     later = checkpoint()
     free_desk_of(admin, xi)
     admin.send(Server.reshuffles.cancel(id))
-    seat(admin, yu, "D")
+    seat(admin, yu, "E")
     expect_only_the_seated_got([canceled_mail], later)
     expect inbox("ann", later)[0].contains("Rankings made in it won't count.")
   })
@@ -64,32 +64,32 @@ test "a newcomer is told their desk, and only those with a desk are told of a ca
 
 test "someone who is invited again at the right address gets the invitation, and their desk" {
   play(() => {
-    (admin, since) = (open_office().admin, checkpoint())
-    admin.send(Server.people.withdraw(invite_to(admin, "dj", "D")))
-    _ = invite_to(admin, "di", "D")
-    expect mail_to("di", since) == ["Your desk is now D", "https://app"]
+    (admin, since) = (open_until_friday().0.admin, checkpoint())
+    admin.send(Server.people.withdraw(invite_to(admin, "zp", "E")))
+    _ = invite_to(admin, "zo", "E")
+    expect mail_to("zo", since) == ["Your desk is now E", "https://app"]
   })
 }
 
 test "repeating a change while the relay is down leaves one mail about it, which is the latest" {
   play(() => {
-    OpenOffice { admin, ann, .. } = open_office()
+    (Cast { admin, ann, .. }, _) = open_until_friday()
     since = in_an_outage(() => {
       for _ in 0..5 { shift_closing(admin, -1h) }
-      for desk in ["D", "E"] { seat(admin, ann, desk) }
+      for desk in ["E", "F"] { seat(admin, ann, desk) }
     })
 
-    expect mail_to("ann", since) == [earlier_mail, "Your desk is now E"]
+    expect mail_to("ann", since) == [earlier_mail, "Your desk is now F"]
     expect mail_to("bo", since) == [earlier_mail] and mail_to("cy", since) == [earlier_mail]
   })
 }
 
 test "a cancellation ends the mail that's waiting, and is sent even once the next one is open" {
   play(() => {
-    OpenOffice { id, admin, ann, .. } = open_office()
+    (Cast { admin, ann, .. }, id) = open_until_friday()
     since = in_an_outage(() => {
       shift_closing(admin, -48h)
-      seat(admin, ann, "D")
+      seat(admin, ann, "E")
       admin.send(Server.reshuffles.cancel(id))
       _ = open_one(admin)
     })
@@ -100,7 +100,7 @@ test "a cancellation ends the mail that's waiting, and is sent even once the nex
 
 test "a late mail about a cancellation doesn't tell the next one's movers to keep their desks" {
   play(() => {
-    OpenOffice { id, admin, ann, bo, .. } = open_office()
+    (Cast { admin, ann, bo, .. }, id) = open_until_friday()
     since = in_an_outage(() => {
       admin.send(Server.reshuffles.cancel(id))
       next = open_one(admin)

@@ -4,10 +4,10 @@ import server/scenarios { TestClient, checkpoint, set_peer, wait }
 import ./closing
 import ./desks { Owner }
 import ./helpers/accounts { find_account }
+import ./helpers/casts { open_until_friday }
 import ./helpers/inboxes { inbox }
 import ./helpers/office { desk_id, seat }
 import ./helpers/reshuffle { closing_in, latest_of, reschedule, shift_closing }
-import ./kept_desks { open_office }
 import ./main { play, restart }
 import ./people { Person }
 import ./reshuffles { Summary }
@@ -15,14 +15,15 @@ import ./seating
 
 with scenarios
 
-// Di and Ed have no account until they're invited, and never accept.
-type Name = di | ann | xi | bo | ed | cy
+// Zo and Ed have no account until they're invited, and never accept. Di and her desk are left
+// alone.
+type Name = zo | ann | xi | bo | ed | cy
 
 table Desk | letter: Str {
-  d        | "D"
+  e        | "E"
   a        | "A"
   b        | "B"
-  e        | "E"
+  f        | "F"
   c        | "C"
 }
 
@@ -125,7 +126,7 @@ fn every_seating() -> List<Event> {
 test "no desk has a second owner while ranking is open, and any other seating works" (week: Week) {
   set_time_limit(5m)
   play(() => {
-    admin = open_office().admin
+    admin = open_until_friday().0.admin
     var first_owners = Map<Text, Owner>()
     note_owners(admin, edit first_owners)
     for event in week.events + every_seating() {
@@ -231,7 +232,7 @@ fn is_about_a_change(mail: Str) -> Bool { not mail.starts_with("https://") }
 
 // The relay is down except at each `deliver`.
 fn check_the_mail(events: [Event]) {
-  admin = open_office().admin
+  admin = open_until_friday().0.admin
   set_peer("smtp", :down, optional: true)
   var owed = List<Owed>(), office = snapshot(admin)
   for event in events {
@@ -272,7 +273,7 @@ test "people are told once of each change that still affects them, and of no oth
 }
 
 const main_events: List<Event> = [
-  :bring_forward, :put_back, :seat(:ann, :d), :free(:ann), :cancel, :close, :open,
+  :bring_forward, :put_back, :seat(:ann, :e), :free(:ann), :cancel, :close, :open,
 ]
 
 test "the mail is right after any three of the main events in one outage" {

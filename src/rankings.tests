@@ -2,11 +2,11 @@ import tasks
 import test_tabs { css }
 import server/scenarios { becomes_true, wait }
 import ./helpers/accounts { joined }
+import ./helpers/casts { Cast, seated_cast }
 import ./helpers/office { desk_id, free_desk_of, invite_to, own_desk_id, seat }
 import ./helpers/reshuffle { latest_of, open_one, rank, ranked_by }
 import ./main { play, restart }
 import ./people
-import ./reshuffles { Cast, seated_cast }
 
 with scenarios
 

@@ -1,31 +1,22 @@
 import calls { Seen }
 import test_tabs { css, open_blank_tab }
-import server/scenarios { TestClient, wait }
+import server/scenarios { wait }
 import ../share/desk { Details }
 import ./helpers/accounts { id_of, sign_in_by_form }
-import ./helpers/office { admin_with_desks, desk_id, joined_at }
+import ./helpers/casts { Cast, seated_cast }
+import ./helpers/office { desk_id }
 import ./helpers/reshuffle { closing_in, latest_of, open_one }
 import ./main { play }
 import ./seating
 
 with scenarios
 
-// Ann, Bo, Cy and Di sit at A, B, C and D. E is empty, and so is the spare, S.
-pub data Cast { admin: TestClient, ann: TestClient, bo: TestClient, cy: TestClient, di: TestClient }
-
-pub fn seated_cast() -> Cast {
-  admin = admin_with_desks("A, B, C, D, E, S")
-  (ann, bo) = (joined_at(admin, "ann", "A"), joined_at(admin, "bo", "B"))
-  (cy, di) = (joined_at(admin, "cy", "C"), joined_at(admin, "di", "D"))
-  Cast { admin, ann, bo, cy, di }
-}
-
 test "a manager opens a reshuffle, moves its closing time, and cancels it" with test_tabs {
   play(() => {
     cast = seated_cast()
     tab = cast.admin.open_tab("/")
     tab.click("Open a reshuffle")
-    expect tab.texts(css("dialog option")) == ["E, East", "S, East"]
+    expect tab.texts(css("dialog option")) == ["E, East", "F, East", "S, East"]
     tab.type("Ranking closes", "2027-02-26T17:00")
     tab.click("Open ranking")
     expect tab.is_visible("Choose a time that's still ahead.")
@@ -78,7 +69,7 @@ test "while ranking is open, desks stay as they are and the spare stays empty" {
     Cast { admin, ann, .. } = seated_cast()
     _ = open_one(admin)
     empty = copy admin.send(Server.desks.list())[4]
-    rename = Edit.of(empty.details, Details { ..empty.details, name: "F" })
+    rename = Edit.of(empty.details, Details { ..empty.details, name: "G" })
     expect admin.send(Server.desks.update(empty.id, rename)) fails e
       and e.message.contains("until the reshuffle is over")
     expect admin.send(Server.desks.remove(Seen.of(empty))) fails e
@@ -86,7 +77,7 @@ test "while ranking is open, desks stay as they are and the spare stays empty" {
     expect admin.send(
       Server.seating.seat(desk_id(admin, "S"), id_of(ann), desk_id(admin, "A"))
     ) fails e and e.message == "S is the spare, so it has to stay empty."
-    admin.send(Server.desks.add("F", "East", []))
+    admin.send(Server.desks.add("G", "East", []))
   })
 }
 

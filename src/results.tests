@@ -2,16 +2,17 @@ import calls { Edit, Seen }
 import test_tabs { css, role }
 import server/scenarios { becomes_true, wait }
 import ../share/desk { Details }
-import ./closing { ranked_cast }
+import ./closing
 import ./desks
 import ./helpers/accounts { joined }
+import ./helpers/casts { Cast, loop_of_three, ranked_cast, seated_cast, two_loops }
 import ./helpers/office { invite_to, seat, seating_chart }
 import ./helpers/reshuffle { figures, latest_of, open_one, rank, tick_through }
 import ./helpers/studio { ranked_studio }
 import ./main { play }
-import ./moving { moving_cast, two_loops }
+import ./moving
 import ./people
-import ./reshuffles { Cast, seated_cast }
+import ./reshuffles
 
 with scenarios, test_tabs
 
@@ -33,7 +34,7 @@ test "an open screen turns into the move list at the closing time" {
 
 test "people take turns, and each is offered only their own move" {
   play(() => {
-    (Cast { ann, cy, .. }, _) = moving_cast()
+    (Cast { ann, cy, .. }, _) = loop_of_three()
     (anns, cys) = (ann.open_tab("/", browser: "ann"), cy.open_tab("/", browser: "cy"))
     expect cys.is_visible("ann moves from A to S") and cys.count(css(".next-move button")) == 0
     expect cys.is_visible("That's your 1st choice. Yours is move 2.")
@@ -72,7 +73,7 @@ test "a manager closes early, ticks off every move and wraps up" {
 
 test "a manager who is about to tick one move doesn't tick the next by accident" {
   play(() => {
-    (Cast { admin, ann, .. }, id) = moving_cast()
+    (Cast { admin, ann, .. }, id) = loop_of_three()
     tab = admin.open_tab("/")
     ann.send(Server.moving.tick(id, Seen.of(1)))
     expect becomes_true(15s, () => tab.is_visible("Move 2 of 4"))
