@@ -184,6 +184,26 @@ test "a chain that's called off after a loop isn't counted" with test_tabs {
   })
 }
 
+test "a chain that's stopped partway after a loop is counted with it" with test_tabs {
+  play(() => {
+    tab = loop_and_chain().0.admin.open_tab("/")
+    tab.click("Wrap up early…")
+    expect tab.is_visible("Call off 5 moves?")
+    tab.click("Keep going")
+    for _ in 0..4 { tab.click("They've moved") }
+    tab.click("Wrap up early…")
+    expect tab.is_visible("Call off 1 move?")
+    tab.click("Call off and wrap up")
+    expect tab.texts(css(".loop .badge")) == ["Done", "Stopped partway"]
+    expect tab.is_visible("It left C empty.") and figures(tab) == ["3", "1", "1", "1"]
+    tab.click("History")
+    expect tab.is_visible("3 of 4 got a better desk")
+    tab.click("Spring swap")
+    expect tab.address().starts_with("/history/")
+    expect tab.texts(css("nav a[aria-current=page]")) == ["History"]
+  })
+}
+
 test "someone makes the only move, and undoes it" with test_tabs {
   play(() => {
     (Cast { admin, ann, .. }, id) = offering_cast()

@@ -1,9 +1,11 @@
 // Mail that's sent late, once the office has moved on.
 import calls { Seen }
-import server/scenarios { Checkpoint, wait }
+import server/scenarios { Checkpoint, checkpoint, kill, set_peer, start, wait }
 import ./closing
-import ./helpers/casts { Cast, seated_cast, two_loops }
-import ./helpers/inboxes { called_off_mail, in_an_outage, inbox, mail_to, opened_mail }
+import ./helpers/casts { Cast, open_until_friday, seated_cast, two_loops }
+import ./helpers/inboxes {
+  called_off_mail, canceled_mail, in_an_outage, inbox, left_out_mail, mail_to, opened_mail,
+}
 import ./helpers/office { free_desk_of, seat }
 import ./helpers/reshuffle { move_list, open_one, rank, tick_through }
 import ./main { play }
@@ -115,5 +117,33 @@ test "a late call-off or cancellation says that someone keeps their desk only if
     expect_mail(["ann", "di"], later, "“Spring swap” was canceled, so you keep your desk. {void}")
     expect_mail(["cy"], later, "“Spring swap” was canceled. {void}")
     expect inbox("bo", later) == []
+  })
+}
+
+test "mail of every queue waits through a restart, and only what's still true is sent" {
+  play(() => {
+    (Cast { admin, ann, bo, di, .. }, first) = open_until_friday()
+    set_peer("smtp", :down)
+    admin.send(Server.reshuffles.cancel(first))
+    id = open_one(admin)
+    rank(ann, "B")
+    rank(bo, "A")
+    free_desk_of(admin, di)
+    admin.send(Server.closing.close_now(id))
+    tick_through(admin, id, 1)
+    kill()
+    since = checkpoint()
+    set_peer("smtp", :ok)
+    start([])
+    wait(10m)
+    expect mail_to("ann", since)
+      == ["It isn't your turn now, whatever we wrote before", "Your new desk is B"]
+    expect mail_to("bo", since) == ["Move from B to A, which is empty now", "Your new desk is A"]
+    expect mail_to("cy", since) == ["You keep your desk", canceled_mail]
+    expect mail_to("di", since) == [left_out_mail] and since.outgoing_calls("MAIL").size == 7
+
+    later = checkpoint()
+    admin.send(Server.moving.tick(id, Seen.of(2)))
+    expect mail_to("ann", later) == ["Move from S to B, which is empty now"]
   })
 }

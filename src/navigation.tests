@@ -1,9 +1,10 @@
 // The links at the top of every screen.
 import test_tabs { css }
 import server/scenarios
-import ./helpers/casts { Cast, seated_cast }
+import ./helpers/casts { Cast, offering_cast, seated_cast }
 import ./helpers/reshuffle { open_one }
 import ./main { play }
+import ./reshuffles
 
 with scenarios, test_tabs
 
@@ -56,6 +57,25 @@ test "every link in the navigation opens its screen, from every screen" {
         tab.click(to)
         expect tab.texts(current_link) == [copy to]
       }
+    }
+  })
+}
+
+test "a screen that can't be shown says why, and leads back to the first" {
+  play(() => {
+    (Cast { admin, ann, .. }, id) = offering_cast()
+    admin.send(Server.reshuffles.cancel(id))
+    tab = ann.open_tab("/history")
+    expect tab.is_visible("Once a reshuffle has closed, its moves are kept here.")
+    for (address, reason) in [
+      (Text("/history/{id}"), "That reshuffle has no results."),
+      (Text("/people"), "You don't have permission to do that."),
+      (Text("/nowhere"), "There's nothing at this address."),
+    ] {
+      tab.visit(address)
+      expect tab.is_visible(reason)
+      tab.click("Go to the reshuffle")
+      expect tab.address() == "/" and tab.is_visible("No reshuffle is open")
     }
   })
 }

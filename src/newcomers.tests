@@ -177,6 +177,23 @@ test "a desk on the move list isn't given out until the wrap-up, and nor is a sp
   })
 }
 
+test "a seating that's refused for several reasons names the lock first, and then who sits there" {
+  play(() => {
+    (Cast { admin, cy, xi, .. }, id) = one_swap()
+    tick_through(admin, id, 1)
+    for desk in ["C", "D"] {
+      expect seat(admin, cy, desk) fails e and e.message == locked("cy")
+    }
+
+    expect seat(admin, xi, "S") fails e and e.message == "ann already sits at S."
+    expect seat(admin, xi, "B") fails e and e.message == "bo already sits at B."
+    expect seat(admin, xi, "A") fails e
+      and e.message == "A is on the move list, so it can't be given out until the wrap-up."
+    tick_through(admin, id, 3)
+    expect seat(admin, xi, "S") fails e and e.message == "S is the spare, so it has to stay empty."
+  })
+}
+
 test "if two newcomers are given one desk during a move, one gets it and the move is made" {
   play(() => {
     (Cast { admin, xi, yu, .. }, id) = one_swap()

@@ -1,10 +1,11 @@
 // The mail that people get when a manager changes things while ranking is open.
 import server/scenarios { Checkpoint, checkpoint }
+import ../share/schedule { Schedule }
 import ./closing
-import ./helpers/casts { Cast, open_until_friday }
+import ./helpers/casts { Cast, open_until_friday, seated_cast }
 import ./helpers/inboxes { canceled_mail, earlier_mail, in_an_outage, inbox, mail_to, opened_mail }
 import ./helpers/office { desk_id, free_desk_of, invite_to, seat }
-import ./helpers/reshuffle { open_one, rank, reschedule, shift_closing }
+import ./helpers/reshuffle { closing_in, latest_of, open_one, rank, reschedule, shift_closing }
 import ./main { play }
 import ./people
 import ./rankings
@@ -111,5 +112,24 @@ test "a late mail about a cancellation doesn't tell the next one's movers to kee
 
     expect mail_to("bo", since) == ["Your new desk is A"]
     expect mail_to("cy", since) == ["You keep your desk", canceled_mail]
+  })
+}
+
+test "cancellations while the relay is down leave one mail for each title" {
+  play(() => {
+    admin = seated_cast().admin
+    since = in_an_outage(() => {
+      for title in ["One", "Two", "One"] {
+        admin.send(
+          Server.reshuffles.open(Schedule { ..closing_in(1h), title }, desk_id(admin, "S"))
+        )
+        admin.send(Server.reshuffles.cancel(latest_of(admin).id))
+      }
+    })
+
+    expect_only_the_seated_got(
+      ["“One” was canceled, so you keep your desk", "“Two” was canceled, so you keep your desk"],
+      since,
+    )
   })
 }

@@ -2,7 +2,7 @@ import tasks
 import test_tabs { css }
 import server/scenarios { becomes_true, wait }
 import ./helpers/accounts { joined }
-import ./helpers/casts { Cast, seated_cast }
+import ./helpers/casts { Cast, ranked_cast, seated_cast }
 import ./helpers/office { desk_id, free_desk_of, invite_to, own_desk_id, seat }
 import ./helpers/reshuffle { latest_of, open_one, rank, ranked_by }
 import ./main { play, restart }
@@ -117,6 +117,15 @@ test "someone picks desks, reorders them and drops one" with test_tabs {
     tab.click("Rank B")
     tab.click("Rank C")
     expect tab.has_text(css("hgroup"), "0 people have entered")
+  })
+}
+
+test "a manager who has no desk sees how many have entered, and can't pick a desk" with test_tabs {
+  play(() => {
+    tab = ranked_cast().0.admin.open_tab("/")
+    expect tab.is_visible("You aren't taking part")
+    expect tab.has_text(css("hgroup"), "3 people have entered so far.")
+    expect tab.count(css(".desk")) == 7 and tab.count(css("button.desk")) == 0
   })
 }
 

@@ -4,7 +4,7 @@ import server/scenarios { wait }
 import ../share/desk { Details }
 import ./helpers/accounts { id_of, sign_in_by_form }
 import ./helpers/casts { Cast, seated_cast }
-import ./helpers/office { desk_id }
+import ./helpers/office { admin_with_desks, desk_id, joined_at }
 import ./helpers/reshuffle { closing_in, latest_of, open_one }
 import ./main { play }
 import ./seating
@@ -37,6 +37,22 @@ test "a manager opens a reshuffle, moves its closing time, and cancels it" with 
     tab.click("Cancel it")
     expect cast.ann.open_tab("/", browser: "ann")
       .is_visible("“2027 desk reshuffle” was canceled, and nobody moved.")
+  })
+}
+
+test "the page asks for two seated people and an empty desk before ranking opens" with test_tabs {
+  play(() => {
+    admin = admin_with_desks("A, B")
+    _ = joined_at(admin, "ann", "A")
+    tab = admin.open_tab("/")
+    expect tab.is_visible("Set up the office") and not tab.is_visible("Open a reshuffle")
+    _ = joined_at(admin, "bo", "B")
+    tab.reload()
+    tab.click("Open a reshuffle")
+    expect tab.is_visible(
+      "Every desk is taken. Add one more in the office to be the spare. A meeting room's table will do."
+    )
+    expect tab.is_disabled("Open ranking")
   })
 }
 

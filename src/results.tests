@@ -4,14 +4,15 @@ import server/scenarios { becomes_true, wait }
 import ../share/desk { Details }
 import ./closing
 import ./desks
-import ./helpers/accounts { joined }
+import ./helpers/accounts { invited, joined }
 import ./helpers/casts { Cast, loop_of_three, ranked_cast, seated_cast, two_loops }
-import ./helpers/office { invite_to, seat, seating_chart }
+import ./helpers/office { admin_with_desks, desk_id, invite_to, own_desk_id, seat, seating_chart }
 import ./helpers/reshuffle { figures, latest_of, open_one, rank, tick_through }
 import ./helpers/studio { ranked_studio }
 import ./main { play }
 import ./moving
 import ./people
+import ./rankings
 import ./reshuffles
 
 with scenarios, test_tabs
@@ -143,6 +144,26 @@ test "in a whole office, each ring has the same trades as its moves" {
     expect tab.is_visible(role(:img, "N1 to G1 to S2 to N1"))
     expect tab.texts(css(".loop-diagram .made text")) == ["S2"]
       and tab.texts(css(".loop-diagram .mine text")) == ["G1"]
+  })
+}
+
+test "a ring names up to 18 desks, and none if it has more" {
+  play(() => {
+    (admin, size) = (admin_with_desks("D1 to D19, S"), each(18, 19))
+    ring = List.filled_by(size, i => Text("D{i + 1}"))
+    everyone = ring.map(desk => invited("at-{desk.lower_ascii()}").0)
+    for i, person in everyone { seat(admin, person, ring[i]) }
+    id = open_one(admin)
+    for i, person in everyone {
+      next = desk_id(person, ring[(i + 1) % size])
+      person.send(Server.rankings.change(id, own_desk_id(person), :add(next)))
+    }
+
+    admin.send(Server.closing.close_now(id))
+    tab = admin.open_tab("/")
+    expect tab.texts(css(".loop-size")) == ["{size} people"]
+    expect tab.texts(css(".loop-diagram g text")) == if size == 18 { ring } else { [] }
+    expect tab.count(css(".step-number")) == size + 1
   })
 }
 

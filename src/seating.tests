@@ -1,8 +1,9 @@
 import tasks
 import test_tabs { css }
-import server/scenarios { becomes_true }
+import server/scenarios { becomes_true, checkpoint, wait }
 import ./helpers/accounts { id_of, joined }
-import ./helpers/office { admin_with_desks, desk_id, joined_at, seating_chart }
+import ./helpers/casts { Cast, offering_cast }
+import ./helpers/office { admin_with_desks, desk_id, joined_at, seat, seating_chart }
 import ./main { play }
 import ./people
 
@@ -43,6 +44,17 @@ test "seating someone frees their old desk, and never takes another person's" {
     expect admin.send(Server.seating.free(a2, Seen.of(Owner { id: ann, name: "ann" }))) fails e
       and e.message == "bo sits there now."
     expect seating_chart(admin) == "A2 bo, A3 ann"
+  })
+}
+
+test "seating someone at the desk that they have succeeds, and mails nobody" {
+  play(() => {
+    (Cast { admin, ann, .. }, _) = offering_cast()
+    wait(1m)
+    since = checkpoint()
+    seat(admin, ann, "A")
+    wait(1m)
+    expect since.outgoing_calls("MAIL") == [] and seating_chart(admin) == "A ann, B bo, C cy, D di"
   })
 }
 
