@@ -1,12 +1,10 @@
 import calls { Seen }
 import server/scenarios { checkpoint, set_peer, wait }
-import ../share/schedule { Phase, Schedule }
 import ./closing
 import ./helpers/casts { Cast, ranked_cast, seated_cast, two_loops }
 import ./helpers/inboxes { called_off_mail, inbox, mail_to, opened_mail }
 import ./helpers/reshuffle { open_one, tick_through }
 import ./main { play }
-import ./moves { Move }
 import ./moving
 
 with scenarios
@@ -112,67 +110,4 @@ test "those whose loop is called off are told not to move" {
     expect mail_to(each("cy", "di"), since) == [called_off_mail]
     expect mail_to("ann", since) == [] and mail_to("bo", since) == []
   })
-}
-
-test "a notice says what's true as it's sent, even one from an earlier release" {
-  var db = State {}
-  schedule = Schedule { title: "Swap", closes_at: Moment.epoch() }
-  moves: List<Move> = [
-    Move { person: "ann", from: "a", to: "s" },
-    Move { person: "bo", from: "b", to: "a" },
-  ]
-  db.plans.put("r", Plan {
-    moves,
-    seats: Map(),
-    desk_names: Map.of(["a", "b", "s"], id => (Text(id), Text(id))),
-  })
-
-  (phase, moves_made) = (each(Phase.moving, Phase.finished), each(0..=2))
-  db.reshuffles.put("r", Reshuffle { schedule, spare_id: "s", phase, moves_made })
-
-  news = each(News.standing, :turn(2), :not_yet(2))
-  letter = write(db, Notice { reshuffle_id: "r", person_id: "bo", news }, Moment.epoch())
-  expect (letter?.subject else "") == match (phase, moves_made) {
-    (:moving, 0) => "Please don't move yet"
-    (:moving, 1) => "It's your turn to move"
-    (:finished, 0 | 1) => "Your move is called off"
-    else => ""
-  }
-
-  expect write(db, Notice { reshuffle_id: "r", person_id: "bo", news: :opened }, Moment.epoch())
-    is none
-}
-
-test "nobody is told to rank, or of a change, once the closing time has passed, even if the closing is late" {
-  var db = State {}
-  closes_at = Moment.epoch() + 1h
-  db.reshuffles.put("r", Reshuffle {
-    schedule: Schedule { title: "Swap", closes_at },
-    spare_id: "s",
-  })
-
-  db.seats.put("b", "bo")
-  news = each(News.opened, News.seated, News.earlier(Moment.epoch() + 2h))
-  notice = Notice { reshuffle_id: "r", person_id: "bo", news }
-  expect write(db, notice, closes_at - 1ms) is not none and write(db, notice, closes_at) is none
-}
-
-test "a cancellation that an earlier release queued is sent, but can't say that a desk is kept" {
-  var db = State {}
-  schedule = Schedule { title: "Swap", closes_at: Moment.epoch() }
-  db.reshuffles.put("r", Reshuffle { schedule, spare_id: "s", phase: :canceled })
-  db.seats.put("b", "bo")
-  notice = json.decode<Notice>(`{"reshuffle_id":"r","person_id":"bo","news":"canceled"}`)
-  expect write(db, notice, Moment.epoch())?.text
-    == "“Swap” was canceled. Rankings made in it won't count."
-}
-
-test says_mailbox_is_full {
-  552, "5.2.2 Mailbox full"          => true
-  552, "Exceeded storage allocation" => true
-  554, "5.2.2 No room"               => true
-  550, "Mailbox is FULL"             => true
-  550, "5.2.0 User is over quota"    => true
-  550, "5.1.1 No such user"          => false
-  550, "5.2.1 Mailbox disabled"      => false
 }

@@ -9,7 +9,9 @@ import ../share/ranking { Change }
 import ../share/schedule { Schedule }
 import ./account
 import ./desks { ListedDesk, Owner }
+import ./letters
 import ./moving
+import ./notices { Notice }
 import ./people
 import ./rankings
 import ./reshuffles
@@ -286,6 +288,20 @@ fn edit_ranking(
   }
 }
 
+// ## Mail
+
+// A letter is the same whatever the saved rankings are.
+pub fn no_mail_has_a_ranking(
+  db: State,
+  others: SavedRankings,
+  notice: Notice,
+  now: Moment,
+) -> ProofOnly<Bool> fails nothing {
+  claim result
+
+  reply_alike(db, with_rankings(db, others), it => letters.write(it, notice, now))
+}
+
 // ## Comparing two calls
 
 // A refusal could give a ranking away too.
@@ -295,7 +311,7 @@ fn outcome<T, E>(call: fn() -> T fails E) -> Outcome<T, E> {
   :replied(call() catch failure { return :refused(failure) })
 }
 
-pub fn reply_alike<T, E>(a: State, b: State, ask: fn(State) -> T fails E) -> ProofOnly<Bool> {
+fn reply_alike<T, E>(a: State, b: State, ask: fn(State) -> T fails E) -> ProofOnly<Bool> {
   (from_a, from_b) = (outcome(() => ask(a)), outcome(() => ask(b)))
   proof_only(identical(from_a, from_b))
 }
@@ -321,7 +337,7 @@ fn tried<T, E>(db: State, tx: Tx, mutate: fn(edit State, edit Tx) -> T fails E) 
   Tried { outcome: answer, db: new_db, tx: new_tx }
 }
 
-pub fn with_rankings(db: State, others: SavedRankings) -> State {
+fn with_rankings(db: State, others: SavedRankings) -> State {
   var other = copy db
   other.rankings = copy others
   other

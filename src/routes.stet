@@ -4,9 +4,9 @@ import server/http
 import ./account
 import ./account_mail
 import ./closing
+import ./delivery
 import ./desks
 import ./moving
-import ./notices
 import ./people
 import ./rankings
 import ./reset
@@ -36,9 +36,9 @@ pub fn add(edit router: backend.Router) {
   seating.add_routes(edit router)
   backend.add_sign_out(edit router, database)
   router.background(() => closing.close_when_due())
-  router.background(() => notices.send_notices())
-  router.background(() => notices.send_standings())
-  router.background(() => notices.send_changes())
+  router.background(() => delivery.send_notices())
+  router.background(() => delivery.send_standings())
+  router.background(() => delivery.send_changes())
   router.background(() => account_mail.send_codes(database))
   router.background(() => account_mail.send_links(database))
 }

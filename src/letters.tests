@@ -1,6 +1,8 @@
 // Mail that's sent late, once the office has moved on.
 import calls { Seen }
+import json
 import server/scenarios { Checkpoint, checkpoint, kill, set_peer, start, wait }
+import ../share/schedule { Phase, Schedule }
 import ./closing
 import ./helpers/casts { Cast, open_until_friday, seated_cast, two_loops }
 import ./helpers/inboxes {
@@ -9,7 +11,9 @@ import ./helpers/inboxes {
 import ./helpers/office { free_desk_of, seat }
 import ./helpers/reshuffle { move_list, open_one, rank, tick_through }
 import ./main { play }
+import ./moves { Move }
 import ./moving
+import ./notices { News }
 import ./reshuffles
 
 with scenarios
@@ -146,4 +150,59 @@ test "mail of every queue waits through a restart, and only what's still true is
     admin.send(Server.moving.tick(id, Seen.of(2)))
     expect mail_to("ann", later) == ["Move from S to B, which is empty now"]
   })
+}
+
+// ## Without a server
+
+test "a notice says what's true as it's sent, even one from an earlier release" {
+  var db = State {}
+  schedule = Schedule { title: "Swap", closes_at: Moment.epoch() }
+  moves: List<Move> = [
+    Move { person: "ann", from: "a", to: "s" },
+    Move { person: "bo", from: "b", to: "a" },
+  ]
+  db.plans.put("r", Plan {
+    moves,
+    seats: Map(),
+    desk_names: Map.of(["a", "b", "s"], id => (Text(id), Text(id))),
+  })
+
+  (phase, moves_made) = (each(Phase.moving, Phase.finished), each(0..=2))
+  db.reshuffles.put("r", Reshuffle { schedule, spare_id: "s", phase, moves_made })
+
+  news = each(News.standing, :turn(2), :not_yet(2))
+  letter = write(db, Notice { reshuffle_id: "r", person_id: "bo", news }, Moment.epoch())
+  expect (letter?.subject else "") == match (phase, moves_made) {
+    (:moving, 0) => "Please don't move yet"
+    (:moving, 1) => "It's your turn to move"
+    (:finished, 0 | 1) => "Your move is called off"
+    else => ""
+  }
+
+  expect write(db, Notice { reshuffle_id: "r", person_id: "bo", news: :opened }, Moment.epoch())
+    is none
+}
+
+test "nobody is told to rank, or of a change, once the closing time has passed, even if the closing is late" {
+  var db = State {}
+  closes_at = Moment.epoch() + 1h
+  db.reshuffles.put("r", Reshuffle {
+    schedule: Schedule { title: "Swap", closes_at },
+    spare_id: "s",
+  })
+
+  db.seats.put("b", "bo")
+  news = each(News.opened, News.seated, News.earlier(Moment.epoch() + 2h))
+  notice = Notice { reshuffle_id: "r", person_id: "bo", news }
+  expect write(db, notice, closes_at - 1ms) is not none and write(db, notice, closes_at) is none
+}
+
+test "a cancellation that an earlier release queued is sent, but can't say that a desk is kept" {
+  var db = State {}
+  schedule = Schedule { title: "Swap", closes_at: Moment.epoch() }
+  db.reshuffles.put("r", Reshuffle { schedule, spare_id: "s", phase: :canceled })
+  db.seats.put("b", "bo")
+  notice = json.decode<Notice>(`{"reshuffle_id":"r","person_id":"bo","news":"canceled"}`)
+  expect write(db, notice, Moment.epoch())?.text
+    == "“Swap” was canceled. Rankings made in it won't count."
 }

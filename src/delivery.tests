@@ -153,3 +153,13 @@ test "a mail is given up after 30 days, or at once if there's no such mailbox" {
     expect mail_to("bo", since) == []
   })
 }
+
+test says_mailbox_is_full {
+  552, "5.2.2 Mailbox full"          => true
+  552, "Exceeded storage allocation" => true
+  554, "5.2.2 No room"               => true
+  550, "Mailbox is FULL"             => true
+  550, "5.2.0 User is over quota"    => true
+  550, "5.1.1 No such user"          => false
+  550, "5.2.1 Mailbox disabled"      => false
+}
