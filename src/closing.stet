@@ -62,9 +62,8 @@ pub fn close(edit db: State, edit tx: saved_state.Tx, id: Str, seed: Seed) {
   desk_names = Map.of_pairs(db.desks.all().map(row => (row.key(), Text(row.value().details.name))))
   db.plans.insert(id, Plan { moves: planned, seats, desk_names })
   db.reshuffles.put(id, reshuffle)
-  notices.tell_everyone(db, edit tx, id, :closed)
-  notices.tell_left_out(db, edit tx, id)
-  notices.tell_movers(db, edit tx, id, count: 1)
+  notices.tell_closed(db, edit tx, id)
+  notices.tell_movers(db, edit tx, id, after: :closing)
 }
 
 fn counted_rankings(db: State, reshuffle_id: Str, seats: Seats) -> Rankings {

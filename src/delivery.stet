@@ -6,17 +6,19 @@ import server/mail
 import ./account_mail
 import ./letters
 import ./mail_settings { Mailer }
-import ./notices { Changes, Notice, Notices, Standings }
+import ./notices { Announcements, Changes, Notice, Standings }
 import ./state { database }
 
-// These three run until the server stops. `account_mail` logs what's wrong with the settings.
-pub fn send_notices() { send_all(Notices {}) }
-pub fn send_standings() { send_all(Standings {}, max_concurrent_per_owner: 1) }
+// These three run until the server stops. Where a notice can replace another, it isn't sent until
+// that one's try is over, so the last that someone gets is the latest.
+pub fn send_announcements() { send_all(Announcements {}) }
 pub fn send_changes() { send_all(Changes {}, max_concurrent_per_owner: 1) }
+pub fn send_standings() { send_all(Standings {}, max_concurrent_per_owner: 1) }
 
 const keep_trying_for = 24h * 30
 
 fn send_all<Q: jobs.Queue of Notice>(queue: Q, max_concurrent_per_owner: Int? = none) {
+  // `account_mail` logs what's wrong with the settings.
   (mailer, site_url) = account_mail.read_settings() catch _ { return }
   options = jobs.Options { give_up: :after(keep_trying_for), max_concurrent_per_owner }
   queue.run_calls(database, :one_peer, job => send(mailer, site_url, job.value), options: options)

@@ -14,7 +14,7 @@ pub fn write(db: State, notice: Notice, now: Moment) -> Letter? {
   match notice.news {
     :closed | :left_out if db.latest()?.0 != id => none
     :left_out => left_out(reshuffle)
-    :standing | :turn(_) | :not_yet(_) => match later_list_with(db, id, person_id) {
+    :standing | :retired_turn(_) | :retired_not_yet(_) => match later_list_with(db, id, person_id) {
       none => standing(reshuffle, try db.plans.get(id), person_id, own_desk_id)
       some((later, plan)) => standing(later, plan, person_id, own_desk_id) else no_move_left(later)
     }
@@ -26,9 +26,9 @@ pub fn write(db: State, notice: Notice, now: Moment) -> Letter? {
     :opened => opened(reshuffle, db.offers.read(id, it => it.size) else 0)
     :earlier(than) => earlier(reshuffle, than)
     :seated => seated(reshuffle, db.desk_name(try own_desk_id))
-    :canceled | :canceled_at(_) if later_list_with(db, id, person_id) is not none => none
-    :canceled_at(desk_id) => canceled(reshuffle, own_desk_id == desk_id)
-    :canceled => canceled(reshuffle, false)
+    :cancellation(_) | :retired_canceled if later_list_with(db, id, person_id) is not none => none
+    :cancellation(desk_id) => canceled(reshuffle, own_desk_id == desk_id)
+    :retired_canceled => canceled(reshuffle, false)
   }
 }
 

@@ -170,7 +170,7 @@ test "a notice says what's true as it's sent, even one from an earlier release" 
   (phase, moves_made) = (each(Phase.moving, Phase.finished), each(0..=2))
   db.reshuffles.put("r", Reshuffle { schedule, spare_id: "s", phase, moves_made })
 
-  news = each(News.standing, :turn(2), :not_yet(2))
+  news = each(News.standing, :retired_turn(2), :retired_not_yet(2))
   letter = write(db, Notice { reshuffle_id: "r", person_id: "bo", news }, Moment.epoch())
   expect (letter?.subject else "") == match (phase, moves_made) {
     (:moving, 0) => "Please don't move yet"

@@ -23,7 +23,7 @@ export mutation tick(user: User, edit db: State, edit tx: Tx, id: Text, seen: Se
 
   make(edit db, move)
   db.reshuffles.put(id, Reshuffle { ..reshuffle, moves_made: number })
-  notices.tell_movers(db, edit tx, id, count: 1)
+  notices.tell_movers(db, edit tx, id, after: :tick)
 }
 
 export mutation undo(user: User, edit db: State, edit tx: Tx, id: Text, number: Int) {
@@ -36,7 +36,7 @@ export mutation undo(user: User, edit db: State, edit tx: Tx, id: Text, number: 
 
   make(edit db, Move { person: move.person, from: move.to, to: move.from })
   db.reshuffles.put(id, Reshuffle { ..reshuffle, moves_made: number - 1 })
-  notices.tell_movers(db, edit tx, id, count: 2)
+  notices.tell_movers(db, edit tx, id, after: :undo)
 }
 
 // Ends the reshuffle, and calls off the moves that are left. A chain is safe to stop partway.
@@ -49,7 +49,7 @@ export mutation wrap_up(_: Staff, edit db: State, edit tx: Tx, id: Text, moves_m
   }
 
   db.reshuffles.put(id, Reshuffle { ..reshuffle, phase: :finished })
-  notices.tell_movers(db, edit tx, id)
+  notices.tell_movers(db, edit tx, id, after: :wrap_up)
 }
 
 fn make(edit db: State, move: Move) {

@@ -111,3 +111,21 @@ test "those whose loop is called off are told not to move" {
     expect mail_to("ann", since) == [] and mail_to("bo", since) == []
   })
 }
+
+test "each kind of notice is saved and read as the release that added it did" {
+  (news, saved) = each(
+    (News.opened, `"opened"`),
+    (News.earlier(Moment.epoch()), `{"earlier":"1970-01-01T00:00:00.000Z"}`),
+    (News.seated, `"seated"`),
+    (News.cancellation("b"), `{"canceled_at":"b"}`),
+    (News.closed, `"closed"`),
+    (News.left_out, `"left_out"`),
+    (News.standing, `"standing"`),
+    (News.retired_turn(2), `{"turn":2}`),
+    (News.retired_not_yet(2), `{"not_yet":2}`),
+    (News.retired_canceled, `"canceled"`),
+  )
+  notice = Notice { reshuffle_id: "r", person_id: "bo", news }
+  text = `{"reshuffle_id":"r","person_id":"bo","news":` + saved + "}"
+  expect json.encode(notice) == text and json.decode<Notice>(text) == notice
+}

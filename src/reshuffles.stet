@@ -45,7 +45,7 @@ export mutation open(
   id = tx.new_id()
   db.reshuffles.insert(id, Reshuffle { schedule, spare_id })
   db.offers.put(id, offered_ids)
-  notices.tell_everyone(db, edit tx, id, :opened)
+  notices.tell_opened(db, edit tx, id)
 }
 
 fn check_may_offer(db: State, desk_ids: [Text], spare_id: Str) {

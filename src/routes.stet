@@ -36,7 +36,7 @@ pub fn add(edit router: backend.Router) {
   seating.add_routes(edit router)
   backend.add_sign_out(edit router, database)
   router.background(() => closing.close_when_due())
-  router.background(() => delivery.send_notices())
+  router.background(() => delivery.send_announcements())
   router.background(() => delivery.send_standings())
   router.background(() => delivery.send_changes())
   router.background(() => account_mail.send_codes(database))
