@@ -7,41 +7,60 @@ import ./state { Plan, Reshuffle, State }
 pub data Letter { subject: Text, text: Text }
 
 pub fn write(db: State, notice: Notice, now: Moment) -> Letter? {
-  (id, person_id) = (notice.reshuffle_id, notice.person_id)
-  reshuffle = try db.reshuffles.get(id)
-  is_open = reshuffle.phase is :open and now < reshuffle.schedule.closes_at
-  own_desk_id = db.desk_of(person_id)
-  match notice.news {
-    :closed | :left_out if db.latest()?.0 != id => none
-    :left_out => left_out(reshuffle)
-    :standing | :retired_turn(_) | :retired_not_yet(_) => match later_list_with(db, id, person_id) {
-      none => standing(reshuffle, try db.plans.get(id), person_id, own_desk_id)
-      some((later, plan)) => standing(later, plan, person_id, own_desk_id) else no_move_left(later)
-    }
+  facts = Facts {
+    db,
+    now,
+    reshuffle_id: notice.reshuffle_id,
+    reshuffle: try db.reshuffles.get(notice.reshuffle_id),
+    person_id: notice.person_id,
+    own_desk_id: db.desk_of(notice.person_id),
+  }
 
-    // The rest are only for someone who has a desk.
-    _ if own_desk_id is none => none
-    :closed => closed(reshuffle, try db.plans.get(id), person_id, try own_desk_id)
-    :opened | :earlier(_) | :seated if not is_open => none
-    :opened => opened(reshuffle, db.offers.read(id, it => it.size) else 0)
-    :earlier(than) => earlier(reshuffle, than)
-    :seated => seated(reshuffle, db.desk_name(try own_desk_id))
-    :cancellation(_) | :retired_canceled if later_list_with(db, id, person_id) is not none => none
-    :cancellation(desk_id) => canceled(reshuffle, own_desk_id == desk_id)
-    :retired_canceled => canceled(reshuffle, false)
+  match notice.news {
+    :opened => facts.opened()
+    :earlier(than) => facts.earlier(than)
+    :seated => facts.seated()
+    :cancellation(desk_id) => facts.canceled(desk_then: desk_id)
+    :closed => facts.closed()
+    :left_out => facts.left_out()
+    :standing => facts.standing()
+    :retired_turn(_) | :retired_not_yet(_) => facts.standing()
+    :retired_canceled => facts.canceled(desk_then: none)
   }
 }
 
-// The latest reshuffle after this one that moves someone. It overtakes what this one did with them.
-fn later_list_with(db: State, reshuffle_id: Str, person_id: Str) -> (Reshuffle, Plan)? {
-  (id, plan) = try db.plans.all()
-    .after(reshuffle_id)
-    .to_list()
-    .last_where(((_, later)) => later.moves.any(move => move.person == person_id))
-  (try db.reshuffles.get(id), plan)
+// How things are for a notice's reader, as it's sent.
+data Facts {
+  db: read State,
+  now: Moment,
+  reshuffle_id: Str,
+  reshuffle: Reshuffle,
+  person_id: Str,
+  own_desk_id: Text?,
 }
 
-fn opened(reshuffle: Reshuffle, on_offer: Size) -> Letter {
+// This looks at the time as well as the phase, since the closing may run late.
+fn Facts.can_rank(self) -> Bool {
+  @own_desk_id is not none and @reshuffle.phase is :open and @now < @reshuffle.schedule.closes_at
+}
+
+fn Facts.has_later_reshuffle(self) -> Bool { @db.latest()?.0 != @reshuffle_id }
+
+// The latest reshuffle after this one that moves them. It overtakes what this one did with them.
+fn Facts.later_list(self) -> (Reshuffle, Plan)? {
+  (id, plan) = try @db.plans.all()
+    .after(@reshuffle_id)
+    .to_list()
+    .last_where(((_, later)) => later.moves.any(move => move.person == @person_id))
+  (try @db.reshuffles.get(id), plan)
+}
+
+// ## The letters
+// Each makes its own check of whether it's still true, and gives none if it isn't.
+
+fn Facts.opened(self) -> Letter? {
+  if not @can_rank() { return none }
+  on_offer = @db.offers.read(@reshuffle_id, it => it.size) else 0
   offer: Text = if on_offer == 0 {
     ""
   } else {
@@ -50,41 +69,48 @@ fn opened(reshuffle: Reshuffle, on_offer: Size) -> Letter {
 
   Letter {
     subject: "Ranking is open",
-    text: "Rank the desks that you'd rather have in “{reshuffle.schedule.title}”. You'll get one of them or keep your own, and nobody else sees your list.{offer} The closing time is at the top of the page.",
+    text: "Rank the desks that you'd rather have in “{@reshuffle.schedule.title}”. You'll get one of them or keep your own, and nobody else sees your list.{offer} The closing time is at the top of the page.",
   }
 }
 
-fn earlier(reshuffle: Reshuffle, than: Moment) -> Letter? {
-  if reshuffle.schedule.closes_at >= than { return none }
+fn Facts.earlier(self, than: Moment) -> Letter? {
+  if not @can_rank() or @reshuffle.schedule.closes_at >= than { return none }
   Letter {
     subject: "Ranking now closes earlier",
-    text: "The closing time of “{reshuffle.schedule.title}” is now earlier. The new time is at the top of the page.",
+    text: "The closing time of “{@reshuffle.schedule.title}” is now earlier. The new time is at the top of the page.",
   }
 }
 
-fn seated(reshuffle: Reshuffle, desk_name: Str) -> Letter {
+fn Facts.seated(self) -> Letter? {
+  if not @can_rank() { return none }
+  desk_name = @db.desk_name(try @own_desk_id)
   Letter {
     subject: "You've been given a desk, and ranking is open",
-    text: "Your desk is now {desk_name}. Ranking is open in “{reshuffle.schedule.title}”. If you made a ranking at another desk, you may need to confirm it before it counts. The closing time is at the top of the page.",
+    text: "Your desk is now {desk_name}. Ranking is open in “{@reshuffle.schedule.title}”. If you made a ranking at another desk, you may need to confirm it before it counts. The closing time is at the top of the page.",
   }
 }
 
-fn canceled(reshuffle: Reshuffle, has_same_desk: Bool) -> Letter {
-  outcome = if has_same_desk { ", so you keep your desk" } else { "" }
+// `desk_then` is none if the notice didn't record the desk that they had at the cancellation.
+fn Facts.canceled(self, desk_then: Text?) -> Letter? {
+  if @own_desk_id is none or @later_list() is not none { return none }
+  outcome = if @own_desk_id == desk_then { ", so you keep your desk" } else { "" }
   Letter {
     subject: "A reshuffle was canceled",
-    text: "“{reshuffle.schedule.title}” was canceled{outcome}. Rankings made in it won't count.",
+    text: "“{@reshuffle.schedule.title}” was canceled{outcome}. Rankings made in it won't count.",
   }
 }
 
-fn closed(reshuffle: Reshuffle, plan: Plan, person_id: Str, own_desk_id: Str) -> Letter? {
+fn Facts.closed(self) -> Letter? {
+  if @has_later_reshuffle() { return none }
+  own_desk_id = try @own_desk_id
+  plan = try @db.plans.get(@reshuffle_id)
   subject: Text = "Ranking has closed"
-  arrival = plan.moves.last_where(move => move.person == person_id) else {
-    if plan.seats.get(own_desk_id) != person_id { return none }
+  arrival = plan.moves.last_where(move => move.person == @person_id) else {
+    if plan.seats.get(own_desk_id) != @person_id { return none }
     return Letter { subject, text: "You keep your desk." }
   }
 
-  if reshuffle.phase != :moving { return none }
+  if @reshuffle.phase != :moving { return none }
 
   // This may arrive after the mail about their turn, so it mustn't tell them to wait.
   Letter {
@@ -93,15 +119,23 @@ fn closed(reshuffle: Reshuffle, plan: Plan, person_id: Str, own_desk_id: Str) ->
   }
 }
 
-fn left_out(reshuffle: Reshuffle) -> Letter {
+fn Facts.left_out(self) -> Letter? {
+  if @has_later_reshuffle() { return none }
   Letter {
     subject: "Ranking has closed, and you were left out",
-    text: "You were left out of “{reshuffle.schedule.title}”, because you had no desk when ranking closed.",
+    text: "You were left out of “{@reshuffle.schedule.title}”, because you had no desk when ranking closed.",
+  }
+}
+
+fn Facts.standing(self) -> Letter? {
+  match @later_list() {
+    none => next_move(@reshuffle, try @db.plans.get(@reshuffle_id), @person_id, @own_desk_id)
+    some((later, plan)) => next_move(later, plan, @person_id, @own_desk_id) else no_move_left(later)
   }
 }
 
 // Gives none once they've made all of their moves.
-fn standing(reshuffle: Reshuffle, plan: Plan, person_id: Str, own_desk_id: Text?) -> Letter? {
+fn next_move(reshuffle: Reshuffle, plan: Plan, person_id: Str, own_desk_id: Text?) -> Letter? {
   moves_left = plan.moves[reshuffle.moves_made..]
   moves_ahead = try moves_left.find_where(move => move.person == person_id)
   if reshuffle.phase != :moving {
