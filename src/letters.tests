@@ -1,15 +1,16 @@
-// Mail that's sent late, once the office has moved on.
+// A mail that's sent late, once the office has moved on, says only what's still true.
 import calls { Seen }
 import json
 import server/scenarios { Checkpoint, checkpoint, kill, set_peer, start, wait }
 import ../share/schedule { Phase, Schedule }
 import ./closing
-import ./helpers/casts { Cast, open_until_friday, seated_cast, two_loops }
+import ./helpers/casts { Cast, open_until_friday, seated_cast, thinned_cast, two_loops }
 import ./helpers/inboxes {
-  called_off_mail, canceled_mail, in_an_outage, inbox, left_out_mail, mail_to, opened_mail,
+  called_off_mail, canceled_mail, expect_only_the_seated_got, in_an_outage, inbox, left_out_mail,
+  mail_to, opened_mail,
 }
 import ./helpers/office { free_desk_of, seat }
-import ./helpers/reshuffle { move_list, open_one, rank, tick_through }
+import ./helpers/reshuffle { move_list, open_one, rank, shift_closing, tick_through }
 import ./main { play }
 import ./moves { Move }
 import ./moving
@@ -56,6 +57,48 @@ test "an old turn isn't the last word for someone whose later move was made duri
 
     expect mail_to("ann", since)
       == ["You have no move left to make in “Spring swap”, whatever we wrote before"]
+  })
+}
+
+test "a cancellation ends the mail that's waiting, and is sent even once the next one is open" {
+  play(() => {
+    (Cast { admin, ann, .. }, id) = open_until_friday()
+    since = in_an_outage(() => {
+      shift_closing(admin, -48h)
+      seat(admin, ann, "E")
+      admin.send(Server.reshuffles.cancel(id))
+      _ = open_one(admin)
+    })
+
+    expect_only_the_seated_got([opened_mail, canceled_mail], since)
+  })
+}
+
+test "a late mail about a cancellation doesn't tell the next one's movers to keep their desks" {
+  play(() => {
+    (Cast { admin, ann, bo, .. }, id) = open_until_friday()
+    since = in_an_outage(() => {
+      admin.send(Server.reshuffles.cancel(id))
+      next = open_one(admin)
+      rank(ann, "B")
+      rank(bo, "A")
+      admin.send(Server.closing.close_now(next))
+    })
+
+    expect mail_to("bo", since) == ["Your new desk is A"]
+    expect mail_to("cy", since) == ["You keep your desk", canceled_mail]
+  })
+}
+
+test "the mail about being left out is dropped once a later reshuffle opens, and isn't sent again" {
+  play(() => {
+    (Cast { admin, .. }, id) = thinned_cast()
+    since = in_an_outage(() => {
+      admin.send(Server.closing.close_now(id))
+      admin.send(Server.closing.close_now(open_one(admin)))
+    })
+
+    expect mail_to("ann", since) == ["You keep your desk"] and mail_to("cy", since) == []
   })
 }
 

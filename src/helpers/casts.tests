@@ -2,9 +2,10 @@
 // that open a reshuffle also return its id.
 import server/scenarios { TestClient, wait }
 import ../closing
+import ../people
 import ../reshuffles
-import ./accounts { joined }
-import ./office { admin_with_desks, desk_id, joined_at }
+import ./accounts { id_of, joined }
+import ./office { admin_with_desks, desk_id, free_desk_of, joined_at, seat }
 import ./reshuffle { closing_in, latest_of, open_one, rank }
 
 pub data Cast {
@@ -55,6 +56,18 @@ pub fn open_until_friday() -> (Cast, Text) {
   (cast, id)
 }
 
+// Bo's desk is freed and given back, Cy's is freed, and Di is disabled.
+pub fn thinned_cast() -> (Cast, Text) {
+  cast = seated_cast()
+  id = open_one(cast.admin)
+  free_desk_of(cast.admin, cast.bo)
+  seat(cast.admin, cast.bo, "B")
+  free_desk_of(cast.admin, cast.cy)
+  cast.admin.send(Server.people.set_disabled(id_of(cast.di), true))
+  wait(1m)
+  (cast, id)
+}
+
 // ## While people are moving
 
 // The moves are Ann's to the spare, Cy's, Bo's, and Ann's from the spare.
@@ -96,3 +109,5 @@ pub fn loop_and_chain() -> (Cast, Text) {
   cast.admin.send(Server.closing.close_now(id))
   (cast, id)
 }
+
+
