@@ -1,14 +1,15 @@
 // While ranking is open, a desk is kept for the first person who has it.
 import tasks
 import test_tabs { css }
-import server/scenarios { checkpoint, wait }
+import server/scenarios { TestClient, checkpoint, wait }
 import ./closing
-import ./desks
-import ./helpers/accounts { id_of, signed_in }
+import ./desks { Owner }
+import ./helpers/accounts { find_account, id_of, signed_in }
 import ./helpers/casts { Cast, open_until_friday }
 import ./helpers/inboxes { inbox }
 import ./helpers/office { desk_id, free_desk_of, invite_to, seat, seating_chart }
-import ./helpers/reshuffle { move_list, open_one, rank }
+import ./helpers/reshuffle { latest_of, move_list, open_one, rank }
+import ./helpers/weeks { Desk, Event, Name, Week, attempt }
 import ./main { play, restart }
 import ./people
 import ./reshuffles
@@ -138,4 +139,61 @@ test "a manager sees whom a desk is kept for, wherever they could give it out" w
     admin.send(Server.reshuffles.cancel(id))
     expect admin.send(Server.desks.list()).all(it => it.kept_for is none)
   })
+}
+
+// ## Generated weeks
+
+// Says whether an event that gives out a desk should work, and gives none for any other.
+fn may_be_given(admin: TestClient, event: Event, first_owners: Map<Text, Owner>) -> Bool? {
+  :seat(name, desk) | :invite(name, desk) = event else return none
+  person = find_account(admin, name.name)
+  has_route = if event is :seat(_, _) { person is not none } else { person?.is_invited else true }
+  owner = admin.send(Server.desks.list()).first_where(it => it.details.name == desk.letter)?.owner
+  has_route
+    and person?.is_disabled != true
+    and (owner is none or owner?.id == person?.id)
+    and (not first_owners.has(desk.letter) or first_owners[desk.letter].id == person?.id)
+}
+
+// Drawn events alone seldom give out a desk that was freed. So a week ends with these, which free
+// every desk, and then try each person at each.
+fn every_seating() -> List<Event> {
+  var events = [Event.open] + Name.all.map(name => Event.free(name))
+  for name in Name.all {
+    for desk in Desk.all {
+      events += [:invite(name, desk), :seat(name, desk), :free(name)]
+    }
+
+    events.push(:withdraw(name))
+  }
+
+  events
+}
+
+test "no desk has a second owner while ranking is open, and any other seating works" (week: Week) {
+  set_time_limit(5m)
+  play(() => {
+    admin = open_until_friday().0.admin
+    var first_owners = Map<Text, Owner>()
+    note_owners(admin, edit first_owners)
+    for event in week.events + every_seating() {
+      expected = may_be_given(admin, event, first_owners)
+      worked = attempt(admin, event)
+      expect expected is none or expected == worked
+      if worked and event is :withdraw(name) {
+        first_owners.retain((_, owner) => owner.name != name.name)
+      }
+
+      note_owners(admin, edit first_owners)
+    }
+  })
+}
+
+// This goes only by who is seen at each desk, so it doesn't matter how they got there.
+fn note_owners(admin: TestClient, edit first_owners: Map<Text, Owner>) {
+  if latest_of(admin).phase != :open { return first_owners.clear() }
+  for listed in admin.send(Server.desks.list()) {
+    owner = listed.owner else continue
+    expect first_owners.get_or_insert(listed.details.name, owner) == owner
+  }
 }

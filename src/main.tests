@@ -1,7 +1,7 @@
 // Scenes run the real main on a simulated network, disk and clock.
 import server/scenarios { kill, start }
-import ./helpers/accounts { joined, signed_in }  // so that stet eval has them
-import ./helpers/studio { ranked_studio, studio }        // so that stet eval has them
+import ./helpers/accounts { joined, signed_in }    // so that stet eval has them
+import ./helpers/studio { ranked_studio, studio }  // so that stet eval has them
 
 // Starts the server and runs a scene. Put any settings that the server needs here, as in "LIMIT=5".
 pub fn play(scene: fn()) {

@@ -1,4 +1,6 @@
-import ./helpers/markets { Letter, Office, drawn_market, every_draw_of_three, market_of, plain_new_desks, rankings_of }
+import ./helpers/markets {
+  Letter, Office, drawn_market, every_draw_of_three, market_of, plain_new_desks, rankings_of,
+}
 
 fn loops_of(words: [Str]) -> List<Text> {
   trade(market_of(words)).loops.map(swap => swap.join("")).sorted()

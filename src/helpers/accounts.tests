@@ -1,7 +1,9 @@
 // Getting someone an account, signing them in, and finding them again. Their address is made from
 // their name, as in ann@example.com.
 import test_tabs { BrowserTab }
-import server/scenarios { Checkpoint, Reply, TestClient, anonymous, as_user, becomes_true, checkpoint, last_as_reply }
+import server/scenarios {
+  Checkpoint, Reply, TestClient, anonymous, as_user, becomes_true, checkpoint, last_as_reply,
+}
 import ../../share/joining { anyone_may_join }
 import ../account
 import ../people { Person }

@@ -18,8 +18,8 @@ pub data Cast {
   yu: TestClient,
 }
 
-// Ann, Bo, Cy and Di sit at A, B, C and D. E and F are empty, and so is the spare, S. Xi, Yu and the
-// admin have no desk.
+// Ann, Bo, Cy and Di sit at A, B, C and D. E and F are empty, and so is the spare, S. Xi, Yu and
+// the admin have no desk.
 pub fn seated_cast() -> Cast {
   admin = admin_with_desks("A, B, C, D, E, F, S")
   (ann, bo) = (joined_at(admin, "ann", "A"), joined_at(admin, "bo", "B"))
@@ -46,7 +46,8 @@ pub fn ranked_cast() -> (Cast, Text) {
   (cast, id)
 }
 
-// There's time to change the schedule. The opening's mail has gone, and Ann has ranked C and then B.
+// There's time to change the schedule. The opening's mail has gone, and Ann has ranked C and then
+// B.
 pub fn open_until_friday() -> (Cast, Text) {
   cast = seated_cast()
   cast.admin.send(Server.reshuffles.open(closing_in(104h), desk_id(cast.admin, "S")))
@@ -109,5 +110,3 @@ pub fn loop_and_chain() -> (Cast, Text) {
   cast.admin.send(Server.closing.close_now(id))
   (cast, id)
 }
-
-

@@ -27,8 +27,12 @@ pub fn in_an_outage(make_changes: fn()) -> Checkpoint {
 pub const opened_mail = "Rank the desks that you'd rather have in “Spring swap”"
 pub const earlier_mail = "The closing time of “Spring swap” is now earlier"
 pub const canceled_mail = "“Spring swap” was canceled, so you keep your desk"
-pub const left_out_mail = "You were left out of “Spring swap”, because you had no desk when ranking closed"
-pub const called_off_mail = "“Spring swap” was wrapped up before your loop began, so you keep your desk"
+
+pub const left_out_mail =
+  "You were left out of “Spring swap”, because you had no desk when ranking closed"
+
+pub const called_off_mail =
+  "“Spring swap” was wrapped up before your loop began, so you keep your desk"
 
 // Checks the mail of everyone in casts.tests, if the same four still have a desk.
 pub fn expect_only_the_seated_got(mails: List<Text>, since: Checkpoint) {

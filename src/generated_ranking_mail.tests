@@ -1,157 +1,14 @@
-// Generated weeks in which a manager changes things while people rank.
-import calls { Seen }
-import server/scenarios { TestClient, checkpoint, set_peer, wait }
-import ./closing
-import ./desks { Owner }
-import ./helpers/accounts { find_account }
+// Runs generated weeks of ranking, and compares everyone's mail with a model of what they're owed.
+import server/scenarios { TestClient, checkpoint, set_peer }
 import ./helpers/casts { open_until_friday }
 import ./helpers/inboxes { inbox }
-import ./helpers/office { desk_id, seat }
-import ./helpers/reshuffle { closing_in, latest_of, reschedule, shift_closing }
-import ./main { play, restart }
+import ./helpers/reshuffle { latest_of }
+import ./helpers/weeks { Event, Name, Week, attempt }
+import ./main { play }
 import ./people { Person }
 import ./reshuffles { Summary }
-import ./seating
 
 with scenarios
-
-// Zo and Ed have no account until they're invited, and never accept. Di and her desk are left
-// alone.
-type Name = zo | ann | xi | bo | ed | cy
-
-table Desk | letter: Str {
-  e        | "E"
-  a        | "A"
-  b        | "B"
-  f        | "F"
-  c        | "C"
-}
-
-type Event =
-  | seat(Name, Desk)
-  | invite(Name, Desk)
-  | free(Name)
-  | withdraw(Name)
-  | set_disabled(Name, Bool)
-  | bring_forward
-  | put_back
-  | retitle
-  | cancel
-  | close
-  | open
-  | crash
-  | deliver
-
-data Week { events: List<Event> } where events.size <= 60
-
-// Returns whether the server took it.
-fn attempt(admin: TestClient, event: Event) -> Bool {
-  send(admin, event) catch e {
-    expect e.kind is :invalid | :not_found
-    return false
-  }
-
-  true
-}
-
-fn send(admin: TestClient, event: Event) {
-  match event {
-    :seat(name, desk) => {
-      person = find_account(admin, name.name)
-      admin.send(
-        Server.seating.seat(desk_id(admin, desk.letter), person?.id else "", person?.desk_id)
-      )
-    }
-    :invite(name, desk) => admin.send(
-      Server.people.invite(
-        name.name,
-        "{name.name}@example.com",
-        :employee,
-        desk_id(admin, desk.letter),
-      )
-    )
-    :free(name) => if find_account(admin, name.name) is some(person)
-        and person.desk_id is some(own) {
-      admin.send(Server.seating.free(own, Seen.of(Owner { id: person.id, name: person.name })))
-    }
-    :withdraw(name) =>
-      admin.send(Server.people.withdraw(find_account(admin, name.name)?.id else ""))
-    :set_disabled(name, is_disabled) => admin.send(
-      Server.people.set_disabled(find_account(admin, name.name)?.id else "", is_disabled)
-    )
-    :bring_forward => shift_closing(admin, -10h)
-    :put_back => shift_closing(admin, 15h)
-    :retitle => reschedule(admin, it => it.title = "Summer swap")
-    :cancel => admin.send(Server.reshuffles.cancel(latest_of(admin).id))
-    :close => admin.send(Server.closing.close_now(latest_of(admin).id))
-    :open => admin.send(Server.reshuffles.open(closing_in(104h), desk_id(admin, "S")))
-    :crash => restart()
-    :deliver => {
-      set_peer("smtp", :ok, optional: true)
-      wait(2m)
-      set_peer("smtp", :down, optional: true)
-    }
-  }
-}
-
-// ## Desks
-
-// Says whether an event that gives out a desk should work, and gives none for any other.
-fn may_be_given(admin: TestClient, event: Event, first_owners: Map<Text, Owner>) -> Bool? {
-  :seat(name, desk) | :invite(name, desk) = event else return none
-  person = find_account(admin, name.name)
-  has_route = if event is :seat(_, _) { person is not none } else { person?.is_invited else true }
-  owner = admin.send(Server.desks.list()).first_where(it => it.details.name == desk.letter)?.owner
-  has_route
-    and person?.is_disabled != true
-    and (owner is none or owner?.id == person?.id)
-    and (not first_owners.has(desk.letter) or first_owners[desk.letter].id == person?.id)
-}
-
-// Drawn events alone seldom give out a desk that was freed. So a week ends with these, which free
-// every desk, and then try each person at each.
-fn every_seating() -> List<Event> {
-  var events = [Event.open] + Name.all.map(name => Event.free(name))
-  for name in Name.all {
-    for desk in Desk.all {
-      events += [:invite(name, desk), :seat(name, desk), :free(name)]
-    }
-
-    events.push(:withdraw(name))
-  }
-
-  events
-}
-
-test "no desk has a second owner while ranking is open, and any other seating works" (week: Week) {
-  set_time_limit(5m)
-  play(() => {
-    admin = open_until_friday().0.admin
-    var first_owners = Map<Text, Owner>()
-    note_owners(admin, edit first_owners)
-    for event in week.events + every_seating() {
-      expected = may_be_given(admin, event, first_owners)
-      worked = attempt(admin, event)
-      expect expected is none or expected == worked
-      if worked and event is :withdraw(name) {
-        first_owners.retain((_, owner) => owner.name != name.name)
-      }
-
-      note_owners(admin, edit first_owners)
-    }
-  })
-}
-
-// This goes only by who is seen at each desk, so it doesn't matter how they got there.
-fn note_owners(admin: TestClient, edit first_owners: Map<Text, Owner>) {
-  if latest_of(admin).phase != :open { return first_owners.clear() }
-  for listed in admin.send(Server.desks.list()) {
-    owner = listed.owner else continue
-    expect first_owners.get_or_insert(listed.details.name, owner) == owner
-  }
-}
-
-// ## Mail
 
 // All that the mail may depend on. It has nothing of who ranked what, though Ann has a ranking.
 data Snapshot {
