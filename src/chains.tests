@@ -132,7 +132,7 @@ test "the page shows a chain, and the desk that it leaves empty" with test_tabs 
   play(() => {
     (Cast { admin, bo, .. }, id) = one_chain()
     tab = bo.open_tab("/")
-    expect tab.texts(css(".loop h2")) == ["Chain 1"] and figures(tab) == ["3", "1", "0", "1"]
+    expect tab.texts(css(".move-group h2")) == ["Chain 1"] and figures(tab) == ["3", "1", "0", "1"]
     expect tab.texts(css(".step-desks")) == ["A → E", "B → A", "C → B"]
     expect tab.is_visible(role(:img, "C to B to A to E")) and tab.is_visible("It leaves C empty.")
     expect tab.is_visible("That's your 1st choice. Yours is move 2.") and tab.is_visible("Print")
@@ -142,7 +142,7 @@ test "the page shows a chain, and the desk that it leaves empty" with test_tabs 
     tab.visit("/history")
     tab.click("Spring swap")
     expect tab.is_visible("You moved from B to A") and tab.is_visible("It left C empty.")
-    expect tab.texts(css(".loop .badge")) == ["Done"] and figures(tab) == ["3", "1", "0", "1"]
+    expect tab.texts(css(".move-group .badge")) == ["Done"] and figures(tab) == ["3", "1", "0", "1"]
   })
 }
 
@@ -155,7 +155,7 @@ test "a chain that's stopped partway counts only those who moved" with test_tabs
     expect tab.is_visible("Call off 2 moves?")
     tab.click("Call off and wrap up")
     expect figures(tab) == ["1", "3", "0", "1"] and tab.is_visible("It left A empty.")
-    expect tab.texts(css(".loop .badge")) == ["Stopped partway"]
+    expect tab.texts(css(".move-group .badge")) == ["Stopped partway"]
     expect tab.texts(css(".step-end")) == ["", "Called off", "Called off"]
     tab.click("History")
     expect tab.is_visible("1 of 4 got a better desk")
@@ -168,7 +168,7 @@ test "a chain that's stopped partway counts only those who moved" with test_tabs
 test "a chain that's called off after a loop isn't counted" with test_tabs {
   play(() => {
     tab = loop_and_chain().0.admin.open_tab("/")
-    expect tab.texts(css(".loop h2")) == ["Loop 1", "Chain 1"]
+    expect tab.texts(css(".move-group h2")) == ["Loop 1", "Chain 1"]
     expect figures(tab) == ["4", "0", "1", "1"]
     for _ in 0..2 {
       tab.click("They've moved")
@@ -179,7 +179,7 @@ test "a chain that's called off after a loop isn't counted" with test_tabs {
     expect tab.is_visible("Move 4 of 5") and tab.is_visible("cy moves from C to E")
     tab.click("Wrap up early…")
     tab.click("Call off and wrap up")
-    expect tab.texts(css(".loop .badge")) == ["Done", "Called off"]
+    expect tab.texts(css(".move-group .badge")) == ["Done", "Called off"]
     expect figures(tab) == ["2", "2", "1", "0"] and tab.is_visible("It would have left D empty.")
   })
 }
@@ -194,7 +194,7 @@ test "a chain that's stopped partway after a loop is counted with it" with test_
     tab.click("Wrap up early…")
     expect tab.is_visible("Call off 1 move?")
     tab.click("Call off and wrap up")
-    expect tab.texts(css(".loop .badge")) == ["Done", "Stopped partway"]
+    expect tab.texts(css(".move-group .badge")) == ["Done", "Stopped partway"]
     expect tab.is_visible("It left C empty.") and figures(tab) == ["3", "1", "1", "1"]
     tab.click("History")
     expect tab.is_visible("3 of 4 got a better desk")

@@ -95,7 +95,7 @@ test "a loop that's called off isn't counted, and its people are told" {
     expect tab.is_visible("Call off 1 loop?")
     tab.click("Call off and wrap up")
     expect figures(tab) == ["2", "2", "1"]
-      and tab.texts(css(".loop .badge")) == ["Done", "Called off"]
+      and tab.texts(css(".move-group .badge")) == ["Done", "Called off"]
     cys = cy.open_tab("/", browser: "cy")
     expect cys.is_visible("You keep C")
       and cys.is_visible("Your loop was called off before it began.")

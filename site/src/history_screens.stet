@@ -3,6 +3,7 @@ import locale
 import ../../src/account
 import ../../src/results
 import ./layout { Shell }
+import ./progress { Progress }
 import ./results_view { ResultsView }
 
 view HistoryScreen() at "/history" in Shell {
@@ -35,7 +36,7 @@ view PastReshuffle(id: Text) at "/history/{id}" in Shell {
   live closed = await Server.results.of(id)
 
   <title>{@closed.schedule.title}</title>
-  <ResultsView results={@closed} me={@me}>
+  <ResultsView results={@closed} progress={Progress.of(@closed, @me.id)}>
     <a class="button" href="/history">"All reshuffles"</a>
   </ResultsView>
 }

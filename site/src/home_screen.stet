@@ -8,6 +8,7 @@ import ../../src/results
 import ./how_it_works { HowItWorks }
 import ./layout { Shell }
 import ./open_header { OpenHeader }
+import ./progress { Progress }
 import ./ranking_board { RankingBoard }
 import ./results_view { ResultsView }
 import ./schedule_dialogs { OpenButton }
@@ -21,10 +22,11 @@ view HomeScreen() at "/" in Shell {
   live closed = await Server.results.latest()
 
   if @closed is some(closed) {
-    <ResultsView key={closed.id} results={closed} me={@me}>
+    progress = Progress.of(closed, @me.id)
+    <ResultsView key={closed.id} results={closed} progress={progress}>
       if @me.is_manager {
-        if closed.phase is :moving {
-          <WrapUpButton results={closed}/>
+        if progress.is_moving {
+          <WrapUpButton results={closed} progress={progress}/>
         } else {
           <OpenButton desks={@all_desks}/>
         }

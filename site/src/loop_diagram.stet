@@ -1,15 +1,16 @@
 // A loop drawn as a ring of desks, with an arrow from each person's old desk to their new one.
 import ../../src/results { Step }
+import ./progress { Progress }
 
 // A trade is made once its person has reached their new desk.
-data Trade { person_id: Text, from: Text, is_made: Bool }
+data Trade { from: Text, is_made: Bool, is_mine: Bool }
 
 // The moves go round the loop backward, and whoever steps out to the spare arrives last.
-fn trades_in(steps: [Step], moves_made: Int) -> List<Trade> {
+fn trades_in(steps: [Step], progress: Progress) -> List<Trade> {
   var trades = steps[1..].reversed().map(step => Trade {
-    person_id: step.person_id,
     from: step.from,
-    is_made: step.number <= moves_made,
+    is_made: progress.is_made(step),
+    is_mine: progress.is_mine(step),
   })
 
   trades[0].from = steps[0].from
@@ -21,8 +22,8 @@ const radius = 80.0
 // A ring of more desks than this has no room for their names.
 const most_named = 18
 
-pub view LoopDiagram(steps: List<Step>, moves_made: Int, my_id: Str) {
-  live trades = trades_in(steps, moves_made)
+pub view LoopDiagram(steps: List<Step>, progress: Progress) {
+  live trades = trades_in(steps, progress)
   live angle = 360.0 / F64(@trades.size)
   live size = min(24.0, @angle * 0.45)
   live route = (@trades + @trades[..1].list()).map(trade => trade.from).join(" to ")
@@ -32,7 +33,7 @@ pub view LoopDiagram(steps: List<Step>, moves_made: Int, my_id: Str) {
       <g
         transform="rotate({@angle * F64(i)})"
         class.made={trade.is_made}
-        class.mine={trade.person_id == my_id}
+        class.mine={trade.is_mine}
       >
         <Arrow angle={@angle} gap={@size * 0.85}/>
         <g transform="translate(0 {-radius}) rotate({-@angle * F64(i)})">

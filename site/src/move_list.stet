@@ -2,28 +2,22 @@
 import icons { Icon }
 import ../../src/moving
 import ../../src/results { Step }
+import ./progress { Progress }
 
-pub view MoveList(
-  reshuffle_id: Str,
-  steps: List<Step>,
-  is_loop: Bool,
-  moves_made: Int,
-  is_moving: Bool,
-  my_id: Str,
-) {
+pub view MoveList(is_loop: Bool, steps: List<Step>, progress: Progress) {
   live first = steps[0].number
   live last = steps[steps.size - 1].number
+  live status = progress.status(steps)
 
   <ol start="{@first}">
     for step in steps {
-      is_made = step.number <= moves_made
       <li
-        class.is-made={is_made}
-        aria-current={if is_moving and step.number == moves_made + 1 { "step" }}
+        class.is-made={progress.is_made(step)}
+        aria-current={if progress.is_next(step) { "step" }}
       >
         <span class="step-number">"{step.number}"</span>
         <span class="step-person">
-          {step.person} if step.person_id == my_id { " (you)" }
+          {step.person} if progress.is_mine(step) { " (you)" }
         </span>
         <span class="step-desks">
           <DeskChip name={step.from} is_spare={is_loop and step.number == @last}/>
@@ -31,19 +25,19 @@ pub view MoveList(
           <DeskChip name={step.to} is_spare={is_loop and step.number == @first}/>
         </span>
         <span class="step-end">
-          if is_moving and step.number == moves_made and step.may_record {
+          if progress.may_undo(step) {
             <button
               class="ghost small"
               aria-label="Undo move {step.number}"
-              on.click={await Server.moving.undo(reshuffle_id, step.number)}
+              on.click={await Server.moving.undo(progress.reshuffle_id, step.number)}
             >
               "Undo"
             </button>
           }
-          if not is_made and not is_moving and @first <= moves_made {
-            <small class="muted">"Called off"</small>
-          } else if is_made {
+          if progress.is_made(step) {
             <span role="img" aria-label="Made"><Icon name={icons.check}/></span>
+          } else if @status is :stopped_partway {
+            <small class="muted">"Called off"</small>
           }
         </span>
       </li>

@@ -1,17 +1,18 @@
 // How a reshuffle went for the person who is looking.
 import icons { Icon }
 import ../../src/results { Outcome, Step }
+import ./progress { Progress }
 
 pub view MyOutcome(
   outcome: Outcome,
   my_steps: List<Step>,
   is_in_a_chain: Bool,
   had_offer: Bool,
-  moves_made: Int,
-  is_moving: Bool,
+  progress: Progress,
 ) {
-  live has_arrived = my_steps.all(step => step.number <= moves_made)
-  live was_called_off = not is_moving and not @has_arrived
+  live status = progress.status(my_steps)
+  live has_arrived = @status is :done
+  live was_called_off = @status is :called_off | :stopped_partway
   live new_desk = if @was_called_off { none } else { outcome.new_desk }
 
   <div class="outcome" class.is-better={@new_desk is not none}>

@@ -1,18 +1,19 @@
 // Whose turn it is, with the button that ticks off their move.
 import calls
 import icons { Icon }
-import ../../src/account { Me }
 import ../../src/moving
 import ../../src/results { Step }
+import ./progress { Progress }
 
-pub view NextMove(reshuffle_id: Str, steps: List<Step>, moves_made: Int, me: Me) {
-  live next = steps.get(moves_made)
+pub view NextMove(steps: List<Step>, progress: Progress) {
+  live next = steps.get(progress.moves_made)
+  live is_mine = @next is some(step) and progress.is_mine(step)
 
-  <div class="card next-move" class.is-mine={@next?.person_id == me.id}>
+  <div class="card next-move" class.is-mine={@is_mine}>
     <div role="status">
       if @next is some(step) {
         <small>"Move {step.number} of {steps.size}"</small>
-        if step.person_id == me.id {
+        if @is_mine {
           <strong>"It's your turn: move from {step.from} to {step.to}"</strong>
         } else {
           <strong>"{step.person} moves from {step.from} to {step.to}"</strong>
@@ -25,13 +26,9 @@ pub view NextMove(reshuffle_id: Str, steps: List<Step>, moves_made: Int, me: Me)
       }
     </div>
     if @next is some(step) and step.may_record {
-      <TickButton
-        reshuffle_id={reshuffle_id}
-        number={step.number}
-        is_mine={step.person_id == me.id}
-      />
+      <TickButton reshuffle_id={progress.reshuffle_id} number={step.number} is_mine={@is_mine}/>
     }
-    <progress aria-label="Moves made" value="{moves_made}" max="{steps.size}"></progress>
+    <progress aria-label="Moves made" value="{progress.moves_made}" max="{steps.size}"></progress>
   </div>
 }
 

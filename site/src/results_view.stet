@@ -1,31 +1,28 @@
 // A reshuffle that has closed: how it went for the viewer, and everyone's moves.
 import icons { Icon }
 import locale
-import ../../src/account { Me }
 import ../../src/results { Results }
-import ./chain_card { ChainCard }
-import ./loop_card { LoopCard }
+import ./group_card { GroupCard }
 import ./my_outcome { MyOutcome }
 import ./next_move { NextMove }
+import ./progress { Progress }
 
-pub view ResultsView(results: Results, me: Me, children: view()) {
+pub view ResultsView(results: Results, progress: Progress, children: view()) {
   live chain_steps = results.chains.flat_map(it => it.steps)
   live steps = results.loops.flat_map(it => it.steps) + @chain_steps
-  live is_moving = results.phase is :moving
 
-  // The moves that were called off don't count.
-  live last_counted = if @is_moving { @steps.size } else { results.moves_made }
-  live loops = results.loops.filter(it => it.steps[0].number <= @last_counted)
-  live chains = results.chains.filter(it => it.steps[0].number <= @last_counted)
+  // The moves that were called off don't count. One person in each loop moves twice.
+  live loops = results.loops.filter(it => progress.status(it.steps) != :called_off)
+  live chains = results.chains.filter(it => progress.status(it.steps) != :called_off)
   live movers =
-    @loops.sum(it => it.steps.size - 1) + @chain_steps.count(it => it.number <= @last_counted)
+    @loops.sum(it => it.steps.size - 1) + @chain_steps.count(it => not progress.is_called_off(it))
 
   <header>
     <hgroup>
       <h1>{results.schedule.title}</h1>
       <p>
         "Ranking closed on {locale.date_time(results.schedule.closes_at)}. "
-        if @is_moving { "People are moving now." } else { "It's over." }
+        if progress.is_moving { "People are moving now." } else { "It's over." }
       </p>
     </hgroup>
     <div class="row">
@@ -41,11 +38,10 @@ pub view ResultsView(results: Results, me: Me, children: view()) {
     if results.mine is some(outcome) {
       <MyOutcome
         outcome={outcome}
-        my_steps={@steps.filter(it => it.person_id == me.id)}
-        is_in_a_chain={@chain_steps.any(it => it.person_id == me.id)}
+        my_steps={@steps.filter(it => progress.is_mine(it))}
+        is_in_a_chain={@chain_steps.any(it => progress.is_mine(it))}
         had_offer={results.had_offer}
-        moves_made={results.moves_made}
-        is_moving={@is_moving}
+        progress={progress}
       />
     }
     <dl class="stats">
@@ -57,31 +53,17 @@ pub view ResultsView(results: Results, me: Me, children: view()) {
       }
     </dl>
   </div>
-  if @is_moving {
-    <NextMove reshuffle_id={results.id} steps={@steps} moves_made={results.moves_made} me={me}/>
+  if progress.is_moving {
+    <NextMove steps={@steps} progress={progress}/>
   }
   if @steps.is_empty() {
     kinds = if results.had_offer { "loops or chains" } else { "loops" }
     <p class="empty">"No {kinds} formed, so everyone keeps their desk."</p>
   }
   for index, one in results.loops key index {
-    <LoopCard
-      reshuffle_id={results.id}
-      number={index + 1}
-      steps={one.steps}
-      moves_made={results.moves_made}
-      is_moving={@is_moving}
-      my_id={me.id}
-    />
+    <GroupCard is_loop={true} number={index + 1} steps={one.steps} progress={progress}/>
   }
   for index, one in results.chains key index {
-    <ChainCard
-      reshuffle_id={results.id}
-      number={index + 1}
-      steps={one.steps}
-      moves_made={results.moves_made}
-      is_moving={@is_moving}
-      my_id={me.id}
-    />
+    <GroupCard is_loop={false} number={index + 1} steps={one.steps} progress={progress}/>
   }
 }

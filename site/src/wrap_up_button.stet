@@ -3,20 +3,20 @@ import calls
 import widgets/dialog
 import ../../src/moving
 import ../../src/results { Results }
+import ./progress { Progress }
 
-pub view WrapUpButton(results: Results) {
-  live unfinished =
-    results.loops.filter(it => it.steps[it.steps.size - 1].number > results.moves_made)
-  live is_mid_loop = @unfinished.any(it => it.steps[0].number <= results.moves_made)
+pub view WrapUpButton(results: Results, progress: Progress) {
+  live loops = results.loops.map(it => progress.status(it.steps))
+  live is_mid_loop = @loops.has(:under_way)
   live total = results.loops.sum(it => it.steps.size) + results.chains.sum(it => it.steps.size)
-  live moves_left = @total - results.moves_made
+  live moves_left = @total - progress.moves_made
 
   fn wrap_up() {
     // allow(unchecked-edit): Moves are made as the manager watches. One during the question counts.
-    seen = calls.Seen.of(results.moves_made)
+    seen = calls.Seen.of(progress.moves_made)
     if @moves_left > 0 {
       what = if results.chains.is_empty() {
-        @unfinished.size.with_noun("loop", "loops")
+        @loops.count(it => it != :done).with_noun("loop", "loops")
       } else {
         @moves_left.with_noun("move", "moves")
       }

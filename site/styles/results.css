@@ -55,7 +55,7 @@
 .next-move strong { font-size: 1.125rem; line-height: 1.3 }
 .next-move progress { grid-column: 1 / -1; width: 100% }
 
-.loop {
+.move-group {
   display: grid;
   grid-template-columns: 13.5rem 1fr;
   grid-template-rows: auto 1fr;
@@ -63,11 +63,11 @@
   break-inside: avoid;
 }
 
-.loop-heading { padding-inline: 0.625rem; display: flex; align-items: center; gap: 0.75rem }
-.loop h2 { margin: 0; font-size: 1.125rem }
-.loop ol { margin: 0; padding: 0; list-style: none }
+.move-group-heading { padding-inline: 0.625rem; display: flex; align-items: center; gap: 0.75rem }
+.move-group h2 { margin: 0; font-size: 1.125rem }
+.move-group ol { margin: 0; padding: 0; list-style: none }
 
-.loop li {
+.move-group li {
   display: grid;
   grid-template-columns: auto minmax(7rem, 15rem) minmax(10rem, 1fr) 5rem;
   align-items: center;
@@ -78,7 +78,7 @@
   border-radius: var(--radius);
 }
 
-.loop li[aria-current] { background: var(--muted); font-weight: 600 }
+.move-group li[aria-current] { background: var(--muted); font-weight: 600 }
 .called-off ol, .is-made .step-person { color: var(--muted-foreground) }
 
 .step-number {
@@ -167,10 +167,10 @@
 
 @media (max-width: 48rem) {
   .results-top .stats:has(> :nth-child(4)) { grid-template-columns: repeat(2, 1fr) }
-  .loop { grid-template-columns: 1fr }
+  .move-group { grid-template-columns: 1fr }
   .loop-diagram, .chain-summary { grid-area: auto }
   .next-move { position: static; grid-template-columns: 1fr }
-  .loop li { grid-template-columns: auto 1fr auto; padding-inline: 0.375rem }
+  .move-group li { grid-template-columns: auto 1fr auto; padding-inline: 0.375rem }
   .step-number, .step-end { grid-row: span 2 }
   .step-desks { grid-area: 2 / 2 }
 }
