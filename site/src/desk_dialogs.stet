@@ -16,7 +16,7 @@ pub view AddDesksDialog(areas: List<Text>, on.close) {
   var names = ""
   var area = ""
 
-  <dialog.Dialog aria-label="Add desks" class="desk-dialog" on.close={on.close()}>
+  <dialog.Dialog aria-label="Add desks" class="form-dialog" on.close={on.close()}>
     <h2>"Add desks"</h2>
     // allow(unchecked-edit): This only adds desks. The saved areas are just suggestions.
     <form
@@ -87,7 +87,7 @@ fn preview(typed: Str) -> Text {
 
 // `phase` is that of the latest reshuffle. This leaves out what the server would refuse during it.
 pub view DeskDialog(listed: ListedDesk, phase: Phase?, is_spare: Bool, on.close) {
-  <dialog.Dialog aria-label="Desk {listed.details.name}" class="desk-dialog" on.close={on.close()}>
+  <dialog.Dialog aria-label="Desk {listed.details.name}" class="form-dialog" on.close={on.close()}>
     <h2>"Desk {listed.details.name}"</h2>
     if listed.is_locked and listed.owner is some(owner) {
       <p class="alert">

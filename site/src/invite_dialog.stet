@@ -21,7 +21,7 @@ pub view InviteDialog(is_admin: Bool, on.close) {
     toasts.show("We've emailed {name} a link to choose a password.", kind: :success)
   }
 
-  <dialog.Dialog aria-label="Invite someone" class="desk-dialog" on.close={on.close()}>
+  <dialog.Dialog aria-label="Invite someone" class="form-dialog" on.close={on.close()}>
     <h2>"Invite someone"</h2>
     <form
       on.submit={

@@ -22,7 +22,7 @@ view OpenDialog(desks: List<ListedDesk>, on.close) {
   var spare_id = desks.first_where(it => it.owner is none)?.id else ""
   live empty_desks = desks.filter(it => it.owner is none)
 
-  <dialog.Dialog aria-label="Open a reshuffle" class="desk-dialog" on.close={on.close()}>
+  <dialog.Dialog aria-label="Open a reshuffle" class="form-dialog" on.close={on.close()}>
     <h2>"Open a reshuffle"</h2>
     // allow(unchecked-edit): This only adds a reshuffle. Its fields start from suggestions.
     <form
@@ -71,7 +71,7 @@ view OpenDialog(desks: List<ListedDesk>, on.close) {
 pub view RescheduleDialog(reshuffle: Summary, on.close) {
   var draft = Draft.of(reshuffle.schedule)
 
-  <dialog.Dialog aria-label="Change the schedule" class="desk-dialog" on.close={on.close()}>
+  <dialog.Dialog aria-label="Change the schedule" class="form-dialog" on.close={on.close()}>
     <h2>"Change the schedule"</h2>
     <form
       edits={edit @draft}

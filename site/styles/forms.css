@@ -1,5 +1,5 @@
 /* Forms */
-.desk-dialog { width: 32rem; text-align: start }
+.form-dialog { width: 32rem; text-align: start }
 
 .field-pair {
   display: grid;
@@ -15,8 +15,8 @@
 
 .feature-boxes label { display: flex; align-items: center; gap: 0.5rem }
 footer .start { margin-inline-end: auto }
-.desk-dialog[open] { display: grid; gap: 1rem }
-.desk-dialog > * { margin-block: 0 }
+.form-dialog[open] { display: grid; gap: 1rem }
+.form-dialog > * { margin-block: 0 }
 
 .seat-form {
   display: flex;
