@@ -1,13 +1,26 @@
-// The tests behind `State.rules`. Each compares the data before a change with the data after it.
-// They don't call the mutations' helpers, so that one slip is unlikely to get past both.
+// The checks behind `State.rules`, in its order. Each compares the data before a change with the
+// data after it. They don't call the mutations' helpers, so that one slip is unlikely to get past
+// both.
 import server/private_rows
+import server/saved_state { Tx }
 import ../share/schedule { Phase }
 import ./moves { Move }
 import ./state { Plan, Reshuffle, State }
 
+// ## Names
+
 pub fn only_own_name_changes(before: State, after: State, user_id: Str) -> Bool {
   after.names.all_changes(before.names, (id, _, _) => id == user_id)
 }
+
+pub fn names_go_with_accounts(before: State, after: State, tx: Tx) -> Bool {
+  after.names.all_changes(
+    before.names,
+    (id, _, now) => now is not none or tx.members.get(id) is none,
+  )
+}
+
+// ## Desks
 
 pub fn desks_are_unchanged(before: State, after: State) -> Bool {
   after.desks.all_changes(before.desks, (_, _, _) => false)
@@ -15,6 +28,14 @@ pub fn desks_are_unchanged(before: State, after: State) -> Bool {
 
 pub fn desks_stay_as_ranked(before: State, after: State) -> Bool {
   before.under_way() is none or after.desks.all_old_rows(before.desks, _ => false)
+}
+
+// ## Seating
+
+// `seats_follow_the_moves` says what such a change does to the seating.
+pub fn is_a_move_or_an_undo(before: State, after: State) -> Bool {
+  (id, was) = before.under_way() else return false
+  was.phase is :moving and after.reshuffles.get(id)?.moves_made != was.moves_made
 }
 
 pub fn seats_are_unchanged(before: State, after: State) -> Bool {
@@ -44,40 +65,13 @@ fn latest_owner(db: State, reshuffle_id: Str, desk_id: Str) -> Text? {
   db.seats.get(desk_id) else db.freed_desks.get((reshuffle_id, desk_id))
 }
 
-pub fn spare_is_empty_while_open(after: State) -> Bool {
-  (_, reshuffle) = after.under_way() else return true
-  reshuffle.phase != :open or not after.seats.has(reshuffle.spare_id)
-}
-
-pub fn offers_come_from_openings(before: State, after: State) -> Bool {
-  after.offers.all_changes(
-    before.offers,
-    (id, _, _) => not before.reshuffles.has(id) and after.reshuffles.has(id),
-  )
-}
-
-pub fn offer_is_empty_while_open(before: State, after: State) -> Bool {
-  (id, reshuffle) = after.under_way() else return true
-  if reshuffle.phase != :open { return true }
-  if before.reshuffles.has(id) and seats_are_unchanged(before, after) { return true }
-  offered = after.offers.get(id) else return true
-  offered.all(it => after.desks.has(it) and it != reshuffle.spare_id and not after.seats.has(it))
-}
-
-// A reshuffle may close once it's due, and someone may tick off or undo their own move.
-pub fn needs_no_manager(before: State, after: State, user_id: Str, now: Moment) -> Bool {
-  after.reshuffles.all_changes(before.reshuffles, (id, old_row, new_row) => {
-    (some(was), some(changed)) = (old_row, new_row) else return false
-    if was.phase is :open { return was.schedule.closes_at <= now and after.plans.has(id) }
-    changed == Reshuffle { ..was, moves_made: changed.moves_made }
-      and recorded_move(before, id, was.moves_made, changed.moves_made)?.person == user_id
-  })
-}
-
-// `seats_follow_the_moves` says what such a change does to the seating.
-pub fn is_a_move_or_an_undo(before: State, after: State) -> Bool {
-  (id, was) = before.under_way() else return false
-  was.phase is :moving and after.reshuffles.get(id)?.moves_made != was.moves_made
+// The move list is made for, and checked against, the seating before the change.
+pub fn closings_leave_the_seats(before: State, after: State) -> Bool {
+  seats_are_unchanged(before, after)
+    or after.reshuffles.all_changes(
+      before.reshuffles,
+      (id, _, _) => not is_closing(before, after, id),
+    )
 }
 
 pub fn seats_follow_the_moves(before: State, after: State) -> Bool {
@@ -111,12 +105,16 @@ fn only_newcomers_change(before: State, after: State, reshuffle_id: Str, spare_i
   })
 }
 
-// The one move that takes the count of those made from `was` to `now`. An undo goes backward.
-fn recorded_move(db: State, reshuffle_id: Str, was: Size, now: Size) -> Move? {
-  plan = try db.plans.get(reshuffle_id)
-  move = try plan.moves.get(min(was, now))
-  if now == was + 1 { return move }
-  if now == was - 1 { Move { person: move.person, from: move.to, to: move.from } } else { none }
+// ## Running a reshuffle
+
+// A reshuffle may close once it's due, and someone may tick off or undo their own move.
+pub fn needs_no_manager(before: State, after: State, user_id: Str, now: Moment) -> Bool {
+  after.reshuffles.all_changes(before.reshuffles, (id, old_row, new_row) => {
+    (some(was), some(changed)) = (old_row, new_row) else return false
+    if was.phase is :open { return was.schedule.closes_at <= now and after.plans.has(id) }
+    changed == Reshuffle { ..was, moves_made: changed.moves_made }
+      and recorded_move(before, id, was.moves_made, changed.moves_made)?.person == user_id
+  })
 }
 
 pub fn reshuffles_only_go_forward(before: State, after: State) -> Bool {
@@ -133,13 +131,6 @@ table may_follow(was: Phase?, now: Phase?) -> Bool {
   _             | _                                => false
 }
 
-pub fn spare_stays_the_same(before: State, after: State) -> Bool {
-  after.reshuffles.all_changes(
-    before.reshuffles,
-    (_, was, now) => was is none or now?.spare_id == was?.spare_id,
-  )
-}
-
 // The closing may run late, and a later time meanwhile would let rankings change again.
 pub fn schedule_changes_in_time(before: State, after: State, now: Moment) -> Bool {
   after.reshuffles.all_changes(before.reshuffles, (_, old_row, new_row) => {
@@ -148,31 +139,36 @@ pub fn schedule_changes_in_time(before: State, after: State, now: Moment) -> Boo
   })
 }
 
-pub fn closings_start_a_move_list(before: State, after: State) -> Bool {
-  after.reshuffles.all_changes(before.reshuffles, (id, _, new_row) => {
-    if not is_closing(before, after, id) { return true }
-    (some(closed), some(plan)) = (new_row, after.plans.get(id)) else return false
-    closed.moves_made == 0 and (closed.phase is :finished) == plan.moves.is_empty()
-  })
+// ## The spare and the offer
+
+pub fn spare_stays_the_same(before: State, after: State) -> Bool {
+  after.reshuffles.all_changes(
+    before.reshuffles,
+    (_, was, now) => was is none or now?.spare_id == was?.spare_id,
+  )
 }
 
-// The move list is made for, and checked against, the seating before the change.
-pub fn closings_leave_the_seats(before: State, after: State) -> Bool {
-  seats_are_unchanged(before, after)
-    or after.reshuffles.all_changes(
-      before.reshuffles,
-      (id, _, _) => not is_closing(before, after, id),
-    )
+pub fn spare_is_empty_while_open(after: State) -> Bool {
+  (_, reshuffle) = after.under_way() else return true
+  reshuffle.phase != :open or not after.seats.has(reshuffle.spare_id)
 }
 
-pub fn plans_come_from_closings(before: State, after: State) -> Bool {
-  after.plans.all_changes(before.plans, (id, _, _) => is_closing(before, after, id))
+pub fn offers_come_from_openings(before: State, after: State) -> Bool {
+  after.offers.all_changes(
+    before.offers,
+    (id, _, _) => not before.reshuffles.has(id) and after.reshuffles.has(id),
+  )
 }
 
-fn is_closing(before: State, after: State, id: Str) -> Bool {
-  before.reshuffles.get(id)?.phase == :open
-    and after.reshuffles.get(id)?.phase is some(:moving | :finished)
+pub fn offer_is_empty_while_open(before: State, after: State) -> Bool {
+  (id, reshuffle) = after.under_way() else return true
+  if reshuffle.phase != :open { return true }
+  if before.reshuffles.has(id) and seats_are_unchanged(before, after) { return true }
+  offered = after.offers.get(id) else return true
+  offered.all(it => after.desks.has(it) and it != reshuffle.spare_id and not after.seats.has(it))
 }
+
+// ## Rankings
 
 pub fn only_own_rankings_change(before: State, after: State, user_id: Str) -> Bool {
   after.rankings.all_changes(
@@ -187,6 +183,24 @@ pub fn rankings_change_in_time(before: State, after: State, now: Moment) -> Bool
       and reshuffle.phase is :open
       and now < reshuffle.schedule.closes_at
   })
+}
+
+// ## Move lists
+
+pub fn plans_never_change(before: State, after: State) -> Bool {
+  after.plans.all_old_rows(before.plans, _ => false)
+}
+
+pub fn closings_start_a_move_list(before: State, after: State) -> Bool {
+  after.reshuffles.all_changes(before.reshuffles, (id, _, new_row) => {
+    if not is_closing(before, after, id) { return true }
+    (some(closed), some(plan)) = (new_row, after.plans.get(id)) else return false
+    closed.moves_made == 0 and (closed.phase is :finished) == plan.moves.is_empty()
+  })
+}
+
+pub fn plans_come_from_closings(before: State, after: State) -> Bool {
+  after.plans.all_changes(before.plans, (id, _, _) => is_closing(before, after, id))
 }
 
 pub fn new_plans_are_sound(before: State, after: State) -> Bool {
@@ -218,4 +232,19 @@ fn prefers(db: State, reshuffle_id: Str, person_id: Str, desk_id: Str) -> Bool {
   stored = db.rankings.get((reshuffle_id, person_id)) else return false
   ranking = stored.read(private_rows.read_as(person_id)) else return false
   db.seats.get(ranking.own_desk_id) == person_id and ranking.choices.has(desk_id)
+}
+
+// ## Used under several headings
+
+fn is_closing(before: State, after: State, id: Str) -> Bool {
+  before.reshuffles.get(id)?.phase == :open
+    and after.reshuffles.get(id)?.phase is some(:moving | :finished)
+}
+
+// The one move that takes the count of those made from `was` to `now`. An undo goes backward.
+fn recorded_move(db: State, reshuffle_id: Str, was: Size, now: Size) -> Move? {
+  plan = try db.plans.get(reshuffle_id)
+  move = try plan.moves.get(min(was, now))
+  if now == was + 1 { return move }
+  if now == was - 1 { Move { person: move.person, from: move.to, to: move.from } } else { none }
 }

@@ -176,6 +176,8 @@ pub State is saved_state.Stored {
 
   // This runs after every change, whichever mutation, job or sign-up made it. If a rule is broken,
   // nothing is saved. Those that say `keeps_rule` are also proved of every change.
+  //
+  // rule.stet has their checks and state.tests their tests, under these headings and in this order.
   fn rules(before: State, after: State, edit tx: saved_state.Tx) {
     // A new table won't compile until it's listed here, as a reminder to give it a rule.
     State {
@@ -191,125 +193,139 @@ pub State is saved_state.Stored {
 
     is_manager = tx.role >= Role.manager.rank()
 
-    kept_names = tx.keeps_rule(
+    // ## Names
+
+    only_managers_rename_others = tx.keeps_rule(
       "only a manager can set someone else's name",
       is_manager or rule.only_own_name_changes(before, after, tx.user_id),
     )
-    proved require kept_names
+    proved require only_managers_rename_others
 
-    kept_desks = tx.keeps_rule(
+    tx.guard_rule(
+      "a name is only removed along with its account",
+      rule.names_go_with_accounts(before, after, tx),
+    )
+
+    // ## Desks
+
+    only_managers_change_desks = tx.keeps_rule(
       "only a manager can change the desks",
       is_manager or rule.desks_are_unchanged(before, after),
     )
-    proved require kept_desks
+    proved require only_managers_change_desks
 
-    kept_ranked_desks = tx.keeps_rule(
+    desks_stay_as_ranked = tx.keeps_rule(
       "no desk is edited or removed during a reshuffle",
       rule.desks_stay_as_ranked(before, after),
     )
-    proved require kept_ranked_desks
+    proved require desks_stay_as_ranked
 
-    kept_seats = tx.keeps_rule(
+    // ## Seating
+
+    only_managers_change_seats = tx.keeps_rule(
       "only a manager can change who sits where, apart from a move or an undo",
       is_manager
         or rule.is_a_move_or_an_undo(before, after)
         or rule.seats_are_unchanged(before, after),
     )
-    proved require kept_seats
+    proved require only_managers_change_seats
 
-    kept_moves = tx.keeps_rule(
-      "while people are moving, the seating follows the move list, apart from newcomers",
-      rule.seats_follow_the_moves(before, after),
-    )
-    proved require kept_moves
-
-    kept_owners = tx.keeps_rule(
+    only_empty_desks_are_given = tx.keeps_rule(
       "nobody is put at an occupied desk",
       rule.only_empty_desks_are_given(before, after),
     )
-    proved require kept_owners
+    proved require only_empty_desks_are_given
 
-    kept_first_owners = tx.keeps_rule(
+    desks_stay_kept = tx.keeps_rule(
       "while ranking is open, a desk is kept for the first person who has it",
       rule.desks_stay_kept(before, after),
     )
-    proved require kept_first_owners
+    proved require desks_stay_kept
 
-    kept_authors = tx.keeps_rule(
-      "only its author can change a ranking",
-      rule.only_own_rankings_change(before, after, tx.user_id),
-    )
-    proved require kept_authors
-
-    kept_deadline = tx.keeps_rule(
-      "no ranking changes after the closing time",
-      rule.rankings_change_in_time(before, after, tx.now),
-    )
-    proved require kept_deadline
-
-    kept_order = tx.keeps_rule(
-      "a reshuffle is never opened again",
-      rule.reshuffles_only_go_forward(before, after),
-    )
-    proved require kept_order
-
-    kept_plans =
-      tx.keeps_rule("a move list never changes", after.plans.all_old_rows(before.plans, _ => false))
-    proved require kept_plans
-
-    kept_spare =
-      tx.keeps_rule("a reshuffle keeps its spare", rule.spare_stays_the_same(before, after))
-    proved require kept_spare
-
-    kept_offer = tx.keeps_rule(
-      "an offer is only made as its reshuffle opens, and never changes",
-      rule.offers_come_from_openings(before, after),
-    )
-    proved require kept_offer
-
-    kept_schedule = tx.keeps_rule(
-      "the schedule only changes before the closing time",
-      rule.schedule_changes_in_time(before, after, tx.now),
-    )
-    proved require kept_schedule
-
-    kept_start = tx.keeps_rule(
-      "ranking closes with a move list, none of which has been made",
-      rule.closings_start_a_move_list(before, after),
-    )
-    proved require kept_start
-
-    kept_closing_seats = tx.keeps_rule(
+    closings_leave_the_seats = tx.keeps_rule(
       "the seating doesn't change as ranking closes",
       rule.closings_leave_the_seats(before, after),
     )
-    proved require kept_closing_seats
+    proved require closings_leave_the_seats
 
-    kept_plan_timing = tx.keeps_rule(
-      "a move list only comes out as ranking closes",
-      rule.plans_come_from_closings(before, after),
+    seats_follow_the_moves = tx.keeps_rule(
+      "while people are moving, the seating follows the move list, apart from newcomers",
+      rule.seats_follow_the_moves(before, after),
     )
-    proved require kept_plan_timing
+    proved require seats_follow_the_moves
+
+    // ## Running a reshuffle
+
+    tx.guard_rule(
+      "only a manager can run a reshuffle",
+      is_manager or rule.needs_no_manager(before, after, tx.user_id, tx.now),
+    )
+
+    reshuffles_only_go_forward = tx.keeps_rule(
+      "a reshuffle is never opened again",
+      rule.reshuffles_only_go_forward(before, after),
+    )
+    proved require reshuffles_only_go_forward
+
+    schedule_changes_in_time = tx.keeps_rule(
+      "the schedule only changes before the closing time",
+      rule.schedule_changes_in_time(before, after, tx.now),
+    )
+    proved require schedule_changes_in_time
+
+    // ## The spare and the offer
+
+    spare_stays_the_same =
+      tx.keeps_rule("a reshuffle keeps its spare", rule.spare_stays_the_same(before, after))
+    proved require spare_stays_the_same
 
     tx.guard_rule(
       "the spare stays empty while ranking is open",
       rule.spare_is_empty_while_open(after),
     )
+
+    offers_come_from_openings = tx.keeps_rule(
+      "an offer is only made as its reshuffle opens, and never changes",
+      rule.offers_come_from_openings(before, after),
+    )
+    proved require offers_come_from_openings
+
     tx.guard_rule(
       "the desks on offer are there, aren't the spare, and stay empty while ranking is open",
       rule.offer_is_empty_while_open(before, after),
     )
-    tx.guard_rule(
-      "a name is only removed along with its account",
-      after.names.all_changes(
-        before.names,
-        (id, _, now) => now is not none or tx.members.get(id) is none,
-      ),
+
+    // ## Rankings
+
+    only_own_rankings_change = tx.keeps_rule(
+      "only its author can change a ranking",
+      rule.only_own_rankings_change(before, after, tx.user_id),
     )
-    tx.guard_rule(
-      "only a manager can run a reshuffle",
-      is_manager or rule.needs_no_manager(before, after, tx.user_id, tx.now),
+    proved require only_own_rankings_change
+
+    rankings_change_in_time = tx.keeps_rule(
+      "no ranking changes after the closing time",
+      rule.rankings_change_in_time(before, after, tx.now),
     )
+    proved require rankings_change_in_time
+
+    // ## Move lists
+
+    plans_never_change =
+      tx.keeps_rule("a move list never changes", rule.plans_never_change(before, after))
+    proved require plans_never_change
+
+    closings_start_a_move_list = tx.keeps_rule(
+      "ranking closes with a move list, none of which has been made",
+      rule.closings_start_a_move_list(before, after),
+    )
+    proved require closings_start_a_move_list
+
+    plans_come_from_closings = tx.keeps_rule(
+      "a move list only comes out as ranking closes",
+      rule.plans_come_from_closings(before, after),
+    )
+    proved require plans_come_from_closings
 
     // That's proved of `closing.close`. This also covers any other code that may save a list.
     tx.guard_rule(
