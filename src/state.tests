@@ -1,5 +1,8 @@
 // These tests break each rule in `State.rules` on purpose. The mutations never do, so nothing else
-// would notice if a rule were weakened or removed.
+// would notice if a rule were weakened or removed. They're in the rules' order, and each rule's
+// first test has its words for a title.
+
+// ## Trying a change
 
 // Returns whether the rules let `user_id` make this edit. "fay" is the facilities manager.
 fn is_allowed(
@@ -25,6 +28,8 @@ fn first_broken(
   tx.broken_rule.map(broken => Text(broken.text()))
 }
 
+// ## Offices, and edits to them
+
 fn desk_called(name: Str) -> Desk { Desk { details: Details { name, area: "East" } } }
 
 fn office() -> State {
@@ -38,39 +43,10 @@ fn office() -> State {
   office
 }
 
-test "only a manager can set someone else's name" {
-  expect is_allowed(office(), each("ann", "fay"), db => db.names.put("ann", "Ann"))
-  expect not is_allowed(office(), "bo", db => db.names.put("ann", "Ann"))
-}
-
-test "a name is only removed along with its account" {
-  var before = office(), tx = saved_state.fake_tx("fay", Moment.epoch(), Role.manager.rank())
-  di = members.add_account(edit tx, "di@example.com", members.no_password(), database)
-  before.names.put(di.id, "Di")
-  saved_state.run_rules(before, office(), edit tx)
-  expect tx.broken_rule?.text() == "a name is only removed along with its account"
-}
-
-test "only a manager can change the desks" {
-  id = each("a", "new")
-  expect is_allowed(office(), "fay", db => db.desks.put(id, desk_called("Z9")))
-  expect not is_allowed(office(), "ann", db => db.desks.put(id, desk_called("Z9")))
-  expect not is_allowed(office(), "ann", db => db.desks.remove("spare"))
-}
-
-test "only a manager can change who sits where, apart from a move or an undo" {
-  expect is_allowed(office(), "fay", db => db.seats.put("spare", "di"))
-  expect not is_allowed(office(), "di", db => db.seats.put("spare", "di"))
-  expect not is_allowed(office(), "ann", db => db.seats.remove(each("a", "b")))
-}
-
-test "nobody is put at an occupied desk" {
-  expect not is_allowed(office(), "fay", db => db.seats.put("a", "di"))
-}
-
-test "nobody sits at a desk that isn't there" {
-  expect not is_allowed(office(), "fay", db => db.seats.put("nowhere", "di"))
-  expect not is_allowed(office(), "fay", db => db.desks.remove("a"))
+fn office_with_room() -> State {
+  var db = office()
+  for id in ["e", "f"] { db.desks.insert(id, desk_called(id)) }
+  db
 }
 
 const closing_time = Moment.epoch() + 1h
@@ -89,6 +65,88 @@ fn office_in(phase: Phase) -> State {
   db
 }
 
+fn edit_reshuffle(edit db: State, make_edit: fn(edit Reshuffle)) {
+  var reshuffle = db.reshuffles.get("r") else panic("there's none")
+  make_edit(edit reshuffle)
+  db.reshuffles.put("r", reshuffle)
+}
+
+fn open_with(edit db: State, offered_id: Text) {
+  db.reshuffles.put("r", reshuffle_in(:open))
+  db.offers.put("r", Set.of([offered_id]))
+}
+
+fn put_ranking(edit db: State, author: Str, own_desk_id: Str, choice: Str) {
+  db.rankings.put(("r", author), Private(author, Ranking { own_desk_id, choices: [choice] }))
+}
+
+// Ann and Bo want each other's desks.
+fn ranked_office() -> State {
+  var db = office_in(:open)
+  put_ranking(edit db, "ann", "a", "b")
+  put_ranking(edit db, "bo", "b", "a")
+  db
+}
+
+const swap = "ann a spare, bo b a, ann spare b"
+
+fn close_with(edit db: State, move_list: Str) {
+  moves = move_list.split(',').list().map(move => {
+    [person, from, to] = move.trim().split(' ').list() else panic("a move has three words")
+    Move { person, from, to }
+  })
+
+  db.plans.put("r", Plan { moves, seats: db.seats.all().to_map(), desk_names: Map() })
+  db.reshuffles.put("r", reshuffle_in(:moving))
+}
+
+fn moving_office() -> State {
+  var db = ranked_office()
+  close_with(edit db, swap)
+  db
+}
+
+fn shift(edit db: State, from: Str, to: Str) {
+  person = db.seats.get(from) else panic("nobody sits there")
+  db.seats.remove(from)
+  db.seats.put(to, person)
+}
+
+fn record_move(edit db: State, from: Str, to: Str, moves_made: Size, phase: Phase = :moving) {
+  shift(edit db, from, to)
+  db.reshuffles.put("r", Reshuffle { ..reshuffle_in(phase), moves_made })
+}
+
+fn office_in_a_loop() -> State {
+  var db = moving_office()
+  record_move(edit db, "a", "spare", 1)
+  db
+}
+
+// ## Names
+
+test "only a manager can set someone else's name" {
+  expect is_allowed(office(), each("ann", "fay"), db => db.names.put("ann", "Ann"))
+  expect not is_allowed(office(), "bo", db => db.names.put("ann", "Ann"))
+}
+
+test "a name is only removed along with its account" {
+  var before = office(), tx = saved_state.fake_tx("fay", Moment.epoch(), Role.manager.rank())
+  di = members.add_account(edit tx, "di@example.com", members.no_password(), database)
+  before.names.put(di.id, "Di")
+  saved_state.run_rules(before, office(), edit tx)
+  expect tx.broken_rule?.text() == "a name is only removed along with its account"
+}
+
+// ## Desks
+
+test "only a manager can change the desks" {
+  id = each("a", "new")
+  expect is_allowed(office(), "fay", db => db.desks.put(id, desk_called("Z9")))
+  expect not is_allowed(office(), "ann", db => db.desks.put(id, desk_called("Z9")))
+  expect not is_allowed(office(), "ann", db => db.desks.remove("spare"))
+}
+
 test "no desk is edited or removed during a reshuffle" {
   during = office_in(each(:open, :moving))
   expect is_allowed(during, "fay", db => db.desks.put("new", desk_called("Z9")))
@@ -97,40 +155,32 @@ test "no desk is edited or removed during a reshuffle" {
   expect is_allowed(office_in(:finished), "fay", db => db.desks.put("a", desk_called("Z9")))
 }
 
-test "the spare stays empty while ranking is open" {
-  expect not is_allowed(office_in(:open), "fay", db => db.seats.put("spare", "di"))
+// ## Seating
+
+test "only a manager can change who sits where, apart from a move or an undo" {
+  expect is_allowed(office(), "fay", db => db.seats.put("spare", "di"))
+  expect not is_allowed(office(), "di", db => db.seats.put("spare", "di"))
+  expect not is_allowed(office(), "ann", db => db.seats.remove(each("a", "b")))
 }
 
-fn open_with(edit db: State, offered_id: Text) {
-  db.reshuffles.put("r", reshuffle_in(:open))
-  db.offers.put("r", Set.of([offered_id]))
-}
-
-fn office_with_room() -> State {
-  var db = office()
-  for id in ["e", "f"] { db.desks.insert(id, desk_called(id)) }
+// Ann moves to e, and Bo to a. Cy stays at c, the newcomer Xi is at g, and f is empty.
+fn office_with_a_newcomer() -> State {
+  var db = office_with_room()
+  db.desks.insert("g", desk_called("g"))
+  close_with(edit db, "ann a e, bo b a")
+  db.seats.put("g", "xi")
   db
 }
 
-test "the desks on offer are there, aren't the spare, and stay empty while ranking is open" {
-  var before = office_with_room()
-  expect is_allowed(before, "fay", db => open_with(edit db, "e"))
-  expect not is_allowed(before, "fay", db => open_with(edit db, each("a", "spare", "nowhere")))
-
-  open_with(edit before, "e")
-  expect is_allowed(before, "fay", db => db.seats.put("f", "di"))
-  expect not is_allowed(before, "fay", db => db.seats.put("e", "di"))
+test "only a manager can seat, move or free a newcomer" {
+  (before, user_id) = (office_with_a_newcomer(), each("fay", "ann", "xi", "yu", ""))
+  expect is_allowed(before, user_id, db => db.seats.put("f", "yu")) == (user_id == "fay")
+  expect is_allowed(before, user_id, db => shift(edit db, "g", "f")) == (user_id == "fay")
+  expect is_allowed(before, user_id, db => db.seats.remove("g")) == (user_id == "fay")
 }
 
-test "an offer is only made as its reshuffle opens, and never changes" {
-  var before = office_with_room()
-  expect not is_allowed(before, "fay", db => db.offers.put("r", Set()))
-  before.reshuffles.put("r", reshuffle_in(:open))
-  expect not is_allowed(before, "fay", db => open_with(edit db, "e"))
-
-  open_with(edit before, "e")
-  expect not is_allowed(before, "fay", db => open_with(edit db, "f"))
-  expect not is_allowed(before, "fay", db => db.offers.remove("r"))
+test "nobody is put at an occupied desk" {
+  expect not is_allowed(office(), "fay", db => db.seats.put("a", "di"))
 }
 
 fn free_anns_desk(edit db: State) {
@@ -157,6 +207,68 @@ test "while ranking is open, a desk is kept for the first person who has it" {
   expect is_allowed(freed, "fay", db => db.seats.put("a", "di"))
 }
 
+test "the seating doesn't change as ranking closes" {
+  expect not is_allowed(ranked_office(), "fay", db => {
+    close_with(edit db, swap)
+    if each(true, false) { db.seats.put("spare", "di") } else { db.seats.remove("b") }
+  })
+}
+
+test "while people are moving, the seating follows the move list, apart from newcomers" {
+  expect is_allowed(
+    moving_office(),
+    each("ann", "fay"),
+    db => record_move(edit db, "a", "spare", 1),
+  )
+  expect not is_allowed(moving_office(), "bo", db => record_move(edit db, "a", "spare", 1))
+  expect not is_allowed(
+    moving_office(),
+    "fay",
+    db => record_move(edit db, "c", "spare", each(0, 1)),
+  )
+  expect not is_allowed(moving_office(), "fay", db => record_move(edit db, "a", "spare", 2))
+  expect not is_allowed(
+    moving_office(),
+    "fay",
+    db => record_move(edit db, "a", "spare", 1, :finished),
+  )
+  expect not is_allowed(moving_office(), "fay", db => {
+    record_move(edit db, "a", "spare", 1)
+    db.seats.remove("c")
+  })
+}
+
+test "a newcomer's desk doesn't change along with a move or the wrap-up" {
+  before = office_with_a_newcomer()
+  expect is_allowed(before, each("ann", "fay"), db => record_move(edit db, "a", "e", 1))
+  expect not is_allowed(before, each("ann", "fay"), db => {
+    record_move(edit db, "a", "e", 1)
+    db.seats.remove("g")
+  })
+
+  expect is_allowed(before, "fay", db => edit_reshuffle(edit db, it => it.phase = :finished))
+  expect not is_allowed(before, "fay", db => {
+    edit_reshuffle(edit db, it => it.phase = :finished)
+    db.seats.remove("g")
+  })
+}
+
+test "someone who had a desk at the closing is no newcomer, whether they move or not" {
+  (before, desk) = (office_with_a_newcomer(), each("a", "c"))
+  expect not is_allowed(before, "fay", db => db.seats.remove(desk))
+  expect not is_allowed(before, "fay", db => shift(edit db, desk, "f"))
+}
+
+test "a newcomer isn't put at the spare, or where a move or an undo goes" {
+  var before = office_with_a_newcomer()
+  expect not is_allowed(before, "fay", db => db.seats.put(each("e", "spare"), "yu"))
+  record_move(edit before, "a", "e", 1)
+  record_move(edit before, "b", "a", 2)
+  expect not is_allowed(before, "fay", db => shift(edit db, "g", "b"))
+}
+
+// ## Running a reshuffle
+
 test "only a manager can run a reshuffle" {
   expect is_allowed(office(), "fay", db => db.reshuffles.put("r", reshuffle_in(:open)))
   expect not is_allowed(office(), "ann", db => db.reshuffles.put("r", reshuffle_in(:open)))
@@ -167,15 +279,60 @@ test "only a manager can run a reshuffle" {
   )
 }
 
+test "without a manager, a reshuffle only closes when it's due" {
+  expect is_allowed(ranked_office(), "", closing_time, db => close_with(edit db, swap))
+  expect not is_allowed(ranked_office(), "", closing_time - 1ms, db => close_with(edit db, swap))
+}
+
 test "a reshuffle is never opened again" {
   closed = office_in(each(:moving, :finished, :canceled))
   expect not is_allowed(closed, "fay", db => db.reshuffles.put("r", reshuffle_in(:open)))
   expect not is_allowed(closed, "fay", db => db.reshuffles.remove("r"))
 }
 
-fn put_ranking(edit db: State, author: Str, own_desk_id: Str, choice: Str) {
-  db.rankings.put(("r", author), Private(author, Ranking { own_desk_id, choices: [choice] }))
+fn postpone(edit db: State) { edit_reshuffle(edit db, it => it.schedule.closes_at += 1h) }
+
+test "the schedule only changes before the closing time" {
+  expect is_allowed(office_in(:open), "fay", closing_time - 1ms, db => postpone(edit db))
+  expect not is_allowed(office_in(:open), "fay", closing_time, db => postpone(edit db))
+  expect not is_allowed(moving_office(), "fay", db => postpone(edit db))
 }
+
+// ## The spare and the offer
+
+test "a reshuffle keeps its spare" {
+  // Otherwise a manager could name another, and wrap up with Ann still at the first.
+  var before = each(office_in(:open), office_in_a_loop())
+  before.desks.insert("e", desk_called("e"))
+  expect not is_allowed(before, "fay", db => edit_reshuffle(edit db, it => it.spare_id = "e"))
+}
+
+test "the spare stays empty while ranking is open" {
+  expect not is_allowed(office_in(:open), "fay", db => db.seats.put("spare", "di"))
+}
+
+test "an offer is only made as its reshuffle opens, and never changes" {
+  var before = office_with_room()
+  expect not is_allowed(before, "fay", db => db.offers.put("r", Set()))
+  before.reshuffles.put("r", reshuffle_in(:open))
+  expect not is_allowed(before, "fay", db => open_with(edit db, "e"))
+
+  open_with(edit before, "e")
+  expect not is_allowed(before, "fay", db => open_with(edit db, "f"))
+  expect not is_allowed(before, "fay", db => db.offers.remove("r"))
+}
+
+test "the desks on offer are there, aren't the spare, and stay empty while ranking is open" {
+  var before = office_with_room()
+  expect is_allowed(before, "fay", db => open_with(edit db, "e"))
+  expect not is_allowed(before, "fay", db => open_with(edit db, each("a", "spare", "nowhere")))
+
+  open_with(edit before, "e")
+  expect is_allowed(before, "fay", db => db.seats.put("f", "di"))
+  expect not is_allowed(before, "fay", db => db.seats.put("e", "di"))
+}
+
+// ## Rankings
 
 test "only its author can change a ranking" {
   var ranked = office_in(:open)
@@ -205,29 +362,39 @@ test "no ranking changes after the closing time" {
   )
 }
 
-// Ann and Bo want each other's desks.
-fn ranked_office() -> State {
-  var db = office_in(:open)
-  put_ranking(edit db, "ann", "a", "b")
-  put_ranking(edit db, "bo", "b", "a")
-  db
+// ## Move lists
+
+test "a move list never changes" {
+  var closed = ranked_office()
+  close_with(edit closed, swap)
+  other_way = "bo b spare, ann a b, bo spare a"
+  expect first_broken(closed, "fay", db => close_with(edit db, other_way))
+    == "a move list never changes"
 }
 
-const swap = "ann a spare, bo b a, ann spare b"
+test "ranking closes with a move list, none of which has been made" {
+  expect not is_allowed(
+    ranked_office(),
+    "fay",
+    db => db.reshuffles.put("r", reshuffle_in(each(:moving, :finished))),
+  )
 
-fn close_with(edit db: State, move_list: Str) {
-  moves = move_list.split(',').list().map(move => {
-    [person, from, to] = move.trim().split(' ').list() else panic("a move has three words")
-    Move { person, from, to }
+  expect not is_allowed(ranked_office(), "fay", db => {
+    close_with(edit db, swap)
+    edit_reshuffle(edit db, it => it.moves_made = each(1, 3, 4))
   })
 
-  db.plans.put("r", Plan { moves, seats: db.seats.all().to_map(), desk_names: Map() })
-  db.reshuffles.put("r", reshuffle_in(:moving))
+  expect not is_allowed(ranked_office(), "fay", db => {
+    close_with(edit db, swap)
+    edit_reshuffle(edit db, it => it.phase = :finished)
+  })
 }
 
-test "without a manager, a reshuffle only closes when it's due" {
-  expect is_allowed(ranked_office(), "", closing_time, db => close_with(edit db, swap))
-  expect not is_allowed(ranked_office(), "", closing_time - 1ms, db => close_with(edit db, swap))
+test "a move list only comes out as ranking closes" {
+  expect not is_allowed(ranked_office(), each("ann", "fay"), closing_time, db => {
+    close_with(edit db, swap)
+    db.reshuffles.put("r", reshuffle_in(each(:open, :canceled)))
+  })
 }
 
 test "a move list can be followed, and leaves nobody worse off" {
@@ -275,145 +442,9 @@ test "a move list is saved with the seating that it starts from" {
   })
 }
 
-fn edit_reshuffle(edit db: State, make_edit: fn(edit Reshuffle)) {
-  var reshuffle = db.reshuffles.get("r") else panic("there's none")
-  make_edit(edit reshuffle)
-  db.reshuffles.put("r", reshuffle)
-}
+// ## `State.invariants`
 
-test "a reshuffle keeps its spare" {
-  // Otherwise a manager could name another, and wrap up with Ann still at the first.
-  var before = each(office_in(:open), office_in_a_loop())
-  before.desks.insert("e", desk_called("e"))
-  expect not is_allowed(before, "fay", db => edit_reshuffle(edit db, it => it.spare_id = "e"))
-}
-
-fn postpone(edit db: State) { edit_reshuffle(edit db, it => it.schedule.closes_at += 1h) }
-
-test "the schedule only changes before the closing time" {
-  expect is_allowed(office_in(:open), "fay", closing_time - 1ms, db => postpone(edit db))
-  expect not is_allowed(office_in(:open), "fay", closing_time, db => postpone(edit db))
-  expect not is_allowed(moving_office(), "fay", db => postpone(edit db))
-}
-
-test "ranking closes with a move list, none of which has been made" {
-  expect not is_allowed(
-    ranked_office(),
-    "fay",
-    db => db.reshuffles.put("r", reshuffle_in(each(:moving, :finished))),
-  )
-
-  expect not is_allowed(ranked_office(), "fay", db => {
-    close_with(edit db, swap)
-    edit_reshuffle(edit db, it => it.moves_made = each(1, 3, 4))
-  })
-
-  expect not is_allowed(ranked_office(), "fay", db => {
-    close_with(edit db, swap)
-    edit_reshuffle(edit db, it => it.phase = :finished)
-  })
-}
-
-test "the seating doesn't change as ranking closes" {
-  expect not is_allowed(ranked_office(), "fay", db => {
-    close_with(edit db, swap)
-    if each(true, false) { db.seats.put("spare", "di") } else { db.seats.remove("b") }
-  })
-}
-
-test "a move list only comes out as ranking closes" {
-  expect not is_allowed(ranked_office(), each("ann", "fay"), closing_time, db => {
-    close_with(edit db, swap)
-    db.reshuffles.put("r", reshuffle_in(each(:open, :canceled)))
-  })
-}
-
-test "a move list never changes" {
-  var closed = ranked_office()
-  close_with(edit closed, swap)
-  other_way = "bo b spare, ann a b, bo spare a"
-  expect first_broken(closed, "fay", db => close_with(edit db, other_way))
-    == "a move list never changes"
-}
-
-fn moving_office() -> State {
-  var db = ranked_office()
-  close_with(edit db, swap)
-  db
-}
-
-fn record(edit db: State, from: Str, to: Str, moves_made: Size, phase: Phase = :moving) {
-  person = db.seats.get(from) else panic("nobody sits there")
-  db.seats.remove(from)
-  db.seats.put(to, person)
-  db.reshuffles.put("r", Reshuffle { ..reshuffle_in(phase), moves_made })
-}
-
-fn office_in_a_loop() -> State {
-  var db = moving_office()
-  record(edit db, "a", "spare", 1)
-  db
-}
-
-test "while people are moving, the seating follows the move list, apart from newcomers" {
-  expect is_allowed(moving_office(), each("ann", "fay"), db => record(edit db, "a", "spare", 1))
-  expect not is_allowed(moving_office(), "bo", db => record(edit db, "a", "spare", 1))
-  expect not is_allowed(moving_office(), "fay", db => record(edit db, "c", "spare", each(0, 1)))
-  expect not is_allowed(moving_office(), "fay", db => record(edit db, "a", "spare", 2))
-  expect not is_allowed(moving_office(), "fay", db => record(edit db, "a", "spare", 1, :finished))
-  expect not is_allowed(moving_office(), "fay", db => {
-    record(edit db, "a", "spare", 1)
-    db.seats.remove("c")
-  })
-}
-
-// Ann moves to e, and Bo to a. Cy stays at c, the newcomer Xi is at g, and f is empty.
-fn office_with_a_newcomer() -> State {
-  var db = office_with_room()
-  db.desks.insert("g", desk_called("g"))
-  close_with(edit db, "ann a e, bo b a")
-  db.seats.put("g", "xi")
-  db
-}
-
-fn shift(edit db: State, from: Str, to: Str) {
-  person = db.seats.get(from) else panic("nobody sits there")
-  db.seats.remove(from)
-  db.seats.put(to, person)
-}
-
-test "only a manager can seat, move or free a newcomer" {
-  (before, user_id) = (office_with_a_newcomer(), each("fay", "ann", "xi", "yu", ""))
-  expect is_allowed(before, user_id, db => db.seats.put("f", "yu")) == (user_id == "fay")
-  expect is_allowed(before, user_id, db => shift(edit db, "g", "f")) == (user_id == "fay")
-  expect is_allowed(before, user_id, db => db.seats.remove("g")) == (user_id == "fay")
-}
-
-test "a newcomer's desk doesn't change along with a move or the wrap-up" {
-  before = office_with_a_newcomer()
-  expect is_allowed(before, each("ann", "fay"), db => record(edit db, "a", "e", 1))
-  expect not is_allowed(before, each("ann", "fay"), db => {
-    record(edit db, "a", "e", 1)
-    db.seats.remove("g")
-  })
-
-  expect is_allowed(before, "fay", db => edit_reshuffle(edit db, it => it.phase = :finished))
-  expect not is_allowed(before, "fay", db => {
-    edit_reshuffle(edit db, it => it.phase = :finished)
-    db.seats.remove("g")
-  })
-}
-
-test "someone who had a desk at the closing is no newcomer, whether they move or not" {
-  (before, desk) = (office_with_a_newcomer(), each("a", "c"))
-  expect not is_allowed(before, "fay", db => db.seats.remove(desk))
-  expect not is_allowed(before, "fay", db => shift(edit db, desk, "f"))
-}
-
-test "a newcomer isn't put at the spare, or where a move or an undo goes" {
-  var before = office_with_a_newcomer()
-  expect not is_allowed(before, "fay", db => db.seats.put(each("e", "spare"), "yu"))
-  record(edit before, "a", "e", 1)
-  record(edit before, "b", "a", 2)
-  expect not is_allowed(before, "fay", db => shift(edit db, "g", "b"))
+test "nobody sits at a desk that isn't there" {
+  expect not is_allowed(office(), "fay", db => db.seats.put("nowhere", "di"))
+  expect not is_allowed(office(), "fay", db => db.desks.remove("a"))
 }
