@@ -1,7 +1,7 @@
 // Sorts people into the groups that have to move together, from who gets which desk and nothing
-// else. The loops that formed in the trading would give away the draw, and choices that people
+// else. The cycles that formed in the trading would give away the draw, and choices that people
 // didn't get. A person goes by their desk's id here.
-import ./trading { NewDesks, are_apart, gives_none_twice, has_no_repeats, left_before }
+import ./trading { NewDesks, gives_none_twice, has_no_repeats }
 
 // The owner of each desk gets the next one. In a loop, the last gets the first. In a chain, the
 // last gets a desk that has no owner, and nobody gets the first.
@@ -13,16 +13,16 @@ pub fn is_loop(group: Group, gets: NewDesks) -> Bool { gets.get(group[group.size
 pub fn groups_in(gets: NewDesks, desks: [Text]) -> List<Group> {
   proved require gives_none_twice(gets) and every desk: Text { desks.has(desk) == gets.has(desk) }
   claim terminates
-  claim are_apart(result)
-  claim every desk: Text { gets.has(desk) == left_before(result, result.size, desk) }
+  claim have_no_desk_twice(result)
+  claim every desk: Text { gets.has(desk) == is_in_any(result, desk) }
   claim every group in result { is_whole(group, gets) }
 
   takers = Map.of(desks, own => (copy gets[own], copy own))
   var ungrouped = Set.of(desks), groups = List<Group>()
   for at, start in desks {
-    invariant are_apart(groups) and every group in groups { is_whole(group, gets) }
+    invariant have_no_desk_twice(groups) and every group in groups { is_whole(group, gets) }
     invariant every desk: Text {
-      ungrouped.has(desk) == (gets.has(desk) and not left_before(groups, groups.size, desk))
+      ungrouped.has(desk) == (gets.has(desk) and not is_in_any(groups, desk))
     }
 
     invariant every group in groups {
@@ -79,25 +79,38 @@ fn group_of(
 // ## Proofs
 
 // Nobody in one group has or gets a desk that someone in another has or gets.
-pub proof fn share_no_desk(groups: [Group], gets: NewDesks, turn: Int) {
-  require are_apart(groups) and gives_none_twice(gets) and 0 <= turn < groups.size
+pub proof fn share_no_desk(groups: [Group], gets: NewDesks, at: Int) {
+  require have_no_desk_twice(groups) and gives_none_twice(gets) and 0 <= at < groups.size
   require every group in groups { is_whole(group, gets) }
   claim every i, other in groups {
-    i == turn or every own in other {
-      not groups[turn].has(own) and gets.get(own) is some(new) and not groups[turn].has(new)
+    i == at or every own in other {
+      not groups[at].has(own) and gets.get(own) is some(new) and not groups[at].has(new)
     }
   }
 
   prove every i, other in groups {
-    i == turn or every own in other { not groups[turn].has(own) }
+    i == at or every own in other { not groups[at].has(own) }
   }
 
   prove every own, new in gets {
-    if groups[turn].has(new) { groups[turn].has(own) }
+    if groups[at].has(new) { groups[at].has(own) }
   }
 }
 
 // ## What the claims mean
+
+// No desk comes twice, whether in one group or in two.
+pub spec fn have_no_desk_twice(groups: [Group]) -> Bool {
+  every j, group in groups {
+    has_no_repeats(group) and every i in 0..j {
+      every desk in group { not groups[i].has(desk) }
+    }
+  }
+}
+
+spec fn is_in_any(groups: [Group], desk: Str) -> Bool {
+  any group in groups { group.has(desk) }
+}
 
 pub spec fn is_whole(group: Group, gets: NewDesks) -> Bool {
   is_linked(group, gets) and (is_loop(group, gets) or is_chain(group, gets))

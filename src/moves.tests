@@ -69,5 +69,5 @@ test "the moves show who gets which desk, and nothing else of the rankings or th
   expect plan(seats, market, "spare") == plan(seats, only_what_they_got, "spare")
 }
 
-// a points at c, so that's where the loop of b and c is found.
+// a points at c, so that's where the cycle of b and c is found.
 expect moves_of(["c", "c", "b"]) == moves_of(["", "c", "b"])

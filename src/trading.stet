@@ -1,5 +1,5 @@
 // Top trading cycles. Everyone points at their favorite remaining desk, each desk points at its
-// owner, and those who form a loop get what they point at and leave. That's repeated until nobody
+// owner, and those who form a cycle get what they point at and leave. That's repeated until nobody
 // is left. A person goes by their desk's id here.
 //
 // A desk is free if it's on offer or its owner has left with another, until someone is given it. It
@@ -12,25 +12,26 @@ pub type Rankings = Map<Text, List<Text>>
 pub type NewDesks = Map<Text, Text>
 
 // Each of these people points at a desk that points at the next, and the last at the first. Someone
-// who keeps their desk is in a loop by themselves.
-pub type Loop = List<Text>
+// who keeps their desk is in a cycle by themselves. A cycle may pass through a free desk, so it
+// isn't one of the loops that people see. groups.stet finds those.
+pub type Cycle = List<Text>
 
 pub data Market { rankings: Rankings, offered: Set<Text>, draw: List<Text> }
 
-// `loops` are in the order that they formed, which tells of the rankings and the draw.
-pub data Trades { gets: NewDesks, loops: List<Loop> }
+// `cycles` are in the order that they formed, which tells of the rankings and the draw.
+pub data Trades { gets: NewDesks, cycles: List<Cycle> }
 
 pub fn trade(market: Market) -> Trades {
   proved require is_valid(market)
   claim terminates
-  claim has_each_desk_once(result.loops, market.rankings)
+  claim has_each_desk_once(result.cycles, market.rankings)
   claim follows_the_pointing(market, result) and is_top_trading(market, result)
   claim gives_one_each(market, result.gets)
   claim leaves_nobody_worse_off(market.rankings, result.gets)
   claim wastes_no_desk(market, result.gets)
 
   var waiting = Set.of(market.rankings.keys()), desks = waiting.union(market.offered)
-  var trades = Trades { gets: NewDesks(), loops: [] }
+  var trades = Trades { gets: NewDesks(), cycles: [] }
   while not waiting.is_empty() {
     invariant is_partway(market, trades, waiting, desks)
     invariant follows_the_pointing(market, trades) and is_top_trading(market, trades)
@@ -38,7 +39,7 @@ pub fn trade(market: Market) -> Trades {
 
     earliest = market.draw.first_where(own => waiting.has(own)) else never
     left = Remaining { rankings: market.rankings, waiting, desks, earliest }
-    found = loop_from(earliest, left)
+    found = cycle_from(earliest, left)
     given = found.map(own => left.favorite(own))
     spec before = trades
     trades.add(found, given)
@@ -53,9 +54,9 @@ pub fn trade(market: Market) -> Trades {
 
     remove_each(edit waiting, found)
     remove_each(edit desks, given)
-    prove are_apart(trades.loops)
+    prove are_apart(trades.cycles)
     prove every own: Text {
-      trades.gets.has(own) == left_before(trades.loops, trades.loops.size, own)
+      trades.gets.has(own) == left_before(trades.cycles, trades.cycles.size, own)
     }
 
     prove every own in waiting { not given.has(own) }
@@ -64,10 +65,10 @@ pub fn trade(market: Market) -> Trades {
   trades
 }
 
-fn Trades.add(edit self, found: Loop, given: [Text]) {
+fn Trades.add(edit self, found: Cycle, given: [Text]) {
   proved require has_no_repeats(found) and given.size == found.size
   proved require every own in found { not @gets.has(own) }
-  claim @loops == old @loops + [found]
+  claim @cycles == old @cycles + [found]
   claim every i, own in found { @gets.get(own) == given[i] }
   claim every own: Text { found.has(own) or @gets.get(own) == (old @gets).get(own) }
   claim every desk: Text {
@@ -77,7 +78,7 @@ fn Trades.add(edit self, found: Loop, given: [Text]) {
   for i, own in found { @gets[own] = given[i] }
   prove every own, new in old @gets { @gets.get(own) == new }
   prove every i, new in given { @gets.get(found[i]) == new }
-  @loops.push(found)
+  @cycles.push(found)
 }
 
 // `waiting` are the people who remain, and `desks` are theirs and the free ones.
@@ -106,7 +107,7 @@ fn Remaining.next_after(self, own: Str) -> Text {
 }
 
 // Follows the pointing from `start`. It has to come back to someone whom it has passed.
-fn loop_from(start: Str, left: Remaining) -> Loop {
+fn cycle_from(start: Str, left: Remaining) -> Cycle {
   proved require left.waiting.has(start) and left.waiting.has(left.earliest)
   proved require every own in left.waiting { left.rankings.has(own) }
   claim terminates
@@ -151,11 +152,11 @@ fn remove_each(edit remaining: Set<Text>, found: [Text]) {
 
 // ## Proofs
 
-// What's true between two loops.
+// What's true between two cycles.
 spec fn is_partway(market: Market, trades: Trades, waiting: Set<Text>, desks: Set<Text>) -> Bool {
-  are_apart(trades.loops)
+  are_apart(trades.cycles)
     and (every own: Text {
-      trades.gets.has(own) == left_before(trades.loops, trades.loops.size, own)
+      trades.gets.has(own) == left_before(trades.cycles, trades.cycles.size, own)
     })
     and (every own: Text {
       waiting.has(own) == (market.rankings.has(own) and not trades.gets.has(own))
@@ -169,7 +170,7 @@ spec fn is_partway(market: Market, trades: Trades, waiting: Set<Text>, desks: Se
     and leaves_nobody_worse_off(market.rankings, trades.gets)
 }
 
-// `after` has one more loop than `before`, which is `found`.
+// `after` has one more cycle than `before`, which is `found`.
 spec fn is_next_turn(
   market: Market,
   before: Trades,
@@ -177,11 +178,11 @@ spec fn is_next_turn(
   waiting: Set<Text>,
   desks: Set<Text>,
   earliest: Text,
-  found: Loop,
+  found: Cycle,
 ) -> Bool {
   is_partway(market, before, waiting, desks)
-    and is_earliest(market, before.loops, before.loops.size, earliest)
-    and after.loops == before.loops + [found]
+    and is_earliest(market, before.cycles, before.cycles.size, earliest)
+    and after.cycles == before.cycles + [found]
     and has_no_repeats(found)
     and (every own: Text {
       found.has(own) or after.gets.get(own) == before.gets.get(own)
@@ -202,7 +203,7 @@ proof fn still_pointing(
   waiting: Set<Text>,
   desks: Set<Text>,
   earliest: Text,
-  found: Loop,
+  found: Cycle,
 ) {
   require is_next_turn(market, before, after, waiting, desks, earliest, found)
   require follows_the_pointing(market, before)
@@ -216,13 +217,13 @@ proof fn still_top_trading(
   waiting: Set<Text>,
   desks: Set<Text>,
   earliest: Text,
-  found: Loop,
+  found: Cycle,
 ) {
   require is_next_turn(market, before, after, waiting, desks, earliest, found)
   require is_top_trading(market, before)
   claim is_top_trading(market, after)
 
-  prove every turn in 0..=before.loops.size {
+  prove every turn in 0..=before.cycles.size {
     every desk: Text {
       if given_before(before, turn, desk) { given_before(after, turn, desk) }
     }
@@ -231,7 +232,7 @@ proof fn still_top_trading(
   prove every own in found {
     after.gets.get(own) is some(new) and every better: Text {
       if could_be_had(market, better) and prefers(market.rankings, own, better, new) {
-        given_before(before, before.loops.size, better)
+        given_before(before, before.cycles.size, better)
       }
     }
   }
@@ -244,7 +245,7 @@ proof fn still_one_each(
   waiting: Set<Text>,
   desks: Set<Text>,
   earliest: Text,
-  found: Loop,
+  found: Cycle,
 ) {
   require is_next_turn(market, before, after, waiting, desks, earliest, found)
   claim gives_none_twice(after.gets)
@@ -252,13 +253,13 @@ proof fn still_one_each(
 
 // No group of people could all have done better by trading among themselves.
 pub proof fn no_group_does_better(market: Market, trades: Trades, group: Set<Text>, member: Text) {
-  require is_valid(market) and has_each_desk_once(trades.loops, market.rankings)
+  require is_valid(market) and has_each_desk_once(trades.cycles, market.rankings)
   require follows_the_pointing(market, trades) and is_top_trading(market, trades)
   require group.has(member) and every own in group { market.rankings.has(own) }
   claim not each_wants_another(group, market.rankings, trades.gets)
 
   if each_wants_another(group, market.rankings, trades.gets) {
-    none_leaves(market, trades, group, trades.loops.size)
+    none_leaves(market, trades, group, trades.cycles.size)
   }
 }
 
@@ -267,17 +268,17 @@ proof fn none_leaves(market: Market, trades: Trades, group: Set<Text>, turn: Int
   require is_valid(market) and follows_the_pointing(market, trades)
   require is_top_trading(market, trades) and each_wants_another(group, market.rankings, trades.gets)
   require every own in group { market.rankings.has(own) }
-  claim every own in group { not left_before(trades.loops, turn, own) }
+  claim every own in group { not left_before(trades.cycles, turn, own) }
 
   if turn > 0 { none_leaves(market, trades, group, turn - 1) }
 }
 
 // ## What the claims mean
 
-pub spec fn next_in(swap: [Text], i: Int) -> Text {
-  require 0 <= i < swap.size
+pub spec fn next_in(cycle: [Text], i: Int) -> Text {
+  require 0 <= i < cycle.size
 
-  if i + 1 < swap.size { swap[i + 1] } else { swap[0] }
+  if i + 1 < cycle.size { cycle[i + 1] } else { cycle[0] }
 }
 
 pub spec fn has_no_repeats(desks: [Text]) -> Bool {
@@ -286,22 +287,22 @@ pub spec fn has_no_repeats(desks: [Text]) -> Bool {
   }
 }
 
-// No loop is empty, and no desk comes twice, whether in one loop or in two.
-pub spec fn are_apart(loops: [Loop]) -> Bool {
-  every turn, swap in loops {
-    not swap.is_empty()
-      and has_no_repeats(swap)
-      and every desk in swap { not left_before(loops, turn, desk) }
+// No cycle is empty, and no desk comes twice, whether in one cycle or in two.
+spec fn are_apart(cycles: [Cycle]) -> Bool {
+  every turn, cycle in cycles {
+    not cycle.is_empty()
+      and has_no_repeats(cycle)
+      and every desk in cycle { not left_before(cycles, turn, desk) }
   }
 }
 
-pub spec fn left_before(loops: [Loop], turn: Int, desk: Str) -> Bool {
-  any earlier, swap in loops { earlier < turn and swap.has(desk) }
+spec fn left_before(cycles: [Cycle], turn: Int, desk: Str) -> Bool {
+  any earlier, cycle in cycles { earlier < turn and cycle.has(desk) }
 }
 
-pub spec fn has_each_desk_once(loops: [Loop], rankings: Rankings) -> Bool {
-  are_apart(loops)
-    and every desk: Text { rankings.has(desk) == left_before(loops, loops.size, desk) }
+pub spec fn has_each_desk_once(cycles: [Cycle], rankings: Rankings) -> Bool {
+  are_apart(cycles)
+    and every desk: Text { rankings.has(desk) == left_before(cycles, cycles.size, desk) }
 }
 
 // Whether the owner of `own` would rather have `better` than `worse`. Their own desk comes after
@@ -325,39 +326,39 @@ pub spec fn is_given(gets: NewDesks, desk: Str) -> Bool {
 }
 
 spec fn given_before(trades: Trades, turn: Int, desk: Str) -> Bool {
-  any own, new in trades.gets { new == desk and left_before(trades.loops, turn, own) }
+  any own, new in trades.gets { new == desk and left_before(trades.cycles, turn, own) }
 }
 
 spec fn is_free(market: Market, trades: Trades, turn: Int, desk: Str) -> Bool {
-  (market.offered.has(desk) or left_before(trades.loops, turn, desk))
+  (market.offered.has(desk) or left_before(trades.cycles, turn, desk))
     and not given_before(trades, turn, desk)
 }
 
 // Everyone who is ahead of them in the draw has left.
-spec fn is_earliest(market: Market, loops: [Loop], turn: Int, own: Str) -> Bool {
+spec fn is_earliest(market: Market, cycles: [Cycle], turn: Int, own: Str) -> Bool {
   any place, drawn in market.draw {
     drawn == own and every ahead in market.draw[..place] {
-      not market.rankings.has(ahead) or left_before(loops, turn, ahead)
+      not market.rankings.has(ahead) or left_before(cycles, turn, ahead)
     }
   }
 }
 
-// In each loop, a person gets the next one's desk, or a free desk if the next is the earliest.
+// In each cycle, a person gets the next one's desk, or a free desk if the next is the earliest.
 pub spec fn follows_the_pointing(market: Market, trades: Trades) -> Bool {
-  every turn, swap in trades.loops {
-    every i, own in swap {
+  every turn, cycle in trades.cycles {
+    every i, own in cycle {
       trades.gets.get(own) is some(new)
-        and (new == next_in(swap, i)
+        and (new == next_in(cycle, i)
           or (is_free(market, trades, turn, new)
-            and is_earliest(market, trades.loops, turn, next_in(swap, i))))
+            and is_earliest(market, trades.cycles, turn, next_in(cycle, i))))
     }
   }
 }
 
-// Each person got their favorite of the desks that were left when their loop formed.
+// Each person got their favorite of the desks that were left when their cycle formed.
 pub spec fn is_top_trading(market: Market, trades: Trades) -> Bool {
-  every turn, swap in trades.loops {
-    every own in swap {
+  every turn, cycle in trades.cycles {
+    every own in cycle {
       trades.gets.get(own) is some(new) and every better: Text {
         if could_be_had(market, better) and prefers(market.rankings, own, better, new) {
           given_before(trades, turn, better)

@@ -2,23 +2,23 @@ import ./helpers/markets {
   Letter, Office, drawn_market, every_draw_of_three, market_of, plain_new_desks, rankings_of,
 }
 
-fn loops_of(words: [Str]) -> List<Text> {
-  trade(market_of(words)).loops.map(swap => swap.join("")).sorted()
+fn cycles_of(words: [Str]) -> List<Text> {
+  trade(market_of(words)).cycles.map(cycle => cycle.join("")).sorted()
 }
 
-expect loops_of([]) == []
-expect loops_of(["", ""]) == ["a", "b"]
-expect loops_of(["b", "c", "a"]) == ["abc"]
+expect cycles_of([]) == []
+expect cycles_of(["", ""]) == ["a", "b"]
+expect cycles_of(["b", "c", "a"]) == ["abc"]
 
 // Nobody can get the desk of someone who hasn't entered, or one that has no owner.
-expect loops_of(["b", ""]) == ["a", "b"]
-expect loops_of(["zb", "a"]) == ["ab"]
+expect cycles_of(["b", ""]) == ["a", "b"]
+expect cycles_of(["zb", "a"]) == ["ab"]
 
 // a's first choice leaves with b and c, so a falls back on d.
-expect loops_of(["bd", "c", "b", "ca"]) == ["ad", "bc"]
+expect cycles_of(["bd", "c", "b", "ca"]) == ["ad", "bc"]
 
 // All three could move, but a and b each have their first choice without c.
-expect loops_of(["b", "ac", "a"]) == ["ab", "c"]
+expect cycles_of(["b", "ac", "a"]) == ["ab", "c"]
 
 // Gives the desks that a, b and c get, with e on offer.
 fn outcome_of(words: [Str], draw: Str) -> Text {

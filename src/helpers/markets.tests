@@ -42,7 +42,7 @@ pub fn drawn_market(office: Office) -> Market {
   Market { offered, draw: rankings.keys().sorted_by(own => tickets[own]), rankings }
 }
 
-// The textbook's way: everyone points at once, and all the loops leave together.
+// The textbook's way: everyone points at once, and all the cycles leave together.
 pub fn plain_new_desks(market: Market) -> Map<Text, Text> {
   rankings = market.rankings
   var gets = Map<Text, Text>()
