@@ -32,7 +32,7 @@ pub fn plan(seats: Seats, market: Market, spare: Str) -> List<Move> {
   claim every move in result { move.to == spare or could_be_had(market, move.to) }
 
   // Everyone ends at the desk that top trading cycles gives them.
-  claim have_arrived(seats, result, trade(market).gets)
+  claim all_are_at_new_desks(seats, result, trade(market).gets)
 
   // The spare ends empty, and so does any other desk that began so and wasn't on offer.
   claim every desk: Text {
@@ -44,7 +44,7 @@ pub fn plan(seats: Seats, market: Market, spare: Str) -> List<Move> {
 
   gets = trade(market).gets
   moves = moves_for(in_desk_order(gets, seats), seats, spare)
-  prove have_arrived(seats, moves, gets) and is_safe_to_stop(seats, moves, gets, spare)
+  prove all_are_at_new_desks(seats, moves, gets) and is_safe_to_stop(seats, moves, gets, spare)
   proof nothing_is_wasted(seats, market, moves, gets)
   moves
 }
@@ -63,7 +63,7 @@ fn moves_for(gets: NewDesks, seats: Seats, spare: Str) -> List<Move> {
   proved require every desk: Text { seats.has(desk) == gets.has(desk) }
   proved require not seats.has(spare) and not is_given(gets, spare)
   claim terminates
-  claim can_be_followed(seats, result) and have_arrived(seats, result, gets)
+  claim can_be_followed(seats, result) and all_are_at_new_desks(seats, result, gets)
   claim is_safe_to_stop(seats, result, gets, spare)
   claim every move in result {
     move.to == spare or seats.has(move.to) or is_given(gets, move.to)
@@ -76,31 +76,38 @@ fn moves_for(gets: NewDesks, seats: Seats, spare: Str) -> List<Move> {
   all_groups = groups_in(gets, seats.keys())
   var moves = List<Move>()
   spec var moved = List<Text>()  // only for the proof
-  for turn, group in all_groups {
+
+  // The first pass adds the loops. Each borrows the spare and leaves it empty again, and uses no
+  // other empty desk. Someone who keeps their desk is a loop of one, which takes no move.
+  for at, group in all_groups {
     invariant can_be_followed(seats, moves) and stays_within(seats, moves, spare)
-    invariant is_safe_to_stop(seats, moves, gets, spare) and have_moved(seats, moves, gets, moved)
+    invariant is_safe_to_stop(seats, moves, gets, spare)
+      and only_these_have_moved(seats, moves, gets, moved)
     invariant every desk: Text { seats.has(desk) or sitter(seats, moves, desk) is none }
     invariant every i, other in all_groups {
-      every own in other { moved.has(own) == (i < turn and is_loop(other, gets)) }
+      every own in other { moved.has(own) == (i < at and is_loop(other, gets)) }
     }
 
     if not is_loop(group, gets) { continue }
     if group.size > 1 { add_loop(edit moves, group, seats, spare) }
-    proof groups.share_no_desk(all_groups, gets, turn)
+    proof groups.share_no_desk(all_groups, gets, at)
     prove every i, own in group { gets.get(own) == next_in(group, i) }
-    prove has_arrived(seats, moves, group, gets)
+    prove group_is_at_new_desks(seats, moves, group, gets)
     prove every own, new in gets {
       if group.has(new) { group.has(own) }
     }
 
     spec moved = moved + group
-    prove have_moved(seats, moves, gets, moved)
-    prove are_settled(seats, moves, gets)
+    prove only_these_have_moved(seats, moves, gets, moved)
+    prove all_are_at_old_or_new_desks(seats, moves, gets)
   }
 
-  for turn, group in all_groups {
+  // The second pass adds the chains. Each starts with a move to a desk that had no owner, and
+  // that's still empty, since nobody in another group gets it.
+  for at, group in all_groups {
     invariant can_be_followed(seats, moves)
-    invariant is_safe_to_stop(seats, moves, gets, spare) and have_moved(seats, moves, gets, moved)
+    invariant is_safe_to_stop(seats, moves, gets, spare)
+      and only_these_have_moved(seats, moves, gets, moved)
     invariant every move in moves {
       move.to == spare or seats.has(move.to) or is_given(gets, move.to)
     }
@@ -112,12 +119,12 @@ fn moves_for(gets: NewDesks, seats: Seats, spare: Str) -> List<Move> {
     }
 
     invariant every i, other in all_groups {
-      every own in other { moved.has(own) == (i < turn or is_loop(other, gets)) }
+      every own in other { moved.has(own) == (i < at or is_loop(other, gets)) }
     }
 
     if is_loop(group, gets) { continue }
     add_chain(edit moves, group, gets, seats, spare)
-    proof groups.share_no_desk(all_groups, gets, turn)
+    proof groups.share_no_desk(all_groups, gets, at)
     prove every own, new in gets {
       if group.has(new) { group.has(own) }
     }
@@ -134,11 +141,12 @@ fn add_chain(edit moves: List<Move>, chain: Group, gets: NewDesks, seats: Seats,
   proved require trading.gives_none_twice(gets)
     and every desk: Text { seats.has(desk) == gets.has(desk) }
   proved require has_no_repeats(chain) and is_whole(chain, gets) and not is_loop(chain, gets)
-  proved require can_be_followed(seats, moves) and is_waiting(seats, moves, chain)
+  proved require can_be_followed(seats, moves) and group_is_at_old_desks(seats, moves, chain)
   proved require sitter(seats, moves, gets[chain[chain.size - 1]]) is none
-  proved require are_settled(seats, moves, gets) and is_safe_to_stop(seats, moves, gets, spare)
+  proved require all_are_at_old_or_new_desks(seats, moves, gets)
+    and is_safe_to_stop(seats, moves, gets, spare)
   claim terminates
-  claim can_be_followed(seats, moves) and has_arrived(seats, moves, chain, gets)
+  claim can_be_followed(seats, moves) and group_is_at_new_desks(seats, moves, chain, gets)
   claim is_safe_to_stop(seats, moves, gets, spare)
   claim every move in moves { (old moves).has(move) or is_given(gets, move.to) }
   claim every desk: Text {
@@ -164,7 +172,8 @@ fn add_chain(edit moves: List<Move>, chain: Group, gets: NewDesks, seats: Seats,
         or sitter(seats, moves, desk) == sitter(seats, old moves, desk)
     }
 
-    invariant are_settled(seats, moves, gets) and is_safe_to_stop(seats, moves, gets, spare)
+    invariant all_are_at_old_or_new_desks(seats, moves, gets)
+      and is_safe_to_stop(seats, moves, gets, spare)
     invariant every move in moves { (old moves).has(move) or is_given(gets, move.to) }
 
     add_move(edit moves, seats, Move { person: seats[own], from: own, to: gets[own] })
@@ -175,7 +184,7 @@ fn add_chain(edit moves: List<Move>, chain: Group, gets: NewDesks, seats: Seats,
 fn add_loop(edit moves: List<Move>, swap: Group, seats: Seats, spare: Str) {
   proved require is_ready(seats, moves, swap, spare)
   claim terminates
-  claim can_be_followed(seats, moves) and has_swapped(seats, moves, swap)
+  claim can_be_followed(seats, moves) and each_is_at_next_desk(seats, moves, swap)
   claim stays_within(seats, moves, spare) and holds_the_spare(seats, old moves, moves, spare)
   claim every desk: Text {
     swap.has(desk) or sitter(seats, moves, desk) == sitter(seats, old moves, desk)
@@ -240,7 +249,7 @@ pub proof fn shows_only_who_gets_which_desk(seats: Seats, a: Market, b: Market, 
 }
 
 proof fn nothing_is_wasted(seats: Seats, market: Market, moves: [Move], gets: NewDesks) {
-  require have_arrived(seats, moves, gets) and trading.wastes_no_desk(market, gets)
+  require all_are_at_new_desks(seats, moves, gets) and trading.wastes_no_desk(market, gets)
   require every desk: Text { seats.has(desk) == gets.has(desk) }
   claim leaves_no_wanted_desk_empty(seats, market, moves)
 
@@ -310,45 +319,12 @@ spec fn stays_within(seats: Seats, moves: [Move], spare: Str) -> Bool {
   every move in moves { move.to == spare or seats.has(move.to) }
 }
 
-spec fn have_arrived(seats: Seats, moves: [Move], gets: NewDesks) -> Bool {
-  every own, person in seats {
-    gets.get(own) is some(new) and sitter(seats, moves, new) == person
-  }
-}
-
-// Those in `moved` are at their new desks, and the others at their old ones.
-spec fn have_moved(seats: Seats, moves: [Move], gets: NewDesks, moved: [Text]) -> Bool {
-  every own, person in seats {
-    gets.get(own) is some(new)
-      and if moved.has(own) {
-        sitter(seats, moves, new) == person
-      } else {
-        sitter(seats, moves, own) == person
-      }
-  }
-}
-
-spec fn has_arrived(seats: Seats, moves: [Move], group: Group, gets: NewDesks) -> Bool {
-  every own in group {
-    gets.get(own) is some(new) and sitter(seats, moves, new) == seats.get(own)
-  }
-}
-
-spec fn is_waiting(seats: Seats, moves: [Move], group: Group) -> Bool {
-  every own in group { seats.has(own) and sitter(seats, moves, own) == seats[own] }
-}
-
 // Whenever the spare is empty, everyone is at their old desk or their new one.
 spec fn is_safe_to_stop(seats: Seats, moves: [Move], gets: NewDesks, spare: Str) -> Bool {
   every made in 0..=moves.size {
-    if sitter(seats, moves[..made], spare) is none { are_settled(seats, moves[..made], gets) }
-  }
-}
-
-spec fn are_settled(seats: Seats, moves: [Move], gets: NewDesks) -> Bool {
-  every own, person in seats {
-    sitter(seats, moves, own) == person
-      or (gets.get(own) is some(new) and sitter(seats, moves, new) == person)
+    if sitter(seats, moves[..made], spare) is none {
+      all_are_at_old_or_new_desks(seats, moves[..made], gets)
+    }
   }
 }
 
@@ -361,10 +337,6 @@ spec fn holds_the_spare(seats: Seats, earlier: [Move], later: [Move], spare: Str
     }
 }
 
-spec fn has_swapped(seats: Seats, moves: [Move], swap: Group) -> Bool {
-  every i, own in swap { sitter(seats, moves, next_in(swap, i)) == seats.get(own) }
-}
-
 // The spare is empty, and nobody in this loop has moved yet.
 spec fn is_ready(seats: Seats, moves: [Move], swap: Group, spare: Str) -> Bool {
   swap.size > 1
@@ -375,4 +347,46 @@ spec fn is_ready(seats: Seats, moves: [Move], swap: Group, spare: Str) -> Bool {
     and every desk in swap {
       seats.has(desk) and sitter(seats, moves, desk) == seats[desk]
     }
+}
+
+// ## Where people are, once `moves` have been made
+
+spec fn all_are_at_new_desks(seats: Seats, moves: [Move], gets: NewDesks) -> Bool {
+  every own, person in seats {
+    gets.get(own) is some(new) and sitter(seats, moves, new) == person
+  }
+}
+
+spec fn all_are_at_old_or_new_desks(seats: Seats, moves: [Move], gets: NewDesks) -> Bool {
+  every own, person in seats {
+    sitter(seats, moves, own) == person
+      or (gets.get(own) is some(new) and sitter(seats, moves, new) == person)
+  }
+}
+
+// Those in `moved` are at their new desks, and the others at their old ones.
+spec fn only_these_have_moved(seats: Seats, moves: [Move], gets: NewDesks, moved: [Text]) -> Bool {
+  every own, person in seats {
+    gets.get(own) is some(new)
+      and if moved.has(own) {
+        sitter(seats, moves, new) == person
+      } else {
+        sitter(seats, moves, own) == person
+      }
+  }
+}
+
+spec fn group_is_at_old_desks(seats: Seats, moves: [Move], group: Group) -> Bool {
+  every own in group { seats.has(own) and sitter(seats, moves, own) == seats[own] }
+}
+
+spec fn group_is_at_new_desks(seats: Seats, moves: [Move], group: Group, gets: NewDesks) -> Bool {
+  every own in group {
+    gets.get(own) is some(new) and sitter(seats, moves, new) == seats.get(own)
+  }
+}
+
+// Each person in the loop is at the desk that the next one had.
+spec fn each_is_at_next_desk(seats: Seats, moves: [Move], swap: Group) -> Bool {
+  every i, own in swap { sitter(seats, moves, next_in(swap, i)) == seats.get(own) }
 }
