@@ -3,7 +3,7 @@ import server/scenarios { kill, start }
 import ./helpers/accounts { joined, signed_in }    // so that stet eval has them
 import ./helpers/studio { ranked_studio, studio }  // so that stet eval has them
 
-// Starts the server and runs a scene. Put any settings that the server needs here, as in "LIMIT=5".
+// Starts the server, with an admin and a mail relay, and runs a scene.
 pub fn play(scene: fn()) {
   settings: [Str] = [
     "ADMIN_EMAIL=admin@example.com",
