@@ -18,7 +18,10 @@ None.
 12. A mail is true when it's sent, and each mover's latest says where they stand, even after an outage of weeks. Nobody who can sign in is left out by a freed desk without being told.
 13. Every link in the navigation opens its screen.
 
-## Who may do what
+## Other rules
+README.md gives the rest, including how long a mail is tried.
+
+### Who may do what
 | Who | May |
 |-|-|
 | A visitor | Join or sign in |
@@ -27,26 +30,24 @@ None.
 | A facilities manager | All of that, though they need a desk to rank. List desks, seat people, and see whom an empty desk is kept for. Open a reshuffle and pick its offer, and reschedule, close, cancel and wrap it up. Tick off anyone's move. Invite and disable employees |
 | An admin | All of that, and give out roles |
 
-## Other rules
-
 ### Desks
 - No two desks have the same name, ignoring case.
 - While ranking is open, a desk is kept for the first person who has it, at the opening or later, even if they're disabled. It can be freed and given back to them, and one person may have several kept. That ends at the closing or a cancellation, or for an invitee's desks, when their invitation is withdrawn. A desk that has been empty since the opening can go to anyone, unless it's the spare or on offer.
 - Disabling someone frees their desk, unless the moves are under way and they had a desk at the closing. A manager then ticks off their moves.
 
 ### Opening and ranking
-- One reshuffle is under way at a time. It closes by itself at its closing time, or earlier if a manager says so, and can't be opened again. The closing time can only be changed until it has passed.
-- The spare and the offer are empty desks that the manager picks on opening. They can't be changed, and nobody can be seated at or invited to one while ranking is open. Nothing is on offer at first, and all the empty desks can be picked in one go. If the offer has the spare, an occupied desk or one that isn't there, nothing opens.
+- Ranking closes by itself at its closing time, or earlier if a manager says so. That time can only be changed until it has passed.
+- When a manager opens a reshuffle, nothing is on offer at first, and they can pick all the empty desks in one go. If the offer has the spare, an occupied desk or one that isn't there, nothing opens.
 - An offer ends with its reshuffle, and until then the floor marks each of its desks that's empty. If there is one, the opening mail says how many desks it has, and the ranking page explains the draw. A reshuffle from a release that had no offers has nothing on offer.
-- A ranking lists only desks that its author would take over their own, and that are occupied or on offer. Any other that's empty at the closing, even a kept one, is skipped. Someone who ranks nothing hasn't entered, and keeps their desk.
+- A ranking lists only desks that its author would take over their own, and that are occupied or on offer. Any other that's empty at the closing, even a kept one, is skipped. Someone who ranks nothing hasn't entered.
 - If someone is reseated after they've ranked, their ranking is on hold until they confirm it for their new desk, and they can't add to it meanwhile. If they don't confirm, they stay put. If the new desk is one that they ranked, only those above it are kept, and if there are none, they have nothing to confirm.
 
 ### Moving
-- The move list has the loops first and then the chains, each whole, and within each kind, the one with the oldest occupied desk comes first. A chain starts with a move to a desk on offer, may be just that move, never uses the spare, and leaves its last mover's desk empty.
-- Moves are ticked off strictly in order, and each tick updates who sits where. The latest can be undone, any number of times. Until the wrap-up, nothing else changes the desk of anyone who had one at the closing, whether they move or not, and their invitation can't be withdrawn.
-- A manager can seat a newcomer at an empty desk, invite one to it, move them to another, or free theirs. That includes a desk that was kept, on offer or added since. It leaves out the spare, even if no move uses it, and every desk that a move goes to or from, even the one that a finished chain left. A refusal names the desk or the person, and says why.
+- Among the loops, and among the chains, the one with the oldest occupied desk comes first. A chain may be a single move, and leaves its last mover's desk empty.
+- Moves are ticked off strictly in order, and each tick updates who sits where. The latest can be undone, any number of times. Until the wrap-up, anyone who had a desk at the closing can't have their invitation withdrawn, whether they move or not.
+- A manager can seat a newcomer at an empty desk, invite one to it, move them to another, or free theirs. That includes a desk that was kept, on offer or added since. They can't have the spare even if no move uses it, or the desk that a finished chain left, until the wrap-up. A refusal names the desk or the person, and says why.
 - A seated newcomer sees the floor and the move list, has no result, and isn't counted in the results or the history. Seating them sends no mail but an invitation. They keep their desk after any wrap-up.
-- A manager can wrap up whenever the spare is empty, so partway through a chain but never through a loop. Those who have moved stay where they are, and only they count as having got a better desk. The other moves are called off.
+- A manager can wrap up whenever the spare is empty, so partway through a chain but never through a loop. Those who have moved stay where they are, and only they count as having got a better desk.
 
 ### Mail
 Disabled people get no mail. A later closing time, a new title or a freed desk sends none. A mail that has had to wait is dropped if it's no longer true:
@@ -57,7 +58,7 @@ Disabled people get no mail. A later closing time, a new title or a freed desk s
 | An earlier closing time | Everyone with a desk | The same, or the time has been put back to what it was, or later |
 | Their desk | Anyone who is seated or reseated while ranking is open, even at a desk that they had before | The same as for the opening |
 | A cancellation | Everyone with a desk | They have no desk, or are on a later move list |
-| The closing | Everyone with a desk | They have no desk, or a later reshuffle has opened. Also if a mover's reshuffle has been wrapped up, or anyone else's desk has changed |
+| The closing | Everyone with a desk | They have no desk, or a later reshuffle has opened. A mover's is also dropped after the wrap-up, and anyone else's if they've been given another desk |
 | Being left out | Anyone whose desk was freed while ranking was open, and who has none at the closing, in the same words whether or not they ranked | A later reshuffle has opened. Being seated since doesn't drop it |
 | Where they stand | Each mover when it's their turn, when an undo takes that back, and if their move is called off | They've made all of their moves, and aren't on a later list |
 
