@@ -2,7 +2,7 @@
 import calls { Seen }
 import server/scenarios { TestClient }
 import ../account
-import ../desks { Owner }
+import ../desks { ListedDesk, Owner }
 import ../people
 import ../seating
 import ./accounts { account_of, id_of, joined, signed_in }
@@ -14,21 +14,27 @@ pub fn admin_with_desks(names: Str) -> TestClient {
 }
 
 pub fn desk_id(client: TestClient, name: Str) -> Text {
-  all_desks = client.send(Server.desks.list())
-  copy (all_desks.first_where(it => it.details.name == name) else panic("no such desk")).id
+  id_of_desk_called(client.send(Server.desks.list()), name)
 }
 
 // Gives "" for someone who has no desk.
-pub fn own_desk_id(person: TestClient) -> Text { desk_id_of(person, id_of(person)) else "" }
+pub fn own_desk_id(person: TestClient) -> Text {
+  id = id_of(person)
+  id_of_desk_with(person.send(Server.desks.list()), id) else ""
+}
 
-fn desk_id_of(viewer: TestClient, person_id: Str) -> Text? {
-  viewer.send(Server.desks.list()).first_where(it => it.owner?.id == person_id)?.id
+fn id_of_desk_called(listed: [ListedDesk], name: Str) -> Text {
+  listed.first_where(it => it.details.name == name)?.id else panic("no such desk")
+}
+
+fn id_of_desk_with(listed: [ListedDesk], person_id: Str) -> Text? {
+  listed.first_where(it => it.owner?.id == person_id)?.id
 }
 
 // Gives someone a desk, whether or not they have one.
 pub fn seat(admin: TestClient, person: TestClient, desk: Str) {
-  id = id_of(person)
-  admin.send(Server.seating.seat(desk_id(admin, desk), id, desk_id_of(admin, id)))
+  (id, listed) = (id_of(person), admin.send(Server.desks.list()))
+  admin.send(Server.seating.seat(id_of_desk_called(listed, desk), id, id_of_desk_with(listed, id)))
 }
 
 // Has someone join, and gives them a desk.
